@@ -1,0 +1,21 @@
+# Notes
+
+## Open questions about the spec
+- **Do events have times?** The spec speaks only of positions, and a time on each event would stop
+  anything from repeating. So none is stored. A crew can log a marker such as `new-day` as an event.
+- **What makes a routine common?** It's taken to be how often its rule is passed through when the
+  whole stream is expanded. The same run of events can also turn up split between other rules, and
+  that isn't counted. Counts of single events are exact.
+- **Are events ever removed?** The spec gives no way to, so a store only grows.
+
+## Rules that must always hold
+1. **I get back what I put in.** Any stretch reads as exactly the events that were committed there.
+2. **Nothing is stored twice.** At every commit, no adjacent pair occurs twice without overlapping.
+3. **No rule is kept for nothing.** At every commit, every rule but the top one is used at least
+   twice, and every rule that's used exists.
+4. **An append happens whole or not at all.** After a kill, a power cut or a full disk, even in the
+   middle of a cascade, the store is as it was before the append or as it is after it. If the
+   append reported success, it's as it is after.
+5. **The counts are true.** They're what I'd get by expanding the rules and counting.
+6. **I don't wait for years of events to see a few.** No command expands more than it prints.
+7. **A damaged page is reported,** and never read as events.
