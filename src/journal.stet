@@ -1,0 +1,134 @@
+// The journal holds the new version of each page that a change has touched. It's written as a
+// draft, and the change is committed by renaming the draft once that's safely on the disk. So a
+// journal is always whole, and one that can't be read is damaged, and not just unfinished.
+//
+// The file has the pages, then their numbers, and then a trailer of three numbers: how many pages
+// the store had before the change, how many are here, and a checksum of all that follows the pages.
+// Each number takes four bytes, with the lowest first.
+import crc
+import io
+import ./failure { StoreError, damaged }
+import ./page
+
+const trailer_size = 12
+
+pub type Journal {
+  file: io.File,
+  old_page_count: page.Number,
+  places: Map<page.Number, Int> = Map(),  // where each page is, in the order of the file
+}
+
+fn draft_path(folder: Path) -> Path { "{folder}/journal.draft" }
+
+fn committed_path(folder: Path) -> Path { "{folder}/journal" }
+
+// Starts a draft, with the same permissions as the file `pages`.
+pub fn start_draft(folder: Path, pages: Path, old_page_count: page.Number) -> Journal {
+  discard_draft(folder)
+  Journal { file: io.create_new(draft_path(folder), replacing: pages), old_page_count }
+}
+
+pub fn discard_draft(folder: Path) { io.remove(draft_path(folder), durable: false) }
+
+// Opens the journal of a change that was committed, and may not have reached the pages yet.
+pub fn open_committed(folder: Path) -> Journal? {
+  file = io.open(committed_path(folder)) catch io.Error { reason: :missing, .. } { return none }
+  size = file.size()
+  if size < trailer_size { fail unreadable(file) }
+
+  trailer = file.read_exact(size - trailer_size, trailer_size) else fail unreadable(file)
+  count = Int(trailer.load_le32(4))
+  if size != count * (page.size + 4) + trailer_size { fail unreadable(file) }
+
+  numbers = file.read_exact(count * page.size, count * 4) else fail unreadable(file)
+  if trailer.load_le32(8) != crc.crc32c(crc.crc32c(0, numbers), trailer[..8]) {
+    fail unreadable(file)
+  }
+
+  var places = Map<page.Number, Int>()
+  for place in 0..count { places[numbers.load_le32(place * 4)] = place }
+  Journal { file, old_page_count: trailer.load_le32(0), places }
+}
+
+fn unreadable(file: io.File) -> StoreError { damaged("{file.name} has a broken list of pages") }
+
+pub fn Journal.is_empty(self) -> Bool { @places.is_empty() }
+
+// Reads the journal's version of a page, and returns false if it has none.
+pub fn Journal.read_page(self, number: page.Number, edit into: [u8]) -> Bool {
+  claim if succeeds and result { page.is_intact(number, into) }
+
+  place = @places.get(number) else return false
+  page.read_from(@file, place, number, edit into)
+  true
+}
+
+// Puts a sealed page in a draft, in place of any version that's there.
+pub fn Journal.write_page(edit self, number: page.Number, bytes: [u8]) {
+  next_place = @places.size
+  place = @places.get_or_insert(number, next_place)
+  @file.write_at(place * page.size, bytes)
+}
+
+// Commits a draft. If this fails with anything but `unconfirmed`, nothing was committed.
+pub fn Journal.commit(self, folder: Path) {
+  // A draft only becomes the journal once all of it is on the disk.
+  claim before io.rename(_, _, _) {
+    any io.File.sync(synced) returned _ { synced.name == @file.name }
+  }
+
+  claim before io.File.write_at(_, _, _) { io.File.sync never called }
+
+  // Success means that the new name is on the disk too.
+  claim if succeeds { io.rename returned _ and io.sync(path: folder) returned _ }
+  claim before io.sync(_) { io.rename returned _ }
+
+  var ending = List<u8>()
+  for number, _ in @places { ending.put_le32(number) }
+  ending.put_le32(@old_page_count)
+  ending.put_le32(u32(@places.size))
+  ending.put_le32(crc.crc32c(0, ending))
+  @file.write_at(@places.size * page.size, ending)
+  @file.sync()
+
+  {
+    io.rename(draft_path(folder), committed_path(folder), durable: false)
+    io.sync(folder)
+  } catch e {
+    fail StoreError.unconfirmed("{e}")
+  }
+}
+
+// Copies a committed journal's pages to their places, and removes it. It's safe to do this again
+// after a crash at any point.
+pub fn Journal.apply(self, folder: Path, pages: io.File) {
+  // No page is overwritten until the journal's name is on the disk.
+  claim before io.File.resize(_, _) { io.sync(path: folder) returned _ }
+  claim before io.File.write_at(_, _, _) { io.sync(path: folder) returned _ }
+
+  // The journal stays until every page that was written is on the disk.
+  claim before io.remove(_, _) {
+    any io.File.sync(synced) returned _ { synced.name == pages.name }
+  }
+
+  claim before io.File.write_at(_, _, _) { io.File.sync never called }
+
+  // The run that committed may have been killed before it did this.
+  io.sync(folder)
+
+  // If a sync failed in an earlier try, the blocks that it added can't be trusted even after
+  // they're written again. Every page that's cut off here is in the journal.
+  pages.resize(Int(@old_page_count) * page.size)
+
+  var bytes = page.blank()
+  for number in @places.keys().sorted() {
+    _ = @read_page(number, edit bytes)
+    pages.write_at(Int(number) * page.size, bytes)
+  }
+
+  pages.sync()
+
+  // A power cut may bring the journal back. That's harmless, since the pages don't change again
+  // until another journal has taken its name.
+  io.remove(committed_path(folder), durable: false)
+}
