@@ -1,0 +1,139 @@
+// A store's pages, as its journal amends them. A change writes only to a draft of the journal, so
+// other runs can go on reading until it's committed.
+//
+// There are two locks. The folder's gives changes their turns. The one on the file of pages is
+// shared by readers, and is taken alone just to apply a journal.
+//
+// Page 0 is the header, which has the format's name and version, and then the number of pages.
+import io
+import ./failure { StoreError, damaged }
+import ./journal { Journal }
+import ./page
+
+const format_name = "reprise store 1\n"
+const page_count_at = 16
+
+pub type PageFile {
+  file: io.File,
+  journal: Journal?,  // a change's draft, or the journal that a reader found
+  turn: Turn?,        // none for a reader
+  pub readonly page_count: page.Number,
+}
+
+// The right to change a store. A change that's dropped gives back the room that its draft took.
+unique type Turn { folder: Path, lock: io.Lock } cleanup abandon_draft(folder)
+
+fn abandon_draft(folder: Path) {
+  // Nothing reads a draft, and the next change removes it.
+  journal.discard_draft(folder) catch _ {}
+}
+
+fn pages_path(folder: Path) -> Path { "{folder}/pages" }
+
+fn header(page_count: page.Number) -> List<u8> {
+  var bytes = page.blank()
+  bytes[..format_name.size].copy_from(format_name)
+  bytes.store_le32(page_count_at, page_count)
+  page.seal(0, edit bytes)
+  bytes
+}
+
+// Makes a store that has just its header.
+pub fn create(folder: Path) {
+  io.make_folders(folder)
+  io.save_new(pages_path(folder), header(1)) catch io.Error { reason: :exists, .. } {
+    fail StoreError.already_exists
+  }
+}
+
+fn open_pages(folder: Path) -> io.File {
+  io.open(pages_path(folder)) catch io.Error { reason: :missing, .. } { fail StoreError.no_store }
+}
+
+// Tells someone else's file from a damaged one. While there's a journal, the header may be torn.
+fn check_format(file: io.File) {
+  name = file.read_exact(0, format_name.size)
+  if name != some(copy format_name.bytes) { fail StoreError.unknown_format }
+}
+
+// Opens the store as of its latest commit, which stays as it is until the result is dropped.
+pub fn open_to_read(folder: Path) -> PageFile {
+  file = open_pages(folder)
+  file.lock(shared: true)
+  found = journal.open_committed(folder)
+  if found is none { check_format(file) }
+
+  var opened = PageFile { file, journal: found, turn: none, page_count: 1 }
+  opened.read_header()
+  opened
+}
+
+// Waits for any other change to end, finishes one that a crash interrupted, and starts a new one.
+pub fn open_to_change(folder: Path) -> PageFile {
+  _ = open_pages(folder)
+  lock = io.lock("{folder}/")
+  file = io.open_to_write(pages_path(folder), create: false)
+  if journal.open_committed(folder) is some(found) { apply(found, folder, file) }
+  check_format(file)
+
+  var opened = PageFile { file, journal: none, turn: Turn { folder, lock }, page_count: 1 }
+  opened.read_header()
+  opened.journal = journal.start_draft(folder, pages_path(folder), opened.page_count)
+  opened
+}
+
+fn apply(committed: Journal, folder: Path, file: io.File) {
+  file.lock()
+  committed.apply(folder, file)
+  file.unlock()
+}
+
+fn PageFile.read_header(edit self) {
+  var bytes = page.blank()
+  @read_page(0, edit bytes)
+  if not bytes.starts_with(format_name) { fail StoreError.unknown_format }
+
+  @page_count = bytes.load_le32(page_count_at)
+  if @journal is none and @file.size() != Int(@page_count) * page.size {
+    fail damaged("{@file.name} isn't {@page_count} pages long, as its header says")
+  }
+}
+
+pub fn PageFile.read_page(self, number: page.Number, edit into: [u8]) {
+  // A page whose checksum is wrong is never handed on.
+  claim if succeeds { page.is_intact(number, into) }
+
+  if @journal is some(amendments) and amendments.read_page(number, edit into) { return }
+  page.read_from(@file, number, number, edit into)
+}
+
+// Adds a page at the end, which has to be written before it's read or committed.
+pub fn PageFile.add_page(edit self) -> page.Number {
+  number = @page_count
+  @page_count += 1
+  number
+}
+
+pub fn PageFile.write_page(edit self, number: page.Number, edit bytes: [u8]) {
+  require @turn is not none, number < @page_count
+
+  edit draft = @journal else panic("a change has a draft")
+  page.seal(number, edit bytes)
+  draft.write_page(number, bytes)
+}
+
+// How a commit went. Either way, the change is safely on the disk.
+pub type Committed =
+  | applied
+  | left_in_journal(Text)  // holds why. It's read from there, and the next change applies it.
+
+pub fn PageFile.commit(take self) -> Committed {
+  turn = @turn else panic("only a change is committed")
+  edit draft = @journal else panic("a change has a draft")
+  if draft.is_empty() { return :applied }
+
+  draft.write_page(0, header(@page_count))
+  draft.commit(turn.folder)
+  apply(draft, turn.folder, @file) catch e { return :left_in_journal("{e}") }
+  :applied
+}

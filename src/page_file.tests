@@ -1,0 +1,94 @@
+import sim
+import system { FakeDisk }
+
+with Fs, Disk, FileInfo, FileControl = FakeDisk.new()
+
+// Starts a change that fills every page but the header with one byte, and adds a page.
+fn start_filling(filler: u8) -> PageFile {
+  var file = open_to_change("store")
+  _ = file.add_page()
+  for number in 1..file.page_count {
+    var bytes = List.filled(page.size, filler)
+    file.write_page(number, edit bytes)
+  }
+
+  file
+}
+
+// Returns the first byte of each page but the header.
+fn fillers() -> Text {
+  file = open_to_read("store")
+  var found = "", bytes = page.blank()
+  for number in 1..file.page_count {
+    file.read_page(number, edit bytes)
+    found.push_char(Char(bytes[0]))
+  }
+
+  found
+}
+
+test "a change is seen once it's committed" {
+  create("store")
+  expect start_filling('a').commit() == :applied
+  change = start_filling('b')
+  expect fillers() == "a"
+  expect change.commit() == :applied
+  expect fillers() == "bb"
+}
+
+test "a change that's dropped leaves nothing behind" {
+  create("store")
+  _ = start_filling('a')
+  expect fillers() == ""
+  expect io.list_names("store") == ["pages"]
+}
+
+test "a commit that can't be applied is read from the journal, and applied by the next change" {
+  create("store")
+  change = start_filling('a')
+  Fs.free_bytes = page.size + 100  // There's room for the rest of the journal, and no more.
+  expect change.commit() is :left_in_journal(_)
+  expect fillers() == "a"
+
+  Fs.free_bytes = 1_000_000
+  _ = open_to_change("store")
+  expect io.list_names("store") == ["pages"]
+  expect fillers() == "a"
+}
+
+test "a power cut leaves the old pages or the new ones, even if it garbles them" {
+  create("store")
+  _ = start_filling('a').commit()
+  Disk.garbles_torn_writes = true
+  Disk.power_loss_after = each(0..16)
+  is_confirmed = {
+    _ = start_filling('b').commit()
+    true
+  } catch _ {
+    false
+  }
+
+  Disk.restart(each(0..10))
+
+  found = fillers()
+  expect found == "bb" or (found == "a" and not is_confirmed)
+  _ = open_to_change("store")
+  expect fillers() == found
+}
+
+test "what isn't a whole store is refused" {
+  expect open_to_read("store") fails StoreError.no_store
+  expect open_to_change("store") fails StoreError.no_store
+
+  create("store")
+  expect create("store") fails StoreError.already_exists
+
+  _ = start_filling('a').commit()
+  io.open_to_write("store/pages").resize(page.size)
+  expect open_to_read("store") fails StoreError.damaged(_)
+  expect open_to_change("store") fails StoreError.damaged(_)
+
+  io.save("store/pages", "Chapter one, in which a funicular is built")
+  expect open_to_read("store") fails StoreError.unknown_format
+  expect open_to_change("store") fails StoreError.unknown_format
+}
