@@ -1,0 +1,149 @@
+// Lays out several growing arrays of records in one file. A table reads as zeros wherever it hasn't
+// been written, and takes pages from the end of the file as it needs them.
+//
+// Page 1 is a directory, with a byte for each of the pages that follow it that says which table
+// owns it. When a directory is full, the next page starts another.
+import ./cache { Cache }
+import ./failure { damaged }
+import ./page
+import ./page_file { Committed }
+
+// A table's code is how a directory names it, so it can never change.
+pub table Table | code: u8 | record_size: Int {
+  counters      | 1        | 4
+  name_text     | 2        | 1
+  names         | 3        | 12
+  name_buckets  | 4        | 4
+  nodes         | 5        | 16
+  pair_buckets  | 6        | 4
+  rules         | 7        | 20
+}
+
+// Four or eight bytes of each of a table's records, with the lowest first.
+pub data Field { table: Table, offset: Int }
+
+// The records of the table `counters`. A counter's place can never change.
+pub table Counter | place: Int {
+  last_name       | 0
+  last_node       | 1
+  last_rule       | 2
+  free_node       | 3
+  free_rule       | 4
+}
+
+const counter_field = Field { table: :counters, offset: 0 }
+const directory_period = 1 + page.content_size
+
+pub type Tables {
+  cache: Cache,
+  pages: List<List<page.Number>>,  // for each table, its pages in order
+}
+
+// Returns the directory that lists a page, and the page's place in it. That's -1 for a directory.
+fn directory_entry(number: page.Number) -> (page.Number, Int) {
+  require number >= 1
+  claim result.0 % directory_period == 1 and -1 <= result.1 < page.content_size
+  claim number == result.0 + 1 + result.1
+
+  distance = (number - 1) % directory_period
+  (number - distance, Int(distance) - 1)
+}
+
+pub fn Tables.load(take cache: Cache) -> Tables {
+  var pages = List.filled(Table.all.size, List<page.Number>())
+  for number in 1..cache.page_count() {
+    (directory, place) = directory_entry(number)
+    if directory == number { continue }
+
+    code = cache.view(directory, bytes => bytes[place])
+    owner = Table.all.find_where(table => table.code == code)
+      else fail damaged("page {number} belongs to no table")
+    pages[owner].push(number)
+  }
+
+  Tables { cache, pages }
+}
+
+pub fn Tables.commit(take self) -> Committed { @cache.commit() }
+
+pub fn Tables.page_count(self) -> Int { @cache.page_count() }
+
+pub inline fn Tables.get(edit self, field: Field, record: Int) -> u32 {
+  (index, at) = locate(field.table, record)
+  number = @pages[Int(field.table)].get(index) else return 0
+  @cache.view(number, bytes => bytes.load_le32(at + field.offset))
+}
+
+pub inline fn Tables.set(edit self, field: Field, record: Int, value: u32) {
+  (index, at) = locate(field.table, record)
+  number = @page_to_change(field.table, index)
+  @cache.change(number, (edit bytes) => bytes.store_le32(at + field.offset, value))
+}
+
+// Reads a field of eight bytes.
+pub inline fn Tables.get_long(edit self, field: Field, record: Int) -> Size {
+  (index, at) = locate(field.table, record)
+  number = @pages[Int(field.table)].get(index) else return 0
+  Size.of(@cache.view(number, bytes => bytes.load_le64(at + field.offset)))
+    else fail damaged("record {record} of {field.table.name} has an impossible length")
+}
+
+pub inline fn Tables.set_long(edit self, field: Field, record: Int, value: Size) {
+  (index, at) = locate(field.table, record)
+  number = @page_to_change(field.table, index)
+  @cache.change(number, (edit bytes) => bytes.store_le64(at + field.offset, u64(value)))
+}
+
+pub inline fn Tables.counter(edit self, counter: Counter) -> u32 {
+  @get(counter_field, counter.place)
+}
+
+pub inline fn Tables.set_counter(edit self, counter: Counter, value: u32) {
+  @set(counter_field, counter.place, value)
+}
+
+// Adds the bytes of `name_text` from `start` up to `end` to `out`.
+pub fn Tables.read_text(edit self, start: Size, end: Size, edit out: List<u8>) {
+  var position = start
+  while position < end {
+    (index, at) = locate(:name_text, position)
+    number = @pages[Int(Table.name_text)].get(index) else fail damaged("a name's text is missing")
+    size = min(end - position, page.content_size - at)
+    @cache.view(number, bytes => out.extend(bytes[at..at + size]))
+    position += size
+  }
+}
+
+pub fn Tables.write_text(edit self, start: Size, text: [u8]) {
+  var done = 0
+  while done < text.size {
+    (index, at) = locate(:name_text, start + done)
+    number = @page_to_change(:name_text, index)
+    size = min(text.size - done, page.content_size - at)
+    @cache.change(number, (edit bytes) => bytes[at..at + size].copy_from(text[done..done + size]))
+    done += size
+  }
+}
+
+// Returns which of a table's pages a record is in, and where it starts there.
+inline fn locate(table: Table, record: Int) -> (Int, Int) {
+  require record >= 0
+  claim 0 <= result.1 and result.1 + table.record_size <= page.content_size
+
+  per_page = page.content_size / table.record_size
+  (record / per_page, record % per_page * table.record_size)
+}
+
+inline fn Tables.page_to_change(edit self, table: Table, index: Int) -> page.Number {
+  while @pages[Int(table)].size <= index { @add_page(table) }
+  @pages[Int(table)][index]
+}
+
+fn Tables.add_page(edit self, table: Table) {
+  var number = @cache.add_page()
+  if directory_entry(number).0 == number { number = @cache.add_page() }
+
+  (directory, place) = directory_entry(number)
+  @cache.change(directory, (edit bytes) => bytes[place] = table.code)
+  @pages[Int(table)].push(number)
+}
