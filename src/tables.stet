@@ -4,7 +4,7 @@
 // Page 1 is a directory, with a byte for each of the pages that follow it that says which table
 // owns it. When a directory is full, the next page starts another.
 import ./cache { Cache }
-import ./failure { damaged }
+import ./failure { StoreError, damaged }
 import ./page
 import ./page_file { Committed }
 
@@ -30,6 +30,10 @@ pub table Counter | place: Int {
   free_node       | 3
   free_rule       | 4
 }
+
+// A link to a record spends one of its 32 bits on saying which table the record is in.
+pub const max_id = (1 << 31) - 1
+pub type Id = u32 where it <= max_id
 
 const counter_field = Field { table: :counters, offset: 0 }
 const directory_period = 1 + page.content_size
@@ -94,12 +98,25 @@ pub inline fn Tables.set_long(edit self, field: Field, record: Int, value: Size)
   @cache.change(number, (edit bytes) => bytes.store_le64(at + field.offset, u64(value)))
 }
 
-pub inline fn Tables.counter(edit self, counter: Counter) -> u32 {
-  @get(counter_field, counter.place)
+pub inline fn Tables.counter(edit self, counter: Counter) -> Id {
+  @get_id(counter_field, counter.place)
 }
 
-pub inline fn Tables.set_counter(edit self, counter: Counter, value: u32) {
+pub inline fn Tables.set_counter(edit self, counter: Counter, value: Id) {
   @set(counter_field, counter.place, value)
+}
+
+// Reads a field that holds an id.
+pub inline fn Tables.get_id(edit self, field: Field, record: Int) -> Id {
+  Id.of(@get(field, record))
+    else fail damaged("record {record} of {field.table.name} has an impossible id")
+}
+
+// Returns an id that hasn't been used before, given the counter that holds the last one.
+pub fn Tables.new_id(edit self, last_id: Counter) -> Id {
+  id = Id.of(Int(@counter(last_id)) + 1) else fail StoreError.full
+  @set_counter(last_id, id)
+  id
 }
 
 // Adds the bytes of `name_text` from `start` up to `end` to `out`.

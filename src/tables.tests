@@ -44,3 +44,10 @@ test "a table can outgrow the first directory" {
   expect tables.get_long(field, far) == 1 << 40 and tables.get_long(field, far - 1) == 0
   expect tables.counter(:last_rule) == 7
 }
+
+test "a table that has used its last id is full" {
+  var tables = new_tables()
+  tables.set_counter(:last_node, max_id - 1)
+  expect tables.new_id(:last_node) == max_id
+  expect tables.new_id(:last_node) fails StoreError.full
+}

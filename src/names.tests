@@ -1,0 +1,22 @@
+import system { FakeDisk }
+import ./samples { new_tables }
+
+with Fs, Disk, FileInfo, FileControl = FakeDisk.new()
+
+test "each name gets one number, and reads back" (given: List<List<u8>>) {
+  var tables = new_tables(), model = List<List<u8>>()
+  for name in given + given {
+    expect (find(edit tables, name) is none) == not model.has(name)
+    model.push_unique(name)
+    event = find_or_add(edit tables, name)
+    expect model[Int(event) - 1] == name and name_of(edit tables, event) == name
+  }
+
+  expect count(edit tables) == model.size
+}
+
+test "names are still found after the tables have grown by several pages" {
+  var tables = new_tables(cache_pages: 4)
+  for i in 1..=1500 { expect Int(find_or_add(edit tables, "door-{i}")) == i }
+  for i in 1..=1500 { expect find(edit tables, "door-{i}") == Event(u32(i)) }
+}
