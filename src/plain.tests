@@ -1,0 +1,47 @@
+// The spec's rules, checked in a slow and obvious way on a grammar that's written out in full.
+
+pub type Item = word(Text) | rule(Int)
+
+// Each rule's body. Rule 0 is the top one.
+pub type Bodies = Map<Int, List<Item>>
+
+pub fn expand(bodies: Bodies, rule: Int) -> List<Text> {
+  var events = List<Text>()
+  for item in bodies[rule] {
+    match item {
+      :word(word) => events.push(word)
+      :rule(inner) => events.append(expand(bodies, inner))
+    }
+  }
+
+  events
+}
+
+pub fn has_repeated_pair(bodies: Bodies) -> Bool {
+  var first_seen = Map<(Item, Item), (Int, Int)>()
+  for rule, body in bodies {
+    for at in 1..body.size {
+      (seen_in, seen_at) = first_seen.get_or_insert((body[at - 1], body[at]), (rule, at))
+      if seen_in != rule or at - seen_at > 1 { return true }
+    }
+  }
+
+  false
+}
+
+pub fn has_underused_rule(bodies: Bodies) -> Bool {
+  items = bodies.values().flat_map(body => copy body)
+  bodies.any((rule, _) => rule != 0 and items.count(item => item == :rule(rule)) < 2)
+}
+
+pub fn expect_grammar_of(bodies: Bodies, events: [Text]) {
+  expect expand(bodies, 0) == events
+  expect not has_repeated_pair(bodies)
+  expect not has_underused_rule(bodies)
+}
+
+const a = Item.word("a")
+
+expect not has_repeated_pair(Map.of_pairs([(0, [a, a, a])]))
+expect has_repeated_pair(Map.of_pairs([(0, [a, a, a, a])]))
+expect has_underused_rule(Map.of_pairs([(0, [Item.rule(1), a]), (1, [a, a])]))
