@@ -3,6 +3,7 @@ import ./cache { Cache }
 import ./grammar { Grammar }
 import ./page_file
 import ./sequitur { Appender }
+import ./stretch { Stretch }
 import ./tables { Tables }
 
 pub fn new_tables(cache_pages: Int = 64) -> Tables {
@@ -41,4 +42,10 @@ pub fn stream_of(pieces: [Piece]) -> List<Text> {
   }
 
   events
+}
+
+// Returns some stretch of a stream of this size.
+pub fn pick_stretch(size: Size, from: u16, count: u16) -> Stretch {
+  start = Int(from) % (size + 1)
+  Stretch { from: start, count: Int(count) % (size - start + 1) }
 }
