@@ -5,10 +5,10 @@ import splitmix
 import ./failure { damaged }
 import ./hash_index { Index }
 import ./names { Event }
-import ./tables { Field, Id, Tables }
+import ./tables { Field, Id, Tables, max_id }
 
-pub type Node = distinct u32
-pub type Rule = distinct u32
+pub type Node = distinct u32 where it <= max_id
+pub type Rule = distinct u32 where it <= max_id
 pub type Symbol = event(Event) | rule(Rule)
 pub type Pair = (Symbol, Symbol)
 pub type Link = node(Node) | end(Rule)

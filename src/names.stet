@@ -2,9 +2,9 @@
 // `name_text`, and a name's record says where it ends.
 import xxh
 import ./hash_index { Index }
-import ./tables { Field, Id, Tables }
+import ./tables { Field, Id, Tables, max_id }
 
-pub type Event = distinct u32
+pub type Event = distinct u32 where it <= max_id
 
 const text_end = Field { table: :names, offset: 0 }
 
