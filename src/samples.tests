@@ -1,4 +1,5 @@
 // Helpers that several modules' tests share. They need a fake disk.
+import random
 import ./cache { Cache }
 import ./grammar { Grammar }
 import ./page_file
@@ -48,4 +49,21 @@ pub fn stream_of(pieces: [Piece]) -> List<Text> {
 pub fn pick_stretch(size: Size, from: u16, count: u16) -> Stretch {
   start = Int(from) % (size + 1)
   Stretch { from: start, count: Int(count) % (size - start + 1) }
+}
+
+// Makes up a stream in which long stretches of noise are repeated, so that it has long rules.
+pub fn long_stream(seed: u64, size: Size) -> List<Text> {
+  var rng = random.new(seed), events = List<Text>()
+  while events.size < size {
+    run = 1 + rng.below(size / 4)
+    if events.size > 0 and rng.below(2) == 0 {
+      start = rng.below(events.size)
+      for i in 0..run { events.push(copy events[start + i]) }
+    } else {
+      for _ in 0..run { events.push("e{rng.below(40)}") }
+    }
+  }
+
+  events.truncate(size)
+  events
 }

@@ -7,15 +7,25 @@
 import ./failure { damaged }
 import ./grammar { Grammar, Link, Node, Pair, Rule, top }
 import ./names
+import ./shortcuts
 
 pub type Appender {
   grammar: Grammar,
   pending: List<Node> = [],  // may also hold nodes that have since been listed or freed
+  grown: Set<Rule> = Set(),  // the rules that have gained nodes, apart from the top one
 }
 
 pub fn Appender.new(take grammar: Grammar) -> Appender { Appender { grammar } }
 
-pub fn Appender.finish(take self) -> Grammar { @grammar }
+// Returns the grammar, ready to be committed.
+pub fn Appender.finish(take self) -> Grammar {
+  shortcuts.complete(edit @grammar, top)
+  for rule in @grown {
+    if @grammar.uses(rule) > 0 { shortcuts.complete(edit @grammar, rule) }
+  }
+
+  @grammar
+}
 
 pub fn Appender.append(edit self, name: [u8]) {
   node = @grammar.new_node(:event(names.find_or_add(edit @grammar.tables, name)))
@@ -52,8 +62,8 @@ fn Appender.settle(edit self, node: Node) {
   @replace_pair(node, rule)
 
   // Only the pair's own symbols have lost a use, and a last use of either is in this rule's body.
-  @dissolve_if_used_once(@grammar.first(rule))
-  @dissolve_if_used_once(@grammar.last(rule))
+  @dissolve_if_used_once(@grammar.first(rule), rule)
+  @dissolve_if_used_once(@grammar.last(rule), rule)
 }
 
 // Returns the rule whose whole body is the pair that starts at a node, unless that's the top one.
@@ -65,6 +75,7 @@ fn Appender.rule_of_just(edit self, node: Node) -> Rule? {
 // Makes a rule of the pair that starts at a node, and uses it there.
 fn Appender.make_rule(edit self, node: Node, pair: Pair) -> Rule {
   rule = @grammar.new_rule(pair)
+  @grown.add(rule)
   @mark_pending(@grammar.first(rule))
   @replace_pair(node, rule)
   rule
@@ -80,14 +91,14 @@ fn Appender.replace_pair(edit self, node: Node, rule: Rule) {
 
   @grammar.set_symbol(node, :rule(rule))
   @grammar.join(:node(node), @grammar.next(second))
-  @grammar.free_node(second)
+  @free_node(second)
 
   @pending.push(node)
   @mark_pending(before)
 }
 
-// If a node is the only use of a rule, links that rule's body into its place.
-fn Appender.dissolve_if_used_once(edit self, link: Link) {
+// If a node at one end of `parent` is the only use of a rule, links that rule's body in its place.
+fn Appender.dissolve_if_used_once(edit self, link: Link, parent: Rule) {
   :node(node) = link else fail damaged("a rule has no body")
   :rule(rule) = @grammar.symbol(node) else return
   if @grammar.uses(rule) > 1 { return }
@@ -98,9 +109,15 @@ fn Appender.dissolve_if_used_once(edit self, link: Link) {
 
   @grammar.join(before, @grammar.first(rule))
   @grammar.join(last, @grammar.next(node))
-  @grammar.free_node(node)
+  @free_node(node)
   @grammar.free_rule(rule)
+  @grown.add(parent)
 
   @mark_pending(last)
   @mark_pending(before)
+}
+
+fn Appender.free_node(edit self, node: Node) {
+  shortcuts.bypass(edit @grammar, node)
+  @grammar.free_node(node)
 }

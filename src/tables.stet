@@ -17,6 +17,10 @@ pub table Table | code: u8 | record_size: Int {
   nodes         | 5        | 16
   pair_buckets  | 6        | 4
   rules         | 7        | 20
+  lane_1        | 8        | 16
+  lane_2        | 9        | 16
+  lane_3        | 10       | 16
+  lane_4        | 11       | 16
 }
 
 // Four or eight bytes of each of a table's records, with the lowest first.

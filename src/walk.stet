@@ -1,8 +1,9 @@
 // Goes through a stretch of a rule's expansion, and opens only the rules that it has to. It keeps
 // its own stack, since rules can be nested deeply.
 import ./failure { damaged }
-import ./grammar { Grammar, Link, Node, Rule, Symbol }
+import ./grammar { Grammar, Link, Rule, Symbol }
 import ./names { Event }
+import ./shortcuts
 import ./stretch { Stretch }
 
 pub type Walk {
@@ -13,30 +14,18 @@ pub type Walk {
 pub fn Walk.new(edit grammar: Grammar, rule: Rule, stretch: Stretch) -> Walk {
   var resume_at = List<Link>(), inside = rule, offset = stretch.from
   while stretch.count > 0 {
-    (node, start) = seek(edit grammar, inside, offset)
+    shortcuts.Place { node, start } = shortcuts.seek(edit grammar, inside, offset)
     if start == offset {
       resume_at.push(:node(node))
       break
     }
 
-    :rule(inner) = grammar.symbol(node) else panic("only a rule has more than one event")
+    :rule(inner) = grammar.symbol(node) else fail damaged("rule {inside} has the wrong length")
     resume_at.push(grammar.next(node))
     (inside, offset) = (inner, offset - start)
   }
 
   Walk { resume_at, remaining: stretch.count }
-}
-
-// Returns the node of a rule that covers this offset, and the offset at which it starts.
-fn seek(edit grammar: Grammar, rule: Rule, offset: Size) -> (Node, Size) {
-  var link = grammar.first(rule), start = 0
-  while link is :node(node) {
-    end = start + grammar.length(grammar.symbol(node))
-    if end > offset { return (node, start) }
-    (link, start) = (grammar.next(node), end)
-  }
-
-  fail damaged("rule {rule} is shorter than its record says")
 }
 
 pub fn Walk.next_event(edit self, edit grammar: Grammar) -> Event? {
