@@ -6,9 +6,13 @@ import ./grammar { Grammar, top }
 import ./names
 import ./page_file { PageFile }
 import ./sequitur { Appender }
-import ./stretch
+import ./stretch { Stretch }
 import ./tables { Tables }
+import ./tally { Tally }
 import ./walk { Walk }
+
+// The stretch that a command is asked about, which runs to the end if it has no count.
+pub data Range { from: Size, count: Size? }
 
 pub data Store { folder: Path, cache_pages: Capacity }
 
@@ -20,6 +24,10 @@ fn Store.load(self, take file: PageFile) -> Grammar {
 }
 
 fn Store.open_to_read(self) -> Grammar { @load(page_file.open_to_read(@folder)) }
+
+fn Range.within(self, edit grammar: Grammar) -> Stretch {
+  stretch.within(grammar.event_count(), @from, @count)
+}
 
 pub fn Store.init(self) { page_file.create(@folder) }
 
@@ -51,9 +59,9 @@ pub fn Store.append(self, take input: io.Reader, at: Size?) {
   Console.print("appended {count.with_noun("event", "events")}, for a total of {start + count}")
 }
 
-pub fn Store.print_events(self, from: Size, count: Size?) {
+pub fn Store.print_events(self, range: Range) {
   var grammar = @open_to_read()
-  wanted = stretch.within(grammar.event_count(), from, count)
+  wanted = range.within(edit grammar)
   var walk = Walk(edit grammar, top, wanted), line = List<u8>()
   io.with_stdout(print => {
     while walk.next_event(edit grammar) is some(event) {
@@ -63,4 +71,26 @@ pub fn Store.print_events(self, from: Size, count: Size?) {
       print(line)
     }
   })
+}
+
+// Prints how often each kind of event occurs, with the commonest first.
+pub fn Store.print_counts(self, range: Range) {
+  var grammar = @open_to_read(), rows = List<(Size, List<u8>)>()
+  wanted = range.within(edit grammar)
+  for event, times in Tally.of(edit grammar, wanted).events {
+    rows.push((times, names.name_of(edit grammar.tables, event)))
+  }
+
+  rows.sort_by(((times, name)) => (-times, name[..]))
+  io.with_stdout(print => for (times, name) in rows { print(concat(["{times}\t", name, "\n"])) })
+}
+
+pub fn Store.print_count_of(self, range: Range, name: [u8]) {
+  var grammar = @open_to_read(), times = 0
+  wanted = range.within(edit grammar)
+  if names.find(edit grammar.tables, name) is some(event) {
+    times = Tally.of(edit grammar, wanted).events.get(event) else 0
+  }
+
+  Console.print("{times}")
 }

@@ -3,7 +3,7 @@ import cli
 import io
 import system
 import ./cache { Capacity }
-import ./commands { NotTheEnd, Store }
+import ./commands { NotTheEnd, Range, Store }
 import ./failure { StoreError }
 import ./stretch { PastTheEnd }
 
@@ -16,17 +16,25 @@ data Options {
 type Command =
   | init(store: cli.File)                             // make an empty store
   | append(store: cli.File, file: cli.File?, Append)  // commit each line of input as an event
-  | read(store: cli.File, Range)                      // print events, one on each line
+  | read(store: cli.File, Read)                       // print events, one on each line
+  | count(store: cli.File, Count)                     // count each kind of event
 
 data Append {
   at: Size?,  // refuse unless the store has exactly this many events, so that a retry is safe
 }
 
-data Range {
+data Read {
   from: Size = 0,  // the first position, counting from 0
   count: Size?,    // how many events, if not all the rest
 }
 
+data Count {
+  from: Size = 0,  // the first position, counting from 0
+  count: Size?,    // how many events, if not all the rest
+  event: Text?,    // print just the number of events with this name
+}
+
+Count is cli.Cli { event as "--event NAME" }
 Options is cli.Cli { command as "COMMAND" }
 
 fn Options.store(self, folder: cli.File) -> Store {
@@ -38,7 +46,11 @@ fn run(options: Options) {
     :init(folder) => options.store(folder).init()
     :append(folder, file, append) =>
       options.store(folder).append(io.reader_or_stdin(file?.path()), append.at)
-    :read(folder, range) => options.store(folder).print_events(range.from, range.count)
+    :read(folder, Read { from, count }) => options.store(folder).print_events(Range { from, count })
+    :count(folder, Count { from, count, event: none }) =>
+      options.store(folder).print_counts(Range { from, count })
+    :count(folder, Count { from, count, event: some(name) }) =>
+      options.store(folder).print_count_of(Range { from, count }, system.raw_name_bytes(name))
   }
 }
 

@@ -38,6 +38,17 @@ test "events are appended from a file or from standard input, and read back" wit
   })
 }
 
+test "events are counted, with the commonest first and ties by name" with scenarios {
+  with_store(() => {
+    expect output("count s") == ""
+    _ = output("append s", "{trip.repeat(3)}brake-on\n")
+    expect output("count s") == "4\tbrake-on\n3\tbell\n3\tbrake-off\n3\tdoor-close\n3\tdoor-open\n"
+    expect output("count s --from 4 --count 2") == "1\tdoor-close\n1\tdoor-open\n"
+    expect output("count s --event bell --from 2") == "2\n"
+    expect output("count s --event whistle") == "0\n"
+  })
+}
+
 test "every byte of a line is kept" with scenarios {
   odd = "\u{feff}a\r\n\n \n\t\u{0}é\n{"x".repeat(10_000)}\n"
   with_store(() => {
@@ -62,6 +73,7 @@ test "the commands agree with a plain list" (
     _ = output("append s", as_lines(events[cut..]))
     expect output("read s") == as_lines(events)
     expect output("read s {range}") == as_lines(wanted)
+    expect output("count s {range} --event b") == "{wanted.count(event => event == "b")}\n"
   })
 }
 
@@ -85,6 +97,7 @@ test "each refusal has its message and exit code" with scenarios {
     past_the_end = failure(1, "that goes past the end, which is at 5")
     expect run_command("read s --from 6") == past_the_end
     expect run_command("read s --from 3 --count 3") == past_the_end
+    expect run_command("count s --count 6 --event whistle") == past_the_end
     expect run_command("read s --from -1").exit_code == 2
     expect run_command("--cache-pages 0 read s").exit_code == 2
     expect output("read s") == trip

@@ -17,6 +17,25 @@ pub fn expand(bodies: Bodies, rule: Int) -> List<Text> {
   events
 }
 
+// Lists each rule that's passed through in expanding this one, with the positions where it starts
+// and ends.
+pub fn passages(bodies: Bodies, rule: Int, start: Int) -> List<(Int, Int, Int)> {
+  var found = List<(Int, Int, Int)>(), at = start
+  for item in bodies[rule] {
+    match item {
+      :word(_) => at += 1
+      :rule(inner) => {
+        end = at + expand(bodies, inner).size
+        found.push((inner, at, end))
+        found.append(passages(bodies, inner, at))
+        at = end
+      }
+    }
+  }
+
+  found
+}
+
 pub fn has_repeated_pair(bodies: Bodies) -> Bool {
   var first_seen = Map<(Item, Item), (Int, Int)>()
   for rule, body in bodies {

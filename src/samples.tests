@@ -1,8 +1,10 @@
 // Helpers that several modules' tests share. They need a fake disk.
 import random
 import ./cache { Cache }
-import ./grammar { Grammar }
+import ./grammar { Grammar, Rule }
+import ./names
 import ./page_file
+import ./plain { Bodies, Item }
 import ./sequitur { Appender }
 import ./stretch { Stretch }
 import ./tables { Tables }
@@ -66,4 +68,26 @@ pub fn long_stream(seed: u64, size: Size) -> List<Text> {
 
   events.truncate(size)
   events
+}
+
+// Writes out every rule that has been made and not freed, whether or not the top one leads to it.
+pub fn bodies_of(edit grammar: Grammar) -> Bodies {
+  var bodies = Bodies()
+  for id in 0..=grammar.tables.counter(:last_rule) {
+    if id != 0 and grammar.uses(Rule(id)) == 0 { continue }
+
+    var body = List<Item>(), link = grammar.first(Rule(id))
+    while link is :node(node) {
+      body.push(match grammar.symbol(node) {
+        :event(event) => :word(names.name_of(edit grammar.tables, event).utf8_lossy())
+        :rule(rule) => :rule(Int(rule))
+      })
+
+      link = grammar.next(node)
+    }
+
+    bodies[Int(id)] = body
+  }
+
+  bodies
 }

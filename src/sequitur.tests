@@ -1,31 +1,8 @@
 import system { FakeDisk }
-import ./grammar { Symbol }
-import ./plain { Bodies, Item, expect_grammar_of }
-import ./samples { Piece, appended, letters, new_tables, open_tables, stream_of }
+import ./plain { Bodies, expect_grammar_of }
+import ./samples { Piece, appended, bodies_of, letters, new_tables, open_tables, stream_of }
 
 with Fs, Disk, FileInfo, FileControl = FakeDisk.new()
-
-// Writes out every rule that has been made and not freed, whether or not the top one leads to it.
-fn bodies_of(edit grammar: Grammar) -> Bodies {
-  var bodies = Bodies()
-  for id in 0..=grammar.tables.counter(:last_rule) {
-    if id != 0 and grammar.uses(Rule(id)) == 0 { continue }
-
-    var body = List<Item>(), link = grammar.first(Rule(id))
-    while link is :node(node) {
-      body.push(match grammar.symbol(node) {
-        :event(event) => :word(names.name_of(edit grammar.tables, event).utf8_lossy())
-        :rule(rule) => :rule(Int(rule))
-      })
-
-      link = grammar.next(node)
-    }
-
-    bodies[Int(id)] = body
-  }
-
-  bodies
-}
 
 // Shows the top rule, with each other one in brackets.
 fn outline(bodies: Bodies, rule: Int) -> Text {
