@@ -4,7 +4,9 @@ import system
 import ./cache { Cache, Capacity }
 import ./grammar { Grammar, top }
 import ./names
+import ./notation
 import ./page_file { PageFile }
+import ./routines
 import ./sequitur { Appender }
 import ./stretch { Stretch }
 import ./tables { Tables }
@@ -93,4 +95,50 @@ pub fn Store.print_count_of(self, range: Range, name: [u8]) {
   }
 
   Console.print("{times}")
+}
+
+// Which routines to list, and how many events to show of each.
+pub data Listing { top: Size, min_length: Size, show: Size }
+
+pub fn Store.print_routines(self, range: Range, listing: Listing) {
+  var grammar = @open_to_read()
+  wanted = range.within(edit grammar)
+  found = routines.find_all(edit grammar, wanted)
+  io.with_stdout(print => {
+    print("rule\ttimes\tlength\tfirst\tevents\n")
+    for routine in routines.commonest(found, listing.min_length, listing.top) {
+      print(notation.rule_label(routine.rule))
+      print("\t{routine.times}\t{routine.length}\t{routine.first_at}")
+
+      shown = Stretch { from: 0, count: min(routine.length, listing.show) }
+      var walk = Walk(edit grammar, routine.rule, shown), separator = "\t"
+      while walk.next_event(edit grammar) is some(event) {
+        print(separator)
+        print(notation.symbol_label(edit grammar, :event(event)))
+        separator = " "
+      }
+
+      if shown.count < routine.length { print(separator + notation.ellipsis) }
+      print("\n")
+    }
+  })
+}
+
+// Prints each rule's body, starting with the top one's.
+pub fn Store.print_rules(self) {
+  var grammar = @open_to_read()
+  io.with_stdout(
+    print => for rule in grammar.rules() {
+      print("{notation.rule_label(rule)} =")
+      var link = grammar.first(rule)
+      while link is :node(node) {
+        symbol = grammar.symbol(node)
+        print(" ")
+        print(notation.symbol_label(edit grammar, symbol))
+        link = grammar.next(node)
+      }
+
+      print("\n")
+    }
+  )
 }

@@ -94,6 +94,16 @@ pub fn Grammar.last(edit self, rule: Rule) -> Link {
 // The number of nodes whose symbol is this rule.
 pub fn Grammar.uses(edit self, rule: Rule) -> u32 { @tables.get(rule_uses, Int(rule)) }
 
+// Returns every rule that isn't free, starting with the top one.
+pub fn Grammar.rules(edit self) -> List<Rule> {
+  var rules: List<Rule> = [top]
+  for id in 1..=@tables.counter(:last_rule) {
+    if @uses(Rule(id)) > 0 { rules.push(Rule(id)) }
+  }
+
+  rules
+}
+
 // The number of events that a symbol expands to.
 pub fn Grammar.length(edit self, symbol: Symbol) -> Size {
   match symbol {

@@ -3,7 +3,7 @@ import cli
 import io
 import system
 import ./cache { Capacity }
-import ./commands { NotTheEnd, Range, Store }
+import ./commands { Listing, NotTheEnd, Range, Store }
 import ./failure { StoreError }
 import ./stretch { PastTheEnd }
 
@@ -18,6 +18,8 @@ type Command =
   | append(store: cli.File, file: cli.File?, Append)  // commit each line of input as an event
   | read(store: cli.File, Read)                       // print events, one on each line
   | count(store: cli.File, Count)                     // count each kind of event
+  | routines(store: cli.File, Routines)               // list the commonest routines
+  | rules(store: cli.File)                            // print every rule as it's stored
 
 data Append {
   at: Size?,  // refuse unless the store has exactly this many events, so that a retry is safe
@@ -32,6 +34,14 @@ data Count {
   from: Size = 0,  // the first position, counting from 0
   count: Size?,    // how many events, if not all the rest
   event: Text?,    // print just the number of events with this name
+}
+
+data Routines {
+  from: Size = 0,        // the first position, counting from 0
+  count: Size?,          // how many events, if not all the rest
+  top: Size = 10,        // how many routines to list
+  min_length: Size = 2,  // leave out routines with fewer events than this
+  show: Size = 12,       // how many events to show of each
 }
 
 Count is cli.Cli { event as "--event NAME" }
@@ -51,6 +61,9 @@ fn run(options: Options) {
       options.store(folder).print_counts(Range { from, count })
     :count(folder, Count { from, count, event: some(name) }) =>
       options.store(folder).print_count_of(Range { from, count }, system.raw_name_bytes(name))
+    :routines(folder, Routines { from, count, top, min_length, show }) =>
+      options.store(folder).print_routines(Range { from, count }, Listing { top, min_length, show })
+    :rules(folder) => options.store(folder).print_rules()
   }
 }
 

@@ -1,5 +1,6 @@
 // These tests run the real main on a simulated machine.
 import server/scenarios { CommandResult, read_file_bytes, run_command, start_command, write_file }
+import ./plain { expect_grammar_of, parse_rules }
 import ./samples { Piece, pick_stretch, stream_of }
 
 const trip = "door-close\nbell\nbrake-off\nbrake-on\ndoor-open\n"
@@ -49,6 +50,23 @@ test "events are counted, with the commonest first and ties by name" with scenar
   })
 }
 
+test "routines are listed, and the rules behind them" with scenarios {
+  heading = "rule\ttimes\tlength\tfirst\tevents\n"
+  with_store(() => {
+    expect output("rules s") == "#0 =\n" and output("routines s") == heading
+
+    _ = output("append s", "a\nb\nc\nd d\nb\nc\na\nb\nc\nd d\n")
+    expect output("rules s") == "#0 = #3 #1 #3\n#1 = b c\n#3 = a #1 \"d d\"\n"
+
+    (short, long) = ("#1\t3\t2\t1\tb c\n", "#3\t2\t4\t0\ta b c \"d d\"\n")
+    expect output("routines s") == heading + short + long
+    expect output("routines s --top 1") == heading + short
+    expect output("routines s --min-length 3") == heading + long
+    expect output("routines s --min-length 3 --show 2") == "{heading}#3\t2\t4\t0\ta b ...\n"
+    expect output("routines s --from 2 --count 7") == "{heading}#1\t2\t2\t4\tb c\n"
+  })
+}
+
 test "every byte of a line is kept" with scenarios {
   odd = "\u{feff}a\r\n\n \n\t\u{0}é\n{"x".repeat(10_000)}\n"
   with_store(() => {
@@ -71,6 +89,7 @@ test "the commands agree with a plain list" (
   with_store(() => {
     _ = output("append s", as_lines(events[..cut]))
     _ = output("append s", as_lines(events[cut..]))
+    expect_grammar_of(parse_rules(output("rules s")), events)
     expect output("read s") == as_lines(events)
     expect output("read s {range}") == as_lines(wanted)
     expect output("count s {range} --event b") == "{wanted.count(event => event == "b")}\n"

@@ -5,6 +5,22 @@ pub type Item = word(Text) | rule(Int)
 // Each rule's body. Rule 0 is the top one.
 pub type Bodies = Map<Int, List<Item>>
 
+// Reads what the command `rules` prints, if no name in it is quoted.
+pub fn parse_rules(printed: Str) -> Bodies {
+  var bodies = Bodies()
+  for line in printed.lines() {
+    words = line.words().list()
+    :rule(rule) = parse_item(words[0]) else panic("a line starts with its rule")
+    bodies[rule] = words[2..].map(word => parse_item(word))
+  }
+
+  bodies
+}
+
+fn parse_item(word: Str) -> Item {
+  if word.strip_prefix("#")?.to_int() is some(rule) { :rule(rule) } else { :word(word) }
+}
+
 pub fn expand(bodies: Bodies, rule: Int) -> List<Text> {
   var events = List<Text>()
   for item in bodies[rule] {

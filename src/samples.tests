@@ -1,7 +1,7 @@
 // Helpers that several modules' tests share. They need a fake disk.
 import random
 import ./cache { Cache }
-import ./grammar { Grammar, Rule }
+import ./grammar { Grammar }
 import ./names
 import ./page_file
 import ./plain { Bodies, Item }
@@ -73,10 +73,8 @@ pub fn long_stream(seed: u64, size: Size) -> List<Text> {
 // Writes out every rule that has been made and not freed, whether or not the top one leads to it.
 pub fn bodies_of(edit grammar: Grammar) -> Bodies {
   var bodies = Bodies()
-  for id in 0..=grammar.tables.counter(:last_rule) {
-    if id != 0 and grammar.uses(Rule(id)) == 0 { continue }
-
-    var body = List<Item>(), link = grammar.first(Rule(id))
+  for id in grammar.rules() {
+    var body = List<Item>(), link = grammar.first(id)
     while link is :node(node) {
       body.push(match grammar.symbol(node) {
         :event(event) => :word(names.name_of(edit grammar.tables, event).utf8_lossy())

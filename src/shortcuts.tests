@@ -37,11 +37,9 @@ test "after each append, every shortcut leads to the next node in its lane" (see
   var grammar = Grammar { tables: new_tables() }
   for batch in long_stream(seed, 900).chunks(300) {
     grammar = appended(grammar, batch)
-    for id in 0..=grammar.tables.counter(:last_rule) {
-      if id != 0 and grammar.uses(Rule(id)) == 0 { continue }
-
-      places = plain_places(edit grammar, Rule(id))
-      for place in places { expect seek(edit grammar, Rule(id), place.start) == place }
+    for rule in grammar.rules() {
+      places = plain_places(edit grammar, rule)
+      for place in places { expect seek(edit grammar, rule, place.start) == place }
       for lane in 0..lane_count {
         in_lane = places.filter(place => height(place.node) > lane)
         for i, place in in_lane {
