@@ -1,10 +1,12 @@
 // What each command does with a store, and what it prints.
 import io
 import system
+import ./audit
 import ./cache { Cache, Capacity }
 import ./grammar { Grammar, top }
 import ./names
 import ./notation
+import ./page
 import ./page_file { PageFile }
 import ./routines
 import ./sequitur { Appender }
@@ -141,4 +143,21 @@ pub fn Store.print_rules(self) {
       print("\n")
     }
   )
+}
+
+pub fn Store.print_stats(self) {
+  var grammar = @open_to_read()
+  Console.print("events\t{grammar.event_count()}")
+  Console.print("kinds\t{names.count(edit grammar.tables)}")
+  Console.print("rules\t{grammar.count_rules()}")
+  Console.print("symbols\t{grammar.count_nodes()}")
+  Console.print("bytes\t{grammar.tables.page_count() * page.size}")
+}
+
+pub fn Store.check(self) {
+  claim before Console.print(_) { audit.verify returned _ }
+
+  var grammar = @open_to_read()
+  audit.verify(edit grammar)
+  Console.print("ok")
 }

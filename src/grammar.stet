@@ -5,7 +5,7 @@ import splitmix
 import ./failure { damaged }
 import ./hash_index { Index }
 import ./names { Event }
-import ./tables { Field, Id, Tables, max_id }
+import ./tables { Counter, Field, Tables, max_id }
 
 pub type Node = distinct u32 where it <= max_id
 pub type Rule = distinct u32 where it <= max_id
@@ -229,4 +229,31 @@ pub fn Grammar.unlist(edit self, node: Node) {
   bucket = pair_index.bucket_of(edit @tables, hash(listed_pair(edit @tables, node)))
   pair_index.remove(edit @tables, bucket, u32(node))
   @tables.set(node_chain, Int(node), not_listed)
+}
+
+pub fn Grammar.count_listed(edit self) -> Int { pair_index.count_entries(edit @tables) }
+
+// The number of nodes that have been made and aren't free.
+pub fn Grammar.count_nodes(edit self) -> Int {
+  var count = Int(@tables.counter(:last_node)), id = @tables.counter(:free_node)
+  while id != 0 {
+    if count == 0 or not @is_free(Node(id)) or @is_listed(Node(id)) {
+      fail damaged("the list of free nodes is broken")
+    }
+
+    (count, id) = (count - 1, @tables.get_id(node_next, id))
+  }
+
+  count
+}
+
+// The same for rules, apart from the top one.
+pub fn Grammar.count_rules(edit self) -> Int {
+  var count = Int(@tables.counter(:last_rule)), id = @tables.counter(:free_rule)
+  while id != 0 {
+    if count == 0 or @uses(Rule(id)) > 0 { fail damaged("the list of free rules is broken") }
+    (count, id) = (count - 1, @tables.get_id(rule_first, id))
+  }
+
+  count
 }

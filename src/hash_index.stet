@@ -132,3 +132,21 @@ pub fn Index.add_record<E>(
 
   new_id
 }
+
+// Counts the records in the index, and fails if a chain goes round in a circle or out of the table.
+pub fn Index.count_entries(self, edit tables: Tables) -> Int {
+  last_id = tables.counter(@last_id)
+  if last_id > tables.capacity(@chain.table) { fail damaged("{@chain.table.name} is cut short") }
+
+  var count = 0
+  for bucket in 0..=last_id {
+    var id = tables.get_id(@bucket, bucket)
+    while id != no_record {
+      count += 1
+      if id > last_id or count > last_id { fail damaged("{@bucket.table.name} has a broken chain") }
+      id = tables.get_id(@chain, id)
+    }
+  }
+
+  count
+}

@@ -20,6 +20,8 @@ type Command =
   | count(store: cli.File, Count)                     // count each kind of event
   | routines(store: cli.File, Routines)               // list the commonest routines
   | rules(store: cli.File)                            // print every rule as it's stored
+  | stats(store: cli.File)                            // print the store's sizes
+  | check(store: cli.File)                            // verify every page, rule and index
 
 data Append {
   at: Size?,  // refuse unless the store has exactly this many events, so that a retry is safe
@@ -64,6 +66,8 @@ fn run(options: Options) {
     :routines(folder, Routines { from, count, top, min_length, show }) =>
       options.store(folder).print_routines(Range { from, count }, Listing { top, min_length, show })
     :rules(folder) => options.store(folder).print_rules()
+    :stats(folder) => options.store(folder).print_stats()
+    :check(folder) => options.store(folder).check()
   }
 }
 

@@ -1,5 +1,6 @@
 // These tests run the real main on a simulated machine.
 import server/scenarios { CommandResult, read_file_bytes, run_command, start_command, write_file }
+import ./page
 import ./plain { expect_grammar_of, parse_rules }
 import ./samples { Piece, pick_stretch, stream_of }
 
@@ -67,6 +68,34 @@ test "routines are listed, and the rules behind them" with scenarios {
   })
 }
 
+test "stats gives the sizes" with scenarios {
+  with_store(() => {
+    expect output("stats s") == "events\t0\nkinds\t0\nrules\t0\nsymbols\t0\nbytes\t4096\n"
+    _ = output("append s", trip + trip)
+    bytes = read_file_bytes("s/pages")?.size else 0
+    expect output("stats s") == "events\t10\nkinds\t5\nrules\t1\nsymbols\t7\nbytes\t{bytes}\n"
+  })
+}
+
+test "a damaged page is reported, and never read as events" with scenarios {
+  with_store(() => {
+    _ = output("append s", trip + trip)
+    whole = read_file_bytes("s/pages") else panic("the store has pages")
+    for number in 0..whole.size / page.size {
+      var bytes = copy whole
+      bytes[number * page.size + 20] ^= 1
+      write_file("s/pages", bytes)
+
+      reported = failure(3, "the store is damaged: page {number} of s/pages fails its checksum")
+      expect run_command("check s") == reported
+
+      // Reading doesn't need the indexes.
+      printed = run_command("read s")
+      expect printed == reported or printed == CommandResult { stdout: trip + trip }
+    }
+  })
+}
+
 test "every byte of a line is kept" with scenarios {
   odd = "\u{feff}a\r\n\n \n\t\u{0}é\n{"x".repeat(10_000)}\n"
   with_store(() => {
@@ -90,6 +119,7 @@ test "the commands agree with a plain list" (
     _ = output("append s", as_lines(events[..cut]))
     _ = output("append s", as_lines(events[cut..]))
     expect_grammar_of(parse_rules(output("rules s")), events)
+    expect output("check s") == "ok\n"
     expect output("read s") == as_lines(events)
     expect output("read s {range}") == as_lines(wanted)
     expect output("count s {range} --event b") == "{wanted.count(event => event == "b")}\n"

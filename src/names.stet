@@ -1,6 +1,7 @@
 // Gives each kind of event a number, so that its name is stored once. The names lie end to end in
 // `name_text`, and a name's record says where it ends.
 import xxh
+import ./failure { damaged }
 import ./hash_index { Index }
 import ./tables { Field, Id, Tables, max_id }
 
@@ -42,6 +43,17 @@ pub fn find_or_add(edit tables: Tables, name: [u8]) -> Event {
   tables.set_long(text_end, id, start + name.size)
   by_text.insert(edit tables, by_text.bucket_of(edit tables, hash(name)), id)
   Event(id)
+}
+
+// Fails unless each name leads to its own number.
+pub fn verify(edit tables: Tables) {
+  last_id = count(edit tables)
+  if by_text.count_entries(edit tables) != last_id { fail damaged("a name isn't in the index") }
+
+  for id in 1..=last_id {
+    name = name_of(edit tables, Event(id))
+    if find(edit tables, name) != Event(id) { fail damaged("name {id} can't be looked up") }
+  }
 }
 
 fn hash(name: [u8]) -> u32 { xxh.xxh32(name) }

@@ -121,3 +121,29 @@ pub fn seek(edit grammar: Grammar, rule: Rule, offset: Size) -> Place {
   while advance(edit grammar, place, offset) is some(next) { place = next }
   place
 }
+
+// Checks one rule's shortcuts against its places, which it's shown in order.
+pub type Verifier { latest: [Place?; lane_count] = [none; lane_count] }
+
+pub fn Verifier.new() -> Verifier { Verifier {} }
+
+pub fn Verifier.visit(edit self, edit grammar: Grammar, place: Place) {
+  for lane in 0..height(place.node) {
+    if previous_in(edit grammar, lane, place.node) != @latest[lane]?.node {
+      fail damaged("node {place.node} has a wrong shortcut")
+    }
+
+    @expect_next(edit grammar, lane, place)
+    @latest[lane] = place
+  }
+}
+
+pub fn Verifier.finish(self, edit grammar: Grammar) {
+  for lane in 0..lane_count { @expect_next(edit grammar, lane, none) }
+}
+
+fn Verifier.expect_next(self, edit grammar: Grammar, lane: Lane, next: Place?) {
+  if @latest[lane] is some(from) and follow(edit grammar, lane, from) != next {
+    fail damaged("node {from.node} has a wrong shortcut")
+  }
+}

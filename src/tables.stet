@@ -76,6 +76,16 @@ pub fn Tables.commit(take self) -> Committed { @cache.commit() }
 
 pub fn Tables.page_count(self) -> Int { @cache.page_count() }
 
+// Reads every page, and so tests every checksum.
+pub fn Tables.verify_pages(edit self) {
+  for number in 1..@cache.page_count() { _ = @cache.view(number, bytes => bytes.size) }
+}
+
+// Returns how many records fit in the pages that a table has.
+pub fn Tables.capacity(self, table: Table) -> Int {
+  @pages[Int(table)].size * (page.content_size / table.record_size)
+}
+
 pub inline fn Tables.get(edit self, field: Field, record: Int) -> u32 {
   (index, at) = locate(field.table, record)
   number = @pages[Int(field.table)].get(index) else return 0
