@@ -1,5 +1,9 @@
 // These tests run the real main on a simulated machine.
-import server/scenarios { CommandResult, read_file_bytes, run_command, start_command, write_file }
+import tasks
+import server/scenarios {
+  CommandResult, check_all_or_nothing, check_concurrent, read_file_bytes, run_command,
+  set_disk_fault, start_command, write_file,
+}
 import ./page
 import ./plain { expect_grammar_of, parse_rules }
 import ./samples { Piece, pick_stretch, stream_of }
@@ -162,5 +166,71 @@ test "a reader that goes away ends the tool with 141" with scenarios {
     process = start_command("read s")
     process.close_output()
     expect process.wait_for_exit(1m) == 141
+  })
+}
+
+const state: List<Text> = ["read s", "rules s", "check s"]
+
+test "whatever fails, a store is made whole or not at all" with scenarios {
+  scenarios.run(main, autostart: false, () => check_all_or_nothing("init s", reads: state))
+}
+
+test "whatever fails, the first append happens whole or not at all" with scenarios {
+  with_store(() => check_all_or_nothing("append s trip", reads: state))
+}
+
+test "whatever fails, a later append happens whole or not at all" with scenarios {
+  with_store(() => {
+    _ = output("append s", trip + trip)
+    check_all_or_nothing("append s", input: "bell\nalarm\n{trip}", reads: state)
+  })
+}
+
+// The event d makes a rule, and then dissolves another. With so small a cache, pages are written
+// between the steps of that cascade, so the faults fall inside it.
+test "a kill during a cascade leaves no dangling rule" with scenarios {
+  set_time_limit(120s)
+  with_store(() => {
+    _ = output("append s", "a\nb\nc\nd\nb\nc\na\nb\nc\n")
+    check_all_or_nothing("--cache-pages 2 append s", input: "d\n", reads: state)
+  })
+}
+
+table Concurrent | arguments: Str {
+  append         | "append s trip"
+  append_once    | "append s --at 5 trip"
+  read           | "read s"
+  check          | "check s"
+}
+
+test "two commands at once act as if one ran after the other" with scenarios {
+  set_time_limit(120s)
+  (first, second) = (each(Concurrent.all), each(Concurrent.all))
+  with_store(() => {
+    _ = output("append s trip")
+    check_concurrent(first.arguments, second.arguments, reads: state)
+  })
+}
+
+test "appends at the same time each go in whole" with scenarios {
+  with_store(() => {
+    simulate(only: [], () => {
+      _ = tasks.map_index(3, i => output("append s", "{i}\n{trip}"))
+    })
+
+    batches = output("read s").split_text(trip).list().sorted()
+    expect batches == ["", "0\n", "1\n", "2\n"]
+    expect output("check s") == "ok\n"
+  })
+}
+
+test "an append to a full disk says so, and leaves nothing behind" with scenarios {
+  with_store(() => {
+    _ = output("append s trip")
+    set_disk_fault(:full)
+    result = run_command("append s trip")
+    expect result.exit_code == 1 and result.stderr.contains("full")
+    expect output("read s") == trip and read_file_bytes("s/journal.draft") is none
+    set_disk_fault(:ok)
   })
 }
