@@ -30,6 +30,8 @@ pub fn start_draft(folder: Path, pages: Path, old_page_count: page.Number) -> Jo
 
 pub fn discard_draft(folder: Path) { io.remove(draft_path(folder), durable: false) }
 
+pub fn exists(folder: Path) -> Bool { io.exists(committed_path(folder)) }
+
 // Opens the journal of a change that was committed, and may not have reached the pages yet.
 pub fn open_committed(folder: Path) -> Journal? {
   file = io.open(committed_path(folder)) catch io.Error { reason: :missing, .. } { return none }

@@ -186,6 +186,15 @@ test "whatever fails, a later append happens whole or not at all" with scenarios
   })
 }
 
+test "an append that exits with 1 has changed nothing" with scenarios {
+  with_store(() => {
+    var exit_code = 0
+    simulate(() => exit_code = run_command("append s trip").exit_code)
+    if exit_code == 0 { expect output("read s") == trip }
+    if exit_code == 1 { expect output("read s") == "" }
+  })
+}
+
 // The event d makes a rule, and then dissolves another. With so small a cache, pages are written
 // between the steps of that cascade, so the faults fall inside it.
 test "a kill during a cascade leaves no dangling rule" with scenarios {

@@ -40,6 +40,9 @@ fn header(page_count: page.Number) -> List<u8> {
 
 // Makes a store that has just its header.
 pub fn create(folder: Path) {
+  // A journal that has lost its pages would be taken for the new store's.
+  if journal.exists(folder) { fail StoreError.already_exists }
+
   io.make_folders(folder)
   io.save_new(pages_path(folder), header(1)) catch io.Error { reason: :exists, .. } {
     fail StoreError.already_exists
@@ -134,6 +137,6 @@ pub fn PageFile.commit(take self) -> Committed {
 
   draft.write_page(0, header(@page_count))
   draft.commit(turn.folder)
-  apply(draft, turn.folder, @file) catch e { return :left_in_journal("{e}") }
+  apply(draft, turn.folder, @file) catch io.Error(e) { return :left_in_journal("{e}") }
   :applied
 }

@@ -92,3 +92,22 @@ test "what isn't a whole store is refused" {
   expect open_to_read("store") fails StoreError.unknown_format
   expect open_to_change("store") fails StoreError.unknown_format
 }
+
+test "a new store isn't made beside another's journal" {
+  Fs.write_file("store/journal", "left behind")
+  expect create("store") fails StoreError.already_exists
+}
+
+test "a commit isn't called safe if its journal reads back damaged" {
+  create("store")
+  change = start_filling('a')
+  io.open_to_write("store/journal.draft").write_at(0, "!")
+  expect change.commit() fails StoreError.damaged(_)
+}
+
+test "a commit whose rename can't be synced is unconfirmed" {
+  create("store")
+  change = start_filling('a')
+  Disk.syncs_before_failure = 1
+  expect change.commit() fails StoreError.unconfirmed(_)
+}
