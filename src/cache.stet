@@ -1,6 +1,5 @@
 // Keeps a bounded number of pages in memory. A changed page that has to make room goes to the
 // journal's draft, so a change may be far larger than the cache.
-import hint
 import ./page
 import ./page_file { Committed, PageFile }
 
@@ -64,7 +63,6 @@ inline fn Cache.find(edit self, number: page.Number) -> Int {
 }
 
 fn Cache.load(edit self, number: page.Number) -> Int {
-  hint.no_inline()
   slot = @vacate_slot()
   @file.read_page(number, edit @bytes[slot * page.size..(slot + 1) * page.size])
   @slots[slot] = Slot { number }
