@@ -46,9 +46,13 @@ test "a rule that's used once is found" {
   expect finding(edit grammar) == "rule 1 is used only once"
 }
 
-test "a dangling rule is found" {
+test "a wrong count of uses is found, and so is a dangling rule" {
   var grammar = grammar_of(letters("abcab"))
-  grammar.tables.set(Field { table: :rules, offset: 8 }, 1, 0)
+  uses = Field { table: :rules, offset: 8 }
+  grammar.tables.set(uses, 1, 3)
+  expect finding(edit grammar) == "rule 1 has the wrong count of uses"
+
+  grammar.tables.set(uses, 1, 0)
   expect finding(edit grammar) == "a rule uses rule 1, which is dangling"
 }
 

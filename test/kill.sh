@@ -1,0 +1,27 @@
+#!/bin/sh
+# Kills real appends at different moments. Each has to happen whole or not at all.
+set -eu
+
+awk -v days=5 -f "$(dirname "$0")/funicular.awk" > batch
+"$PROGRAM" init store
+: > expected
+
+for delay in $(seq 1 3 120); do
+  # With so small a cache, pages are written in the middle of cascades.
+  "$PROGRAM" --cache-pages 12 append store batch > /dev/null &
+  sleep "$(printf '0.%03d' "$delay")"
+  kill -KILL $! 2> /dev/null || true
+  code=0
+  wait $! 2> /dev/null || code=$?
+  test $code = 0 || test $code = 137
+
+  "$PROGRAM" check store > /dev/null
+  "$PROGRAM" read store > found
+  if [ $code = 0 ] || ! cmp -s found expected; then cat batch >> expected; fi
+  cmp found expected
+done
+
+"$PROGRAM" append store batch
+cat batch >> expected
+"$PROGRAM" read store | cmp - expected
+test "$(ls store)" = pages
