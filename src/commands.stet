@@ -60,7 +60,8 @@ pub fn Store.append(self, take input: io.Reader, at: Size?) {
     Log.line("reprise: the events are safe, but still in the journal: {system.unquoted_line(why)}")
   }
 
-  Console.print("appended {count.with_noun("event", "events")}, for a total of {start + count}")
+  noun = if count == 1 { "event" } else { "events" }
+  Console.print("appended {count} {noun}, for a total of {start + count}")
 }
 
 pub fn Store.print_events(self, range: Range) {
