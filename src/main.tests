@@ -243,3 +243,17 @@ test "an append to a full disk says so, and leaves nothing behind" with scenario
     set_disk_fault(:ok)
   })
 }
+
+// The layout and the hashes are written by hand, so only this notices a change to them.
+const format_1: [u8] = embed "../test/golden/format-1.pages"
+
+test "a store that the first version wrote can be read and added to" with scenarios {
+  numbers = List.filled_by(200, i => "{i}\n").join("")
+  with_store(() => {
+    write_file("s/pages", format_1)
+    expect run_command("check s") == CommandResult { stdout: "ok\n" }
+    _ = output("append s", numbers)
+    expect output("read s") == "{numbers}{numbers}7\n8\n{numbers}"
+    expect output("check s") == "ok\n"
+  })
+}
