@@ -19,3 +19,19 @@
 5. **The counts are true.** They're what I'd get by expanding the rules and counting.
 6. **I don't wait for years of events to see a few.** No command expands more than it prints.
 7. **A damaged page is reported,** and never read as events.
+
+## Other rules that a user would notice
+- An event is all the bytes before a line feed. A blank line is an event, a carriage return is part
+  of one, and so is text that isn't UTF-8. A last line with no line feed is an event too.
+- A stretch that goes past the end is refused, and not shortened.
+- `count` orders ties by name. `routines` orders them by the longer, and then the earlier.
+- In a stretch, a routine counts only where all of it lies inside.
+- A rule's number may change with any append, and is used again once the rule is dissolved.
+- `routines` and `rules` quote a name that's empty, is `...`, starts with `#` or has a space, a
+  quote, a backslash or a control character, and write the last three as `\xNN`.
+- Appends take turns, and one holds its turn until its input ends. Readers see the last commit
+  meanwhile. An append doesn't finish until the readers that are running have.
+- An append needs spare room for a copy of each page that it changes. If it's committed but can't
+  be copied into `pages`, it warns and succeeds. The file `journal` is then part of the store until
+  the next append, as it may be after a crash, so a backup takes the whole folder.
+- A store holds up to 2,147,483,647 each of symbols, rules and names, and then refuses appends.
