@@ -7,6 +7,12 @@ pub data Routine { rule: Rule, times: Size, length: Size, first_at: Size }
 
 // Returns every routine that occurs wholly inside the stretch.
 pub fn find_all(edit grammar: Grammar, stretch: Stretch) -> List<Routine> {
+  claim if succeeds {
+    every later in 0..result.size {
+      every earlier in 0..later { result[earlier].rule != result[later].rule }
+    }
+  }
+
   var found = List<Routine>()
   for rule, seen in Tally.of(edit grammar, stretch).rules {
     length = grammar.length(:rule(rule))
@@ -17,15 +23,26 @@ pub fn find_all(edit grammar: Grammar, stretch: Stretch) -> List<Routine> {
 }
 
 // Ties go to the longer routine, and then to the earlier one.
+spec fn outranks(a: Routine, b: Routine) -> Bool {
+  if a.times != b.times { return a.times > b.times }
+  if a.length != b.length { return a.length > b.length }
+  a.first_at < b.first_at
+}
+
 pub fn commonest(routines: [Routine], min_length: Size, limit: Size) -> List<Routine> {
   claim result.size == min(limit, routines.count(routine => routine.length >= min_length))
   claim every listed in result { routines.has(listed) and listed.length >= min_length }
-  claim every i in 1..result.size { result[i - 1].times >= result[i].times }
+  claim every later in 0..result.size {
+    every earlier in 0..later { not outranks(result[later], result[earlier]) }
+  }
 
-  // Nothing that's left out is commoner than something that's listed.
+  // Nothing is listed more often than it was found, so none can take the place of one that it ties.
+  claim every listed in result { result.count_of(listed) <= routines.count_of(listed) }
+
+  // Nothing that's left out outranks something that's listed.
   claim every other in routines {
     if other.length >= min_length and not result.has(other) {
-      every listed in result { listed.times >= other.times }
+      every listed in result { not outranks(other, listed) }
     }
   }
 
