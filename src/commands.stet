@@ -65,6 +65,12 @@ pub fn Store.append(self, take input: io.Reader, at: Size?) {
 }
 
 pub fn Store.print_events(self, range: Range) {
+  // The one walk covers just what was asked for.
+  claim Walk.new.calls.size <= 1
+  claim before Walk.new(_, rule, stretch) {
+    rule == top and stretch.from == range.from and stretch.count == (range.count else stretch.count)
+  }
+
   var grammar = @open_to_read()
   wanted = range.within(edit grammar)
   var walk = Walk(edit grammar, top, wanted), line = List<u8>()

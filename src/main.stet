@@ -6,6 +6,10 @@ import ./cache { Capacity }
 import ./commands { Listing, NotTheEnd, Range, Store }
 import ./failure { StoreError }
 import ./stretch { PastTheEnd }
+import ./walk { Walk }
+
+// Only the two commands that print events go through them one at a time.
+claim never uses Walk.next_event except [Store.print_events, Store.print_routines]
 
 // Stores a repetitive stream of events as nested rules. A store is a folder.
 data Options {

@@ -1,12 +1,15 @@
 // These tests run the real main on a simulated machine.
+import io
+import system { FakeDisk }
 import tasks
 import server/scenarios {
   CommandResult, check_all_or_nothing, check_concurrent, read_file_bytes, run_command,
   set_disk_fault, start_command, write_file,
 }
+import ./grammar { Grammar }
 import ./page
 import ./plain { expect_grammar_of, parse_rules }
-import ./samples { Piece, pick_stretch, stream_of }
+import ./samples { Piece, appended, double, new_tables, pick_stretch, stream_of }
 
 const trip = "door-close\nbell\nbrake-off\nbrake-on\ndoor-open\n"
 
@@ -127,6 +130,42 @@ test "the commands agree with a plain list" (
     expect output("read s") == as_lines(events)
     expect output("read s {range}") == as_lines(wanted)
     expect output("count s {range} --event b") == "{wanted.count(event => event == "b")}\n"
+  })
+}
+
+// Returns the pages of a store with 2^38 trips, which no test could append or expand.
+fn pages_of_endless_trips() -> List<u8> {
+  with Fs, Disk, FileInfo, FileControl = FakeDisk.new() {
+    var grammar =
+      appended(Grammar { tables: new_tables() }, (trip + trip).lines().map(name => "{name}"))
+    for _ in 0..37 { double(edit grammar) }
+    _ = grammar.tables.commit()
+    io.read("store/pages")
+  }
+}
+
+test "no command expands more than it prints" with scenarios {
+  pages = pages_of_endless_trips()
+  (trips, total) = (1 << 38, 5 << 38)
+  with_store(() => {
+    write_file("s/pages", pages)
+    expect output("check s") == "ok\n"
+    expect output("stats s").starts_with("events\t{total}\n")
+    expect output("rules s").lines().size == 39
+
+    expect output("read s --count 5") == trip
+    expect output("read s --from {total / 2 - 1} --count 2") == "door-open\ndoor-close\n"
+    expect output("read s --from {total - 5}") == trip
+
+    expect output("count s --from 1").ends_with("{trips}\tdoor-open\n{trips - 1}\tdoor-close\n")
+    expect output("count s --event bell") == "{trips}\n"
+    expect output("count s --event bell --from 2 --count {total - 6}") == "{trips - 2}\n"
+    expect output("routines s --top 1 --show 1").ends_with("\t{trips}\t5\t0\tdoor-close ...\n")
+    expect output("routines s --min-length {total / 2} --show 2")
+      .ends_with("\t2\t{total / 2}\t0\tdoor-close bell ...\n")
+
+    expect output("append s trip") == "appended 5 events, for a total of {total + 5}\n"
+    expect output("read s --from {total - 5}") == trip + trip
   })
 }
 

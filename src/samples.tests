@@ -1,11 +1,12 @@
 // Helpers that several modules' tests share. They need a fake disk.
 import random
 import ./cache { Cache }
-import ./grammar { Grammar }
+import ./grammar { Grammar, top }
 import ./names
 import ./page_file
 import ./plain { Bodies, Item }
 import ./sequitur { Appender }
+import ./shortcuts
 import ./stretch { Stretch }
 import ./tables { Tables }
 
@@ -88,4 +89,19 @@ pub fn bodies_of(edit grammar: Grammar) -> Bodies {
   }
 
   bodies
+}
+
+// Doubles the stream of a grammar whose top rule is one symbol twice, as appending it again would.
+pub fn double(edit grammar: Grammar) {
+  :node(first) = grammar.first(top) else panic("the top rule has two symbols")
+  :node(second) = grammar.next(first) else panic("the top rule has two symbols")
+  pair = (grammar.symbol(first), grammar.symbol(second))
+  rule = grammar.new_rule(pair)
+  grammar.unlist(first)
+  if grammar.first(rule) is :node(node) { grammar.list(node, pair) }
+
+  for node in [first, second] { grammar.set_symbol(node, :rule(rule)) }
+  grammar.list(first, (:rule(rule), :rule(rule)))
+  grammar.set_length(top, 2 * grammar.event_count())
+  shortcuts.complete(edit grammar, rule)
 }
