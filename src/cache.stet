@@ -15,6 +15,8 @@ pub type Cache {
   slot_of: List<u32>,    // for each page of the file, its slot or `not_cached`
   clock_hand: Size = 0,  // the next slot to consider for eviction
 }
+  claim @slots.size <= @capacity and @bytes.size == @slots.size * page.size
+  claim every method { @capacity == old @capacity }
 
 const not_cached = u32.max_value()
 
@@ -22,6 +24,8 @@ const not_cached = u32.max_value()
 const no_page: page.Number = 0
 
 pub fn Cache.new(take file: PageFile, capacity: Capacity) -> Cache {
+  claim result.capacity == capacity
+
   slot_of = List.filled(Int(file.page_count), not_cached)
   Cache { file, capacity, slot_of }
 }

@@ -2,7 +2,7 @@
 import cli
 import io
 import system
-import ./cache { Capacity }
+import ./cache { Cache, Capacity }
 import ./commands { Listing, NotTheEnd, Range, Store }
 import ./failure { StoreError }
 import ./stretch { PastTheEnd }
@@ -58,6 +58,10 @@ fn Options.store(self, folder: cli.File) -> Store {
 }
 
 fn run(options: Options) {
+  // Every command keeps to `--cache-pages`.
+  claim before Cache.new(_, capacity) { capacity == options.cache_pages }
+  claim Cache.new.calls.size <= 1
+
   match options.command {
     :init(folder) => options.store(folder).init()
     :append(folder, file, append) =>

@@ -3,8 +3,8 @@ import io
 import system { FakeDisk }
 import tasks
 import server/scenarios {
-  CommandResult, check_all_or_nothing, check_concurrent, read_file_bytes, run_command,
-  set_disk_fault, start_command, write_file,
+  CommandResult, check_all_or_nothing, check_concurrent, read_file_bytes, run_command, main_host,
+  set_disk_fault, start_command, wait, write_file,
 }
 import ./grammar { Grammar }
 import ./page
@@ -234,13 +234,33 @@ test "an append that exits with 1 has changed nothing" with scenarios {
   })
 }
 
+// Gives an append one event, and counts its writes before the end of its input lets it commit.
+fn early_writes(arguments: Str, event: Str) -> Int {
+  process = start_command(arguments)
+  wait(1s)
+  before = main_host().edit_disk(disk => disk.changes_tried)
+  process.type_text("{event}\n")
+  wait(1s)
+  writes = main_host().edit_disk(disk => disk.changes_tried) - before
+
+  process.signal(:kill)
+  expect process.wait_for_exit(1s) is not none
+  writes
+}
+
 // The event d makes a rule, and then dissolves another. With so small a cache, pages are written
 // between the steps of that cascade, so the faults fall inside it.
 test "a kill during a cascade leaves no dangling rule" with scenarios {
   set_time_limit(120s)
   with_store(() => {
     _ = output("append s", "a\nb\nc\nd\nb\nc\na\nb\nc\n")
-    check_all_or_nothing("--cache-pages 2 append s", input: "d\n", reads: state)
+
+    // The event c starts no cascade, so the extra writes for d are made during one.
+    cramped = "--cache-pages 2 append s"
+    expect early_writes(cramped, "d") > early_writes(cramped, "c") + 10
+    expect early_writes("append s", "d") == 0
+
+    check_all_or_nothing(cramped, input: "d\n", reads: state)
   })
 }
 
