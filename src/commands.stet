@@ -46,6 +46,9 @@ pub fn Store.append(self, take input: io.Reader, at: Size?) {
   claim before Console.print(_) { Tables.commit returned _ }
   claim if succeeds { Tables.commit returned _ }
 
+  // A backup needs the journal too in that case, so the user is told.
+  claim after Tables.commit(_) returned :left_in_journal(_) { Log.line called }
+
   var grammar = @load(page_file.open_to_change(@folder))
   start = grammar.event_count()
   if at is some(expected) and expected != start { fail NotTheEnd { event_count: start } }

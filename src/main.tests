@@ -303,6 +303,23 @@ test "an append to a full disk says so, and leaves nothing behind" with scenario
   })
 }
 
+test "an append whose events stay in the journal warns, and succeeds" with scenarios {
+  with_store(() => {
+    // There's room for the journal of nine pages, but not for a second copy of them.
+    main_host().edit_disk(disk => disk.free_bytes = 12 * page.size)
+    result = run_command("append s trip")
+    expect result.exit_code == 0 and result.stdout == "appended 5 events, for a total of 5\n"
+    expect result.stderr.starts_with("reprise: the events are safe, but still in the journal: ")
+    expect result.stderr.contains("full") and result.stderr.lines().size == 1
+    expect read_file_bytes("s/journal") is not none
+    expect output("read s") == trip and output("check s") == "ok\n"
+
+    main_host().edit_disk(disk => disk.free_bytes = 100 * page.size)
+    _ = output("append s trip")
+    expect read_file_bytes("s/journal") is none and output("read s") == trip + trip
+  })
+}
+
 // The layout and the hashes are written by hand, so only this notices a change to them.
 const format_1: [u8] = embed "../test/golden/format-1.pages"
 
