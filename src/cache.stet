@@ -18,12 +18,32 @@ pub type Cache {
   claim @slots.size <= @capacity and @bytes.size == @slots.size * page.size
   claim every method { @capacity == old @capacity }
 
+  // The slots and `slot_of` agree, so no page is in two slots.
+  claim @slot_of.size == @file.page_count and @slot_of[no_page] == not_cached
+  claim @slots.size <= not_cached
+  claim every number, at in @slot_of {
+    at == not_cached or (at < @slots.size and @slots[at].number == number)
+  }
+  claim every at, slot in @slots {
+    if slot.number == no_page { not slot.is_changed } else { @slot_of.get(slot.number) == at }
+  }
+
+  // A change stays in its slot, marked as changed, until it has been written.
+  claim every number: page.Number {
+    if @file.unwritten.has(number) {
+      number < @slot_of.size
+        and @slot_of[number] != not_cached
+        and @slots[@slot_of[number]].is_changed
+    }
+  }
+
 const not_cached = u32.max_value()
 
 // What a slot holds before its page has been read. It's the header, which is never cached.
 const no_page: page.Number = 0
 
 pub fn Cache.new(take file: PageFile, capacity: Capacity) -> Cache {
+  proved require file.unwritten.is_empty()
   claim result.capacity == capacity
 
   slot_of = List.filled(Int(file.page_count), not_cached)
@@ -39,8 +59,9 @@ pub inline fn Cache.view<T: Owned>(edit self, number: page.Number, look: fn([u8]
 }
 
 pub inline fn Cache.change(edit self, number: page.Number, rewrite: fn(edit [u8])) {
-  slot = @find(number)
-  @slots[slot].is_changed = true
+  claim if succeeds { @file.unwritten.has(number) }
+
+  slot = @find_to_change(number)
   rewrite(edit @bytes[slot * page.size..slot * page.size + page.content_size])
 }
 
@@ -55,11 +76,34 @@ pub fn Cache.add_page(edit self) -> page.Number {
 }
 
 pub fn Cache.commit(take self) -> Committed {
-  for slot in 0..@slots.size { @write_back(slot) }
+  claim if succeeds { PageFile.commit returned _ }
+
+  spec size = @slots.size
+  for slot in 0..@slots.size {
+    invariant @slots.size == size and every done in 0..slot { not @slots[done].is_changed }
+
+    @write_back(slot)
+  }
+
   @file.commit()
 }
 
+spec fn Cache.is_in(self, number: page.Number, slot: Int) -> Bool {
+  number != no_page and 0 <= slot < @slots.size and @slots[slot].number == number
+}
+
+inline fn Cache.find_to_change(edit self, number: page.Number) -> Int {
+  claim if succeeds { @is_in(number, result) and @file.unwritten.has(number) }
+
+  slot = @find(number)
+  @slots[slot].is_changed = true
+  @file.mark_unwritten(number)
+  slot
+}
+
 inline fn Cache.find(edit self, number: page.Number) -> Int {
+  claim if succeeds { @is_in(number, result) }
+
   cached = @slot_of[number]
   slot = if cached == not_cached { @load(number) } else { Int(cached) }
   @slots[slot].is_recent = true
@@ -67,6 +111,10 @@ inline fn Cache.find(edit self, number: page.Number) -> Int {
 }
 
 fn Cache.load(edit self, number: page.Number) -> Int {
+  require number != no_page
+  proved require @slot_of.get(number) == not_cached
+  claim if succeeds { @is_in(number, result) }
+
   slot = @vacate_slot()
   @file.read_page(number, edit @bytes[slot * page.size..(slot + 1) * page.size])
   @slots[slot] = Slot { number }
@@ -77,13 +125,22 @@ fn Cache.load(edit self, number: page.Number) -> Int {
 // Returns an empty slot. Once they're all in use, it takes the next one that hasn't been touched
 // since the hand last passed it.
 fn Cache.vacate_slot(edit self) -> Int {
-  if @slots.size < @capacity {
+  claim if succeeds {
+    0 <= result < @slots.size and @slots[result].number == no_page
+  }
+
+  claim @slot_of.size == old @slot_of.size
+  claim every number, at in old @slot_of { at != not_cached or @slot_of[number] == not_cached }
+
+  if @slots.size < min(@capacity, not_cached) {
     @slots.push(Slot { number: no_page })
     @bytes.grow_by(page.size, 0)
     return @slots.size - 1
   }
 
   loop {
+    invariant @slot_of == old @slot_of
+
     slot = @clock_hand
     @clock_hand = (slot + 1) % @slots.size
     if replace(edit @slots[slot].is_recent, false) { continue }
@@ -96,6 +153,19 @@ fn Cache.vacate_slot(edit self) -> Int {
 }
 
 fn Cache.write_back(edit self, slot: Int) {
+  claim @slot_of == old @slot_of
+  claim if succeeds {
+    0 <= slot < old @slots.size
+      and @slots
+        == (old @slots).with_item_at(slot, Slot { ..(old @slots)[slot], is_changed: false })
+  }
+
+  // What's written is the slot's own page.
+  claim before PageFile.write_page(_, number, bytes) {
+    (old self).is_in(number, slot)
+      and bytes == (old @bytes)[slot * page.size..(slot + 1) * page.size]
+  }
+
   if not @slots[slot].is_changed { return }
   @file.write_page(@slots[slot].number, edit @bytes[slot * page.size..(slot + 1) * page.size])
   @slots[slot].is_changed = false

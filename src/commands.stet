@@ -24,6 +24,8 @@ pub data Store { folder: Path, cache_pages: Capacity }
 pub data NotTheEnd { event_count: Size }
 
 fn Store.load(self, take file: PageFile) -> Grammar {
+  proved require file.unwritten.is_empty()
+
   Grammar { tables: Tables.load(Cache(file, @cache_pages)) }
 }
 

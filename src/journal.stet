@@ -56,8 +56,11 @@ fn unreadable(file: io.File) -> StoreError { damaged("{file.name} has a broken l
 
 pub fn Journal.is_empty(self) -> Bool { @places.is_empty() }
 
+pub spec fn Journal.has(self, number: page.Number) -> Bool { @places.has(number) }
+
 // Reads the journal's version of a page, and returns false if it has none.
 pub fn Journal.read_page(self, number: page.Number, edit into: [u8]) -> Bool {
+  claim if succeeds { result == @has(number) }
   claim if succeeds and result { page.is_intact(number, into) }
 
   place = @places.get(number) else return false
@@ -67,6 +70,15 @@ pub fn Journal.read_page(self, number: page.Number, edit into: [u8]) -> Bool {
 
 // Puts a sealed page in a draft, in place of any version that's there.
 pub fn Journal.write_page(edit self, number: page.Number, bytes: [u8]) {
+  claim @has(number)
+  claim every other, place in old @places { @places.get(other) == place }
+  claim (old self).has(number) or @places[number] == old @places.size
+  claim if succeeds {
+    any io.File.write_at(file, at, written) returned _ {
+      file.name == @file.name and at == @places[number] * page.size and written == bytes
+    }
+  }
+
   next_place = @places.size
   place = @places.get_or_insert(number, next_place)
   @file.write_at(place * page.size, bytes)
@@ -114,6 +126,21 @@ pub fn Journal.apply(self, folder: Path, pages: io.File) {
   }
 
   claim before io.File.write_at(_, _, _) { io.File.sync never called }
+
+  // Each of the journal's pages has been written to its own place by then, and nothing else has.
+  claim before io.remove(_, _) {
+    every number, _ in @places {
+      any io.File.write_at(file, at, _) returned _ {
+        file.name == pages.name and at == number * page.size
+      }
+    }
+  }
+
+  claim before io.File.write_at(_, at, bytes) {
+    any Journal.read_page(_, number, found) returned true {
+      at == number * page.size and bytes == found
+    }
+  }
 
   // The run that committed may have been killed before it did this.
   io.sync(folder)

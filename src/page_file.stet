@@ -18,6 +18,14 @@ pub type PageFile {
   journal: Journal?,  // a change's draft, or the journal that a reader found
   turn: Turn?,        // none for a reader
   pub readonly page_count: page.Number,
+
+  // The pages that have been added or changed in memory since they were last written.
+  pub readonly unwritten: ProofOnly<SpecSet<page.Number>> = proof_only(SpecSet()),
+}
+  claim @page_count >= 1
+
+spec fn PageFile.has_drafted(self, number: page.Number) -> Bool {
+  @journal is some(draft) and draft.has(number)
 }
 
 // The right to change a store. A change that's dropped gives back the room that its draft took.
@@ -61,6 +69,8 @@ fn check_format(file: io.File) {
 
 // Opens the store as of its latest commit, which stays as it is until the result is dropped.
 pub fn open_to_read(folder: Path) -> PageFile {
+  claim if succeeds { result.unwritten.is_empty() }
+
   file = open_pages(folder)
   file.lock(shared: true)
   found = journal.open_committed(folder)
@@ -73,6 +83,8 @@ pub fn open_to_read(folder: Path) -> PageFile {
 
 // Waits for any other change to end, finishes one that a crash interrupted, and starts a new one.
 pub fn open_to_change(folder: Path) -> PageFile {
+  claim if succeeds { result.unwritten.is_empty() }
+
   _ = open_pages(folder)
   lock = io.lock("{folder}/")
   file = io.open_to_write(pages_path(folder), create: false)
@@ -96,7 +108,10 @@ fn PageFile.read_header(edit self) {
   @read_page(0, edit bytes)
   if not bytes.starts_with(format_name) { fail StoreError.unknown_format }
 
-  @page_count = bytes.load_le32(page_count_at)
+  page_count = bytes.load_le32(page_count_at)
+  if page_count == 0 { fail damaged("the header of {@file.name} counts no pages") }
+
+  @page_count = page_count
   if @journal is none and @file.size() != Int(@page_count) * page.size {
     fail damaged("{@file.name} isn't {@page_count} pages long, as its header says")
   }
@@ -114,15 +129,34 @@ pub fn PageFile.read_page(self, number: page.Number, edit into: [u8]) {
 pub fn PageFile.add_page(edit self) -> page.Number {
   number = @page_count
   @page_count += 1
+  @mark_unwritten(number)
   number
+}
+
+// Tells the proofs that a page is being changed in memory. It does nothing at run time.
+pub inline fn PageFile.mark_unwritten(edit self, number: page.Number) {
+  @unwritten = proof_only(@unwritten.with_key(number))
 }
 
 pub fn PageFile.write_page(edit self, number: page.Number, edit bytes: [u8]) {
   require @turn is not none, number < @page_count
+  claim bytes[..page.content_size] == (old bytes)[..page.content_size]
+  claim @page_count == old @page_count
+  claim identical(@unwritten, if fails { old @unwritten } else { (old @unwritten).without(number) })
+
+  // The page goes into the draft, and no other leaves it.
+  claim if succeeds {
+    @has_drafted(number) and Journal.write_page(number: number, bytes: bytes) returned _
+  }
+
+  claim every other: page.Number {
+    if (old self).has_drafted(other) { @has_drafted(other) }
+  }
 
   edit draft = @journal else panic("a change has a draft")
   page.seal(number, edit bytes)
   draft.write_page(number, bytes)
+  @unwritten = proof_only(@unwritten.without(number))
 }
 
 // How a commit went. Either way, the change is safely on the disk.
@@ -131,6 +165,34 @@ pub type Committed =
   | left_in_journal(Text)  // holds why. It's read from there, and the next change applies it.
 
 pub fn PageFile.commit(take self) -> Committed {
+  proved require every number: page.Number { not @unwritten.has(number) }
+
+  // If any page was written, a journal is committed that has them all, and a new header.
+  claim every number: page.Number {
+    if succeeds and @has_drafted(number) { Journal.commit returned _ }
+  }
+
+  claim before Journal.commit(journal, _) {
+    journal.has(0) and every number: page.Number {
+      if @has_drafted(number) { journal.has(number) }
+    }
+  }
+
+  // The pages are only touched by applying that journal, once it's committed.
+  claim before Journal.apply(applied, _, _) {
+    any Journal.commit(committed, _) returned _ { identical(applied, committed) }
+  }
+
+  claim never uses files except [
+    Journal.write_page,
+    Journal.commit,
+    Journal.apply,
+    io.File.lock,
+    io.File.unlock,
+    abandon_draft,
+  ]
+  claim if succeeds and result == :applied { Journal.apply never failed }
+
   turn = @turn else panic("only a change is committed")
   edit draft = @journal else panic("a change has a draft")
   if draft.is_empty() { return :applied }

@@ -93,6 +93,12 @@ test "what isn't a whole store is refused" {
   expect open_to_change("store") fails StoreError.unknown_format
 }
 
+test "a header that counts no pages is damaged" {
+  create("store")
+  io.save("store/pages", header(0))
+  expect open_to_read("store") fails StoreError.damaged("the header of store/pages counts no pages")
+}
+
 test "a new store isn't made beside another's journal" {
   Fs.write_file("store/journal", "left behind")
   expect create("store") fails StoreError.already_exists

@@ -72,7 +72,11 @@ pub fn Tables.load(take cache: Cache) -> Tables {
   Tables { cache, pages }
 }
 
-pub fn Tables.commit(take self) -> Committed { @cache.commit() }
+pub fn Tables.commit(take self) -> Committed {
+  claim if succeeds { Cache.commit returned result }
+
+  @cache.commit()
+}
 
 pub fn Tables.page_count(self) -> Int { @cache.page_count() }
 
