@@ -7,10 +7,11 @@ import ./cache { Cache }
 import ./failure { StoreError, damaged }
 import ./page
 import ./page_file { Committed }
+import ./shadow { Shadow, shadow_of_zeros }
 
 // A table's code is how a directory names it, so it can never change.
 pub table Table | code: u8 | record_size: Int {
-  counters      | 1        | 4
+  counters      | 1        | 20
   name_text     | 2        | 1
   names         | 3        | 12
   name_buckets  | 4        | 4
@@ -26,25 +27,27 @@ pub table Table | code: u8 | record_size: Int {
 // Four or eight bytes of each of a table's records, with the lowest first.
 pub data Field { table: Table, offset: Int }
 
-// The records of the table `counters`. A counter's place can never change.
-pub table Counter | place: Int {
+// The fields of the one record in the table `counters`. A counter's offset can never change.
+pub table Counter | offset: Int {
   last_name       | 0
-  last_node       | 1
-  last_rule       | 2
-  free_node       | 3
-  free_rule       | 4
+  last_node       | 4
+  last_rule       | 8
+  free_node       | 12
+  free_rule       | 16
 }
+
+pub inline fn Counter.field(self) -> Field { Field { table: :counters, offset: @offset } }
 
 // A link to a record spends one of its 32 bits on saying which table the record is in.
 pub const max_id = (1 << 31) - 1
 pub type Id = u32 where it <= max_id
 
-const counter_field = Field { table: :counters, offset: 0 }
 const directory_period = 1 + page.content_size
 
 pub type Tables {
   cache: Cache,
   pages: List<List<page.Number>>,  // for each table, its pages in order
+  pub readonly shadow: ProofOnly<Shadow>,
 }
 
 // Returns the directory that lists a page, and the page's place in it. That's -1 for a directory.
@@ -57,7 +60,9 @@ fn directory_entry(number: page.Number) -> (page.Number, Int) {
   (number - distance, Int(distance) - 1)
 }
 
-pub fn Tables.load(take cache: Cache) -> Tables {
+pub fn Tables.load(take cache: Cache, shadow: ProofOnly<Shadow> = shadow_of_zeros()) -> Tables {
+  claim if succeeds { identical(result.shadow, shadow) }
+
   var pages = List.filled(Table.all.size, List<page.Number>())
   for number in 1..cache.page_count() {
     (directory, place) = directory_entry(number)
@@ -69,7 +74,7 @@ pub fn Tables.load(take cache: Cache) -> Tables {
     pages[owner].push(number)
   }
 
-  Tables { cache, pages }
+  Tables { cache, pages, shadow }
 }
 
 pub fn Tables.commit(take self) -> Committed {
@@ -91,47 +96,78 @@ pub fn Tables.capacity(self, table: Table) -> Int {
 }
 
 pub inline fn Tables.get(edit self, field: Field, record: Int) -> u32 {
+  claim if succeeds { @shadow.read_since(old @shadow, field, record, result) }
+
   (index, at) = locate(field.table, record)
-  number = @pages[Int(field.table)].get(index) else return 0
-  @cache.view(number, bytes => bytes.load_le32(at + field.offset))
+  value = if @pages[Int(field.table)].get(index) is some(number) {
+    @cache.view(number, bytes => bytes.load_le32(at + field.offset))
+  } else {
+    0
+  }
+
+  @shadow = proof_only(@shadow.after_read(field, record, value))
+  value
 }
 
 pub inline fn Tables.set(edit self, field: Field, record: Int, value: u32) {
+  claim if succeeds { @shadow.wrote_since(old @shadow, field, record, value) }
+
   (index, at) = locate(field.table, record)
   number = @page_to_change(field.table, index)
   @cache.change(number, (edit bytes) => bytes.store_le32(at + field.offset, value))
+  @shadow = proof_only(@shadow.after_write(field, record, value))
 }
 
 // Reads a field of eight bytes.
 pub inline fn Tables.get_long(edit self, field: Field, record: Int) -> Size {
+  claim if succeeds { @shadow.read_since(old @shadow, field, record, result) }
+
   (index, at) = locate(field.table, record)
-  number = @pages[Int(field.table)].get(index) else return 0
-  Size.of(@cache.view(number, bytes => bytes.load_le64(at + field.offset)))
-    else fail damaged("record {record} of {field.table.name} has an impossible length")
+  value = if @pages[Int(field.table)].get(index) is some(number) {
+    @cache.view(number, bytes => bytes.load_le64(at + field.offset))
+  } else {
+    0
+  }
+
+  @shadow = proof_only(@shadow.after_read(field, record, value))
+  Size.of(value) else fail damaged("record {record} of {field.table.name} has an impossible length")
 }
 
 pub inline fn Tables.set_long(edit self, field: Field, record: Int, value: Size) {
+  claim if succeeds { @shadow.wrote_since(old @shadow, field, record, value) }
+
   (index, at) = locate(field.table, record)
   number = @page_to_change(field.table, index)
   @cache.change(number, (edit bytes) => bytes.store_le64(at + field.offset, u64(value)))
+  @shadow = proof_only(@shadow.after_write(field, record, value))
 }
 
 pub inline fn Tables.counter(edit self, counter: Counter) -> Id {
-  @get_id(counter_field, counter.place)
+  claim if succeeds { @shadow.read_since(old @shadow, counter.field(), 0, result) }
+
+  @get_id(counter.field(), 0)
 }
 
 pub inline fn Tables.set_counter(edit self, counter: Counter, value: Id) {
-  @set(counter_field, counter.place, value)
+  claim if succeeds { @shadow.wrote_since(old @shadow, counter.field(), 0, value) }
+
+  @set(counter.field(), 0, value)
 }
 
 // Reads a field that holds an id.
 pub inline fn Tables.get_id(edit self, field: Field, record: Int) -> Id {
+  claim if succeeds { @shadow.read_since(old @shadow, field, record, result) }
+
   Id.of(@get(field, record))
     else fail damaged("record {record} of {field.table.name} has an impossible id")
 }
 
 // Returns an id that hasn't been used before, given the counter that holds the last one.
 pub fn Tables.new_id(edit self, last_id: Counter) -> Id {
+  claim if succeeds { @shadow.wrote_since(old @shadow, last_id.field(), 0, result) }
+
+  claim if succeeds and @shadow.is_faithful { result == (old @shadow).cells.counter(last_id) + 1 }
+
   id = Id.of(Int(@counter(last_id)) + 1) else fail StoreError.full
   @set_counter(last_id, id)
   id
@@ -139,6 +175,12 @@ pub fn Tables.new_id(edit self, last_id: Counter) -> Id {
 
 // Adds the bytes of `name_text` from `start` up to `end` to `out`.
 pub fn Tables.read_text(edit self, start: Size, end: Size, edit out: List<u8>) {
+  claim if succeeds { @shadow.only_read_since(old @shadow) }
+  claim if succeeds and @shadow.is_faithful and start <= end <= @shadow.text.size {
+    out == old out + @shadow.text[start..end]
+  }
+
+  spec before = out
   var position = start
   while position < end {
     (index, at) = locate(:name_text, position)
@@ -147,9 +189,15 @@ pub fn Tables.read_text(edit self, start: Size, end: Size, edit out: List<u8>) {
     @cache.view(number, bytes => out.extend(bytes[at..at + size]))
     position += size
   }
+
+  @shadow = proof_only(
+    @shadow.unless(start <= end <= @shadow.text.size and out != before + @shadow.text[start..end])
+  )
 }
 
 pub fn Tables.write_text(edit self, start: Size, text: [u8]) {
+  claim if succeeds { identical(@shadow, (old @shadow).after_text(start, text)) }
+
   var done = 0
   while done < text.size {
     (index, at) = locate(:name_text, start + done)
@@ -158,6 +206,8 @@ pub fn Tables.write_text(edit self, start: Size, text: [u8]) {
     @cache.change(number, (edit bytes) => bytes[at..at + size].copy_from(text[done..done + size]))
     done += size
   }
+
+  @shadow = proof_only(@shadow.after_text(start, text))
 }
 
 // Returns which of a table's pages a record is in, and where it starts there.
