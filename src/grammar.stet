@@ -3,7 +3,8 @@
 // are an empty grammar.
 import splitmix
 import ./failure { damaged }
-import ./hash_index { Index }
+import ./filing { Filing }
+import ./hash_index { Index, no_record }
 import ./names { Event }
 import ./tables { Counter, Field, Tables, max_id }
 
@@ -36,7 +37,7 @@ const pair_index = Index {
   last_id: :last_node,
 }
 
-pub type Grammar { pub tables: Tables }
+pub type Grammar { pub tables: Tables, pub filing: ProofOnly<Filing> = proof_only(Filing {}) }
 
 fn Symbol.code(self) -> u32 {
   match self {
@@ -142,10 +143,13 @@ pub fn Grammar.set_symbol(edit self, node: Node, symbol: Symbol) {
 pub fn Grammar.new_node(edit self, symbol: Symbol) -> Node {
   var id = @tables.counter(:free_node)
   if id == 0 {
-    id = pair_index.add_record(
-      edit @tables,
-      (edit t, other) => hash(listed_pair(edit t, Node(other))),
-    )
+    var split = pair_index.add_record(edit @tables, edit @filing)
+    while split.waiting != no_record {
+      pair = listed_pair(edit @tables, Node(split.waiting))
+      pair_index.refile(edit @tables, edit split, hash(pair), edit @filing)
+    }
+
+    id = split.new_id
     @tables.set(node_chain, id, not_listed)
   } else {
     @tables.set_counter(:free_node, @tables.get_id(node_next, id))
@@ -208,26 +212,29 @@ pub fn Grammar.is_listed(edit self, node: Node) -> Bool {
 
 // Returns a listed node that starts this pair, and that `is_wanted` accepts.
 pub fn Grammar.find_pair(edit self, pair: Pair, is_wanted: fn(Node) -> Bool) -> Node? {
-  bucket = pair_index.bucket_of(edit @tables, hash(pair))
-  found = pair_index.find(edit @tables, bucket, (edit t, id) => {
-    t.get(node_symbol, id) == pair.0.code()
-      and listed_pair(edit t, Node(id)) == pair
-      and is_wanted(Node(id))
-  })
+  var id = pair_index.first(edit @tables, hash(pair), @filing)
+  while id != no_record {
+    node = Node(id)
+    if @symbol(node) == pair.0 and listed_pair(edit @tables, node) == pair and is_wanted(node) {
+      return node
+    }
 
-  Node(try found)
+    id = pair_index.next(edit @tables, id, @filing)
+  }
+
+  none
 }
 
 pub fn Grammar.list(edit self, node: Node, pair: Pair) {
-  pair_index.insert(edit @tables, pair_index.bucket_of(edit @tables, hash(pair)), u32(node))
+  pair_index.insert(edit @tables, hash(pair), u32(node), edit @filing)
 }
 
 // Takes a node's pair out of the index, if it's there. That has to be done before the pair changes.
 pub fn Grammar.unlist(edit self, node: Node) {
   if not @is_listed(node) { return }
 
-  bucket = pair_index.bucket_of(edit @tables, hash(listed_pair(edit @tables, node)))
-  pair_index.remove(edit @tables, bucket, u32(node))
+  pair = listed_pair(edit @tables, node)
+  pair_index.remove(edit @tables, hash(pair), u32(node), edit @filing)
   @tables.set(node_chain, Int(node), not_listed)
 }
 

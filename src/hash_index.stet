@@ -2,16 +2,21 @@
 // fields. It uses linear hashing: every new record adds a bucket and splits one other, so the index
 // is never rebuilt.
 import ./failure { damaged }
+import ./filing {
+  Filing, a_chain_skips_nothing, a_chain_starts_at_its_head, can_enter_limbo, can_insert,
+  can_leave_limbo, can_remove_first, can_remove_next, limbo,
+}
+import ./shadow { Cells, Column, Shadow }
 import ./tables { Counter, Field, Id, Tables }
 
 pub data Index {
   bucket: Field,     // a bucket's first record
   chain: Field,      // the next record in the same bucket
   last_id: Counter,  // the table's highest id, which is also the highest bucket
-}
+} where bucket != chain and bucket.table != :counters and chain.table != :counters
 
 // Records are numbered from 1, so this ends a chain.
-const no_record = 0
+pub const no_record = 0
 
 // Returns a mask of the bits that it takes to write this number.
 fn mask_for(bucket: u32) -> u32 {
@@ -68,43 +73,176 @@ proof fn one_more_bit(hash: u32, mask: Id) {
   } by bits
 }
 
-pub inline fn Index.bucket_of(self, edit tables: Tables, hash: u32) -> u32 {
+spec fn home(hash: Int, last: Int) -> Int {
+  opaque
+
+  claim 0 <= result <= tables.max_id
+
+  if u32.of(hash) is some(known) and Id.of(last) is some(bucket) {
+    bucket_for(known, bucket)
+  } else {
+    0
+  }
+}
+
+// The chains are whole, and each record is in the bucket for its hash, unless a split has it.
+pub spec fn is_filed(filing: Filing, heads: Column, links: Column, last: Int) -> Bool {
+  opaque
+
+  filing.is_chained(heads, links) and every id: u32 {
+    if filing.has(id) {
+      id <= last
+        and 0 <= filing.hashes.at(id) <= u32.max_value()
+        and (filing.buckets.at(id) == limbo
+          or filing.buckets.at(id) == home(filing.hashes.at(id), last))
+    }
+  }
+}
+
+pub spec fn Index.holds(self, cells: Cells, filing: Filing) -> Bool {
+  is_filed(filing, cells.of(@bucket), cells.of(@chain), cells.counter(@last_id))
+}
+
+// That, with no split under way, as far as the reads have agreed.
+pub spec fn Index.is_ready(self, shadow: Shadow, filing: Filing) -> Bool {
+  if shadow.is_faithful {
+    @holds(shadow.cells, filing) and filing.first_in_limbo == no_record
+  } else {
+    true
+  }
+}
+
+// The records outside the index haven't had their links written since `earlier`.
+pub spec fn Index.spares_others(self, cells: Cells, earlier: Cells, filing: Filing) -> Bool {
+  every id: u32 {
+    filing.has(id) or cells.of(@chain).at(id) == earlier.of(@chain).at(id)
+  }
+}
+
+pub proof fn filed_records_are_in_range(index: Index, cells: Cells, filing: Filing) {
+  require index.holds(cells, filing)
+  claim every id: u32 {
+    if filing.has(id) {
+      1 <= id <= cells.counter(index.last_id) and cells.of(index.chain).at(id) <= tables.max_id
+    }
+  }
+}
+
+inline fn Index.bucket_of(self, edit tables: Tables, hash: u32) -> u32 {
+  claim if succeeds { tables.shadow.only_read_since(old tables.shadow) }
+  claim if succeeds and tables.shadow.is_faithful {
+    result == home(hash, tables.shadow.cells.counter(@last_id))
+  }
+
   bucket_for(hash, tables.counter(@last_id))
 }
 
-// Returns the first record in the bucket that `is_wanted` accepts.
-pub inline fn Index.find<E>(
-  self,
-  edit tables: Tables,
-  bucket: u32,
-  is_wanted: fn(edit Tables, Id) -> Bool fails E,
-) -> Id? {
-  var id = tables.get_id(@bucket, bucket)
-  while id != no_record {
-    if is_wanted(edit tables, id) { return id }
-    id = tables.get_id(@chain, id)
+// Starts a search, which goes on by `next` until it comes to `no_record`.
+pub inline fn Index.first(self, edit tables: Tables, hash: u32, filing: ProofOnly<Filing>) -> Id {
+  claim if succeeds { tables.shadow.only_read_since(old tables.shadow) }
+  claim if succeeds and tables.shadow.is_faithful and @is_ready(old tables.shadow, filing) {
+    filing.has(result) == (result != no_record) and every id: u32 {
+      if filing.has(id) and filing.hashes.at(id) == hash { filing.leads_to(result, id) }
+    }
   }
 
-  none
+  tables.get_id(@bucket, @bucket_of(edit tables, hash))
 }
 
-pub inline fn Index.insert(self, edit tables: Tables, bucket: u32, id: Id) {
+pub inline fn Index.next(self, edit tables: Tables, after: Id, filing: ProofOnly<Filing>) -> Id {
+  claim if succeeds { tables.shadow.only_read_since(old tables.shadow) }
+  claim if succeeds
+      and tables.shadow.is_faithful
+      and @is_ready(old tables.shadow, filing)
+      and filing.has(after) {
+    filing.has(result) == (result != no_record) and every id: u32 {
+      if id != after and filing.leads_to(after, id) { filing.leads_to(result, id) }
+    }
+  }
+
+  tables.get_id(@chain, after)
+}
+
+pub inline fn Index.insert(
+  self,
+  edit tables: Tables,
+  hash: u32,
+  id: Id,
+  edit filing: ProofOnly<Filing>,
+) {
+  proved require if tables.shadow.is_faithful {
+    @holds(tables.shadow.cells, filing)
+      and not filing.has(id)
+      and 1 <= id <= tables.shadow.cells.counter(@last_id)
+  }
+
+  claim if succeeds {
+    tables.shadow.wrote_only_since(old tables.shadow, [@bucket, @chain])
+  }
+
+  claim if succeeds and tables.shadow.is_faithful {
+    @holds(tables.shadow.cells, filing)
+      and filing.adds_to(old filing, id, hash)
+      and @spares_others(tables.shadow.cells, (old tables.shadow).cells, filing)
+  }
+
+  spec heads = tables.shadow.cells.of(@bucket)
+  spec links = tables.shadow.cells.of(@chain)
+  bucket = @bucket_of(edit tables, hash)
   tables.set(@chain, id, tables.get(@bucket, bucket))
   tables.set(@bucket, bucket, id)
+
+  proof if tables.shadow.is_faithful { can_insert(filing, heads, links, bucket, id, hash) }
+  filing = proof_only(filing.with_first(heads, bucket, id, hash))
 }
 
-pub inline fn Index.remove(self, edit tables: Tables, bucket: u32, id: Id) {
+pub inline fn Index.remove(
+  self,
+  edit tables: Tables,
+  hash: u32,
+  id: Id,
+  edit filing: ProofOnly<Filing>,
+) {
+  proved require if tables.shadow.is_faithful {
+    @holds(tables.shadow.cells, filing) and filing.has(id)
+  }
+
+  claim if succeeds {
+    tables.shadow.wrote_only_since(old tables.shadow, [@bucket, @chain])
+  }
+
+  claim if succeeds and tables.shadow.is_faithful {
+    @holds(tables.shadow.cells, filing)
+      and identical(filing, (old filing).without(id))
+      and @spares_others(tables.shadow.cells, (old tables.shadow).cells, filing)
+  }
+
+  spec start = tables.shadow
+  spec heads = start.cells.of(@bucket)
+  spec links = start.cells.of(@chain)
+  bucket = @bucket_of(edit tables, hash)
   after = tables.get(@chain, id)
   var before = tables.get(@bucket, bucket)
+  proof if tables.shadow.is_faithful { a_chain_starts_at_its_head(filing, heads, links, bucket) }
   if before == id {
     tables.set(@bucket, bucket, after)
+    proof if tables.shadow.is_faithful { can_remove_first(filing, heads, links, bucket, id) }
+    filing = proof_only(filing.without(id))
     return
   }
 
   while before != no_record {
+    invariant tables.shadow.only_read_since(start) and identical(filing, old filing)
+    invariant if tables.shadow.is_faithful {
+      after == links.at(id) and (before == no_record or filing.has(before))
+    }
+
     next = tables.get(@chain, before)
+    proof if tables.shadow.is_faithful { a_chain_skips_nothing(filing, heads, links, before) }
     if next == id {
       tables.set(@chain, before, after)
+      proof if tables.shadow.is_faithful { can_remove_next(filing, heads, links, before, id) }
+      filing = proof_only(filing.without(id))
       return
     }
 
@@ -114,23 +252,95 @@ pub inline fn Index.remove(self, edit tables: Tables, bucket: u32, id: Id) {
   fail damaged("record {id} is missing from {@bucket.table.name}")
 }
 
-// Returns the id for a new record, which isn't in the index yet.
-pub fn Index.add_record<E>(
-  self,
-  edit tables: Tables,
-  hash_of: fn(edit Tables, Id) -> u32 fails E,
-) -> Id {
-  new_id = tables.new_id(@last_id)
-  parent = parent_bucket(new_id)
-  var id = tables.get_id(@bucket, parent)
-  tables.set(@bucket, parent, no_record)
-  while id != no_record {
-    next = tables.get_id(@chain, id)
-    @insert(edit tables, bucket_for(hash_of(edit tables, id), new_id), id)
-    id = next
+// A new record, which isn't in the index yet, and the first of those that wait to be refiled.
+pub data Split { new_id: Id, waiting: Id }
+
+// Adds a record and its bucket. The caller then has to `refile` until no record is waiting.
+pub fn Index.add_record(self, edit tables: Tables, edit filing: ProofOnly<Filing>) -> Split {
+  proved require @is_ready(tables.shadow, filing)
+  claim if succeeds {
+    tables.shadow.wrote_only_since(old tables.shadow, [@bucket, @last_id.field()])
   }
 
-  new_id
+  claim if succeeds and tables.shadow.is_faithful {
+    @holds(tables.shadow.cells, filing)
+      and filing.has_the_same_as(old filing)
+      and filing.first_in_limbo == result.waiting
+      and result.new_id == tables.shadow.cells.counter(@last_id)
+      and result.new_id == (old tables.shadow).cells.counter(@last_id) + 1
+  }
+
+  spec heads = tables.shadow.cells.of(@bucket)
+  spec links = tables.shadow.cells.of(@chain)
+  new_id = tables.new_id(@last_id)
+  parent = parent_bucket(new_id)
+  waiting = tables.get_id(@bucket, parent)
+  tables.set(@bucket, parent, no_record)
+
+  proof if tables.shadow.is_faithful {
+    can_enter_limbo(filing, heads, links, parent)
+    only_the_parent_loses_records(new_id)
+  }
+
+  filing = proof_only(filing.with_limbo(heads, parent))
+  Split { new_id, waiting }
+}
+
+proof fn only_the_parent_loses_records(new_id: Id) {
+  require new_id >= 1
+  claim every hash: u32 {
+    home(hash, new_id) == home(hash, new_id - 1) or home(hash, new_id - 1) == parent_bucket(new_id)
+  } by {
+    a_new_bucket_takes_only_from_its_parent(hash, u32(new_id - 1))
+  }
+}
+
+// Puts the first waiting record, which has this hash, back in the index.
+pub inline fn Index.refile(
+  self,
+  edit tables: Tables,
+  edit split: Split,
+  hash: u32,
+  edit filing: ProofOnly<Filing>,
+) {
+  proved require if tables.shadow.is_faithful {
+    @holds(tables.shadow.cells, filing)
+      and filing.first_in_limbo == split.waiting
+      and split.waiting != no_record
+      and filing.hashes.at(split.waiting) == hash
+  }
+
+  claim split.new_id == old split.new_id
+  claim if succeeds {
+    tables.shadow.wrote_only_since(old tables.shadow, [@bucket, @chain])
+  }
+
+  claim if succeeds and tables.shadow.is_faithful {
+    @holds(tables.shadow.cells, filing)
+      and filing.has_the_same_as(old filing)
+      and filing.first_in_limbo == split.waiting
+      and @spares_others(tables.shadow.cells, (old tables.shadow).cells, filing)
+  }
+
+  spec heads = tables.shadow.cells.of(@bucket)
+  spec links = tables.shadow.cells.of(@chain)
+  id = split.waiting
+  split.waiting = tables.get_id(@chain, id)
+
+  proof if tables.shadow.is_faithful {
+    a_chain_starts_at_its_head(filing, heads, links, limbo)
+    can_leave_limbo(filing, heads, links, id)
+  }
+
+  filing = proof_only(Filing { ..filing.without(id), first_in_limbo: split.waiting })
+  @insert(edit tables, hash, id, edit filing)
+}
+
+pub proof fn a_waiting_record_is_filed(index: Index, cells: Cells, filing: Filing) {
+  require index.holds(cells, filing), filing.first_in_limbo != no_record
+  claim filing.has(filing.first_in_limbo)
+
+  a_chain_starts_at_its_head(filing, cells.of(index.bucket), cells.of(index.chain), limbo)
 }
 
 // Counts the records in the index, and fails if a chain goes round in a circle or out of the table.

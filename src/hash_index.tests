@@ -1,4 +1,5 @@
 import system { FakeDisk }
+import ./filing { empty_filing }
 import ./samples { new_tables }
 
 const sample = Index {
@@ -14,20 +15,30 @@ type Step = add(Hash) | remove(pick: u8)
 test "the index finds just the records that are in it" (steps: List<Step>)
     with Fs, Disk, FileInfo, FileControl = FakeDisk.new() {
   var tables = new_tables(), hashes = Map<Id, u32>(), removed = Set<Id>()
+  var filing = empty_filing()
   for step in steps {
     match step {
       :add(hash) => {
-        id = sample.add_record(edit tables, (edit _tables, other) => hashes[other])
-        sample.insert(edit tables, sample.bucket_of(edit tables, hash), id)
-        hashes[id] = hash
+        var split = sample.add_record(edit tables, edit filing)
+        while split.waiting != no_record {
+          waiting_hash = hashes[split.waiting]
+          sample.refile(edit tables, edit split, waiting_hash, edit filing)
+        }
+
+        sample.insert(edit tables, hash, split.new_id, edit filing)
+        hashes[split.new_id] = hash
       }
       :remove(pick) => if hashes.size > 0 {
         id = hashes.keys()[Int(pick) % hashes.size]
-        bucket = sample.bucket_of(edit tables, hashes[id])
         if removed.has(id) {
-          expect sample.remove(edit tables, bucket, id) fails failure.StoreError.damaged(_)
+          expect sample.remove(
+            edit tables,
+            hashes[id],
+            id,
+            edit filing,
+          ) fails failure.StoreError.damaged(_)
         } else {
-          sample.remove(edit tables, bucket, id)
+          sample.remove(edit tables, hashes[id], id, edit filing)
           removed.add(id)
         }
       }
@@ -35,8 +46,8 @@ test "the index finds just the records that are in it" (steps: List<Step>)
   }
 
   for id, hash in hashes {
-    bucket = sample.bucket_of(edit tables, hash)
-    found = sample.find(edit tables, bucket, (edit _tables, other) => other == id)
-    expect (found is none) == removed.has(id)
+    var found = sample.first(edit tables, hash, filing)
+    while found != no_record and found != id { found = sample.next(edit tables, found, filing) }
+    expect (found == no_record) == removed.has(id)
   }
 }

@@ -2,8 +2,10 @@
 // `name_text`, and a name's record says where it ends.
 import xxh
 import ./failure { damaged }
-import ./hash_index { Index }
-import ./tables { Field, Id, Tables, max_id }
+import ./filing { Filing }
+import ./hash_index { Index, a_waiting_record_is_filed, no_record }
+import ./shadow { Column, Shadow }
+import ./tables { Counter, Field, Id, Tables, max_id }
 
 pub type Event = distinct u32 where it <= max_id
 
@@ -15,34 +17,230 @@ const by_text = Index {
   last_id: :last_name,
 }
 
+// What the proofs know of the names. Event 1's is the first.
+pub spec data Catalog { names: [[u8]] = [], filing: Filing = Filing {} }
+
+pub fn empty_catalog() -> ProofOnly<Catalog> { proof_only(Catalog {}) }
+
+pub spec fn Catalog.has(self, event: Event) -> Bool { 1 <= Int(event) <= @names.size }
+
+pub spec fn Catalog.name_of(self, event: Event) -> [u8] { @names.get(Int(event) - 1) else [] }
+
+spec fn hash_of(name: [u8]) -> Int {
+  opaque
+
+  if name.size <= 1 << 48 { hash(name) } else { 0 }
+}
+
+// Each name lies between the end of the one before and its own.
+spec fn are_laid_out(names: [[u8]], ends: Column, text: [u8]) -> Bool {
+  opaque
+
+  ends.at(0) == 0 and ends.at(names.size) == text.size and every at, name in names {
+    0 <= ends.at(at) <= ends.at(at + 1) <= text.size and text[ends.at(at)..ends.at(at + 1)] == name
+  }
+}
+
+spec fn Catalog.is_indexed(self) -> Bool {
+  every id: u32 {
+    if 1 <= id <= @names.size {
+      @filing.has(id) and @filing.hashes.at(id) == hash_of(@names[id - 1])
+    } else {
+      not @filing.has(id)
+    }
+  }
+}
+
+// No two events have the same name.
+pub spec fn Catalog.has_no_repeat(self) -> Bool {
+  every later in 0..@names.size {
+    every earlier in 0..later { @names[earlier] != @names[later] }
+  }
+}
+
+pub spec fn Catalog.is_sound(self) -> Bool {
+  opaque
+
+  @is_indexed() and @has_no_repeat() and @filing.first_in_limbo == no_record
+}
+
+pub spec fn Catalog.is_spelled_in(self, shadow: Shadow) -> Bool {
+  are_laid_out(@names, shadow.cells.of(text_end), shadow.text)
+}
+
+pub spec fn Catalog.is_stored_in(self, shadow: Shadow) -> Bool {
+  @is_sound()
+    and @is_spelled_in(shadow)
+    and shadow.cells.counter(:last_name) == @names.size
+    and by_text.holds(shadow.cells, @filing)
+}
+
 // Events are numbered from 1 up to this.
 pub fn count(edit tables: Tables) -> Id { tables.counter(:last_name) }
 
 pub fn add_name_to(edit tables: Tables, event: Event, edit out: List<u8>) {
+  claim if succeeds { tables.shadow.only_read_since(old tables.shadow) }
+  claim every catalog: Catalog {
+    if succeeds
+        and tables.shadow.is_faithful
+        and catalog.has(event)
+        and catalog.is_spelled_in(old tables.shadow) {
+      out == old out + catalog.name_of(event)
+    }
+  }
+
   start = tables.get_long(text_end, Int(event) - 1)
   tables.read_text(start, tables.get_long(text_end, Int(event)), edit out)
 }
 
 pub fn name_of(edit tables: Tables, event: Event) -> List<u8> {
+  claim if succeeds { tables.shadow.only_read_since(old tables.shadow) }
+  claim every catalog: Catalog {
+    if succeeds
+        and tables.shadow.is_faithful
+        and catalog.has(event)
+        and catalog.is_spelled_in(old tables.shadow) {
+      result == catalog.name_of(event)
+    }
+  }
+
   var name = List<u8>()
   add_name_to(edit tables, event, edit name)
   name
 }
 
-pub fn find(edit tables: Tables, name: [u8]) -> Event? {
-  bucket = by_text.bucket_of(edit tables, hash(name))
-  Event(try by_text.find(edit tables, bucket, (edit t, id) => name_of(edit t, Event(id)) == name))
+pub fn find(
+  edit tables: Tables,
+  name: [u8],
+  catalog: ProofOnly<Catalog> = empty_catalog(),
+) -> Event? {
+  claim if succeeds { tables.shadow.only_read_since(old tables.shadow) }
+  claim if succeeds and tables.shadow.is_faithful and catalog.is_stored_in(old tables.shadow) {
+    match result {
+      some(event) => catalog.has(event) and catalog.name_of(event) == name
+      none => not catalog.names.has(name)
+    }
+  }
+
+  spec start = tables.shadow
+  var id = by_text.first(edit tables, hash(name), proof_only(catalog.filing))
+  while id != no_record {
+    invariant tables.shadow.only_read_since(start)
+    invariant if tables.shadow.is_faithful and catalog.is_stored_in(start) {
+      catalog.filing.has(id) == (id != no_record) and every at, known in catalog.names {
+        if known == name { catalog.filing.leads_to(id, at + 1) }
+      }
+    }
+
+    if name_of(edit tables, Event(id)) == name { return Event(id) }
+    id = by_text.next(edit tables, id, proof_only(catalog.filing))
+  }
+
+  none
 }
 
-pub fn find_or_add(edit tables: Tables, name: [u8]) -> Event {
-  if find(edit tables, name) is some(known) { return known }
+pub fn find_or_add(edit tables: Tables, name: [u8], edit catalog: ProofOnly<Catalog>) -> Event {
+  proved require if tables.shadow.is_faithful { catalog.is_stored_in(tables.shadow) }
+  claim if succeeds { wrote_only_names(tables.shadow, old tables.shadow) }
 
-  id = by_text.add_record(edit tables, (edit t, other) => hash(name_of(edit t, Event(other))))
+  // The event has this name, and the others keep theirs.
+  claim if succeeds and tables.shadow.is_faithful {
+    catalog.is_stored_in(tables.shadow)
+      and catalog.has(result)
+      and catalog.name_of(result) == name
+      and (old catalog).names.is_prefix_of(catalog.names)
+  }
+
+  if find(edit tables, name, catalog) is some(known) { return known }
+
+  var filing: ProofOnly<Filing> = proof_only(catalog.filing)
+  id = add_record(edit tables, catalog, edit filing)
+  spec ends = tables.shadow.cells.of(text_end)
+  spec text = tables.shadow.text
   start = tables.get_long(text_end, id - 1)
   tables.write_text(start, name)
   tables.set_long(text_end, id, start + name.size)
-  by_text.insert(edit tables, by_text.bucket_of(edit tables, hash(name)), id)
+  by_text.insert(edit tables, hash(name), id, edit filing)
+
+  proof if tables.shadow.is_faithful {
+    can_lay_out(catalog.names, ends, text, name)
+    can_add(catalog, name, filing)
+  }
+
+  catalog = proof_only(Catalog { names: catalog.names + [name], filing })
   Event(id)
+}
+
+fn add_record(
+  edit tables: Tables,
+  catalog: ProofOnly<Catalog>,
+  edit filing: ProofOnly<Filing>,
+) -> Id {
+  proved require identical(filing, catalog.filing)
+  proved require if tables.shadow.is_faithful { catalog.is_stored_in(tables.shadow) }
+  spec index_fields = [by_text.bucket, by_text.chain, Counter.last_name.field()]
+  claim if succeeds {
+    tables.shadow.wrote_only_since(old tables.shadow, index_fields)
+  }
+
+  claim if succeeds and tables.shadow.is_faithful {
+    by_text.is_ready(tables.shadow, filing)
+      and filing.has_the_same_as(catalog.filing)
+      and not filing.has(result)
+      and result == catalog.names.size + 1
+      and result == tables.shadow.cells.counter(:last_name)
+  }
+
+  spec start = tables.shadow
+  var split = by_text.add_record(edit tables, edit filing)
+  while split.waiting != no_record {
+    invariant tables.shadow.wrote_only_since(start, index_fields)
+    invariant if tables.shadow.is_faithful {
+      by_text.holds(tables.shadow.cells, filing)
+        and filing.has_the_same_as(catalog.filing)
+        and filing.first_in_limbo == split.waiting
+        and split.new_id == catalog.names.size + 1
+        and split.new_id == tables.shadow.cells.counter(:last_name)
+    }
+
+    proof if tables.shadow.is_faithful {
+      a_waiting_record_is_filed(by_text, tables.shadow.cells, filing)
+    }
+
+    name = name_of(edit tables, Event(split.waiting))
+    by_text.refile(edit tables, edit split, hash(name), edit filing)
+  }
+
+  split.new_id
+}
+
+pub spec fn wrote_only_names(shadow: Shadow, earlier: Shadow) -> Bool {
+  Shadow { ..shadow, text: earlier.text }.wrote_only_since(earlier, [
+    text_end,
+    by_text.bucket,
+    by_text.chain,
+    Counter.last_name.field(),
+  ])
+}
+
+proof fn can_lay_out(names: [[u8]], ends: Column, text: [u8], name: [u8]) {
+  require are_laid_out(names, ends, text), names.size < max_id
+  claim ends.at(names.size) == text.size
+  claim are_laid_out(names + [name], ends.set(names.size + 1, text.size + name.size), text + name)
+}
+
+proof fn can_add(catalog: Catalog, name: [u8], filing: Filing) {
+  require catalog.is_sound(), not catalog.names.has(name), filing.first_in_limbo == no_record
+  require every id: u32 {
+    if id == catalog.names.size + 1 {
+      filing.has(id) and filing.hashes.at(id) == hash_of(name)
+    } else {
+      filing.has(id) == catalog.filing.has(id)
+        and filing.hashes.at(id) == catalog.filing.hashes.at(id)
+    }
+  }
+
+  claim Catalog { names: catalog.names + [name], filing }.is_sound()
 }
 
 // Fails unless each name leads to its own number.

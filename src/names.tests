@@ -4,11 +4,11 @@ import ./samples { new_tables }
 with Fs, Disk, FileInfo, FileControl = FakeDisk.new()
 
 test "each name gets one number, and reads back" (given: List<List<u8>>) {
-  var tables = new_tables(), model = List<List<u8>>()
+  var tables = new_tables(), model = List<List<u8>>(), catalog = empty_catalog()
   for name in given + given {
     expect (find(edit tables, name) is none) == not model.has(name)
     model.push_unique(name)
-    event = find_or_add(edit tables, name)
+    event = find_or_add(edit tables, name, edit catalog)
     expect model[Int(event) - 1] == name and name_of(edit tables, event) == name
   }
 
@@ -16,7 +16,10 @@ test "each name gets one number, and reads back" (given: List<List<u8>>) {
 }
 
 test "names are still found after the tables have grown by several pages" {
-  var tables = new_tables(cache_pages: 4)
-  for i in 1..=1500 { expect Int(find_or_add(edit tables, "door-{i}")) == i }
+  var tables = new_tables(cache_pages: 4), catalog = empty_catalog()
+  for i in 1..=1500 {
+    expect Int(find_or_add(edit tables, "door-{i}", edit catalog)) == i
+  }
+
   for i in 1..=1500 { expect find(edit tables, "door-{i}") == Event(u32(i)) }
 }

@@ -6,13 +6,14 @@
 // "a a a" are listed, so removing one of them leaves the other to be found.
 import ./failure { damaged }
 import ./grammar { Grammar, Link, Node, Pair, Rule, top }
-import ./names
+import ./names { Catalog }
 import ./shortcuts
 
 pub type Appender {
   grammar: Grammar,
   pending: List<Node> = [],  // may also hold nodes that have since been listed or freed
   grown: Set<Rule> = Set(),  // the rules that have gained nodes, apart from the top one
+  catalog: ProofOnly<Catalog> = proof_only(Catalog {}),
 }
 
 pub fn Appender.new(take grammar: Grammar) -> Appender { Appender { grammar } }
@@ -28,7 +29,7 @@ pub fn Appender.finish(take self) -> Grammar {
 }
 
 pub fn Appender.append(edit self, name: [u8]) {
-  node = @grammar.new_node(:event(names.find_or_add(edit @grammar.tables, name)))
+  node = @grammar.new_node(:event(names.find_or_add(edit @grammar.tables, name, edit @catalog)))
   last = @grammar.last(top)
   @grammar.join(last, :node(node))
   @grammar.join(:node(node), :end(top))

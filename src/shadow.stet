@@ -34,6 +34,20 @@ pub spec fn Column.set(self, record: Int, value: Int) -> Column {
   Column { cells: @cells.with_entry(record, Cell { value }) }
 }
 
+// Changes one value to another in the records from 0 to `last`.
+pub spec fn Column.replace(self, from: Int, to: Int, last: Int) -> Column {
+  opaque
+
+  require last <= u32.max_value()
+  claim every record: Int {
+    result.at(record) == if 0 <= record <= last and @at(record) == from { to } else { @at(record) }
+  }
+
+  if last < 0 { return self }
+  rest = @replace(from, to, last - 1)
+  if @at(last) == from { rest.set(last, to) } else { rest }
+}
+
 pub spec type Cells { columns: SpecMap<Field, Column> = SpecMap() }
 
 pub spec fn Cells.zeros() -> Cells {
@@ -115,6 +129,15 @@ pub spec fn Shadow.wrote_since(
   value: Int,
 ) -> Bool {
   @only_read_since(earlier.after_write(field, record, value))
+}
+
+// No field but these has been written since `earlier`, and nor has any text.
+pub spec fn Shadow.wrote_only_since(self, earlier: Shadow, fields: [Field]) -> Bool {
+  (every field: Field {
+    fields.has(field) or identical(@cells.of(field), earlier.cells.of(field))
+  })
+    and @text == earlier.text
+    and (earlier.is_faithful or not @is_faithful)
 }
 
 pub fn shadow_of_zeros() -> ProofOnly<Shadow> { proof_only(Shadow {}) }
