@@ -1,11 +1,15 @@
 // The records of a grammar. A rule's body is a doubly linked list of nodes, and both of its ends
 // link back to the rule. Rule 0 is the top one, which stands for the whole stream. Tables of zeros
 // are an empty grammar.
+part proofs/grammar
+
 import splitmix
 import ./failure { damaged }
 import ./filing { Filing }
-import ./hash_index { Index, no_record }
+import ./graph { Graph, pair_in, uses_in }
+import ./hash_index { Index, a_waiting_record_is_filed, filed_records_are_in_range, no_record }
 import ./names { Event }
+import ./shadow { Cells, Column }
 import ./tables { Counter, Field, Tables, max_id }
 
 pub type Node = distinct u32 where it <= max_id
@@ -15,6 +19,7 @@ pub type Pair = (Symbol, Symbol)
 pub type Link = node(Node) | end(Rule)
 
 pub const top = Rule(0)
+pub const vacant = Symbol.event(Event(0))
 
 // A free node has a symbol of zero, which would be event 0, and `node_next` is the next free one.
 const node_symbol = Field { table: :nodes, offset: 0 }
@@ -37,7 +42,12 @@ const pair_index = Index {
   last_id: :last_node,
 }
 
-pub type Grammar { pub tables: Tables, pub filing: ProofOnly<Filing> = proof_only(Filing {}) }
+pub type Grammar {
+  pub tables: Tables,
+  pub graph: ProofOnly<Graph> = proof_only(Graph.empty()),
+  pub filing: ProofOnly<Filing> = proof_only(Filing {}),
+  pub spares: ProofOnly<Spares> = proof_only(Spares {}),
+}
 
 fn Symbol.code(self) -> u32 {
   match self {
@@ -71,29 +81,67 @@ pub proof fn symbols_and_links_read_back(symbol: Symbol, link: Link) {
 }
 
 pub fn Grammar.symbol(edit self, node: Node) -> Symbol {
+  claim if succeeds { @only_read_since(old self) }
+  claim if succeeds and @is_faithful() and @has_bodies() {
+    result == (@graph.symbols.get(node) else vacant)
+  }
+
   decode_symbol(@tables.get(node_symbol, Int(node)))
 }
 
-pub fn Grammar.is_free(edit self, node: Node) -> Bool { @tables.get(node_symbol, Int(node)) == 0 }
+pub fn Grammar.is_free(edit self, node: Node) -> Bool {
+  claim if succeeds { @only_read_since(old self) }
+  claim if succeeds and @is_trusted() { result == not @graph.symbols.has(node) }
+
+  @tables.get(node_symbol, Int(node)) == 0
+}
 
 pub fn Grammar.next(edit self, node: Node) -> Link {
+  claim if succeeds { @only_read_since(old self) }
+  claim if succeeds
+      and @is_faithful()
+      and @has_bodies()
+      and @graph.after.get(:node(node)) is some(link) {
+    result == link
+  }
+
   decode_link(@tables.get(node_next, Int(node)))
 }
 
 pub fn Grammar.previous(edit self, node: Node) -> Link {
+  claim if succeeds { @only_read_since(old self) }
+  claim if succeeds and @is_trusted() and @graph.before.get(:node(node)) is some(link) {
+    result == link
+  }
+
   decode_link(@tables.get(node_previous, Int(node)))
 }
 
 pub fn Grammar.first(edit self, rule: Rule) -> Link {
+  claim if succeeds { @only_read_since(old self) }
+  claim if succeeds and @is_trusted() and @graph.after.get(:end(rule)) is some(link) {
+    result == link
+  }
+
   decode_link(@tables.get(rule_first, Int(rule)))
 }
 
 pub fn Grammar.last(edit self, rule: Rule) -> Link {
+  claim if succeeds { @only_read_since(old self) }
+  claim if succeeds and @is_trusted() and @graph.before.get(:end(rule)) is some(link) {
+    result == link
+  }
+
   decode_link(@tables.get(rule_last, Int(rule)))
 }
 
 // The number of nodes whose symbol is this rule.
-pub fn Grammar.uses(edit self, rule: Rule) -> u32 { @tables.get(rule_uses, Int(rule)) }
+pub fn Grammar.uses(edit self, rule: Rule) -> u32 {
+  claim if succeeds { @only_read_since(old self) }
+  claim if succeeds and @is_trusted() { result == @graph.uses(rule) }
+
+  @tables.get(rule_uses, Int(rule))
+}
 
 // Returns every rule that isn't free, starting with the top one.
 pub fn Grammar.rules(edit self) -> List<Rule> {
@@ -107,20 +155,38 @@ pub fn Grammar.rules(edit self) -> List<Rule> {
 
 // The number of events that a symbol expands to.
 pub fn Grammar.length(edit self, symbol: Symbol) -> Size {
+  claim if succeeds { @only_read_since(old self) }
+  claim if succeeds and @is_trusted() and @graph.length(symbol) is some(length) { result == length }
+
   match symbol {
     :event(_) => 1
     :rule(rule) => @tables.get_long(rule_length, Int(rule))
   }
 }
 
-pub fn Grammar.event_count(edit self) -> Size { @length(:rule(top)) }
+pub fn Grammar.event_count(edit self) -> Size {
+  claim if succeeds { @only_read_since(old self) }
+  claim if succeeds and @is_trusted() and @graph.lengths.get(top) is some(length) {
+    result == length
+  }
+
+  @length(:rule(top))
+}
 
 pub fn Grammar.set_length(edit self, rule: Rule, length: Size) {
+  proved require @is_sound()
+  claim if succeeds { @became((old @graph).with_length(rule, length), old self) }
+
   @tables.set_long(rule_length, Int(rule), length)
+  @graph = proof_only(@graph.with_length(rule, length))
 }
 
 // Links the two, so that `right` follows `left`.
 pub fn Grammar.join(edit self, left: Link, right: Link) {
+  proved require @is_sound()
+  proved require if @is_faithful() { @graph.has(left) and not @graph.is_listed(left) }
+  claim if succeeds { @became((old @graph).joined(left, right), old self) }
+
   match left {
     :node(node) => @tables.set(node_next, Int(node), right.code())
     :end(rule) => @tables.set(rule_first, Int(rule), right.code())
@@ -130,52 +196,112 @@ pub fn Grammar.join(edit self, left: Link, right: Link) {
     :node(node) => @tables.set(node_previous, Int(node), left.code())
     :end(rule) => @tables.set(rule_last, Int(rule), left.code())
   }
+
+  @graph = proof_only(@graph.joined(left, right))
 }
 
 // Every symbol is written here, so that the counts of uses stay right.
 pub fn Grammar.set_symbol(edit self, node: Node, symbol: Symbol) {
-  if @symbol(node) is :rule(was) { @tables.set(rule_uses, Int(was), @uses(was) - 1) }
-  if symbol is :rule(now) { @tables.set(rule_uses, Int(now), @uses(now) + 1) }
+  proved require @is_sound()
+  proved require if @is_faithful() { @has_taken(node) and @graph.is_outside_index(node) }
+  claim if succeeds { @became((old @graph).with_symbol(node, symbol), old self) }
+  claim if succeeds and @is_faithful() { @has_spared(node) }
+
+  if @symbol(node) is :rule(was) {
+    @tables.set(rule_uses, Int(was), @tables.get(rule_uses, Int(was)) - 1)
+  }
+
+  if symbol is :rule(now) {
+    @tables.set(rule_uses, Int(now), @tables.get(rule_uses, Int(now)) + 1)
+  }
+
   @tables.set(node_symbol, Int(node), symbol.code())
+  @graph = proof_only(@graph.with_symbol(node, symbol))
 }
 
 // Returns a node that isn't linked to anything yet.
 pub fn Grammar.new_node(edit self, symbol: Symbol) -> Node {
-  var id = @tables.counter(:free_node)
-  if id == 0 {
-    var split = pair_index.add_record(edit @tables, edit @filing)
-    while split.waiting != no_record {
-      pair = listed_pair(edit @tables, Node(split.waiting))
-      pair_index.refile(edit @tables, edit split, hash(pair), edit @filing)
-    }
-
-    id = split.new_id
-    @tables.set(node_chain, id, not_listed)
-  } else {
-    @tables.set_counter(:free_node, @tables.get_id(node_next, id))
+  proved require @is_sound()
+  claim if succeeds { @became((old @graph).with_symbol(result, symbol), old self) }
+  claim if succeeds and @is_faithful() {
+    not (old @graph).symbols.has(result) and (old @graph).is_outside_index(result)
   }
 
-  @set_symbol(Node(id), symbol)
+  node = @reuse_node() else @add_node()
+  @set_symbol(node, symbol)
+  node
+}
+
+fn Grammar.reuse_node(edit self) -> Node? {
+  proved require @is_sound()
+  claim if succeeds { @became(old @graph, old self) }
+  claim if succeeds and @is_faithful() and result is some(node) {
+    @has_spared(node) and not @graph.symbols.has(node)
+  }
+
+  id = @tables.counter(:free_node)
+  if id == 0 { return none }
+
+  @tables.set_counter(:free_node, @tables.get_id(node_next, id))
+  @spares = proof_only(Spares { ..@spares, nodes: popped(@spares.nodes) })
   Node(id)
+}
+
+fn Grammar.add_node(edit self) -> Node {
+  proved require @is_sound()
+  claim if succeeds { @became(old @graph, old self) }
+  claim if succeeds and @is_faithful() { @has_spared(result) and not @graph.symbols.has(result) }
+
+  spec start = self
+  spec index_fields = [pair_index.bucket, node_chain, Counter.last_node.field()]
+  var split = pair_index.add_record(edit @tables, edit @filing)
+  while split.waiting != no_record {
+    invariant @tables.shadow.wrote_only_since(start.tables.shadow, index_fields)
+    invariant identical(@graph, start.graph)
+      and identical(@spares, start.spares)
+      and split.new_id >= 1
+    invariant if @is_faithful() {
+      pair_index.holds(@tables.shadow.cells, @filing)
+        and pair_index.spares_others(@tables.shadow.cells, start.tables.shadow.cells, @filing)
+        and @filing.has_the_same_as(start.filing)
+        and @filing.first_in_limbo == split.waiting
+        and split.new_id == start.tables.shadow.cells.counter(:last_node) + 1
+        and split.new_id == @tables.shadow.cells.counter(:last_node)
+    }
+
+    proof if @is_faithful() {
+      a_waiting_record_is_filed(pair_index, @tables.shadow.cells, @filing)
+    }
+
+    pair = @listed_pair(Node(split.waiting))
+    pair_index.refile(edit @tables, edit split, hash(pair), edit @filing)
+  }
+
+  @tables.set(node_chain, split.new_id, not_listed)
+  Node(split.new_id)
 }
 
 // Frees a node that has been unlinked and unlisted.
 pub fn Grammar.free_node(edit self, node: Node) {
-  @set_symbol(node, :event(Event(0)))
+  proved require @is_sound()
+  proved require if @is_faithful() { @graph.symbols.has(node) and @graph.is_outside_index(node) }
+  claim if succeeds { @became((old @graph).without_node(node), old self) }
+
+  @set_symbol(node, vacant)
   @tables.set(node_next, Int(node), @tables.counter(:free_node))
   @tables.set_counter(:free_node, u32(node))
+  @graph = proof_only(Graph { ..@graph, after: @graph.after.without(:node(node)) })
+  @spares = proof_only(Spares { ..@spares, nodes: @spares.nodes + [u32(node)] })
 }
 
 // Returns a rule that has no uses yet, and whose body is the pair.
 pub fn Grammar.new_rule(edit self, pair: Pair) -> Rule {
-  var id = @tables.counter(:free_rule)
-  if id == 0 {
-    id = @tables.new_id(:last_rule)
-  } else {
-    @tables.set_counter(:free_rule, @tables.get_id(rule_first, id))
-  }
+  proved require @is_sound()
+  proved require if @is_faithful() { pair.0 != vacant and pair.1 != vacant }
+  claim if succeeds { @became(@graph, old self) }
+  claim if succeeds and @is_faithful() { @graph.adds_rule_to(old @graph, result, pair) }
 
-  (rule, first, second) = (Rule(id), @new_node(pair.0), @new_node(pair.1))
+  (rule, first, second) = (@unused_rule(), @new_node(pair.0), @new_node(pair.1))
   @join(:end(rule), :node(first))
   @join(:node(first), :node(second))
   @join(:node(second), :end(rule))
@@ -183,23 +309,53 @@ pub fn Grammar.new_rule(edit self, pair: Pair) -> Rule {
   rule
 }
 
+fn Grammar.unused_rule(edit self) -> Rule {
+  proved require @is_sound()
+  claim if succeeds { @became((old @graph).with_rule(result), old self) }
+  claim if succeeds and @is_faithful() { not (old @graph).rules.has(result) }
+
+  var id = @tables.counter(:free_rule)
+  if id == 0 {
+    id = @tables.new_id(:last_rule)
+  } else {
+    @tables.set_counter(:free_rule, @tables.get_id(rule_first, id))
+    @spares = proof_only(Spares { ..@spares, rules: popped(@spares.rules) })
+  }
+
+  @graph = proof_only(@graph.with_rule(Rule(id)))
+  Rule(id)
+}
+
 // Frees a rule that has no uses, and whose nodes have been linked into another.
 pub fn Grammar.free_rule(edit self, rule: Rule) {
+  proved require @is_sound()
+  proved require if @is_faithful() { @graph.rules.has(rule) and rule != top }
+  claim if succeeds { @became((old @graph).without_rule(rule), old self) }
+
   @tables.set(rule_first, Int(rule), @tables.counter(:free_rule))
   @tables.set_counter(:free_rule, u32(rule))
+  @graph = proof_only(@graph.without_rule(rule))
+  @spares = proof_only(Spares { ..@spares, rules: @spares.rules + [u32(rule)] })
 }
 
 // Returns the symbols of a node and of the one after it, unless it's the last in its rule.
-pub fn Grammar.pair(edit self, node: Node) -> Pair? { pair_at(edit @tables, node) }
+pub fn Grammar.pair(edit self, node: Node) -> Pair? {
+  claim if succeeds { @only_read_since(old self) }
+  claim if succeeds and @is_faithful() and @has_bodies() and @graph.has_links(node) {
+    result == @graph.pair(node)
+  }
 
-fn pair_at(edit tables: Tables, node: Node) -> Pair? {
-  :node(second) = decode_link(tables.get(node_next, Int(node))) else return none
-  first_code = tables.get(node_symbol, Int(node))
-  (decode_symbol(first_code), decode_symbol(tables.get(node_symbol, Int(second))))
+  :node(second) = @next(node) else return none
+  (@symbol(node), @symbol(second))
 }
 
-fn listed_pair(edit tables: Tables, node: Node) -> Pair {
-  pair_at(edit tables, node) else fail damaged("node {node} is in the index, but starts no pair")
+fn Grammar.listed_pair(edit self, node: Node) -> Pair {
+  claim if succeeds { @only_read_since(old self) }
+  claim if succeeds and @is_faithful() and @has_bodies() and @graph.pair(node) is some(pair) {
+    result == pair
+  }
+
+  @pair(node) else fail damaged("node {node} is in the index, but starts no pair")
 }
 
 fn hash(pair: Pair) -> u32 {
@@ -207,18 +363,41 @@ fn hash(pair: Pair) -> u32 {
 }
 
 pub fn Grammar.is_listed(edit self, node: Node) -> Bool {
+  claim if succeeds { @only_read_since(old self) }
+  claim if succeeds and @is_trusted() and @graph.symbols.has(node) {
+    result == @graph.listed.has(node)
+  }
+
+  proof if @is_trusted() {
+    filed_records_are_in_range(pair_index, @tables.shadow.cells, @filing)
+  }
+
   @tables.get(node_chain, Int(node)) != not_listed
 }
 
 // Returns a listed node that starts this pair, and that `is_wanted` accepts.
 pub fn Grammar.find_pair(edit self, pair: Pair, is_wanted: fn(Node) -> Bool) -> Node? {
+  claim if succeeds { @only_read_since(old self) }
+  claim if succeeds and @is_trusted() {
+    match result {
+      some(node) => @graph.lists(node, pair) and is_wanted(node)
+      none => every node: Node {
+        if @graph.lists(node, pair) { not is_wanted(node) }
+      }
+    }
+  }
+
   var id = pair_index.first(edit @tables, hash(pair), @filing)
   while id != no_record {
-    node = Node(id)
-    if @symbol(node) == pair.0 and listed_pair(edit @tables, node) == pair and is_wanted(node) {
-      return node
+    invariant @only_read_since(old self)
+    invariant if @is_trusted() {
+      @filing.has(id) == (id != no_record) and every other: Node {
+        if @graph.lists(other, pair) and is_wanted(other) { @filing.leads_to(id, Int(other)) }
+      }
     }
 
+    node = Node(id)
+    if @symbol(node) == pair.0 and @listed_pair(node) == pair and is_wanted(node) { return node }
     id = pair_index.next(edit @tables, id, @filing)
   }
 
@@ -226,16 +405,27 @@ pub fn Grammar.find_pair(edit self, pair: Pair, is_wanted: fn(Node) -> Bool) -> 
 }
 
 pub fn Grammar.list(edit self, node: Node, pair: Pair) {
+  proved require @is_sound()
+  proved require if @is_faithful() { @graph.pair(node) == pair and not @graph.listed.has(node) }
+  claim if succeeds { @became((old @graph).with_listed(node), old self) }
+
   pair_index.insert(edit @tables, hash(pair), u32(node), edit @filing)
+  @graph = proof_only(@graph.with_listed(node))
 }
 
 // Takes a node's pair out of the index, if it's there. That has to be done before the pair changes.
 pub fn Grammar.unlist(edit self, node: Node) {
-  if not @is_listed(node) { return }
+  proved require @is_sound()
+  proved require if @is_faithful() { @graph.symbols.has(node) }
+  claim if succeeds { @became((old @graph).without_listed(node), old self) }
 
-  pair = listed_pair(edit @tables, node)
-  pair_index.remove(edit @tables, hash(pair), u32(node), edit @filing)
-  @tables.set(node_chain, Int(node), not_listed)
+  if @is_listed(node) {
+    pair = @listed_pair(node)
+    pair_index.remove(edit @tables, hash(pair), u32(node), edit @filing)
+    @tables.set(node_chain, Int(node), not_listed)
+  }
+
+  @graph = proof_only(@graph.without_listed(node))
 }
 
 pub fn Grammar.count_listed(edit self) -> Int { pair_index.count_entries(edit @tables) }

@@ -258,6 +258,7 @@ pub data Split { new_id: Id, waiting: Id }
 // Adds a record and its bucket. The caller then has to `refile` until no record is waiting.
 pub fn Index.add_record(self, edit tables: Tables, edit filing: ProofOnly<Filing>) -> Split {
   proved require @is_ready(tables.shadow, filing)
+  claim if succeeds { result.new_id >= 1 }
   claim if succeeds {
     tables.shadow.wrote_only_since(old tables.shadow, [@bucket, @last_id.field()])
   }

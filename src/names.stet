@@ -214,6 +214,15 @@ fn add_record(
   split.new_id
 }
 
+pub spec fn are_untouched(shadow: Shadow, earlier: Shadow) -> Bool {
+  identical(shadow.cells.of(text_end), earlier.cells.of(text_end))
+    and identical(shadow.cells.of(by_text.bucket), earlier.cells.of(by_text.bucket))
+    and identical(shadow.cells.of(by_text.chain), earlier.cells.of(by_text.chain))
+    and shadow.cells.counter(:last_name) == earlier.cells.counter(:last_name)
+    and shadow.text == earlier.text
+    and (earlier.is_faithful or not shadow.is_faithful)
+}
+
 pub spec fn wrote_only_names(shadow: Shadow, earlier: Shadow) -> Bool {
   Shadow { ..shadow, text: earlier.text }.wrote_only_since(earlier, [
     text_end,

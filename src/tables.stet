@@ -164,6 +164,7 @@ pub inline fn Tables.get_id(edit self, field: Field, record: Int) -> Id {
 
 // Returns an id that hasn't been used before, given the counter that holds the last one.
 pub fn Tables.new_id(edit self, last_id: Counter) -> Id {
+  claim if succeeds { result >= 1 }
   claim if succeeds { @shadow.wrote_since(old @shadow, last_id.field(), 0, result) }
 
   claim if succeeds and @shadow.is_faithful { result == (old @shadow).cells.counter(last_id) + 1 }
