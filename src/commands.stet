@@ -3,6 +3,7 @@ import io
 import system
 import ./audit
 import ./cache { Cache, Capacity }
+import ./contents { Contents, empty_store }
 import ./grammar { Grammar, top }
 import ./names
 import ./notation
@@ -23,13 +24,21 @@ pub data Store { folder: Path, cache_pages: Capacity }
 // `append --at` named a position that isn't the end of the store.
 pub data NotTheEnd { event_count: Size }
 
-fn Store.load(self, take file: PageFile) -> Grammar {
+fn Store.load(self, take file: PageFile, found: ProofOnly<Contents>) -> Grammar {
   proved require file.unwritten.is_empty()
+  claim if succeeds { identical(result.contents(), found) }
 
-  Grammar { tables: Tables.load(Cache(file, @cache_pages)) }
+  Grammar {
+    tables: Tables.load(Cache(file, @cache_pages), proof_only(found.shadow)),
+    graph: proof_only(found.graph),
+    filing: proof_only(found.filing),
+    spares: proof_only(found.spares),
+    catalog: proof_only(found.catalog),
+    meaning: proof_only(found.meaning),
+  }
 }
 
-fn Store.open_to_read(self) -> Grammar { @load(page_file.open_to_read(@folder)) }
+fn Store.open_to_read(self) -> Grammar { @load(page_file.open_to_read(@folder), empty_store()) }
 
 fn Range.within(self, edit grammar: Grammar) -> Stretch {
   stretch.within(grammar.event_count(), @from, @count)
@@ -37,8 +46,32 @@ fn Range.within(self, edit grammar: Grammar) -> Stretch {
 
 pub fn Store.init(self) { page_file.create(@folder) }
 
+spec fn lines_read() -> [[u8]] {
+  io.Reader.read_until.calls.flat_map(call => if call.result is some(some(line)) {
+    [line]
+  } else {
+    []
+  })
+}
+
 // Appends each line of the input as an event, in one commit.
-pub fn Store.append(self, take input: io.Reader, at: Size?) {
+pub fn Store.append(
+  self,
+  take input: io.Reader,
+  at: Size?,
+  found: ProofOnly<Contents> = empty_store(),
+) {
+  proved require found.keeps_the_rules()
+
+  // If the tables read back what they were given, what's committed keeps the spec's rules, and
+  // expands to the events that were there and then each line of the input.
+  claim before Grammar.commit(grammar) {
+    if grammar.is_faithful() {
+      grammar.contents().keeps_the_rules()
+        and grammar.contents().lines() == found.lines() + lines_read()
+    }
+  }
+
   // There's one commit, of events that all went in, and it comes before any word of success.
   claim Tables.commit.calls.size <= 1
   claim before Tables.commit(_) {
@@ -51,17 +84,22 @@ pub fn Store.append(self, take input: io.Reader, at: Size?) {
   // A backup needs the journal too in that case, so the user is told.
   claim after Tables.commit(_) returned :left_in_journal(_) { Log.line called }
 
-  var grammar = @load(page_file.open_to_change(@folder))
+  var grammar = @load(page_file.open_to_change(@folder), found)
   start = grammar.event_count()
   if at is some(expected) and expected != start { fail NotTheEnd { event_count: start } }
 
   var appender = Appender(grammar), count = 0
   while input.read_until('\n') is some(name) {
+    invariant appender.keeps_the_rules()
+    invariant if appender.is_faithful() {
+      appender.contents().lines() == found.lines() + lines_read()
+    }
+
     appender.append(name)
     count += 1
   }
 
-  if appender.finish().tables.commit() is :left_in_journal(why) {
+  if appender.finish().commit() is :left_in_journal(why) {
     Log.line("reprise: the events are safe, but still in the journal: {system.unquoted_line(why)}")
   }
 

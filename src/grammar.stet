@@ -5,10 +5,13 @@ part proofs/grammar
 
 import splitmix
 import ./failure { damaged }
-import ./filing { Filing }
+import ./contents { Contents }
+import ./filing { Filing, zeros_are_chained }
 import ./graph { Graph, pair_in, uses_in }
 import ./hash_index { Index, a_waiting_record_is_filed, filed_records_are_in_range, no_record }
-import ./names { Event }
+import ./meaning { Meaning }
+import ./names { Catalog, Event }
+import ./page_file { Committed }
 import ./shadow { Cells, Column }
 import ./tables { Counter, Field, Tables, max_id }
 
@@ -44,9 +47,20 @@ const pair_index = Index {
 
 pub type Grammar {
   pub tables: Tables,
+
+  // What the tables stand for. See `Contents`.
   pub graph: ProofOnly<Graph> = proof_only(Graph.empty()),
   pub filing: ProofOnly<Filing> = proof_only(Filing {}),
   pub spares: ProofOnly<Spares> = proof_only(Spares {}),
+  pub catalog: ProofOnly<Catalog> = proof_only(Catalog {}),
+  pub meaning: ProofOnly<Meaning> = proof_only(Meaning.empty()),
+}
+
+pub fn Grammar.commit(take self) -> Committed {
+  proved require if @is_faithful() { @contents().keeps_the_rules() }
+  claim if succeeds { Tables.commit returned result }
+
+  @tables.commit()
 }
 
 fn Symbol.code(self) -> u32 {
@@ -257,6 +271,7 @@ fn Grammar.add_node(edit self) -> Node {
   var split = pair_index.add_record(edit @tables, edit @filing)
   while split.waiting != no_record {
     invariant @tables.shadow.wrote_only_since(start.tables.shadow, index_fields)
+    invariant @means_the_same_as(start)
     invariant identical(@graph, start.graph)
       and identical(@spares, start.spares)
       and split.new_id >= 1

@@ -1,6 +1,7 @@
 // A grammar as the proofs see it, without its records, free lists and index. Each rule is a ring of
 // links, which goes from the rule's end through its nodes and back.
 import ./grammar { Link, Node, Pair, Rule, Symbol, top, vacant }
+import ./names { Event }
 
 pub spec data Graph {
   symbols: SpecMap<Node, Symbol>,  // only for the nodes that aren't free
@@ -27,6 +28,34 @@ pub spec fn Graph.has(self, link: Link) -> Bool {
   match link {
     :node(node) => @symbols.has(node)
     :end(rule) => @rules.has(rule)
+  }
+}
+
+pub spec fn Graph.next(self, link: Link) -> Link { @after.get(link) else link }
+
+pub spec fn Graph.previous(self, link: Link) -> Link { @before.get(link) else link }
+
+// No link leads to a free node or a free rule, and each is matched by one that leads back.
+pub spec fn Graph.is_linked(self) -> Bool {
+  opaque
+
+  @rules.has(top)
+    and (every link: Link {
+      if @has(link) {
+        @after.get(link) is some(next) and @has(next) and @before.get(next) == link
+      }
+    })
+    and every link: Link {
+      if @has(link) {
+        @before.get(link) is some(previous) and @has(previous) and @after.get(previous) == link
+      }
+    }
+}
+
+// Every rule that's used exists, and nothing uses the top one.
+pub spec fn Graph.has_no_dangling_rule(self) -> Bool {
+  every node: Node {
+    if @symbols.get(node) is some(:rule(rule)) { @rules.has(rule) and rule != top }
   }
 }
 
@@ -76,6 +105,44 @@ pub spec fn uses_in(symbols: SpecMap<Node, Symbol>, rule: Rule) -> Int {
 }
 
 pub spec fn Graph.uses(self, rule: Rule) -> Int { uses_in(@symbols, rule) }
+
+pub spec fn Graph.is_underused(self, rule: Rule) -> Bool {
+  @rules.has(rule) and rule != top and @uses(rule) < 2
+}
+
+pub spec fn Graph.has_no_underused_rule(self) -> Bool {
+  every rule: Rule { not @is_underused(rule) }
+}
+
+pub spec fn uses_in_pair(pair: Pair, rule: Rule) -> Int {
+  one_if(pair.0 == :rule(rule)) + one_if(pair.1 == :rule(rule))
+}
+
+pub spec fn Graph.symbol_at(self, link: Link) -> Symbol? {
+  if link is :node(node) { @symbols.get(node) } else { none }
+}
+
+// The pairs that start at these nodes share a node.
+pub spec fn Graph.overlap(self, a: Node, b: Node) -> Bool {
+  a == b or @next(:node(a)) == :node(b) or @next(:node(b)) == :node(a)
+}
+
+// The body of a rule other than the top one, if that's just two symbols.
+pub spec fn Graph.only_pair_of(self, rule: Rule) -> Pair? {
+  :node(first) = @next(:end(rule)) else return none
+  if rule != top and @rules.has(rule) and @next(@next(:node(first))) == :end(rule) {
+    @pair(first)
+  } else {
+    none
+  }
+}
+
+// The pair at this node is the rule's body, but is somewhere else.
+pub spec fn Graph.can_replace(self, node: Node, rule: Rule) -> Bool {
+  @pair(node) is not none
+    and @only_pair_of(rule) == @pair(node)
+    and @next(:end(rule)) != :node(node)
+}
 
 spec fn one_if(condition: Bool) -> Int {
   if condition { 1 } else { 0 }
@@ -165,6 +232,48 @@ pub spec fn Graph.without_node(self, node: Node) -> Graph {
 
 pub spec fn Graph.without_rule(self, rule: Rule) -> Graph {
   Graph { ..self, rules: @rules.without(rule), after: @after.without(:end(rule)) }
+}
+
+pub spec fn Graph.without_listed_link(self, link: Link) -> Graph {
+  if link is :node(node) { @without_listed(node) } else { self }
+}
+
+// The top rule has a new last node.
+pub spec fn Graph.appended(self, node: Node, event: Event, length: Size) -> Graph {
+  @with_symbol(node, :event(event))
+    .joined(@previous(:end(top)), :node(node))
+    .joined(:node(node), :end(top))
+    .with_length(top, length)
+}
+
+// A pair of nodes has become one use of a rule.
+pub spec fn Graph.replaced(self, node: Node, second: Node, rule: Rule) -> Graph {
+  @without_listed_link(@previous(:node(node)))
+    .without_listed(node)
+    .without_listed(second)
+    .with_symbol(node, :rule(rule))
+    .joined(:node(node), @next(:node(second)))
+    .without_node(second)
+}
+
+// A rule's body has taken the place of a node that used it.
+pub spec fn Graph.dissolved(self, node: Node, rule: Rule) -> Graph {
+  before = @previous(:node(node))
+  @without_listed_link(before)
+    .without_listed(node)
+    .joined(before, @next(:end(rule)))
+    .joined(@previous(:end(rule)), @next(:node(node)))
+    .without_node(node)
+    .without_rule(rule)
+}
+
+pub proof fn only_one_link_leads_to(graph: Graph, node: Node) {
+  require graph.is_linked()
+  claim every other: Node {
+    if graph.symbols.has(other) and graph.next(:node(other)) == :node(node) {
+      graph.previous(:node(node)) == :node(other)
+    }
+  }
 }
 
 pub proof fn a_use_is_counted(graph: Graph, node: Node, rule: Rule) {

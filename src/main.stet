@@ -5,8 +5,13 @@ import system
 import ./cache { Cache, Capacity }
 import ./commands { Listing, NotTheEnd, Range, Store }
 import ./failure { StoreError }
+import ./grammar { Grammar }
+import ./page_file { PageFile }
 import ./stretch { PastTheEnd }
 import ./walk { Walk }
+
+// Nothing is committed but a grammar that's proved to keep the rules.
+claim never uses PageFile.commit except [Grammar.commit]
 
 // Only the two commands that print events go through them one at a time.
 claim never uses Walk.next_event except [Store.print_events, Store.print_routines]

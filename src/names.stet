@@ -2,7 +2,7 @@
 // `name_text`, and a name's record says where it ends.
 import xxh
 import ./failure { damaged }
-import ./filing { Filing }
+import ./filing { Filing, zeros_are_chained }
 import ./hash_index { Index, a_waiting_record_is_filed, no_record }
 import ./shadow { Column, Shadow }
 import ./tables { Counter, Field, Id, Tables, max_id }
@@ -25,6 +25,12 @@ pub fn empty_catalog() -> ProofOnly<Catalog> { proof_only(Catalog {}) }
 pub spec fn Catalog.has(self, event: Event) -> Bool { 1 <= Int(event) <= @names.size }
 
 pub spec fn Catalog.name_of(self, event: Event) -> [u8] { @names.get(Int(event) - 1) else [] }
+
+pub spec fn Catalog.has_all(self, events: [Event]) -> Bool {
+  opaque
+
+  every event in events { @has(event) }
+}
 
 spec fn hash_of(name: [u8]) -> Int {
   opaque
@@ -230,6 +236,12 @@ pub spec fn wrote_only_names(shadow: Shadow, earlier: Shadow) -> Bool {
     by_text.chain,
     Counter.last_name.field(),
   ])
+}
+
+pub proof fn zeros_store_the_empty_catalog() {
+  claim Catalog {}.is_stored_in(Shadow {})
+
+  zeros_are_chained()
 }
 
 proof fn can_lay_out(names: [[u8]], ends: Column, text: [u8], name: [u8]) {

@@ -4,24 +4,62 @@
 // A pair that an edit creates is pending, and it's only listed in the index once it's known to have
 // no twin. So when nothing is pending, no pair occurs twice. Both of the overlapping pairs in
 // "a a a" are listed, so removing one of them leaves the other to be found.
+import ./contents { Contents, a_line_is_added }
 import ./failure { damaged }
-import ./grammar { Grammar, Link, Node, Pair, Rule, top }
-import ./names { Catalog }
+import ./grammar { Grammar, Link, Node, Pair, Rule, listed_nodes_start_pairs, top }
+import ./graph { only_one_link_leads_to, uses_in_pair }
+import ./meaning {
+  a_new_rule_means_its_pair, appending_adds_the_event, dissolving_keeps_the_meaning, neighbors,
+  replacing_keeps_the_meaning,
+}
+import ./names { Event }
 import ./shortcuts
 
 pub type Appender {
   grammar: Grammar,
   pending: List<Node> = [],  // may also hold nodes that have since been listed or freed
   grown: Set<Rule> = Set(),  // the rules that have gained nodes, apart from the top one
-  catalog: ProofOnly<Catalog> = proof_only(Catalog {}),
 }
 
-pub fn Appender.new(take grammar: Grammar) -> Appender { Appender { grammar } }
+pub spec fn Appender.is_faithful(self) -> Bool { @grammar.is_faithful() }
+
+pub spec fn Appender.contents(self) -> Contents { @grammar.contents() }
+
+pub spec fn Appender.keeps_the_rules(self) -> Bool {
+  not @is_faithful() or @contents().keeps_the_rules()
+}
+
+spec fn Appender.events(self) -> [Event] { @contents().events() }
+
+spec fn Appender.is_whole(self) -> Bool { not @is_faithful() or @contents().is_whole() }
+
+// It's still whole, with the same events and names.
+spec fn Appender.follows(self, earlier: Appender) -> Bool {
+  @is_whole()
+    and identical(@grammar.catalog, earlier.grammar.catalog)
+    and if @is_faithful() { earlier.is_faithful() and @events() == earlier.events() } else { true }
+}
+
+pub fn Appender.new(take grammar: Grammar) -> Appender {
+  claim identical(result.contents(), grammar.contents())
+
+  Appender { grammar }
+}
 
 // Returns the grammar, ready to be committed.
 pub fn Appender.finish(take self) -> Grammar {
+  proved require @keeps_the_rules()
+  claim if succeeds and result.is_faithful() {
+    @is_faithful()
+      and result.contents().keeps_the_rules()
+      and result.contents().lines() == @contents().lines()
+  }
+
+  spec start = @grammar
   shortcuts.complete(edit @grammar, top)
   for rule in @grown {
+    invariant shortcuts.wrote_only_lanes(@grammar, start)
+
     if @grammar.uses(rule) > 0 { shortcuts.complete(edit @grammar, rule) }
   }
 
@@ -29,96 +67,343 @@ pub fn Appender.finish(take self) -> Grammar {
 }
 
 pub fn Appender.append(edit self, name: [u8]) {
-  node = @grammar.new_node(:event(names.find_or_add(edit @grammar.tables, name, edit @catalog)))
+  proved require @keeps_the_rules()
+  claim if succeeds { @keeps_the_rules() }
+
+  // Expanding the rules gives what it did before, and then this event.
+  claim if succeeds and @is_faithful() {
+    (old self).is_faithful() and @contents().lines() == (old self).contents().lines() + [name]
+  }
+
+  event = names.find_or_add(edit @grammar.tables, name, edit @grammar.catalog)
+  proof if @is_faithful() {
+    a_line_is_added(@events(), (old self).grammar.catalog, event, @grammar.catalog)
+  }
+
+  @add_to_top(event)
+
+  // This ends, since each replacement leaves the grammar with fewer pairs.
+  spec start = self
+  while @pending.pop() is some(next) {
+    invariant @follows(start)
+    invariant if @is_faithful() { @grammar.graph.has_no_underused_rule() }
+
+    @settle(next)
+  }
+}
+
+fn Appender.add_to_top(edit self, event: Event) {
+  proved require @is_whole(), not @is_faithful() or @grammar.catalog.has(event)
+  claim if succeeds {
+    @is_whole() and identical(@grammar.catalog, old @grammar.catalog)
+  }
+
+  claim if succeeds and @is_faithful() {
+    (old self).is_faithful() and @events() == (old self).events() + [event]
+  }
+
+  claim every rule: Rule {
+    if succeeds and @is_faithful() and @grammar.graph.is_underused(rule) {
+      (old @grammar.graph).is_underused(rule)
+    }
+  }
+
+  spec graph = @grammar.graph
+  proof if @is_faithful() {
+    neighbors(graph, @grammar.meaning, :end(top))
+    listed_nodes_start_pairs(@grammar)
+  }
+
+  node = @grammar.new_node(:event(event))
   last = @grammar.last(top)
   @grammar.join(last, :node(node))
   @grammar.join(:node(node), :end(top))
-  @grammar.set_length(top, @grammar.event_count() + 1)
-
-  // This ends, since each replacement leaves the grammar with fewer pairs.
+  length = @grammar.event_count() + 1
+  @grammar.set_length(top, length)
   @mark_pending(last)
-  while @pending.pop() is some(next) { @settle(next) }
+
+  proof if @is_faithful() {
+    appending_adds_the_event(graph, @grammar.meaning, node, event, length)
+  }
+
+  @grammar.meaning = proof_only(@grammar.meaning.appended(node, event))
 }
 
 fn Appender.mark_pending(edit self, link: Link) {
   if link is :node(node) { @pending.push(node) }
 }
 
-fn Appender.unlist(edit self, link: Link) {
-  if link is :node(node) { @grammar.unlist(node) }
+fn unlist(edit grammar: Grammar, link: Link) {
+  proved require grammar.is_sound(), not grammar.is_faithful() or grammar.graph.has(link)
+  claim if succeeds {
+    grammar.became((old grammar.graph).without_listed_link(link), old grammar)
+  }
+
+  if link is :node(node) { grammar.unlist(node) }
 }
 
 // Lists the pair that starts at a node, or replaces it with a rule if it has a twin.
 fn Appender.settle(edit self, node: Node) {
+  proved require @is_whole(), not @is_faithful() or @grammar.graph.has_no_underused_rule()
+  claim if succeeds { @follows(old self) }
+  claim if succeeds and @is_faithful() { @grammar.graph.has_no_underused_rule() }
+
   if @grammar.is_free(node) or @grammar.is_listed(node) { return }
+  proof if @is_faithful() { neighbors(@grammar.graph, @grammar.meaning, :node(node)) }
   pair = @grammar.pair(node) else return
 
   (before, after) = (@grammar.previous(node), @grammar.next(node))
   twin = @grammar.find_pair(pair, other => before != :node(other) and after != :node(other)) else {
-    @grammar.list(node, pair)
+    @list(node, pair)
     return
   }
 
-  rule = @rule_of_just(twin) else @make_rule(twin, pair)
+  rule = @rule_for(pair, twin, node)
   @replace_pair(node, rule)
 
   // Only the pair's own symbols have lost a use, and a last use of either is in this rule's body.
-  @dissolve_if_used_once(@grammar.first(rule), rule)
-  @dissolve_if_used_once(@grammar.last(rule), rule)
+  @dissolve_ends(rule)
+}
+
+fn Appender.list(edit self, node: Node, pair: Pair) {
+  proved require @is_whole()
+  proved require if @is_faithful() {
+    @grammar.graph.pair(node) == pair and not @grammar.graph.listed.has(node)
+  }
+
+  claim if succeeds {
+    @follows(old self) and identical(@grammar.graph, (old @grammar.graph).with_listed(node))
+  }
+
+  @grammar.list(node, pair)
+}
+
+// Returns a rule that stands for the pair, and is already used at its twin or somewhere else.
+fn Appender.rule_for(edit self, pair: Pair, twin: Node, node: Node) -> Rule {
+  spec was = old @grammar.graph
+  proved require @is_whole()
+  proved require if @is_faithful() {
+    was.has_no_underused_rule()
+      and was.pair(twin) == pair
+      and was.pair(node) == pair
+      and not was.overlap(node, twin)
+  }
+
+  claim if succeeds { @follows(old self) }
+  claim if succeeds and @is_faithful() {
+    @grammar.graph.can_replace(node, result)
+      and @grammar.graph.pair(node) == pair
+      and @grammar.graph.uses(result) >= 1
+      and every rule: Rule { rule == result or not @grammar.graph.is_underused(rule) }
+  }
+
+  if @rule_of_just(twin) is some(known) { return known }
+
+  rule = @new_rule(pair, proof_only(twin))
+  proof if @is_faithful() {
+    neighbors(@grammar.graph, @grammar.meaning, :node(node))
+    neighbors(@grammar.graph, @grammar.meaning, :node(twin))
+  }
+
+  @replace_pair(twin, rule)
+  rule
 }
 
 // Returns the rule whose whole body is the pair that starts at a node, unless that's the top one.
 fn Appender.rule_of_just(edit self, node: Node) -> Rule? {
+  proved require @is_whole(), not @is_faithful() or @grammar.graph.pair(node) is not none
+  claim if succeeds {
+    @follows(old self) and @grammar.only_read_since(old @grammar)
+  }
+
+  claim if succeeds and @is_faithful() and result is some(rule) {
+    @grammar.graph.next(:end(rule)) == :node(node)
+      and @grammar.graph.only_pair_of(rule) == @grammar.graph.pair(node)
+  }
+
+  proof if @is_faithful() { neighbors(@grammar.graph, @grammar.meaning, :node(node)) }
   :end(rule) = @grammar.previous(node) else return none
+  proof if @is_faithful() { neighbors(@grammar.graph, @grammar.meaning, :end(rule)) }
   if rule != top and @grammar.next(node) == @grammar.last(rule) { rule } else { none }
 }
 
-// Makes a rule of the pair that starts at a node, and uses it there.
-fn Appender.make_rule(edit self, node: Node, pair: Pair) -> Rule {
+// Makes a rule of the pair that starts at `twin`.
+fn Appender.new_rule(edit self, pair: Pair, twin: ProofOnly<Node>) -> Rule {
+  spec was = old @grammar.graph
+  proved require @is_whole(), not @is_faithful() or was.pair(twin) == pair
+  claim if succeeds { @follows(old self) }
+  claim if succeeds and @is_faithful() {
+    @grammar.graph.only_pair_of(result) == pair
+      and (every node: Node {
+        if was.symbols.has(node) {
+          @grammar.graph.next(:node(node)) == was.next(:node(node))
+            and @grammar.graph.pair(node) == was.pair(node)
+            and @grammar.graph.next(:end(result)) != :node(node)
+        }
+      })
+      and every rule: Rule {
+        rule == result
+          or (@grammar.graph.rules.has(rule) == was.rules.has(rule)
+            and @grammar.graph.uses(rule) == was.uses(rule) + uses_in_pair(pair, rule))
+      }
+  }
+
+  proof if @is_faithful() { listed_nodes_start_pairs(@grammar) }
   rule = @grammar.new_rule(pair)
   @grown.add(rule)
   @mark_pending(@grammar.first(rule))
-  @replace_pair(node, rule)
+
+  proof if @is_faithful() {
+    a_new_rule_means_its_pair(was, @grammar.meaning, twin, pair, @grammar.graph, rule)
+  }
+
+  @grammar.meaning = proof_only(@grammar.meaning.with_rule(@grammar.graph, rule, pair))
   rule
 }
 
 // The pair's first node is rewritten in place, and its second is freed.
 fn Appender.replace_pair(edit self, node: Node, rule: Rule) {
+  spec was = old @grammar.graph
+  proved require @is_whole(), not @is_faithful() or was.can_replace(node, rule)
+  claim if succeeds { @follows(old self) }
+  claim if succeeds and @is_faithful() {
+    @grammar.graph.only_pair_of(rule) == was.pair(node)
+      and @grammar.graph.next(:end(rule)) == was.next(:end(rule))
+      and identical(@grammar.graph.rules, was.rules)
+      and @grammar.graph.uses(rule) == was.uses(rule) + 1
+      and (every other: Rule {
+        if other != rule and was.pair(node) is some(pair) {
+          @grammar.graph.uses(other) == was.uses(other) - uses_in_pair(pair, other)
+        }
+      })
+      and every other: Node {
+        if was.pair(other) is not none and not was.overlap(node, other) {
+          @grammar.graph.pair(other) == was.pair(other)
+        }
+      }
+  }
+
+  proof if @is_faithful() {
+    neighbors(was, @grammar.meaning, :node(node))
+    listed_nodes_start_pairs(@grammar)
+  }
+
   :node(second) = @grammar.next(node) else panic("only a pair is replaced")
+  proof if @is_faithful() {
+    neighbors(was, @grammar.meaning, :node(second))
+    only_one_link_leads_to(was, node)
+    only_one_link_leads_to(was, second)
+  }
+
   before = @grammar.previous(node)
-  @unlist(before)
+  unlist(edit @grammar, before)
   @grammar.unlist(node)
   @grammar.unlist(second)
 
   @grammar.set_symbol(node, :rule(rule))
   @grammar.join(:node(node), @grammar.next(second))
-  @free_node(second)
+  free_node(edit @grammar, second)
 
   @pending.push(node)
   @mark_pending(before)
+
+  prove if @is_faithful() { identical(@grammar.graph, was.replaced(node, second, rule)) }
+  proof if @is_faithful() {
+    replacing_keeps_the_meaning(was, @grammar.meaning, node, second, rule)
+  }
+}
+
+fn Appender.dissolve_ends(edit self, rule: Rule) {
+  spec was = old @grammar.graph
+  proved require @is_whole()
+  proved require if @is_faithful() {
+    was.uses(rule) >= 2 and was.only_pair_of(rule) is some(pair) and every other: Rule {
+      if was.is_underused(other) { uses_in_pair(pair, other) > 0 }
+    }
+  }
+
+  claim if succeeds { @follows(old self) }
+  claim if succeeds and @is_faithful() { @grammar.graph.has_no_underused_rule() }
+
+  proof if @is_faithful() {
+    neighbors(was, @grammar.meaning, :end(rule))
+    neighbors(was, @grammar.meaning, was.next(:end(rule)))
+    neighbors(was, @grammar.meaning, was.next(was.next(:end(rule))))
+  }
+
+  @dissolve_if_used_once(@grammar.first(rule), rule)
+  proof if @is_faithful() { neighbors(@grammar.graph, @grammar.meaning, :end(rule)) }
+  @dissolve_if_used_once(@grammar.last(rule), rule)
 }
 
 // If a node at one end of `parent` is the only use of a rule, links that rule's body in its place.
 fn Appender.dissolve_if_used_once(edit self, link: Link, parent: Rule) {
+  spec was = old @grammar.graph
+  proved require @is_whole()
+  proved require if @is_faithful() {
+    was.has(link)
+      and @grammar.meaning.rule_at(link) == parent
+      and was.rules.has(parent)
+      and was.uses(parent) >= 2
+  }
+
+  claim if succeeds { @follows(old self) }
+  claim if succeeds and @is_faithful() {
+    @grammar.graph.rules.has(parent)
+      and @grammar.graph.uses(parent) >= 2
+      and (every rule: Rule {
+        if @grammar.graph.is_underused(rule) {
+          was.is_underused(rule) and was.symbol_at(link) != :rule(rule)
+        }
+      })
+      and (was.previous(:end(parent)) == link
+        or @grammar.graph.symbol_at(@grammar.graph.previous(:end(parent)))
+          == was.symbol_at(was.previous(:end(parent))))
+  }
+
   :node(node) = link else fail damaged("a rule has no body")
   :rule(rule) = @grammar.symbol(node) else return
   if @grammar.uses(rule) > 1 { return }
 
+  proof if @is_faithful() {
+    neighbors(was, @grammar.meaning, :node(node))
+    neighbors(was, @grammar.meaning, :end(rule))
+    neighbors(was, @grammar.meaning, :end(parent))
+    only_one_link_leads_to(was, node)
+    listed_nodes_start_pairs(@grammar)
+  }
+
   (before, last) = (@grammar.previous(node), @grammar.last(rule))
-  @unlist(before)
+  unlist(edit @grammar, before)
   @grammar.unlist(node)
 
   @grammar.join(before, @grammar.first(rule))
   @grammar.join(last, @grammar.next(node))
-  @free_node(node)
+  free_node(edit @grammar, node)
   @grammar.free_rule(rule)
   @grown.add(parent)
 
   @mark_pending(last)
   @mark_pending(before)
+
+  prove if @is_faithful() { identical(@grammar.graph, was.dissolved(node, rule)) }
+  proof if @is_faithful() {
+    dissolving_keeps_the_meaning(was, @grammar.meaning, node, rule)
+  }
+
+  @grammar.meaning = proof_only(@grammar.meaning.dissolved(was, node, rule))
 }
 
-fn Appender.free_node(edit self, node: Node) {
-  shortcuts.bypass(edit @grammar, node)
-  @grammar.free_node(node)
+fn free_node(edit grammar: Grammar, node: Node) {
+  proved require grammar.is_sound()
+  proved require if grammar.is_faithful() {
+    grammar.graph.symbols.has(node) and grammar.graph.is_outside_index(node)
+  }
+
+  claim if succeeds {
+    grammar.became((old grammar.graph).without_node(node), old grammar)
+  }
+
+  shortcuts.bypass(edit grammar, node)
+  grammar.free_node(node)
 }

@@ -41,13 +41,28 @@ fn previous_field(lane: Lane) -> Field { Field { table: lane_tables[lane], offse
 fn next_field(lane: Lane) -> Field { Field { table: lane_tables[lane], offset: 4 } }
 fn span_field(lane: Lane) -> Field { Field { table: lane_tables[lane], offset: 8 } }
 
+pub spec fn wrote_only_lanes(grammar: Grammar, earlier: Grammar) -> Bool {
+  (shadow, was) = (grammar.tables.shadow, earlier.tables.shadow)
+  (every field: Field {
+    field.table is :lane_1 | :lane_2 | :lane_3 | :lane_4
+      or identical(shadow.cells.of(field), was.cells.of(field))
+  })
+    and shadow.text == was.text
+    and (was.is_faithful or not shadow.is_faithful)
+    and grammar.stands_for_the_same_as(earlier)
+}
+
 fn previous_in(edit grammar: Grammar, lane: Lane, node: Node) -> Node? {
+  claim if succeeds { grammar.only_read_since(old grammar) }
+
   id = grammar.tables.get_id(previous_field(lane), record(node, lane))
   if id == 0 { none } else { Node(id) }
 }
 
 // Returns where a node's shortcut in this lane leads.
 fn follow(edit grammar: Grammar, lane: Lane, from: Place) -> Place? {
+  claim if succeeds { grammar.only_read_since(old grammar) }
+
   id = grammar.tables.get_id(next_field(lane), record(from.node, lane))
   if id == 0 { return none }
 
@@ -56,19 +71,27 @@ fn follow(edit grammar: Grammar, lane: Lane, from: Place) -> Place? {
 }
 
 fn connect(edit grammar: Grammar, lane: Lane, from: Node, to: Node, span: Size) {
+  claim if succeeds { wrote_only_lanes(grammar, old grammar) }
+
   grammar.tables.set(next_field(lane), record(from, lane), u32(to))
   grammar.tables.set_long(span_field(lane), record(from, lane), span)
   grammar.tables.set(previous_field(lane), record(to, lane), u32(from))
 }
 
 fn disconnect(edit grammar: Grammar, lane: Lane, from: Node, to: Node) {
+  claim if succeeds { wrote_only_lanes(grammar, old grammar) }
+
   grammar.tables.set(next_field(lane), record(from, lane), 0)
   grammar.tables.set(previous_field(lane), record(to, lane), 0)
 }
 
 // Takes a node that's about to be freed out of its lanes.
 pub fn bypass(edit grammar: Grammar, node: Node) {
+  claim if succeeds { wrote_only_lanes(grammar, old grammar) }
+
   for lane in 0..height(node) {
+    invariant wrote_only_lanes(grammar, old grammar)
+
     after = follow(edit grammar, lane, Place { node, start: 0 })
     if after is some(next) { disconnect(edit grammar, lane, node, next.node) }
 
@@ -82,14 +105,19 @@ pub fn bypass(edit grammar: Grammar, node: Node) {
 }
 
 fn first_place(edit grammar: Grammar, rule: Rule) -> Place? {
+  claim if succeeds { grammar.only_read_since(old grammar) }
+
   if grammar.first(rule) is :node(node) { Place { node, start: 0 } } else { none }
 }
 
 // Returns the farthest place that one step reaches without passing `limit`.
 fn advance(edit grammar: Grammar, from: Place, limit: Size) -> Place? {
+  claim if succeeds { grammar.only_read_since(old grammar) }
   claim if succeeds and result is some(to) { from.start <= to.start <= limit }
 
   for lane in reverse 0..height(from.node) {
+    invariant grammar.only_read_since(old grammar)
+
     if follow(edit grammar, lane, from) is some(to) and to.start <= limit { return to }
   }
 
@@ -100,10 +128,16 @@ fn advance(edit grammar: Grammar, from: Place, limit: Size) -> Place? {
 
 // Adds the shortcuts that a rule lacks. It takes those that are there, so it skips the old nodes.
 pub fn complete(edit grammar: Grammar, rule: Rule) {
+  claim if succeeds { wrote_only_lanes(grammar, old grammar) }
+
   length = grammar.length(:rule(rule))
   var latest: [Place?; lane_count] = [none; lane_count], next = first_place(edit grammar, rule)
   while next is some(place) {
+    invariant wrote_only_lanes(grammar, old grammar)
+
     for lane in 0..height(place.node) {
+      invariant wrote_only_lanes(grammar, old grammar)
+
       if latest[lane] is some(from) and follow(edit grammar, lane, from) is none {
         connect(edit grammar, lane, from.node, place.node, place.start - from.start)
       }
@@ -117,8 +151,15 @@ pub fn complete(edit grammar: Grammar, rule: Rule) {
 
 // Returns the node of a rule that covers this offset.
 pub fn seek(edit grammar: Grammar, rule: Rule, offset: Size) -> Place {
+  claim if succeeds { grammar.only_read_since(old grammar) }
+
   var place = first_place(edit grammar, rule) else fail damaged("rule {rule} has no body")
-  while advance(edit grammar, place, offset) is some(next) { place = next }
+  while advance(edit grammar, place, offset) is some(next) {
+    invariant grammar.only_read_since(old grammar)
+
+    place = next
+  }
+
   place
 }
 

@@ -134,15 +134,35 @@ pub spec fn Grammar.is_sound(self) -> Bool {
 pub spec fn Grammar.is_trusted(self) -> Bool { @is_faithful() and @is_sound() }
 
 pub spec fn Grammar.only_read_since(self, earlier: Grammar) -> Bool {
-  @tables.shadow.only_read_since(earlier.tables.shadow)
-    and identical(@graph, earlier.graph)
-    and identical(@filing, earlier.filing)
-    and identical(@spares, earlier.spares)
+  @tables.shadow.only_read_since(earlier.tables.shadow) and @stands_for_the_same_as(earlier)
+}
+
+pub spec fn Grammar.stands_for_the_same_as(self, other: Grammar) -> Bool {
+  identical(@graph, other.graph)
+    and identical(@filing, other.filing)
+    and identical(@spares, other.spares)
+    and @means_the_same_as(other)
+}
+
+pub spec fn Grammar.means_the_same_as(self, other: Grammar) -> Bool {
+  identical(@catalog, other.catalog) and identical(@meaning, other.meaning)
+}
+
+pub spec fn Grammar.contents(self) -> Contents {
+  Contents {
+    shadow: @tables.shadow,
+    graph: @graph,
+    filing: @filing,
+    spares: @spares,
+    catalog: @catalog,
+    meaning: @meaning,
+  }
 }
 
 // The records now hold this graph, and the names are as they were.
 pub spec fn Grammar.became(self, graph: Graph, earlier: Grammar) -> Bool {
   identical(@graph, graph)
+    and @means_the_same_as(earlier)
     and @is_sound()
     and names.are_untouched(@tables.shadow, earlier.tables.shadow)
 }
@@ -164,3 +184,18 @@ pub spec fn Grammar.has_bodies(self) -> Bool {
 }
 
 spec fn popped(ids: [u32]) -> [u32] { ids[..max(ids.size - 1, 0)] }
+
+pub proof fn listed_nodes_start_pairs(grammar: Grammar) {
+  require grammar.is_trusted()
+  claim every node: Node {
+    if grammar.graph.listed.has(node) { grammar.graph.pair(node) is not none }
+  }
+
+  claim every node: Node { grammar.graph.symbols.get(node) != vacant }
+}
+
+pub proof fn zeros_store_the_empty_graph() {
+  claim stores(Cells.zeros(), Graph.empty(), Filing {}, Spares {})
+
+  zeros_are_chained()
+}

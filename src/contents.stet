@@ -1,0 +1,64 @@
+// The spec's rules, as the proofs state them of a whole store. This is only for proofs.
+import ./filing { Filing }
+import ./grammar { Spares, stores, top, zeros_store_the_empty_graph }
+import ./graph { Graph }
+import ./meaning { Meaning, the_empty_graph_has_no_events }
+import ./names { Catalog, Event, zeros_store_the_empty_catalog }
+import ./shadow { Shadow }
+
+pub spec data Contents {
+  shadow: Shadow = Shadow {},
+  graph: Graph = Graph.empty(),
+  filing: Filing = Filing {},
+  spares: Spares = Spares {},
+  catalog: Catalog = Catalog {},
+  meaning: Meaning = Meaning.empty(),
+}
+
+// What the top rule expands to.
+pub spec fn Contents.events(self) -> [Event] { @meaning.body(top) }
+
+pub spec fn Contents.lines(self) -> [[u8]] { names_of(@events(), @catalog) }
+
+pub spec fn names_of(events: [Event], catalog: Catalog) -> [[u8]] {
+  opaque
+
+  claim result.size == events.size
+  claim every at, event in events { result[at] == catalog.name_of(event) }
+
+  events.map(event => catalog.name_of(event))
+}
+
+// The tables hold whole rules with nothing dangling, as they do between any two edits of a cascade.
+pub spec fn Contents.is_whole(self) -> Bool {
+  stores(@shadow.cells, @graph, @filing, @spares)
+    and @catalog.is_stored_in(@shadow)
+    and @meaning.explains(@graph)
+    and @catalog.has_all(@events())
+}
+
+// This is what holds at every commit.
+pub spec fn Contents.keeps_the_rules(self) -> Bool {
+  @is_whole() and @graph.has_no_underused_rule()
+}
+
+// This is what `init` leaves. The claims on a command are proved for every store that keeps the
+// rules. A call has to name one, and since nothing at run time depends on which, it names this.
+pub fn empty_store() -> ProofOnly<Contents> {
+  claim result.keeps_the_rules() and result.lines() == []
+
+  proof {
+    zeros_store_the_empty_graph()
+    zeros_store_the_empty_catalog()
+    the_empty_graph_has_no_events()
+  }
+
+  proof_only(Contents {})
+}
+
+pub proof fn a_line_is_added(events: [Event], catalog: Catalog, event: Event, extended: Catalog) {
+  require catalog.has_all(events), catalog.names.is_prefix_of(extended.names), extended.has(event)
+  claim extended.has_all(events) and extended.has_all(events + [event])
+  claim names_of(events + [event], extended)
+    == names_of(events, catalog) + [extended.name_of(event)]
+}
