@@ -34,12 +34,16 @@ pub spec fn Contents.is_whole(self) -> Bool {
   stores(@shadow.cells, @graph, @filing, @spares)
     and @catalog.is_stored_in(@shadow)
     and @meaning.explains(@graph)
+    and @graph.lists_no_twins()
     and @catalog.has_all(@events())
 }
 
 // This is what holds at every commit.
 pub spec fn Contents.keeps_the_rules(self) -> Bool {
-  @is_whole() and @graph.has_no_underused_rule()
+  @is_whole()
+    and @graph.has_no_underused_rule()
+    and @graph.has_no_repeated_pair()
+    and @graph.lists_every_pair()
 }
 
 // This is what `init` leaves. The claims on a command are proved for every store that keeps the

@@ -127,6 +127,36 @@ pub spec fn Graph.overlap(self, a: Node, b: Node) -> Bool {
   a == b or @next(:node(a)) == :node(b) or @next(:node(b)) == :node(a)
 }
 
+// No pair occurs twice without overlapping.
+pub spec fn Graph.has_no_repeated_pair(self) -> Bool {
+  opaque
+
+  every a: Node {
+    every b: Node {
+      if @pair(a) is not none and @pair(a) == @pair(b) { @overlap(a, b) }
+    }
+  }
+}
+
+// The same, of just the listed pairs.
+pub spec fn Graph.lists_no_twins(self) -> Bool {
+  opaque
+
+  every a: Node {
+    every b: Node {
+      if @listed.has(a) and @listed.has(b) and @pair(a) == @pair(b) { @overlap(a, b) }
+    }
+  }
+}
+
+pub spec fn Graph.is_unlisted_pair(self, node: Node) -> Bool {
+  @pair(node) is not none and not @listed.has(node)
+}
+
+pub spec fn Graph.lists_every_pair(self) -> Bool {
+  every node: Node { not @is_unlisted_pair(node) }
+}
+
 // The body of a rule other than the top one, if that's just two symbols.
 pub spec fn Graph.only_pair_of(self, rule: Rule) -> Pair? {
   :node(first) = @next(:end(rule)) else return none
@@ -295,4 +325,37 @@ pub proof fn a_last_use_is_alone(graph: Graph, node: Node, rule: Rule) {
 pub proof fn no_use_is_made_up(graph: Graph, rule: Rule) {
   require every node: Node { graph.symbols.get(node) != :rule(rule) }
   claim graph.uses(rule) == 0
+}
+
+pub proof fn unlisting_makes_no_twins(graph: Graph, edited: Graph) {
+  require graph.lists_no_twins()
+  require every node: Node {
+    if edited.listed.has(node) {
+      graph.listed.has(node)
+        and edited.pair(node) == graph.pair(node)
+        and edited.next(:node(node)) == graph.next(:node(node))
+    }
+  }
+
+  claim edited.lists_no_twins()
+}
+
+pub proof fn dissolving_makes_two_pairs(graph: Graph, node: Node, rule: Rule) {
+  require graph.is_linked(), graph.lists_no_twins(), graph.symbols.has(node), graph.rules.has(rule)
+  require every other: Node {
+    if graph.listed.has(other) { graph.pair(other) is not none }
+  }
+
+  spec dissolved = graph.dissolved(node, rule)
+  claim dissolved.lists_no_twins()
+  claim every other: Node {
+    if dissolved.is_unlisted_pair(other) {
+      graph.is_unlisted_pair(other)
+        or graph.previous(:node(node)) == :node(other)
+        or graph.previous(:end(rule)) == :node(other)
+    }
+  }
+
+  only_one_link_leads_to(graph, node)
+  unlisting_makes_no_twins(graph, dissolved)
 }

@@ -7,7 +7,9 @@
 import ./contents { Contents, a_line_is_added }
 import ./failure { damaged }
 import ./grammar { Grammar, Link, Node, Pair, Rule, listed_nodes_start_pairs, top }
-import ./graph { only_one_link_leads_to, uses_in_pair }
+import ./graph {
+  dissolving_makes_two_pairs, only_one_link_leads_to, unlisting_makes_no_twins, uses_in_pair,
+}
 import ./meaning {
   a_new_rule_means_its_pair, appending_adds_the_event, dissolving_keeps_the_meaning, neighbors,
   replacing_keeps_the_meaning,
@@ -33,9 +35,21 @@ spec fn Appender.events(self) -> [Event] { @contents().events() }
 
 spec fn Appender.is_whole(self) -> Bool { not @is_faithful() or @contents().is_whole() }
 
-// It's still whole, with the same events and names.
+// A pair that's neither listed nor pending, so that nothing would notice its twin.
+spec fn Appender.overlooks(self, node: Node) -> Bool {
+  @grammar.graph.is_unlisted_pair(node) and not @pending.has(node)
+}
+
+spec fn Appender.overlooks_no_more_than(self, earlier: Appender) -> Bool {
+  not @is_faithful() or every node: Node {
+    if @overlooks(node) { earlier.overlooks(node) }
+  }
+}
+
+// It's still whole, with the same events and names, and has lost sight of no pair.
 spec fn Appender.follows(self, earlier: Appender) -> Bool {
   @is_whole()
+    and @overlooks_no_more_than(earlier)
     and identical(@grammar.catalog, earlier.grammar.catalog)
     and if @is_faithful() { earlier.is_faithful() and @events() == earlier.events() } else { true }
 }
@@ -94,6 +108,7 @@ pub fn Appender.append(edit self, name: [u8]) {
 
 fn Appender.add_to_top(edit self, event: Event) {
   proved require @is_whole(), not @is_faithful() or @grammar.catalog.has(event)
+  claim if succeeds { @overlooks_no_more_than(old self) }
   claim if succeeds {
     @is_whole() and identical(@grammar.catalog, old @grammar.catalog)
   }
@@ -127,6 +142,7 @@ fn Appender.add_to_top(edit self, event: Event) {
   }
 
   @grammar.meaning = proof_only(@grammar.meaning.appended(node, event))
+  proof if @is_faithful() { unlisting_makes_no_twins(graph, @grammar.graph) }
 }
 
 fn Appender.mark_pending(edit self, link: Link) {
@@ -145,6 +161,7 @@ fn unlist(edit grammar: Grammar, link: Link) {
 // Lists the pair that starts at a node, or replaces it with a rule if it has a twin.
 fn Appender.settle(edit self, node: Node) {
   proved require @is_whole(), not @is_faithful() or @grammar.graph.has_no_underused_rule()
+  claim if succeeds and @is_faithful() { not @overlooks(node) }
   claim if succeeds { @follows(old self) }
   claim if succeeds and @is_faithful() { @grammar.graph.has_no_underused_rule() }
 
@@ -168,7 +185,11 @@ fn Appender.settle(edit self, node: Node) {
 fn Appender.list(edit self, node: Node, pair: Pair) {
   proved require @is_whole()
   proved require if @is_faithful() {
-    @grammar.graph.pair(node) == pair and not @grammar.graph.listed.has(node)
+    @grammar.graph.pair(node) == pair
+      and not @grammar.graph.listed.has(node)
+      and every other: Node {
+        if @grammar.graph.lists(other, pair) { @grammar.graph.overlap(node, other) }
+      }
   }
 
   claim if succeeds {
@@ -257,6 +278,7 @@ fn Appender.new_rule(edit self, pair: Pair, twin: ProofOnly<Node>) -> Rule {
     a_new_rule_means_its_pair(was, @grammar.meaning, twin, pair, @grammar.graph, rule)
   }
 
+  proof if @is_faithful() { unlisting_makes_no_twins(was, @grammar.graph) }
   @grammar.meaning = proof_only(@grammar.meaning.with_rule(@grammar.graph, rule, pair))
   rule
 }
@@ -265,6 +287,7 @@ fn Appender.new_rule(edit self, pair: Pair, twin: ProofOnly<Node>) -> Rule {
 fn Appender.replace_pair(edit self, node: Node, rule: Rule) {
   spec was = old @grammar.graph
   proved require @is_whole(), not @is_faithful() or was.can_replace(node, rule)
+  claim if succeeds { @pending.has(node) }
   claim if succeeds { @follows(old self) }
   claim if succeeds and @is_faithful() {
     @grammar.graph.only_pair_of(rule) == was.pair(node)
@@ -311,6 +334,8 @@ fn Appender.replace_pair(edit self, node: Node, rule: Rule) {
   proof if @is_faithful() {
     replacing_keeps_the_meaning(was, @grammar.meaning, node, second, rule)
   }
+
+  proof if @is_faithful() { unlisting_makes_no_twins(was, @grammar.graph) }
 }
 
 fn Appender.dissolve_ends(edit self, rule: Rule) {
@@ -392,6 +417,8 @@ fn Appender.dissolve_if_used_once(edit self, link: Link, parent: Rule) {
   }
 
   @grammar.meaning = proof_only(@grammar.meaning.dissolved(was, node, rule))
+  proof if @is_faithful() { dissolving_makes_two_pairs(was, node, rule) }
+  prove @overlooks_no_more_than(old self)
 }
 
 fn free_node(edit grammar: Grammar, node: Node) {
