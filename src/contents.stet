@@ -5,6 +5,7 @@ import ./graph { Graph }
 import ./meaning { Meaning, the_empty_graph_has_no_events }
 import ./names { Catalog, Event, zeros_store_the_empty_catalog }
 import ./shadow { Shadow }
+import ./shortcuts
 
 pub spec data Contents {
   shadow: Shadow = Shadow {},
@@ -35,6 +36,7 @@ pub spec fn Contents.is_whole(self) -> Bool {
     and @catalog.is_stored_in(@shadow)
     and @meaning.explains(@graph)
     and @graph.lists_no_twins()
+    and shortcuts.are_right(@shadow.cells, @graph.symbols, @meaning)
     and @catalog.has_all(@events())
 }
 
@@ -53,6 +55,7 @@ pub fn empty_store() -> ProofOnly<Contents> {
 
   proof {
     zeros_store_the_empty_graph()
+    shortcuts.zeros_are_right(Graph.empty().symbols, Meaning.empty())
     zeros_store_the_empty_catalog()
     the_empty_graph_has_no_events()
   }

@@ -13,6 +13,7 @@ import ./meaning { Meaning }
 import ./names { Catalog, Event }
 import ./page_file { Committed }
 import ./shadow { Cells, Column }
+import ./shortcuts
 import ./tables { Counter, Field, Tables, max_id }
 
 pub type Node = distinct u32 where it <= max_id

@@ -75,6 +75,34 @@ pub spec fn Meaning.fits(self, graph: Graph) -> Bool {
     }
 }
 
+// What's left of the events after the first `skipped` is `rest`.
+pub spec fn ends_in(events: [Event], skipped: Int, rest: [Event]) -> Bool {
+  0 <= skipped <= events.size and events[skipped..] == rest
+}
+
+// `to` starts this many events after `from`, in the same rule.
+pub spec fn Meaning.is_ahead(self, from: Node, span: Int, to: Node) -> Bool {
+  opaque
+
+  span > 0 and @owner(from) == @owner(to) and ends_in(@rest(from), span, @rest(to))
+}
+
+pub spec fn Meaning.keeps_the_gaps_of(
+  self,
+  earlier: Meaning,
+  symbols: SpecMap<Node, Symbol>,
+) -> Bool {
+  every from: Node {
+    every span: Int {
+      every to: Node {
+        if symbols.has(from) and symbols.has(to) and earlier.is_ahead(from, span, to) {
+          @is_ahead(from, span, to)
+        }
+      }
+    }
+  }
+}
+
 spec fn all_ids() -> [Int] { range_list(0, max_id + 1) }
 
 spec fn Meaning.with_node(self, node: Node, owner: Rule, rest: [Event]) -> Meaning {
@@ -187,11 +215,13 @@ pub proof fn appending_adds_the_event(
   require length == meaning.body(top).size + 1
 
   spec appended = graph.appended(node, event, length)
+  claim meaning.appended(node, event).keeps_the_gaps_of(meaning, graph.symbols)
   claim appended.is_linked()
   claim appended.has_no_dangling_rule()
   claim meaning.appended(node, event).fits(appended)
 
   neighbors(graph, meaning, :end(top))
+  moving_keeps_the_gaps(meaning, top, top, [event], graph.symbols)
 }
 
 pub spec fn Meaning.with_rule(self, graph: Graph, rule: Rule, pair: Pair) -> Meaning {
@@ -213,6 +243,7 @@ pub proof fn a_new_rule_means_its_pair(
   require pair.0 != vacant, pair.1 != vacant
 
   spec extended = meaning.with_rule(grown, rule, pair)
+  claim extended.keeps_the_gaps_of(meaning, graph.symbols)
   claim grown.is_linked()
   claim grown.has_no_dangling_rule()
   claim extended.fits(grown)
@@ -253,6 +284,7 @@ pub proof fn dissolving_keeps_the_meaning(graph: Graph, meaning: Meaning, node: 
   require meaning.owner(node) != rule
 
   spec dissolved = graph.dissolved(node, rule)
+  claim meaning.dissolved(graph, node, rule).keeps_the_gaps_of(meaning, dissolved.symbols)
   claim dissolved.is_linked()
   claim dissolved.has_no_dangling_rule()
   claim meaning.dissolved(graph, node, rule).fits(dissolved)
@@ -260,4 +292,43 @@ pub proof fn dissolving_keeps_the_meaning(graph: Graph, meaning: Meaning, node: 
   neighbors(graph, meaning, :node(node))
   neighbors(graph, meaning, :end(rule))
   a_last_use_is_alone(graph, node, rule)
+  moving_keeps_the_gaps(
+    meaning,
+    rule,
+    meaning.owner(node),
+    meaning.from(graph.next(:node(node))),
+    dissolved.symbols,
+  )
+}
+
+pub proof fn gaps_add_up(
+  meaning: Meaning,
+  first: Node,
+  span: Int,
+  second: Node,
+  more: Int,
+  third: Node,
+) {
+  require meaning.is_ahead(first, span, second), meaning.is_ahead(second, more, third)
+  claim meaning.is_ahead(first, span + more, third)
+}
+
+proof fn moving_keeps_the_gaps(
+  meaning: Meaning,
+  from: Rule,
+  to: Rule,
+  tail: [Event],
+  symbols: SpecMap<Node, Symbol>,
+) {
+  claim meaning.moved(from, to, tail).keeps_the_gaps_of(meaning, symbols)
+}
+
+pub proof fn listing_changes_nothing_else(graph: Graph, meaning: Meaning, node: Node, pair: Pair) {
+  require meaning.explains(graph), graph.lists_no_twins(), graph.pair(node) == pair
+  require every other: Node {
+    if graph.lists(other, pair) { graph.overlap(node, other) }
+  }
+
+  claim meaning.explains(graph.with_listed(node))
+  claim graph.with_listed(node).lists_no_twins()
 }

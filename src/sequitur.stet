@@ -8,11 +8,12 @@ import ./contents { Contents, a_line_is_added }
 import ./failure { damaged }
 import ./grammar { Grammar, Link, Node, Pair, Rule, listed_nodes_start_pairs, top }
 import ./graph {
-  dissolving_makes_two_pairs, only_one_link_leads_to, unlisting_makes_no_twins, uses_in_pair,
+  dissolving_makes_two_pairs, no_use_is_made_up, only_one_link_leads_to, unlisting_makes_no_twins,
+  uses_in_pair,
 }
 import ./meaning {
-  a_new_rule_means_its_pair, appending_adds_the_event, dissolving_keeps_the_meaning, neighbors,
-  replacing_keeps_the_meaning,
+  a_new_rule_means_its_pair, appending_adds_the_event, dissolving_keeps_the_meaning,
+  listing_changes_nothing_else, neighbors, replacing_keeps_the_meaning,
 }
 import ./names { Event }
 import ./shortcuts
@@ -72,7 +73,11 @@ pub fn Appender.finish(take self) -> Grammar {
   spec start = @grammar
   shortcuts.complete(edit @grammar, top)
   for rule in @grown {
-    invariant shortcuts.wrote_only_lanes(@grammar, start)
+    invariant shortcuts.wrote_only_lanes(@grammar, start) and shortcuts.are_right_in(@grammar)
+
+    proof if @grammar.is_whole() and not @grammar.graph.rules.has(rule) {
+      no_use_is_made_up(@grammar.graph, rule)
+    }
 
     if @grammar.uses(rule) > 0 { shortcuts.complete(edit @grammar, rule) }
   }
@@ -143,6 +148,7 @@ fn Appender.add_to_top(edit self, event: Event) {
 
   @grammar.meaning = proof_only(@grammar.meaning.appended(node, event))
   proof if @is_faithful() { unlisting_makes_no_twins(graph, @grammar.graph) }
+  proof if @is_faithful() { shortcuts.an_edit_keeps_them_right(old @grammar, @grammar) }
 }
 
 fn Appender.mark_pending(edit self, link: Link) {
@@ -194,6 +200,10 @@ fn Appender.list(edit self, node: Node, pair: Pair) {
 
   claim if succeeds {
     @follows(old self) and identical(@grammar.graph, (old @grammar.graph).with_listed(node))
+  }
+
+  proof if @is_faithful() {
+    listing_changes_nothing_else(@grammar.graph, @grammar.meaning, node, pair)
   }
 
   @grammar.list(node, pair)
@@ -280,6 +290,7 @@ fn Appender.new_rule(edit self, pair: Pair, twin: ProofOnly<Node>) -> Rule {
 
   proof if @is_faithful() { unlisting_makes_no_twins(was, @grammar.graph) }
   @grammar.meaning = proof_only(@grammar.meaning.with_rule(@grammar.graph, rule, pair))
+  proof if @is_faithful() { shortcuts.an_edit_keeps_them_right(old @grammar, @grammar) }
   rule
 }
 
@@ -325,6 +336,7 @@ fn Appender.replace_pair(edit self, node: Node, rule: Rule) {
 
   @grammar.set_symbol(node, :rule(rule))
   @grammar.join(:node(node), @grammar.next(second))
+  proof if @is_faithful() { shortcuts.an_edit_keeps_them_right(old @grammar, @grammar) }
   free_node(edit @grammar, second)
 
   @pending.push(node)
@@ -405,6 +417,7 @@ fn Appender.dissolve_if_used_once(edit self, link: Link, parent: Rule) {
   @grammar.join(before, @grammar.first(rule))
   @grammar.join(last, @grammar.next(node))
   free_node(edit @grammar, node)
+  spec bypassed = @grammar
   @grammar.free_rule(rule)
   @grown.add(parent)
 
@@ -419,18 +432,22 @@ fn Appender.dissolve_if_used_once(edit self, link: Link, parent: Rule) {
   @grammar.meaning = proof_only(@grammar.meaning.dissolved(was, node, rule))
   proof if @is_faithful() { dissolving_makes_two_pairs(was, node, rule) }
   prove @overlooks_no_more_than(old self)
+  proof if @is_faithful() { shortcuts.an_edit_keeps_them_right(bypassed, @grammar) }
 }
 
 fn free_node(edit grammar: Grammar, node: Node) {
-  proved require grammar.is_sound()
+  proved require grammar.is_sound(), shortcuts.are_right_in(grammar)
   proved require if grammar.is_faithful() {
     grammar.graph.symbols.has(node) and grammar.graph.is_outside_index(node)
   }
 
   claim if succeeds {
-    grammar.became((old grammar.graph).without_node(node), old grammar)
+    grammar.holds((old grammar.graph).without_node(node), old grammar)
+      and shortcuts.are_right_in(grammar)
   }
 
   shortcuts.bypass(edit grammar, node)
+  spec bypassed = grammar
   grammar.free_node(node)
+  proof if grammar.is_faithful() { shortcuts.a_bypassed_node_can_go(bypassed, grammar, node) }
 }

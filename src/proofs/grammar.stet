@@ -159,12 +159,24 @@ pub spec fn Grammar.contents(self) -> Contents {
   }
 }
 
+pub spec fn Grammar.is_whole(self) -> Bool { @is_faithful() and @contents().is_whole() }
+
+pub spec fn Grammar.has_whole_rule(self, rule: Rule) -> Bool {
+  @is_whole() and @graph.rules.has(rule)
+}
+
 // The records now hold this graph, and the names are as they were.
-pub spec fn Grammar.became(self, graph: Graph, earlier: Grammar) -> Bool {
+pub spec fn Grammar.holds(self, graph: Graph, earlier: Grammar) -> Bool {
   identical(@graph, graph)
     and @means_the_same_as(earlier)
     and @is_sound()
     and names.are_untouched(@tables.shadow, earlier.tables.shadow)
+}
+
+// So are the shortcuts.
+pub spec fn Grammar.became(self, graph: Graph, earlier: Grammar) -> Bool {
+  @holds(graph, earlier)
+    and shortcuts.are_untouched(@tables.shadow.cells, earlier.tables.shadow.cells)
 }
 
 // A node that's been taken off the free list, whether or not it has its symbol yet.
@@ -198,4 +210,9 @@ pub proof fn zeros_store_the_empty_graph() {
   claim stores(Cells.zeros(), Graph.empty(), Filing {}, Spares {})
 
   zeros_are_chained()
+}
+
+pub proof fn node_0_is_free(grammar: Grammar) {
+  require grammar.is_trusted()
+  claim not grammar.graph.symbols.has(Node(0))
 }
