@@ -5,7 +5,8 @@ import ./audit
 import ./cache { Cache, Capacity }
 import ./contents { Contents, empty_store }
 import ./grammar { Grammar, top }
-import ./names
+import ./meaning { ends_in, neighbors }
+import ./names { Event }
 import ./notation
 import ./page
 import ./page_file { PageFile }
@@ -38,9 +39,30 @@ fn Store.load(self, take file: PageFile, found: ProofOnly<Contents>) -> Grammar 
   }
 }
 
-fn Store.open_to_read(self) -> Grammar { @load(page_file.open_to_read(@folder), empty_store()) }
+fn Store.open_to_read(self, found: ProofOnly<Contents> = empty_store()) -> Grammar {
+  claim if succeeds { identical(result.contents(), found) }
+
+  @load(page_file.open_to_read(@folder), found)
+}
+
+// The events that the range asks for.
+spec fn Range.of(self, events: [Event]) -> [Event] {
+  rest = events[min(@from, events.size)..]
+  rest[..min(@count else rest.size, rest.size)]
+}
 
 fn Range.within(self, edit grammar: Grammar) -> Stretch {
+  claim if succeeds { grammar.only_read_since(old grammar) }
+  claim if succeeds {
+    result.from == @from and result.count == (@count else result.count)
+  }
+
+  claim if succeeds and grammar.is_whole() {
+    events = grammar.contents().events()
+    result.is_inside(events) and result.of(events) == @of(events)
+  }
+
+  proof if grammar.is_whole() { neighbors(grammar.graph, grammar.meaning, :end(top)) }
   stretch.within(grammar.event_count(), @from, @count)
 }
 
@@ -107,25 +129,62 @@ pub fn Store.append(
   Console.print("appended {count} {noun}, for a total of {start + count}")
 }
 
-pub fn Store.print_events(self, range: Range) {
+pub fn Store.print_events(self, range: Range, found: ProofOnly<Contents> = empty_store()) {
+  proved require found.keeps_the_rules()
+
   // The one walk covers just what was asked for.
   claim Walk.new.calls.size <= 1
   claim before Walk.new(_, rule, stretch) {
     rule == top and stretch.from == range.from and stretch.count == (range.count else stretch.count)
   }
 
-  var grammar = @open_to_read()
-  wanted = range.within(edit grammar)
-  var walk = Walk(edit grammar, top, wanted), line = List<u8>()
-  io.with_stdout(print => {
-    while walk.next_event(edit grammar) is some(event) {
-      line.clear()
-      names.add_name_to(edit grammar.tables, event, edit line)
-      line.push('\n')
-      print(line)
+  claim if succeeds { print_stretch returned _ }
+  claim before print_stretch(grammar, stretch, _) {
+    if grammar.is_faithful() {
+      grammar.is_whole()
+        and identical(grammar.catalog, found.catalog)
+        and stretch.of(grammar.contents().events()) == range.of(found.events())
     }
-  })
+  }
+
+  var grammar = @open_to_read(found)
+  wanted = range.within(edit grammar)
+  io.with_stdout(print => print_stretch(edit grammar, wanted, print))
 }
+
+// If the tables read back what they were given, this prints each event in turn, and nothing else.
+fn print_stretch(edit grammar: Grammar, stretch: Stretch, print: fn([u8]) fails io.Error) {
+  spec contents = (old grammar).contents()
+  spec events = stretch.of(contents.events())
+  proved require if grammar.is_faithful() {
+    grammar.is_whole() and stretch.is_inside(contents.events())
+  }
+
+  claim if succeeds and grammar.is_faithful() { print_line.calls.size == stretch.count }
+  claim before print_line(line, reading, _) {
+    if reading.is_faithful() {
+      events.get(print_line.calls.size) is some(event)
+        and line == contents.catalog.name_of(event) + ['\n']
+    }
+  }
+
+  var walk = Walk(edit grammar, top, stretch), line = List<u8>()
+  spec started = grammar
+  while walk.next_event(edit grammar) is some(event) {
+    invariant grammar.only_read_since(started)
+    invariant if grammar.is_faithful() {
+      walk.is_in(grammar) and ends_in(events, print_line.calls.size, walk.ahead(contents.meaning))
+    }
+
+    line.clear()
+    names.add_name_to(edit grammar.tables, event, edit line)
+    line.push('\n')
+    print_line(line, grammar, print)
+  }
+}
+
+// This is only here for the claims above to name.
+inline fn print_line(line: [u8], _grammar: Grammar, print: fn([u8]) fails io.Error) { print(line) }
 
 // Prints how often each kind of event occurs, with the commonest first.
 pub fn Store.print_counts(self, range: Range) {

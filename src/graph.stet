@@ -31,6 +31,10 @@ pub spec fn Graph.has(self, link: Link) -> Bool {
   }
 }
 
+pub spec fn Graph.has_symbol(self, symbol: Symbol) -> Bool {
+  if symbol is :rule(rule) { @rules.has(rule) and rule != top } else { true }
+}
+
 pub spec fn Graph.next(self, link: Link) -> Link { @after.get(link) else link }
 
 pub spec fn Graph.previous(self, link: Link) -> Link { @before.get(link) else link }

@@ -1,7 +1,14 @@
 // A run of consecutive events. Positions count from 0.
+import ./names { Event }
 
 pub data Stretch { from: Size, count: Size }
 pub data PastTheEnd { event_count: Size }
+
+pub spec fn Stretch.is_inside(self, events: [Event]) -> Bool { @from + @count <= events.size }
+
+pub spec fn Stretch.of(self, events: [Event]) -> [Event] {
+  if @is_inside(events) { events[@from..@from + @count] } else { [] }
+}
 
 // Returns the stretch that was asked for, which runs to the end if it has no count.
 pub fn within(event_count: Size, from: Size, count: Size?) -> Stretch {
