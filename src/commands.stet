@@ -199,13 +199,9 @@ pub fn Store.print_counts(self, range: Range) {
 }
 
 pub fn Store.print_count_of(self, range: Range, name: [u8]) {
-  var grammar = @open_to_read(), times = 0
+  var grammar = @open_to_read()
   wanted = range.within(edit grammar)
-  if names.find(edit grammar.tables, name) is some(event) {
-    times = Tally.of(edit grammar, wanted).events.get(event) else 0
-  }
-
-  Console.print("{times}")
+  Console.print("{tally.count_named(edit grammar, wanted, name)}")
 }
 
 // Which routines to list, and how many events to show of each.

@@ -244,6 +244,24 @@ pub proof fn zeros_store_the_empty_catalog() {
   zeros_are_chained()
 }
 
+pub proof fn a_name_counts_as_its_event(
+  catalog: Catalog,
+  events: [Event],
+  name: [u8],
+  found: Event?,
+) {
+  require catalog.is_sound(), catalog.has_all(events)
+  require match found {
+    some(event) => catalog.has(event) and catalog.name_of(event) == name
+    none => not catalog.names.has(name)
+  }
+
+  claim events.count(event => catalog.name_of(event) == name)
+    == if found is some(event) { events.count_of(event) } else { 0 }
+
+  prove every event in events { (catalog.name_of(event) == name) == (found == event) }
+}
+
 proof fn can_lay_out(names: [[u8]], ends: Column, text: [u8], name: [u8]) {
   require are_laid_out(names, ends, text), names.size < max_id
   claim ends.at(names.size) == text.size

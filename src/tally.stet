@@ -1,6 +1,8 @@
 // Counts the events and the routines in a stretch. Each rule's body is read once, however often the
 // rule occurs, and passes that number on to its symbols.
 import ./grammar { Grammar, Rule, Symbol, top }
+import ./graph { Graph }
+import ./meaning { Meaning, neighbors }
 import ./names { Event }
 import ./stretch { Stretch }
 import ./walk { Walk }
@@ -18,17 +20,83 @@ type Counting {
   queue: Heap<(Size, Rule)> = Heap(),      // the unread rules, with their lengths
 }
 
+pub spec fn Tally.times(self, event: Event) -> Int { @events.get(event) else 0 }
+
+spec fn times_in(unread: SpecMap<Rule, Occurrences>, meaning: Meaning, event: Event) -> Int {
+  unread.entry_list().sum(entry => entry.value.times * meaning.body(entry.key).count_of(event))
+}
+
+// How often an event has been counted, or will be once the unread rules have been read.
+spec fn Counting.total(self, meaning: Meaning, event: Event) -> Int {
+  @tally.times(event) + times_in(SpecMap.of(@unread), meaning, event)
+}
+
+spec fn Counting.is_forgotten(self, rule: Rule) -> Bool {
+  @unread.has(rule) and every entry in @queue.items() { entry.1 != rule }
+}
+
+spec fn Counting.is_in(self, graph: Graph) -> Bool {
+  every rule, _ in @unread { graph.rules.has(rule) }
+}
+
 // A rule is longer than those that it uses, so in this order it has all its occurrences when it's
 // read.
 fn is_longer(a: (Size, Rule), b: (Size, Rule)) -> Bool { a.0 > b.0 }
 
 fn record(edit found: Map<Rule, Occurrences>, rule: Rule, more: Occurrences) {
+  claim found.get(rule) is some(now)
+    and now.times == ((old found).get(rule)?.times else 0) + more.times
+    and identical(SpecMap.of(found), SpecMap.of(old found).with_entry(rule, now))
+  claim every other: Rule {
+    found.has(other) == (other == rule or (old found).has(other))
+  }
+
+  claim every meaning: Meaning {
+    every event: Event {
+      times_in(SpecMap.of(found), meaning, event)
+        == times_in(SpecMap.of(old found), meaning, event)
+          + more.times * meaning.body(rule).count_of(event)
+    }
+  } by {
+    occurrences_add_up(SpecMap.of(old found), rule, found[rule], more.times, meaning, event)
+  }
+
   edit known = found.get_or_insert(rule, Occurrences { ..more, times: 0 })
   known.times += more.times
   known.first_at = min(known.first_at, more.first_at)
 }
 
+proof fn occurrences_add_up(
+  unread: SpecMap<Rule, Occurrences>,
+  rule: Rule,
+  now: Occurrences,
+  more: Size,
+  meaning: Meaning,
+  event: Event,
+) {
+  require now.times == (unread.get(rule)?.times else 0) + more
+  claim times_in(unread.with_entry(rule, now), meaning, event)
+    == times_in(unread, meaning, event) + more * meaning.body(rule).count_of(event)
+
+  cases unread.has(rule)
+}
+
 fn Counting.add(edit self, symbol: Symbol, length: Size, occurrences: Occurrences) {
+  claim every rule: Rule {
+    @unread.has(rule) == ((old @unread).has(rule) or symbol == :rule(rule))
+  }
+
+  claim every rule: Rule {
+    if @is_forgotten(rule) { (old self).is_forgotten(rule) }
+  }
+
+  claim every meaning: Meaning {
+    every event: Event {
+      @total(meaning, event)
+        == (old self).total(meaning, event) + occurrences.times * meaning.of(symbol).count_of(event)
+    }
+  }
+
   match symbol {
     :event(event) => @tally.events.get_or_insert(event, 0) += occurrences.times
     :rule(rule) => {
@@ -39,11 +107,40 @@ fn Counting.add(edit self, symbol: Symbol, length: Size, occurrences: Occurrence
 }
 
 fn Counting.read_rule(edit self, edit grammar: Grammar, rule: Rule) {
+  spec meaning = (old grammar).meaning
+  claim if succeeds { grammar.only_read_since(old grammar) }
+  claim every other: Rule {
+    if succeeds and @is_forgotten(other) { other != rule and (old self).is_forgotten(other) }
+  }
+
+  claim if succeeds and grammar.is_whole() and (old self).is_in(grammar.graph) {
+    @is_in(grammar.graph)
+      and every event: Event { @total(meaning, event) == (old self).total(meaning, event) }
+  }
+
   var occurrences = @unread.swap_remove(rule) else panic("a rule is queued while it's unread")
   record(edit @tally.rules, rule, occurrences)
 
+  spec times = occurrences.times
+  proof if grammar.has_whole_rule(rule) { neighbors(grammar.graph, meaning, :end(rule)) }
   var link = grammar.first(rule)
   while link is :node(node) {
+    invariant grammar.only_read_since(old grammar) and occurrences.times == times
+    invariant every other: Rule {
+      if @is_forgotten(other) { other != rule and (old self).is_forgotten(other) }
+    }
+
+    invariant if grammar.is_whole() and (old self).is_in(grammar.graph) {
+      @is_in(grammar.graph) and grammar.graph.has(link) and every event: Event {
+        @total(meaning, event) + times * meaning.from(link).count_of(event)
+          == (old self).total(meaning, event)
+      }
+    }
+
+    proof if grammar.is_whole() and grammar.graph.has(link) {
+      neighbors(grammar.graph, meaning, link)
+    }
+
     symbol = grammar.symbol(node)
     length = grammar.length(symbol)
     @add(symbol, length, occurrences)
@@ -53,13 +150,58 @@ fn Counting.read_rule(edit self, edit grammar: Grammar, rule: Rule) {
 }
 
 pub fn Tally.of(edit grammar: Grammar, stretch: Stretch) -> Tally {
+  spec meaning = (old grammar).meaning
+  spec events = stretch.of(meaning.body(top))
+  claim if succeeds { grammar.only_read_since(old grammar) }
+
+  // Each event's count is what expanding the stretch and counting would give.
+  claim if succeeds and grammar.is_whole() and stretch.is_inside(meaning.body(top)) {
+    every event: Event { result.times(event) == events.count_of(event) }
+  }
+
   var counting = Counting {}, walk = Walk(edit grammar, top, stretch), position = stretch.from
   while walk.next_piece(edit grammar) is some(piece) {
+    invariant grammar.only_read_since(old grammar)
+      and every rule: Rule { not counting.is_forgotten(rule) }
+    invariant if grammar.is_whole() and stretch.is_inside(meaning.body(top)) {
+      walk.is_in(grammar) and counting.is_in(grammar.graph) and every event: Event {
+        counting.total(meaning, event) + walk.ahead(meaning).count_of(event)
+          == events.count_of(event)
+      }
+    }
+
     length = grammar.length(piece)
     counting.add(piece, length, Occurrences { times: 1, first_at: position })
     position += length
   }
 
-  while counting.queue.pop(is_longer) is some((_, rule)) { counting.read_rule(edit grammar, rule) }
+  while counting.queue.pop(is_longer) is some((_, rule)) {
+    invariant grammar.only_read_since(old grammar)
+      and every other: Rule { not counting.is_forgotten(other) }
+    invariant if grammar.is_whole() and stretch.is_inside(meaning.body(top)) {
+      counting.is_in(grammar.graph)
+        and every event: Event { counting.total(meaning, event) == events.count_of(event) }
+    }
+
+    counting.read_rule(edit grammar, rule)
+  }
+
   counting.tally
+}
+
+// Counts the events in a stretch that have this name.
+pub fn count_named(edit grammar: Grammar, stretch: Stretch, name: [u8]) -> Size {
+  spec contents = (old grammar).contents()
+  spec events = stretch.of(contents.events())
+  claim if succeeds and grammar.is_whole() and stretch.is_inside(contents.events()) {
+    result == events.count(event => contents.catalog.name_of(event) == name)
+  }
+
+  found = names.find(edit grammar.tables, name, grammar.catalog)
+  proof if grammar.is_whole() {
+    names.a_name_counts_as_its_event(contents.catalog, events, name, found)
+  }
+
+  event = found else return 0
+  Tally.of(edit grammar, stretch).events.get(event) else 0
 }
