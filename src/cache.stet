@@ -114,6 +114,12 @@ fn Cache.load(edit self, number: page.Number) -> Int {
   require number != no_page
   proved require @slot_of.get(number) == not_cached
   claim if succeeds { @is_in(number, result) }
+  claim if succeeds {
+    page.is_intact(number, @bytes[result * page.size..(result + 1) * page.size])
+  }
+
+  // A page that couldn't be read isn't left in the cache for the next try to find.
+  claim if fails { @slot_of[number] == not_cached }
 
   slot = @vacate_slot()
   @file.read_page(number, edit @bytes[slot * page.size..(slot + 1) * page.size])

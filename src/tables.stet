@@ -220,6 +220,14 @@ inline fn locate(table: Table, record: Int) -> (Int, Int) {
   (record / per_page, record % per_page * table.record_size)
 }
 
+pub proof fn records_do_not_overlap(table: Table, earlier: Size, later: Size) {
+  require earlier < later
+
+  spec a = locate(table, earlier)
+  spec b = locate(table, later)
+  claim a.0 < b.0 or (a.0 == b.0 and a.1 + table.record_size <= b.1) by { cases table }
+}
+
 inline fn Tables.page_to_change(edit self, table: Table, index: Int) -> page.Number {
   while @pages[Int(table)].size <= index { @add_page(table) }
   @pages[Int(table)][index]
