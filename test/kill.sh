@@ -6,9 +6,22 @@ awk -v days=5 -f "$(dirname "$0")/funicular.awk" > batch
 "$PROGRAM" init store
 : > expected
 
+# This kill is sure to come after pages have been written, since the input never ends.
+mkfifo input
+"$PROGRAM" --cache-pages 8 append store < input &
+exec 3> input
+cat batch >&3
+for _ in $(seq 300); do test -s store/journal.draft || sleep 0.1; done
+kill -KILL $!
+wait $! 2> /dev/null || test $? = 137
+exec 3>&-
+test -s store/journal.draft
+"$PROGRAM" check store > /dev/null
+"$PROGRAM" read store | cmp - expected
+
 for delay in $(seq 1 3 120); do
   # With so small a cache, pages are written in the middle of cascades.
-  "$PROGRAM" --cache-pages 12 append store batch > /dev/null &
+  "$PROGRAM" --cache-pages 8 append store batch > /dev/null &
   sleep "$(printf '0.%03d' "$delay")"
   kill -KILL $! 2> /dev/null || true
   code=0
