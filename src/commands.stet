@@ -94,6 +94,10 @@ pub fn Store.append(
     }
   }
 
+  // The input is cut at line feeds, and is read to its end.
+  claim before io.Reader.read_until(_, delimiter, _) { delimiter == '\n' }
+  claim before Grammar.commit(_) { last io.Reader.read_until returned none }
+
   // There's one commit, of events that all went in, and it comes before any word of success.
   claim Tables.commit.calls.size <= 1
   claim before Tables.commit(_) {
