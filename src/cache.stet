@@ -145,8 +145,6 @@ fn Cache.vacate_slot(edit self) -> Int {
   }
 
   loop {
-    invariant @slot_of == old @slot_of
-
     slot = @clock_hand
     @clock_hand = (slot + 1) % @slots.size
     if replace(edit @slots[slot].is_recent, false) { continue }

@@ -62,7 +62,6 @@ fn Range.within(self, edit grammar: Grammar) -> Stretch {
     result.is_inside(events) and result.of(events) == @of(events)
   }
 
-  proof if grammar.is_whole() { neighbors(grammar.graph, grammar.meaning, :end(top)) }
   stretch.within(grammar.event_count(), @from, @count)
 }
 

@@ -150,10 +150,4 @@ pub proof fn can_leave_limbo(filing: Filing, heads: Column, links: Column, id: u
   a_chain_skips_nothing(filing, heads, links, id)
 }
 
-// The link of a record that's outside the index may hold anything.
-pub proof fn can_mark(filing: Filing, heads: Column, links: Column, id: u32, mark: u32) {
-  require filing.is_chained(heads, links), not filing.has(id)
-  claim filing.is_chained(heads, links.set(id, mark))
-}
-
 pub proof fn zeros_are_chained() { claim Filing {}.is_chained(Column.zeros(), Column.zeros()) }

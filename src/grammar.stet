@@ -272,10 +272,6 @@ fn Grammar.add_node(edit self) -> Node {
   var split = pair_index.add_record(edit @tables, edit @filing)
   while split.waiting != no_record {
     invariant @tables.shadow.wrote_only_since(start.tables.shadow, index_fields)
-    invariant @means_the_same_as(start)
-    invariant identical(@graph, start.graph)
-      and identical(@spares, start.spares)
-      and split.new_id >= 1
     invariant if @is_faithful() {
       pair_index.holds(@tables.shadow.cells, @filing)
         and pair_index.spares_others(@tables.shadow.cells, start.tables.shadow.cells, @filing)

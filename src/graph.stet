@@ -310,19 +310,10 @@ pub proof fn only_one_link_leads_to(graph: Graph, node: Node) {
   }
 }
 
-pub proof fn a_use_is_counted(graph: Graph, node: Node, rule: Rule) {
-  require graph.symbols.get(node) == :rule(rule)
-  claim graph.uses(rule) >= 1
-
-  prove graph.with_symbol(node, vacant).uses(rule) >= 0
-}
-
 pub proof fn a_last_use_is_alone(graph: Graph, node: Node, rule: Rule) {
   require graph.symbols.get(node) == :rule(rule), graph.uses(rule) <= 1
   claim every other: Node {
     if graph.symbols.get(other) == :rule(rule) { other == node }
-  } by {
-    a_use_is_counted(graph.with_symbol(node, vacant), other, rule)
   }
 }
 

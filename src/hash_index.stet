@@ -223,7 +223,6 @@ pub inline fn Index.remove(
   bucket = @bucket_of(edit tables, hash)
   after = tables.get(@chain, id)
   var before = tables.get(@bucket, bucket)
-  proof if tables.shadow.is_faithful { a_chain_starts_at_its_head(filing, heads, links, bucket) }
   if before == id {
     tables.set(@bucket, bucket, after)
     proof if tables.shadow.is_faithful { can_remove_first(filing, heads, links, bucket, id) }

@@ -238,11 +238,7 @@ pub spec fn wrote_only_names(shadow: Shadow, earlier: Shadow) -> Bool {
   ])
 }
 
-pub proof fn zeros_store_the_empty_catalog() {
-  claim Catalog {}.is_stored_in(Shadow {})
-
-  zeros_are_chained()
-}
+pub proof fn zeros_store_the_empty_catalog() { claim Catalog {}.is_stored_in(Shadow {}) }
 
 pub proof fn a_name_counts_as_its_event(
   catalog: Catalog,
@@ -258,8 +254,6 @@ pub proof fn a_name_counts_as_its_event(
 
   claim events.count(event => catalog.name_of(event) == name)
     == if found is some(event) { events.count_of(event) } else { 0 }
-
-  prove every event in events { (catalog.name_of(event) == name) == (found == event) }
 }
 
 proof fn can_lay_out(names: [[u8]], ends: Column, text: [u8], name: [u8]) {

@@ -109,6 +109,10 @@ pub fn Appender.append(edit self, name: [u8]) {
 
     @settle(next)
   }
+
+  // Nothing is pending, so every pair is listed.
+  prove if @is_faithful() { @grammar.graph.lists_every_pair() }
+  prove if @is_faithful() { @grammar.graph.has_no_repeated_pair() }
 }
 
 fn Appender.add_to_top(edit self, event: Event) {
@@ -172,7 +176,6 @@ fn Appender.settle(edit self, node: Node) {
   claim if succeeds and @is_faithful() { @grammar.graph.has_no_underused_rule() }
 
   if @grammar.is_free(node) or @grammar.is_listed(node) { return }
-  proof if @is_faithful() { neighbors(@grammar.graph, @grammar.meaning, :node(node)) }
   pair = @grammar.pair(node) else return
 
   (before, after) = (@grammar.previous(node), @grammar.next(node))
@@ -231,10 +234,6 @@ fn Appender.rule_for(edit self, pair: Pair, twin: Node, node: Node) -> Rule {
   if @rule_of_just(twin) is some(known) { return known }
 
   rule = @new_rule(pair, proof_only(twin))
-  proof if @is_faithful() {
-    neighbors(@grammar.graph, @grammar.meaning, :node(node))
-    neighbors(@grammar.graph, @grammar.meaning, :node(twin))
-  }
 
   @replace_pair(twin, rule)
   rule
@@ -252,9 +251,7 @@ fn Appender.rule_of_just(edit self, node: Node) -> Rule? {
       and @grammar.graph.only_pair_of(rule) == @grammar.graph.pair(node)
   }
 
-  proof if @is_faithful() { neighbors(@grammar.graph, @grammar.meaning, :node(node)) }
   :end(rule) = @grammar.previous(node) else return none
-  proof if @is_faithful() { neighbors(@grammar.graph, @grammar.meaning, :end(rule)) }
   if rule != top and @grammar.next(node) == @grammar.last(rule) { rule } else { none }
 }
 

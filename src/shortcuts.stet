@@ -11,7 +11,7 @@ part proofs/shortcuts
 
 import splitmix
 import ./failure { damaged }
-import ./grammar { Grammar, Node, Rule, Symbol, node_0_is_free }
+import ./grammar { Grammar, Node, Rule, Symbol }
 import ./meaning { Meaning, ends_in, gaps_add_up, neighbors }
 import ./shadow { Cells, Column }
 import ./tables { Field, Table }
@@ -134,7 +134,6 @@ fn bypass_in(edit grammar: Grammar, lane: Lane, node: Node) {
   if after is some(next) {
     proof if grammar.is_faithful() {
       a_shortcut_is_right(trail_of(grammar, lane), symbols, meaning, node, next.node)
-      can_disconnect(trail_of(grammar, lane), symbols, meaning, node, next.node)
     }
 
     disconnect(edit grammar, lane, node, next.node)
@@ -183,8 +182,6 @@ fn advance(edit grammar: Grammar, from: Place, limit: Size) -> Place? {
   }
 
   for lane in reverse 0..height(from.node) {
-    invariant grammar.only_read_since(old grammar)
-
     if follow(edit grammar, lane, from) is some(to) and to.start <= limit {
       proof if grammar.is_whole() {
         a_shortcut_is_right(
@@ -239,10 +236,7 @@ pub fn complete(edit grammar: Grammar, rule: Rule) {
         }
       }
 
-      if latest[lane] is some(from) {
-        proof if grammar.is_faithful() { node_0_is_free(grammar) }
-        fill_gap(edit grammar, lane, from, place, proof_only(rule))
-      }
+      if latest[lane] is some(from) { fill_gap(edit grammar, lane, from, place, proof_only(rule)) }
 
       latest[lane] = place
     }
@@ -296,7 +290,6 @@ pub fn seek(edit grammar: Grammar, rule: Rule, offset: Size) -> Place {
 
   var place = first_place(edit grammar, rule) else fail damaged("rule {rule} has no body")
   while advance(edit grammar, place, offset) is some(next) {
-    invariant grammar.only_read_since(old grammar)
     invariant if grammar.has_whole_rule(rule) {
       place.is_in(grammar, rule) and place.start <= offset
     }

@@ -225,7 +225,7 @@ pub proof fn records_do_not_overlap(table: Table, earlier: Size, later: Size) {
 
   spec a = locate(table, earlier)
   spec b = locate(table, later)
-  claim a.0 < b.0 or (a.0 == b.0 and a.1 + table.record_size <= b.1) by { cases table }
+  claim a.0 < b.0 or (a.0 == b.0 and a.1 + table.record_size <= b.1)
 }
 
 inline fn Tables.page_to_change(edit self, table: Table, index: Int) -> page.Number {

@@ -77,8 +77,6 @@ proof fn occurrences_add_up(
   require now.times == (unread.get(rule)?.times else 0) + more
   claim times_in(unread.with_entry(rule, now), meaning, event)
     == times_in(unread, meaning, event) + more * meaning.body(rule).count_of(event)
-
-  cases unread.has(rule)
 }
 
 fn Counting.add(edit self, symbol: Symbol, length: Size, occurrences: Occurrences) {

@@ -46,7 +46,6 @@ pub fn Walk.new(edit grammar: Grammar, rule: Rule, stretch: Stretch) -> Walk {
   if stretch.count == 0 { return Walk { resume_at, remaining: 0 } }
 
   loop {
-    invariant grammar.only_read_since(old grammar)
     invariant if grammar.has_whole_rule(rule) and stretch.is_inside(events) {
       grammar.graph.rules.has(inside)
         and are_in(resume_at, grammar.graph)

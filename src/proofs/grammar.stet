@@ -211,8 +211,3 @@ pub proof fn zeros_store_the_empty_graph() {
 
   zeros_are_chained()
 }
-
-pub proof fn node_0_is_free(grammar: Grammar) {
-  require grammar.is_trusted()
-  claim not grammar.graph.symbols.has(Node(0))
-}

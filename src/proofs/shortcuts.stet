@@ -33,8 +33,7 @@ proof fn one_node_is_picked(a: Node, b: Node, lane: Lane) {
 
   if lane > 0 { one_node_is_picked(a, b, lane - 1) }
   if is_in_lane(a, lane) and is_in_lane(b, lane) and record(a, lane) == record(b, lane) {
-    prove is_picked(a, lane) and is_picked(b, lane)
-    prove (u32(a) >> (lane * bits_per_lane)) == (u32(b) >> (lane * bits_per_lane)) by { cases lane }
+    prove (u32(a) >> (lane * bits_per_lane)) == (u32(b) >> (lane * bits_per_lane))
   }
 }
 
