@@ -3,13 +3,13 @@ import io
 import system
 import ./audit
 import ./cache { Cache, Capacity }
-import ./contents { Contents, empty_store }
 import ./grammar { Grammar, top }
-import ./meaning { ends_in, neighbors }
 import ./names { Event }
 import ./notation
 import ./page
 import ./page_file { PageFile }
+import ./proofs/contents { Contents, empty_store }
+import ./proofs/meaning { ends_in, neighbors }
 import ./routines
 import ./sequitur { Appender }
 import ./stretch { Stretch }

@@ -5,14 +5,14 @@ part proofs/grammar
 
 import splitmix
 import ./failure { damaged }
-import ./contents { Contents }
-import ./filing { Filing, zeros_are_chained }
-import ./graph { Graph, pair_in, uses_in }
 import ./hash_index { Index, a_waiting_record_is_filed, filed_records_are_in_range, no_record }
-import ./meaning { Meaning }
 import ./names { Catalog, Event }
 import ./page_file { Committed }
-import ./shadow { Cells, Column }
+import ./proofs/contents { Contents }
+import ./proofs/filing { Filing, zeros_are_chained }
+import ./proofs/graph { Graph, pair_in, uses_in }
+import ./proofs/meaning { Meaning }
+import ./proofs/shadow { Cells, Column }
 import ./shortcuts
 import ./tables { Counter, Field, Tables, max_id }
 

@@ -1,5 +1,5 @@
 import system { FakeDisk }
-import ./filing { empty_filing }
+import ./proofs/filing { empty_filing }
 import ./samples { new_tables }
 
 const sample = Index {

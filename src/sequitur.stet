@@ -4,55 +4,26 @@
 // A pair that an edit creates is pending, and it's only listed in the index once it's known to have
 // no twin. So when nothing is pending, no pair occurs twice. Both of the overlapping pairs in
 // "a a a" are listed, so removing one of them leaves the other to be found.
-import ./contents { Contents, a_line_is_added }
+part proofs/sequitur
+
 import ./failure { damaged }
 import ./grammar { Grammar, Link, Node, Pair, Rule, listed_nodes_start_pairs, top }
-import ./graph {
+import ./names { Event }
+import ./proofs/contents { Contents, a_line_is_added }
+import ./proofs/graph {
   dissolving_makes_two_pairs, no_use_is_made_up, only_one_link_leads_to, unlisting_makes_no_twins,
   uses_in_pair,
 }
-import ./meaning {
+import ./proofs/meaning {
   a_new_rule_means_its_pair, appending_adds_the_event, dissolving_keeps_the_meaning,
   listing_changes_nothing_else, neighbors, replacing_keeps_the_meaning,
 }
-import ./names { Event }
 import ./shortcuts
 
 pub type Appender {
   grammar: Grammar,
   pending: List<Node> = [],  // may also hold nodes that have since been listed or freed
   grown: Set<Rule> = Set(),  // the rules that have gained nodes, apart from the top one
-}
-
-pub spec fn Appender.is_faithful(self) -> Bool { @grammar.is_faithful() }
-
-pub spec fn Appender.contents(self) -> Contents { @grammar.contents() }
-
-pub spec fn Appender.keeps_the_rules(self) -> Bool {
-  not @is_faithful() or @contents().keeps_the_rules()
-}
-
-spec fn Appender.events(self) -> [Event] { @contents().events() }
-
-spec fn Appender.is_whole(self) -> Bool { not @is_faithful() or @contents().is_whole() }
-
-// A pair that's neither listed nor pending, so that nothing would notice its twin.
-spec fn Appender.overlooks(self, node: Node) -> Bool {
-  @grammar.graph.is_unlisted_pair(node) and not @pending.has(node)
-}
-
-spec fn Appender.overlooks_no_more_than(self, earlier: Appender) -> Bool {
-  not @is_faithful() or every node: Node {
-    if @overlooks(node) { earlier.overlooks(node) }
-  }
-}
-
-// It's still whole, with the same events and names, and has lost sight of no pair.
-spec fn Appender.follows(self, earlier: Appender) -> Bool {
-  @is_whole()
-    and @overlooks_no_more_than(earlier)
-    and identical(@grammar.catalog, earlier.grammar.catalog)
-    and if @is_faithful() { earlier.is_faithful() and @events() == earlier.events() } else { true }
 }
 
 pub fn Appender.new(take grammar: Grammar) -> Appender {
@@ -151,8 +122,10 @@ fn Appender.add_to_top(edit self, event: Event) {
   }
 
   @grammar.meaning = proof_only(@grammar.meaning.appended(node, event))
-  proof if @is_faithful() { unlisting_makes_no_twins(graph, @grammar.graph) }
-  proof if @is_faithful() { shortcuts.an_edit_keeps_them_right(old @grammar, @grammar) }
+  proof if @is_faithful() {
+    unlisting_makes_no_twins(graph, @grammar.graph)
+    shortcuts.an_edit_keeps_them_right(old @grammar, @grammar)
+  }
 }
 
 fn Appender.mark_pending(edit self, link: Link) {
@@ -186,8 +159,6 @@ fn Appender.settle(edit self, node: Node) {
 
   rule = @rule_for(pair, twin, node)
   @replace_pair(node, rule)
-
-  // Only the pair's own symbols have lost a use, and a last use of either is in this rule's body.
   @dissolve_ends(rule)
 }
 
@@ -234,7 +205,6 @@ fn Appender.rule_for(edit self, pair: Pair, twin: Node, node: Node) -> Rule {
   if @rule_of_just(twin) is some(known) { return known }
 
   rule = @new_rule(pair, proof_only(twin))
-
   @replace_pair(twin, rule)
   rule
 }
@@ -283,9 +253,9 @@ fn Appender.new_rule(edit self, pair: Pair, twin: ProofOnly<Node>) -> Rule {
 
   proof if @is_faithful() {
     a_new_rule_means_its_pair(was, @grammar.meaning, twin, pair, @grammar.graph, rule)
+    unlisting_makes_no_twins(was, @grammar.graph)
   }
 
-  proof if @is_faithful() { unlisting_makes_no_twins(was, @grammar.graph) }
   @grammar.meaning = proof_only(@grammar.meaning.with_rule(@grammar.graph, rule, pair))
   proof if @is_faithful() { shortcuts.an_edit_keeps_them_right(old @grammar, @grammar) }
   rule
@@ -342,11 +312,11 @@ fn Appender.replace_pair(edit self, node: Node, rule: Rule) {
   prove if @is_faithful() { identical(@grammar.graph, was.replaced(node, second, rule)) }
   proof if @is_faithful() {
     replacing_keeps_the_meaning(was, @grammar.meaning, node, second, rule)
+    unlisting_makes_no_twins(was, @grammar.graph)
   }
-
-  proof if @is_faithful() { unlisting_makes_no_twins(was, @grammar.graph) }
 }
 
+// Only the pair's own symbols have lost a use, and a last use of either is in this rule's body.
 fn Appender.dissolve_ends(edit self, rule: Rule) {
   spec was = old @grammar.graph
   proved require @is_whole()

@@ -12,8 +12,8 @@ part proofs/shortcuts
 import splitmix
 import ./failure { damaged }
 import ./grammar { Grammar, Node, Rule, Symbol }
-import ./meaning { Meaning, ends_in, gaps_add_up, neighbors }
-import ./shadow { Cells, Column }
+import ./proofs/meaning { Meaning, ends_in, gaps_add_up, neighbors }
+import ./proofs/shadow { Cells, Column }
 import ./tables { Field, Table }
 
 const lane_tables = [Table.lane_1, :lane_2, :lane_3, :lane_4]

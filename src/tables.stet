@@ -7,7 +7,7 @@ import ./cache { Cache }
 import ./failure { StoreError, damaged }
 import ./page
 import ./page_file { Committed }
-import ./shadow { Shadow, shadow_of_zeros }
+import ./proofs/shadow { Shadow, shadow_of_zeros }
 
 // A table's code is how a directory names it, so it can never change.
 pub table Table | code: u8 | record_size: Int {

@@ -1,9 +1,11 @@
 // Counts the events and the routines in a stretch. Each rule's body is read once, however often the
 // rule occurs, and passes that number on to its symbols.
+part proofs/tally
+
 import ./grammar { Grammar, Rule, Symbol, top }
-import ./graph { Graph }
-import ./meaning { Meaning, neighbors }
 import ./names { Event }
+import ./proofs/graph { Graph }
+import ./proofs/meaning { Meaning, neighbors }
 import ./stretch { Stretch }
 import ./walk { Walk }
 
@@ -18,25 +20,6 @@ type Counting {
   tally: Tally = Tally {},
   unread: Map<Rule, Occurrences> = Map(),  // occurrences that haven't been passed on yet
   queue: Heap<(Size, Rule)> = Heap(),      // the unread rules, with their lengths
-}
-
-pub spec fn Tally.times(self, event: Event) -> Int { @events.get(event) else 0 }
-
-spec fn times_in(unread: SpecMap<Rule, Occurrences>, meaning: Meaning, event: Event) -> Int {
-  unread.entry_list().sum(entry => entry.value.times * meaning.body(entry.key).count_of(event))
-}
-
-// How often an event has been counted, or will be once the unread rules have been read.
-spec fn Counting.total(self, meaning: Meaning, event: Event) -> Int {
-  @tally.times(event) + times_in(SpecMap.of(@unread), meaning, event)
-}
-
-spec fn Counting.is_forgotten(self, rule: Rule) -> Bool {
-  @unread.has(rule) and every entry in @queue.items() { entry.1 != rule }
-}
-
-spec fn Counting.is_in(self, graph: Graph) -> Bool {
-  every rule, _ in @unread { graph.rules.has(rule) }
 }
 
 // A rule is longer than those that it uses, so in this order it has all its occurrences when it's
@@ -64,19 +47,6 @@ fn record(edit found: Map<Rule, Occurrences>, rule: Rule, more: Occurrences) {
   edit known = found.get_or_insert(rule, Occurrences { ..more, times: 0 })
   known.times += more.times
   known.first_at = min(known.first_at, more.first_at)
-}
-
-proof fn occurrences_add_up(
-  unread: SpecMap<Rule, Occurrences>,
-  rule: Rule,
-  now: Occurrences,
-  more: Size,
-  meaning: Meaning,
-  event: Event,
-) {
-  require now.times == (unread.get(rule)?.times else 0) + more
-  claim times_in(unread.with_entry(rule, now), meaning, event)
-    == times_in(unread, meaning, event) + more * meaning.body(rule).count_of(event)
 }
 
 fn Counting.add(edit self, symbol: Symbol, length: Size, occurrences: Occurrences) {

@@ -2,9 +2,9 @@
 // its own stack, since rules can be nested deeply.
 import ./failure { damaged }
 import ./grammar { Grammar, Link, Rule, Symbol }
-import ./graph { Graph }
-import ./meaning { Meaning, neighbors }
 import ./names { Event }
+import ./proofs/graph { Graph }
+import ./proofs/meaning { Meaning, neighbors }
 import ./shortcuts
 import ./stretch { Stretch }
 

@@ -1,7 +1,7 @@
 // A grammar as the proofs see it, without its records, free lists and index. Each rule is a ring of
 // links, which goes from the rule's end through its nodes and back.
-import ./grammar { Link, Node, Pair, Rule, Symbol, top, vacant }
-import ./names { Event }
+import /src/grammar { Link, Node, Pair, Rule, Symbol, top, vacant }
+import /src/names { Event }
 
 pub spec data Graph {
   symbols: SpecMap<Node, Symbol>,  // only for the nodes that aren't free

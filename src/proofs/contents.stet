@@ -1,11 +1,11 @@
-// The spec's rules, as the proofs state them of a whole store. This is only for proofs.
+// The spec's rules, as the proofs state them of a whole store.
+import /src/grammar { Spares, stores, top, zeros_store_the_empty_graph }
+import /src/names { Catalog, Event, zeros_store_the_empty_catalog }
+import /src/shortcuts
 import ./filing { Filing }
-import ./grammar { Spares, stores, top, zeros_store_the_empty_graph }
 import ./graph { Graph }
 import ./meaning { Meaning, the_empty_graph_has_no_events }
-import ./names { Catalog, Event, zeros_store_the_empty_catalog }
 import ./shadow { Shadow }
-import ./shortcuts
 
 pub spec data Contents {
   shadow: Shadow = Shadow {},

@@ -1,11 +1,11 @@
 // What each part of a grammar expands to, and why each edit of the Sequitur method leaves that as
-// it was. This is only for proofs.
-import ./grammar { Link, Node, Pair, Rule, Symbol, top, vacant }
+// it was.
+import /src/grammar { Link, Node, Pair, Rule, Symbol, top, vacant }
+import /src/names { Event }
+import /src/tables { max_id }
 import ./graph { Graph, a_last_use_is_alone }
-import ./names { Event }
-import ./tables { max_id }
 
-// Each list has an item for every id.
+// These lists are indexed by id.
 pub spec type Meaning { owners: [Rule] = [], rests: [[Event]] = [], bodies: [[Event]] = [] }
 
 // The rule that a node is in.

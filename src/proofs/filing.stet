@@ -1,7 +1,6 @@
-// Which records a hash index holds, and what it means for its chains to agree. This is only for
-// proofs.
+// Which records a hash index holds, and what it means for its chains to agree.
+import /src/tables { max_id }
 import ./shadow { Column }
-import ./tables { max_id }
 
 // While a bucket is split, the records that it had wait in this one.
 pub const limbo = -1
