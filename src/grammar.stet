@@ -59,6 +59,7 @@ pub type Grammar {
 
 pub fn Grammar.commit(take self) -> Committed {
   proved require if @is_faithful() { @contents().keeps_the_rules() }
+  claim before Tables.commit(tables) { identical(tables.shadow, @tables.shadow) }
   claim if succeeds { Tables.commit returned result }
 
   @tables.commit()

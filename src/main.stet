@@ -6,12 +6,25 @@ import ./cache { Cache, Capacity }
 import ./commands { Listing, NotTheEnd, Range, Store }
 import ./failure { StoreError }
 import ./grammar { Grammar }
+import ./journal { Journal }
 import ./page_file { PageFile }
 import ./stretch { PastTheEnd }
 import ./walk { Walk }
 
 // Nothing is committed but a grammar that's proved to keep the rules.
 claim never uses PageFile.commit except [Grammar.commit]
+
+// Between opening a store and that commit, only the draft is written, so a cascade that's cut short
+// has touched nothing else.
+claim never uses files except [
+  files.read,
+  page_file.create,
+  page_file.open_to_read,
+  page_file.open_to_change,
+  page_file.abandon_draft,
+  Journal.write_page,
+  PageFile.commit,
+]
 
 // Only the two commands that print events go through them one at a time.
 claim never uses Walk.next_event except [Store.print_events, Store.print_routines]
