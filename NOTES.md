@@ -19,6 +19,7 @@
 5. **The counts are true.** They're what I'd get by expanding the rules and counting.
 6. **I don't wait for years of events to see a few.** No command expands more than it prints.
 7. **A damaged page is reported,** and never read as events.
+8. **A store may be far larger than memory.** No command keeps more pages than `--cache-pages`.
 
 ## Other rules that a user would notice
 - An event is all the bytes before a line feed. A blank line is an event, a carriage return is part

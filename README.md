@@ -66,30 +66,70 @@ Each module's first lines describe its part of the format.
 | Queries | stretch, walk, tally, routines, audit |
 | The command | main, commands, notation |
 
+src/proofs/ has what only the proofs use, and contents.stet there states the spec's rules. To read a
+module without its proofs, run `stet doc src/sequitur.stet --code`.
+
 ## What's proved
+### The spec's rules
+An empty store keeps these, and so does whatever an append commits to any store that kept them.
+- **Exact events.** The rules expand to the events that were there, and then every line of the
+  input, byte for byte and in order.
+- **No repeated pair.** No adjacent pair occurs twice without overlapping, and no two kinds of event
+  have the same name.
+- **No rule is kept for nothing.** Every rule but the top one is used at least twice, and its stored
+  count of uses is true.
+- **Nothing dangles.** Every rule that's used exists, and no link or shortcut leads to a free record.
+
+Of such a store, these are proved too.
+- `read` prints exactly the events of the stretch that was asked for, in order, one on each line.
+- The count of each event in a stretch, and of the events with a given name, is what expanding and
+  counting would give. Sorting and printing the counts is only tested.
+
+**Where those proofs stop.**
+- They assume that each field of a table reads back what was last written to it, in this run or in
+  an earlier commit, and that a new store's tables read as zeros. That takes in the disk, the bytes
+  in the cache and the layout of the fields. It's only tested, apart from the parts listed below. A
+  change that broke it would leave the proofs passing.
+- They're about what's committed or printed. That a command ends, and doesn't panic or wrongly call
+  a sound store damaged, is only tested.
+
+### Commits
 - An append commits at most once, never after an event failed to be read or added, and reports
-  success only after that commit.
+  success only after that commit. It warns if the events are still in the journal.
+- Between opening a store and committing, only the journal's draft is written.
+- Each page that was added or changed is written to the draft after its last change, and before the
+  commit. That journal is committed before it's applied, and each of its pages is written to its own
+  place before it's removed. That the journal's list of pages reads back is only tested.
 - A commit syncs the journal before it renames it, and syncs that name before it succeeds. Applying
   a journal overwrites no page until its name is synced, and removes it only once the pages are
   synced. That these steps are enough to survive a crash is only tested.
+
+### The rest
+- No command's cache holds more pages than `--cache-pages`. That doesn't cover other memory, such as
+  the entry for each rule that `count`, `routines` and `check` keep.
+- A page that's read enters the cache only if its checksum is right. No two records of a table
+  overlap.
 - A stretch is refused exactly when it goes past the end, and is otherwise neither shortened nor
-  moved. Finding its events is only tested.
+  moved.
 - Of the routines that were found and are long enough, the list has as many as were asked for, or
-  all of them, with the commonest first, and leaves out none that's commoner. Finding and counting
-  them is only tested.
-- A symbol or a link decodes to what was encoded, and a new bucket of an index takes keys only from
-  the one bucket that's split.
+  all of them, and none twice. It's ordered by the commonest, then the longest, then the earliest,
+  and leaves out none that would come before one that's listed. Finding and counting them is only
+  tested.
 
 ## What's checked at run time
 Each page's checksum is tested whenever it's read from a file. That can't notice a drive that hands
 back an older version of the same page. `check` looks for the contradictions that would leave.
 
 ## What's only tested
-- **Exact events, no repeated pair and no underused or dangling rule.** Generated streams are
-  compared with a plain list and a plain check of the rules, at every commit. A script does the same
-  for the ten years.
+- **The tables read back.** Every table is compared with a plain model of its bytes, through small
+  caches, commits and abandoned changes. The spec's rules are also checked from end to end, on
+  generated streams at every commit, and by a script on the ten years.
 - **Whole appends.** Simulations try a kill, a power cut and a failing disk at each file operation,
   including in the middle of a cascade, and run commands at the same time. A script kills real runs.
-- **True counts.** They're compared with expanding and counting.
-- **No needless expansion.** Tests count the steps to a position in a long rule, and count a
-  trillion events.
+  Both see that pages really are written before the commit.
+- **The counts of routines.** They're compared with expanding and counting.
+- **No needless expansion.** Every command is run on a store of over a trillion events, and the
+  reads from the disk are counted for a short stretch of a long rule. It's proved only that `read`
+  makes one walk, of just its stretch, and that no command but it and `routines` asks a walk for
+  single events.
+- **What `rules`, `stats` and `check` print.**
