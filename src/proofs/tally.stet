@@ -31,4 +31,16 @@ proof fn occurrences_add_up(
   require now.times == (unread.get(rule)?.times else 0) + more
   claim times_in(unread.with_entry(rule, now), meaning, event)
     == times_in(unread, meaning, event) + more * meaning.body(rule).count_of(event)
+
+  // With the products apart, this is quick to prove.
+  proof {
+    spec per_use = meaning.body(rule).count_of(event)
+    spec earlier = unread.get(rule)?.times else 0
+    prove times_in(unread.with_entry(rule, now), meaning, event)
+        == times_in(unread, meaning, event) + now.times * per_use - earlier * per_use by {
+      cases unread.has(rule)
+    }
+
+    prove now.times * per_use == earlier * per_use + more * per_use
+  }
 }
