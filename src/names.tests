@@ -23,3 +23,19 @@ test "names are still found after the tables have grown by several pages" {
 
   for i in 1..=1500 { expect find(edit tables, "door-{i}") == Event(u32(i)) }
 }
+
+fn disk_reads_to_find(edit tables: Tables, name: [u8]) -> Int {
+  before = Disk.read_at_yielding.calls.size
+  _ = find(edit tables, name)
+  Disk.read_at_yielding.calls.size - before
+}
+
+// A log that was open in a power cut may have a line like this.
+test "a long run of zeros doesn't slow the search for other names" {
+  var tables = new_tables(cache_pages: 1), catalog = empty_catalog()
+  usual = ["door", "bell", "brake", "go"]
+  for name in usual { _ = find_or_add(edit tables, name, edit catalog) }
+  _ = find_or_add(edit tables, List.filled(400_001, u8(0)), edit catalog)
+
+  for name in usual { expect disk_reads_to_find(edit tables, name) < 20 }
+}
