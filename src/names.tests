@@ -39,3 +39,21 @@ test "a long run of zeros doesn't slow the search for other names" {
 
   for name in usual { expect disk_reads_to_find(edit tables, name) < 20 }
 }
+
+// A name is a letter, and then up to 60 pages of that letter.
+type LongName { letter: u8, pages: Pages }
+type Pages = Int where 0 <= it <= 60
+
+test "the reads to find a short name don't depend on how long the others are" (
+  others: [LongName; 3],
+  wanted: [u8; 8],
+) {
+  var tables = new_tables(cache_pages: 1), catalog = empty_catalog()
+  for other in others {
+    _ = find_or_add(edit tables, List.filled(1 + other.pages * 4096, other.letter), edit catalog)
+  }
+
+  for letter in wanted {
+    expect disk_reads_to_find(edit tables, [letter]) <= 5 * (others.size + 1)
+  }
+}
