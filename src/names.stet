@@ -55,6 +55,22 @@ pub fn name_of(edit tables: Tables, event: Event) -> List<u8> {
   name
 }
 
+// The sizes are compared first, so that a very long name isn't read in each search of its bucket.
+fn is_named(edit tables: Tables, event: Event, name: [u8]) -> Bool {
+  claim if succeeds { tables.shadow.only_read_since(old tables.shadow) }
+  claim every catalog: Catalog {
+    if succeeds
+        and tables.shadow.is_faithful
+        and catalog.has(event)
+        and catalog.is_spelled_in(old tables.shadow) {
+      result == (catalog.name_of(event) == name)
+    }
+  }
+
+  size = tables.get_long(text_end, Int(event)) - tables.get_long(text_end, Int(event) - 1)
+  size == name.size and name_of(edit tables, event) == name
+}
+
 pub fn find(
   edit tables: Tables,
   name: [u8],
@@ -78,7 +94,7 @@ pub fn find(
       }
     }
 
-    if name_of(edit tables, Event(id)) == name { return Event(id) }
+    if is_named(edit tables, Event(id), name) { return Event(id) }
     id = by_text.next(edit tables, id, proof_only(catalog.filing))
   }
 
