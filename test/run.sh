@@ -12,3 +12,15 @@ printf 'door\nbell\n\377 not UTF-8\r\ndoor\nbell\n' > events
 cat events events > twice
 "$PROGRAM" read store | cmp - twice
 test "$(ls store)" = pages
+
+# The exit code says what became of the events, even if there's no room for the output.
+"$PROGRAM" append store events > /dev/full 2> warning
+grep -q 'the events are safe' warning
+"$PROGRAM" append store events > /dev/full 2>&1
+cat twice twice > expected
+"$PROGRAM" read store | cmp - expected
+for command in read count 'count --event bell' routines rules stats check; do
+  code=0
+  "$PROGRAM" $command store > /dev/full 2> /dev/null || code=$?
+  test $code = 1
+done
