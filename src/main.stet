@@ -29,6 +29,9 @@ claim never uses files except [
 // Only the two commands that print events go through them one at a time.
 claim never uses Walk.next_event except [Store.print_events, Store.print_routines]
 
+// Console can't say that output was lost, and sets an exit code of its own when it is.
+claim never uses Console except [cli.read, cli.report, io.with_stdout, io.write_stdout]
+
 // Stores a repetitive stream of events as nested rules. A store is a folder.
 data Options {
   cache_pages: Capacity = 16_384,  // how many 4 KB pages to keep in memory
