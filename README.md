@@ -48,7 +48,8 @@ ok
 
 The exit code is 0 for success, 1 for a refusal or a disk error that left the events as they were,
 2 for a wrong command line, and 3 for a damaged store. It's 4 if the disk failed at the moment of a
-commit. After that or a kill, `stats` tells whether the events went in.
+commit. After that or a kill, `stats` tells whether the events went in. An append that
+commits but can't print its total warns and succeeds.
 
 Ten years of a made-up funicular (test/funicular.awk) are 16 million events, or 151 MB of text. They
 take 4.8 MB, and about 12 seconds to append. Reading at any position then takes a few milliseconds,
@@ -95,7 +96,7 @@ Of such a store, these are proved too.
 
 ### Commits
 - An append commits at most once, never after an event failed to be read or added, and reports
-  success only after that commit. It warns if the events are still in the journal.
+  success exactly when that commit has succeeded. It warns if the events are still in the journal.
 - Between opening a store and committing, only the journal's draft is written.
 - Each page that was added or changed is written to the draft after its last change, and before the
   commit. That journal is committed before it's applied, and each of its pages is written to its own

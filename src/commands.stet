@@ -103,8 +103,11 @@ pub fn Store.append(
     Appender.append never failed and io.Reader.read_until never failed
   }
 
-  claim before Console.print(_) { Tables.commit returned _ }
+  claim before print_total(_, _) { Tables.commit returned _ }
   claim if succeeds { Tables.commit returned _ }
+
+  // Nothing fails after that, since a failure invites a retry that would store the events twice.
+  claim if Grammar.commit returned _ { succeeds }
 
   // A backup needs the journal too in that case, so the user is told.
   claim after Tables.commit(_) returned :left_in_journal(_) { Log.line called }
@@ -128,8 +131,14 @@ pub fn Store.append(
     Log.line("reprise: the events are safe, but still in the journal: {system.unquoted_line(why)}")
   }
 
+  print_total(count, start + count)
+}
+
+fn print_total(count: Size, total: Size) {
   noun = if count == 1 { "event" } else { "events" }
-  Console.print("appended {count} {noun}, for a total of {start + count}")
+  io.write_stdout("appended {count} {noun}, for a total of {total}\n") catch e {
+    Log.line("reprise: the events are safe, but the output was lost: {e}")
+  }
 }
 
 pub fn Store.print_events(self, range: Range, found: ProofOnly<Contents> = empty_store()) {
@@ -204,7 +213,8 @@ pub fn Store.print_counts(self, range: Range) {
 pub fn Store.print_count_of(self, range: Range, name: [u8]) {
   var grammar = @open_to_read()
   wanted = range.within(edit grammar)
-  Console.print("{tally.count_named(edit grammar, wanted, name)}")
+  times = tally.count_named(edit grammar, wanted, name)
+  io.with_stdout(print => print("{times}\n"))
 }
 
 // Which routines to list, and how many events to show of each.
@@ -255,17 +265,19 @@ pub fn Store.print_rules(self) {
 
 pub fn Store.print_stats(self) {
   var grammar = @open_to_read()
-  Console.print("events\t{grammar.event_count()}")
-  Console.print("kinds\t{names.count(edit grammar.tables)}")
-  Console.print("rules\t{grammar.count_rules()}")
-  Console.print("symbols\t{grammar.count_nodes()}")
-  Console.print("bytes\t{grammar.tables.page_count() * page.size}")
+  io.with_stdout(print => {
+    print("events\t{grammar.event_count()}\n")
+    print("kinds\t{names.count(edit grammar.tables)}\n")
+    print("rules\t{grammar.count_rules()}\n")
+    print("symbols\t{grammar.count_nodes()}\n")
+    print("bytes\t{grammar.tables.page_count() * page.size}\n")
+  })
 }
 
 pub fn Store.check(self) {
-  claim before Console.print(_) { audit.verify returned _ }
+  claim before io.with_stdout(_) { audit.verify returned _ }
 
   var grammar = @open_to_read()
   audit.verify(edit grammar)
-  Console.print("ok")
+  io.with_stdout(print => print("ok\n"))
 }
