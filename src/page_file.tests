@@ -1,5 +1,6 @@
 import sim
 import system { FakeDisk }
+import tasks
 
 with Fs, Disk, FileInfo, FileControl = FakeDisk.new()
 
@@ -16,8 +17,9 @@ fn start_filling(filler: u8) -> PageFile {
 }
 
 // Returns the first byte of each page but the header.
-fn fillers() -> Text {
-  file = open_to_read("store")
+fn fillers() -> Text { fillers_of(open_to_read("store")) }
+
+fn fillers_of(file: PageFile) -> Text {
   var found = "", bytes = page.blank()
   for number in 1..file.page_count {
     file.read_page(number, edit bytes)
@@ -116,4 +118,44 @@ test "a commit whose rename can't be synced is unconfirmed" {
   change = start_filling('a')
   Disk.syncs_before_failure = 1
   expect change.commit() fails StoreError.unconfirmed(_)
+}
+
+type Step =
+  | start_reader
+  | end_reader(pick: u8)
+  | change(pick: u8, is_committed: Bool)  // fills one page, which may be a new one
+  | cut_power(seed: u8)
+
+test "no reader holds up a change for long, or sees a later one" (steps: [Step; 12]) {
+  create("store")
+  var model = List<u8>(), readers = List<(PageFile, Text)>()
+  for count, step in steps {
+    match step {
+      :start_reader => readers.push((open_to_read("store"), model.utf8_lossy()))
+      :end_reader(pick) => if readers.size > 0 { _ = readers.remove(Int(pick) % readers.size) }
+      :change(pick, is_committed) => {
+        (index, filler) = (Int(pick) % (model.size + 1), u8('a' + count))
+        started = Clock.monotonic()
+        tasks.limit_waits(2m, () => {
+          var file = open_to_change("store"), bytes = List.filled(page.size, filler)
+          if index == model.size { _ = file.add_page() }
+          file.write_page(u32(index + 1), edit bytes)
+          if is_committed { expect (file.commit() == :applied) == readers.is_empty() }
+        })
+
+        expect Clock.monotonic() - started < 10s
+        if is_committed {
+          model.grow_to(index + 1, 0)
+          model[index] = filler
+        }
+      }
+      :cut_power(seed) => {
+        readers.clear()
+        Disk.restart(seed)
+      }
+    }
+
+    expect fillers().bytes == model
+    for (reader, seen) in readers { expect fillers_of(reader) == seen }
+  }
 }
