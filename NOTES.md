@@ -31,8 +31,9 @@
 - `routines` and `rules` quote a name that's empty, is `...`, starts with `#` or has a space, a
   quote, a backslash or a control character, and write the last three as `\xNN`.
 - Appends take turns, and one holds its turn until its input ends. Readers see the last commit
-  meanwhile. An append doesn't finish until the readers that are running have.
+  meanwhile. An append waits up to 5 seconds for them to end, and then leaves its commit in the
+  journal.
 - An append needs spare room for a copy of each page that it changes. If it's committed but can't
   be copied into `pages`, it warns and succeeds. The file `journal` is then part of the store until
-  the next append, as it may be after a crash, so a backup takes the whole folder.
+  a later append copies it, as it may be after a crash, so a backup takes the whole folder.
 - A store holds up to 2,147,483,647 each of symbols, rules and names, and then refuses appends.

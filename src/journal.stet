@@ -24,6 +24,8 @@ fn committed_path(folder: Path) -> Path { "{folder}/journal" }
 
 // Starts a draft, with the same permissions as the file `pages`.
 pub fn start_draft(folder: Path, pages: Path, old_page_count: page.Number) -> Journal {
+  claim if succeeds { result.old_page_count == old_page_count }
+
   discard_draft(folder)
   Journal { file: io.create_new(draft_path(folder), replacing: pages), old_page_count }
 }
@@ -50,6 +52,24 @@ pub fn open_committed(folder: Path) -> Journal? {
   var places = Map<page.Number, Int>()
   for place in 0..count { places[numbers.load_le32(place * 4)] = place }
   Journal { file, old_page_count: trailer.load_le32(0), places }
+}
+
+// Starts a draft with all of this journal's pages, which can be committed in its place.
+pub fn Journal.carry_over(self, folder: Path, pages: Path) -> Journal {
+  claim if succeeds {
+    result.old_page_count == @old_page_count and every number, _ in @places { result.has(number) }
+  }
+
+  // The run that committed may have been killed before it did this, and `--at` counts its events.
+  io.sync(folder)
+
+  var draft = start_draft(folder, pages, @old_page_count), bytes = page.blank()
+  for number, _ in @places {
+    _ = @read_page(number, edit bytes)
+    draft.write_page(number, bytes)
+  }
+
+  draft
 }
 
 fn unreadable(file: io.File) -> StoreError { damaged("{file.name} has a broken list of pages") }

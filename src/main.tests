@@ -320,6 +320,29 @@ test "an append whose events stay in the journal warns, and succeeds" with scena
   })
 }
 
+// Leaves an append's events in the journal, for lack of room to copy them.
+fn append_to_journal(input: Str) {
+  main_host().edit_disk(disk => disk.free_bytes = 12 * page.size)
+  expect run_command("append s", input).exit_code == 0 and read_file_bytes("s/journal") is not none
+  main_host().edit_disk(disk => disk.free_bytes = 1_000_000)
+}
+
+test "whatever fails, an append that finds a journal happens whole or not at all" with scenarios {
+  with_store(() => {
+    append_to_journal(trip)
+    check_all_or_nothing("append s trip", reads: state)
+  })
+}
+
+test "an append that finds a journal can run beside any other command" with scenarios {
+  set_time_limit(120s)
+  other = each(Concurrent.all)
+  with_store(() => {
+    append_to_journal(trip)
+    check_concurrent(other.arguments, "append s trip", reads: state)
+  })
+}
+
 // The layout and the hashes are written by hand, so only this notices a change to them.
 const format_1: [u8] = embed "../test/golden/format-1.pages"
 

@@ -2,7 +2,9 @@
 // other runs can go on reading until it's committed.
 //
 // There are two locks. The folder's gives changes their turns. The one on the file of pages is
-// shared by readers, and is taken alone just to apply a journal.
+// shared by readers, and is taken alone just to apply a journal. A reader may itself be waiting for
+// a change, through a pipe, so a journal that can't be applied soon is carried over to the next
+// one.
 //
 // Page 0 is the header, which has the format's name and version, and then the number of pages.
 import io
@@ -12,6 +14,9 @@ import ./page
 
 const format_name = "reprise store 1\n"
 const page_count_at = 16
+
+// How long a commit waits for the readers to end.
+const wait_for_readers = 5s
 
 pub type PageFile {
   file: io.File,
@@ -88,19 +93,26 @@ pub fn open_to_change(folder: Path) -> PageFile {
   _ = open_pages(folder)
   lock = io.lock("{folder}/")
   file = io.open_to_write(pages_path(folder), create: false)
-  if journal.open_committed(folder) is some(found) { apply(found, folder, file) }
-  check_format(file)
+  var unapplied = journal.open_committed(folder)
+  if unapplied is some(found) and try_to_apply(found, folder, file, 0s) { unapplied = none }
+  if unapplied is none { check_format(file) }
 
-  var opened = PageFile { file, journal: none, turn: Turn { folder, lock }, page_count: 1 }
+  var opened = PageFile { file, journal: unapplied, turn: Turn { folder, lock }, page_count: 1 }
   opened.read_header()
-  opened.journal = journal.start_draft(folder, pages_path(folder), opened.page_count)
+  opened.journal = match opened.journal {
+    some(earlier) => earlier.carry_over(folder, pages_path(folder))
+    none => journal.start_draft(folder, pages_path(folder), opened.page_count)
+  }
+
   opened
 }
 
-fn apply(committed: Journal, folder: Path, file: io.File) {
-  file.lock()
+// Returns false if there are still readers after the wait.
+fn try_to_apply(committed: Journal, folder: Path, file: io.File, wait: Duration) -> Bool {
+  file.lock(wait) catch io.Error { reason: :busy, .. } { return false }
   committed.apply(folder, file)
   file.unlock()
+  true
 }
 
 fn PageFile.read_header(edit self) {
@@ -162,7 +174,7 @@ pub fn PageFile.write_page(edit self, number: page.Number, edit bytes: [u8]) {
 // How a commit went. Either way, the change is safely on the disk.
 pub type Committed =
   | applied
-  | left_in_journal(Text)  // holds why. It's read from there, and the next change applies it.
+  | left_in_journal(Text)  // holds why. It's read from there, until a later change applies it.
 
 pub fn PageFile.commit(take self) -> Committed {
   proved require every number: page.Number { not @unwritten.has(number) }
@@ -191,7 +203,9 @@ pub fn PageFile.commit(take self) -> Committed {
     io.File.unlock,
     abandon_draft,
   ]
-  claim if succeeds and result == :applied { Journal.apply never failed }
+  claim if succeeds and result == :applied {
+    after Journal.commit(_, _) returned _ { Journal.apply returned _ }
+  }
 
   turn = @turn else panic("only a change is committed")
   edit draft = @journal else panic("a change has a draft")
@@ -199,6 +213,9 @@ pub fn PageFile.commit(take self) -> Committed {
 
   draft.write_page(0, header(@page_count))
   draft.commit(turn.folder)
-  apply(draft, turn.folder, @file) catch io.Error(e) { return :left_in_journal("{e}") }
-  :applied
+  is_applied = try_to_apply(draft, turn.folder, @file, wait_for_readers) catch io.Error(e) {
+    return :left_in_journal("{e}")
+  }
+
+  if is_applied { :applied } else { :left_in_journal("the store is still being read") }
 }

@@ -78,6 +78,32 @@ test "a power cut leaves the old pages or the new ones, even if it garbles them"
   expect fillers() == found
 }
 
+test "a power cut loses nothing that was carried over from an earlier journal" {
+  create("store")
+  _ = start_filling('a').commit()
+  reader = open_to_read("store")
+  expect start_filling('b').commit() is :left_in_journal(_)
+
+  Disk.garbles_torn_writes = true
+  Disk.power_loss_after = each(0..20)
+  is_confirmed = {
+    var file = open_to_change("store"), bytes = List.filled(page.size, u8('c'))
+    file.write_page(1, edit bytes)
+    _ = take reader
+    _ = file.commit()
+    true
+  } catch _ {
+    false
+  }
+
+  Disk.restart(each(0..10))
+
+  found = fillers()
+  expect found == "cb" or (found == "bb" and not is_confirmed)
+  _ = open_to_change("store")
+  expect fillers() == found
+}
+
 test "what isn't a whole store is refused" {
   expect open_to_read("store") fails StoreError.no_store
   expect open_to_change("store") fails StoreError.no_store
