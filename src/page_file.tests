@@ -185,3 +185,25 @@ test "no reader holds up a change for long, or sees a later one" (steps: [Step; 
     for (reader, seen) in readers { expect fillers_of(reader) == seen }
   }
 }
+
+// What's made under a store's name once it has been moved.
+type Successor = nothing | idle_store | store_being_changed
+
+test "a change stays with its own store if that's moved, and leaves the next one alone" {
+  (successor, is_committed, is_read) = (each(Successor.all), each(true, false), each(true, false))
+  create("store")
+  reader = if is_read { some(open_to_read("store")) } else { none }
+  change = start_filling('a')
+
+  io.rename("store", "moved")
+  if successor != :nothing { create("store") }
+  other = if successor == :store_being_changed { some(start_filling('b')) } else { none }
+
+  if is_committed { _ = change.commit() } else { _ = take change }
+  _ = take reader
+  expect fillers_of(open_to_read("moved")) == if is_committed { "a" } else { "" }
+  expect not io.exists("moved/journal.draft")
+
+  if successor != :nothing { expect fillers() == "" }
+  if take other is some(running) { expect running.commit() == :applied and fillers() == "b" }
+}
