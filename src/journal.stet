@@ -10,6 +10,8 @@ import io
 import ./failure { StoreError, damaged }
 import ./page
 
+const draft_name = "journal.draft"
+const committed_name = "journal"
 const trailer_size = 12
 
 pub type Journal {
@@ -18,25 +20,21 @@ pub type Journal {
   places: Map<page.Number, Int> = Map(),  // where each page is, in the order of the file
 }
 
-fn draft_path(folder: Path) -> Path { "{folder}/journal.draft" }
-
-fn committed_path(folder: Path) -> Path { "{folder}/journal" }
-
 // Starts a draft, with the same permissions as the file `pages`.
-pub fn start_draft(folder: Path, pages: Path, old_page_count: page.Number) -> Journal {
+pub fn start_draft(folder: io.Folder, pages: Str, old_page_count: page.Number) -> Journal {
   claim if succeeds { result.old_page_count == old_page_count }
 
   discard_draft(folder)
-  Journal { file: io.create_new(draft_path(folder), replacing: pages), old_page_count }
+  Journal { file: folder.create_new(draft_name, replacing: pages), old_page_count }
 }
 
-pub fn discard_draft(folder: Path) { io.remove(draft_path(folder), durable: false) }
+pub fn discard_draft(folder: io.Folder) { folder.remove(draft_name, durable: false) }
 
-pub fn exists(folder: Path) -> Bool { io.exists(committed_path(folder)) }
+pub fn exists(folder: io.Folder) -> Bool { folder.exists(committed_name) }
 
 // Opens the journal of a change that was committed, and may not have reached the pages yet.
-pub fn open_committed(folder: Path) -> Journal? {
-  file = io.open(committed_path(folder)) catch io.Error { reason: :missing, .. } { return none }
+pub fn open_committed(folder: io.Folder) -> Journal? {
+  file = folder.open(committed_name) catch io.Error { reason: :missing, .. } { return none }
   size = file.size()
   if size < trailer_size { fail unreadable(file) }
 
@@ -55,13 +53,13 @@ pub fn open_committed(folder: Path) -> Journal? {
 }
 
 // Starts a draft with all of this journal's pages, which can be committed in its place.
-pub fn Journal.carry_over(self, folder: Path, pages: Path) -> Journal {
+pub fn Journal.carry_over(self, folder: io.Folder, pages: Str) -> Journal {
   claim if succeeds {
     result.old_page_count == @old_page_count and every number, _ in @places { result.has(number) }
   }
 
   // The run that committed may have been killed before it did this, and `--at` counts its events.
-  io.sync(folder)
+  folder.sync()
 
   var draft = start_draft(folder, pages, @old_page_count), bytes = page.blank()
   for number, _ in @places {
@@ -105,17 +103,20 @@ pub fn Journal.write_page(edit self, number: page.Number, bytes: [u8]) {
 }
 
 // Commits a draft. If this fails with anything but `unconfirmed`, nothing was committed.
-pub fn Journal.commit(self, folder: Path) {
+pub fn Journal.commit(self, folder: io.Folder) {
   // A draft only becomes the journal once all of it is on the disk.
-  claim before io.rename(_, _, _) {
+  claim before io.Folder.rename(_, _, _, _, _) {
     any io.File.sync(synced) returned _ { synced.name == @file.name }
   }
 
   claim before io.File.write_at(_, _, _) { io.File.sync never called }
 
   // Success means that the new name is on the disk too.
-  claim if succeeds { io.rename returned _ and io.sync(path: folder) returned _ }
-  claim before io.sync(_) { io.rename returned _ }
+  claim if succeeds {
+    io.Folder.rename returned _ and io.Folder.sync(path: "") returned _
+  }
+
+  claim before io.Folder.sync(_, _) { io.Folder.rename returned _ }
 
   var ending = List<u8>()
   for number, _ in @places { ending.put_le32(number) }
@@ -126,8 +127,8 @@ pub fn Journal.commit(self, folder: Path) {
   @file.sync()
 
   {
-    io.rename(draft_path(folder), committed_path(folder), durable: false)
-    io.sync(folder)
+    folder.rename(draft_name, committed_name, durable: false)
+    folder.sync()
   } catch e {
     fail StoreError.unconfirmed("{e}")
   }
@@ -135,20 +136,20 @@ pub fn Journal.commit(self, folder: Path) {
 
 // Copies a committed journal's pages to their places, and removes it. It's safe to do this again
 // after a crash at any point.
-pub fn Journal.apply(self, folder: Path, pages: io.File) {
+pub fn Journal.apply(self, folder: io.Folder, pages: io.File) {
   // No page is overwritten until the journal's name is on the disk.
-  claim before io.File.resize(_, _) { io.sync(path: folder) returned _ }
-  claim before io.File.write_at(_, _, _) { io.sync(path: folder) returned _ }
+  claim before io.File.resize(_, _) { io.Folder.sync(path: "") returned _ }
+  claim before io.File.write_at(_, _, _) { io.Folder.sync(path: "") returned _ }
 
   // The journal stays until every page that was written is on the disk.
-  claim before io.remove(_, _) {
+  claim before io.Folder.remove(_, _, _) {
     any io.File.sync(synced) returned _ { synced.name == pages.name }
   }
 
   claim before io.File.write_at(_, _, _) { io.File.sync never called }
 
   // Each of the journal's pages has been written to its own place by then, and nothing else has.
-  claim before io.remove(_, _) {
+  claim before io.Folder.remove(_, _, _) {
     every number, _ in @places {
       any io.File.write_at(file, at, _) returned _ {
         file.name == pages.name and at == number * page.size
@@ -163,7 +164,7 @@ pub fn Journal.apply(self, folder: Path, pages: io.File) {
   }
 
   // The run that committed may have been killed before it did this.
-  io.sync(folder)
+  folder.sync()
 
   // If a sync failed in an earlier try, the blocks that it added can't be trusted even after
   // they're written again. Every page that's cut off here is in the journal.
@@ -179,5 +180,5 @@ pub fn Journal.apply(self, folder: Path, pages: io.File) {
 
   // A power cut may bring the journal back. That's harmless, since the pages don't change again
   // until another journal has taken its name.
-  io.remove(committed_path(folder), durable: false)
+  folder.remove(committed_name, durable: false)
 }

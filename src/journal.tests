@@ -2,6 +2,8 @@ import system { FakeDisk }
 
 with Fs, Disk, FileInfo, FileControl = FakeDisk.new()
 
+fn folder() -> io.Folder { io.Folder.open_to_edit("store") }
+
 fn sealed(number: page.Number, filler: u8) -> List<u8> {
   var bytes = List.filled(page.size, filler)
   page.seal(number, edit bytes)
@@ -12,7 +14,7 @@ fn sealed(number: page.Number, filler: u8) -> List<u8> {
 fn sample_draft() -> Journal {
   io.make_folders("store")
   io.save("store/pages", sealed(0, 'a') + sealed(1, 'b'))
-  var draft = start_draft("store", "store/pages", 2)
+  var draft = start_draft(folder(), "pages", 2)
   draft.write_page(1, sealed(1, 'x'))
   draft.write_page(2, sealed(2, 'z'))
   draft.write_page(1, sealed(1, 'y'))
@@ -24,37 +26,37 @@ test "a draft reads back, but isn't a journal" {
   var bytes = page.blank()
   expect draft.read_page(1, edit bytes) and bytes == sealed(1, 'y')
   expect not draft.read_page(0, edit bytes)
-  expect open_committed("store") is none
+  expect open_committed(folder()) is none
 }
 
 test "a committed journal survives a power cut, and is applied" {
-  sample_draft().commit("store")
+  sample_draft().commit(folder())
   Disk.restart(each(0..10))
 
-  journal = open_committed("store") else panic("the journal was lost")
-  journal.apply("store", io.open_to_write("store/pages"))
+  journal = open_committed(folder()) else panic("the journal was lost")
+  journal.apply(folder(), io.open_to_write("store/pages"))
   expect io.read("store/pages") == sealed(0, 'a') + sealed(1, 'y') + sealed(2, 'z')
-  expect open_committed("store") is none
+  expect open_committed(folder()) is none
 }
 
 test "a journal whose ending has changed is reported" {
-  sample_draft().commit("store")
+  sample_draft().commit(folder())
   var bytes = io.read("store/journal")
   bytes[each(2 * page.size..2 * page.size + 8 + trailer_size)] ^= 1
   io.save("store/journal", bytes)
-  expect open_committed("store") fails StoreError.damaged(_)
+  expect open_committed(folder()) fails StoreError.damaged(_)
 }
 
 test "a journal that's cut short is reported" {
-  sample_draft().commit("store")
+  sample_draft().commit(folder())
   io.open_to_write("store/journal").resize(each(0, 11, page.size, 2 * page.size + 8))
-  expect open_committed("store") fails StoreError.damaged(_)
+  expect open_committed(folder()) fails StoreError.damaged(_)
 }
 
 test "a damaged page in a journal isn't applied" {
-  sample_draft().commit("store")
+  sample_draft().commit(folder())
   io.open_to_write("store/journal").write_at(9, "!")
-  journal = open_committed("store") else panic("the journal was lost")
-  expect journal.apply("store", io.open_to_write("store/pages")) fails StoreError.damaged(_)
+  journal = open_committed(folder()) else panic("the journal was lost")
+  expect journal.apply(folder(), io.open_to_write("store/pages")) fails StoreError.damaged(_)
   expect io.read("store/pages") == sealed(0, 'a') + sealed(1, 'b')
 }

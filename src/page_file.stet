@@ -6,12 +6,16 @@
 // a change, through a pipe, so a journal that can't be applied soon is carried over to the next
 // one.
 //
+// The folder is opened once, and its files are reached through that. So a run keeps to its own
+// store even if that's moved and another takes its name.
+//
 // Page 0 is the header, which has the format's name and version, and then the number of pages.
 import io
 import ./failure { StoreError, damaged }
 import ./journal { Journal }
 import ./page
 
+const pages_name = "pages"
 const format_name = "reprise store 1\n"
 const page_count_at = 16
 
@@ -34,14 +38,19 @@ spec fn PageFile.has_drafted(self, number: page.Number) -> Bool {
 }
 
 // The right to change a store. A change that's dropped gives back the room that its draft took.
-unique type Turn { folder: Path, lock: io.Lock } cleanup abandon_draft(folder)
+unique type Turn { folder: io.Folder, lock: io.Lock, path: Path, identity: io.Stat }
+  cleanup abandon_draft(path, identity)
 
-fn abandon_draft(folder: Path) {
-  // Nothing reads a draft, and the next change removes it.
-  journal.discard_draft(folder) catch _ {}
+// A cleanup can't be given the open folder, so this looks whether it's still at its path. Nothing
+// reads a draft that's left, and the next change removes it.
+fn abandon_draft(path: Path, identity: io.Stat) {
+  {
+    folder = io.Folder.open_to_edit(path)
+    if folder.stat() is some(found) and found.is_same_file(identity) {
+      journal.discard_draft(folder)
+    }
+  } catch _ {}
 }
-
-fn pages_path(folder: Path) -> Path { "{folder}/pages" }
 
 fn header(page_count: page.Number) -> List<u8> {
   var bytes = page.blank()
@@ -52,18 +61,21 @@ fn header(page_count: page.Number) -> List<u8> {
 }
 
 // Makes a store that has just its header.
-pub fn create(folder: Path) {
+pub fn create(path: Path) {
+  io.make_folders(path)
+  folder = io.Folder.open_to_edit(path)
+
   // A journal that has lost its pages would be taken for the new store's.
   if journal.exists(folder) { fail StoreError.already_exists }
 
-  io.make_folders(folder)
-  io.save_new(pages_path(folder), header(1)) catch io.Error { reason: :exists, .. } {
+  folder.save_new(pages_name, header(1)) catch io.Error { reason: :exists, .. } {
     fail StoreError.already_exists
   }
 }
 
-fn open_pages(folder: Path) -> io.File {
-  io.open(pages_path(folder)) catch io.Error { reason: :missing, .. } { fail StoreError.no_store }
+// Fails with `no_store` if what's being opened is missing.
+fn part_of_store<T: Owned>(open: fn() -> T fails io.Error) -> T {
+  open() catch io.Error { reason: :missing, .. } { fail StoreError.no_store }
 }
 
 // Tells someone else's file from a damaged one. While there's a journal, the header may be torn.
@@ -73,10 +85,11 @@ fn check_format(file: io.File) {
 }
 
 // Opens the store as of its latest commit, which stays as it is until the result is dropped.
-pub fn open_to_read(folder: Path) -> PageFile {
+pub fn open_to_read(path: Path) -> PageFile {
   claim if succeeds { result.unwritten.is_empty() }
 
-  file = open_pages(folder)
+  folder = part_of_store(() => io.Folder.open_to_read(path))
+  file = part_of_store(() => folder.open(pages_name))
   file.lock(shared: true)
   found = journal.open_committed(folder)
   if found is none { check_format(file) }
@@ -87,28 +100,36 @@ pub fn open_to_read(folder: Path) -> PageFile {
 }
 
 // Waits for any other change to end, finishes one that a crash interrupted, and starts a new one.
-pub fn open_to_change(folder: Path) -> PageFile {
+pub fn open_to_change(path: Path) -> PageFile {
   claim if succeeds { result.unwritten.is_empty() }
 
-  _ = open_pages(folder)
-  lock = io.lock("{folder}/")
-  file = io.open_to_write(pages_path(folder), create: false)
+  folder = part_of_store(() => io.Folder.open_to_edit(path))
+  lock = folder.lock()
+  file = part_of_store(() => folder.open_to_write(pages_name, create: false))
   var unapplied = journal.open_committed(folder)
   if unapplied is some(found) and try_to_apply(found, folder, file, 0s) { unapplied = none }
   if unapplied is none { check_format(file) }
 
-  var opened = PageFile { file, journal: unapplied, turn: Turn { folder, lock }, page_count: 1 }
+  identity = folder.stat() else fail StoreError.no_store
+  var opened = PageFile {
+    file,
+    journal: unapplied,
+    turn: Turn { folder, lock, path, identity },
+    page_count: 1,
+  }
+
   opened.read_header()
+  turn = opened.turn else panic("a change has its turn")
   opened.journal = match opened.journal {
-    some(earlier) => earlier.carry_over(folder, pages_path(folder))
-    none => journal.start_draft(folder, pages_path(folder), opened.page_count)
+    some(earlier) => earlier.carry_over(turn.folder, pages_name)
+    none => journal.start_draft(turn.folder, pages_name, opened.page_count)
   }
 
   opened
 }
 
 // Returns false if there are still readers after the wait.
-fn try_to_apply(committed: Journal, folder: Path, file: io.File, wait: Duration) -> Bool {
+fn try_to_apply(committed: Journal, folder: io.Folder, file: io.File, wait: Duration) -> Bool {
   file.lock(wait) catch io.Error { reason: :busy, .. } { return false }
   committed.apply(folder, file)
   file.unlock()

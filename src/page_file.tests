@@ -202,6 +202,7 @@ test "a change stays with its own store if that's moved, and leaves the next one
   if is_committed { _ = change.commit() } else { _ = take change }
   _ = take reader
   expect fillers_of(open_to_read("moved")) == if is_committed { "a" } else { "" }
+  _ = open_to_change("moved")
   expect not io.exists("moved/journal.draft")
 
   if successor != :nothing { expect fillers() == "" }
