@@ -4,7 +4,7 @@ import system { FakeDisk }
 import tasks
 import server/scenarios {
   CommandResult, check_all_or_nothing, check_concurrent, read_file_bytes, run_command, main_host,
-  set_disk_fault, start_command, wait, write_file,
+  remove_file, set_disk_fault, start_command, wait, write_file,
 }
 import ./grammar { Grammar }
 import ./page
@@ -320,10 +320,14 @@ test "an append whose events stay in the journal warns, and succeeds" with scena
   })
 }
 
-// Leaves an append's events in the journal, for lack of room to copy them.
+// Gives an append that adds pages just enough room to commit, so its events stay in the journal.
 fn append_to_journal(input: Str) {
-  main_host().edit_disk(disk => disk.free_bytes = 12 * page.size)
-  expect run_command("append s", input).exit_code == 0 and read_file_bytes("s/journal") is not none
+  for pages in 1..20 {
+    main_host().edit_disk(disk => disk.free_bytes = pages * page.size + 100)
+    if run_command("append s", input).exit_code == 0 { break }
+  }
+
+  expect read_file_bytes("s/journal") is not none
   main_host().edit_disk(disk => disk.free_bytes = 1_000_000)
 }
 
@@ -340,6 +344,43 @@ test "an append that finds a journal can run beside any other command" with scen
   with_store(() => {
     append_to_journal(trip)
     check_concurrent(other.arguments, "append s trip", reads: state)
+  })
+}
+
+test "a journal is refused beside pages that were restored from a backup" with scenarios {
+  with_store(() => {
+    _ = output("append s", "door\nbell\n")
+    backup = read_file_bytes("s/pages") else panic("the store has pages")
+    _ = output("append s", "stop\nalarm\n")
+    append_to_journal(List.filled_by(400, i => "{i}\n").join(""))
+    write_file("s/pages", backup)
+
+    refusal = failure(
+      3,
+      "the store is damaged: s/journal was written for other pages. If these were restored from a backup, remove it",
+    )
+    for command in ["read s", "check s", "append s trip"] { expect run_command(command) == refusal }
+
+    remove_file("s/journal")
+    expect output("read s") == "door\nbell\n"
+  })
+}
+
+test "an append is refused if a backup is restored while it runs" with scenarios {
+  with_store(() => {
+    _ = output("append s", "door\nbell\n")
+    backup = read_file_bytes("s/pages") else panic("the store has pages")
+    _ = output("append s", "stop\nalarm\n")
+
+    process = start_command("append s")
+    process.type_text("door\n")
+    wait(1s)
+    write_file("s/pages", backup)
+    process.close_input()
+    expect process.wait_for_exit(1m) == 1
+    expect process.stderr()
+      == "reprise: nothing was appended, since the pages were replaced meanwhile\n"
+    expect output("read s") == "door\nbell\n"
   })
 }
 
