@@ -208,3 +208,56 @@ test "a change stays with its own store if that's moved, and leaves the next one
   if successor != :nothing { expect fillers() == "" }
   if take other is some(running) { expect running.commit() == :applied and fillers() == "b" }
 }
+
+// Commits a change to one page, or adds it, and returns the file of pages.
+fn pages_after_filling(number: page.Number, filler: u8) -> List<u8> {
+  var file = open_to_change("store"), bytes = List.filled(page.size, filler)
+  if number == file.page_count { _ = file.add_page() }
+  file.write_page(number, edit bytes)
+  expect file.commit() == :applied
+  io.read("store/pages")
+}
+
+// Makes a store that reads as "cb". Returns every other file of pages that a backup might have:
+// its earlier ones, and one with as many commits that went another way.
+fn make_history() -> List<(List<u8>, Text)> {
+  create("store")
+  empty = io.read("store/pages")
+  (a, ab) = (pages_after_filling(1, 'a'), pages_after_filling(2, 'b'))
+  fork = pages_after_filling(2, 'x')
+  io.save("store/pages", ab)
+  _ = pages_after_filling(1, 'c')
+  [(empty, ""), (a, "a"), (ab, "ab"), (fork, "ax")]
+}
+
+fn restore(pages: [u8], is_in_place: Bool) {
+  if not is_in_place { return io.save("store/pages", pages) }
+
+  file = io.open_to_write("store/pages")
+  file.resize(0)
+  file.write_at(0, pages)
+}
+
+test "a change is only committed to the pages that it began with" {
+  backups = make_history()
+  (pages, contents) = backups[each(0..4)]
+  change = start_filling('d')
+  restore(pages, is_in_place: each(true, false))
+
+  expect change.commit() fails StoreError(_)
+  expect io.read("store/pages") == pages and fillers() == contents
+}
+
+test "a journal is only read with, or applied to, the pages that it was written for" {
+  backups = make_history()
+  (pages, contents) = backups[each(0..4)]
+  reader = open_to_read("store")
+  for _ in 0..each(1, 2) { expect start_filling('d').commit() is :left_in_journal(_) }
+  _ = take reader
+  restore(pages, is_in_place: each(true, false))
+
+  expect open_to_read("store") fails StoreError.damaged(_)
+  expect open_to_change("store") fails StoreError.damaged(_)
+  io.remove("store/journal")
+  expect io.read("store/pages") == pages and fillers() == contents
+}
