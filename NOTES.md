@@ -36,4 +36,8 @@
 - An append needs spare room for a copy of each page that it changes. If it's committed but can't
   be copied into `pages`, it warns and succeeds. The file `journal` is then part of the store until
   a later append copies it, as it may be after a crash, so a backup takes the whole folder.
+- A `journal` beside other pages than it was written for, as after restoring a backup over it, is
+  reported as damage until it's removed. An append is refused if its pages are replaced meanwhile.
+- A command that's running stays with its store if the folder is moved. The folder may be reached
+  through a link, but the files in it can't be links.
 - A store holds up to 2,147,483,647 each of symbols, rules and names, and then refuses appends.

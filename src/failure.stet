@@ -4,6 +4,7 @@ pub type StoreError =
   | no_store
   | already_exists
   | unknown_format
+  | replaced           // the pages were removed or replaced during a change
   | full               // a table has run out of ids
   | damaged(Text)      // holds what's wrong
   | unconfirmed(Text)  // the disk failed at the moment of the commit, and this is how

@@ -72,6 +72,8 @@ pub fn Journal.carry_over(self, folder: io.Folder, pages: Str) -> Journal {
 
 fn unreadable(file: io.File) -> StoreError { damaged("{file.name} has a broken list of pages") }
 
+pub fn Journal.name(self) -> Str { @file.name }
+
 pub fn Journal.is_empty(self) -> Bool { @places.is_empty() }
 
 pub spec fn Journal.has(self, number: page.Number) -> Bool { @places.has(number) }

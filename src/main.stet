@@ -112,6 +112,7 @@ fn explain(failure: StoreError) -> (Exit, Text) {
     :no_store => (:unchanged, "there's no store in that folder, but `reprise init` makes one")
     :already_exists => (:unchanged, "there's already a store in that folder")
     :unknown_format => (:damaged, "that isn't a store that this version can read")
+    :replaced => (:unchanged, "nothing was appended, since the pages were replaced meanwhile")
     :full => (:unchanged, "the store can't hold any more symbols")
     :damaged(problem) => (:damaged, "the store is damaged: {problem}")
     :unconfirmed(why) => (:unconfirmed, "the events may or may not have been committed: {why}")

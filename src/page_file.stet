@@ -9,7 +9,8 @@
 // The folder is opened once, and its files are reached through that. So a run keeps to its own
 // store even if that's moved and another takes its name.
 //
-// Page 0 is the header, which has the format's name and version, and then the number of pages.
+// Page 0 is the header, which has the format's name and version, the number of pages, and two
+// stamps.
 import io
 import ./failure { StoreError, damaged }
 import ./journal { Journal }
@@ -18,14 +19,30 @@ import ./page
 const pages_name = "pages"
 const format_name = "reprise store 1\n"
 const page_count_at = 16
+const base_stamp_at = 20
+const own_stamp_at = 28
 
 // How long a commit waits for the readers to end.
 const wait_for_readers = 5s
+
+// Random numbers that tell one version of the pages from any other, such as a backup's. `base` is
+// the version that this one amends. A journal that's carried over keeps both.
+data Stamps { base: u64, own: u64 }
+
+// What the stores and journals of the first version have.
+const unstamped = Stamps { base: 0, own: 0 }
+
+fn Stamps.next(self) -> Stamps { Stamps { base: @own, own: Random.bytes(8).load_le64(0) } }
+
+fn stamps_in(bytes: [u8]) -> Stamps {
+  Stamps { base: bytes.load_le64(base_stamp_at), own: bytes.load_le64(own_stamp_at) }
+}
 
 pub type PageFile {
   file: io.File,
   journal: Journal?,  // a change's draft, or the journal that a reader found
   turn: Turn?,        // none for a reader
+  stamps: Stamps = unstamped,
   pub readonly page_count: page.Number,
 
   // The pages that have been added or changed in memory since they were last written.
@@ -38,8 +55,13 @@ spec fn PageFile.has_drafted(self, number: page.Number) -> Bool {
 }
 
 // The right to change a store. A change that's dropped gives back the room that its draft took.
-unique type Turn { folder: io.Folder, lock: io.Lock, path: Path, identity: io.Stat }
-  cleanup abandon_draft(path, identity)
+unique type Turn {
+  folder: io.Folder,
+  lock: io.Lock,
+  path: Path,
+  identity: io.Stat,      // of the folder
+  first_page: List<u8>?,  // of the file of pages, as the change found it
+} cleanup abandon_draft(path, identity)
 
 // A cleanup can't be given the open folder, so this looks whether it's still at its path. Nothing
 // reads a draft that's left, and the next change removes it.
@@ -52,10 +74,12 @@ fn abandon_draft(path: Path, identity: io.Stat) {
   } catch _ {}
 }
 
-fn header(page_count: page.Number) -> List<u8> {
+fn header(page_count: page.Number, stamps: Stamps) -> List<u8> {
   var bytes = page.blank()
   bytes[..format_name.size].copy_from(format_name)
   bytes.store_le32(page_count_at, page_count)
+  bytes.store_le64(base_stamp_at, stamps.base)
+  bytes.store_le64(own_stamp_at, stamps.own)
   page.seal(0, edit bytes)
   bytes
 }
@@ -68,7 +92,7 @@ pub fn create(path: Path) {
   // A journal that has lost its pages would be taken for the new store's.
   if journal.exists(folder) { fail StoreError.already_exists }
 
-  folder.save_new(pages_name, header(1)) catch io.Error { reason: :exists, .. } {
+  folder.save_new(pages_name, header(1, unstamped.next())) catch io.Error { reason: :exists, .. } {
     fail StoreError.already_exists
   }
 }
@@ -84,6 +108,25 @@ fn check_format(file: io.File) {
   if name != some(copy format_name.bytes) { fail StoreError.unknown_format }
 }
 
+// Opens the committed journal, if there is one, and fails if it's for some other pages than these.
+fn open_journal(folder: io.Folder, file: io.File) -> Journal? {
+  found = try journal.open_committed(folder)
+  var bytes = page.blank()
+  if not found.read_page(0, edit bytes) { fail damaged("the journal has no header") }
+  stamps = stamps_in(bytes)
+  if stamps == unstamped { return found }
+
+  // A crash may have left the header torn or unreadable, and the journal is what mends that.
+  page.read_from(file, 0, 0, edit bytes) catch _ { return found }
+  if not [stamps.base, stamps.own].has(stamps_in(bytes).own) {
+    fail damaged(
+      "{found.name()} was written for other pages. If these were restored from a backup, remove it"
+    )
+  }
+
+  found
+}
+
 // Opens the store as of its latest commit, which stays as it is until the result is dropped.
 pub fn open_to_read(path: Path) -> PageFile {
   claim if succeeds { result.unwritten.is_empty() }
@@ -91,7 +134,7 @@ pub fn open_to_read(path: Path) -> PageFile {
   folder = part_of_store(() => io.Folder.open_to_read(path))
   file = part_of_store(() => folder.open(pages_name))
   file.lock(shared: true)
-  found = journal.open_committed(folder)
+  found = open_journal(folder, file)
   if found is none { check_format(file) }
 
   var opened = PageFile { file, journal: found, turn: none, page_count: 1 }
@@ -106,7 +149,7 @@ pub fn open_to_change(path: Path) -> PageFile {
   folder = part_of_store(() => io.Folder.open_to_edit(path))
   lock = folder.lock()
   file = part_of_store(() => folder.open_to_write(pages_name, create: false))
-  var unapplied = journal.open_committed(folder)
+  var unapplied = open_journal(folder, file)
   if unapplied is some(found) and try_to_apply(found, folder, file, 0s) { unapplied = none }
   if unapplied is none { check_format(file) }
 
@@ -114,11 +157,13 @@ pub fn open_to_change(path: Path) -> PageFile {
   var opened = PageFile {
     file,
     journal: unapplied,
-    turn: Turn { folder, lock, path, identity },
+    turn: Turn { folder, lock, path, identity, first_page: file.read_exact(0, page.size) },
     page_count: 1,
   }
 
   opened.read_header()
+  if opened.journal is none { opened.stamps = opened.stamps.next() }
+
   turn = opened.turn else panic("a change has its turn")
   opened.journal = match opened.journal {
     some(earlier) => earlier.carry_over(turn.folder, pages_name)
@@ -145,6 +190,7 @@ fn PageFile.read_header(edit self) {
   if page_count == 0 { fail damaged("the header of {@file.name} counts no pages") }
 
   @page_count = page_count
+  @stamps = stamps_in(bytes)
   if @journal is none and @file.size() != Int(@page_count) * page.size {
     fail damaged("{@file.name} isn't {@page_count} pages long, as its header says")
   }
@@ -192,6 +238,13 @@ pub fn PageFile.write_page(edit self, number: page.Number, edit bytes: [u8]) {
   @unwritten = proof_only(@unwritten.without(number))
 }
 
+// Returns false if the pages have been removed or replaced, by someone who didn't wait for a turn.
+fn Turn.still_has(self, file: io.File) -> Bool {
+  @folder.stat(pages_name) is some(found)
+    and found.is_same_file(file.stat())
+    and file.read_exact(0, page.size) == @first_page
+}
+
 // How a commit went. Either way, the change is safely on the disk.
 pub type Committed =
   | applied
@@ -211,12 +264,15 @@ pub fn PageFile.commit(take self) -> Committed {
     }
   }
 
+  claim before Journal.commit(_, _) { Turn.still_has returned true }
+
   // The pages are only touched by applying that journal, once it's committed.
   claim before Journal.apply(applied, _, _) {
     any Journal.commit(committed, _) returned _ { identical(applied, committed) }
   }
 
   claim never uses files except [
+    files.read,
     Journal.write_page,
     Journal.commit,
     Journal.apply,
@@ -232,7 +288,9 @@ pub fn PageFile.commit(take self) -> Committed {
   edit draft = @journal else panic("a change has a draft")
   if draft.is_empty() { return :applied }
 
-  draft.write_page(0, header(@page_count))
+  if not turn.still_has(@file) { fail StoreError.replaced }
+
+  draft.write_page(0, header(@page_count, @stamps))
   draft.commit(turn.folder)
   is_applied = try_to_apply(draft, turn.folder, @file, wait_for_readers) catch io.Error(e) {
     return :left_in_journal("{e}")

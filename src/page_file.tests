@@ -123,7 +123,7 @@ test "what isn't a whole store is refused" {
 
 test "a header that counts no pages is damaged" {
   create("store")
-  io.save("store/pages", header(0))
+  io.save("store/pages", header(0, unstamped))
   expect open_to_read("store") fails StoreError.damaged("the header of store/pages counts no pages")
 }
 
@@ -244,7 +244,7 @@ test "a change is only committed to the pages that it began with" {
   change = start_filling('d')
   restore(pages, is_in_place: each(true, false))
 
-  expect change.commit() fails StoreError(_)
+  expect change.commit() fails StoreError.replaced
   expect io.read("store/pages") == pages and fillers() == contents
 }
 
@@ -260,4 +260,16 @@ test "a journal is only read with, or applied to, the pages that it was written 
   expect open_to_change("store") fails StoreError.damaged(_)
   io.remove("store/journal")
   expect io.read("store/pages") == pages and fillers() == contents
+}
+
+test "a journal that the first version left is still applied" {
+  create("store")
+  reader = open_to_read("store")
+  var change = start_filling('a')
+  change.stamps = unstamped
+  expect change.commit() is :left_in_journal(_)
+  _ = take reader
+
+  expect fillers() == "a"
+  expect start_filling('b').commit() == :applied and fillers() == "bb"
 }
