@@ -1,11 +1,20 @@
 # Notes
 
 ## Open questions about the spec
+- **Must an out-of-date page be noticed as it's read?** Rule 7 is kept for a page whose bytes are
+  wrong, but not for a good page from an earlier commit, as left by a drive that drops a write or by
+  a copy made during an append. Of 162 such stores, `check` reported all, but `read` printed wrong
+  events without a warning for 27, and hung or panicked for 14. Keeping each page's checksum in
+  another page would catch it, but takes a new format and more writes for each append.
 - **Do events have times?** The spec speaks only of positions, and a time on each event would stop
   anything from repeating. So none is stored. A crew can log a marker such as `new-day` as an event.
 - **What makes a routine common?** It's taken to be how often its rule is passed through when the
   whole stream is expanded. The same run of events can also turn up split between other rules, and
-  that isn't counted. Counts of single events are exact.
+  that isn't counted. The difference can be large: in 100 days of trips, a run that occurs 9,658
+  times from position 6 on is listed with 1,630 from position 2119. Counting the runs themselves
+  would take a search of the rules for each routine. Counts of single events are exact.
+- **Should a last line with no line feed be refused?** It's taken as an event. So if the program
+  that feeds an append dies, what it had sent is committed, even half a line, and can't be removed.
 - **Are events ever removed?** The spec gives no way to, so a store only grows.
 
 ## Rules that must always hold
@@ -29,7 +38,7 @@
 - In a stretch, a routine counts only where all of it lies inside.
 - A rule's number may change with any append, and is used again once the rule is dissolved.
 - `routines` and `rules` quote a name that's empty, is `...`, starts with `#` or has a space, a
-  quote, a backslash or a control character, and write the last three as `\xNN`.
+  quote, a backslash or an ASCII control character, and write the last three as `\xNN`.
 - Appends take turns, and one holds its turn until its input ends. Readers see the last commit
   meanwhile. An append waits up to 5 seconds for them to end, and then leaves its commit in the
   journal.

@@ -38,13 +38,19 @@ ok
 | `append STORE [FILE]` | Adds the lines of a file or of standard input, in one commit. With `--at N` it refuses unless the store has exactly N events, which makes a retry safe. |
 | `read STORE` | Prints events. |
 | `count STORE` | Counts each kind of event, or with `--event NAME` just one. |
-| `routines STORE` | Lists the `--top 10` commonest rules of at least `--min-length 2` events, with the position where each first occurs, and its first `--show 12` events. |
+| `routines STORE` | Lists the `--top 10` commonest rules of at least `--min-length 2` events, with the position where each rule is first used, and its first `--show 12` events. |
 | `rules STORE` | Prints every rule. `#0` is the top one. |
 | `stats STORE` | Prints the numbers of events, kinds, rules, symbols and bytes. |
 | `check STORE` | Verifies every page, rule, count and index. |
 
 `read`, `count` and `routines` take `--from POSITION`, which counts from 0, and `--count EVENTS`.
 `--cache-pages N` sets how many 4 KB pages any command keeps in memory, 64 MB of them by default.
+
+`routines` counts the uses of a rule. The same run of events may also occur split between other
+rules, more often and earlier.
+
+To back a store up while appends may run, use `flock STORE cp -r STORE BACKUP`, since a plain copy
+can mix two commits. To restore one, replace the whole folder.
 
 The exit code is 0 for success, 1 for a refusal or a disk error that left the events as they were,
 2 for a wrong command line, and 3 for a damaged store. It's 4 if the disk failed at the moment of a
@@ -79,7 +85,8 @@ An empty store keeps these, and so does whatever an append commits to any store 
   have the same name.
 - **No rule is kept for nothing.** Every rule but the top one is used at least twice, and its stored
   count of uses is true.
-- **Nothing dangles.** Every rule that's used exists, and no link or shortcut leads to a free record.
+- **Nothing dangles.** Every rule that's used exists, and no link or shortcut leads to a free
+  record.
 
 Of such a store, these are proved too.
 - `read` prints exactly the events of the stretch that was asked for, in order, one on each line.
@@ -93,10 +100,14 @@ Of such a store, these are proved too.
   change that broke it would leave the proofs passing.
 - They're about what's committed or printed. That a command ends, and doesn't panic or wrongly call
   a sound store damaged, is only tested.
+- Passing the command line's options to the proved code, and its answers to the output, is only
+  tested.
 
 ### Commits
 - An append commits at most once, never after an event failed to be read or added, and reports
   success exactly when that commit has succeeded. It warns if the events are still in the journal.
+- An append that takes over an earlier journal drafts every page that it has. That it copies their
+  bytes is only tested.
 - Between opening a store and committing, only the journal's draft is written.
 - Each page that was added or changed is written to the draft after its last change, and before the
   commit. That journal is committed before it's applied, and each of its pages is written to its own
@@ -118,8 +129,12 @@ Of such a store, these are proved too.
   tested.
 
 ## What's checked at run time
-Each page's checksum is tested whenever it's read from a file. That can't notice a drive that hands
-back an older version of the same page. `check` looks for the contradictions that would leave.
+Each page's checksum is tested whenever it's read from a file. That can't notice an older version of
+the same page, as from a drive that drops a write. `read` and `count` may then give wrong answers or
+hang. `check` looks for the contradictions that it would leave, so run that on a doubtful store.
+
+Each commit checks that the store's pages haven't been replaced since the append began, and each
+command that finds a journal checks that it was written for those pages.
 
 ## What's only tested
 - **The tables read back.** Every table is compared with a plain model of its bytes, through small
@@ -128,6 +143,8 @@ back an older version of the same page. `check` looks for the contradictions tha
 - **Whole appends.** Simulations try a kill, a power cut and a failing disk at each file operation,
   including in the middle of a cascade, and run commands at the same time. A script kills real runs.
   Both see that pages really are written before the commit.
+- **Commands side by side.** A slow reader holds an append up for only a few seconds, and goes on
+  seeing the commit that it opened. An append stays with its store if that's moved.
 - **The counts of routines.** They're compared with expanding and counting.
 - **No needless expansion.** Every command is run on a store of over a trillion events, and the
   reads from the disk are counted for a short stretch of a long rule. It's proved only that `read`
