@@ -6,16 +6,8 @@
   a copy made during an append. Of 162 such stores, `check` reported all, but `read` printed wrong
   events without a warning for 27, and hung or panicked for 14. Keeping each page's checksum in
   another page would catch it, but takes a new format and more writes for each append.
-- **Do events have times?** The spec speaks only of positions, and a time on each event would stop
-  anything from repeating. So none is stored. A crew can log a marker such as `new-day` as an event.
-- **What makes a routine common?** It's taken to be how often its rule is passed through when the
-  whole stream is expanded. The same run of events can also turn up split between other rules, and
-  that isn't counted. The difference can be large: in 100 days of trips, a run that occurs 9,658
-  times from position 6 on is listed with 1,630 from position 2119. Counting the runs themselves
-  would take a search of the rules for each routine. Counts of single events are exact.
 - **Should a last line with no line feed be refused?** It's taken as an event. So if the program
   that feeds an append dies, what it had sent is committed, even half a line, and can't be removed.
-- **Are events ever removed?** The spec gives no way to, so a store only grows.
 
 ## Rules that must always hold
 1. **I get back what I put in.** Any stretch reads as exactly the events that were committed there.
@@ -33,6 +25,8 @@
 ## Other rules that a user would notice
 - An event is all the bytes before a line feed. A blank line is an event, a carriage return is part
   of one, and so is text that isn't UTF-8. A last line with no line feed is an event too.
+- Events have no times. A crew can log a marker such as `new-day` as an event.
+- Events are never removed, so a store only grows.
 - A stretch that goes past the end is refused, and not shortened.
 - `count` orders ties by name. `routines` orders them by the longer, and then the earlier.
 - In a stretch, a routine counts only where all of it lies inside.
