@@ -111,6 +111,23 @@ test "every byte of a line is kept" with scenarios {
   })
 }
 
+test "an input that ends in half a line is refused whole" with scenarios {
+  refusal = failure(1, "nothing was appended, since the last line has no line feed")
+  with_store(() => {
+    expect output("append s", "door\nbell\n") == "appended 2 events, for a total of 2\n"
+    expect run_command("append s", "brake\ngo\ndoor-cl") == refusal
+
+    write_file("log", "brake\r")
+    expect run_command("append s log --at 2") == refusal
+
+    expect output("append s --at 2", "") == "appended 0 events, for a total of 2\n"
+    expect output("append s --at 2", "brake\ndoor-close\n\n")
+      == "appended 3 events, for a total of 5\n"
+    expect output("read s") == "door\nbell\nbrake\ndoor-close\n\n"
+    expect output("count s") == "1\t\n1\tbell\n1\tbrake\n1\tdoor\n1\tdoor-close\n"
+  })
+}
+
 test "the commands agree with a plain list" (
   first: List<Piece>,
   rest: List<Piece>,
