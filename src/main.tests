@@ -128,6 +128,38 @@ test "an input that ends in half a line is refused whole" with scenarios {
   })
 }
 
+// The long piece makes lines that cross the reader's chunks, or end exactly where one does.
+table LogPiece    | text: Str | times: Int {
+  line_feed       | "\n"      | 1
+  carriage_return | "\r"      | 1
+  letter          | "a"       | 1
+  long_word       | "b"       | 4095
+}
+
+test "wherever a log is cut, an append adds exactly its bytes or changes nothing" (
+  pieces: List<LogPiece>,
+  is_file: Bool,
+  is_cramped: Bool,
+) with scenarios {
+  log = pieces.map(piece => piece.text.repeat(piece.times)).join("")
+  append = if is_cramped { "--cache-pages 1 append s" } else { "append s" }
+  with_store(() => {
+    _ = output("append s trip")
+    before = read_file_bytes("s/pages")
+    write_file("log", log)
+    result = if is_file { run_command("{append} log") } else { run_command(append, log) }
+
+    if log.is_empty() or log.ends_with("\n") {
+      expect result.exit_code == 0 and output("read s") == trip + log
+    } else {
+      expect result.exit_code == 1 and result.stdout == ""
+      expect read_file_bytes("s/pages") == before
+    }
+
+    expect read_file_bytes("s/journal") is none and read_file_bytes("s/journal.draft") is none
+  })
+}
+
 test "the commands agree with a plain list" (
   first: List<Piece>,
   rest: List<Piece>,
