@@ -6,8 +6,6 @@
   a copy made during an append. Of 162 such stores, `check` reported all, but `read` printed wrong
   events without a warning for 27, and hung or panicked for 14. Keeping each page's checksum in
   another page would catch it, but takes a new format and more writes for each append.
-- **Should a last line with no line feed be refused?** It's taken as an event. So if the program
-  that feeds an append dies, what it had sent is committed, even half a line, and can't be removed.
 
 ## Rules that must always hold
 1. **I get back what I put in.** Any stretch reads as exactly the events that were committed there.
@@ -21,10 +19,11 @@
 6. **I don't wait for years of events to see a few.** No command expands more than it prints.
 7. **A damaged page is reported,** and never read as events.
 8. **A store may be far larger than memory.** No command keeps more pages than `--cache-pages`.
+9. **Every event that an append adds was a whole line of its input.**
 
 ## Other rules that a user would notice
 - An event is all the bytes before a line feed. A blank line is an event, a carriage return is part
-  of one, and so is text that isn't UTF-8. A last line with no line feed is an event too.
+  of one, and so is text that isn't UTF-8.
 - Events have no times. A crew can log a marker such as `new-day` as an event.
 - Events are never removed, so a store only grows.
 - A stretch that goes past the end is refused, and not shortened.

@@ -46,6 +46,9 @@ ok
 `read`, `count` and `routines` take `--from POSITION`, which counts from 0, and `--count EVENTS`.
 `--cache-pages N` sets how many 4 KB pages any command keeps in memory, 64 MB of them by default.
 
+An append whose input isn't empty and doesn't end in a line feed is refused whole. A logger that
+dies just after a line feed can't be told from one that has finished, so its lines are committed.
+
 `routines` counts the uses of a rule. The same run of events may also occur split between other
 rules, more often and earlier.
 
@@ -71,7 +74,7 @@ Each module's first lines describe its part of the format.
 | Growing tables of records, and hash indexes over them | tables, hash_index, names |
 | Linked rules, the Sequitur method, and a skip list over each rule's positions | grammar, sequitur, shortcuts |
 | Queries | stretch, walk, tally, routines, audit |
-| The command | main, commands, notation |
+| The command | main, commands, lines, notation |
 
 src/proofs/ has what only the proofs use, and contents.stet there states the spec's rules. To read a
 module without its proofs, run `stet doc src/sequitur.stet --code`.
@@ -104,6 +107,8 @@ Of such a store, these are proved too.
   tested.
 
 ### Commits
+- Each event that an append adds was followed by a line feed in its input, and it commits only if no
+  input is left over. That an input of whole lines is accepted is only tested.
 - An append commits at most once, never after an event failed to be read or added, and reports
   success exactly when that commit has succeeded. It warns if the events are still in the journal.
 - An append that takes over an earlier journal drafts every page that it has. That it copies their

@@ -4,6 +4,7 @@ import system
 import ./audit
 import ./cache { Cache, Capacity }
 import ./grammar { Grammar, top }
+import ./lines
 import ./names { Event }
 import ./notation
 import ./page
@@ -68,11 +69,7 @@ fn Range.within(self, edit grammar: Grammar) -> Stretch {
 pub fn Store.init(self) { page_file.create(@folder) }
 
 spec fn lines_read() -> [[u8]] {
-  io.Reader.read_until.calls.flat_map(call => if call.result is some(some(line)) {
-    [line]
-  } else {
-    []
-  })
+  lines.next.calls.flat_map(call => if call.result is some(some(line)) { [line] } else { [] })
 }
 
 // Appends each line of the input as an event, in one commit.
@@ -93,15 +90,12 @@ pub fn Store.append(
     }
   }
 
-  // The input is cut at line feeds, and is read to its end.
-  claim before io.Reader.read_until(_, delimiter, _) { delimiter == '\n' }
-  claim before Grammar.commit(_) { last io.Reader.read_until returned none }
+  // The input is read to its end.
+  claim before Grammar.commit(_) { last lines.next returned none }
 
   // There's one commit, of events that all went in, and it comes before any word of success.
   claim Tables.commit.calls.size <= 1
-  claim before Tables.commit(_) {
-    Appender.append never failed and io.Reader.read_until never failed
-  }
+  claim before Tables.commit(_) { Appender.append never failed and lines.next never failed }
 
   claim before print_total(_, _) { Tables.commit returned _ }
   claim if succeeds { Tables.commit returned _ }
@@ -117,7 +111,7 @@ pub fn Store.append(
   if at is some(expected) and expected != start { fail NotTheEnd { event_count: start } }
 
   var appender = Appender(grammar), count = 0
-  while input.read_until('\n') is some(name) {
+  while lines.next(edit input) is some(name) {
     invariant appender.keeps_the_rules()
     invariant if appender.is_faithful() {
       appender.contents().lines() == found.lines() + lines_read()

@@ -7,6 +7,7 @@ import ./commands { Listing, NotTheEnd, Range, Store }
 import ./failure { StoreError }
 import ./grammar { Grammar }
 import ./journal { Journal }
+import ./lines { HalfALine }
 import ./page_file { PageFile }
 import ./stretch { PastTheEnd }
 import ./walk { Walk }
@@ -127,6 +128,7 @@ fn main() -> u8 {
       io.Error(failure) => (:unchanged, "{failure}")
       PastTheEnd(end) => (:unchanged, "that goes past the end, which is at {end.event_count}")
       NotTheEnd(end) => (:unchanged, "nothing was appended, since the end is at {end.event_count}")
+      HalfALine(_) => (:unchanged, "nothing was appended, since the last line has no line feed")
     }
 
     return io.report(exit.code, "reprise: {system.unquoted_line(message)}")

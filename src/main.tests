@@ -40,7 +40,7 @@ test "events are appended from a file or from standard input, and read back" wit
     expect output("append s trip") == "appended 5 events, for a total of 5\n"
     expect output("append s", trip) == "appended 5 events, for a total of 10\n"
     expect output("append s", "") == "appended 0 events, for a total of 10\n"
-    expect output("append s", "alarm") == "appended 1 event, for a total of 11\n"
+    expect output("append s", "alarm\n") == "appended 1 event, for a total of 11\n"
     expect output("read s") == "{trip}{trip}alarm\n"
     expect output("read s --from 4 --count 2") == "door-open\ndoor-close\n"
     expect output("read s --from 11") == ""
