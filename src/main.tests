@@ -103,6 +103,51 @@ test "a damaged page is reported, and never read as events" with scenarios {
   })
 }
 
+fn saved_pages() -> List<u8> { read_file_bytes("s/pages") else panic("the store has pages") }
+
+fn page_of(pages: [u8], number: Int) -> [u8]? {
+  pages.slice(number * page.size, (number + 1) * page.size)
+}
+
+// Returns the pages with one of them as another commit had it, if that had it at all.
+fn with_page_from(take pages: List<u8>, other: [u8], number: Int) -> List<u8> {
+  if page_of(other, number) is some(bytes) {
+    pages[number * page.size..(number + 1) * page.size].copy_from(bytes)
+  }
+
+  pages
+}
+
+fn reports_damage(result: CommandResult) -> Bool {
+  result.exit_code == 3 and result.stderr.starts_with("reprise: the store is damaged: ")
+}
+
+// Whether a command gave this answer, or a beginning of it and then a report of damage.
+fn is_true_to(result: CommandResult, answer: Str) -> Bool {
+  result == CommandResult { stdout: answer }
+    or (reports_damage(result) and answer.starts_with(result.stdout))
+}
+
+test "a page that an append failed to write is reported, and never read as events" with scenarios {
+  (first, second) = ("door\nbell\nbrake\ngo\n", "bell\nbrake\nstop\n")
+  with_store(() => {
+    _ = output("append s", first)
+    earlier = saved_pages()
+    _ = output("append s", second)
+    later = saved_pages()
+
+    for number in 0..later.size / page.size {
+      mixed = with_page_from(later, earlier, number)
+      if mixed == later { continue }
+
+      write_file("s/pages", mixed)
+      expect is_true_to(run_command("read s"), first + second)
+      expect is_true_to(run_command("count s"), "2\tbell\n2\tbrake\n1\tdoor\n1\tgo\n1\tstop\n")
+      expect reports_damage(run_command("check s"))
+    }
+  })
+}
+
 test "every byte of a line is kept" with scenarios {
   odd = "\u{feff}a\r\n\n \n\t\u{0}é\n{"x".repeat(10_000)}\n"
   with_store(() => {
