@@ -148,6 +148,68 @@ test "a page that an append failed to write is reported, and never read as event
   })
 }
 
+const queries: List<Text> = [
+  "read s", "count s", "count s --event a", "routines s", "rules s", "stats s", "check s",
+]
+
+// A store's pages after some commit, and what each of the queries printed then.
+type Snapshot { pages: List<u8>, answers: List<Text> }
+
+fn snapshot() -> Snapshot {
+  Snapshot { pages: saved_pages(), answers: queries.map(query => output(query)) }
+}
+
+// Puts a mixture of commits in the store. Every command reads the header, so any answer has to be
+// that of the header's commit.
+fn expect_no_mixed_answer(mixed: [u8], history: [Snapshot]) {
+  source = history.first_where(commit => page_of(commit.pages, 0) == page_of(mixed, 0))
+    else panic("the header is from one of the commits")
+  write_file("s/pages", mixed)
+  for at, query in queries { expect is_true_to(run_command(query), source.answers[at]) }
+  expect reports_damage(run_command("check s")) == (mixed != source.pages)
+
+  appended = run_command("append s", "a\nb\n")
+  if reports_damage(appended) {
+    expect mixed != source.pages and appended.stdout == ""
+    expect saved_pages() == mixed and read_file_bytes("s/journal") is none
+  } else {
+    expect appended.exit_code == 0
+    expect is_true_to(run_command("read s"), "{source.answers[0]}a\nb\n")
+    expect reports_damage(run_command("check s")) == (mixed != source.pages)
+  }
+}
+
+// A page, and the commit to take it from.
+type Swap { number: u8, commit: u8 }
+
+// Starts from one commit's pages, so the file may also have an earlier commit's length.
+fn mixture(history: [Snapshot], base: u8, swaps: [Swap]) -> List<u8> {
+  var mixed = copy history[Int(base) % history.size].pages
+  for swap in swaps {
+    other = history[Int(swap.commit) % history.size].pages
+    mixed = with_page_from(mixed, other, Int(swap.number) % (mixed.size / page.size))
+  }
+
+  mixed
+}
+
+test "no command answers from a mixture of commits, and check reports every one" (
+  batches: [List<Piece>; 3],
+  base: u8,
+  swaps: List<Swap>,
+) with scenarios {
+  set_time_limit(120s)
+  with_store(() => {
+    var history: List<Snapshot> = [snapshot()]
+    for number, batch in batches {
+      _ = output("append s", "day {number}\n{as_lines(stream_of(batch))}")
+      history.push(snapshot())
+    }
+
+    expect_no_mixed_answer(mixture(history, base, swaps), history)
+  })
+}
+
 test "every byte of a line is kept" with scenarios {
   odd = "\u{feff}a\r\n\n \n\t\u{0}é\n{"x".repeat(10_000)}\n"
   with_store(() => {

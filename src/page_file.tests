@@ -262,6 +262,43 @@ test "a journal is only read with, or applied to, the pages that it was written 
   expect io.read("store/pages") == pages and fillers() == contents
 }
 
+// Returns the first byte of each page but the header, or ? where that's reported as damaged.
+fn fillers_or_damage() -> Text? {
+  file = open_to_read("store") catch StoreError.damaged(_) { return none }
+  var found = "", bytes = page.blank()
+  for number in 1..file.page_count {
+    file.read_page(number, edit bytes) catch StoreError.damaged(_) { bytes[0] = '?' }
+    found.push_char(Char(bytes[0]))
+  }
+
+  found
+}
+
+test "a page is only read beside the header of a commit that had it" {
+  var history = make_history()
+  history.push((io.read("store/pages"), "cb"))
+  history.push((pages_after_filling(2, 'd'), "cd"))
+
+  // These commits have the same length, so each page is tried from each of them.
+  commits = history.filter(((_, contents)) => contents.size == 2)
+  page_count = commits[0].0.size / page.size
+  for choice in 0..commits.size.pow(page_count) {
+    sources = List.filled_by(page_count, at => choice / commits.size.pow(at) % commits.size)
+    var mixed = List<u8>()
+    for number, source in sources {
+      mixed.extend(commits[source].0[number * page.size..(number + 1) * page.size])
+    }
+
+    io.save("store/pages", mixed)
+    (pages, contents) = commits[sources[0]]
+    found = fillers_or_damage()
+    expect (found == contents) == (mixed == pages)
+    if found is some(read) {
+      for at, byte in read.bytes { expect byte == contents[at] or byte == '?' }
+    }
+  }
+}
+
 test "a journal that the first version left is still applied" {
   create("store")
   reader = open_to_read("store")
