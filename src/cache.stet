@@ -115,7 +115,7 @@ fn Cache.load(edit self, number: page.Number) -> Int {
   proved require @slot_of.get(number) == not_cached
   claim if succeeds { @is_in(number, result) }
   claim if succeeds {
-    page.is_intact(number, @bytes[result * page.size..(result + 1) * page.size])
+    page.is_intact(number, page.unversioned, @bytes[result * page.size..(result + 1) * page.size])
   }
 
   // A page that couldn't be read isn't left in the cache for the next try to find.

@@ -2,9 +2,12 @@
 // draft, and the change is committed by renaming the draft once that's safely on the disk. So a
 // journal is always whole, and one that can't be read is damaged, and not just unfinished.
 //
-// The file has the pages, then their numbers, and then a trailer of three numbers: how many pages
-// the store had before the change, how many are here, and a checksum of all that follows the pages.
-// Each number takes four bytes, with the lowest first.
+// The file has the pages, then their numbers, then their versions, and then a trailer of three
+// numbers: how many pages the store had before the change, how many are here, and a checksum of all
+// that follows the pages. Each number takes four bytes, with the lowest first.
+//
+// The versions are left out if no page has one, which is the first format. A program that knows
+// only that format refuses any other journal for its length, before it has written anything.
 import crc
 import io
 import ./failure { StoreError, damaged }
@@ -14,10 +17,12 @@ const draft_name = "journal.draft"
 const committed_name = "journal"
 const trailer_size = 12
 
+data Entry { place: Int, version: page.Version }
+
 pub type Journal {
   file: io.File,
   old_page_count: page.Number,
-  places: Map<page.Number, Int> = Map(),  // where each page is, in the order of the file
+  entries: Map<page.Number, Entry> = Map(),  // in the order of the file
 }
 
 // Starts a draft, with the same permissions as the file `pages`.
@@ -40,31 +45,35 @@ pub fn open_committed(folder: io.Folder) -> Journal? {
 
   trailer = file.read_exact(size - trailer_size, trailer_size) else fail unreadable(file)
   count = Int(trailer.load_le32(4))
-  if size != count * (page.size + 4) + trailer_size { fail unreadable(file) }
+  list_size = size - trailer_size - count * page.size
+  has_versions = list_size == count * 8
+  if not has_versions and list_size != count * 4 { fail unreadable(file) }
 
-  numbers = file.read_exact(count * page.size, count * 4) else fail unreadable(file)
-  if trailer.load_le32(8) != crc.crc32c(crc.crc32c(0, numbers), trailer[..8]) {
-    fail unreadable(file)
+  list = file.read_exact(count * page.size, list_size) else fail unreadable(file)
+  if trailer.load_le32(8) != crc.crc32c(crc.crc32c(0, list), trailer[..8]) { fail unreadable(file) }
+
+  var entries = Map<page.Number, Entry>()
+  for place in 0..count {
+    version = if has_versions { list.load_le32((count + place) * 4) } else { page.unversioned }
+    entries[list.load_le32(place * 4)] = Entry { place, version }
   }
 
-  var places = Map<page.Number, Int>()
-  for place in 0..count { places[numbers.load_le32(place * 4)] = place }
-  Journal { file, old_page_count: trailer.load_le32(0), places }
+  Journal { file, old_page_count: trailer.load_le32(0), entries }
 }
 
 // Starts a draft with all of this journal's pages, which can be committed in its place.
 pub fn Journal.carry_over(self, folder: io.Folder, pages: Str) -> Journal {
   claim if succeeds {
-    result.old_page_count == @old_page_count and every number, _ in @places { result.has(number) }
+    result.old_page_count == @old_page_count and every number, _ in @entries { result.has(number) }
   }
 
   // The run that committed may have been killed before it did this, and `--at` counts its events.
   folder.sync()
 
   var draft = start_draft(folder, pages, @old_page_count), bytes = page.blank()
-  for number, _ in @places {
-    _ = @read_page(number, edit bytes)
-    draft.write_page(number, bytes)
+  for number, entry in @entries {
+    _ = @read_page(number, entry.version, edit bytes)
+    draft.write_page(number, entry.version, bytes)
   }
 
   draft
@@ -74,33 +83,47 @@ fn unreadable(file: io.File) -> StoreError { damaged("{file.name} has a broken l
 
 pub fn Journal.name(self) -> Str { @file.name }
 
-pub fn Journal.is_empty(self) -> Bool { @places.is_empty() }
+pub fn Journal.is_empty(self) -> Bool { @entries.is_empty() }
 
-pub spec fn Journal.has(self, number: page.Number) -> Bool { @places.has(number) }
+pub spec fn Journal.has(self, number: page.Number) -> Bool { @entries.has(number) }
 
-// Reads the journal's version of a page, and returns false if it has none.
-pub fn Journal.read_page(self, number: page.Number, edit into: [u8]) -> Bool {
+pub fn Journal.has_versions(self) -> Bool {
+  @entries.any((_, entry) => entry.version != page.unversioned)
+}
+
+// Reads the journal's copy of a page, which has to be this version. Returns false if it has none.
+pub fn Journal.read_page(
+  self,
+  number: page.Number,
+  version: page.Version,
+  edit into: [u8],
+) -> Bool {
   claim if succeeds { result == @has(number) }
-  claim if succeeds and result { page.is_intact(number, into) }
+  claim if succeeds and result { page.is_intact(number, version, into) }
 
-  place = @places.get(number) else return false
-  page.read_from(@file, place, number, edit into)
+  entry = @entries.get(number) else return false
+  page.read_from(@file, entry.place, number, version, edit into)
   true
 }
 
 // Puts a sealed page in a draft, in place of any version that's there.
-pub fn Journal.write_page(edit self, number: page.Number, bytes: [u8]) {
-  claim @has(number)
-  claim every other, place in old @places { @places.get(other) == place }
-  claim (old self).has(number) or @places[number] == old @places.size
+pub fn Journal.write_page(edit self, number: page.Number, version: page.Version, bytes: [u8]) {
+  claim @has(number) and @entries[number].version == version
+  claim every other, entry in old @entries {
+    @has(other)
+      and @entries[other].place == entry.place
+      and (other == number or @entries[other].version == entry.version)
+  }
+
+  claim (old self).has(number) or @entries[number].place == old @entries.size
   claim if succeeds {
     any io.File.write_at(file, at, written) returned _ {
-      file.name == @file.name and at == @places[number] * page.size and written == bytes
+      file.name == @file.name and at == @entries[number].place * page.size and written == bytes
     }
   }
 
-  next_place = @places.size
-  place = @places.get_or_insert(number, next_place)
+  place = @entries.get(number)?.place else @entries.size
+  @entries[number] = Entry { place, version }
   @file.write_at(place * page.size, bytes)
 }
 
@@ -121,11 +144,15 @@ pub fn Journal.commit(self, folder: io.Folder) {
   claim before io.Folder.sync(_, _) { io.Folder.rename returned _ }
 
   var ending = List<u8>()
-  for number, _ in @places { ending.put_le32(number) }
+  for number, _ in @entries { ending.put_le32(number) }
+  if @has_versions() {
+    for _, entry in @entries { ending.put_le32(entry.version) }
+  }
+
   ending.put_le32(@old_page_count)
-  ending.put_le32(u32(@places.size))
+  ending.put_le32(u32(@entries.size))
   ending.put_le32(crc.crc32c(0, ending))
-  @file.write_at(@places.size * page.size, ending)
+  @file.write_at(@entries.size * page.size, ending)
   @file.sync()
 
   {
@@ -152,7 +179,7 @@ pub fn Journal.apply(self, folder: io.Folder, pages: io.File) {
 
   // Each of the journal's pages has been written to its own place by then, and nothing else has.
   claim before io.Folder.remove(_, _, _) {
-    every number, _ in @places {
+    every number, _ in @entries {
       any io.File.write_at(file, at, _) returned _ {
         file.name == pages.name and at == number * page.size
       }
@@ -160,7 +187,7 @@ pub fn Journal.apply(self, folder: io.Folder, pages: io.File) {
   }
 
   claim before io.File.write_at(_, at, bytes) {
-    any Journal.read_page(_, number, found) returned true {
+    any Journal.read_page(_, number, _, found) returned true {
       at == number * page.size and bytes == found
     }
   }
@@ -173,8 +200,8 @@ pub fn Journal.apply(self, folder: io.Folder, pages: io.File) {
   pages.resize(Int(@old_page_count) * page.size)
 
   var bytes = page.blank()
-  for number in @places.keys().sorted() {
-    _ = @read_page(number, edit bytes)
+  for number in @entries.keys().sorted() {
+    _ = @read_page(number, @entries[number].version, edit bytes)
     pages.write_at(Int(number) * page.size, bytes)
   }
 

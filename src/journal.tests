@@ -4,9 +4,10 @@ with Fs, Disk, FileInfo, FileControl = FakeDisk.new()
 
 fn folder() -> io.Folder { io.Folder.open_to_edit("store") }
 
+// The filler is the version too.
 fn sealed(number: page.Number, filler: u8) -> List<u8> {
   var bytes = List.filled(page.size, filler)
-  page.seal(number, edit bytes)
+  page.seal(number, filler, edit bytes)
   bytes
 }
 
@@ -15,17 +16,17 @@ fn sample_draft() -> Journal {
   io.make_folders("store")
   io.save("store/pages", sealed(0, 'a') + sealed(1, 'b'))
   var draft = start_draft(folder(), "pages", 2)
-  draft.write_page(1, sealed(1, 'x'))
-  draft.write_page(2, sealed(2, 'z'))
-  draft.write_page(1, sealed(1, 'y'))
+  draft.write_page(1, 'x', sealed(1, 'x'))
+  draft.write_page(2, 'z', sealed(2, 'z'))
+  draft.write_page(1, 'y', sealed(1, 'y'))
   draft
 }
 
 test "a draft reads back, but isn't a journal" {
   draft = sample_draft()
   var bytes = page.blank()
-  expect draft.read_page(1, edit bytes) and bytes == sealed(1, 'y')
-  expect not draft.read_page(0, edit bytes)
+  expect draft.read_page(1, 'y', edit bytes) and bytes == sealed(1, 'y')
+  expect not draft.read_page(0, 'a', edit bytes)
   expect open_committed(folder()) is none
 }
 
@@ -42,14 +43,15 @@ test "a committed journal survives a power cut, and is applied" {
 test "a journal whose ending has changed is reported" {
   sample_draft().commit(folder())
   var bytes = io.read("store/journal")
-  bytes[each(2 * page.size..2 * page.size + 8 + trailer_size)] ^= 1
+  bytes[each(2 * page.size..2 * page.size + 16 + trailer_size)] ^= 1
   io.save("store/journal", bytes)
   expect open_committed(folder()) fails StoreError.damaged(_)
 }
 
 test "a journal that's cut short is reported" {
   sample_draft().commit(folder())
-  io.open_to_write("store/journal").resize(each(0, 11, page.size, 2 * page.size + 8))
+  io.open_to_write("store/journal")
+    .resize(each(0, 11, page.size, 2 * page.size + 8, 2 * page.size + 8 + trailer_size))
   expect open_committed(folder()) fails StoreError.damaged(_)
 }
 
@@ -57,6 +59,17 @@ test "a damaged page in a journal isn't applied" {
   sample_draft().commit(folder())
   io.open_to_write("store/journal").write_at(9, "!")
   journal = open_committed(folder()) else panic("the journal was lost")
+  expect journal.apply(folder(), io.open_to_write("store/pages")) fails StoreError.damaged(_)
+  expect io.read("store/pages") == sealed(0, 'a') + sealed(1, 'b')
+}
+
+test "a page whose rewrite in the draft was dropped isn't read, carried over or applied" {
+  sample_draft().commit(folder())
+  io.open_to_write("store/journal").write_at(0, sealed(1, 'x'))
+  journal = open_committed(folder()) else panic("the journal was lost")
+  var bytes = page.blank()
+  expect journal.read_page(1, 'y', edit bytes) fails StoreError.damaged(_)
+  expect journal.carry_over(folder(), "pages") fails StoreError.damaged(_)
   expect journal.apply(folder(), io.open_to_write("store/pages")) fails StoreError.damaged(_)
   expect io.read("store/pages") == sealed(0, 'a') + sealed(1, 'b')
 }

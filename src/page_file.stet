@@ -80,7 +80,7 @@ fn header(page_count: page.Number, stamps: Stamps) -> List<u8> {
   bytes.store_le32(page_count_at, page_count)
   bytes.store_le64(base_stamp_at, stamps.base)
   bytes.store_le64(own_stamp_at, stamps.own)
-  page.seal(0, edit bytes)
+  page.seal(0, page.unversioned, edit bytes)
   bytes
 }
 
@@ -112,12 +112,15 @@ fn check_format(file: io.File) {
 fn open_journal(folder: io.Folder, file: io.File) -> Journal? {
   found = try journal.open_committed(folder)
   var bytes = page.blank()
-  if not found.read_page(0, edit bytes) { fail damaged("the journal has no header") }
+  if not found.read_page(0, page.unversioned, edit bytes) {
+    fail damaged("the journal has no header")
+  }
+
   stamps = stamps_in(bytes)
   if stamps == unstamped { return found }
 
   // A crash may have left the header torn or unreadable, and the journal is what mends that.
-  page.read_from(file, 0, 0, edit bytes) catch _ { return found }
+  page.read_from(file, 0, 0, page.unversioned, edit bytes) catch _ { return found }
   if not [stamps.base, stamps.own].has(stamps_in(bytes).own) {
     fail damaged(
       "{found.name()} was written for other pages. If these were restored from a backup, remove it"
@@ -198,10 +201,13 @@ fn PageFile.read_header(edit self) {
 
 pub fn PageFile.read_page(self, number: page.Number, edit into: [u8]) {
   // A page whose checksum is wrong is never handed on.
-  claim if succeeds { page.is_intact(number, into) }
+  claim if succeeds { page.is_intact(number, page.unversioned, into) }
 
-  if @journal is some(amendments) and amendments.read_page(number, edit into) { return }
-  page.read_from(@file, number, number, edit into)
+  if @journal is some(amendments) and amendments.read_page(number, page.unversioned, edit into) {
+    return
+  }
+
+  page.read_from(@file, number, number, page.unversioned, edit into)
 }
 
 // Adds a page at the end, which has to be written before it's read or committed.
@@ -233,8 +239,8 @@ pub fn PageFile.write_page(edit self, number: page.Number, edit bytes: [u8]) {
   }
 
   edit draft = @journal else panic("a change has a draft")
-  page.seal(number, edit bytes)
-  draft.write_page(number, bytes)
+  page.seal(number, page.unversioned, edit bytes)
+  draft.write_page(number, page.unversioned, bytes)
   @unwritten = proof_only(@unwritten.without(number))
 }
 
@@ -290,7 +296,7 @@ pub fn PageFile.commit(take self) -> Committed {
 
   if not turn.still_has(@file) { fail StoreError.replaced }
 
-  draft.write_page(0, header(@page_count, @stamps))
+  draft.write_page(0, page.unversioned, header(@page_count, @stamps))
   draft.commit(turn.folder)
   is_applied = try_to_apply(draft, turn.folder, @file, wait_for_readers) catch io.Error(e) {
     return :left_in_journal("{e}")
