@@ -1,11 +1,7 @@
 # Notes
 
 ## Open questions about the spec
-- **Must an out-of-date page be noticed as it's read?** Rule 7 is kept for a page whose bytes are
-  wrong, but not for a good page from an earlier commit, as left by a drive that drops a write or by
-  a copy made during an append. Of 162 such stores, `check` reported all, but `read` printed wrong
-  events without a warning for 27, and hung or panicked for 14. Keeping each page's checksum in
-  another page would catch it, but takes a new format and more writes for each append.
+None.
 
 ## Rules that must always hold
 1. **I get back what I put in.** Any stretch reads as exactly the events that were committed there.
@@ -17,9 +13,12 @@
    append reported success, it's as it is after.
 5. **The counts are true.** They're what I'd get by expanding the rules and counting.
 6. **I don't wait for years of events to see a few.** No command expands more than it prints.
-7. **A damaged page is reported,** and never read as events.
+7. **A damaged page is reported,** and never read as events. That includes a page from another
+   commit, so no command answers from a mixture of two. An append that meets one commits nothing,
+   and one that doesn't leaves it to be reported.
 8. **A store may be far larger than memory.** No command keeps more pages than `--cache-pages`.
 9. **Every event that an append adds was a whole line of its input.**
+10. **A store that I already have keeps every event,** even if it's killed while being converted.
 
 ## Other rules that a user would notice
 - An event is all the bytes before a line feed. A blank line is an event, a carriage return is part

@@ -55,6 +55,15 @@ rules, more often and earlier.
 To back a store up while appends may run, use `flock STORE cp -r STORE BACKUP`, since a plain copy
 can mix two commits. To restore one, replace the whole folder.
 
+A page that's left as another commit had it, as by a drive that drops a write, is a damaged page. A
+command that meets one stops, having printed only a true beginning of its answer, and `check`
+reports any mixture of two commits. But where all that a command reads is from one earlier commit,
+as after restoring a backup, nothing can tell, and it may answer as of that commit.
+
+A store from before this protection (`reprise store 1` in its first line) is still read as it was,
+and gains it with its next append of events. That one append rewrites every page, so it needs spare
+room for a copy of the store. The earlier program refuses the store from then on.
+
 The exit code is 0 for success, 1 for a refusal or a disk error that left the events as they were,
 2 for a wrong command line, and 3 for a damaged store. It's 4 if the disk failed at the moment of a
 commit. After that or a kill, `stats` tells whether the events went in. An append that
@@ -70,7 +79,7 @@ Each module's first lines describe its part of the format.
 
 | Layer | In src/ |
 |-|-|
-| Checksummed pages, a journal that's committed by a rename, and a bounded cache | page, journal, page_file, cache |
+| Checksummed and versioned pages, a journal that's committed by a rename, and a bounded cache | page, journal, page_file, cache |
 | Growing tables of records, and hash indexes over them | tables, hash_index, names |
 | Linked rules, the Sequitur method, and a skip list over each rule's positions | grammar, sequitur, shortcuts |
 | Queries | stretch, walk, tally, routines, audit |
@@ -134,9 +143,8 @@ Of such a store, these are proved too.
   tested.
 
 ## What's checked at run time
-Each page's checksum is tested whenever it's read from a file. That can't notice an older version of
-the same page, as from a drive that drops a write. `read` and `count` may then give wrong answers or
-hang. `check` looks for the contradictions that it would leave, so run that on a doubtful store.
+Each page's checksum is tested whenever it's read from a file, and covers the version that the
+commit lists for it.
 
 Each commit checks that the store's pages haven't been replaced since the append began, and each
 command that finds a journal checks that it was written for those pages.

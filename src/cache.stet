@@ -52,6 +52,8 @@ pub fn Cache.new(take file: PageFile, capacity: Capacity) -> Cache {
 
 pub fn Cache.page_count(self) -> page.Number { @file.page_count }
 
+pub fn Cache.file_length(self) -> page.Number { @file.length() }
+
 // Returns what `look` makes of a page's contents.
 pub inline fn Cache.view<T: Owned>(edit self, number: page.Number, look: fn([u8]) -> T) -> T {
   start = @find(number) * page.size
@@ -115,7 +117,11 @@ fn Cache.load(edit self, number: page.Number) -> Int {
   proved require @slot_of.get(number) == not_cached
   claim if succeeds { @is_in(number, result) }
   claim if succeeds {
-    page.is_intact(number, page.unversioned, @bytes[result * page.size..(result + 1) * page.size])
+    page.is_intact(
+      number,
+      @file.versions[number],
+      @bytes[result * page.size..(result + 1) * page.size],
+    )
   }
 
   // A page that couldn't be read isn't left in the cache for the next try to find.

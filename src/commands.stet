@@ -7,7 +7,6 @@ import ./grammar { Grammar, top }
 import ./lines
 import ./names { Event }
 import ./notation
-import ./page
 import ./page_file { PageFile }
 import ./proofs/contents { Contents, empty_store }
 import ./proofs/meaning { ends_in, neighbors }
@@ -264,7 +263,7 @@ pub fn Store.print_stats(self) {
     print("kinds\t{names.count(edit grammar.tables)}\n")
     print("rules\t{grammar.count_rules()}\n")
     print("symbols\t{grammar.count_nodes()}\n")
-    print("bytes\t{grammar.tables.page_count() * page.size}\n")
+    print("bytes\t{grammar.tables.bytes_on_disk()}\n")
   })
 }
 

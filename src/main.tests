@@ -461,7 +461,7 @@ test "an append to a full disk says so, and leaves nothing behind" with scenario
 
 test "an append whose events stay in the journal warns, and succeeds" with scenarios {
   with_store(() => {
-    // There's room for the journal of nine pages, but not for a second copy of them.
+    // There's room for the journal of ten pages, but not for a second copy of them.
     main_host().edit_disk(disk => disk.free_bytes = 12 * page.size)
     result = run_command("append s trip")
     expect result.exit_code == 0 and result.stdout == "appended 5 events, for a total of 5\n"
@@ -551,5 +551,82 @@ test "a store that the first version wrote can be read and added to" with scenar
     _ = output("append s", numbers)
     expect output("read s") == "{numbers}{numbers}7\n8\n{numbers}"
     expect output("check s") == "ok\n"
+  })
+}
+
+// These are from two appends by the program that wrote that format, the second beside a reader.
+const pages_1: [u8] = embed "../test/golden/format-1-with-journal/pages"
+const journal_1: [u8] = embed "../test/golden/format-1-with-journal/journal"
+const events_1 = "door\nbell\nbrake\ngo\nbell\nbrake\nstop\n"
+
+fn with_old_store(scene: fn()) {
+  with_store(() => {
+    write_file("s/pages", pages_1)
+    write_file("s/journal", journal_1)
+    scene()
+  })
+}
+
+fn is_converted() -> Bool { not saved_pages().starts_with("reprise store 1\n") }
+
+test "an old store and its journal are read, and converted only by adding events" with scenarios {
+  with_old_store(() => {
+    expect output("read s") == events_1 and output("check s") == "ok\n"
+    expect output("stats s").ends_with("bytes\t{pages_1.size}\n")
+
+    expect output("append s", "") == "appended 0 events, for a total of 7\n"
+    expect run_command("append s", "door\ndoor-cl").exit_code == 1
+    expect output("read s") == events_1 and not is_converted()
+
+    _ = output("append s trip")
+    expect output("read s") == events_1 + trip and output("check s") == "ok\n" and is_converted()
+  })
+}
+
+test "whatever fails, an old store is converted whole or not at all" with scenarios {
+  set_time_limit(120s)
+  has_journal = each(true, false)
+  with_old_store(() => {
+    if not has_journal { _ = output("append s", "") }
+    check_all_or_nothing("append s", input: "go\n", reads: state)
+  })
+}
+
+// Returns the pages as the first format would have had them.
+fn in_first_format(pages: [u8]) -> List<u8> {
+  page_count = pages.load_le32(16)
+  var old_pages = copy pages[..Int(page_count) * page.size]
+  old_pages[..16].copy_from("reprise store 1\n")
+  old_pages.store_le32(36, 0)
+  for number in 0..page_count {
+    start = Int(number) * page.size
+    page.seal(number, page.unversioned, edit old_pages[start..start + page.size])
+  }
+
+  old_pages
+}
+
+test "once a store is converted, no page from before that is read" (
+  batches: [List<Piece>; 3],
+  base: u8,
+  swaps: List<Swap>,
+) with scenarios {
+  set_time_limit(120s)
+  with_store(() => {
+    var history = List<Snapshot>()
+    for number, batch in batches {
+      _ = output("append s", "day {number}\n{as_lines(stream_of(batch))}")
+      write_file("s/pages", in_first_format(saved_pages()))
+      history.push(snapshot())
+    }
+
+    // An event that's already known leaves most of the pages with the contents that they had.
+    _ = output("append s", "day 0\n")
+    history.push(snapshot())
+    expect_no_mixed_answer(mixture(history, 3, swaps), history)
+
+    // The file may have kept its old length too.
+    two = [history[Int(base) % 3], history[3]]
+    expect_no_mixed_answer(mixture(two, 0, swaps), two)
   })
 }

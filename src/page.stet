@@ -14,6 +14,16 @@ pub type Version = u32
 // What the header has, and every page of a store in the first format.
 pub const unversioned: Version = 0
 
+// Versions are drawn and not counted, since a restored backup would count the same ones again.
+pub fn new_version(previous: Version) -> Version {
+  claim result != previous and result != unversioned
+
+  loop {
+    version = u32(Random.below(1 << 32))
+    if version != previous and version != unversioned { return version }
+  }
+}
+
 pub fn blank() -> List<u8> { List.filled(size, u8(0)) }
 
 fn checksum(number: Number, version: Version, contents: [u8]) -> u32 {

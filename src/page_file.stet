@@ -9,18 +9,31 @@
 // The folder is opened once, and its files are reached through that. So a run keeps to its own
 // store even if that's moved and another takes its name.
 //
-// Page 0 is the header, which has the format's name and version, the number of pages, and two
-// stamps.
+// Page 0 is the header, which has the format's name and version, the number of pages, two stamps,
+// and the version of the list. That list follows the pages that the header counts, and has the
+// version of each but the header, in four bytes. Every write gives a page a new version, and every
+// commit writes the list again, so a page can only be read with the header of a commit that had it.
+//
+// The first format has no list, and no versions. The first change to write a page converts it.
 import io
 import ./failure { StoreError, damaged }
 import ./journal { Journal }
 import ./page
 
 const pages_name = "pages"
-const format_name = "reprise store 1\n"
+const format_name_size = 16
 const page_count_at = 16
 const base_stamp_at = 20
 const own_stamp_at = 28
+const list_version_at = 36
+const versions_per_page = page.content_size / 4
+
+const first_format = "reprise store 1\n"
+const second_format = "reprise store 2\n"
+
+fn format_name(list_version: page.Version) -> Str {
+  if list_version == page.unversioned { first_format } else { second_format }
+}
 
 // How long a commit waits for the readers to end.
 const wait_for_readers = 5s
@@ -43,12 +56,23 @@ pub type PageFile {
   journal: Journal?,  // a change's draft, or the journal that a reader found
   turn: Turn?,        // none for a reader
   stamps: Stamps = unstamped,
-  pub readonly page_count: page.Number,
+  pub readonly page_count: page.Number,                            // not counting the list's
+  pub readonly versions: List<page.Version> = [page.unversioned],  // of each of those
+  list_version: page.Version = page.unversioned,
 
   // The pages that have been added or changed in memory since they were last written.
   pub readonly unwritten: ProofOnly<SpecSet<page.Number>> = proof_only(SpecSet()),
 }
-  claim @page_count >= 1
+  claim @page_count >= 1 and @versions.size == @page_count
+
+// Returns false for a store in the first format, where an out-of-date page isn't noticed.
+pub fn PageFile.has_versions(self) -> Bool { @list_version != page.unversioned }
+
+// The length of the file of pages, in pages, once any journal has been applied.
+pub fn PageFile.length(self) -> page.Number {
+  if not @has_versions() { return @page_count }
+  @page_count + (@page_count - 1).ceil_div(versions_per_page)
+}
 
 spec fn PageFile.has_drafted(self, number: page.Number) -> Bool {
   @journal is some(draft) and draft.has(number)
@@ -74,12 +98,13 @@ fn abandon_draft(path: Path, identity: io.Stat) {
   } catch _ {}
 }
 
-fn header(page_count: page.Number, stamps: Stamps) -> List<u8> {
+fn header(page_count: page.Number, stamps: Stamps, list_version: page.Version) -> List<u8> {
   var bytes = page.blank()
-  bytes[..format_name.size].copy_from(format_name)
+  bytes[..format_name_size].copy_from(format_name(list_version))
   bytes.store_le32(page_count_at, page_count)
   bytes.store_le64(base_stamp_at, stamps.base)
   bytes.store_le64(own_stamp_at, stamps.own)
+  bytes.store_le32(list_version_at, list_version)
   page.seal(0, page.unversioned, edit bytes)
   bytes
 }
@@ -92,7 +117,8 @@ pub fn create(path: Path) {
   // A journal that has lost its pages would be taken for the new store's.
   if journal.exists(folder) { fail StoreError.already_exists }
 
-  folder.save_new(pages_name, header(1, unstamped.next())) catch io.Error { reason: :exists, .. } {
+  pages = header(1, unstamped.next(), page.new_version(page.unversioned))
+  folder.save_new(pages_name, pages) catch io.Error { reason: :exists, .. } {
     fail StoreError.already_exists
   }
 }
@@ -104,8 +130,8 @@ fn part_of_store<T: Owned>(open: fn() -> T fails io.Error) -> T {
 
 // Tells someone else's file from a damaged one. While there's a journal, the header may be torn.
 fn check_format(file: io.File) {
-  name = file.read_exact(0, format_name.size)
-  if name != some(copy format_name.bytes) { fail StoreError.unknown_format }
+  name = file.read_exact(0, format_name_size) else fail StoreError.unknown_format
+  if name != first_format.bytes and name != second_format.bytes { fail StoreError.unknown_format }
 }
 
 // Opens the committed journal, if there is one, and fails if it's for some other pages than these.
@@ -170,7 +196,7 @@ pub fn open_to_change(path: Path) -> PageFile {
   turn = opened.turn else panic("a change has its turn")
   opened.journal = match opened.journal {
     some(earlier) => earlier.carry_over(turn.folder, pages_name)
-    none => journal.start_draft(turn.folder, pages_name, opened.page_count)
+    none => journal.start_draft(turn.folder, pages_name, opened.length())
   }
 
   opened
@@ -186,34 +212,90 @@ fn try_to_apply(committed: Journal, folder: io.Folder, file: io.File, wait: Dura
 
 fn PageFile.read_header(edit self) {
   var bytes = page.blank()
-  @read_page(0, edit bytes)
-  if not bytes.starts_with(format_name) { fail StoreError.unknown_format }
+  @read_version(0, page.unversioned, edit bytes)
+  list_version = bytes.load_le32(list_version_at)
+  if not bytes.starts_with(format_name(list_version)) { fail StoreError.unknown_format }
 
   page_count = bytes.load_le32(page_count_at)
   if page_count == 0 { fail damaged("the header of {@file.name} counts no pages") }
 
   @page_count = page_count
+  @versions = List.filled(Int(page_count), page.unversioned)
+  @list_version = list_version
   @stamps = stamps_in(bytes)
-  if @journal is none and @file.size() != Int(@page_count) * page.size {
-    fail damaged("{@file.name} isn't {@page_count} pages long, as its header says")
+  if @journal is none and @file.size() != Int(@length()) * page.size {
+    fail damaged("{@file.name} isn't {@length()} pages long, as its header says")
+  }
+
+  @read_list()
+}
+
+// Returns the first page whose version is on this page of the list, and the one after the last.
+fn PageFile.listed_on(self, list_page: page.Number) -> (Int, Int) {
+  first = 1 + Int(list_page - @page_count) * versions_per_page
+  (first, min(first + versions_per_page, Int(@page_count)))
+}
+
+fn PageFile.read_list(edit self) {
+  var bytes = page.blank()
+  for list_page in @page_count..@length() {
+    @read_version(list_page, @list_version, edit bytes)
+    (first, end) = @listed_on(list_page)
+    for number in first..end { @versions[number] = bytes.load_le32((number - first) * 4) }
   }
 }
 
-pub fn PageFile.read_page(self, number: page.Number, edit into: [u8]) {
-  // A page whose checksum is wrong is never handed on.
-  claim if succeeds { page.is_intact(number, page.unversioned, into) }
+fn PageFile.write_list(edit self) {
+  @list_version = page.new_version(@list_version)
+  for list_page in @page_count..@length() {
+    var bytes = page.blank()
+    (first, end) = @listed_on(list_page)
+    for number in first..end { bytes.store_le32((number - first) * 4, @versions[number]) }
+    @write_version(list_page, @list_version, edit bytes)
+  }
+}
 
-  if @journal is some(amendments) and amendments.read_page(number, page.unversioned, edit into) {
-    return
+// Rewrites each page that still has no version. Otherwise it couldn't be told from what any earlier
+// commit in the first format had there.
+fn PageFile.convert(edit self) {
+  claim if succeeds {
+    every number in 1..@page_count { @versions[number] != page.unversioned }
   }
 
-  page.read_from(@file, number, number, page.unversioned, edit into)
+  var bytes = page.blank()
+  for number in 1..@page_count {
+    if @versions[number] != page.unversioned { continue }
+
+    @read_page(number, edit bytes)
+    @write_page(number, edit bytes)
+  }
+}
+
+fn PageFile.read_version(self, number: page.Number, version: page.Version, edit into: [u8]) {
+  claim if succeeds { page.is_intact(number, version, into) }
+
+  if @journal is some(amendments) and amendments.read_page(number, version, edit into) { return }
+  page.read_from(@file, number, number, version, edit into)
+}
+
+fn PageFile.write_version(edit self, number: page.Number, version: page.Version, edit bytes: [u8]) {
+  edit draft = @journal else panic("a change has a draft")
+  page.seal(number, version, edit bytes)
+  draft.write_page(number, version, bytes)
+}
+
+pub fn PageFile.read_page(self, number: page.Number, edit into: [u8]) {
+  // A page is never handed on if its checksum is wrong, or if it's not the version that's listed.
+  claim if succeeds { page.is_intact(number, @versions[number], into) }
+
+  @read_version(number, @versions[number], edit into)
 }
 
 // Adds a page at the end, which has to be written before it's read or committed.
 pub fn PageFile.add_page(edit self) -> page.Number {
   number = @page_count
   @page_count += 1
+  @versions.push(page.unversioned)
   @mark_unwritten(number)
   number
 }
@@ -224,7 +306,7 @@ pub inline fn PageFile.mark_unwritten(edit self, number: page.Number) {
 }
 
 pub fn PageFile.write_page(edit self, number: page.Number, edit bytes: [u8]) {
-  require @turn is not none, number < @page_count
+  require @turn is not none, 1 <= number < @page_count
   claim bytes[..page.content_size] == (old bytes)[..page.content_size]
   claim @page_count == old @page_count
   claim identical(@unwritten, if fails { old @unwritten } else { (old @unwritten).without(number) })
@@ -238,9 +320,17 @@ pub fn PageFile.write_page(edit self, number: page.Number, edit bytes: [u8]) {
     if (old self).has_drafted(other) { @has_drafted(other) }
   }
 
-  edit draft = @journal else panic("a change has a draft")
-  page.seal(number, page.unversioned, edit bytes)
-  draft.write_page(number, page.unversioned, bytes)
+  // It's listed with a new version, so the bytes that it had can't be read in its place.
+  claim if succeeds {
+    @versions == (old @versions).with_item_at(number, @versions[number])
+      and @versions[number] != (old @versions)[number]
+      and @versions[number] != page.unversioned
+      and page.is_intact(number, @versions[number], bytes)
+  }
+
+  version = page.new_version(@versions[number])
+  @write_version(number, version, edit bytes)
+  @versions[number] = version
   @unwritten = proof_only(@unwritten.without(number))
 }
 
@@ -290,13 +380,19 @@ pub fn PageFile.commit(take self) -> Committed {
     after Journal.commit(_, _) returned _ { Journal.apply returned _ }
   }
 
+  // A store in the first format stays that way until one of its pages is written.
+  if @journal is some(drafted) and drafted.has_versions() {
+    @convert()
+    @write_list()
+  }
+
   turn = @turn else panic("only a change is committed")
   edit draft = @journal else panic("a change has a draft")
   if draft.is_empty() { return :applied }
 
   if not turn.still_has(@file) { fail StoreError.replaced }
 
-  draft.write_page(0, page.unversioned, header(@page_count, @stamps))
+  draft.write_page(0, page.unversioned, header(@page_count, @stamps, @list_version))
   draft.commit(turn.folder)
   is_applied = try_to_apply(draft, turn.folder, @file, wait_for_readers) catch io.Error(e) {
     return :left_in_journal("{e}")

@@ -48,7 +48,7 @@ test "a change that's dropped leaves nothing behind" {
 test "a commit that can't be applied is read from the journal, and applied by the next change" {
   create("store")
   change = start_filling('a')
-  Fs.free_bytes = page.size + 100  // There's room for the rest of the journal, and no more.
+  Fs.free_bytes = 2 * page.size + 100  // There's room for the rest of the journal, and no more.
   expect change.commit() is :left_in_journal(_)
   expect fillers() == "a"
 
@@ -123,7 +123,7 @@ test "what isn't a whole store is refused" {
 
 test "a header that counts no pages is damaged" {
   create("store")
-  io.save("store/pages", header(0, unstamped))
+  io.save("store/pages", header(0, unstamped, page.unversioned))
   expect open_to_read("store") fails StoreError.damaged("the header of store/pages counts no pages")
 }
 
@@ -299,7 +299,35 @@ test "a page is only read beside the header of a commit that had it" {
   }
 }
 
-test "a journal that the first version left is still applied" {
+test "a list of several pages grows and moves, and each of its pages has to be the latest" {
+  count = each(versions_per_page - 1, versions_per_page, 2 * versions_per_page)
+  create("store")
+  var file = open_to_change("store")
+  for _ in 1..count { _ = file.add_page() }
+  for number in 1..count {
+    var bytes = List.filled(page.size, u8('a'))
+    file.write_page(u32(number), edit bytes)
+  }
+
+  _ = file.commit()
+  _ = pages_after_filling(u32(count), 'b')
+  earlier = pages_after_filling(u32(count + 1), 'c')
+  writes = Disk.changes_tried
+  later = pages_after_filling(u32(count + 1), 'd')
+  expect Disk.changes_tried - writes < 30
+  expect fillers() == "{"a".repeat(count - 1)}bd"
+
+  for number in count + 1..later.size / page.size {
+    pages = io.open_to_write("store/pages")
+    (start, end) = (number * page.size, (number + 1) * page.size)
+    pages.write_at(start, earlier[start..end])
+    expect fillers_or_damage()
+      == if number == count + 1 { some("{"a".repeat(count - 1)}b?") } else { none }
+    pages.write_at(start, later[start..end])
+  }
+}
+
+test "a journal that has no stamps is still applied" {
   create("store")
   reader = open_to_read("store")
   var change = start_filling('a')
@@ -309,4 +337,26 @@ test "a journal that the first version left is still applied" {
 
   expect fillers() == "a"
   expect start_filling('b').commit() == :applied and fillers() == "bb"
+}
+
+const pages_1: [u8] = embed "../test/golden/format-1-with-journal/pages"
+const journal_1: [u8] = embed "../test/golden/format-1-with-journal/journal"
+
+test "an old journal that's carried over keeps its format until a page is written" {
+  Fs.write_file("store/pages", pages_1)
+  Fs.write_file("store/journal", journal_1)
+  reader = open_to_read("store")
+  was = fillers_of(reader)
+  expect open_to_change("store").commit() is :left_in_journal(_)
+  expect io.read("store/journal") == journal_1
+
+  var change = open_to_change("store"), bytes = page.blank()
+  change.read_page(1, edit bytes)
+  change.write_page(1, edit bytes)
+  expect change.commit() is :left_in_journal(_)
+  expect open_to_read("store").has_versions() and fillers() == was and fillers_of(reader) == was
+
+  _ = take reader
+  expect open_to_change("store").has_versions() and fillers() == was
+  expect io.list_names("store") == ["pages"]
 }

@@ -83,7 +83,7 @@ pub fn Tables.commit(take self) -> Committed {
   @cache.commit()
 }
 
-pub fn Tables.page_count(self) -> Int { @cache.page_count() }
+pub fn Tables.bytes_on_disk(self) -> Int { Int(@cache.file_length()) * page.size }
 
 // Reads every page, and so tests every checksum.
 pub fn Tables.verify_pages(edit self) {
