@@ -37,6 +37,8 @@ None.
 - An append needs spare room for a copy of each page that it changes. If it's committed but can't
   be copied into `pages`, it warns and succeeds. The file `journal` is then part of the store until
   a later append copies it, as it may be after a crash, so a backup takes the whole folder.
+- The append that converts an old store first checks it as `check` does, and reports the damage and
+  commits nothing if that fails. An empty or refused append leaves an old store in its format.
 - A `journal` beside other pages than it was written for, as after restoring a backup over it, is
   reported as damage until it's removed. An append is refused if its pages are replaced meanwhile.
 - A command that's running stays with its store if the folder is moved. The folder may be reached

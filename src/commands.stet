@@ -105,9 +105,14 @@ pub fn Store.append(
   // A backup needs the journal too in that case, so the user is told.
   claim after Tables.commit(_) returned :left_in_journal(_) { Log.line called }
 
-  var grammar = @load(page_file.open_to_change(@folder), found)
+  file = page_file.open_to_change(@folder)
+  is_old = not file.has_versions()
+  var grammar = @load(file, found)
   start = grammar.event_count()
   if at is some(expected) and expected != start { fail NotTheEnd { event_count: start } }
+
+  // Adding events converts an old store, which would vouch for any out-of-date page that's in it.
+  if is_old and input.fill(1) > 0 { audit.verify(edit grammar) }
 
   var appender = Appender(grammar), count = 0
   while lines.next(edit input) is some(name) {

@@ -630,3 +630,20 @@ test "once a store is converted, no page from before that is read" (
     expect_no_mixed_answer(mixture(two, 0, swaps), two)
   })
 }
+
+test "an old store that's already a mixture isn't converted, or added to" with scenarios {
+  with_old_store(() => {
+    _ = output("append s", "")
+    later = saved_pages()
+
+    // The two headers differ only in their stamps, on which no answer depends.
+    for number in 1..later.size / page.size {
+      mixed = with_page_from(later, pages_1, number)
+      if mixed == later { continue }
+
+      write_file("s/pages", mixed)
+      expect reports_damage(run_command("append s", "go\n"))
+      expect saved_pages() == mixed and read_file_bytes("s/journal") is none
+    }
+  })
+}
