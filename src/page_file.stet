@@ -143,11 +143,12 @@ fn open_journal(folder: io.Folder, file: io.File) -> Journal? {
   }
 
   stamps = stamps_in(bytes)
-  if stamps == unstamped { return found }
 
   // A crash may have left the header torn or unreadable, and the journal is what mends that.
   page.read_from(file, 0, 0, page.unversioned, edit bytes) catch _ { return found }
-  if not [stamps.base, stamps.own].has(stamps_in(bytes).own) {
+  has_other_stamp = stamps != unstamped and not [stamps.base, stamps.own].has(stamps_in(bytes).own)
+  is_too_old = bytes.starts_with(second_format) and not found.has_versions()
+  if has_other_stamp or is_too_old {
     fail damaged(
       "{found.name()} was written for other pages. If these were restored from a backup, remove it"
     )

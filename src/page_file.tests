@@ -360,3 +360,28 @@ test "an old journal that's carried over keeps its format until a page is writte
   expect open_to_change("store").has_versions() and fillers() == was
   expect io.list_names("store") == ["pages"]
 }
+
+test "an old journal is refused beside converted pages, whatever its stamps" {
+  var journal = copy journal_1
+  if each(true, false) {
+    // The header was the last page to be drafted.
+    end = journal.size / page.size * page.size
+    journal[end - page.size..end].copy_from(header(9, unstamped, page.unversioned))
+  }
+
+  Fs.write_file("store/pages", pages_1)
+  Fs.write_file("store/journal", journal)
+
+  // The reader makes the conversion carry the journal over, and so keep its stamps.
+  reader = open_to_read("store")
+  var change = open_to_change("store"), bytes = page.blank()
+  change.write_page(1, edit bytes)
+  _ = take reader
+  expect change.commit() == :applied
+
+  converted = io.read("store/pages")
+  io.save("store/journal", journal)
+  expect open_to_read("store") fails StoreError.damaged(_)
+  expect open_to_change("store") fails StoreError.damaged(_)
+  expect io.read("store/pages") == converted
+}
