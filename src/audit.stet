@@ -13,6 +13,8 @@ type Audit {
 }
 
 pub fn verify(edit grammar: Grammar) {
+  claim if succeeds { grammar.only_read_since(old grammar) }
+
   grammar.tables.verify_pages()
   names.verify(edit grammar.tables)
   listed_count = grammar.count_listed()
@@ -34,6 +36,8 @@ pub fn verify(edit grammar: Grammar) {
 }
 
 fn Audit.verify_body(edit self, edit grammar: Grammar, rule: Rule) {
+  claim if succeeds { grammar.only_read_since(old grammar) }
+
   var before = Link.end(rule), link = grammar.first(rule), start = 0, verifier = Verifier()
   while link is :node(node) {
     // This also keeps the walk from going round in a circle, or into another rule.
@@ -56,6 +60,8 @@ fn Audit.verify_body(edit self, edit grammar: Grammar, rule: Rule) {
 }
 
 fn Audit.verify_symbol(edit self, edit grammar: Grammar, symbol: Symbol) {
+  claim if succeeds { grammar.only_read_since(old grammar) }
+
   match symbol {
     :event(event) => if not 1 <= Int(event) <= names.count(edit grammar.tables) {
       fail damaged("event {event} has no name")
@@ -72,6 +78,8 @@ fn Audit.verify_symbol(edit self, edit grammar: Grammar, symbol: Symbol) {
 }
 
 fn Audit.verify_pair(edit self, edit grammar: Grammar, node: Node) {
+  claim if succeeds { grammar.only_read_since(old grammar) }
+
   pair = grammar.pair(node) else {
     if grammar.is_listed(node) { fail damaged("node {node} is listed, but starts no pair") }
     return

@@ -445,6 +445,8 @@ pub fn Grammar.count_listed(edit self) -> Int { pair_index.count_entries(edit @t
 
 // The number of nodes that have been made and aren't free.
 pub fn Grammar.count_nodes(edit self) -> Int {
+  claim if succeeds { @only_read_since(old self) }
+
   var count = Int(@tables.counter(:last_node)), id = @tables.counter(:free_node)
   while id != 0 {
     if count == 0 or not @is_free(Node(id)) or @is_listed(Node(id)) {
@@ -459,6 +461,8 @@ pub fn Grammar.count_nodes(edit self) -> Int {
 
 // The same for rules, apart from the top one.
 pub fn Grammar.count_rules(edit self) -> Int {
+  claim if succeeds { @only_read_since(old self) }
+
   var count = Int(@tables.counter(:last_rule)), id = @tables.counter(:free_rule)
   while id != 0 {
     if count == 0 or @uses(Rule(id)) > 0 { fail damaged("the list of free rules is broken") }

@@ -240,6 +240,8 @@ pub inline fn Index.refile(
 
 // Counts the records in the index, and fails if a chain goes round in a circle or out of the table.
 pub fn Index.count_entries(self, edit tables: Tables) -> Int {
+  claim if succeeds { tables.shadow.only_read_since(old tables.shadow) }
+
   last_id = tables.counter(@last_id)
   if last_id > tables.capacity(@chain.table) { fail damaged("{@chain.table.name} is cut short") }
 

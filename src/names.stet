@@ -178,6 +178,8 @@ fn add_record(
 
 // Fails unless each name leads to its own number.
 pub fn verify(edit tables: Tables) {
+  claim if succeeds { tables.shadow.only_read_since(old tables.shadow) }
+
   last_id = count(edit tables)
   if by_text.count_entries(edit tables) != last_id { fail damaged("a name isn't in the index") }
 

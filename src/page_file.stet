@@ -78,6 +78,12 @@ spec fn PageFile.has_drafted(self, number: page.Number) -> Bool {
   @journal is some(draft) and draft.has(number)
 }
 
+spec fn PageFile.has_drafted_all_of(self, earlier: PageFile) -> Bool {
+  every number: page.Number {
+    if earlier.has_drafted(number) { @has_drafted(number) }
+  }
+}
+
 // The right to change a store. A change that's dropped gives back the room that its draft took.
 unique type Turn {
   folder: io.Folder,
@@ -247,8 +253,12 @@ fn PageFile.read_list(edit self) {
 }
 
 fn PageFile.write_list(edit self) {
+  claim @has_drafted_all_of(old self)
+
   @list_version = page.new_version(@list_version)
   for list_page in @page_count..@length() {
+    invariant @has_drafted_all_of(old self)
+
     var bytes = page.blank()
     (first, end) = @listed_on(list_page)
     for number in first..end { bytes.store_le32((number - first) * 4, @versions[number]) }
@@ -259,12 +269,15 @@ fn PageFile.write_list(edit self) {
 // Rewrites each page that still has no version. Otherwise it couldn't be told from what any earlier
 // commit in the first format had there.
 fn PageFile.convert(edit self) {
+  claim @has_drafted_all_of(old self)
   claim if succeeds {
     every number in 1..@page_count { @versions[number] != page.unversioned }
   }
 
   var bytes = page.blank()
   for number in 1..@page_count {
+    invariant @has_drafted_all_of(old self)
+
     if @versions[number] != page.unversioned { continue }
 
     @read_page(number, edit bytes)
@@ -317,9 +330,7 @@ pub fn PageFile.write_page(edit self, number: page.Number, edit bytes: [u8]) {
     @has_drafted(number) and Journal.write_page(number: number, bytes: bytes) returned _
   }
 
-  claim every other: page.Number {
-    if (old self).has_drafted(other) { @has_drafted(other) }
-  }
+  claim @has_drafted_all_of(old self)
 
   // It's listed with a new version, so the bytes that it had can't be read in its place.
   claim if succeeds {

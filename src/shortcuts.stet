@@ -310,6 +310,8 @@ pub type Verifier { latest: [Place?; lane_count] = [none; lane_count] }
 pub fn Verifier.new() -> Verifier { Verifier {} }
 
 pub fn Verifier.visit(edit self, edit grammar: Grammar, place: Place) {
+  claim if succeeds { grammar.only_read_since(old grammar) }
+
   for lane in 0..height(place.node) {
     if previous_in(edit grammar, lane, place.node) != @latest[lane]?.node {
       fail damaged("node {place.node} has a wrong shortcut")
@@ -321,6 +323,8 @@ pub fn Verifier.visit(edit self, edit grammar: Grammar, place: Place) {
 }
 
 pub fn Verifier.finish(self, edit grammar: Grammar) {
+  claim if succeeds { grammar.only_read_since(old grammar) }
+
   for lane in 0..lane_count { @expect_next(edit grammar, lane, none) }
 }
 
