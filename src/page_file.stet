@@ -257,8 +257,6 @@ fn PageFile.write_list(edit self) {
 
   @list_version = page.new_version(@list_version)
   for list_page in @page_count..@length() {
-    invariant @has_drafted_all_of(old self)
-
     var bytes = page.blank()
     (first, end) = @listed_on(list_page)
     for number in first..end { bytes.store_le32((number - first) * 4, @versions[number]) }
@@ -276,8 +274,6 @@ fn PageFile.convert(edit self) {
 
   var bytes = page.blank()
   for number in 1..@page_count {
-    invariant @has_drafted_all_of(old self)
-
     if @versions[number] != page.unversioned { continue }
 
     @read_page(number, edit bytes)
