@@ -299,6 +299,22 @@ test "a page is only read beside the header of a commit that had it" {
   }
 }
 
+test "an out-of-date page is reported beside a journal, and still once that's applied" {
+  (fork, _) = make_history()[3]
+  reader = open_to_read("store")
+  for _ in 0..each(1, 2) {
+    var change = open_to_change("store"), bytes = List.filled(page.size, u8('d'))
+    change.write_page(1, edit bytes)
+    expect change.commit() is :left_in_journal(_)
+  }
+
+  _ = take reader
+  io.open_to_write("store/pages").write_at(2 * page.size, fork[2 * page.size..3 * page.size])
+  expect fillers_or_damage() == "d?"
+  _ = pages_after_filling(1, 'e')
+  expect fillers_or_damage() == "e?"
+}
+
 test "a list of several pages grows and moves, and each of its pages has to be the latest" {
   count = each(versions_per_page - 1, versions_per_page, 2 * versions_per_page)
   create("store")

@@ -8,7 +8,10 @@ total=$(($(wc -l < events)))
 
 "$PROGRAM" init store
 split -l 2000000 events part-
-for part in part-*; do "$PROGRAM" append store "$part"; done
+for part in part-*; do
+  cp store/pages earlier
+  "$PROGRAM" append store "$part"
+done
 
 "$PROGRAM" check store
 "$PROGRAM" read store | cmp - events
@@ -26,6 +29,28 @@ for from in 0 1234567 $((total - 100000)); do
   "$PROGRAM" read store --from $from --count 100000 | cmp - expected
   "$PROGRAM" count store --from $from --count 100000 > counts
   count_lines < expected | cmp - counts
+done
+
+# Pages from before the last append are put back, one at a time, as if their writes were dropped.
+mkdir mixed
+head -n 100000 events > expected
+for page in $(seq 0 37 $(($(wc -c < earlier) / 4096 - 1))); do
+  cp store/pages mixed/pages
+  dd if=earlier of=mixed/pages bs=4096 skip=$page seek=$page count=1 conv=notrunc 2> /dev/null
+  if cmp -s store/pages mixed/pages; then continue; fi
+
+  code=0
+  "$PROGRAM" check mixed 2> /dev/null || code=$?
+  test $code = 3
+
+  code=0
+  "$PROGRAM" read mixed --count 100000 > found 2> /dev/null || code=$?
+  if [ $code = 0 ]; then
+    cmp found expected
+  else
+    test $code = 3
+    head -c $(($(wc -c < found))) expected | cmp - found
+  fi
 done
 
 # A routine is where the listing says that it first occurs.
