@@ -15,7 +15,7 @@ None.
 6. **I don't wait for years of events to see a few.** No command expands more than it prints.
 7. **A damaged page is reported,** and never read as events. That includes a page from another
    commit, so no command answers from a mixture of two. An append that meets one commits nothing,
-   and one that doesn't leaves it to be reported.
+   and one that doesn't leaves it to be reported. An old store gains that when it's converted.
 8. **A store may be far larger than memory.** No command keeps more pages than `--cache-pages`.
 9. **Every event that an append adds was a whole line of its input.**
 10. **A store that I already have keeps every event,** even if it's killed while being converted.

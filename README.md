@@ -60,9 +60,11 @@ command that meets one stops, having printed only a true beginning of its answer
 reports any mixture of two commits. But where all that a command reads is from one earlier commit,
 as after restoring a backup, nothing can tell, and it may answer as of that commit.
 
-A store from before this protection (`reprise store 1` in its first line) is still read as it was,
-and gains it with its next append of events. That one append rewrites every page, so it needs spare
-room for a copy of the store. The earlier program refuses the store from then on.
+A store from before this protection (`reprise store 1` at the start of `pages`) is still read as it
+was, and gains it with its next append of events. That one append runs `check` and rewrites every
+page, so it takes about as long as `check`, and needs spare room for a copy of the store. A page
+that was already out of date is noticed then only if it contradicts the others, as nearly all do.
+The earlier program refuses a converted store.
 
 The exit code is 0 for success, 1 for a refusal or a disk error that left the events as they were,
 2 for a wrong command line, and 3 for a damaged store. It's 4 if the disk failed at the moment of a
@@ -70,7 +72,7 @@ commit. After that or a kill, `stats` tells whether the events went in. An appen
 commits but can't print its total warns and succeeds.
 
 Ten years of a made-up funicular (test/funicular.awk) are 16 million events, or 151 MB of text. They
-take 4.8 MB, and about 12 seconds to append. Reading at any position then takes a few milliseconds,
+take 4.9 MB, and about 12 seconds to append. Reading at any position then takes a few milliseconds,
 and counting all of it under a tenth of a second. Events that never repeat take 20 bytes each, plus
 about 16 and its text for each new name.
 
@@ -117,7 +119,8 @@ Of such a store, these are proved too.
 
 ### Commits
 - Each event that an append adds was followed by a line feed in its input, and it commits only if no
-  input is left over. That an input of whole lines is accepted is only tested.
+  input is left over. That assumes that what's been read doesn't change meanwhile. That an input of
+  whole lines is accepted is only tested.
 - An append commits at most once, never after an event failed to be read or added, and reports
   success exactly when that commit has succeeded. It warns if the events are still in the journal.
 - An append that takes over an earlier journal drafts every page that it has. That it copies their
@@ -132,9 +135,12 @@ Of such a store, these are proved too.
 
 ### The rest
 - No command's cache holds more pages than `--cache-pages`. That doesn't cover other memory, such as
-  the entry for each rule that `count`, `routines` and `check` keep.
-- A page that's read enters the cache only if its checksum is right. No two records of a table
-  overlap.
+  a few bytes for each page of the store, or the entry for each rule that `count`, `routines`,
+  `check` and a conversion keep.
+- A page that's read enters the cache only if its checksum is right for the version that's listed
+  for it. No page can pass for two versions, and each write gives it another than it had. That the
+  list is saved and read back is only tested.
+- No two records of a table overlap.
 - A stretch is refused exactly when it goes past the end, and is otherwise neither shortened nor
   moved.
 - Of the routines that were found and are long enough, the list has as many as were asked for, or
@@ -144,7 +150,8 @@ Of such a store, these are proved too.
 
 ## What's checked at run time
 Each page's checksum is tested whenever it's read from a file, and covers the version that the
-commit lists for it.
+commit lists for it. Versions are random, so a page from another commit has at most about one chance
+in four billion of passing, as any other damaged page has.
 
 Each commit checks that the store's pages haven't been replaced since the append began, and each
 command that finds a journal checks that it was written for those pages.
@@ -156,6 +163,10 @@ command that finds a journal checks that it was written for those pages.
 - **Whole appends.** Simulations try a kill, a power cut and a failing disk at each file operation,
   including in the middle of a cascade, and run commands at the same time. A script kills real runs.
   Both see that pages really are written before the commit.
+- **No mixture of commits.** Every command is run on generated mixtures of pages and lengths from
+  several commits, including those from before a conversion.
+- **Old stores.** Files that the earlier program wrote are read and converted, with and without a
+  journal, under the same faults as other appends.
 - **Commands side by side.** A slow reader holds an append up for only a few seconds, and goes on
   seeing the commit that it opened. An append stays with its store if that's moved.
 - **The counts of routines.** They're compared with expanding and counting.
