@@ -12,13 +12,18 @@ None.
    middle of a cascade, the store is as it was before the append or as it is after it. If the
    append reported success, it's as it is after.
 5. **The counts are true.** They're what I'd get by expanding the rules and counting.
-6. **I don't wait for years of events to see a few.** No command expands more than it prints.
+6. **I don't wait for years of events to see or find a few.** No command expands more than it prints,
+   apart from the events that `find` compares where two symbols meet, which are fewer than its run
+   has. Its time grows with the rules, the run and what it prints, and not with the events stored.
 7. **A damaged page is reported,** and never read as events. That includes a page from another
    commit, so no command answers from a mixture of two. An append that meets one commits nothing,
    and one that doesn't leaves it to be reported. An old store gains that when it's converted.
 8. **A store may be far larger than memory.** No command keeps more pages than `--cache-pages`.
 9. **Every event that an append adds was a whole line of its input.**
 10. **A store that I already have keeps every event,** even if it's killed while being converted.
+11. **`find` misses no occurrence and invents none.** Its positions and totals are what I'd get by
+    reading the stretch and comparing at every position.
+12. **`find` only reads,** and millions of positions take it no more memory than ten do.
 
 ## Other rules that a user would notice
 - An event is all the bytes before a line feed. A blank line is an event, a carriage return is part
@@ -29,8 +34,13 @@ None.
 - `count` orders ties by name. `routines` orders them by the longer, and then the earlier.
 - In a stretch, a routine counts only where all of it lies inside.
 - A rule's number may change with any append, and is used again once the rule is dissolved.
-- `routines` and `rules` quote a name that's empty, is `...`, starts with `#` or has a space, a
-  quote, a backslash or an ASCII control character, and write the last three as `\xNN`.
+- `routines`, `rules` and `find --context` quote a name that's empty, is `...`, starts with `#` or
+  has a space, a quote, a backslash or an ASCII control character, and write the last three as
+  `\xNN`. The names that `find` is given are never quoted.
+- `find` reads all of a run from standard input before it opens the store, so a slow pipe holds up
+  no append. With an EVENT, it leaves standard input alone.
+- `find` refuses a stretch that goes past the end even if a name is unknown or `--limit` is 0, and
+  refuses `--total` with `--skip` or `--context` even if that's 0.
 - Appends take turns, and one holds its turn until its input ends. Readers see the last commit
   meanwhile. An append waits up to 5 seconds for them to end, and then leaves its commit in the
   journal.
