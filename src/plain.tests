@@ -80,3 +80,15 @@ const a = Item.word("a")
 expect not has_repeated_pair(Map.of_pairs([(0, [a, a, a])]))
 expect has_repeated_pair(Map.of_pairs([(0, [a, a, a, a])]))
 expect has_underused_rule(Map.of_pairs([(0, [Item.rule(1), a]), (1, [a, a])]))
+
+// Returns each position where the run begins, by comparing at every one.
+pub fn positions_of(run: [Text], events: [Text]) -> List<Int> {
+  var positions = List<Int>()
+  for at in 0..events.size {
+    if events[at..].first_items(run.size) == run { positions.push(at) }
+  }
+
+  positions
+}
+
+expect positions_of(["a", "a"], ["a", "a", "a", "b", "a"]) == [0, 1]

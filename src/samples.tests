@@ -2,13 +2,14 @@
 import random
 import ./cache { Cache }
 import ./grammar { Grammar, top }
-import ./names
+import ./names { Event }
 import ./page_file
+import ./pattern { Pattern }
 import ./plain { Bodies, Item }
 import ./sequitur { Appender }
 import ./shortcuts
 import ./stretch { Stretch }
-import ./tables { Tables }
+import ./tables { Tables, max_id }
 
 pub fn new_tables(cache_pages: Int = 64) -> Tables {
   page_file.create("store")
@@ -52,6 +53,24 @@ pub fn stream_of(pieces: [Piece]) -> List<Text> {
 pub fn pick_stretch(size: Size, from: u16, count: u16) -> Stretch {
   start = Int(from) % (size + 1)
   Stretch { from: start, count: Int(count) % (size - start + 1) }
+}
+
+// A run to look for. It's a stretch of the stream, which may be spoiled by one more letter.
+pub data RunChoice { from: u16, count: u16, is_short: Bool, ending: Letter? }
+
+pub fn pick_run(events: [Text], choice: RunChoice) -> List<Text> {
+  count = if choice.is_short { choice.count % 4 } else { choice.count }
+  picked = pick_stretch(events.size, choice.from, count)
+  var run = copy events[picked.from..picked.from + picked.count]
+  if run.is_empty() or choice.ending is not none { run.push((choice.ending else :a).name) }
+  run
+}
+
+// A name that the grammar lacks becomes an event that it lacks.
+pub fn pattern_of(edit grammar: Grammar, run: [Text]) -> Pattern {
+  var events = List<Event>()
+  for name in run { events.push(names.find(edit grammar.tables, name) else Event(max_id)) }
+  Pattern(events)
 }
 
 // Makes up a stream in which long stretches of noise are repeated, so that it has long rules.
