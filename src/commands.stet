@@ -4,13 +4,16 @@ import system
 import ./audit
 import ./cache { Cache, Capacity }
 import ./grammar { Grammar, top }
-import ./lines
+import ./lines { HalfALine }
+import ./matches { Matches, Selection }
 import ./names { Event }
 import ./notation
 import ./page_file { PageFile }
+import ./pattern { Pattern }
 import ./proofs/contents { Contents, empty_store }
 import ./proofs/meaning { ends_in, neighbors }
 import ./routines
+import ./search { Search }
 import ./sequitur { Appender }
 import ./stretch { Stretch }
 import ./tables { Tables }
@@ -213,6 +216,52 @@ pub fn Store.print_count_of(self, range: Range, name: [u8]) {
   wanted = range.within(edit grammar)
   times = tally.count_named(edit grammar, wanted, name)
   io.with_stdout(print => print("{times}\n"))
+}
+
+// Why `find` can't take its input as a run.
+pub table NoRun | reason: Str {
+  empty         | "the input is empty"
+  half_a_line   | "the last line has no line feed"
+}
+
+// Returns the names of a run that has an event on each line.
+pub fn read_run(take input: io.Reader) -> List<List<u8>> {
+  var run = List<List<u8>>()
+  while (lines.next(edit input) catch HalfALine(_) { fail NoRun.half_a_line }) is some(name) {
+    run.push(name)
+  }
+
+  if run.is_empty() { fail NoRun.empty }
+  run
+}
+
+// Returns none if the run has a name that the store doesn't.
+fn look_for(
+  edit grammar: Grammar,
+  run: [List<u8>],
+  stretch: Stretch,
+  selection: Selection,
+) -> Matches? {
+  var events = List<Event>()
+  for name in run { events.push(try names.find(edit grammar.tables, name)) }
+  search = Search(edit grammar, Pattern(events))
+  Matches(edit grammar, search, stretch, selection)
+}
+
+pub fn Store.print_match_count(self, range: Range, run: [List<u8>]) {
+  var grammar = @open_to_read()
+  wanted = range.within(edit grammar)
+  total = look_for(edit grammar, run, wanted, Selection {})?.total() else 0
+  io.with_stdout(print => print("{total}\n"))
+}
+
+pub fn Store.print_matches(self, range: Range, run: [List<u8>], selection: Selection) {
+  var grammar = @open_to_read()
+  wanted = range.within(edit grammar)
+  var matches = look_for(edit grammar, run, wanted, selection) else return
+  io.with_stdout(
+    print => while matches.next(edit grammar) is some(next) { print("{next.position}\n") }
+  )
 }
 
 // Which routines to list, and how many events to show of each.

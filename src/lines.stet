@@ -1,4 +1,4 @@
-// Cuts an append's input into whole lines.
+// Cuts a command's input into whole lines.
 import io
 import system
 

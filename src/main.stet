@@ -3,12 +3,14 @@ import cli
 import io
 import system
 import ./cache { Cache, Capacity }
-import ./commands { Listing, NotTheEnd, Range, Store }
+import ./commands { Listing, NoRun, NotTheEnd, Range, Store }
 import ./failure { StoreError }
 import ./grammar { Grammar }
 import ./journal { Journal }
 import ./lines { HalfALine }
+import ./matches { Amount, Selection }
 import ./page_file { PageFile }
+import ./search
 import ./stretch { PastTheEnd }
 import ./walk { Walk }
 
@@ -27,8 +29,8 @@ claim never uses files except [
   PageFile.commit,
 ]
 
-// Only the two commands that print events go through them one at a time.
-claim never uses Walk.next_event except [Store.print_events, Store.print_routines]
+// Events are gone through one at a time only to print them, or where a search enters a rule.
+claim never uses Walk.next_event except [Store.print_events, Store.print_routines, search.enter]
 
 // Console can't say that output was lost, and sets an exit code of its own when it is.
 claim never uses Console except [cli.read, cli.report, io.with_stdout, io.write_stdout]
@@ -44,6 +46,7 @@ type Command =
   | append(store: cli.File, file: cli.File?, Append)  // commit each line of input as an event
   | read(store: cli.File, Read)                       // print events, one on each line
   | count(store: cli.File, Count)                     // count each kind of event
+  | find(store: cli.File, event: List<Text>, Find)    // print where a run of events occurs
   | routines(store: cli.File, Routines)               // list the commonest routines
   | rules(store: cli.File)                            // print every rule as it's stored
   | stats(store: cli.File)                            // print the store's sizes
@@ -63,6 +66,17 @@ data Count {
   count: Size?,    // how many events, if not all the rest
   event: Text?,    // print just the number of events with this name
 }
+
+data Find {
+  from: Size = 0,  // the first position, counting from 0
+  count: Size?,    // how many events, if not all the rest
+  backward: Bool,  // give the latest first
+  skip: Amount?,   // leave out this many occurrences
+  limit: Amount?,  // print at most this many of the rest
+  total: Bool,     // print just the number of occurrences
+}
+  where not total or (not backward and skip is none and limit is none),
+    "--total can't go with --backward, --skip or --limit"
 
 data Routines {
   from: Size = 0,        // the first position, counting from 0
@@ -93,11 +107,29 @@ fn run(options: Options) {
       options.store(folder).print_counts(Range { from, count })
     :count(folder, Count { from, count, event: some(name) }) =>
       options.store(folder).print_count_of(Range { from, count }, system.raw_name_bytes(name))
+    :find(folder, events, find) => run_find(options.store(folder), events, find)
     :routines(folder, Routines { from, count, top, min_length, show }) =>
       options.store(folder).print_routines(Range { from, count }, Listing { top, min_length, show })
     :rules(folder) => options.store(folder).print_rules()
     :stats(folder) => options.store(folder).print_stats()
     :check(folder) => options.store(folder).check()
+  }
+}
+
+fn run_find(store: Store, events: [Text], find: Find) {
+  // The input is read before the store is opened, so that a slow pipe can't hold an append up.
+  run = if events.is_empty() {
+    commands.read_run(io.stdin())
+  } else {
+    events.map(event => system.raw_name_bytes(event))
+  }
+
+  range = Range { from: find.from, count: find.count }
+  if find.total {
+    store.print_match_count(range, run)
+  } else {
+    selection = Selection { is_backward: find.backward, skip: find.skip else 0, limit: find.limit }
+    store.print_matches(range, run, selection)
   }
 }
 
@@ -129,6 +161,7 @@ fn main() -> u8 {
       PastTheEnd(end) => (:unchanged, "that goes past the end, which is at {end.event_count}")
       NotTheEnd(end) => (:unchanged, "nothing was appended, since the end is at {end.event_count}")
       HalfALine(_) => (:unchanged, "nothing was appended, since the last line has no line feed")
+      NoRun(why) => (:unchanged, "nothing was looked for, since {why.reason}")
     }
 
     return io.report(exit.code, "reprise: {system.unquoted_line(message)}")

@@ -75,6 +75,74 @@ test "routines are listed, and the rules behind them" with scenarios {
   })
 }
 
+const three_days = """
+  new-day\ndoor\nbell\nbell\nbell\ngo
+  new-day\ndoor\nbell\nbell\ngo\nfault 7
+  new-day\ndoor\nbell\nbell
+
+  """
+
+fn with_three_days(scene: fn()) {
+  with_store(() => {
+    expect output("append s", three_days) == "appended 16 events, for a total of 16\n"
+    scene()
+  })
+}
+
+test "a run is found wherever it begins, even where two overlap" with scenarios {
+  with_three_days(() => {
+    expect output("find s bell bell") == "2\n3\n8\n14\n"
+    expect output("find s", "fault 7\nnew-day\n") == "11\n"
+    expect output("find s", three_days) == "0\n"
+    expect output("find s go", "half a li") == "5\n10\n"
+
+    expect output("find s bell bell --from 3 --count 12") == "3\n8\n"
+    expect output("find s bell bell --from 3 --count 12 --total") == "2\n"
+    expect output("find s bell bell --backward --skip 1 --limit 2") == "8\n3\n"
+    expect output("find s bell bell --skip 3 --limit {Int.max_value()}") == "14\n"
+  })
+}
+
+test "finding nothing is no failure, and changes nothing" with scenarios {
+  with_three_days(() => {
+    before = saved_pages()
+    for nowhere in ["go fault", "go go", "bell --from 16", "bell bell --from 2 --count 1"] {
+      expect output("find s {nowhere}") == "" and output("find s {nowhere} --total") == "0\n"
+    }
+
+    expect output("find s", three_days + "bell\n") == ""
+    expect output("find s bell --limit 0") == ""
+    expect output("find s bell --backward --skip {Int.max_value()}") == ""
+    expect saved_pages() == before and read_file_bytes("s/journal") is none
+
+    expect run_command("init t") == CommandResult {}
+    expect output("find t bell") == "" and output("find t bell --total") == "0\n"
+  })
+}
+
+test "find refuses half a line, no run, a stretch past the end and a total in order"
+    with scenarios {
+  with_three_days(() => {
+    expect run_command("find s", "door\nbell")
+      == failure(1, "nothing was looked for, since the last line has no line feed")
+    expect run_command("find s --total", "")
+      == failure(1, "nothing was looked for, since the input is empty")
+
+    for past in ["bell --from 17", "whistle --count 17 --total", "bell --count 17 --limit 0"] {
+      expect run_command("find s {past}") == failure(1, "that goes past the end, which is at 16")
+    }
+
+    for option in ["--backward", "--skip 0", "--limit 9"] {
+      refused = run_command("find s bell --total {option}")
+      expect refused.exit_code == 2 and refused.stdout == ""
+    }
+
+    for option in ["--from", "--count", "--skip", "--limit"] {
+      expect run_command("find s bell {option} -1").exit_code == 2
+    }
+  })
+}
+
 test "stats gives the sizes" with scenarios {
   with_store(() => {
     expect output("stats s") == "events\t0\nkinds\t0\nrules\t0\nsymbols\t0\nbytes\t4096\n"

@@ -69,7 +69,10 @@ pub fn pick_run(events: [Text], choice: RunChoice) -> List<Text> {
 // A name that the grammar lacks becomes an event that it lacks.
 pub fn pattern_of(edit grammar: Grammar, run: [Text]) -> Pattern {
   var events = List<Event>()
-  for name in run { events.push(names.find(edit grammar.tables, name) else Event(max_id)) }
+  for name in run {
+    events.push(names.find(edit grammar.tables, name) else Event(max_id))
+  }
+
   Pattern(events)
 }
 

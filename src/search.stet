@@ -64,7 +64,7 @@ pub fn Search.past(self, edit grammar: Grammar, before: Progress, symbol: Symbol
     :event(event) => before.then(1, @pattern.step(before.matched, event))
     :rule(rule) => {
       summary = @summaries[rule]
-      before.then(summary.length, @enter(edit grammar, before.matched, rule, summary))
+      before.then(summary.length, enter(edit grammar, @pattern, before.matched, rule, summary))
     }
   }
 }
@@ -74,7 +74,13 @@ fn Progress.then(self, length: Size, effect: Effect) -> Progress {
 }
 
 // Returns what a rule does to a search that arrives with this much matched.
-fn Search.enter(self, edit grammar: Grammar, matched: Size, rule: Rule, alone: Progress) -> Effect {
+pub fn enter(
+  edit grammar: Grammar,
+  pattern: Pattern,
+  matched: Size,
+  rule: Rule,
+  alone: Progress,
+) -> Effect {
   if matched == 0 { return Effect { matched: alone.matched, found: alone.found } }
 
   var walk = Walk(edit grammar, rule, Stretch { from: 0, count: alone.length })
@@ -82,7 +88,7 @@ fn Search.enter(self, edit grammar: Grammar, matched: Size, rule: Rule, alone: P
   while progress.matched > progress.length {
     event = walk.next_event(edit grammar)
       else return Effect { matched: progress.matched, found: progress.found }
-    progress = progress.then(1, @pattern.step(progress.matched, event))
+    progress = progress.then(1, pattern.step(progress.matched, event))
   }
 
   Effect { matched: alone.matched, found: progress.found + alone.found }
