@@ -235,32 +235,35 @@ pub fn read_run(take input: io.Reader) -> List<List<u8>> {
   run
 }
 
+// What `find` is asked.
+pub data Query { range: Range, run: List<List<u8>>, marker: List<u8>?, selection: Selection }
+
 // Returns none if the run has a name that the store doesn't.
-fn look_for(
-  edit grammar: Grammar,
-  run: [List<u8>],
-  stretch: Stretch,
-  selection: Selection,
-) -> Matches? {
+fn Query.matches(self, edit grammar: Grammar) -> Matches? {
+  wanted = @range.within(edit grammar)
   var events = List<Event>()
-  for name in run { events.push(try names.find(edit grammar.tables, name)) }
-  search = Search(edit grammar, Pattern(events))
-  Matches(edit grammar, search, stretch, selection)
+  for name in @run { events.push(try names.find(edit grammar.tables, name)) }
+
+  marker = if @marker is some(name) { names.find(edit grammar.tables, name) } else { none }
+  search = Search(edit grammar, Pattern(events), marker)
+  Matches(edit grammar, search, wanted, @selection)
 }
 
-pub fn Store.print_match_count(self, range: Range, run: [List<u8>]) {
+pub fn Store.print_match_count(self, query: Query) {
   var grammar = @open_to_read()
-  wanted = range.within(edit grammar)
-  total = look_for(edit grammar, run, wanted, Selection {})?.total() else 0
+  total = query.matches(edit grammar)?.total() else 0
   io.with_stdout(print => print("{total}\n"))
 }
 
-pub fn Store.print_matches(self, range: Range, run: [List<u8>], selection: Selection) {
+pub fn Store.print_matches(self, query: Query) {
   var grammar = @open_to_read()
-  wanted = range.within(edit grammar)
-  var matches = look_for(edit grammar, run, wanted, selection) else return
+  var matches = query.matches(edit grammar) else return
   io.with_stdout(
-    print => while matches.next(edit grammar) is some(next) { print("{next.position}\n") }
+    print => while matches.next(edit grammar) is some(next) {
+      print("{next.position}")
+      if query.marker is not none { print("\t{next.markers}") }
+      print("\n")
+    }
   )
 }
 

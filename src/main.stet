@@ -3,7 +3,7 @@ import cli
 import io
 import system
 import ./cache { Cache, Capacity }
-import ./commands { Listing, NoRun, NotTheEnd, Range, Store }
+import ./commands { Listing, NoRun, NotTheEnd, Query, Range, Store }
 import ./failure { StoreError }
 import ./grammar { Grammar }
 import ./journal { Journal }
@@ -73,10 +73,11 @@ data Find {
   backward: Bool,  // give the latest first
   skip: Amount?,   // leave out this many occurrences
   limit: Amount?,  // print at most this many of the rest
+  marker: Text?,   // add the number of events with this name up to each position
   total: Bool,     // print just the number of occurrences
 }
-  where not total or (not backward and skip is none and limit is none),
-    "--total can't go with --backward, --skip or --limit"
+  where not total or (not backward and skip is none and limit is none and marker is none),
+    "--total can't go with --backward, --skip, --limit or --marker"
 
 data Routines {
   from: Size = 0,        // the first position, counting from 0
@@ -87,6 +88,7 @@ data Routines {
 }
 
 Count is cli.Cli { event as "--event NAME" }
+Find is cli.Cli { marker as "--marker NAME" }
 Options is cli.Cli { command as "COMMAND" }
 
 fn Options.store(self, folder: cli.File) -> Store {
@@ -124,13 +126,14 @@ fn run_find(store: Store, events: [Text], find: Find) {
     events.map(event => system.raw_name_bytes(event))
   }
 
-  range = Range { from: find.from, count: find.count }
-  if find.total {
-    store.print_match_count(range, run)
-  } else {
-    selection = Selection { is_backward: find.backward, skip: find.skip else 0, limit: find.limit }
-    store.print_matches(range, run, selection)
+  query = Query {
+    range: Range { from: find.from, count: find.count },
+    run,
+    marker: find.marker.map(name => system.raw_name_bytes(name)),
+    selection: Selection { is_backward: find.backward, skip: find.skip else 0, limit: find.limit },
   }
+
+  if find.total { store.print_match_count(query) } else { store.print_matches(query) }
 }
 
 // 2 is for a wrong command line.

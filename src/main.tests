@@ -103,6 +103,16 @@ test "a run is found wherever it begins, even where two overlap" with scenarios 
   })
 }
 
+test "markers are counted from the start of the store up to each position" with scenarios {
+  with_three_days(() => {
+    expect output("find s --backward --skip 1 --limit 1 --marker new-day", "new-day\ndoor\n")
+      == "6\t2\n"
+    expect output("find s go new-day --marker new-day") == "5\t1\n"
+    expect output("find s bell bell --from 3 --marker bell") == "3\t2\n8\t4\n14\t6\n"
+    expect output("find s go --marker whistle") == "5\t0\n10\t0\n"
+  })
+}
+
 test "finding nothing is no failure, and changes nothing" with scenarios {
   with_three_days(() => {
     before = saved_pages()
@@ -132,7 +142,7 @@ test "find refuses half a line, no run, a stretch past the end and a total in or
       expect run_command("find s {past}") == failure(1, "that goes past the end, which is at 16")
     }
 
-    for option in ["--backward", "--skip 0", "--limit 9"] {
+    for option in ["--backward", "--skip 0", "--limit 9", "--marker go"] {
       refused = run_command("find s bell --total {option}")
       expect refused.exit_code == 2 and refused.stdout == ""
     }

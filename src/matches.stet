@@ -7,7 +7,10 @@ import ./grammar { Grammar }
 import ./search { Search }
 import ./stretch { Stretch }
 
-pub data Match { position: Size }
+pub data Match {
+  position: Size,
+  markers: Size,  // from the start of the store, up to and including that position
+}
 
 pub type Amount = Int where it >= 0, "can't be negative"
 
@@ -70,10 +73,15 @@ pub fn Matches.next(edit self, edit grammar: Grammar) -> Match? {
 
 // Returns the occurrences that have these numbers, earliest first.
 fn list(edit grammar: Grammar, search: Search, first: Size, count: Size) -> List<Match> {
+  // The cursor stops at an occurrence's end, so it has passed these markers too.
+  run = search.pattern.run
+  later_markers = run[1..].count(event => event == search.marker)
+
   var cursor = Cursor(edit grammar), found = List<Match>()
   for number in first..first + count {
     cursor.advance(edit grammar, search, :found(number + 1))
-    found.push(Match { position: cursor.progress.length - search.pattern.run.size })
+    end = cursor.progress
+    found.push(Match { position: end.length - run.size, markers: end.markers - later_markers })
   }
 
   found

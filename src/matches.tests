@@ -14,7 +14,7 @@ fn positions(
   selection: Selection,
 ) -> List<Int> {
   pattern = pattern_of(edit grammar, run)
-  search = Search(edit grammar, pattern)
+  search = Search(edit grammar, pattern, marker: none)
   var matches = Matches(edit grammar, search, stretch, selection), found = List<Int>()
   total = matches.total()
   while matches.next(edit grammar) is some(next) { found.push(next.position) }

@@ -12,16 +12,25 @@ import ./stretch { Stretch }
 import ./walk { Walk }
 
 // What a search knows of the events that it has passed.
-pub data Progress { length: Size = 0, matched: Size = 0, found: Size = 0 }
+pub data Progress {
+  length: Size = 0,
+  matched: Size = 0,
+  found: Size = 0,
+  markers: Size = 0,  // how many of the events were the marker
+}
 
-pub type Search { pub readonly pattern: Pattern, summaries: Map<Rule, Progress> = Map() }
+pub type Search {
+  pub readonly pattern: Pattern,
+  pub readonly marker: Event?,
+  summaries: Map<Rule, Progress> = Map(),
+}
 
 // A rule that has been summarized up to `link`.
 type Unfinished { rule: Rule, link: Link, progress: Progress = Progress {} }
 
 // Summarizes every rule, each after those that it uses. It keeps its own stack, as a walk does.
-pub fn Search.new(edit grammar: Grammar, take pattern: Pattern) -> Search {
-  var search = Search { pattern }
+pub fn Search.new(edit grammar: Grammar, take pattern: Pattern, marker: Event?) -> Search {
+  var search = Search { pattern, marker }
   var stack: List<Unfinished> = [Unfinished { rule: top, link: grammar.first(top) }]
   while stack.pop() is some(unfinished) {
     if stack.size > grammar.tables.counter(:last_rule) { fail damaged("a rule contains itself") }
@@ -61,16 +70,23 @@ fn Search.summarize(edit self, edit grammar: Grammar, start: Unfinished) -> (Unf
 // Returns the progress after a symbol, given that before it.
 pub fn Search.past(self, edit grammar: Grammar, before: Progress, symbol: Symbol) -> Progress {
   match symbol {
-    :event(event) => before.then(1, @pattern.step(before.matched, event))
+    :event(event) =>
+      before.then(1, if event == @marker { 1 } else { 0 }, @pattern.step(before.matched, event))
     :rule(rule) => {
       summary = @summaries[rule]
-      before.then(summary.length, enter(edit grammar, @pattern, before.matched, rule, summary))
+      effect = enter(edit grammar, @pattern, before.matched, rule, summary)
+      before.then(summary.length, summary.markers, effect)
     }
   }
 }
 
-fn Progress.then(self, length: Size, effect: Effect) -> Progress {
-  Progress { length: @length + length, matched: effect.matched, found: @found + effect.found }
+fn Progress.then(self, length: Size, markers: Size, effect: Effect) -> Progress {
+  Progress {
+    length: @length + length,
+    matched: effect.matched,
+    found: @found + effect.found,
+    markers: @markers + markers,
+  }
 }
 
 // Returns what a rule does to a search that arrives with this much matched.
@@ -88,7 +104,7 @@ pub fn enter(
   while progress.matched > progress.length {
     event = walk.next_event(edit grammar)
       else return Effect { matched: progress.matched, found: progress.found }
-    progress = progress.then(1, pattern.step(progress.matched, event))
+    progress = progress.then(1, 0, pattern.step(progress.matched, event))
   }
 
   Effect { matched: alone.matched, found: progress.found + alone.found }

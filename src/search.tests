@@ -10,7 +10,7 @@ with Fs, Disk, FileInfo, FileControl = FakeDisk.new()
 
 fn search_for(edit grammar: Grammar, run: [Text]) -> Search {
   pattern = pattern_of(edit grammar, run)
-  Search(edit grammar, pattern)
+  Search(edit grammar, pattern, marker: none)
 }
 
 test "each summary is what expanding and comparing gives" (pieces: List<Piece>, choice: RunChoice) {
