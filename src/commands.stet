@@ -3,9 +3,9 @@ import io
 import system
 import ./audit
 import ./cache { Cache, Capacity }
-import ./grammar { Grammar, top }
+import ./grammar { Grammar, Rule, top }
 import ./lines { HalfALine }
-import ./matches { Matches, Selection }
+import ./matches { Amount, Matches, Selection }
 import ./names { Event }
 import ./notation
 import ./page_file { PageFile }
@@ -255,16 +255,39 @@ pub fn Store.print_match_count(self, query: Query) {
   io.with_stdout(print => print("{total}\n"))
 }
 
-pub fn Store.print_matches(self, query: Query) {
+pub fn Store.print_matches(self, query: Query, context: Amount?) {
   var grammar = @open_to_read()
   var matches = query.matches(edit grammar) else return
   io.with_stdout(
     print => while matches.next(edit grammar) is some(next) {
       print("{next.position}")
       if query.marker is not none { print("\t{next.markers}") }
+      if context is some(count) {
+        occurrence = Stretch { from: next.position, count: query.run.size }
+        for side in [occurrence.before(count), occurrence.after(count, grammar.event_count())] {
+          print("\t")
+          print_labels(edit grammar, top, side, print)
+        }
+      }
+
       print("\n")
     }
   )
+}
+
+// Prints a stretch of a rule's events, with spaces between them.
+pub fn print_labels(
+  edit grammar: Grammar,
+  rule: Rule,
+  stretch: Stretch,
+  print: fn([u8]) fails io.Error,
+) {
+  var walk = Walk(edit grammar, rule, stretch), separator = ""
+  while walk.next_event(edit grammar) is some(event) {
+    print(separator)
+    print(notation.symbol_label(edit grammar, :event(event)))
+    separator = " "
+  }
 }
 
 // Which routines to list, and how many events to show of each.
@@ -278,17 +301,15 @@ pub fn Store.print_routines(self, range: Range, listing: Listing) {
     print("rule\ttimes\tlength\tfirst\tevents\n")
     for routine in routines.commonest(found, listing.min_length, listing.top) {
       print(notation.rule_label(routine.rule))
-      print("\t{routine.times}\t{routine.length}\t{routine.first_at}")
+      print("\t{routine.times}\t{routine.length}\t{routine.first_at}\t")
 
       shown = Stretch { from: 0, count: min(routine.length, listing.show) }
-      var walk = Walk(edit grammar, routine.rule, shown), separator = "\t"
-      while walk.next_event(edit grammar) is some(event) {
-        print(separator)
-        print(notation.symbol_label(edit grammar, :event(event)))
-        separator = " "
+      print_labels(edit grammar, routine.rule, shown, print)
+      if shown.count < routine.length {
+        if shown.count > 0 { print(" ") }
+        print(notation.ellipsis)
       }
 
-      if shown.count < routine.length { print(separator + notation.ellipsis) }
       print("\n")
     }
   })

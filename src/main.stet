@@ -30,7 +30,7 @@ claim never uses files except [
 ]
 
 // Events are gone through one at a time only to print them, or where a search enters a rule.
-claim never uses Walk.next_event except [Store.print_events, Store.print_routines, search.enter]
+claim never uses Walk.next_event except [Store.print_events, commands.print_labels, search.enter]
 
 // Console can't say that output was lost, and sets an exit code of its own when it is.
 claim never uses Console except [cli.read, cli.report, io.with_stdout, io.write_stdout]
@@ -68,16 +68,18 @@ data Count {
 }
 
 data Find {
-  from: Size = 0,  // the first position, counting from 0
-  count: Size?,    // how many events, if not all the rest
-  backward: Bool,  // give the latest first
-  skip: Amount?,   // leave out this many occurrences
-  limit: Amount?,  // print at most this many of the rest
-  marker: Text?,   // add the number of events with this name up to each position
-  total: Bool,     // print just the number of occurrences
+  from: Size = 0,    // the first position, counting from 0
+  count: Size?,      // how many events, if not all the rest
+  backward: Bool,    // give the latest first
+  skip: Amount?,     // leave out this many occurrences
+  limit: Amount?,    // print at most this many of the rest
+  marker: Text?,     // add the number of events with this name up to each position
+  context: Amount?,  // add this many events before each occurrence, and after it
+  total: Bool,       // print just the number of occurrences
 }
-  where not total or (not backward and skip is none and limit is none and marker is none),
-    "--total can't go with --backward, --skip, --limit or --marker"
+  where not total
+      or (not backward and skip is none and limit is none and marker is none and context is none),
+    "--total can't go with --backward, --skip, --limit, --marker or --context"
 
 data Routines {
   from: Size = 0,        // the first position, counting from 0
@@ -133,7 +135,7 @@ fn run_find(store: Store, events: [Text], find: Find) {
     selection: Selection { is_backward: find.backward, skip: find.skip else 0, limit: find.limit },
   }
 
-  if find.total { store.print_match_count(query) } else { store.print_matches(query) }
+  if find.total { store.print_match_count(query) } else { store.print_matches(query, find.context) }
 }
 
 // 2 is for a wrong command line.

@@ -8,8 +8,10 @@ import server/scenarios {
 }
 import ./grammar { Grammar }
 import ./page
-import ./plain { expect_grammar_of, parse_rules }
-import ./samples { Piece, appended, double, new_tables, pick_stretch, stream_of }
+import ./plain { expect_grammar_of, parse_rules, positions_of }
+import ./samples {
+  Letter, Piece, RunChoice, appended, double, new_tables, pick_run, pick_stretch, stream_of,
+}
 
 const trip = "door-close\nbell\nbrake-off\nbrake-on\ndoor-open\n"
 
@@ -71,6 +73,7 @@ test "routines are listed, and the rules behind them" with scenarios {
     expect output("routines s --top 1") == heading + short
     expect output("routines s --min-length 3") == heading + long
     expect output("routines s --min-length 3 --show 2") == "{heading}#3\t2\t4\t0\ta b ...\n"
+    expect output("routines s --min-length 3 --show 0") == "{heading}#3\t2\t4\t0\t...\n"
     expect output("routines s --from 2 --count 7") == "{heading}#1\t2\t2\t4\tb c\n"
   })
 }
@@ -113,6 +116,15 @@ test "markers are counted from the start of the store up to each position" with 
   })
 }
 
+test "the context is quoted, may be outside the stretch, and ends with the store" with scenarios {
+  with_three_days(() => {
+    expect output("find s door bell bell --from 1 --marker new-day --context 2")
+      == "1\t1\tnew-day\tbell go\n7\t2\tgo new-day\tgo \"fault 7\"\n13\t3\t\"fault 7\" new-day\t\n"
+    expect output("find s go --context 0") == "5\t\t\n10\t\t\n"
+    expect output("find s --context {Int.max_value()}", three_days) == "0\t\t\n"
+  })
+}
+
 test "finding nothing is no failure, and changes nothing" with scenarios {
   with_three_days(() => {
     before = saved_pages()
@@ -142,12 +154,12 @@ test "find refuses half a line, no run, a stretch past the end and a total in or
       expect run_command("find s {past}") == failure(1, "that goes past the end, which is at 16")
     }
 
-    for option in ["--backward", "--skip 0", "--limit 9", "--marker go"] {
+    for option in ["--backward", "--skip 0", "--limit 9", "--marker go", "--context 0"] {
       refused = run_command("find s bell --total {option}")
       expect refused.exit_code == 2 and refused.stdout == ""
     }
 
-    for option in ["--from", "--count", "--skip", "--limit"] {
+    for option in ["--from", "--count", "--skip", "--limit", "--context"] {
       expect run_command("find s bell {option} -1").exit_code == 2
     }
   })
@@ -364,6 +376,69 @@ test "the commands agree with a plain list" (
     expect output("read s") == as_lines(events)
     expect output("read s {range}") == as_lines(wanted)
     expect output("count s {range} --event b") == "{wanted.count(event => event == "b")}\n"
+  })
+}
+
+// Options for `find`, with numbers that are small enough to matter.
+type Few = Int where 0 <= it <= 6
+type FindOptions { is_backward: Bool, skip: Few?, limit: Few?, marker: Letter?, context: Few? }
+
+fn FindOptions.text(self) -> Text {
+  var text = if @is_backward { "--backward" } else { "" }
+  if @skip is some(skip) { text.add(" --skip {skip}") }
+  if @limit is some(limit) { text.add(" --limit {limit}") }
+  if @marker is some(marker) { text.add(" --marker {marker.name}") }
+  if @context is some(context) { text.add(" --context {context}") }
+  text
+}
+
+fn FindOptions.plain_answer(self, events: [Text], run: [Text], positions: [Int]) -> Text {
+  var answer = ""
+  for index, at in if @is_backward { positions.reversed() } else { copy positions } {
+    rank = index - (@skip else 0)
+    if rank < 0 or rank >= (@limit else positions.size) { continue }
+
+    answer.add("{at}")
+    if @marker is some(marker) {
+      answer.add("\t{events[..at + 1].count(event => event == marker.name)}")
+    }
+
+    if @context is some(context) {
+      answer.add("\t{events[..at].last_items(context).join(" ")}")
+      answer.add("\t{events[at + run.size..].first_items(context).join(" ")}")
+    }
+
+    answer.add("\n")
+  }
+
+  answer
+}
+
+test "find agrees with a plain list, whatever its options" (
+  first: List<Piece>,
+  rest: List<Piece>,
+  choice: RunChoice,
+  from: u16,
+  count: u16,
+  options: FindOptions,
+) with scenarios {
+  events = stream_of(first + rest)
+  cut = stream_of(first).size
+  run = pick_run(events, choice)
+  with_store(() => {
+    _ = output("append s", as_lines(events[..cut]))
+    _ = output("append s", as_lines(events[cut..]))
+    for picked in [
+      pick_stretch(events.size, from, count),
+      pick_stretch(events.size, 0, u16(events.size)),
+    ] {
+      find = "find s --from {picked.from} --count {picked.count}"
+      inside = events[picked.from..picked.from + picked.count]
+      positions = positions_of(run, inside).map(at => picked.from + at)
+      expect output("{find} --total {run.join(" ")}") == "{positions.size}\n"
+      expect output("{find} {options.text()}", as_lines(run))
+        == options.plain_answer(events, run, positions)
+    }
   })
 }
 

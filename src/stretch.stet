@@ -24,6 +24,22 @@ pub fn within(event_count: Size, from: Size, count: Size?) -> Stretch {
   Stretch { from, count: count else (event_count - from) }
 }
 
+// Returns the events just before this stretch: this many, or as many as there are.
+pub fn Stretch.before(self, count: Int) -> Stretch {
+  require count >= 0
+
+  size = min(count, @from)
+  Stretch { from: @from - size, count: size }
+}
+
+// The same for those just after it.
+pub fn Stretch.after(self, count: Int, event_count: Size) -> Stretch {
+  require count >= 0, @from + @count <= event_count
+
+  end = @from + @count
+  Stretch { from: end, count: min(count, event_count - end) }
+}
+
 expect within(5, 2, none) == Stretch { from: 2, count: 3 }
 expect within(5, 5, 0) == Stretch { from: 5, count: 0 }
 expect within(5, 2, 4) fails PastTheEnd { event_count: 5 }
