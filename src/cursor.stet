@@ -1,13 +1,16 @@
 // Takes a search forward from the start of the store, and opens only the rules that it has to stop
 // in.
 import ./failure { damaged }
-import ./grammar { Grammar, Link, top }
+import ./grammar { Grammar, Link, Rule, top }
 import ./search { Progress, Search }
 
 pub type Cursor {
   pub readonly progress: Progress = Progress {},
-  resume_at: List<Link>,  // where to go on in each rule that's open, with the innermost last
+  open: List<Open>,  // with the innermost last
 }
+
+// A rule that the cursor is in, the progress at its start, and where to go on in it.
+type Open { rule: Rule, entered: Progress, resume_at: Link }
 
 // Where to stop: after this many events, or at the end of this many occurrences.
 pub type Goal = length(Size) | found(Size)
@@ -19,21 +22,64 @@ fn Goal.is_met_by(self, progress: Progress) -> Bool {
   }
 }
 
-pub fn Cursor.new(edit grammar: Grammar) -> Cursor { Cursor { resume_at: [grammar.first(top)] } }
+pub fn Cursor.new(edit grammar: Grammar) -> Cursor {
+  Cursor { open: [Open { rule: top, entered: Progress {}, resume_at: grammar.first(top) }] }
+}
 
 // Stops just after the event that meets the goal.
 pub fn Cursor.advance(edit self, edit grammar: Grammar, search: Search, goal: Goal) {
   while not goal.is_met_by(@progress) {
-    link = @resume_at.pop() else fail damaged("a rule is shorter than its record says")
-    :node(node) = link else continue
-    @resume_at.push(grammar.next(node))
-
-    symbol = grammar.symbol(node)
-    after = search.past(edit grammar, @progress, symbol)
-    if symbol is :rule(inner) and goal.is_met_by(after) {
-      @resume_at.push(grammar.first(inner))
-    } else {
-      @progress = after
+    var open = @open.pop() else fail damaged("a rule is shorter than its record says")
+    open.skip_ahead(edit grammar, search, goal, edit @progress)
+    inner = open.scan(edit grammar, search, goal, edit @progress)
+    if goal.is_met_by(@progress) or inner is not none { @open.push(open) }
+    if inner is some(rule) {
+      @open.push(Open { rule, entered: @progress, resume_at: grammar.first(rule) })
     }
   }
+}
+
+// Goes to the rule's last checkpoint before the goal, if that's ahead. Without this, a long rule
+// would be read again for each time that it occurs.
+fn Open.skip_ahead(
+  edit self,
+  edit grammar: Grammar,
+  search: Search,
+  goal: Goal,
+  edit progress: Progress,
+) {
+  checkpoints = search.checkpoints.get(@rule) else return
+  var low = 0, high = checkpoints.size
+  while low < high {
+    middle = (low + high) / 2
+    there = search.into(edit grammar, @entered, @rule, checkpoints[middle].progress)
+    if goal.is_met_by(there) {
+      high = middle
+    } else {
+      low = middle + 1
+      if there.length > progress.length {
+        (progress, @resume_at) = (there, checkpoints[middle].link)
+      }
+    }
+  }
+}
+
+// Passes symbols until the goal is met or the rule ends. If the goal is met inside another rule, it
+// leaves the progress at that one's start, and returns it.
+fn Open.scan(
+  edit self,
+  edit grammar: Grammar,
+  search: Search,
+  goal: Goal,
+  edit progress: Progress,
+) -> Rule? {
+  while @resume_at is :node(node) and not goal.is_met_by(progress) {
+    @resume_at = grammar.next(node)
+    symbol = grammar.symbol(node)
+    after = search.past(edit grammar, progress, symbol)
+    if symbol is :rule(inner) and goal.is_met_by(after) { return inner }
+    progress = after
+  }
+
+  none
 }

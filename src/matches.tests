@@ -1,8 +1,8 @@
 import system { FakeDisk }
 import ./plain { positions_of }
 import ./samples {
-  Piece, RunChoice, appended, double, letters, new_tables, pattern_of, pick_run, pick_stretch,
-  stream_of,
+  Piece, RunChoice, appended, double, letters, long_stream, new_tables, pattern_of, pick_run,
+  pick_stretch, stream_of,
 }
 
 with Fs, Disk, FileInfo, FileControl = FakeDisk.new()
@@ -50,6 +50,22 @@ test "the positions are what reading and comparing gives" (
     for selection in [generated, Selection {}, Selection { is_backward: true, skip: 1, limit: 3 }] {
       expect positions(edit grammar, run, stretch, selection)
         == plain_positions(events, run, stretch, selection)
+    }
+  }
+}
+
+// The run may begin before a long rule, or go over several of its checkpoints.
+test "the same goes for long rules" {
+  events = long_stream(u64(each(0..4)), 6000)
+  var grammar = appended(Grammar { tables: new_tables() }, events)
+  for from in 0..5000 by 499 {
+    for size in [1, 3, 700] {
+      run = events[from..from + size]
+      stretch = Stretch { from: from / 2, count: events.size - from }
+      for selection in [Selection {}, Selection { is_backward: true, skip: 1 }] {
+        expect positions(edit grammar, run, stretch, selection)
+          == plain_positions(events, run, stretch, selection)
+      }
     }
   }
 }

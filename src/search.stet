@@ -4,6 +4,8 @@
 // that arrives with part of the run matched may also find occurrences that began earlier. So it
 // goes through the rule's first events, until all that it has matched lies inside the rule. That
 // takes fewer events than the run has, and from there on the summary is right for it too.
+//
+// A long rule also has a checkpoint now and then, which is a summary of the rule up to there.
 import ./failure { damaged }
 import ./grammar { Grammar, Link, Rule, Symbol, top }
 import ./names { Event }
@@ -23,10 +25,17 @@ pub type Search {
   pub readonly pattern: Pattern,
   pub readonly marker: Event?,
   summaries: Map<Rule, Progress> = Map(),
+  pub readonly checkpoints: Map<Rule, List<Checkpoint>> = Map(),  // earliest first
 }
 
+// What a search of a rule alone knows when it comes to `link`.
+pub data Checkpoint { link: Link, progress: Progress }
+
+// This is about a page of them, so checkpoints take about 1% of the room that the store does.
+const nodes_per_checkpoint = 256
+
 // A rule that has been summarized up to `link`.
-type Unfinished { rule: Rule, link: Link, progress: Progress = Progress {} }
+type Unfinished { rule: Rule, link: Link, progress: Progress = Progress {}, node_count: Size = 0 }
 
 // Summarizes every rule, each after those that it uses. It keeps its own stack, as a walk does.
 pub fn Search.new(edit grammar: Grammar, take pattern: Pattern, marker: Event?) -> Search {
@@ -48,15 +57,19 @@ pub fn Search.new(edit grammar: Grammar, take pattern: Pattern, marker: Event?) 
 fn Search.summarize(edit self, edit grammar: Grammar, start: Unfinished) -> (Unfinished, Rule)? {
   rule = start.rule
   length = grammar.length(:rule(rule))
-  var link = start.link, progress = start.progress
+  var link = start.link, progress = start.progress, node_count = start.node_count
   while link is :node(node) and progress.length < length {
     symbol = grammar.symbol(node)
     if symbol is :rule(inner) and not @summaries.has(inner) {
-      return (Unfinished { rule, link, progress }, inner)
+      return (Unfinished { rule, link, progress, node_count }, inner)
     }
 
     progress = @past(edit grammar, progress, symbol)
     link = grammar.next(node)
+    node_count += 1
+    if node_count % nodes_per_checkpoint == 0 {
+      @checkpoints.get_or_insert(rule, []).push(Checkpoint { link, progress })
+    }
   }
 
   if link is :node(_) or progress.length != length {
@@ -72,12 +85,20 @@ pub fn Search.past(self, edit grammar: Grammar, before: Progress, symbol: Symbol
   match symbol {
     :event(event) =>
       before.then(1, if event == @marker { 1 } else { 0 }, @pattern.step(before.matched, event))
-    :rule(rule) => {
-      summary = @summaries[rule]
-      effect = enter(edit grammar, @pattern, before.matched, rule, summary)
-      before.then(summary.length, summary.markers, effect)
-    }
+    :rule(rule) => @into(edit grammar, before, rule, @summaries[rule])
   }
+}
+
+// The same for as much of a rule as `alone` is a summary of.
+pub fn Search.into(
+  self,
+  edit grammar: Grammar,
+  before: Progress,
+  rule: Rule,
+  alone: Progress,
+) -> Progress {
+  effect = enter(edit grammar, @pattern, before.matched, rule, alone)
+  before.then(alone.length, alone.markers, effect)
 }
 
 fn Progress.then(self, length: Size, markers: Size, effect: Effect) -> Progress {
@@ -89,7 +110,7 @@ fn Progress.then(self, length: Size, markers: Size, effect: Effect) -> Progress 
   }
 }
 
-// Returns what a rule does to a search that arrives with this much matched.
+// Returns what that much of a rule does to a search that arrives with this much matched.
 pub fn enter(
   edit grammar: Grammar,
   pattern: Pattern,
