@@ -55,3 +55,9 @@ test "a long rule isn't read again for each position in it" {
   expect disk_reads_per_match(["e10000"]) < 30
   expect disk_reads_per_match(["e9999", "e10000"]) < 30
 }
+
+test "a long run isn't compared again for each position" {
+  store_long_days(20_000)
+  overnight = List.filled_by(3000, i => "e{(19_990 + i) % 20_000}")
+  expect disk_reads_per_match(overnight) < 30
+}

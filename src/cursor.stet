@@ -27,11 +27,11 @@ pub fn Cursor.new(edit grammar: Grammar) -> Cursor {
 }
 
 // Stops just after the event that meets the goal.
-pub fn Cursor.advance(edit self, edit grammar: Grammar, search: Search, goal: Goal) {
+pub fn Cursor.advance(edit self, edit grammar: Grammar, edit search: Search, goal: Goal) {
   while not goal.is_met_by(@progress) {
     var open = @open.pop() else fail damaged("a rule is shorter than its record says")
-    open.skip_ahead(edit grammar, search, goal, edit @progress)
-    inner = open.scan(edit grammar, search, goal, edit @progress)
+    open.skip_ahead(edit grammar, edit search, goal, edit @progress)
+    inner = open.scan(edit grammar, edit search, goal, edit @progress)
     if goal.is_met_by(@progress) or inner is not none { @open.push(open) }
     if inner is some(rule) {
       @open.push(Open { rule, entered: @progress, resume_at: grammar.first(rule) })
@@ -44,22 +44,20 @@ pub fn Cursor.advance(edit self, edit grammar: Grammar, search: Search, goal: Go
 fn Open.skip_ahead(
   edit self,
   edit grammar: Grammar,
-  search: Search,
+  edit search: Search,
   goal: Goal,
   edit progress: Progress,
 ) {
-  checkpoints = search.checkpoints.get(@rule) else return
-  var low = 0, high = checkpoints.size
+  var low = 0, high = search.checkpoints.get(@rule)?.size else 0
   while low < high {
     middle = (low + high) / 2
-    there = search.into(edit grammar, @entered, @rule, checkpoints[middle].progress)
+    checkpoint = search.checkpoints[@rule][middle]
+    there = search.into(edit grammar, @entered, @rule, checkpoint.progress)
     if goal.is_met_by(there) {
       high = middle
     } else {
       low = middle + 1
-      if there.length > progress.length {
-        (progress, @resume_at) = (there, checkpoints[middle].link)
-      }
+      if there.length > progress.length { (progress, @resume_at) = (there, checkpoint.link) }
     }
   }
 }
@@ -69,7 +67,7 @@ fn Open.skip_ahead(
 fn Open.scan(
   edit self,
   edit grammar: Grammar,
-  search: Search,
+  edit search: Search,
   goal: Goal,
   edit progress: Progress,
 ) -> Rule? {

@@ -40,9 +40,9 @@ pub fn Matches.new(
   // Whatever ends within this many events of the stretch's start began before it.
   lead = min(search.pattern.run.size - 1, stretch.count)
   var cursor = Cursor(edit grammar)
-  cursor.advance(edit grammar, search, :length(stretch.from + lead))
+  cursor.advance(edit grammar, edit search, :length(stretch.from + lead))
   start = cursor.progress.found
-  cursor.advance(edit grammar, search, :length(stretch.from + stretch.count))
+  cursor.advance(edit grammar, edit search, :length(stretch.from + stretch.count))
   end = cursor.progress.found
 
   skip = min(selection.skip, end - start)
@@ -59,9 +59,9 @@ pub fn Matches.next(edit self, edit grammar: Grammar) -> Match? {
   if @batch.is_empty() and @count > 0 {
     size = min(@count, batch_size)
     if @is_backward {
-      @batch = list(edit grammar, @search, @first + @count - size, size)
+      @batch = list(edit grammar, edit @search, @first + @count - size, size)
     } else {
-      @batch = list(edit grammar, @search, @first, size).reversed()
+      @batch = list(edit grammar, edit @search, @first, size).reversed()
       @first += size
     }
 
@@ -72,16 +72,16 @@ pub fn Matches.next(edit self, edit grammar: Grammar) -> Match? {
 }
 
 // Returns the occurrences that have these numbers, earliest first.
-fn list(edit grammar: Grammar, search: Search, first: Size, count: Size) -> List<Match> {
+fn list(edit grammar: Grammar, edit search: Search, first: Size, count: Size) -> List<Match> {
   // The cursor stops at an occurrence's end, so it has passed these markers too.
-  run = search.pattern.run
-  later_markers = run[1..].count(event => event == search.marker)
+  size = search.pattern.run.size
+  later_markers = search.pattern.run[1..].count(event => event == search.marker)
 
   var cursor = Cursor(edit grammar), found = List<Match>()
   for number in first..first + count {
-    cursor.advance(edit grammar, search, :found(number + 1))
+    cursor.advance(edit grammar, edit search, :found(number + 1))
     end = cursor.progress
-    found.push(Match { position: end.length - run.size, markers: end.markers - later_markers })
+    found.push(Match { position: end.length - size, markers: end.markers - later_markers })
   }
 
   found

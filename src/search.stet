@@ -26,6 +26,10 @@ pub type Search {
   pub readonly marker: Event?,
   summaries: Map<Rule, Progress> = Map(),
   pub readonly checkpoints: Map<Rule, List<Checkpoint>> = Map(),  // earliest first
+
+  // Recent results of `enter`, by how much was matched, the rule and how much of it was passed.
+  // Without them, a long run would be compared afresh for each position that's printed.
+  effects: Map<(Size, Rule, Size), Effect> = Map(),
 }
 
 // What a search of a rule alone knows when it comes to `link`.
@@ -33,6 +37,8 @@ pub data Checkpoint { link: Link, progress: Progress }
 
 // This is about a page of them, so checkpoints take about 1% of the room that the store does.
 const nodes_per_checkpoint = 256
+
+const max_effects = 16_384
 
 // A rule that has been summarized up to `link`.
 type Unfinished { rule: Rule, link: Link, progress: Progress = Progress {}, node_count: Size = 0 }
@@ -81,7 +87,7 @@ fn Search.summarize(edit self, edit grammar: Grammar, start: Unfinished) -> (Unf
 }
 
 // Returns the progress after a symbol, given that before it.
-pub fn Search.past(self, edit grammar: Grammar, before: Progress, symbol: Symbol) -> Progress {
+pub fn Search.past(edit self, edit grammar: Grammar, before: Progress, symbol: Symbol) -> Progress {
   match symbol {
     :event(event) =>
       before.then(1, if event == @marker { 1 } else { 0 }, @pattern.step(before.matched, event))
@@ -91,13 +97,27 @@ pub fn Search.past(self, edit grammar: Grammar, before: Progress, symbol: Symbol
 
 // The same for as much of a rule as `alone` is a summary of.
 pub fn Search.into(
-  self,
+  edit self,
   edit grammar: Grammar,
   before: Progress,
   rule: Rule,
   alone: Progress,
 ) -> Progress {
-  effect = enter(edit grammar, @pattern, before.matched, rule, alone)
+  if before.matched == 0 {
+    return before.then(alone.length, alone.markers, Effect {
+      matched: alone.matched,
+      found: alone.found,
+    })
+  }
+
+  key = (before.matched, rule, alone.length)
+  effect = @effects.get(key) else {
+    worked_out = enter(edit grammar, @pattern, before.matched, rule, alone)
+    if @effects.size == max_effects { @effects.clear() }
+    @effects[key] = worked_out
+    worked_out
+  }
+
   before.then(alone.length, alone.markers, effect)
 }
 
@@ -118,8 +138,6 @@ pub fn enter(
   rule: Rule,
   alone: Progress,
 ) -> Effect {
-  if matched == 0 { return Effect { matched: alone.matched, found: alone.found } }
-
   var walk = Walk(edit grammar, rule, Stretch { from: 0, count: alone.length })
   var progress = Progress { matched }
   while progress.matched > progress.length {
