@@ -189,6 +189,11 @@ test "a damaged page is reported, and never read as events" with scenarios {
       // Reading doesn't need the indexes.
       printed = run_command("read s")
       expect printed == reported or printed == CommandResult { stdout: trip + trip }
+
+      expect is_true_to(
+        run_command("find s bell --context 1"),
+        "1\tdoor-close\tbrake-off\n6\tdoor-close\tbrake-off\n",
+      )
     }
   })
 }
@@ -239,7 +244,15 @@ test "a page that an append failed to write is reported, and never read as event
 }
 
 const queries: List<Text> = [
-  "read s", "count s", "count s --event a", "routines s", "rules s", "stats s", "check s",
+  "read s",
+  "count s",
+  "count s --event a",
+  "routines s",
+  "rules s",
+  "stats s",
+  "check s",
+  "find s a b --marker c --context 2",
+  "find s a --total",
 ]
 
 // A store's pages after some commit, and what each of the queries printed then.
@@ -305,6 +318,8 @@ test "every byte of a line is kept" with scenarios {
   with_store(() => {
     _ = output("append s", odd + odd)
     expect output("read s") == odd + odd
+    expect output("find s", odd) == "0\n5\n" and output("find s", "\n") == "1\n6\n"
+    expect output("find s", "a\r\n") == "" and output("find s", "\u{feff}a\n") == ""
   })
 }
 
@@ -473,6 +488,13 @@ test "no command expands more than it prints" with scenarios {
     expect output("routines s --min-length {total / 2} --show 2")
       .ends_with("\t2\t{total / 2}\t0\tdoor-close bell ...\n")
 
+    expect output("find s door-open door-close --total") == "{trips - 1}\n"
+    expect output("find s --total --from 1", trip.repeat(1000)) == "{trips - 1000}\n"
+    expect output("find s bell bell") == "" and output("find s", trip.repeat(1000) + "bell\n") == ""
+    expect output("find s bell --skip 9000000000 --limit 2") == "45000000001\n45000000006\n"
+    expect output("find s door-open --backward --limit 1 --marker bell --context 1")
+      == "{total - 1}\t{trips}\tbrake-on\t\n"
+
     expect output("append s trip") == "appended 5 events, for a total of {total + 5}\n"
     expect output("read s --from {total - 5}") == trip + trip
   })
@@ -505,6 +527,19 @@ test "each refusal has its message and exit code" with scenarios {
 
     write_file("s/pages", "Chapter one, in which a funicular is built")
     expect run_command("read s") == failure(3, "that isn't a store that this version can read")
+  })
+}
+
+test "a find that's waiting for its run holds up no append" with scenarios {
+  with_store(() => {
+    process = start_command("find s")
+    process.type_text("bell\n")
+    wait(1s)
+    _ = output("append s trip")
+    expect read_file_bytes("s/journal") is none
+
+    process.close_input()
+    expect process.wait_for_exit(1m) == 0 and process.stdout() == "1\n"
   })
 }
 
@@ -577,6 +612,7 @@ table Concurrent | arguments: Str {
   append         | "append s trip"
   append_once    | "append s --at 5 trip"
   read           | "read s"
+  find           | "find s bell --marker door-open --context 9"
   check          | "check s"
 }
 
@@ -726,6 +762,8 @@ test "an old store and its journal are read, and converted only by adding events
   with_old_store(() => {
     expect output("read s") == events_1 and output("check s") == "ok\n"
     expect output("stats s").ends_with("bytes\t{pages_1.size}\n")
+    expect output("find s bell brake --marker go --context 1") == "1\t0\tdoor\tgo\n4\t1\tgo\tstop\n"
+    expect saved_pages() == pages_1 and read_file_bytes("s/journal") == journal_1
 
     expect output("append s", "") == "appended 0 events, for a total of 7\n"
     expect run_command("append s", "door\ndoor-cl").exit_code == 1

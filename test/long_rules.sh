@@ -16,3 +16,7 @@ done
 
 cat noise noise > expected
 "$PROGRAM" read store | cmp - expected
+
+grep -nx 77 expected | awk -F : '{ print $1 - 1 }' > positions
+"$PROGRAM" --cache-pages 64 find store 77 | cmp - positions
+"$PROGRAM" read store --from 999000 --count 5000 | "$PROGRAM" find store | grep -qx 999000

@@ -7,6 +7,12 @@ printf 'door\nbell\n\377 not UTF-8\r\ndoor\nbell\n' > events
 "$PROGRAM" append store events
 "$PROGRAM" read store | cmp - events
 
+# A name is only bytes to find, and never a file or, after --, an option.
+test "$("$PROGRAM" find store bell "$(printf '\377 not UTF-8\r')" --marker "$(printf '\377')")" = "$(printf '1\t0')"
+for name in '' / .. - --total "$(printf 'door\nbell')"; do
+  test "$("$PROGRAM" find store --total -- "$name")" = 0
+done
+
 # A store can be fed from itself.
 "$PROGRAM" read store | "$PROGRAM" append store
 cat events events > twice
@@ -24,3 +30,7 @@ for command in read count 'count --event bell' routines rules stats check; do
   "$PROGRAM" $command store > /dev/full 2> /dev/null || code=$?
   test $code = 1
 done
+
+code=0
+"$PROGRAM" find store bell > /dev/full 2> /dev/null || code=$?
+test $code = 1

@@ -18,3 +18,15 @@ seq 100000 > numbers
 { cat numbers; echo bell; tail -n +2 numbers; } > expected
 "$PROGRAM" read store | cmp - expected
 "$PROGRAM" check store
+
+# A search that's stuck part way goes on with the commit that it opened.
+yes bell | head -n 100000 > bells
+"$PROGRAM" init bells-store
+"$PROGRAM" append bells-store bells
+"$PROGRAM" --cache-pages 1 find bells-store bell bell | {
+  read -r first
+  timeout 40 "$PROGRAM" append bells-store bells > /dev/null
+  echo "$first"
+  cat
+} > found
+seq 0 99998 | cmp - found
