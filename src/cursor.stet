@@ -52,7 +52,13 @@ fn Open.skip_ahead(
   while low < high {
     middle = (low + high) / 2
     checkpoint = search.checkpoints[@rule][middle]
-    there = search.into(edit grammar, @entered, @rule, checkpoint.progress)
+    there = search.into(
+      edit grammar,
+      @entered,
+      @rule,
+      checkpoint.progress,
+      proof_only(grammar.meaning.body(top)),
+    )
     if goal.is_met_by(there) {
       high = middle
     } else {
@@ -74,7 +80,7 @@ fn Open.scan(
   while @resume_at is :node(node) and not goal.is_met_by(progress) {
     @resume_at = grammar.next(node)
     symbol = grammar.symbol(node)
-    after = search.past(edit grammar, progress, symbol)
+    after = search.past(edit grammar, progress, symbol, proof_only(grammar.meaning.body(top)))
     if symbol is :rule(inner) and goal.is_met_by(after) { return inner }
     progress = after
   }

@@ -6,10 +6,18 @@
 // takes fewer events than the run has, and from there on the summary is right for it too.
 //
 // A long rule also has a checkpoint now and then, which is a summary of the rule up to there.
+part proofs/search
+
 import ./failure { damaged }
-import ./grammar { Grammar, Link, Rule, Symbol, top }
+import ./grammar { Grammar, Link, Node, Rule, Symbol, top }
 import ./names { Event }
 import ./pattern { Effect, Pattern }
+import ./proofs/graph { Graph }
+import ./proofs/matching {
+  a_beginning_matches_itself, a_search_catches_up, effects_add_up, matched_by, occurs_at,
+  only_the_match_matters, times_in,
+}
+import ./proofs/meaning { Meaning, ends_in, neighbors }
 import ./stretch { Stretch }
 import ./walk { Walk }
 
@@ -45,12 +53,29 @@ type Unfinished { rule: Rule, link: Link, progress: Progress = Progress {}, node
 
 // Summarizes every rule, each after those that it uses. It keeps its own stack, as a walk does.
 pub fn Search.new(edit grammar: Grammar, take pattern: Pattern, marker: Event?) -> Search {
+  spec graph = (old grammar).graph
+  spec meaning = (old grammar).meaning
+  spec target = Target { run: (old pattern).run, marker }
+  claim if succeeds {
+    grammar.only_read_since(old grammar) and identical(result.target(), target)
+  }
+
+  claim if succeeds and grammar.is_whole() { result.is_in(grammar) }
+
+  proof if grammar.is_whole() { a_rule_is_entered(top, target, graph, meaning) }
   var search = Search { pattern, marker }
   var stack: List<Unfinished> = [Unfinished { rule: top, link: grammar.first(top) }]
   while stack.pop() is some(unfinished) {
+    invariant grammar.only_read_since(old grammar) and identical(search.target(), target)
+    invariant if grammar.is_whole() {
+      search.is_right(graph, meaning)
+        and every entry in stack { entry.is_right(target, graph, meaning) }
+    }
+
     if stack.size > grammar.tables.counter(:last_rule) { fail damaged("a rule contains itself") }
 
     if search.summarize(edit grammar, unfinished) is some((waiting, inner)) {
+      proof if grammar.is_whole() { a_rule_is_entered(inner, target, graph, meaning) }
       stack.push(waiting)
       stack.push(Unfinished { rule: inner, link: grammar.first(inner) })
     }
@@ -61,17 +86,45 @@ pub fn Search.new(edit grammar: Grammar, take pattern: Pattern, marker: Event?) 
 
 // Finishes a summary, or else returns how far it got, and the rule that it has to wait for.
 fn Search.summarize(edit self, edit grammar: Grammar, start: Unfinished) -> (Unfinished, Rule)? {
+  spec graph = (old grammar).graph
+  spec meaning = (old grammar).meaning
+  spec target = (old self).target()
+  spec was_right = (old self).is_right(graph, meaning) and start.is_right(target, graph, meaning)
+  claim if succeeds {
+    grammar.only_read_since(old grammar) and identical(@target(), target)
+  }
+
+  claim if succeeds and grammar.is_whole() and was_right { @is_right(graph, meaning) }
+  claim if succeeds and grammar.is_whole() and was_right and result is some((waiting, inner)) {
+    waiting.is_right(target, graph, meaning) and graph.rules.has(inner)
+  }
+
   rule = start.rule
   length = grammar.length(:rule(rule))
   var link = start.link, progress = start.progress, node_count = start.node_count
   while link is :node(node) and progress.length < length {
+    invariant grammar.only_read_since(old grammar) and identical(@target(), target)
+    invariant if grammar.is_whole() and was_right {
+      @is_right(graph, meaning)
+        and Checkpoint { link, progress }.is_in(rule, target, graph, meaning)
+    }
+
+    proof if grammar.is_whole() and was_right {
+      a_node_is_passed(node, progress.length, rule, graph, meaning)
+    }
+
     symbol = grammar.symbol(node)
     if symbol is :rule(inner) and not @summaries.has(inner) {
       return (Unfinished { rule, link, progress, node_count }, inner)
     }
 
-    progress = @past(edit grammar, progress, symbol)
+    progress = @past(edit grammar, progress, symbol, proof_only(meaning.body(rule)))
     link = grammar.next(node)
+    prove if grammar.is_whole() and was_right {
+      @is_right(graph, meaning)
+        and Checkpoint { link, progress }.is_in(rule, target, graph, meaning)
+    }
+
     node_count += 1
     if node_count % nodes_per_checkpoint == 0 {
       @checkpoints.get_or_insert(rule, []).push(Checkpoint { link, progress })
@@ -87,11 +140,38 @@ fn Search.summarize(edit self, edit grammar: Grammar, start: Unfinished) -> (Unf
 }
 
 // Returns the progress after a symbol, given that before it.
-pub fn Search.past(edit self, edit grammar: Grammar, before: Progress, symbol: Symbol) -> Progress {
+pub fn Search.past(
+  edit self,
+  edit grammar: Grammar,
+  before: Progress,
+  symbol: Symbol,
+  events: ProofOnly<[Event]>,
+) -> Progress {
+  spec graph = (old grammar).graph
+  spec meaning = (old grammar).meaning
+  spec part = meaning.of(symbol)
+  spec was_right = (old self).is_right(graph, meaning)
+    and graph.has_symbol(symbol)
+    and before.is_of((old self).target(), events)
+    and occurs_at(events, part, before.length)
+  claim if succeeds { grammar.only_read_since(old grammar) and @is_still(old self) }
+  claim if succeeds and grammar.is_whole() and was_right {
+    @is_right(graph, meaning)
+      and result.is_of(@target(), events)
+      and result.length == before.length + part.size
+  }
+
   match symbol {
-    :event(event) =>
-      before.then(1, if event == @marker { 1 } else { 0 }, @pattern.step(before.matched, event))
-    :rule(rule) => @into(edit grammar, before, rule, @summaries[rule])
+    :event(event) => {
+      effect = @pattern.step(before.matched, event)
+      after = before.then(1, if event == @marker { 1 } else { 0 }, effect)
+      proof if was_right {
+        progress_adds_up(@target(), events, before, part, effect, after)
+      }
+
+      after
+    }
+    :rule(rule) => @into(edit grammar, before, rule, @summaries[rule], events)
   }
 }
 
@@ -102,23 +182,63 @@ pub fn Search.into(
   before: Progress,
   rule: Rule,
   alone: Progress,
+  events: ProofOnly<[Event]>,
 ) -> Progress {
-  if before.matched == 0 {
-    return before.then(alone.length, alone.markers, Effect {
-      matched: alone.matched,
-      found: alone.found,
-    })
+  spec graph = (old grammar).graph
+  spec meaning = (old grammar).meaning
+  spec body = meaning.body(rule)
+  spec part = body[..min(alone.length, body.size)]
+  spec was_right = (old self).is_right(graph, meaning)
+    and alone.is_of((old self).target(), body)
+    and before.is_of((old self).target(), events)
+    and occurs_at(events, body, before.length)
+  claim if succeeds { grammar.only_read_since(old grammar) and @is_still(old self) }
+  claim if succeeds { result.length == before.length + alone.length }
+  claim if succeeds and grammar.has_whole_rule(rule) and was_right {
+    @is_right(graph, meaning) and result.is_of(@target(), events)
   }
 
-  key = (before.matched, rule, alone.length)
-  effect = @effects.get(key) else {
-    worked_out = enter(edit grammar, @pattern, before.matched, rule, alone)
-    if @effects.size == max_effects { @effects.clear() }
-    @effects[key] = worked_out
-    worked_out
+  prove if was_right {
+    occurs_at(events, part, before.length)
+      and before.matched < @pattern.run.size
+      and alone.markers == @target().markers_in(part)
   }
 
-  before.then(alone.length, alone.markers, effect)
+  effect = @effect_of(edit grammar, before.matched, rule, alone)
+  after = before.then(alone.length, alone.markers, effect)
+  proof if grammar.has_whole_rule(rule) and was_right {
+    progress_adds_up(@target(), events, before, part, effect, after)
+  }
+
+  after
+}
+
+fn Search.effect_of(
+  edit self,
+  edit grammar: Grammar,
+  matched: Size,
+  rule: Rule,
+  alone: Progress,
+) -> Effect {
+  spec body = (old grammar).meaning.body(rule)
+  spec was_right = (old self).is_right((old grammar).graph, (old grammar).meaning)
+    and alone.is_of((old self).target(), body)
+  claim if succeeds { grammar.only_read_since(old grammar) and @is_still(old self) }
+  claim if succeeds and grammar.has_whole_rule(rule) and was_right and matched < @pattern.run.size {
+    @is_in(grammar)
+      and alone.length <= body.size
+      and result.is_of(@pattern.run, matched, body[..alone.length])
+  }
+
+  if matched == 0 { return Effect { matched: alone.matched, found: alone.found } }
+
+  key = (matched, rule, alone.length)
+  if @effects.get(key) is some(known) { return known }
+
+  effect = enter(edit grammar, @pattern, matched, rule, alone, proof_only(@target()))
+  if @effects.size == max_effects { @effects.clear() }
+  @effects[key] = effect
+  effect
 }
 
 fn Progress.then(self, length: Size, markers: Size, effect: Effect) -> Progress {
@@ -137,14 +257,45 @@ pub fn enter(
   matched: Size,
   rule: Rule,
   alone: Progress,
+  target: ProofOnly<Target>,
 ) -> Effect {
-  var walk = Walk(edit grammar, rule, Stretch { from: 0, count: alone.length })
-  var progress = Progress { matched }
-  while progress.matched > progress.length {
-    event = walk.next_event(edit grammar)
-      else return Effect { matched: progress.matched, found: progress.found }
-    progress = progress.then(1, 0, pattern.step(progress.matched, event))
+  spec run = pattern.run
+  spec body = (old grammar).meaning.body(rule)
+  spec part = body[..min(alone.length, body.size)]
+  spec was_right = target.run == run and alone.is_of(target, body) and matched < run.size
+  claim if succeeds { grammar.only_read_since(old grammar) }
+  claim if succeeds and grammar.has_whole_rule(rule) and was_right {
+    result.is_of(run, matched, part)
   }
 
-  Effect { matched: alone.matched, found: progress.found + alone.found }
+  // However long the rule is, fewer of its events are looked at than the run has.
+  claim if matched < run.size { Walk.next_event.calls.size < run.size }
+
+  proof if matched < run.size { a_beginning_matches_itself(run, matched) }
+  var walk = Walk(edit grammar, rule, Stretch { from: 0, count: alone.length })
+  var so_far = Effect { matched, found: 0 }, passed: Size = 0
+  while so_far.matched > passed {
+    invariant grammar.only_read_since(old grammar) and Walk.next_event.calls.size == passed
+    invariant if matched < run.size { so_far.matched < run.size and passed < run.size }
+    invariant if grammar.has_whole_rule(rule) and was_right {
+      walk.is_in(grammar)
+        and ends_in(part, passed, walk.ahead(grammar.meaning))
+        and so_far.is_of(run, matched, part[..passed])
+    }
+
+    event = walk.next_event(edit grammar) else return so_far
+    proof if grammar.has_whole_rule(rule) and was_right {
+      effects_add_up(run, matched, part, passed)
+    }
+
+    step = pattern.step(so_far.matched, event)
+    so_far = Effect { matched: step.matched, found: so_far.found + step.found }
+    passed += 1
+  }
+
+  proof if grammar.has_whole_rule(rule) and was_right {
+    a_search_catches_up(run, matched, part, passed)
+  }
+
+  Effect { matched: alone.matched, found: so_far.found + alone.found }
 }
