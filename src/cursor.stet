@@ -6,7 +6,7 @@ import ./failure { damaged }
 import ./grammar { Grammar, Link, Rule, top }
 import ./names { Event }
 import ./proofs/graph { Graph }
-import ./proofs/matching { ends_like, occurs_at, one_more_event }
+import ./proofs/matching { occurs_at, one_more_step }
 import ./proofs/meaning { Meaning }
 import ./search { Progress, Search, Target, a_node_is_passed, a_rule_is_entered, is_at }
 

@@ -60,8 +60,5 @@ proof fn one_event_cannot_overshoot(
   require not goal.is_met_by(before)
   claim goal.is_not_behind(after, target.run, events)
 
-  one_more_event(events[..before.length], events[before.length], target.run)
-  prove events[..after.length] == events[..before.length] + [events[before.length]]
-  prove ends_like(events[..after.length], target.run, target.run.size)
-    == occurs_at(events, target.run, after.length - target.run.size)
+  one_more_step(events, target.run, before.length)
 }

@@ -165,3 +165,13 @@ pub proof fn a_beginning_matches_itself<T: Exact>(run: [T], matched: Int) {
 
   prove ends_like(run[..matched], run, matched)
 }
+
+pub proof fn one_more_step<T: Exact>(events: [T], run: [T], at: Int) {
+  require 0 <= at < events.size
+  claim times_in(events[..at + 1], run)
+    == times_in(events[..at], run) + if occurs_at(events, run, at + 1 - run.size) { 1 } else { 0 }
+
+  one_more_event(events[..at], events[at], run)
+  prove events[..at + 1] == events[..at] + [events[at]]
+  prove ends_like(events[..at + 1], run, run.size) == occurs_at(events, run, at + 1 - run.size)
+}
