@@ -1,19 +1,22 @@
 // What each command does with a store, and what it prints.
+part proofs/query
+
 import io
 import system
 import ./audit
 import ./cache { Cache, Capacity }
 import ./grammar { Grammar, Rule, top }
 import ./lines { HalfALine }
-import ./matches { Amount, Matches, Selection }
-import ./names { Event }
+import ./matches { Amount, Match, Matches, Selection, starts }
+import ./names { Catalog, Event }
 import ./notation
 import ./page_file { PageFile }
 import ./pattern { Pattern }
 import ./proofs/contents { Contents, empty_store }
+import ./proofs/matching { occurs_at }
 import ./proofs/meaning { ends_in, neighbors }
 import ./routines
-import ./search { Search }
+import ./search { Search, Target }
 import ./sequitur { Appender }
 import ./stretch { Stretch }
 import ./tables { Tables }
@@ -240,39 +243,126 @@ pub data Query { range: Range, run: List<List<u8>>, marker: List<u8>?, selection
 
 // Returns none if the run has a name that the store doesn't.
 fn Query.matches(self, edit grammar: Grammar) -> Matches? {
+  spec contents = (old grammar).contents()
+  claim if succeeds { grammar.only_read_since(old grammar) }
+  claim if succeeds and grammar.is_whole() {
+    match result {
+      some(matches) => matches.is_right(contents.graph, contents.meaning)
+        and matches.ahead(contents.events()) == @positions(contents.lines())
+        and @counts_like(matches.target(), contents)
+      none => @positions(contents.lines()) == []
+    }
+  }
+
   wanted = @range.within(edit grammar)
   var events = List<Event>()
-  for name in @run { events.push(try names.find(edit grammar.tables, name)) }
+  for at, name in @run {
+    invariant grammar.only_read_since(old grammar) and events.size == at
+    invariant if grammar.is_whole() { are_named(events, @run, contents.catalog) }
 
-  marker = if @marker is some(name) { names.find(edit grammar.tables, name) } else { none }
+    event = names.find(edit grammar.tables, name, grammar.catalog) else {
+      proof if grammar.is_whole() { an_unknown_name_never_occurs(contents, @run, at) }
+      return none
+    }
+
+    events.push(event)
+  }
+
+  marker = if @marker is some(name) {
+    names.find(edit grammar.tables, name, grammar.catalog)
+  } else {
+    none
+  }
+
+  proof if grammar.is_whole() {
+    names_occur_as_their_events(
+      contents,
+      events,
+      @run,
+      wanted.from,
+      wanted.from + wanted.count - events.size + 1,
+    )
+    a_marker_counts_as_its_event(self, Target { run: events, marker }, contents)
+  }
+
   search = Search(edit grammar, Pattern(events), marker)
   Matches(edit grammar, search, wanted, @selection)
 }
 
+fn Query.total(self, edit grammar: Grammar) -> Size {
+  claim if succeeds { grammar.only_read_since(old grammar) }
+  claim if succeeds and grammar.is_whole() {
+    result == @positions((old grammar).contents().lines()).size
+  }
+
+  matches = @matches(edit grammar) else return 0
+  matches.total()
+}
+
 pub fn Store.print_match_count(self, query: Query) {
+  claim never uses page_file.open_to_change
+
   var grammar = @open_to_read()
-  total = query.matches(edit grammar)?.total() else 0
+  total = query.total(edit grammar)
   io.with_stdout(print => print("{total}\n"))
 }
 
 pub fn Store.print_matches(self, query: Query, context: Amount?) {
-  var grammar = @open_to_read()
-  var matches = query.matches(edit grammar) else return
-  io.with_stdout(
-    print => while matches.next(edit grammar) is some(next) {
-      print("{next.position}")
-      if query.marker is not none { print("\t{next.markers}") }
-      if context is some(count) {
-        occurrence = Stretch { from: next.position, count: query.run.size }
-        for side in [occurrence.before(count), occurrence.after(count, grammar.event_count())] {
-          print("\t")
-          print_labels(edit grammar, top, side, print)
-        }
-      }
+  claim never uses page_file.open_to_change
 
-      print("\n")
+  var grammar = @open_to_read()
+  io.with_stdout(print => query.print_all(edit grammar, context, print))
+}
+
+// If the tables read back what they were given, this prints each position in turn, and no other.
+fn Query.print_all(self, edit grammar: Grammar, context: Amount?, print: fn([u8]) fails io.Error) {
+  spec contents = (old grammar).contents()
+  spec stored = contents.lines()
+  spec positions = @positions(stored)
+  claim if succeeds { grammar.only_read_since(old grammar) }
+  claim if succeeds and grammar.is_whole() { Query.print_match.calls.size == positions.size }
+  claim before Query.print_match(_, reading, found, _, _) {
+    if reading.is_faithful() and contents.is_whole() {
+      positions.get(Query.print_match.calls.size) == Int(found.position)
+        and found.position < stored.size
+        and found.markers == @markers_in(stored[..found.position + 1])
     }
-  )
+  }
+
+  var matches = @matches(edit grammar) else return
+  while matches.next(edit grammar) is some(found) {
+    invariant grammar.only_read_since(old grammar)
+    invariant if grammar.is_whole() {
+      matches.is_right(contents.graph, contents.meaning)
+        and @counts_like(matches.target(), contents)
+        and Query.print_match.calls.size <= positions.size
+        and positions[Query.print_match.calls.size..] == matches.ahead(contents.events())
+    }
+
+    @print_match(edit grammar, found, context, print)
+  }
+}
+
+fn Query.print_match(
+  self,
+  edit grammar: Grammar,
+  found: Match,
+  context: Amount?,
+  print: fn([u8]) fails io.Error,
+) {
+  claim if succeeds { grammar.only_read_since(old grammar) }
+
+  print("{found.position}")
+  if @marker is not none { print("\t{found.markers}") }
+  if context is some(count) {
+    occurrence = Stretch { from: found.position, count: @run.size }
+    for side in [occurrence.before(count), occurrence.after(count, grammar.event_count())] {
+      print("\t")
+      print_labels(edit grammar, top, side, print)
+    }
+  }
+
+  print("\n")
 }
 
 // Prints a stretch of a rule's events, with spaces between them.
@@ -282,6 +372,8 @@ pub fn print_labels(
   stretch: Stretch,
   print: fn([u8]) fails io.Error,
 ) {
+  claim if succeeds { grammar.only_read_since(old grammar) }
+
   var walk = Walk(edit grammar, rule, stretch), separator = ""
   while walk.next_event(edit grammar) is some(event) {
     print(separator)
