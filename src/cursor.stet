@@ -37,8 +37,6 @@ pub fn Cursor.new(edit grammar: Grammar) -> Cursor {
     if succeeds and grammar.is_whole() and target.run.size > 0 {
       result.is_right(target, grammar.graph, grammar.meaning)
     }
-  } by {
-    a_rule_is_entered(top, target, grammar.graph, grammar.meaning)
   }
 
   Cursor { open: [Open { rule: top, entered: Progress {}, resume_at: grammar.first(top) }] }
@@ -111,19 +109,8 @@ fn Open.skip_ahead(
 
   var low = 0, high = search.checkpoints.get(@rule)?.size else 0
   while low < high {
-    invariant grammar.only_read_since(old grammar) and search.is_still(old search)
-    invariant progress == old progress or not goal.is_met_by(progress)
-    invariant if grammar.is_whole() and was_right {
-      search.is_right(graph, meaning)
-        and @is_at(progress.length, target, graph, meaning)
-        and progress.is_of(target, meaning.body(top))
-    }
-
     middle = (low + high) / 2
     checkpoint = search.checkpoints[@rule][middle]
-    prove if grammar.is_whole() and was_right {
-      checkpoint.is_in(@rule, target, graph, meaning) and graph.rules.has(@rule)
-    }
 
     there = search.into(
       edit grammar,

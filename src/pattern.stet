@@ -30,8 +30,6 @@ pub fn Pattern.new(take run: List<Event>) -> Pattern {
     proof {
       endings_nest(run[..at], run, overlap)
       the_overlap_grows(run, at)
-      prove is_fallback(run, overlap, fallbacks[overlap])
-      prove is_fallback(run, at, if run[overlap] == run[at] { fallbacks[overlap] } else { overlap })
     }
 
     // It's no use falling back to wait for the same event. Leaving those out keeps a step short,
@@ -61,10 +59,7 @@ fn extend(run: [Event], fallbacks: [Size], matched: Size, event: Event) -> Size 
         }
     }
 
-    proof if matched < fallbacks.size <= run.size {
-      endings_nest(run[..matched], run, kept)
-      prove is_fallback(run, kept, fallbacks[kept])
-    }
+    proof if matched < fallbacks.size <= run.size { endings_nest(run[..matched], run, kept) }
 
     if kept == 0 { return 0 }
     kept = fallbacks[kept]
@@ -76,9 +71,7 @@ fn extend(run: [Event], fallbacks: [Size], matched: Size, event: Event) -> Size 
 pub fn Pattern.step(self, matched: Size, event: Event) -> Effect {
   claim if matched < @run.size { result.is_of(@run, matched, [event]) }
 
-  proof if matched < @run.size { one_more_event(@run[..matched], event, @run) }
   extended = extend(@run, @fallbacks, matched, event)
-  proof if matched < @run.size and extended == @run.size { prove @run[..matched] + [event] == @run }
   if extended == @run.size { return Effect { matched: @overlap, found: 1 } }
   Effect { matched: extended, found: 0 }
 }

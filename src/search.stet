@@ -120,10 +120,6 @@ fn Search.summarize(edit self, edit grammar: Grammar, start: Unfinished) -> (Unf
 
     progress = @past(edit grammar, progress, symbol, proof_only(meaning.body(rule)))
     link = grammar.next(node)
-    prove if grammar.is_whole() and was_right {
-      @is_right(graph, meaning)
-        and Checkpoint { link, progress }.is_in(rule, target, graph, meaning)
-    }
 
     node_count += 1
     if node_count % nodes_per_checkpoint == 0 {
@@ -198,12 +194,6 @@ pub fn Search.into(
     @is_right(graph, meaning) and result.is_of(@target(), events)
   }
 
-  prove if was_right {
-    occurs_at(events, part, before.length)
-      and before.matched < @pattern.run.size
-      and alone.markers == @target().markers_in(part)
-  }
-
   effect = @effect_of(edit grammar, before.matched, rule, alone)
   after = before.then(alone.length, alone.markers, effect)
   proof if grammar.has_whole_rule(rule) and was_right {
@@ -275,7 +265,6 @@ pub fn enter(
   var walk = Walk(edit grammar, rule, Stretch { from: 0, count: alone.length })
   var so_far = Effect { matched, found: 0 }, passed: Size = 0
   while so_far.matched > passed {
-    invariant grammar.only_read_since(old grammar) and Walk.next_event.calls.size == passed
     invariant if matched < run.size { so_far.matched < run.size and passed < run.size }
     invariant if grammar.has_whole_rule(rule) and was_right {
       walk.is_in(grammar)

@@ -59,6 +59,4 @@ proof fn one_event_cannot_overshoot(
     after.length == before.length + 1
   require not goal.is_met_by(before)
   claim goal.is_not_behind(after, target.run, events)
-
-  one_more_step(events, target.run, before.length)
 }

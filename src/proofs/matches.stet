@@ -52,41 +52,18 @@ proof fn starts_split(events: [Event], run: [Event], from: Int, middle: Int, to:
   prove range_list(from, to) == range_list(from, middle) + range_list(middle, to)
 }
 
-proof fn one_more_start(events: [Event], run: [Event], at: Int) {
-  claim if at < 0 {
-    starts(events, run, 0, at + 1) == [] and starts(events, run, 0, at) == []
-  }
-
-  claim starts(events, run, 0, at + 1)
-    == starts(events, run, 0, at) + if occurs_at(events, run, at) { [at] } else { [] }
-
-  if at >= 0 { prove range_list(0, at + 1) == range_list(0, at) + [at] }
-}
-
 // The occurrences that have ended are the first ones.
 proof fn found_counts_the_starts(events: [Event], run: [Event], end: Int) {
   require run.size > 0, 0 <= end <= events.size
   claim times_in(events[..end], run) == starts(events, run, 0, end - run.size + 1).size
   claim starts(events, run, 0, end - run.size + 1).is_prefix_of(numbered(events, run))
 
-  prove every at in 0..events.size {
-    times_in(events[..at + 1], run) - times_in(events[..at], run)
-      == starts(events, run, 0, at + 1 - run.size + 1).size
-        - starts(events, run, 0, at - run.size + 1).size
-  } by {
-    one_more_step(events, run, at)
-    one_more_start(events, run, at - run.size + 1)
-  }
-
-  one_more_start(events, run, -run.size)
   prove every at in 0..=events.size {
     times_in(events[..at], run) == starts(events, run, 0, at - run.size + 1).size
   }
 
   if end >= run.size {
     starts_split(events, run, 0, end - run.size + 1, events.size)
-  } else {
-    one_more_start(events, run, end - run.size)
   }
 }
 
@@ -117,6 +94,4 @@ proof fn an_end_gives_a_match(target: Target, events: [Event], end: Progress) {
       == end.markers - target.markers_in(target.run[1..])
 
   found_counts_the_starts(events, target.run, end.length)
-  one_more_start(events, target.run, position)
-  prove events[..end.length] == events[..position + 1] + target.run[1..]
 }

@@ -59,10 +59,6 @@ pub proof fn endings_nest<T: Exact>(events: [T], run: [T], outer: Int) {
   claim every size: Int {
     ends_like(run[..outer], run, size) == (size <= outer and ends_like(events, run, size))
   }
-
-  prove events == events[..events.size - outer] + run[..outer]
-
-  only_the_end_matters(events[..events.size - outer], run[..outer], run)
 }
 
 // What ends like the run after more events did so before them too.
@@ -77,8 +73,6 @@ proof fn no_ending_reaches_the_start<T: Exact>(start: [T], kept: [T], more: [T],
     ends_like(start + kept + more, run, size) == ends_like(kept + more, run, size)
   }
 
-  only_the_end_matters(start, kept + more, run)
-  prove start + kept + more == start + (kept + more)
   prove every size in 0..run.size + more.size {
     if size >= more.size and ends_like(start + kept + more, run, size) {
       size <= kept.size + more.size
@@ -96,6 +90,8 @@ pub proof fn the_start_is_forgotten<T: Exact>(start: [T], kept: [T], more: [T], 
     == times_in(kept + more, run) - times_in(kept, run)
 
   no_ending_reaches_the_start(start, kept, more, run)
+
+  // Each further event ends an occurrence in both, or in neither.
   prove every at in 0..more.size {
     times_in(start + kept + more[..at + 1], run) - times_in(start + kept + more[..at], run)
       == times_in(kept + more[..at + 1], run) - times_in(kept + more[..at], run)
@@ -103,13 +99,8 @@ pub proof fn the_start_is_forgotten<T: Exact>(start: [T], kept: [T], more: [T], 
     no_ending_reaches_the_start(start, kept, more[..at + 1], run)
     one_more_event(start + kept + more[..at], more[at], run)
     one_more_event(kept + more[..at], more[at], run)
-    prove start + kept + more[..at + 1] == start + kept + more[..at] + [more[at]]
-    prove kept + more[..at + 1] == kept + more[..at] + [more[at]]
   }
 
-  prove start + kept + more[..0] == start + kept
-    and kept + more[..0] == kept
-    and more[..more.size] == more
   prove every at in 0..=more.size {
     times_in(start + kept + more[..at], run) - times_in(start + kept, run)
       == times_in(kept + more[..at], run) - times_in(kept, run)
@@ -142,8 +133,6 @@ pub proof fn a_search_catches_up<T: Exact>(run: [T], matched: Int, part: [T], pa
     == times_in(run[..matched] + part[..passed], run) + times_in(part, run)
 
   the_start_is_forgotten(run[..matched], part[..passed], part[passed..], run)
-  prove part[..passed] + part[passed..] == part
-  prove run[..matched] + part[..passed] + part[passed..] == run[..matched] + part
 }
 
 pub proof fn effects_add_up<T: Exact>(run: [T], matched: Int, part: [T], passed: Int) {
@@ -156,22 +145,15 @@ pub proof fn effects_add_up<T: Exact>(run: [T], matched: Int, part: [T], passed:
     == times_in(seen, run) + times_in(next, run)
 
   only_the_match_matters(seen, [part[passed]], run)
-  prove seen + [part[passed]] == run[..matched] + part[..passed + 1]
 }
 
 pub proof fn a_beginning_matches_itself<T: Exact>(run: [T], matched: Int) {
   require 0 <= matched < run.size
   claim matched_by(run[..matched], run) == matched
-
-  prove ends_like(run[..matched], run, matched)
 }
 
 pub proof fn one_more_step<T: Exact>(events: [T], run: [T], at: Int) {
   require 0 <= at < events.size
   claim times_in(events[..at + 1], run)
     == times_in(events[..at], run) + if occurs_at(events, run, at + 1 - run.size) { 1 } else { 0 }
-
-  one_more_event(events[..at], events[at], run)
-  prove events[..at + 1] == events[..at] + [events[at]]
-  prove ends_like(events[..at + 1], run, run.size) == occurs_at(events, run, at + 1 - run.size)
 }

@@ -30,9 +30,6 @@ proof fn the_overlap_grows(run: [Event], at: Int) {
   spec overlap = longest(run[..at], run, at - 1)
   claim longest(run[..at + 1], run, at) == longest(run[..overlap] + [run[at]], run, run.size)
 
-  endings_nest(run[..at], run, overlap)
-  one_more_event(run[..at], run[at], run)
-  one_more_event(run[..overlap], run[at], run)
   prove run[..at + 1] == run[..at] + [run[at]]
   spec grown = longest(run[..at + 1], run, at)
   spec extended = longest(run[..overlap] + [run[at]], run, run.size)

@@ -53,13 +53,6 @@ proof fn one_place_is_compared(contents: Contents, run: [Event], run_names: [[u8
   require run.size == run_names.size, are_named(run, run_names, catalog)
 
   claim occurs_at(contents.lines(), run_names, at) == occurs_at(contents.events(), run, at)
-
-  if 0 <= at <= contents.events().size - run.size {
-    prove every offset in 0..run.size {
-      (contents.lines()[at + offset] == run_names[offset])
-        == (contents.events()[at + offset] == run[offset])
-    }
-  }
 }
 
 proof fn an_unknown_name_never_occurs(contents: Contents, run_names: [[u8]], unknown: Int) {
@@ -67,13 +60,6 @@ proof fn an_unknown_name_never_occurs(contents: Contents, run_names: [[u8]], unk
   require 0 <= unknown < run_names.size, not contents.catalog.names.has(run_names[unknown])
   claim every from: Int {
     every to: Int { starts(contents.lines(), run_names, from, to) == [] }
-  }
-
-  prove every line in contents.lines() { line != run_names[unknown] }
-  prove every at: Int { not occurs_at(contents.lines(), run_names, at) } by {
-    if 0 <= at <= contents.lines().size - run_names.size {
-      prove contents.lines()[at + unknown] != run_names[unknown]
-    }
   }
 }
 
@@ -88,13 +74,4 @@ proof fn a_marker_counts_as_its_event(query: Query, target: Target, contents: Co
   }
 
   claim query.counts_like(target, contents)
-
-  if query.marker is some(name) {
-    prove every end in 0..=contents.events().size {
-      target.markers_in(contents.events()[..end]) == contents.lines()[..end].count_of(name)
-    } by {
-      names.a_name_counts_as_its_event(catalog, contents.events()[..end], name, target.marker)
-      prove contents.lines()[..end] == contents.events()[..end].map(event => catalog.name_of(event))
-    }
-  }
 }

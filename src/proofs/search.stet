@@ -77,8 +77,6 @@ pub proof fn a_rule_is_entered(rule: Rule, target: Target, graph: Graph, meaning
   require meaning.explains(graph), graph.rules.has(rule), target.run.size > 0
   claim graph.after.get(:end(rule)) is some(first) and is_at(first, 0, rule, graph, meaning)
   claim Progress {}.is_of(target, meaning.body(rule))
-
-  neighbors(graph, meaning, :end(rule))
 }
 
 pub proof fn a_node_is_passed(node: Node, offset: Int, rule: Rule, graph: Graph, meaning: Meaning) {
@@ -88,8 +86,6 @@ pub proof fn a_node_is_passed(node: Node, offset: Int, rule: Rule, graph: Graph,
     and occurs_at(meaning.body(rule), meaning.of(symbol), offset)
     and graph.after.get(:node(node)) is some(next)
     and is_at(next, offset + meaning.of(symbol).size, rule, graph, meaning)
-
-  neighbors(graph, meaning, :node(node))
 }
 
 proof fn progress_adds_up(
@@ -108,5 +104,4 @@ proof fn progress_adds_up(
   claim after.is_of(target, events)
 
   only_the_match_matters(events[..before.length], part, target.run)
-  prove events[..after.length] == events[..before.length] + part
 }
