@@ -3,7 +3,7 @@
 Keeps years of repetitive events on a small drive. By the Sequitur method, a pair of symbols that's
 seen twice becomes a rule, and a rule that's used once is dissolved. The rules, their counts of uses
 and the index of pairs live in journaled pages, and are rewritten in place. Any stretch can be read
-or counted without expanding the rest.
+or counted without expanding the rest, and any run of events can be found.
 
 ## Running it
 Build it with `stet build -o reprise`. A store is a folder, and an event is a line.
@@ -38,19 +38,21 @@ ok
 | `append STORE [FILE]` | Adds the lines of a file or of standard input, in one commit. With `--at N` it refuses unless the store has exactly N events, which makes a retry safe. |
 | `read STORE` | Prints events. |
 | `count STORE` | Counts each kind of event, or with `--event NAME` just one. |
+| `find STORE [EVENT...]` | Prints each position where those events begin, one straight after another. |
 | `routines STORE` | Lists the `--top 10` commonest rules of at least `--min-length 2` events, with the position where each rule is first used, and its first `--show 12` events. |
 | `rules STORE` | Prints every rule. `#0` is the top one. |
 | `stats STORE` | Prints the numbers of events, kinds, rules, symbols and bytes. |
 | `check STORE` | Verifies every page, rule, count and index. |
 
-`read`, `count` and `routines` take `--from POSITION`, which counts from 0, and `--count EVENTS`.
+`read`, `count`, `find` and `routines` take `--from POSITION`, which counts from 0, and
+`--count EVENTS`.
 `--cache-pages N` sets how many 4 KB pages any command keeps in memory, 64 MB of them by default.
 
 An append whose input isn't empty and doesn't end in a line feed is refused whole. A logger that
 dies just after a line feed can't be told from one that has finished, so its lines are committed.
 
 `routines` counts the uses of a rule. The same run of events may also occur split between other
-rules, more often and earlier.
+rules, more often and earlier. `find` gives every occurrence.
 
 To back a store up while appends may run, use `flock STORE cp -r STORE BACKUP`, since a plain copy
 can mix two commits. To restore one, replace the whole folder.
@@ -76,6 +78,47 @@ take 4.9 MB, and about 12 seconds to append. Reading at any position then takes 
 and counting all of it under a tenth of a second. Events that never repeat take 20 bytes each, plus
 about 16 and its text for each new name.
 
+## Finding a run
+A crew that logs `new-day` can find the day of a fault, and then read that day.
+
+```console
+$ ./reprise init log
+$ printf '%s\n' new-day door go new-day door fault-7 go new-day door | ./reprise append log
+appended 9 events, for a total of 9
+$ ./reprise find log fault-7 --marker new-day --context 2
+5	2	new-day door	go new-day
+$ ./reprise find log new-day --skip 1 --limit 2
+3
+7
+$ ./reprise read log --from 3 --count 4
+new-day
+door
+fault-7
+go
+```
+
+The fault is at position 5, on day 2. Skipping the one day before that gives the starts of days 2
+and 3, so day 2 has 7 - 3 events. The last day has no next one, so read it without `--count`.
+
+Names match whole, byte for byte, and occurrences may overlap. With no EVENT, the run is the lines
+of standard input, so `read` can be piped in. An input that's empty or doesn't end in a line feed is
+refused. A run that never occurs, or has an unknown name, prints nothing and exits with 0. An EVENT
+that starts with a dash has to follow `--`.
+
+| Option | What it does |
+|-|-|
+| `--from`, `--count` | Keep the occurrences that lie wholly in this stretch. Positions still count from the start of the store. |
+| `--backward` | Gives the latest first. |
+| `--skip N`, `--limit N` | Leave out the first N in that order, and print at most N of the rest. |
+| `--marker NAME` | Adds a tab, and the number of NAME events from the start of the store up to and including the position. |
+| `--context N` | Adds a tab, the N events before the occurrence, a tab and the N after it, quoted as by `routines`. There are fewer at the ends of the store. |
+| `--total` | Prints only the number of occurrences in the stretch. Of these options, it goes only with `--from` and `--count`. |
+
+`find` reads every rule once, however short the stretch is. Where two symbols meet it compares some
+events, but fewer than the run has. In the ten years, listing a fault with its days and context
+takes 0.03 seconds, and the three million bells under a second. A store of six million events that
+never repeat has as many symbols, and takes about a second.
+
 ## How it works
 Each module's first lines describe its part of the format.
 
@@ -85,6 +128,7 @@ Each module's first lines describe its part of the format.
 | Growing tables of records, and hash indexes over them | tables, hash_index, names |
 | Linked rules, the Sequitur method, and a skip list over each rule's positions | grammar, sequitur, shortcuts |
 | Queries | stretch, walk, tally, routines, audit |
+| Finding a run | pattern, search, cursor, matches |
 | The command | main, commands, lines, notation |
 
 src/proofs/ has what only the proofs use, and contents.stet there states the spec's rules. To read a
@@ -106,6 +150,10 @@ Of such a store, these are proved too.
 - `read` prints exactly the events of the stretch that was asked for, in order, one on each line.
 - The count of each event in a stretch, and of the events with a given name, is what expanding and
   counting would give. Sorting and printing the counts is only tested.
+- `find` misses no occurrence and invents none. Its total, and its positions in either order after
+  any skip and limit, are what reading the stretch and comparing at every position would give, and
+  each count of markers is true. Reading the run from standard input, the layout of a line and the
+  events of `--context` are only tested.
 
 **Where those proofs stop.**
 - They assume that each field of a table reads back what was last written to it, in this run or in
@@ -135,8 +183,10 @@ Of such a store, these are proved too.
 
 ### The rest
 - No command's cache holds more pages than `--cache-pages`. That doesn't cover other memory, such as
-  a few bytes for each page of the store, or the entry for each rule that `count`, `routines`,
-  `check` and a conversion keep.
+  a few bytes for each page of the store, or the entry for each rule that `count`, `find`,
+  `routines`, `check` and a conversion keep. `find` also keeps its run, an entry for every 256
+  symbols of a long rule, and about a megabyte of work in hand. That this doesn't grow with the
+  positions that it prints was only measured by hand.
 - A page that's read enters the cache only if its checksum is right for the version that's listed
   for it. No page can pass for two versions, and each write gives it another than it had. That the
   list is saved and read back is only tested.
@@ -171,7 +221,8 @@ command that finds a journal checks that it was written for those pages.
   seeing the commit that it opened. An append stays with its store if that's moved.
 - **The counts of routines.** They're compared with expanding and counting.
 - **No needless expansion.** Every command is run on a store of over a trillion events, and the
-  reads from the disk are counted for a short stretch of a long rule. It's proved only that `read`
-  makes one walk, of just its stretch, and that no command but it and `routines` asks a walk for
-  single events.
+  reads from the disk are counted for a short stretch of a long rule, and for each position that
+  `find` gives in one. It's proved only that `read` makes one walk, of just its stretch, and that
+  `find` takes fewer events than its run has each time that it compares the start of a rule. Nothing
+  else asks a walk for single events, except to print those of a routine or a context.
 - **What `rules`, `stats` and `check` print.**
