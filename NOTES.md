@@ -12,9 +12,9 @@ None.
    middle of a cascade, the store is as it was before the append or as it is after it. If the
    append reported success, it's as it is after.
 5. **The counts are true.** They're what I'd get by expanding the rules and counting.
-6. **I don't wait for years of events to see or find a few.** No command expands more than it prints,
-   apart from the events that `find` compares where two symbols meet, which are fewer than its run
-   has. Its time grows with the rules, the run and what it prints, and not with the events stored.
+6. **I don't wait for years of events to see or find a few.** No command expands more than it
+   prints, apart from the events that `find` compares where two symbols meet, which are fewer than
+   its run has. Its time grows with the rules, the run and what it prints, and not with the events.
 7. **A damaged page is reported,** and never read as events. That includes a page from another
    commit, so no command answers from a mixture of two. An append that meets one commits nothing,
    and one that doesn't leaves it to be reported. An old store gains that when it's converted.
