@@ -1,25 +1,31 @@
 # Notes
 
 ## Open questions about the spec
-None.
+- **Should a rename to a name that's in use merge the two kinds?** The ticket doesn't name that
+  case. It does merge them, since every OLD has to become NEW, and a logger that was changed first
+  will have logged NEW already. No later rename can part them again, even if NEW was a slip.
 
 ## Rules that must always hold
-1. **I get back what I put in.** Any stretch reads as exactly the events that were committed there.
+1. **I get back what I put in.** Any stretch reads as exactly the events that were committed there,
+   changed only by the renames that I asked for.
 2. **Nothing is stored twice.** At every commit, no adjacent pair occurs twice without overlapping.
 3. **No rule is kept for nothing.** At every commit, every rule but the top one is used at least
    twice, and every rule that's used exists.
-4. **An append happens whole or not at all.** After a kill, a power cut or a full disk, even in the
-   middle of a cascade, the store is as it was before the append or as it is after it. If the
-   append reported success, it's as it is after.
+4. **An append or a rename happens whole or not at all.** After a kill, a power cut or a full disk,
+   even in the middle of a cascade, the store is as it was before the command or as it is after it.
+   If the command reported success, it's as it is after.
 5. **The counts are true.** They're what I'd get by expanding the rules and counting.
 6. **I don't wait for years of events to see or find a few.** No command expands more than it
    prints, apart from the events that `find` compares where two symbols meet, which are fewer than
    its run has. Its time grows with the rules, the run and what it prints, and not with the events.
+   A rename's grows with the rules and the names.
 7. **A damaged page is reported,** and never read as events. That includes a page from another
-   commit, so no command answers from a mixture of two. An append that meets one commits nothing,
-   and one that doesn't leaves it to be reported. An old store gains that when it's converted.
+   commit, so no command answers from a mixture of two. An append or a rename that meets one
+   commits nothing, and one that doesn't leaves it to be reported. An old store gains that when
+   it's converted.
 8. **A store may be far larger than memory.** No command keeps more pages than `--cache-pages`.
-9. **Every event that an append adds was a whole line of its input.**
+9. **Every event that an append adds was a whole line of its input.** No name has a line feed, so a
+   rename to one that does is refused.
 10. **A store that I already have keeps every event,** even if it's killed while being converted.
 11. **`find` misses no occurrence and invents none.** Its positions and totals are what I'd get by
     reading the stretch and comparing at every position.
@@ -33,10 +39,13 @@ None.
 - A stretch that goes past the end is refused, and not shortened.
 - `count` orders ties by name. `routines` orders them by the longer, and then the earlier.
 - In a stretch, a routine counts only where all of it lies inside.
-- A rule's number may change with any append, and is used again once the rule is dissolved.
+- A rule's number may change with any append or merge, and is used again once the rule is dissolved.
+- A rename that merges two kinds counts only the events that were named OLD. It leaves no rule of
+  just one symbol, but the rules may differ from those that appending the same events would make.
+- Renaming a kind to its own name succeeds, prints its count and changes no event.
 - `routines`, `rules` and `find --context` quote a name that's empty, is `...`, starts with `#` or
   has a space, a quote, a backslash or an ASCII control character, and write the last three as
-  `\xNN`. The names that `find` is given are never quoted.
+  `\xNN`. The names that `find` and `rename` are given are never quoted.
 - `find` reads all of a run from standard input before it opens the store, so a slow pipe holds up
   no append. With an EVENT, it leaves standard input alone.
 - `find` refuses a stretch that goes past the end even if a name is unknown or `--limit` is 0, and
@@ -49,6 +58,7 @@ None.
   a later append copies it, as it may be after a crash, so a backup takes the whole folder.
 - The append that converts an old store first checks it as `check` does, and reports the damage and
   commits nothing if that fails. An empty or refused append leaves an old store in its format.
+- A rename takes its turn, uses the journal and converts an old store just as an append does.
 - A `journal` beside other pages than it was written for, as after restoring a backup over it, is
   reported as damage until it's removed. An append is refused if its pages are replaced meanwhile.
 - A command that's running stays with its store if the folder is moved. The folder may be reached
