@@ -176,6 +176,21 @@ fn add_record(
   split.new_id
 }
 
+// Gives an event a name that no other has. The names that follow it move to make room.
+pub fn change(edit tables: Tables, event: Event, name: [u8], edit catalog: ProofOnly<Catalog>) {
+  (id, last_id) = (u32(event), count(edit tables))
+  var filing: ProofOnly<Filing> = proof_only(catalog.filing)
+  old_name = name_of(edit tables, event)
+  by_text.remove(edit tables, hash(old_name), id, edit filing)
+  by_text.insert(edit tables, hash(name), id, edit filing)
+
+  (start, end) = (tables.get_long(text_end, id - 1), tables.get_long(text_end, id))
+  tables.replace_text(start, end, tables.get_long(text_end, last_id), name)
+  for moved in id..=last_id {
+    tables.set_long(text_end, moved, tables.get_long(text_end, moved) - end + start + name.size)
+  }
+}
+
 // Fails unless each name leads to its own number.
 pub fn verify(edit tables: Tables) {
   claim if succeeds { tables.shadow.only_read_since(old tables.shadow) }

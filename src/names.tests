@@ -24,6 +24,29 @@ test "names are still found after the tables have grown by several pages" {
   for i in 1..=1500 { expect find(edit tables, "door-{i}") == Event(u32(i)) }
 }
 
+type Step = add(List<u8>) | change(pick: u8, List<u8>)
+
+test "whatever is done to some names, the others keep theirs" (steps: List<Step>) {
+  var tables = new_tables(), model = List<List<u8>>(), catalog = empty_catalog()
+  for step in steps {
+    match step {
+      :add(name) => {
+        _ = find_or_add(edit tables, name, edit catalog)
+        model.push_unique(name)
+      }
+      :change(pick, name) => if model.size > 0 and not model.has(name) {
+        at = Int(pick) % model.size
+        change(edit tables, Event(u32(at + 1)), name, edit catalog)
+        expect find(edit tables, replace(edit model[at], name)) is none
+      }
+    }
+
+    verify(edit tables)
+    expect count(edit tables) == model.size
+    for at, name in model { expect name_of(edit tables, Event(u32(at + 1))) == name }
+  }
+}
+
 fn disk_reads_to_find(edit tables: Tables, name: [u8]) -> Int {
   before = Disk.read_at_yielding.calls.size
   _ = find(edit tables, name)

@@ -211,6 +211,24 @@ pub fn Tables.write_text(edit self, start: Size, text: [u8]) {
   @shadow = proof_only(@shadow.after_text(start, text))
 }
 
+// Puts `text` in place of the bytes from `start` up to `end`, and moves those from there up to
+// `last_end` so that they follow it. It holds only about as much of them at a time as `text` has.
+pub fn Tables.replace_text(edit self, start: Size, end: Size, last_end: Size, text: [u8]) {
+  var held = copy text, read_to = end, written_to = start
+  while read_to < last_end {
+    next = min(read_to + max(text.size, page.content_size), last_end)
+    @read_text(read_to, next, edit held)
+
+    // Nothing is overwritten until it has been read.
+    size = min(held.size, next - written_to)
+    @write_text(written_to, held[..size])
+    held.remove_range(0, size)
+    (read_to, written_to) = (next, written_to + size)
+  }
+
+  @write_text(written_to, held)
+}
+
 // Returns which of a table's pages a record is in, and where it starts there.
 inline fn locate(table: Table, record: Int) -> (Int, Int) {
   require record >= 0

@@ -1,3 +1,4 @@
+import arrays
 import system { FakeDisk }
 import ./samples { new_tables, open_tables }
 
@@ -106,6 +107,23 @@ test "text runs on from one page to the next" {
   tables.write_text(4000, text)
   tables.read_text(4000, 4000 + text.size, edit found)
   expect found == text
+}
+
+type TextSize = Int where 0 <= it <= 13_000
+
+test "text that's replaced is followed by what followed it, whatever the sizes" (
+  sizes: [TextSize; 4],
+  cache_pages: SmallCache,
+) {
+  [before, replaced, after, text] =
+    arrays.map(sizes, size => List.filled_by(size, i => u8((size + i) % 251)))
+  var tables = new_tables(cache_pages), found = List<u8>()
+  tables.write_text(0, before + replaced + after)
+
+  end = before.size + replaced.size
+  tables.replace_text(before.size, end, end + after.size, text)
+  tables.read_text(0, before.size + text.size + after.size, edit found)
+  expect found == before + text + after
 }
 
 test "a table can outgrow the first directory" {
