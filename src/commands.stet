@@ -139,9 +139,52 @@ pub fn Store.append(
 }
 
 fn print_total(count: Size, total: Size) {
-  noun = if count == 1 { "event" } else { "events" }
-  io.write_stdout("appended {count} {noun}, for a total of {total}\n") catch e {
+  io.write_stdout("appended {in_words(count)}, for a total of {total}\n") catch e {
     Log.line("reprise: the events are safe, but the output was lost: {e}")
+  }
+}
+
+fn in_words(count: Size) -> Text {
+  if count == 1 { "1 event" } else { "{count} events" }
+}
+
+// Why a rename is refused.
+pub table NoRename | reason: Str {
+  unknown          | "no event has that name"
+  line_feed        | "a name can't have a line feed"
+  in_use           | "the new name is in use"
+}
+
+// Gives every event that's named `from` the name `to`, in one commit.
+pub fn Store.rename(self, from: [u8], to: [u8], found: ProofOnly<Contents> = empty_store()) {
+  if to.has('\n') { fail NoRename.line_feed }
+
+  file = page_file.open_to_change(@folder)
+  is_old = not file.has_versions()
+  var grammar = @load(file, found)
+
+  // This converts an old store, as an append does.
+  if is_old { audit.verify(edit grammar) }
+
+  event = names.find(edit grammar.tables, from, grammar.catalog) else fail NoRename.unknown
+  everything = Range { from: 0, count: none }.within(edit grammar)
+  count = tally.count_named(edit grammar, everything, from)
+
+  if names.find(edit grammar.tables, to, grammar.catalog) is some(other) and other != event {
+    fail NoRename.in_use
+  }
+
+  names.change(edit grammar.tables, event, to, edit grammar.catalog)
+  if grammar.commit() is :left_in_journal(why) {
+    Log.line("reprise: the rename is safe, but still in the journal: {system.unquoted_line(why)}")
+  }
+
+  print_renamed(count)
+}
+
+fn print_renamed(count: Size) {
+  io.write_stdout("renamed {in_words(count)}\n") catch e {
+    Log.line("reprise: the rename is safe, but the output was lost: {e}")
   }
 }
 

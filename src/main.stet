@@ -3,7 +3,7 @@ import cli
 import io
 import system
 import ./cache { Cache, Capacity }
-import ./commands { Listing, NoRun, NotTheEnd, Query, Range, Store }
+import ./commands { Listing, NoRename, NoRun, NotTheEnd, Query, Range, Store }
 import ./failure { StoreError }
 import ./grammar { Grammar }
 import ./journal { Journal }
@@ -44,6 +44,7 @@ data Options {
 type Command =
   | init(store: cli.File)                             // make an empty store
   | append(store: cli.File, file: cli.File?, Append)  // commit each line of input as an event
+  | rename(store: cli.File, old: Text, new: Text)     // give every event of one name another
   | read(store: cli.File, Read)                       // print events, one on each line
   | count(store: cli.File, Count)                     // count each kind of event
   | find(store: cli.File, event: List<Text>, Find)    // print where a run of events occurs
@@ -106,6 +107,8 @@ fn run(options: Options) {
     :init(folder) => options.store(folder).init()
     :append(folder, file, append) =>
       options.store(folder).append(io.reader_or_stdin(file?.path()), append.at)
+    :rename(folder, from, to) =>
+      options.store(folder).rename(system.raw_name_bytes(from), system.raw_name_bytes(to))
     :read(folder, Read { from, count }) => options.store(folder).print_events(Range { from, count })
     :count(folder, Count { from, count, event: none }) =>
       options.store(folder).print_counts(Range { from, count })
@@ -145,15 +148,21 @@ table Exit    | code: u8 {
   unconfirmed | 4
 }
 
-fn explain(failure: StoreError) -> (Exit, Text) {
+fn explain(failure: StoreError, command: Command) -> (Exit, Text) {
+  (change, done) = if command is :rename(_, _, _) {
+    ("rename", "renamed")
+  } else {
+    ("events", "appended")
+  }
+
   match failure {
     :no_store => (:unchanged, "there's no store in that folder, but `reprise init` makes one")
     :already_exists => (:unchanged, "there's already a store in that folder")
     :unknown_format => (:damaged, "that isn't a store that this version can read")
-    :replaced => (:unchanged, "nothing was appended, since the pages were replaced meanwhile")
+    :replaced => (:unchanged, "nothing was {done}, since the pages were replaced meanwhile")
     :full => (:unchanged, "the store can't hold any more symbols")
     :damaged(problem) => (:damaged, "the store is damaged: {problem}")
-    :unconfirmed(why) => (:unconfirmed, "the events may or may not have been committed: {why}")
+    :unconfirmed(why) => (:unconfirmed, "the {change} may or may not have been committed: {why}")
   }
 }
 
@@ -161,11 +170,12 @@ fn main() -> u8 {
   options = cli.read<Options>("reprise") catch e { return cli.report(e) }
   run(options) catch e {
     (exit, message): (Exit, Text) = match e {
-      StoreError(failure) => explain(failure)
+      StoreError(failure) => explain(failure, options.command)
       io.Error(failure) => (:unchanged, "{failure}")
       PastTheEnd(end) => (:unchanged, "that goes past the end, which is at {end.event_count}")
       NotTheEnd(end) => (:unchanged, "nothing was appended, since the end is at {end.event_count}")
       HalfALine(_) => (:unchanged, "nothing was appended, since the last line has no line feed")
+      NoRename(why) => (:unchanged, "nothing was renamed, since {why.reason}")
       NoRun(why) => (:unchanged, "nothing was looked for, since {why.reason}")
     }
 

@@ -165,6 +165,64 @@ test "find refuses half a line, no run, a stretch past the end and a total in or
   })
 }
 
+const two_days = "new-day\nr3\nbell\nr3\nbell\nfault-5\nnew-day\nr3\nbell\ngo\n"
+
+fn with_two_days(scene: fn()) {
+  with_store(() => {
+    expect output("append s", two_days) == "appended 10 events, for a total of 10\n"
+    scene()
+  })
+}
+
+const unknown_name = "nothing was renamed, since no event has that name"
+
+test "renamed events keep their places, and their old name is forgotten" with scenarios {
+  with_two_days(() => {
+    expect output("rename s r3 'door open'") == "renamed 3 events\n"
+    expect output("rename s fault-5 hot") == "renamed 1 event\n"
+    expect run_command("rename s r3 door") == failure(1, unknown_name)
+    expect output("append s", "door open\nr3\n") == "appended 2 events, for a total of 12\n"
+    expect output("count s") == "4\tdoor open\n3\tbell\n2\tnew-day\n1\tgo\n1\thot\n1\tr3\n"
+    expect output("read s")
+      == "new-day\ndoor open\nbell\ndoor open\nbell\nhot\nnew-day\ndoor open\nbell\ngo\ndoor open\nr3\n"
+    expect output("find s 'door open' bell") == "1\n3\n7\n" and output("find s r3") == "11\n"
+    expect output("rules s").contains(`"door open" bell`) and output("check s") == "ok\n"
+  })
+}
+
+test "a new name may be anything that a line may, even the name that it replaces" with scenarios {
+  name = each("", " ", "r3", "r", "-x", "#1", "\"a\"\r", "é".repeat(5000))
+  with_two_days(() => {
+    expect output("rename s -- r3 '{name}'") == "renamed 3 events\n"
+    expect output("read s") == two_days.replace("r3", name) and output("check s") == "ok\n"
+    expect output("rename s -- '{name}' r3") == "renamed 3 events\n"
+    expect output("read s") == two_days and output("check s") == "ok\n"
+  })
+}
+
+test "a rename that's refused says why, and leaves the store as it was" with scenarios {
+  with_two_days(() => {
+    before = saved_pages()
+    for names in ["r door", "'' door", "R3 bell", "door door", "'r3\nbell' door"] {
+      expect run_command("rename s {names}") == failure(1, unknown_name)
+    }
+
+    for name in ["door\nopen", "door\n", "\n"] {
+      expect run_command("rename s r3 '{name}'")
+        == failure(1, "nothing was renamed, since a name can't have a line feed")
+    }
+
+    expect run_command("rename t r3 door")
+      == failure(1, "there's no store in that folder, but `reprise init` makes one")
+    for names in ["", "r3", "r3 door open"] {
+      expect run_command("rename s {names}").exit_code == 2
+    }
+
+    expect saved_pages() == before
+    expect read_file_bytes("s/journal") is none and read_file_bytes("s/journal.draft") is none
+  })
+}
+
 test "stats gives the sizes" with scenarios {
   with_store(() => {
     expect output("stats s") == "events\t0\nkinds\t0\nrules\t0\nsymbols\t0\nbytes\t4096\n"
