@@ -287,7 +287,7 @@ fn Grammar.add_node(edit self) -> Node {
     }
 
     pair = @listed_pair(Node(split.waiting))
-    pair_index.refile(edit @tables, edit split, hash(pair), edit @filing)
+    pair_index.refile(edit @tables, edit split.waiting, hash(pair), edit @filing)
   }
 
   @tables.set(node_chain, split.new_id, not_listed)

@@ -197,22 +197,34 @@ pub fn Index.add_record(self, edit tables: Tables, edit filing: ProofOnly<Filing
   Split { new_id, waiting }
 }
 
+// Undoes `add_record`, once the last record is out of the index. Returns the first of those that
+// were in its bucket, which wait to be refiled.
+pub fn Index.drop_record(self, edit tables: Tables, edit filing: ProofOnly<Filing>) -> Id {
+  spec heads = tables.shadow.cells.of(@bucket)
+  last = tables.counter(@last_id)
+  waiting = tables.get_id(@bucket, last)
+  tables.set(@bucket, last, no_record)
+  tables.set_counter(@last_id, last - 1)
+
+  filing = proof_only(filing.with_limbo(heads, last))
+  waiting
+}
+
 // Puts the first waiting record, which has this hash, back in the index.
 pub inline fn Index.refile(
   self,
   edit tables: Tables,
-  edit split: Split,
+  edit waiting: Id,
   hash: u32,
   edit filing: ProofOnly<Filing>,
 ) {
   proved require if tables.shadow.is_faithful {
     @holds(tables.shadow.cells, filing)
-      and filing.first_in_limbo == split.waiting
-      and split.waiting != no_record
-      and filing.hashes.at(split.waiting) == hash
+      and filing.first_in_limbo == waiting
+      and waiting != no_record
+      and filing.hashes.at(waiting) == hash
   }
 
-  claim split.new_id == old split.new_id
   claim if succeeds {
     tables.shadow.wrote_only_since(old tables.shadow, [@bucket, @chain])
   }
@@ -220,21 +232,21 @@ pub inline fn Index.refile(
   claim if succeeds and tables.shadow.is_faithful {
     @holds(tables.shadow.cells, filing)
       and filing.has_the_same_as(old filing)
-      and filing.first_in_limbo == split.waiting
+      and filing.first_in_limbo == waiting
       and @spares_others(tables.shadow.cells, (old tables.shadow).cells, filing)
   }
 
   spec heads = tables.shadow.cells.of(@bucket)
   spec links = tables.shadow.cells.of(@chain)
-  id = split.waiting
-  split.waiting = tables.get_id(@chain, id)
+  id = waiting
+  waiting = tables.get_id(@chain, id)
 
   proof if tables.shadow.is_faithful {
     a_chain_starts_at_its_head(filing, heads, links, limbo)
     can_leave_limbo(filing, heads, links, id)
   }
 
-  filing = proof_only(Filing { ..filing.without(id), first_in_limbo: split.waiting })
+  filing = proof_only(Filing { ..filing.without(id), first_in_limbo: waiting })
   @insert(edit tables, hash, id, edit filing)
 }
 

@@ -10,7 +10,15 @@ const sample = Index {
 
 // With few hashes, chains get long.
 type Hash = u32 where it < 24
-type Step = add(Hash) | remove(pick: u8)
+type Step = add(Hash) | remove(pick: u8) | drop
+
+fn refile_all(edit tables: Tables, first: Id, hashes: Map<Id, u32>) {
+  var waiting: Id = first, filing = empty_filing()
+  while waiting != no_record {
+    hash = hashes[waiting]
+    sample.refile(edit tables, edit waiting, hash, edit filing)
+  }
+}
 
 test "the index finds just the records that are in it" (steps: List<Step>)
     with Fs, Disk, FileInfo, FileControl = FakeDisk.new() {
@@ -19,12 +27,8 @@ test "the index finds just the records that are in it" (steps: List<Step>)
   for step in steps {
     match step {
       :add(hash) => {
-        var split = sample.add_record(edit tables, edit filing)
-        while split.waiting != no_record {
-          waiting_hash = hashes[split.waiting]
-          sample.refile(edit tables, edit split, waiting_hash, edit filing)
-        }
-
+        split = sample.add_record(edit tables, edit filing)
+        refile_all(edit tables, split.waiting, hashes)
         sample.insert(edit tables, hash, split.new_id, edit filing)
         hashes[split.new_id] = hash
       }
@@ -42,9 +46,17 @@ test "the index finds just the records that are in it" (steps: List<Step>)
           removed.add(id)
         }
       }
+      :drop => if hashes.keys().last() is some(id) {
+        if not removed.has(id) { sample.remove(edit tables, hashes[id], id, edit filing) }
+        waiting = sample.drop_record(edit tables, edit filing)
+        refile_all(edit tables, waiting, hashes)
+        _ = hashes.swap_remove(id)
+        _ = removed.swap_remove(id)
+      }
     }
   }
 
+  expect sample.count_entries(edit tables) == hashes.size - removed.size
   for id, hash in hashes {
     var found = sample.first(edit tables, hash, filing)
     while found != no_record and found != id { found = sample.next(edit tables, found, filing) }

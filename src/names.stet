@@ -153,27 +153,50 @@ fn add_record(
       and result == tables.shadow.cells.counter(:last_name)
   }
 
-  spec start = tables.shadow
-  var split = by_text.add_record(edit tables, edit filing)
-  while split.waiting != no_record {
-    invariant tables.shadow.wrote_only_since(start, index_fields)
+  split = by_text.add_record(edit tables, edit filing)
+  refile_all(edit tables, split.waiting, catalog, edit filing)
+  split.new_id
+}
+
+fn refile_all(
+  edit tables: Tables,
+  first: Id,
+  catalog: ProofOnly<Catalog>,
+  edit filing: ProofOnly<Filing>,
+) {
+  proved require if tables.shadow.is_faithful {
+    catalog.is_sound()
+      and catalog.is_spelled_in(tables.shadow)
+      and by_text.holds(tables.shadow.cells, filing)
+      and filing.has_the_same_as(catalog.filing)
+      and filing.first_in_limbo == first
+  }
+
+  spec start = old tables.shadow
+  claim if succeeds {
+    tables.shadow.wrote_only_since(start, [by_text.bucket, by_text.chain])
+  }
+
+  claim if succeeds and tables.shadow.is_faithful {
+    by_text.is_ready(tables.shadow, filing) and filing.has_the_same_as(catalog.filing)
+  }
+
+  var waiting: Id = first
+  while waiting != no_record {
+    invariant tables.shadow.wrote_only_since(start, [by_text.bucket, by_text.chain])
     invariant if tables.shadow.is_faithful {
       by_text.holds(tables.shadow.cells, filing)
         and filing.has_the_same_as(catalog.filing)
-        and filing.first_in_limbo == split.waiting
-        and split.new_id == catalog.names.size + 1
-        and split.new_id == tables.shadow.cells.counter(:last_name)
+        and filing.first_in_limbo == waiting
     }
 
     proof if tables.shadow.is_faithful {
       a_waiting_record_is_filed(by_text, tables.shadow.cells, filing)
     }
 
-    name = name_of(edit tables, Event(split.waiting))
-    by_text.refile(edit tables, edit split, hash(name), edit filing)
+    name = name_of(edit tables, Event(waiting))
+    by_text.refile(edit tables, edit waiting, hash(name), edit filing)
   }
-
-  split.new_id
 }
 
 // Gives an event a name that no other has. The names that follow it move to make room.
@@ -189,6 +212,24 @@ pub fn change(edit tables: Tables, event: Event, name: [u8], edit catalog: Proof
   for moved in id..=last_id {
     tables.set_long(text_end, moved, tables.get_long(text_end, moved) - end + start + name.size)
   }
+}
+
+// Forgets an event's name. The last event takes its number, so that the numbers have no gap.
+pub fn swap_remove(edit tables: Tables, event: Event, edit catalog: ProofOnly<Catalog>) {
+  last = Event(count(edit tables))
+  name = pop(edit tables, edit catalog)
+  if event != last { change(edit tables, event, name, edit catalog) }
+}
+
+// Forgets the last event's name, and returns it.
+fn pop(edit tables: Tables, edit catalog: ProofOnly<Catalog>) -> List<u8> {
+  id = count(edit tables)
+  name = name_of(edit tables, Event(id))
+  var filing: ProofOnly<Filing> = proof_only(catalog.filing)
+  by_text.remove(edit tables, hash(name), id, edit filing)
+  waiting = by_text.drop_record(edit tables, edit filing)
+  refile_all(edit tables, waiting, catalog, edit filing)
+  name
 }
 
 // Fails unless each name leads to its own number.

@@ -24,7 +24,19 @@ test "names are still found after the tables have grown by several pages" {
   for i in 1..=1500 { expect find(edit tables, "door-{i}") == Event(u32(i)) }
 }
 
-type Step = add(List<u8>) | change(pick: u8, List<u8>)
+test "the names can shrink by several pages, and grow again" {
+  var tables = new_tables(cache_pages: 16), catalog = empty_catalog()
+  for i in 1..=1100 { _ = find_or_add(edit tables, "door-{i}", edit catalog) }
+  for id in reverse 1..1000 { swap_remove(edit tables, Event(u32(id)), edit catalog) }
+  verify(edit tables)
+  for i in 1..=1100 { expect (find(edit tables, "door-{i}") is none) == (i < 1000) }
+
+  for i in 1..=1100 { _ = find_or_add(edit tables, "door-{i}", edit catalog) }
+  verify(edit tables)
+  expect count(edit tables) == 1100
+}
+
+type Step = add(List<u8>) | change(pick: u8, List<u8>) | remove(pick: u8)
 
 test "whatever is done to some names, the others keep theirs" (steps: List<Step>) {
   var tables = new_tables(), model = List<List<u8>>(), catalog = empty_catalog()
@@ -38,6 +50,11 @@ test "whatever is done to some names, the others keep theirs" (steps: List<Step>
         at = Int(pick) % model.size
         change(edit tables, Event(u32(at + 1)), name, edit catalog)
         expect find(edit tables, replace(edit model[at], name)) is none
+      }
+      :remove(pick) => if model.size > 0 {
+        at = Int(pick) % model.size
+        swap_remove(edit tables, Event(u32(at + 1)), edit catalog)
+        expect find(edit tables, model.swap_remove(at)) is none
       }
     }
 
