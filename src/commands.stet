@@ -152,7 +152,6 @@ fn in_words(count: Size) -> Text {
 pub table NoRename | reason: Str {
   unknown          | "no event has that name"
   line_feed        | "a name can't have a line feed"
-  in_use           | "the new name is in use"
 }
 
 // Gives every event that's named `from` the name `to`, in one commit.
@@ -170,12 +169,9 @@ pub fn Store.rename(self, from: [u8], to: [u8], found: ProofOnly<Contents> = emp
   everything = Range { from: 0, count: none }.within(edit grammar)
   count = tally.count_named(edit grammar, everything, from)
 
-  if names.find(edit grammar.tables, to, grammar.catalog) is some(other) and other != event {
-    fail NoRename.in_use
-  }
-
-  names.change(edit grammar.tables, event, to, edit grammar.catalog)
-  if grammar.commit() is :left_in_journal(why) {
+  var appender = Appender(grammar)
+  appender.rename(event, to)
+  if appender.finish().commit() is :left_in_journal(why) {
     Log.line("reprise: the rename is safe, but still in the journal: {system.unquoted_line(why)}")
   }
 

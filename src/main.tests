@@ -190,6 +190,22 @@ test "renamed events keep their places, and their old name is forgotten" with sc
   })
 }
 
+test "a rename to a name that's in use merges the two kinds" with scenarios {
+  with_two_days(() => {
+    _ = output("append s", "new-day\ndoor\nbell\ngo\n")
+    expect output("rename s r3 door") == "renamed 3 events\n"
+    expect output("count s") == "4\tbell\n4\tdoor\n3\tnew-day\n2\tgo\n1\tfault-5\n"
+    expect output("find s new-day door bell") == "0\n6\n10\n"
+    expect output("stats s").contains("kinds\t5\n") and output("check s") == "ok\n"
+    expect run_command("rename s r3 door") == failure(1, unknown_name)
+
+    _ = output("append s", "r3\ndoor\n")
+    events = two_days.replace("r3", "door") + "new-day\ndoor\nbell\ngo\nr3\ndoor\n"
+    expect output("read s") == events
+    expect_grammar_of(parse_rules(output("rules s")), events.lines().map(name => "{name}"))
+  })
+}
+
 test "a new name may be anything that a line may, even the name that it replaces" with scenarios {
   name = each("", " ", "r3", "r", "-x", "#1", "\"a\"\r", "é".repeat(5000))
   with_two_days(() => {

@@ -81,6 +81,10 @@ expect not has_repeated_pair(Map.of_pairs([(0, [a, a, a])]))
 expect has_repeated_pair(Map.of_pairs([(0, [a, a, a, a])]))
 expect has_underused_rule(Map.of_pairs([(0, [Item.rule(1), a]), (1, [a, a])]))
 
+pub fn with_name_changed(events: [Text], from: Str, to: Str) -> List<Text> {
+  events.map(event => if event == from { "{to}" } else { copy event })
+}
+
 // Returns each position where the run begins, by comparing at every one.
 pub fn positions_of(run: [Text], events: [Text]) -> List<Int> {
   var positions = List<Int>()

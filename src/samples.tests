@@ -26,6 +26,13 @@ pub fn appended(take grammar: Grammar, events: [Text]) -> Grammar {
   appender.finish()
 }
 
+pub fn renamed(take grammar: Grammar, from: Str, to: Str) -> Grammar {
+  event = names.find(edit grammar.tables, from) else panic("only a stored name is renamed")
+  var appender = Appender(grammar)
+  appender.rename(event, to)
+  appender.finish()
+}
+
 // Makes an event of each letter.
 pub fn letters(text: Str) -> List<Text> { text.char_list().map(letter => "{letter}") }
 

@@ -4,10 +4,10 @@
 // A pair that an edit creates is pending, and it's only listed in the index once it's known to have
 // no twin. So when nothing is pending, no pair occurs twice. Both of the overlapping pairs in
 // "a a a" are listed, so removing one of them leaves the other to be found.
-part proofs/sequitur
+part renaming, proofs/sequitur
 
 import ./failure { damaged }
-import ./grammar { Grammar, Link, Node, Pair, Rule, listed_nodes_start_pairs, top }
+import ./grammar { Grammar, Link, Node, Pair, Rule, Symbol, listed_nodes_start_pairs, top }
 import ./names { Event }
 import ./proofs/contents { Contents, a_line_is_added }
 import ./proofs/graph {
@@ -71,19 +71,25 @@ pub fn Appender.append(edit self, name: [u8]) {
   }
 
   @add_to_top(event)
-
-  // This ends, since each replacement leaves the grammar with fewer pairs.
-  spec start = self
-  while @pending.pop() is some(next) {
-    invariant @follows(start)
-    invariant if @is_faithful() { @grammar.graph.has_no_underused_rule() }
-
-    @settle(next)
-  }
+  @settle_pending()
 
   // Nothing is pending, so every pair is listed.
   prove if @is_faithful() { @grammar.graph.lists_every_pair() }
   prove if @is_faithful() { @grammar.graph.has_no_repeated_pair() }
+}
+
+fn Appender.settle_pending(edit self) {
+  proved require @is_whole(), not @is_faithful() or @grammar.graph.has_no_underused_rule()
+  claim if succeeds { @follows(old self) and @pending.is_empty() }
+  claim if succeeds and @is_faithful() { @grammar.graph.has_no_underused_rule() }
+
+  // This ends, since each replacement leaves the grammar with fewer pairs.
+  while @pending.pop() is some(next) {
+    invariant @follows(old self)
+    invariant if @is_faithful() { @grammar.graph.has_no_underused_rule() }
+
+    @settle(next)
+  }
 }
 
 fn Appender.add_to_top(edit self, event: Event) {

@@ -1,6 +1,9 @@
 import system { FakeDisk }
-import ./plain { Bodies, expect_grammar_of }
-import ./samples { Piece, appended, bodies_of, letters, new_tables, open_tables, stream_of }
+import ./audit
+import ./plain { Bodies, expect_grammar_of, with_name_changed }
+import ./samples {
+  Piece, appended, bodies_of, letters, long_stream, new_tables, open_tables, renamed, stream_of,
+}
 
 with Fs, Disk, FileInfo, FileControl = FakeDisk.new()
 
@@ -55,4 +58,50 @@ test "the rules hold at every commit" (batches: List<List<Piece>>) {
     expect_grammar_of(bodies_of(edit grammar), events)
     expect grammar.event_count() == events.size
   }
+}
+
+fn expect_to_hold(edit grammar: Grammar, events: [Text]) {
+  expect_grammar_of(bodies_of(edit grammar), events)
+  expect names.count(edit grammar.tables) == Set.of(events).size
+  audit.verify(edit grammar)
+}
+
+test "every stream of seven events of three kinds keeps the rules when two are merged" {
+  _ = new_tables()
+  for code in 0..Int(3).pow(7) {
+    events: List<Text> = List.filled_by(7, i => "{code / Int(3).pow(i) % 3}")
+    if not events.has("0") { continue }
+
+    var grammar = renamed(appended(Grammar { tables: open_tables() }, events), "0", "1")
+    expect_to_hold(edit grammar, with_name_changed(events, "0", "1"))
+  }
+}
+
+type NewName = a | b | c | d | e
+type Day { logged: List<Piece>, pick: u8, new_name: NewName }
+
+test "the rules hold after any appends and renames" (days: List<Day>) {
+  var grammar = Grammar { tables: new_tables() }, events = List<Text>()
+  for day in days {
+    grammar = appended(grammar, stream_of(day.logged))
+    events.append(stream_of(day.logged))
+    if events.is_empty() { continue }
+
+    from = copy events[Int(day.pick) % events.size]
+    grammar = renamed(grammar, from, day.new_name.name)
+    events = with_name_changed(events, from, day.new_name.name)
+    expect_to_hold(edit grammar, events)
+  }
+}
+
+test "long rules keep their shortcuts while their kinds are merged into one" (seed: u64) {
+  var events = long_stream(seed, 600), grammar = appended(Grammar { tables: new_tables() }, events)
+  for name in Set.of(events).keys() {
+    grammar = renamed(grammar, name, "e0")
+    events = with_name_changed(events, name, "e0")
+    audit.verify(edit grammar)
+    expect plain.expand(bodies_of(edit grammar), 0) == events
+  }
+
+  expect_to_hold(edit grammar, events)
 }
