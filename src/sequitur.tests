@@ -61,9 +61,35 @@ test "the rules hold at every commit" (batches: List<List<Piece>>) {
 }
 
 fn expect_to_hold(edit grammar: Grammar, events: [Text]) {
-  expect_grammar_of(bodies_of(edit grammar), events)
+  bodies = bodies_of(edit grammar)
+  expect_grammar_of(bodies, events)
+  expect bodies.all((rule, body) => rule == 0 or body.size >= 2)
   expect names.count(edit grammar.tables) == Set.of(events).size
   audit.verify(edit grammar)
+}
+
+// Shows the grammar once each x has become an a.
+fn merged_outline_of(text: Str) -> Text {
+  var grammar = renamed(appended(Grammar { tables: open_tables() }, letters(text)), "x", "a")
+  expect_to_hold(edit grammar, letters(text.replace("x", "a")))
+  outline(bodies_of(edit grammar), 0)
+}
+
+test "a merge makes one rule of those that have become the same" {
+  _ = new_tables()
+  expect merged_outline_of("abxb") == "[ab][ab]"
+  expect merged_outline_of("axax") == "[aa][aa]"
+  expect merged_outline_of("ab1ab2xb3xb") == "[ab]1[ab]2[ab]3[ab]"
+  expect merged_outline_of("ab1xb2xb") == "[ab]1[ab]2[ab]"
+  expect merged_outline_of("abc1abc2xbc3xbc") == "[abc]1[abc]2[abc]3[abc]"
+  expect merged_outline_of("ab1abc2abc3xb4xbc5xbc") == "[ab]1[[ab]c]2[[ab]c]3[ab]4[[ab]c]5[[ab]c]"
+}
+
+test "two histories that differ in one name are merged into one" (pieces: List<Piece>) {
+  before = stream_of(pieces + [:letter(:a)])
+  after = with_name_changed(before, "a", "x")
+  var grammar = renamed(appended(Grammar { tables: new_tables() }, before + after), "a", "x")
+  expect_to_hold(edit grammar, after + after)
 }
 
 test "every stream of seven events of three kinds keeps the rules when two are merged" {
