@@ -354,6 +354,21 @@ fn expect_no_mixed_answer(mixed: [u8], history: [Snapshot]) {
     expect is_true_to(run_command("read s"), "{source.answers[0]}a\nb\n")
     expect reports_damage(run_command("check s")) == (mixed != source.pages)
   }
+
+  for name in ["first day", "day 1"] { expect_no_mixed_rename(mixed, source, name) }
+}
+
+fn expect_no_mixed_rename(mixed: [u8], source: Snapshot, name: Str) {
+  write_file("s/pages", mixed)
+  result = run_command("rename s 'day 0' '{name}'")
+  if reports_damage(result) {
+    expect mixed != source.pages and result.stdout == ""
+    expect saved_pages() == mixed and read_file_bytes("s/journal") is none
+  } else {
+    expect result.exit_code == if source.answers[0].is_empty() { 1 } else { 0 }
+    expect is_true_to(run_command("read s"), source.answers[0].replace("day 0", name))
+    expect reports_damage(run_command("check s")) == (mixed != source.pages)
+  }
 }
 
 // A page, and the commit to take it from.
@@ -571,6 +586,11 @@ test "no command expands more than it prints" with scenarios {
 
     expect output("append s trip") == "appended 5 events, for a total of {total + 5}\n"
     expect output("read s --from {total - 5}") == trip + trip
+
+    expect output("rename s bell ding") == "renamed {trips + 1} events\n"
+    expect output("rename s brake-off ding") == "renamed {trips + 1} events\n"
+    expect output("read s --from {total}") == "door-close\nding\nding\nbrake-on\ndoor-open\n"
+    expect output("find s ding ding --total") == "{trips + 1}\n" and output("check s") == "ok\n"
   })
 }
 
@@ -682,9 +702,38 @@ test "a kill during a cascade leaves no dangling rule" with scenarios {
   })
 }
 
+// Merging x with a makes two rules the same, and gives the last name another number.
+const twin_routines = "x\nb\nc\nx\nb\na\nb\nd\na\nb\n"
+
+test "whatever fails, a rename happens whole or not at all" with scenarios {
+  set_time_limit(120s)
+  rename = each("rename s x longer", "rename s x a", "--cache-pages 4 rename s x a")
+  with_store(() => {
+    _ = output("append s", twin_routines)
+    check_all_or_nothing(rename, reads: state)
+  })
+}
+
+test "a rename's exit code says what became of it" with scenarios {
+  with_store(() => {
+    _ = output("append s", twin_routines)
+    var result = CommandResult {}
+    simulate(() => result = run_command("rename s x a"))
+    if result.exit_code == 0 { expect output("read s") == twin_routines.replace("x", "a") }
+    if result.exit_code == 1 {
+      expect output("read s") == twin_routines and result.stdout == ""
+    }
+
+    if result.exit_code == 4 {
+      expect result.stderr.starts_with("reprise: the rename may or may not have been committed: ")
+    }
+  })
+}
+
 table Concurrent | arguments: Str {
   append         | "append s trip"
   append_once    | "append s --at 5 trip"
+  rename         | "rename s bell brake-on"
   read           | "read s"
   find           | "find s bell --marker door-open --context 9"
   check          | "check s"
@@ -708,6 +757,23 @@ test "appends at the same time each go in whole" with scenarios {
     batches = output("read s").split_text(trip).list().sorted()
     expect batches == ["", "0\n", "1\n", "2\n"]
     expect output("check s") == "ok\n"
+  })
+}
+
+test "a rename waits for an append, and renames its events too" with scenarios {
+  with_store(() => {
+    _ = output("append s trip")
+    append = start_command("append s")
+    append.type_text("bell\n")
+    wait(1s)
+    rename = start_command("rename s bell ding")
+    wait(1s)
+    expect output("read s") == trip
+
+    append.close_input()
+    expect append.wait_for_exit(1m) == 0 and rename.wait_for_exit(1m) == 0
+    expect rename.stdout() == "renamed 2 events\n"
+    expect output("read s") == "{trip}bell\n".replace("bell", "ding")
   })
 }
 
@@ -754,6 +820,22 @@ test "whatever fails, an append that finds a journal happens whole or not at all
   with_store(() => {
     append_to_journal(trip)
     check_all_or_nothing("append s trip", reads: state)
+  })
+}
+
+test "a rename that stays in the journal warns, and succeeds" with scenarios {
+  with_store(() => {
+    _ = output("append s trip")
+    name = "x".repeat(10 * page.size)
+    main_host().edit_disk(disk => disk.free_bytes = 20 * page.size)
+    result = run_command("rename s bell {name}")
+    expect result.exit_code == 0 and result.stdout == "renamed 1 event\n"
+    expect result.stderr.starts_with("reprise: the rename is safe, but still in the journal: ")
+    expect output("read s") == trip.replace("bell", name) and output("check s") == "ok\n"
+
+    main_host().edit_disk(disk => disk.free_bytes = 100 * page.size)
+    expect output("rename s {name} bell") == "renamed 1 event\n"
+    expect read_file_bytes("s/journal") is none and output("read s") == trip
   })
 }
 
@@ -857,6 +939,24 @@ test "whatever fails, an old store is converted whole or not at all" with scenar
   })
 }
 
+test "a rename converts an old store, unless it's refused" with scenarios {
+  name = each("ding", "go", "bell")
+  with_old_store(() => {
+    expect run_command("rename s whistle ding") == failure(1, unknown_name)
+    expect run_command("rename s bell 'a\nb'").exit_code == 1
+    expect output("read s") == events_1 and not is_converted()
+
+    expect output("rename s bell {name}") == "renamed 2 events\n"
+    expect output("read s") == events_1.replace("bell", name)
+    expect output("check s") == "ok\n" and is_converted()
+  })
+}
+
+test "whatever fails, a rename in an old store happens whole or not at all" with scenarios {
+  set_time_limit(120s)
+  with_old_store(() => check_all_or_nothing("rename s stop go", reads: state))
+}
+
 // Returns the pages as the first format would have had them.
 fn in_first_format(pages: [u8]) -> List<u8> {
   page_count = pages.load_le32(16)
@@ -908,6 +1008,7 @@ test "an old store that's already a mixture isn't converted, or added to" with s
 
       write_file("s/pages", mixed)
       expect reports_damage(run_command("append s", "go\n"))
+      expect reports_damage(run_command("rename s stop halt"))
       expect saved_pages() == mixed and read_file_bytes("s/journal") is none
     }
   })

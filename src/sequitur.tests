@@ -1,3 +1,4 @@
+import io
 import system { FakeDisk }
 import ./audit
 import ./plain { Bodies, expect_grammar_of, with_name_changed }
@@ -130,4 +131,24 @@ test "long rules keep their shortcuts while their kinds are merged into one" (se
   }
 
   expect_to_hold(edit grammar, events)
+}
+
+// Returns the reads that it takes to merge two nests of rules, each of which is in the next.
+fn disk_reads_to_merge(depth: Int) -> Int {
+  var events = List<Text>()
+  for core in ["a", "x"] {
+    for size in 1..=depth {
+      events.append(List.filled_by(size, i => "e{size - i}") + [core, "{core}{size}"])
+    }
+  }
+
+  io.remove_tree("store")
+  _ = appended(Grammar { tables: new_tables() }, events).tables.commit()
+  before = Disk.read_at_yielding.calls.size
+  _ = renamed(Grammar { tables: open_tables(cache_pages: 1) }, "x", "a")
+  Disk.read_at_yielding.calls.size - before
+}
+
+test "a merge doesn't read the rules again for each level of nesting" {
+  expect disk_reads_to_merge(80) < 5 * disk_reads_to_merge(20)
 }

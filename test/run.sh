@@ -13,6 +13,13 @@ for name in '' / .. - --total "$(printf 'door\nbell')"; do
   test "$("$PROGRAM" find store --total -- "$name")" = 0
 done
 
+# So it is to rename.
+for name in '' / .. - --total events "$(printf '\376')"; do
+  test "$("$PROGRAM" rename store -- bell "$name")" = 'renamed 2 events'
+  test "$("$PROGRAM" read store --from 4)" = "$name"
+  "$PROGRAM" rename store -- "$name" bell
+done
+
 # A store can be fed from itself.
 "$PROGRAM" read store | "$PROGRAM" append store
 cat events events > twice
@@ -34,3 +41,7 @@ done
 code=0
 "$PROGRAM" find store bell > /dev/full 2> /dev/null || code=$?
 test $code = 1
+
+"$PROGRAM" rename store bell ding > /dev/full 2> warning
+grep -q 'the rename is safe' warning
+test "$("$PROGRAM" count store --event ding)" = 8

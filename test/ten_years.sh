@@ -75,3 +75,10 @@ cut -f 5 routine | tr ' ' '\n' > expected
     for (rule in uses) if (!(rule in defined)) { print "dangling: " rule; failed = 1 }
     exit failed
   }'
+
+# A rename and a merge each take a tenth of a second, where appending the events again takes ten.
+test "$(timeout 5 "$PROGRAM" rename store fault-5 brake-hot)" = 'renamed 1304 events'
+test "$(timeout 5 "$PROGRAM" rename store motor-up motor-down)" = 'renamed 365000 events'
+"$PROGRAM" check store
+sed 's/^fault-5$/brake-hot/; s/^motor-up$/motor-down/' events > expected
+"$PROGRAM" read store | cmp - expected
