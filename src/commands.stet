@@ -156,6 +156,34 @@ pub table NoRename | reason: Str {
 
 // Gives every event that's named `from` the name `to`, in one commit.
 pub fn Store.rename(self, from: [u8], to: [u8], found: ProofOnly<Contents> = empty_store()) {
+  proved require found.keeps_the_rules()
+
+  // If the tables read back what they were given, what's committed keeps the spec's rules, and
+  // expands to the events that were there, changed only by this rename.
+  claim before Grammar.commit(grammar) {
+    if grammar.is_faithful() {
+      grammar.contents().keeps_the_rules() and grammar.contents().renames(found, from, to)
+    }
+  }
+
+  // No event comes to be read as two.
+  claim before Grammar.commit(_) { not to.has('\n') }
+
+  // There's one commit, of a rename that's finished, and it comes before any word of success.
+  claim Tables.commit.calls.size <= 1
+  claim before Tables.commit(_) { Appender.rename returned _ }
+  claim before print_renamed(count) {
+    any Grammar.commit(grammar) returned _ {
+      not grammar.is_faithful() or count == found.lines().count_of(from)
+    }
+  }
+
+  claim if succeeds { Tables.commit returned _ }
+
+  // Nothing fails after that, since a failure says that the store is as it was.
+  claim if Grammar.commit returned _ { succeeds }
+  claim after Tables.commit(_) returned :left_in_journal(_) { Log.line called }
+
   if to.has('\n') { fail NoRename.line_feed }
 
   file = page_file.open_to_change(@folder)

@@ -161,8 +161,20 @@ pub fn Grammar.uses(edit self, rule: Rule) -> u32 {
 
 // Returns every rule that isn't free, starting with the top one.
 pub fn Grammar.rules(edit self) -> List<Rule> {
+  claim if succeeds { @only_read_since(old self) }
+  claim every rule: Rule {
+    if succeeds and @is_trusted() and @graph.rules.has(rule) and @graph.uses(rule) > 0 {
+      result.has(rule)
+    }
+  }
+
   var rules: List<Rule> = [top]
-  for id in 1..=@tables.counter(:last_rule) {
+  for id in 1..@tables.counter(:last_rule) + 1 {
+    invariant @only_read_since(old self)
+    invariant every rule: Rule {
+      if @is_trusted() and Int(rule) < id and @graph.uses(rule) > 0 { rules.has(rule) }
+    }
+
     if @uses(Rule(id)) > 0 { rules.push(Rule(id)) }
   }
 

@@ -200,11 +200,31 @@ pub fn Index.add_record(self, edit tables: Tables, edit filing: ProofOnly<Filing
 // Undoes `add_record`, once the last record is out of the index. Returns the first of those that
 // were in its bucket, which wait to be refiled.
 pub fn Index.drop_record(self, edit tables: Tables, edit filing: ProofOnly<Filing>) -> Id {
+  spec last_id = (old tables.shadow).cells.counter(@last_id)
+  proved require @is_ready(tables.shadow, filing)
+  proved require if tables.shadow.is_faithful { last_id >= 1 and not filing.has(last_id) }
+  claim if succeeds {
+    tables.shadow.wrote_only_since(old tables.shadow, [@bucket, @last_id.field()])
+  }
+
+  claim if succeeds and tables.shadow.is_faithful {
+    @holds(tables.shadow.cells, filing)
+      and filing.has_the_same_as(old filing)
+      and filing.first_in_limbo == result
+      and tables.shadow.cells.counter(@last_id) == last_id - 1
+  }
+
   spec heads = tables.shadow.cells.of(@bucket)
+  spec links = tables.shadow.cells.of(@chain)
   last = tables.counter(@last_id)
   waiting = tables.get_id(@bucket, last)
   tables.set(@bucket, last, no_record)
   tables.set_counter(@last_id, last - 1)
+
+  proof if tables.shadow.is_faithful {
+    can_enter_limbo(filing, heads, links, last)
+    only_the_last_bucket_loses_records(last)
+  }
 
   filing = proof_only(filing.with_limbo(heads, last))
   waiting

@@ -125,7 +125,7 @@ pub fn find_or_add(edit tables: Tables, name: [u8], edit catalog: ProofOnly<Cata
   by_text.insert(edit tables, hash(name), id, edit filing)
 
   proof if tables.shadow.is_faithful {
-    can_lay_out(catalog.names, ends, text, name)
+    can_lay_out(catalog.names, ends, text, name, tables.shadow.text)
     can_add(catalog, name, filing)
   }
 
@@ -199,23 +199,75 @@ fn refile_all(
   }
 }
 
-// Gives an event a name that no other has. The names that follow it move to make room.
+// Gives an event a name that no other has.
 pub fn change(edit tables: Tables, event: Event, name: [u8], edit catalog: ProofOnly<Catalog>) {
-  (id, last_id) = (u32(event), count(edit tables))
+  proved require if tables.shadow.is_faithful {
+    catalog.is_stored_in(tables.shadow) and catalog.has(event) and catalog.is_free_for(name, event)
+  }
+
+  claim if succeeds { wrote_only_names(tables.shadow, old tables.shadow) }
+  claim if succeeds and tables.shadow.is_faithful {
+    catalog.is_stored_in(tables.shadow)
+      and catalog.names == (old catalog).with_name(event, name).names
+  }
+
   var filing: ProofOnly<Filing> = proof_only(catalog.filing)
   old_name = name_of(edit tables, event)
-  by_text.remove(edit tables, hash(old_name), id, edit filing)
-  by_text.insert(edit tables, hash(name), id, edit filing)
+  by_text.remove(edit tables, hash(old_name), u32(event), edit filing)
+  by_text.insert(edit tables, hash(name), u32(event), edit filing)
+  respell(edit tables, u32(event), name, catalog)
 
+  proof if tables.shadow.is_faithful { can_change(catalog, event, name, filing) }
+  catalog = proof_only(Catalog { ..catalog.with_name(event, name), filing })
+}
+
+// The names that follow this one move to make room.
+fn respell(edit tables: Tables, id: Id, name: [u8], catalog: ProofOnly<Catalog>) {
+  spec was = old tables.shadow
+  proved require if was.is_faithful {
+    catalog.is_spelled_in(was) and 1 <= id <= catalog.names.size == was.cells.counter(:last_name)
+  }
+
+  claim if succeeds {
+    Shadow { ..tables.shadow, text: was.text }.wrote_only_since(was, [text_end])
+  }
+
+  claim if succeeds and tables.shadow.is_faithful {
+    catalog.with_name(Event(id), name).is_spelled_in(tables.shadow)
+  }
+
+  spec ends = was.cells.of(text_end)
+  last_id = count(edit tables)
   (start, end) = (tables.get_long(text_end, id - 1), tables.get_long(text_end, id))
   tables.replace_text(start, end, tables.get_long(text_end, last_id), name)
-  for moved in id..=last_id {
-    tables.set_long(text_end, moved, tables.get_long(text_end, moved) - end + start + name.size)
+
+  spec written = tables.shadow
+  distance = start + name.size - end
+  for moved in id..last_id + 1 {
+    invariant tables.shadow.wrote_only_since(written, [text_end])
+    invariant if tables.shadow.is_faithful {
+      are_moved(tables.shadow.cells.of(text_end), ends, id, moved, distance)
+    }
+
+    tables.set_long(text_end, moved, tables.get_long(text_end, moved) + distance)
+  }
+
+  proof if tables.shadow.is_faithful {
+    can_respell(catalog, ends, was.text, id, name, tables.shadow.cells.of(text_end), written.text)
   }
 }
 
 // Forgets an event's name. The last event takes its number, so that the numbers have no gap.
 pub fn swap_remove(edit tables: Tables, event: Event, edit catalog: ProofOnly<Catalog>) {
+  proved require if tables.shadow.is_faithful {
+    catalog.is_stored_in(tables.shadow) and catalog.has(event)
+  }
+
+  claim if succeeds { wrote_only_names(tables.shadow, old tables.shadow) }
+  claim if succeeds and tables.shadow.is_faithful {
+    catalog.is_stored_in(tables.shadow) and catalog.swap_removes(old catalog, event)
+  }
+
   last = Event(count(edit tables))
   name = pop(edit tables, edit catalog)
   if event != last { change(edit tables, event, name, edit catalog) }
@@ -223,12 +275,26 @@ pub fn swap_remove(edit tables: Tables, event: Event, edit catalog: ProofOnly<Ca
 
 // Forgets the last event's name, and returns it.
 fn pop(edit tables: Tables, edit catalog: ProofOnly<Catalog>) -> List<u8> {
+  proved require if tables.shadow.is_faithful {
+    catalog.is_stored_in(tables.shadow) and catalog.names.size >= 1
+  }
+
+  claim if succeeds { wrote_only_names(tables.shadow, old tables.shadow) }
+  claim if succeeds and tables.shadow.is_faithful {
+    catalog.is_stored_in(tables.shadow)
+      and catalog.names + [result] == (old catalog).names
+      and not catalog.names.has(result)
+  }
+
   id = count(edit tables)
+  proof if tables.shadow.is_faithful { can_pop(catalog, tables.shadow) }
   name = name_of(edit tables, Event(id))
   var filing: ProofOnly<Filing> = proof_only(catalog.filing)
   by_text.remove(edit tables, hash(name), id, edit filing)
   waiting = by_text.drop_record(edit tables, edit filing)
+  catalog = proof_only(catalog.without_last())
   refile_all(edit tables, waiting, catalog, edit filing)
+  catalog = proof_only(Catalog { names: catalog.names, filing })
   name
 }
 

@@ -7,35 +7,119 @@
 part of sequitur
 
 pub fn Appender.rename(edit self, event: Event, name: [u8]) {
+  spec was = (old self).contents()
+  proved require @keeps_the_rules(), not @is_faithful() or was.catalog.has(event)
+  claim if succeeds { @keeps_the_rules() }
+  claim if succeeds and @is_faithful() {
+    (old self).is_faithful() and @contents().renames(was, was.catalog.name_of(event), name)
+  }
+
   if names.find(edit @grammar.tables, name, @grammar.catalog) is some(other) and other != event {
-    @replace_event(event, other)
-    @forget(event)
-    @settle_pending()
-    @remove_aliases()
+    @merge(event, other)
   } else {
     names.change(edit @grammar.tables, event, name, edit @grammar.catalog)
+    proof if @is_faithful() { a_name_is_changed(was, @contents(), event, name) }
   }
+}
+
+fn Appender.merge(edit self, from: Event, to: Event) {
+  spec was = (old self).contents()
+  proved require @keeps_the_rules(), from != to
+  proved require if @is_faithful() { was.catalog.has(from) and was.catalog.has(to) }
+  claim if succeeds { @keeps_the_rules() }
+  claim if succeeds and @is_faithful() {
+    (old self).is_faithful()
+      and @contents().renames(was, was.catalog.name_of(from), was.catalog.name_of(to))
+  }
+
+  @replace_event(from, to)
+  proof if @is_faithful() { two_kinds_are_merged(was, @contents(), from, to) }
+  @forget(from)
+  @settle_pending()
+  @remove_aliases()
+
+  // Nothing is pending, so every pair is listed.
+  prove if @is_faithful() { @grammar.graph.lists_every_pair() }
+  prove if @is_faithful() { @grammar.graph.has_no_repeated_pair() }
 }
 
 // Forgets the name of an event that no node has.
 fn Appender.forget(edit self, event: Event) {
+  spec was = (old self).contents()
+  proved require @is_editable()
+  proved require if @is_faithful() { was.catalog.has(event) and not @events().has(event) }
+  claim if succeeds { @is_as_tidy_as(old self) }
+  claim if succeeds and @is_faithful() { @contents().lines() == was.lines() }
+
   last = Event(names.count(edit @grammar.tables))
   @replace_event(last, event)
   names.swap_remove(edit @grammar.tables, event, edit @grammar.catalog)
+  proof if @is_faithful() { a_spare_name_is_forgotten(was, @contents(), event, last) }
 }
 
 // Nothing lists the nodes that have an event, so this looks at them all.
 fn Appender.replace_event(edit self, from: Event, to: Event) {
-  for id in 1..=@grammar.tables.counter(:last_node) {
+  spec was = old @grammar.graph
+  proved require @is_editable()
+  proved require if @is_faithful() { @grammar.catalog.has(from) and @grammar.catalog.has(to) }
+  claim if succeeds {
+    @is_as_tidy_as(old self) and identical(@grammar.catalog, old @grammar.catalog)
+  }
+
+  claim if succeeds and @is_faithful() { @events() == replaced((old self).events(), from, to) }
+
+  proof if @is_faithful() { no_node_is_past_the_last(@grammar) }
+  last_id = @grammar.tables.counter(:last_node)
+  prove every node: Node {
+    if @is_faithful() and was.symbols.has(node) { Int(node) <= last_id }
+  }
+
+  for id in 1..last_id + 1 {
+    invariant @grammar.became(@grammar.graph, old @grammar) and @overlooks_no_more_than(old self)
+    invariant if @is_faithful() {
+      @grammar.graph.is_linked()
+        and @grammar.graph.lists_no_twins()
+        and @grammar.graph.replaces_in(was, from, to, id)
+    }
+
     if @grammar.symbol(Node(id)) == :event(from) { @rewrite(Node(id), :event(to)) }
+  }
+
+  proof if @is_faithful() {
+    an_event_is_replaced_in_every_expansion(
+      was,
+      @grammar.meaning,
+      @grammar.graph,
+      from,
+      to,
+      last_id + 1,
+    )
+  }
+
+  @grammar.meaning = proof_only(@grammar.meaning.replaced(from, to))
+  proof if @is_faithful() {
+    shortcuts.an_edit_keeps_them_right(old @grammar, @grammar)
+    two_kinds_are_merged((old self).contents(), @contents(), from, to)
   }
 }
 
 // A rule that loses an alias may become one. The shortest go first, so that one round is nearly
 // always enough, however deeply they're nested.
 fn Appender.remove_aliases(edit self) {
+  proved require @is_editable(), @pending.is_empty()
+  claim if succeeds { @follows(old self) and @pending.is_empty() }
+  claim if succeeds and @is_faithful() { @grammar.graph.has_no_underused_rule() }
+
   while has_needless_rule(edit @grammar) {
+    invariant @follows(old self) and @is_editable() and @pending.is_empty()
+
     for (_, rule) in rules_by_length(edit @grammar) {
+      invariant @follows(old self) and @is_editable() and @pending.is_empty()
+
+      proof if @is_faithful() and not @grammar.graph.rules.has(rule) {
+        no_use_is_made_up(@grammar.graph, rule)
+      }
+
       if rule != top and @grammar.uses(rule) == 0 { continue }
 
       @replace_aliases_in(rule)
@@ -45,7 +129,19 @@ fn Appender.remove_aliases(edit self) {
 }
 
 fn has_needless_rule(edit grammar: Grammar) -> Bool {
-  for rule in grammar.rules() {
+  spec graph = (old grammar).graph
+  claim if succeeds { grammar.only_read_since(old grammar) }
+  claim if succeeds and grammar.is_trusted() and graph.has_no_unused_rule() and not result {
+    graph.has_no_underused_rule()
+  }
+
+  rules = grammar.rules()
+  for at, rule in rules {
+    invariant grammar.only_read_since(old grammar)
+    invariant if grammar.is_trusted() {
+      every done in rules[..at] { not graph.is_underused(done) }
+    }
+
     if rule != top and (grammar.uses(rule) < 2 or only_node(edit grammar, rule) is not none) {
       return true
     }
@@ -55,6 +151,8 @@ fn has_needless_rule(edit grammar: Grammar) -> Bool {
 }
 
 fn rules_by_length(edit grammar: Grammar) -> List<(Size, Rule)> {
+  claim if succeeds { grammar.only_read_since(old grammar) }
+
   var rules = List<(Size, Rule)>()
   for rule in grammar.rules() { rules.push((grammar.length(:rule(rule)), rule)) }
   rules.sort_by_int(((length, _)) => length)
@@ -63,13 +161,27 @@ fn rules_by_length(edit grammar: Grammar) -> List<(Size, Rule)> {
 
 // Returns the body of an alias, or none for any other rule.
 fn only_node(edit grammar: Grammar, rule: Rule) -> Node? {
+  claim if succeeds { grammar.only_read_since(old grammar) }
+  claim if succeeds and grammar.has_whole_rule(rule) and result is some(body) {
+    grammar.graph.is_alias(rule, body)
+  }
+
+  proof if grammar.has_whole_rule(rule) { neighbors(grammar.graph, grammar.meaning, :end(rule)) }
   :node(node) = grammar.first(rule) else return none
   if grammar.last(rule) == :node(node) { node } else { none }
 }
 
 fn Appender.replace_aliases_in(edit self, rule: Rule) {
+  proved require @is_editable(), not @is_faithful() or @grammar.graph.rules.has(rule)
+  claim if succeeds { @follows(old self) and @is_editable() }
+
+  proof if @is_faithful() { neighbors(@grammar.graph, @grammar.meaning, :end(rule)) }
   var link = @grammar.first(rule)
   while link is :node(node) {
+    invariant @follows(old self) and @is_editable()
+    invariant if @is_faithful() { @grammar.graph.has(link) }
+
+    proof if @is_faithful() { neighbors(@grammar.graph, @grammar.meaning, link) }
     if @grammar.symbol(node) is :rule(inner) and only_node(edit @grammar, inner) is some(body) {
       @replace_alias(node, inner, body)  // Its symbol may be an alias too.
     } else {
@@ -79,15 +191,77 @@ fn Appender.replace_aliases_in(edit self, rule: Rule) {
 }
 
 fn Appender.replace_alias(edit self, node: Node, alias: Rule, body: Node) {
-  @rewrite(node, @grammar.symbol(body))
-  if @grammar.uses(alias) == 0 {
-    free_node(edit @grammar, body)
-    @grammar.free_rule(alias)
+  spec was = old @grammar.graph
+  proved require @is_editable()
+  proved require if @is_faithful() {
+    was.symbols.get(node) == :rule(alias) and was.is_alias(alias, body)
   }
+
+  claim if succeeds { @follows(old self) and @is_editable() }
+  claim if succeeds and @is_faithful() { @grammar.graph.symbols.has(node) }
+
+  proof if @is_faithful() {
+    neighbors(was, @grammar.meaning, :end(alias))
+    listed_nodes_start_pairs(@grammar)
+  }
+
+  symbol = @grammar.symbol(body)
+  @rewrite(node, symbol)
+  proof if @is_faithful() {
+    an_alias_means_its_symbol(was, @grammar.meaning, node, alias, body, symbol)
+    shortcuts.an_edit_keeps_them_right(old @grammar, @grammar)
+    every_use_is_counted(@grammar.graph)
+  }
+
+  prove @follows(old self)
+  if @grammar.uses(alias) == 0 { @free_alias(alias, body) }
+}
+
+fn Appender.free_alias(edit self, alias: Rule, body: Node) {
+  spec was = old @grammar.graph
+  proved require @is_whole()
+  proved require if @is_faithful() {
+    was.rules.has(alias) and alias != top and was.is_alias(alias, body) and was.uses(alias) == 0
+  }
+
+  claim if succeeds {
+    @follows(old self) and identical(@grammar.graph, was.without_node(body).without_rule(alias))
+  }
+
+  proof if @is_faithful() {
+    listed_nodes_start_pairs(@grammar)
+    an_unused_alias_can_go(was, @grammar.meaning, alias, body)
+  }
+
+  free_node(edit @grammar, body)
+  spec bypassed = @grammar
+  @grammar.free_rule(alias)
+  proof if @is_faithful() { shortcuts.an_edit_keeps_them_right(bypassed, @grammar) }
 }
 
 // Gives a node another symbol, which leaves the pairs on both sides of it pending.
 fn Appender.rewrite(edit self, node: Node, symbol: Symbol) {
+  spec was = old @grammar.graph
+  proved require @grammar.is_sound()
+  proved require if @is_faithful() {
+    was.is_linked() and was.lists_no_twins() and was.symbols.has(node) and symbol != vacant
+  }
+
+  claim if succeeds {
+    @grammar.became(@grammar.graph, old @grammar) and @overlooks_no_more_than(old self)
+  }
+
+  claim if succeeds and @is_faithful() {
+    identical(@grammar.graph, was.rewritten(node, symbol))
+      and @grammar.graph.is_linked()
+      and @grammar.graph.lists_no_twins()
+  }
+
+  proof if @is_faithful() {
+    listed_nodes_start_pairs(@grammar)
+    rewriting_makes_two_pairs(was, node, symbol)
+  }
+
   before = @grammar.previous(node)
   unlist(edit @grammar, before)
   @grammar.unlist(node)

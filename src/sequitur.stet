@@ -7,16 +7,22 @@
 part renaming, proofs/sequitur
 
 import ./failure { damaged }
-import ./grammar { Grammar, Link, Node, Pair, Rule, Symbol, listed_nodes_start_pairs, top }
+import ./grammar {
+  Grammar, Link, Node, Pair, Rule, Symbol, listed_nodes_start_pairs, no_node_is_past_the_last, top,
+  vacant,
+}
 import ./names { Event }
-import ./proofs/contents { Contents, a_line_is_added }
+import ./proofs/contents {
+  Contents, a_line_is_added, a_name_is_changed, a_spare_name_is_forgotten, two_kinds_are_merged,
+}
 import ./proofs/graph {
-  dissolving_makes_two_pairs, no_use_is_made_up, only_one_link_leads_to, unlisting_makes_no_twins,
-  uses_in_pair,
+  dissolving_makes_two_pairs, every_use_is_counted, no_use_is_made_up, only_one_link_leads_to,
+  rewriting_makes_two_pairs, unlisting_makes_no_twins, uses_in_pair,
 }
 import ./proofs/meaning {
-  a_new_rule_means_its_pair, appending_adds_the_event, dissolving_keeps_the_meaning,
-  listing_changes_nothing_else, neighbors, replacing_keeps_the_meaning,
+  a_new_rule_means_its_pair, an_alias_means_its_symbol, an_event_is_replaced_in_every_expansion,
+  an_unused_alias_can_go, appending_adds_the_event, dissolving_keeps_the_meaning,
+  listing_changes_nothing_else, neighbors, replaced, replacing_keeps_the_meaning,
 }
 import ./shortcuts
 
@@ -79,14 +85,15 @@ pub fn Appender.append(edit self, name: [u8]) {
 }
 
 fn Appender.settle_pending(edit self) {
-  proved require @is_whole(), not @is_faithful() or @grammar.graph.has_no_underused_rule()
-  claim if succeeds { @follows(old self) and @pending.is_empty() }
-  claim if succeeds and @is_faithful() { @grammar.graph.has_no_underused_rule() }
+  proved require @is_editable()
+  claim if succeeds { @pending.is_empty() }
+  claim if succeeds { @follows(old self) }
+  claim if succeeds and @is_faithful() { @grammar.graph.is_as_well_used_as(old @grammar.graph) }
 
   // This ends, since each replacement leaves the grammar with fewer pairs.
   while @pending.pop() is some(next) {
     invariant @follows(old self)
-    invariant if @is_faithful() { @grammar.graph.has_no_underused_rule() }
+    invariant if @is_faithful() { @grammar.graph.is_as_well_used_as(old @grammar.graph) }
 
     @settle(next)
   }
@@ -149,10 +156,10 @@ fn unlist(edit grammar: Grammar, link: Link) {
 
 // Lists the pair that starts at a node, or replaces it with a rule if it has a twin.
 fn Appender.settle(edit self, node: Node) {
-  proved require @is_whole(), not @is_faithful() or @grammar.graph.has_no_underused_rule()
+  proved require @is_editable()
   claim if succeeds and @is_faithful() { not @overlooks(node) }
   claim if succeeds { @follows(old self) }
-  claim if succeeds and @is_faithful() { @grammar.graph.has_no_underused_rule() }
+  claim if succeeds and @is_faithful() { @grammar.graph.is_as_well_used_as(old @grammar.graph) }
 
   if @grammar.is_free(node) or @grammar.is_listed(node) { return }
   pair = @grammar.pair(node) else return
@@ -165,6 +172,7 @@ fn Appender.settle(edit self, node: Node) {
 
   rule = @rule_for(pair, twin, node)
   @replace_pair(node, rule)
+  proof if @is_faithful() { every_use_is_counted(@grammar.graph) }
   @dissolve_ends(rule)
 }
 
@@ -194,7 +202,7 @@ fn Appender.rule_for(edit self, pair: Pair, twin: Node, node: Node) -> Rule {
   spec was = old @grammar.graph
   proved require @is_whole()
   proved require if @is_faithful() {
-    was.has_no_underused_rule()
+    was.has_no_unused_rule()
       and was.pair(twin) == pair
       and was.pair(node) == pair
       and not was.overlap(node, twin)
@@ -204,8 +212,10 @@ fn Appender.rule_for(edit self, pair: Pair, twin: Node, node: Node) -> Rule {
   claim if succeeds and @is_faithful() {
     @grammar.graph.can_replace(node, result)
       and @grammar.graph.pair(node) == pair
-      and @grammar.graph.uses(result) >= 1
-      and every rule: Rule { rule == result or not @grammar.graph.is_underused(rule) }
+      and @grammar.graph.has_no_unused_rule()
+      and every rule: Rule {
+        if rule != result and @grammar.graph.is_underused(rule) { was.is_underused(rule) }
+      }
   }
 
   if @rule_of_just(twin) is some(known) { return known }
@@ -327,13 +337,15 @@ fn Appender.dissolve_ends(edit self, rule: Rule) {
   spec was = old @grammar.graph
   proved require @is_whole()
   proved require if @is_faithful() {
-    was.uses(rule) >= 2 and was.only_pair_of(rule) is some(pair) and every other: Rule {
-      if was.is_underused(other) { uses_in_pair(pair, other) > 0 }
-    }
+    was.uses(rule) >= 2 and was.only_pair_of(rule) is not none and was.has_no_unused_rule()
   }
 
   claim if succeeds { @follows(old self) }
-  claim if succeeds and @is_faithful() { @grammar.graph.has_no_underused_rule() }
+  claim if succeeds and @is_faithful() and was.only_pair_of(rule) is some(pair) {
+    @grammar.graph.is_as_well_used_as(was) and every other: Rule {
+      if @grammar.graph.is_underused(other) { uses_in_pair(pair, other) == 0 }
+    }
+  }
 
   proof if @is_faithful() {
     neighbors(was, @grammar.meaning, :end(rule))
@@ -369,6 +381,10 @@ fn Appender.dissolve_if_used_once(edit self, link: Link, parent: Rule) {
       and (was.previous(:end(parent)) == link
         or @grammar.graph.symbol_at(@grammar.graph.previous(:end(parent)))
           == was.symbol_at(was.previous(:end(parent))))
+  }
+
+  claim if succeeds and @is_faithful() and was.has_no_unused_rule() {
+    @grammar.graph.has_no_unused_rule()
   }
 
   :node(node) = link else fail damaged("a rule has no body")

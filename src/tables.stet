@@ -214,8 +214,24 @@ pub fn Tables.write_text(edit self, start: Size, text: [u8]) {
 // Puts `text` in place of the bytes from `start` up to `end`, and moves those from there up to
 // `last_end` so that they follow it. It holds only about as much of them at a time as `text` has.
 pub fn Tables.replace_text(edit self, start: Size, end: Size, last_end: Size, text: [u8]) {
+  spec was = (old @shadow).text
+  spec is_inside = start <= end <= last_end <= was.size
+  claim if succeeds { @shadow.wrote_only_text_since(old @shadow) }
+  claim if succeeds and @shadow.is_faithful and is_inside {
+    (was[..start] + text + was[end..last_end]).is_prefix_of(@shadow.text)
+  }
+
   var held = copy text, read_to = end, written_to = start
   while read_to < last_end {
+    invariant @shadow.wrote_only_text_since(old @shadow)
+    invariant if @shadow.is_faithful and is_inside {
+      0 <= written_to <= read_to
+        and end <= read_to <= last_end
+        and @shadow.text.size == was.size
+        and @shadow.text[read_to..] == was[read_to..]
+        and @shadow.text[..written_to] + held == was[..start] + text + was[end..read_to]
+    }
+
     next = min(read_to + max(text.size, page.content_size), last_end)
     @read_text(read_to, next, edit held)
 

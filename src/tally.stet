@@ -161,6 +161,7 @@ pub fn Tally.of(edit grammar: Grammar, stretch: Stretch) -> Tally {
 pub fn count_named(edit grammar: Grammar, stretch: Stretch, name: [u8]) -> Size {
   spec contents = (old grammar).contents()
   spec events = stretch.of(contents.events())
+  claim if succeeds { grammar.only_read_since(old grammar) }
   claim if succeeds and grammar.is_whole() and stretch.is_inside(contents.events()) {
     result == events.count(event => contents.catalog.name_of(event) == name)
   }

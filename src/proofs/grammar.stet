@@ -206,6 +206,15 @@ pub proof fn listed_nodes_start_pairs(grammar: Grammar) {
   claim every node: Node { grammar.graph.symbols.get(node) != vacant }
 }
 
+pub proof fn no_node_is_past_the_last(grammar: Grammar) {
+  require grammar.is_trusted()
+  claim every node: Node {
+    if grammar.graph.symbols.has(node) {
+      1 <= Int(node) <= grammar.tables.shadow.cells.counter(:last_node)
+    }
+  }
+}
+
 pub proof fn zeros_store_the_empty_graph() {
   claim stores(Cells.zeros(), Graph.empty(), Filing {}, Spares {})
 

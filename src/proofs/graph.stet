@@ -118,6 +118,20 @@ pub spec fn Graph.has_no_underused_rule(self) -> Bool {
   every rule: Rule { not @is_underused(rule) }
 }
 
+// So a rule without uses is free.
+pub spec fn Graph.has_no_unused_rule(self) -> Bool {
+  every rule: Rule {
+    if @rules.has(rule) and rule != top { @uses(rule) >= 1 }
+  }
+}
+
+// Every rule is used, and one that's used only once was underused already.
+pub spec fn Graph.is_as_well_used_as(self, earlier: Graph) -> Bool {
+  @has_no_unused_rule() and every rule: Rule {
+    if @is_underused(rule) { earlier.is_underused(rule) }
+  }
+}
+
 pub spec fn uses_in_pair(pair: Pair, rule: Rule) -> Int {
   one_if(pair.0 == :rule(rule)) + one_if(pair.1 == :rule(rule))
 }
@@ -169,6 +183,11 @@ pub spec fn Graph.only_pair_of(self, rule: Rule) -> Pair? {
   } else {
     none
   }
+}
+
+// The rule's whole body is this node.
+pub spec fn Graph.is_alias(self, rule: Rule, body: Node) -> Bool {
+  @next(:end(rule)) == :node(body) and @previous(:end(rule)) == :node(body)
 }
 
 // The pair at this node is the rule's body, but is somewhere else.
@@ -299,6 +318,58 @@ pub spec fn Graph.dissolved(self, node: Node, rule: Rule) -> Graph {
     .joined(@previous(:end(rule)), @next(:node(node)))
     .without_node(node)
     .without_rule(rule)
+}
+
+// A node has another symbol, and neither of the pairs that it's in is listed.
+pub spec fn Graph.rewritten(self, node: Node, symbol: Symbol) -> Graph {
+  @without_listed_link(@previous(:node(node))).without_listed(node).with_symbol(node, symbol)
+}
+
+// The two differ at most in which symbols their nodes have, and which pairs are listed.
+pub spec fn Graph.has_the_shape_of(self, other: Graph) -> Bool {
+  identical(@rules, other.rules)
+    and identical(@after, other.after)
+    and identical(@before, other.before)
+    and identical(@lengths, other.lengths)
+}
+
+// This is `earlier` with one event in place of another, at each node whose id is below the limit.
+pub spec fn Graph.replaces_in(self, earlier: Graph, from: Event, to: Event, limit: Int) -> Bool {
+  @has_the_shape_of(earlier)
+    and (every rule: Rule { @uses(rule) == earlier.uses(rule) })
+    and every node: Node {
+      was = earlier.symbols.get(node)
+      @symbols.get(node)
+        == if Int(node) < limit and was == :event(from) { some(:event(to)) } else { was }
+    }
+}
+
+pub proof fn rewriting_makes_two_pairs(graph: Graph, node: Node, symbol: Symbol) {
+  require graph.is_linked(), graph.lists_no_twins(), graph.symbols.has(node), symbol != vacant
+  require every other: Node {
+    if graph.listed.has(other) { graph.pair(other) is not none }
+  }
+
+  spec rewritten = graph.rewritten(node, symbol)
+  spec before = graph.previous(:node(node))
+  claim graph.before.get(:node(node)) == before and graph.has(before)
+  claim rewritten.is_outside_index(node)
+  claim rewritten.is_linked()
+  claim rewritten.lists_no_twins()
+  claim every other: Node {
+    if rewritten.is_unlisted_pair(other) {
+      graph.is_unlisted_pair(other) or other == node or before == :node(other)
+    }
+  }
+
+  only_one_link_leads_to(graph, node)
+  unlisting_makes_no_twins(graph, rewritten)
+}
+
+pub proof fn every_use_is_counted(graph: Graph) {
+  claim every node: Node {
+    if graph.symbols.get(node) is some(:rule(rule)) { graph.uses(rule) >= 1 }
+  }
 }
 
 pub proof fn only_one_link_leads_to(graph: Graph, node: Node) {

@@ -101,6 +101,15 @@ proof fn only_the_parent_loses_records(new_id: Id) {
   }
 }
 
+proof fn only_the_last_bucket_loses_records(last: Id) {
+  require last >= 1
+  claim every hash: u32 {
+    home(hash, last - 1) == home(hash, last) or home(hash, last) == last
+  } by {
+    a_new_bucket_takes_only_from_its_parent(hash, u32(last - 1))
+  }
+}
+
 pub proof fn a_waiting_record_is_filed(index: Index, cells: Cells, filing: Filing) {
   require index.holds(cells, filing), filing.first_in_limbo != no_record
   claim filing.has(filing.first_in_limbo)

@@ -3,7 +3,10 @@
 import /src/grammar { Link, Node, Pair, Rule, Symbol, top, vacant }
 import /src/names { Event }
 import /src/tables { max_id }
-import ./graph { Graph, a_last_use_is_alone }
+import ./graph {
+  Graph, a_last_use_is_alone, every_use_is_counted, only_one_link_leads_to,
+  unlisting_makes_no_twins,
+}
 
 // These lists are indexed by id.
 pub spec type Meaning { owners: [Rule] = [], rests: [[Event]] = [], bodies: [[Event]] = [] }
@@ -331,4 +334,132 @@ pub proof fn listing_changes_nothing_else(graph: Graph, meaning: Meaning, node: 
 
   claim meaning.explains(graph.with_listed(node))
   claim graph.with_listed(node).lists_no_twins()
+}
+
+// The events, with one kind in place of another.
+pub spec fn replaced(events: [Event], from: Event, to: Event) -> [Event] {
+  opaque
+
+  claim result.size == events.size
+  claim every at, event in events {
+    result[at] == if event == from { to } else { event }
+  }
+
+  events.map(event => if event == from { to } else { event })
+}
+
+pub spec fn Meaning.replaced(self, from: Event, to: Event) -> Meaning {
+  opaque
+
+  claim every node: Node {
+    result.owner(node) == @owner(node) and result.rest(node) == replaced(@rest(node), from, to)
+  }
+
+  claim every rule: Rule { result.body(rule) == replaced(@body(rule), from, to) }
+
+  Meaning {
+    ..self,
+    rests: all_ids().map(id => replaced(@rests.get(id) else [], from, to)),
+    bodies: all_ids().map(id => replaced(@bodies.get(id) else [], from, to)),
+  }
+}
+
+proof fn replacing_goes_by_parts(first: [Event], second: [Event], from: Event, to: Event) {
+  claim replaced(first + second, from, to) == replaced(first, from, to) + replaced(second, from, to)
+}
+
+proof fn replacing_keeps_a_gap(
+  meaning: Meaning,
+  first: Node,
+  span: Int,
+  second: Node,
+  from: Event,
+  to: Event,
+) {
+  claim if meaning.is_ahead(first, span, second) {
+    meaning.replaced(from, to).is_ahead(first, span, second)
+  }
+}
+
+pub proof fn an_event_is_replaced_in_every_expansion(
+  graph: Graph,
+  meaning: Meaning,
+  edited: Graph,
+  from: Event,
+  to: Event,
+  limit: Int,
+) {
+  require meaning.explains(graph), edited.replaces_in(graph, from, to, limit)
+  require every node: Node {
+    if graph.symbols.has(node) { Int(node) < limit }
+  }
+
+  spec changed = meaning.replaced(from, to)
+  claim changed.keeps_the_gaps_of(meaning, graph.symbols)
+  claim edited.has_no_dangling_rule()
+  claim changed.fits(edited)
+
+  prove every first: Node {
+    every span: Int {
+      every second: Node {
+        if meaning.is_ahead(first, span, second) { changed.is_ahead(first, span, second) }
+      }
+    }
+  } by {
+    replacing_keeps_a_gap(meaning, first, span, second, from, to)
+  }
+
+  prove every node: Node {
+    if edited.symbols.get(node) is some(symbol) {
+      changed.rest(node) == changed.of(symbol) + changed.from(edited.next(:node(node)))
+    }
+  } by {
+    if graph.symbols.get(node) is some(was) {
+      neighbors(graph, meaning, :node(node))
+      replacing_goes_by_parts(meaning.of(was), meaning.from(graph.next(:node(node))), from, to)
+    }
+  }
+}
+
+pub proof fn an_alias_means_its_symbol(
+  graph: Graph,
+  meaning: Meaning,
+  node: Node,
+  alias: Rule,
+  body: Node,
+  symbol: Symbol,
+) {
+  require meaning.explains(graph), graph.symbols.get(node) == :rule(alias)
+  require graph.is_alias(alias, body), graph.symbols.get(body) == symbol, symbol != vacant
+
+  claim graph.rewritten(node, symbol).has_no_dangling_rule()
+  claim meaning.fits(graph.rewritten(node, symbol))
+
+  neighbors(graph, meaning, :end(alias))
+  neighbors(graph, meaning, :node(body))
+  prove meaning.of(symbol) == meaning.body(alias)
+}
+
+pub proof fn an_unused_alias_can_go(graph: Graph, meaning: Meaning, alias: Rule, body: Node) {
+  require meaning.explains(graph), graph.lists_no_twins(), graph.is_alias(alias, body)
+  require graph.rules.has(alias), alias != top, graph.uses(alias) == 0
+  require every node: Node {
+    if graph.listed.has(node) { graph.pair(node) is not none }
+  }
+
+  spec freed = graph.without_node(body).without_rule(alias)
+  claim graph.symbols.has(body) and graph.is_outside_index(body)
+  claim freed.is_linked()
+  claim freed.has_no_dangling_rule()
+  claim meaning.fits(freed)
+  claim freed.lists_no_twins()
+  claim every node: Node {
+    if freed.is_unlisted_pair(node) { graph.is_unlisted_pair(node) }
+  }
+
+  neighbors(graph, meaning, :end(alias))
+  neighbors(graph, meaning, :node(body))
+  every_use_is_counted(graph)
+  only_one_link_leads_to(graph, body)
+  unlisting_makes_no_twins(graph, freed)
 }

@@ -8,6 +8,23 @@ pub spec fn Catalog.has(self, event: Event) -> Bool { 1 <= Int(event) <= @names.
 
 pub spec fn Catalog.name_of(self, event: Event) -> [u8] { @names.get(Int(event) - 1) else [] }
 
+pub spec fn Catalog.with_name(self, event: Event, name: [u8]) -> Catalog {
+  if not @has(event) { return self }
+  Catalog { ..self, names: @names.with_item_at(Int(event) - 1, name) }
+}
+
+// This is `earlier` with its last name moved into the event's place.
+pub spec fn Catalog.swap_removes(self, earlier: Catalog, event: Event) -> Bool {
+  @names.size == earlier.names.size - 1 and every at, name in @names {
+    name == earlier.names[if at + 1 == Int(event) { @names.size } else { at }]
+  }
+}
+
+// No other event has this name.
+pub spec fn Catalog.is_free_for(self, name: [u8], event: Event) -> Bool {
+  every at, known in @names { known != name or at + 1 == Int(event) }
+}
+
 pub spec fn Catalog.has_all(self, events: [Event]) -> Bool {
   opaque
 
@@ -20,13 +37,17 @@ spec fn hash_of(name: [u8]) -> Int {
   if name.size <= 1 << 48 { hash(name) } else { 0 }
 }
 
-// Each name lies between the end of the one before and its own.
+// The name lies between the end of the one before and its own.
+spec fn is_laid_out(name: [u8], at: Int, ends: Column, text: [u8]) -> Bool {
+  0 <= ends.at(at) <= ends.at(at + 1) <= text.size and text[ends.at(at)..ends.at(at + 1)] == name
+}
+
 spec fn are_laid_out(names: [[u8]], ends: Column, text: [u8]) -> Bool {
   opaque
 
-  ends.at(0) == 0 and ends.at(names.size) == text.size and every at, name in names {
-    0 <= ends.at(at) <= ends.at(at + 1) <= text.size and text[ends.at(at)..ends.at(at + 1)] == name
-  }
+  ends.at(0) == 0
+    and 0 <= ends.at(names.size) <= text.size
+    and every at, name in names { is_laid_out(name, at, ends, text) }
 }
 
 spec fn Catalog.is_indexed(self) -> Bool {
@@ -99,10 +120,96 @@ pub proof fn a_name_counts_as_its_event(
     == if found is some(event) { events.count_of(event) } else { 0 }
 }
 
-proof fn can_lay_out(names: [[u8]], ends: Column, text: [u8], name: [u8]) {
+proof fn can_lay_out(names: [[u8]], ends: Column, text: [u8], name: [u8], written: [u8]) {
+  spec start = ends.at(names.size)
+
   require are_laid_out(names, ends, text), names.size < max_id
-  claim ends.at(names.size) == text.size
-  claim are_laid_out(names + [name], ends.set(names.size + 1, text.size + name.size), text + name)
+  require if 0 <= start <= text.size { (text[..start] + name).is_prefix_of(written) }
+
+  claim 0 <= start <= text.size
+  claim are_laid_out(names + [name], ends.set(names.size + 1, start + name.size), written)
+
+  the_ends_rise(names, ends, text, names.size)
+}
+
+proof fn the_ends_rise(names: [[u8]], ends: Column, text: [u8], last: Int) {
+  require are_laid_out(names, ends, text), 0 <= last <= names.size
+  claim every id in 0..=last { 0 <= ends.at(id) <= ends.at(last) <= text.size }
+
+  if last > 0 { the_ends_rise(names, ends, text, last - 1) }
+}
+
+// These are the same ends, but those from `first` up to `limit` have moved by this distance.
+spec fn are_moved(moved: Column, ends: Column, first: Int, limit: Int, distance: Int) -> Bool {
+  every id: Int {
+    moved.at(id) == ends.at(id) + if first <= id < limit { distance } else { 0 }
+  }
+}
+
+proof fn can_respell(
+  catalog: Catalog,
+  ends: Column,
+  text: [u8],
+  id: Id,
+  name: [u8],
+  moved: Column,
+  written: [u8],
+) {
+  spec names = catalog.names
+  spec start = ends.at(id - 1)
+  spec end = ends.at(id)
+  spec last_end = ends.at(names.size)
+
+  require are_laid_out(names, ends, text), 1 <= id <= names.size <= max_id
+  require are_moved(moved, ends, id, names.size + 1, start + name.size - end)
+  require if 0 <= start <= end <= last_end <= text.size {
+    (text[..start] + name + text[end..last_end]).is_prefix_of(written)
+  }
+
+  claim are_laid_out(catalog.with_name(Event(id), name).names, moved, written)
+
+  the_ends_rise(names, ends, text, names.size)
+  the_ends_rise(names, ends, text, id - 1)
+  prove 0 <= start <= end <= last_end <= text.size
+  prove written[..start] == text[..start] and written[start..start + name.size] == name
+  prove written[start + name.size..start + name.size + last_end - end] == text[end..last_end]
+  prove every at in 0..id - 1 { is_laid_out(names[at], at, moved, written) } by {
+    prove is_laid_out(names[at], at, ends, text) and ends.at(at + 1) <= start
+  }
+
+  prove every at in Int(id)..names.size { is_laid_out(names[at], at, moved, written) } by {
+    the_ends_rise(names, ends, text, at)
+    prove is_laid_out(names[at], at, ends, text)
+    prove end <= ends.at(at) and ends.at(at + 1) <= last_end
+    prove moved.at(at) == ends.at(at) + start + name.size - end
+    prove moved.at(at + 1) == ends.at(at + 1) + start + name.size - end
+  }
+
+  prove is_laid_out(name, id - 1, moved, written)
+}
+
+proof fn can_change(catalog: Catalog, event: Event, name: [u8], filing: Filing) {
+  require catalog.is_sound(), catalog.has(event), catalog.is_free_for(name, event)
+  require filing.first_in_limbo == no_record
+  require every id: u32 {
+    filing.has(id) == catalog.filing.has(id)
+      and filing.hashes.at(id)
+        == if id == u32(event) { hash_of(name) } else { catalog.filing.hashes.at(id) }
+  }
+
+  claim Catalog { ..catalog.with_name(event, name), filing }.is_sound()
+}
+
+spec fn Catalog.without_last(self) -> Catalog {
+  Catalog {
+    names: @names[..max(@names.size - 1, 0)],
+    filing: @filing.without(u32.wrap(@names.size)),
+  }
+}
+
+proof fn can_pop(catalog: Catalog, shadow: Shadow) {
+  require catalog.is_stored_in(shadow), 1 <= catalog.names.size <= max_id
+  claim catalog.without_last().is_sound() and catalog.without_last().is_spelled_in(shadow)
 }
 
 proof fn can_add(catalog: Catalog, name: [u8], filing: Filing) {

@@ -13,6 +13,10 @@ spec fn Appender.events(self) -> [Event] { @contents().events() }
 
 spec fn Appender.is_whole(self) -> Bool { not @is_faithful() or @contents().is_whole() }
 
+spec fn Appender.is_editable(self) -> Bool {
+  @is_whole() and (not @is_faithful() or @grammar.graph.has_no_unused_rule())
+}
+
 // A pair that's neither listed nor pending, so that nothing would notice its twin.
 spec fn Appender.overlooks(self, node: Node) -> Bool {
   @grammar.graph.is_unlisted_pair(node) and not @pending.has(node)
@@ -22,6 +26,17 @@ spec fn Appender.overlooks_no_more_than(self, earlier: Appender) -> Bool {
   not @is_faithful() or every node: Node {
     if @overlooks(node) { earlier.overlooks(node) }
   }
+}
+
+// It's whole, has lost sight of no pair, and has left no rule underused.
+spec fn Appender.is_as_tidy_as(self, earlier: Appender) -> Bool {
+  @is_whole()
+    and @overlooks_no_more_than(earlier)
+    and if @is_faithful() {
+      earlier.is_faithful() and @grammar.graph.is_as_well_used_as(earlier.grammar.graph)
+    } else {
+      true
+    }
 }
 
 // It's still whole, with the same events and names, and has lost sight of no pair.

@@ -97,9 +97,15 @@ pub spec fn Shadow.after_write(self, field: Field, record: Int, value: Int) -> S
   Shadow { ..self, cells: @cells.set(field, record, value) }
 }
 
-// Any text that follows the new text is forgotten.
+// The new text overwrites what was there, and may run on past its end.
 pub spec fn Shadow.after_text(self, start: Size, text: [u8]) -> Shadow {
-  if start <= @text.size { Shadow { ..self, text: @text[..start] + text } } else { self }
+  if start > @text.size { return self }
+  Shadow { ..self, text: @text[..start] + text + @text[min(start + text.size, @text.size)..] }
+}
+
+// Nothing but text has been written since `earlier`.
+pub spec fn Shadow.wrote_only_text_since(self, earlier: Shadow) -> Bool {
+  identical(@cells, earlier.cells) and (earlier.is_faithful or not @is_faithful)
 }
 
 // Nothing has been written since `earlier`.
