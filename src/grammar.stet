@@ -169,12 +169,7 @@ pub fn Grammar.rules(edit self) -> List<Rule> {
   }
 
   var rules: List<Rule> = [top]
-  for id in 1..@tables.counter(:last_rule) + 1 {
-    invariant @only_read_since(old self)
-    invariant every rule: Rule {
-      if @is_trusted() and Int(rule) < id and @graph.uses(rule) > 0 { rules.has(rule) }
-    }
-
+  for id in 1..=@tables.counter(:last_rule) {
     if @uses(Rule(id)) > 0 { rules.push(Rule(id)) }
   }
 

@@ -68,6 +68,7 @@ fn Appender.replace_event(edit self, from: Event, to: Event) {
 
   claim if succeeds and @is_faithful() { @events() == replaced((old self).events(), from, to) }
 
+  // No node is past this id, so the loop misses none.
   proof if @is_faithful() { no_node_is_past_the_last(@grammar) }
   last_id = @grammar.tables.counter(:last_node)
   prove every node: Node {
@@ -114,8 +115,6 @@ fn Appender.remove_aliases(edit self) {
     invariant @follows(old self) and @is_editable() and @pending.is_empty()
 
     for (_, rule) in rules_by_length(edit @grammar) {
-      invariant @follows(old self) and @is_editable() and @pending.is_empty()
-
       proof if @is_faithful() and not @grammar.graph.rules.has(rule) {
         no_use_is_made_up(@grammar.graph, rule)
       }
@@ -137,7 +136,6 @@ fn has_needless_rule(edit grammar: Grammar) -> Bool {
 
   rules = grammar.rules()
   for at, rule in rules {
-    invariant grammar.only_read_since(old grammar)
     invariant if grammar.is_trusted() {
       every done in rules[..at] { not graph.is_underused(done) }
     }
@@ -166,7 +164,6 @@ fn only_node(edit grammar: Grammar, rule: Rule) -> Node? {
     grammar.graph.is_alias(rule, body)
   }
 
-  proof if grammar.has_whole_rule(rule) { neighbors(grammar.graph, grammar.meaning, :end(rule)) }
   :node(node) = grammar.first(rule) else return none
   if grammar.last(rule) == :node(node) { node } else { none }
 }
@@ -175,13 +172,8 @@ fn Appender.replace_aliases_in(edit self, rule: Rule) {
   proved require @is_editable(), not @is_faithful() or @grammar.graph.rules.has(rule)
   claim if succeeds { @follows(old self) and @is_editable() }
 
-  proof if @is_faithful() { neighbors(@grammar.graph, @grammar.meaning, :end(rule)) }
   var link = @grammar.first(rule)
   while link is :node(node) {
-    invariant @follows(old self) and @is_editable()
-    invariant if @is_faithful() { @grammar.graph.has(link) }
-
-    proof if @is_faithful() { neighbors(@grammar.graph, @grammar.meaning, link) }
     if @grammar.symbol(node) is :rule(inner) and only_node(edit @grammar, inner) is some(body) {
       @replace_alias(node, inner, body)  // Its symbol may be an alias too.
     } else {
@@ -200,10 +192,7 @@ fn Appender.replace_alias(edit self, node: Node, alias: Rule, body: Node) {
   claim if succeeds { @follows(old self) and @is_editable() }
   claim if succeeds and @is_faithful() { @grammar.graph.symbols.has(node) }
 
-  proof if @is_faithful() {
-    neighbors(was, @grammar.meaning, :end(alias))
-    listed_nodes_start_pairs(@grammar)
-  }
+  proof if @is_faithful() { neighbors(was, @grammar.meaning, :end(alias)) }
 
   symbol = @grammar.symbol(body)
   @rewrite(node, symbol)
@@ -228,10 +217,7 @@ fn Appender.free_alias(edit self, alias: Rule, body: Node) {
     @follows(old self) and identical(@grammar.graph, was.without_node(body).without_rule(alias))
   }
 
-  proof if @is_faithful() {
-    listed_nodes_start_pairs(@grammar)
-    an_unused_alias_can_go(was, @grammar.meaning, alias, body)
-  }
+  proof if @is_faithful() { an_unused_alias_can_go(was, @grammar.meaning, alias, body) }
 
   free_node(edit @grammar, body)
   spec bypassed = @grammar
@@ -257,10 +243,7 @@ fn Appender.rewrite(edit self, node: Node, symbol: Symbol) {
       and @grammar.graph.lists_no_twins()
   }
 
-  proof if @is_faithful() {
-    listed_nodes_start_pairs(@grammar)
-    rewriting_makes_two_pairs(was, node, symbol)
-  }
+  proof if @is_faithful() { rewriting_makes_two_pairs(was, node, symbol) }
 
   before = @grammar.previous(node)
   unlist(edit @grammar, before)

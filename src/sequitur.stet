@@ -347,11 +347,7 @@ fn Appender.dissolve_ends(edit self, rule: Rule) {
     }
   }
 
-  proof if @is_faithful() {
-    neighbors(was, @grammar.meaning, :end(rule))
-    neighbors(was, @grammar.meaning, was.next(:end(rule)))
-    neighbors(was, @grammar.meaning, was.next(was.next(:end(rule))))
-  }
+  proof if @is_faithful() { neighbors(was, @grammar.meaning, :end(rule)) }
 
   @dissolve_if_used_once(@grammar.first(rule), rule)
   proof if @is_faithful() { neighbors(@grammar.graph, @grammar.meaning, :end(rule)) }

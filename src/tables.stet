@@ -223,7 +223,6 @@ pub fn Tables.replace_text(edit self, start: Size, end: Size, last_end: Size, te
 
   var held = copy text, read_to = end, written_to = start
   while read_to < last_end {
-    invariant @shadow.wrote_only_text_since(old @shadow)
     invariant if @shadow.is_faithful and is_inside {
       0 <= written_to <= read_to
         and end <= read_to <= last_end

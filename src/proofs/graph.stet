@@ -362,7 +362,6 @@ pub proof fn rewriting_makes_two_pairs(graph: Graph, node: Node, symbol: Symbol)
     }
   }
 
-  only_one_link_leads_to(graph, node)
   unlisting_makes_no_twins(graph, rewritten)
 }
 

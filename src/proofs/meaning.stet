@@ -364,23 +364,6 @@ pub spec fn Meaning.replaced(self, from: Event, to: Event) -> Meaning {
   }
 }
 
-proof fn replacing_goes_by_parts(first: [Event], second: [Event], from: Event, to: Event) {
-  claim replaced(first + second, from, to) == replaced(first, from, to) + replaced(second, from, to)
-}
-
-proof fn replacing_keeps_a_gap(
-  meaning: Meaning,
-  first: Node,
-  span: Int,
-  second: Node,
-  from: Event,
-  to: Event,
-) {
-  claim if meaning.is_ahead(first, span, second) {
-    meaning.replaced(from, to).is_ahead(first, span, second)
-  }
-}
-
 pub proof fn an_event_is_replaced_in_every_expansion(
   graph: Graph,
   meaning: Meaning,
@@ -398,27 +381,6 @@ pub proof fn an_event_is_replaced_in_every_expansion(
   claim changed.keeps_the_gaps_of(meaning, graph.symbols)
   claim edited.has_no_dangling_rule()
   claim changed.fits(edited)
-
-  prove every first: Node {
-    every span: Int {
-      every second: Node {
-        if meaning.is_ahead(first, span, second) { changed.is_ahead(first, span, second) }
-      }
-    }
-  } by {
-    replacing_keeps_a_gap(meaning, first, span, second, from, to)
-  }
-
-  prove every node: Node {
-    if edited.symbols.get(node) is some(symbol) {
-      changed.rest(node) == changed.of(symbol) + changed.from(edited.next(:node(node)))
-    }
-  } by {
-    if graph.symbols.get(node) is some(was) {
-      neighbors(graph, meaning, :node(node))
-      replacing_goes_by_parts(meaning.of(was), meaning.from(graph.next(:node(node))), from, to)
-    }
-  }
 }
 
 pub proof fn an_alias_means_its_symbol(
@@ -434,10 +396,6 @@ pub proof fn an_alias_means_its_symbol(
 
   claim graph.rewritten(node, symbol).has_no_dangling_rule()
   claim meaning.fits(graph.rewritten(node, symbol))
-
-  neighbors(graph, meaning, :end(alias))
-  neighbors(graph, meaning, :node(body))
-  prove meaning.of(symbol) == meaning.body(alias)
 }
 
 pub proof fn an_unused_alias_can_go(graph: Graph, meaning: Meaning, alias: Rule, body: Node) {

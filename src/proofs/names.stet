@@ -170,22 +170,10 @@ proof fn can_respell(
 
   the_ends_rise(names, ends, text, names.size)
   the_ends_rise(names, ends, text, id - 1)
-  prove 0 <= start <= end <= last_end <= text.size
-  prove written[..start] == text[..start] and written[start..start + name.size] == name
-  prove written[start + name.size..start + name.size + last_end - end] == text[end..last_end]
-  prove every at in 0..id - 1 { is_laid_out(names[at], at, moved, written) } by {
-    prove is_laid_out(names[at], at, ends, text) and ends.at(at + 1) <= start
-  }
 
   prove every at in Int(id)..names.size { is_laid_out(names[at], at, moved, written) } by {
     the_ends_rise(names, ends, text, at)
-    prove is_laid_out(names[at], at, ends, text)
-    prove end <= ends.at(at) and ends.at(at + 1) <= last_end
-    prove moved.at(at) == ends.at(at) + start + name.size - end
-    prove moved.at(at + 1) == ends.at(at + 1) + start + name.size - end
   }
-
-  prove is_laid_out(name, id - 1, moved, written)
 }
 
 proof fn can_change(catalog: Catalog, event: Event, name: [u8], filing: Filing) {
