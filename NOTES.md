@@ -63,4 +63,5 @@
   reported as damage until it's removed. An append is refused if its pages are replaced meanwhile.
 - A command that's running stays with its store if the folder is moved. The folder may be reached
   through a link, but the files in it can't be links.
-- A store holds up to 2,147,483,647 each of symbols, rules and names, and then refuses appends.
+- A store holds up to 2,147,483,647 each of symbols, rules and names, and then refuses appends,
+  and a merge that needs more.

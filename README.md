@@ -36,6 +36,7 @@ ok
 |-|-|
 | `init STORE` | Makes an empty store. |
 | `append STORE [FILE]` | Adds the lines of a file or of standard input, in one commit. With `--at N` it refuses unless the store has exactly N events, which makes a retry safe. |
+| `rename STORE OLD NEW` | Gives every event that's named OLD the name NEW, in one commit. |
 | `read STORE` | Prints events. |
 | `count STORE` | Counts each kind of event, or with `--event NAME` just one. |
 | `find STORE [EVENT...]` | Prints each position where those events begin, one straight after another. |
@@ -54,8 +55,8 @@ dies just after a line feed can't be told from one that has finished, so its lin
 `routines` counts the uses of a rule. The same run of events may also occur split between other
 rules, more often and earlier. `find` gives every occurrence.
 
-To back a store up while appends may run, use `flock STORE cp -r STORE BACKUP`, since a plain copy
-can mix two commits. To restore one, replace the whole folder.
+To back a store up while appends or renames may run, use `flock STORE cp -r STORE BACKUP`, since a
+plain copy can mix two commits. To restore one, replace the whole folder.
 
 A page that's left as another commit had it, as by a drive that drops a write, is a damaged page. A
 command that meets one stops, having printed only a true beginning of its answer, and `check`
@@ -63,15 +64,15 @@ reports any mixture of two commits. But where all that a command reads is from o
 as after restoring a backup, nothing can tell, and it may answer as of that commit.
 
 A store from before this protection (`reprise store 1` at the start of `pages`) is still read as it
-was, and gains it with its next append of events. That one append runs `check` and rewrites every
-page, so it takes about as long as `check`, and needs spare room for a copy of the store. A page
-that was already out of date is noticed then only if it contradicts the others, as nearly all do.
-The earlier program refuses a converted store.
+was, and gains it with its next rename or append of events. That one command runs `check` and
+rewrites every page, so it takes about as long as `check`, and needs spare room for a copy of the
+store. A page that was already out of date is noticed then only if it contradicts the others, as
+nearly all do. The earlier program refuses a converted store.
 
 The exit code is 0 for success, 1 for a refusal or a disk error that left the events as they were,
 2 for a wrong command line, and 3 for a damaged store. It's 4 if the disk failed at the moment of a
-commit. After that or a kill, `stats` tells whether the events went in. An append that
-commits but can't print its total warns and succeeds.
+commit. After that or a kill, `stats` tells whether the events went in, and `count --event OLD`
+whether a rename did. An append or a rename that commits but can't print warns and succeeds.
 
 Ten years of a made-up funicular (test/funicular.awk) are 16 million events, or 151 MB of text. They
 take 4.9 MB, and about 12 seconds to append. Reading at any position then takes a few milliseconds,
@@ -119,6 +120,32 @@ events, but fewer than the run has. In the ten years, listing a fault with its d
 takes 0.03 seconds, and the three million bells under a second. A store of six million events that
 never repeat has as many symbols, and takes about a second.
 
+## Renaming a kind of event
+```console
+$ ./reprise init codes
+$ printf '%s\n' r3 bell fault-5 r3 bell door-open bell | ./reprise append codes
+appended 7 events, for a total of 7
+$ ./reprise rename codes fault-5 'brake hot'
+renamed 1 event
+$ ./reprise rename codes r3 door-open
+renamed 2 events
+$ ./reprise count codes
+3	bell
+3	door-open
+1	brake hot
+```
+
+Every event keeps its position. OLD is forgotten, so appending it later starts a kind of its own.
+Names are given as for `find`, and NEW may be empty. A rename is refused if no event is named OLD,
+or if NEW has a line feed.
+
+**If NEW is already in use, as `door-open` was here, the two kinds are merged for good.** No rename
+can part them again, so if you aren't sure, ask `count --event NEW` first.
+
+A rename reads every rule, and rewrites the names that were first logged after OLD. A merge also
+rewrites the rules in which a pair has come to occur twice. In the ten years, either takes under a
+tenth of a second. In a store of four million different names, it takes up to two seconds.
+
 ## How it works
 Each module's first lines describe its part of the format.
 
@@ -127,6 +154,7 @@ Each module's first lines describe its part of the format.
 | Checksummed and versioned pages, a journal that's committed by a rename, and a bounded cache | page, journal, page_file, cache |
 | Growing tables of records, and hash indexes over them | tables, hash_index, names |
 | Linked rules, the Sequitur method, and a skip list over each rule's positions | grammar, sequitur, shortcuts |
+| Renaming and merging | renaming |
 | Queries | stretch, walk, tally, routines, audit |
 | Finding a run | pattern, search, cursor, matches |
 | The command | main, commands, lines, notation |
@@ -136,13 +164,15 @@ module without its proofs, run `stet doc src/sequitur.stet --code`.
 
 ## What's proved
 ### The spec's rules
-An empty store keeps these, and so does whatever an append commits to any store that kept them.
-- **Exact events.** The rules expand to the events that were there, and then every line of the
-  input, byte for byte and in order.
+An empty store keeps these, and so does whatever an append or a rename commits to any store that
+kept them.
+- **Exact events.** After an append, the rules expand to the events that were there, and then every
+  line of the input, byte for byte and in order. After a rename, they expand to the events that
+  were there, in order, with NEW in place of each OLD and no other change.
 - **No repeated pair.** No adjacent pair occurs twice without overlapping, and no two kinds of event
   have the same name.
 - **No rule is kept for nothing.** Every rule but the top one is used at least twice, and its stored
-  count of uses is true.
+  count of uses is true. A merge checks the first of those, and goes on until it holds.
 - **Nothing dangles.** Every rule that's used exists, and no link or shortcut leads to a free
   record.
 
@@ -150,6 +180,7 @@ Of such a store, these are proved too.
 - `read` prints exactly the events of the stretch that was asked for, in order, one on each line.
 - The count of each event in a stretch, and of the events with a given name, is what expanding and
   counting would give. Sorting and printing the counts is only tested.
+- The number that `rename` reports is that of the events that were named OLD.
 - `find` misses no occurrence and invents none. Its total, and its positions in either order after
   any skip and limit, are what reading the stretch and comparing at every position would give, and
   each count of markers is true. Reading the run from standard input, the layout of a line and the
@@ -171,8 +202,11 @@ Of such a store, these are proved too.
   whole lines is accepted is only tested.
 - An append commits at most once, never after an event failed to be read or added, and reports
   success exactly when that commit has succeeded. It warns if the events are still in the journal.
-- An append that takes over an earlier journal drafts every page that it has. That it copies their
-  bytes is only tested.
+- A rename commits at most once, only when it's finished, and never a name with a line feed. It
+  too reports success exactly when that commit has succeeded, and warns if it's still in the
+  journal. That it's refused only when it should be is only tested.
+- An append or a rename that takes over an earlier journal drafts every page that it has. That it
+  copies their bytes is only tested.
 - Between opening a store and committing, only the journal's draft is written.
 - Each page that was added or changed is written to the draft after its last change, and before the
   commit. That journal is committed before it's applied, and each of its pages is written to its own
@@ -184,9 +218,10 @@ Of such a store, these are proved too.
 ### The rest
 - No command's cache holds more pages than `--cache-pages`. That doesn't cover other memory, such as
   a few bytes for each page of the store, or the entry for each rule that `count`, `find`,
-  `routines`, `check` and a conversion keep. `find` also keeps its run, an entry for every 256
-  symbols of a long rule, and about a megabyte of work in hand. That this doesn't grow with the
-  positions that it prints was only measured by hand.
+  `routines`, `rename`, `check` and a conversion keep. A merge also keeps a few bytes for each
+  symbol that it has changed, until it has compared that symbol's pairs with the others. `find` also
+  keeps its run, an entry for every 256 symbols of a long rule, and about a megabyte of work in
+  hand. That this doesn't grow with the positions that it prints was only measured by hand.
 - A page that's read enters the cache only if its checksum is right for the version that's listed
   for it. No page can pass for two versions, and each write gives it another than it had. That the
   list is saved and read back is only tested.
@@ -203,20 +238,21 @@ Each page's checksum is tested whenever it's read from a file, and covers the ve
 commit lists for it. Versions are random, so a page from another commit has at most about one chance
 in four billion of passing, as any other damaged page has.
 
-Each commit checks that the store's pages haven't been replaced since the append began, and each
+Each commit checks that the store's pages haven't been replaced since the command began, and each
 command that finds a journal checks that it was written for those pages.
 
 ## What's only tested
 - **The tables read back.** Every table is compared with a plain model of its bytes, through small
   caches, commits and abandoned changes. The spec's rules are also checked from end to end, on
   generated streams at every commit, and by a script on the ten years.
-- **Whole appends.** Simulations try a kill, a power cut and a failing disk at each file operation,
-  including in the middle of a cascade, and run commands at the same time. A script kills real runs.
-  Both see that pages really are written before the commit.
+- **Whole appends and renames.** Simulations try a kill, a power cut and a failing disk at each file
+  operation, including in the middle of a cascade or a merge, and run commands at the same time.
+  Scripts kill real runs. For an append, both see that pages really are written before the commit.
+- **What a merge leaves.** No rule has just one symbol, and OLD no longer counts as a kind.
 - **No mixture of commits.** Every command is run on generated mixtures of pages and lengths from
   several commits, including those from before a conversion.
 - **Old stores.** Files that the earlier program wrote are read and converted, with and without a
-  journal, under the same faults as other appends.
+  journal, under the same faults as other appends and renames.
 - **Commands side by side.** A slow reader holds an append up for only a few seconds, and goes on
   seeing the commit that it opened. An append stays with its store if that's moved.
 - **The counts of routines.** They're compared with expanding and counting.

@@ -1,5 +1,6 @@
 // Appends events to a grammar by the Sequitur method: a pair that's seen twice becomes a rule, and
-// a rule that's used once is dissolved.
+// a rule that's used once is dissolved. A rename, in renaming.stet, mends the rules in the same
+// way.
 //
 // A pair that an edit creates is pending, and it's only listed in the index once it's known to have
 // no twin. So when nothing is pending, no pair occurs twice. Both of the overlapping pairs in

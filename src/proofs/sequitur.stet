@@ -13,6 +13,7 @@ spec fn Appender.events(self) -> [Event] { @contents().events() }
 
 spec fn Appender.is_whole(self) -> Bool { not @is_faithful() or @contents().is_whole() }
 
+// A rule may be down to one use, while it's an alias that's being replaced.
 spec fn Appender.is_editable(self) -> Bool {
   @is_whole() and (not @is_faithful() or @grammar.graph.has_no_unused_rule())
 }
