@@ -1,4 +1,3 @@
-import arrays
 import system { FakeDisk }
 import ./samples { new_tables, open_tables }
 
@@ -111,12 +110,14 @@ test "text runs on from one page to the next" {
 
 type TextSize = Int where 0 <= it <= 13_000
 
+fn text_of(size: TextSize) -> List<u8> { List.filled_by(size, i => u8((size + i) % 251)) }
+
 test "text that's replaced is followed by what followed it, whatever the sizes" (
   sizes: [TextSize; 4],
   cache_pages: SmallCache,
 ) {
-  [before, replaced, after, text] =
-    arrays.map(sizes, size => List.filled_by(size, i => u8((size + i) % 251)))
+  (before, replaced, after) = (text_of(sizes[0]), text_of(sizes[1]), text_of(sizes[2]))
+  text = text_of(sizes[3])
   var tables = new_tables(cache_pages), found = List<u8>()
   tables.write_text(0, before + replaced + after)
 
