@@ -164,19 +164,20 @@ module without its proofs, run `stet doc src/sequitur.stet --code`.
 
 ## What's proved
 ### The spec's rules
-An empty store keeps these, and so does whatever an append or a rename commits to any store that
-kept them.
+These hold for an empty store, and every append and rename keeps them true.
 - **Exact events.** After an append, the rules expand to the events that were there, and then every
   line of the input, byte for byte and in order. After a rename, they expand to the events that
   were there, in order, with NEW in place of each OLD and no other change.
 - **No repeated pair.** No adjacent pair occurs twice without overlapping, and no two kinds of event
   have the same name.
-- **No rule is kept for nothing.** Every rule but the top one is used at least twice, and its stored
-  count of uses is true. A merge checks the first of those, and goes on until it holds.
+- **Every rule is used at least twice,** apart from the top one, and its stored count of uses is
+  true. A merge checks for two uses every time, and doesn't commit until each rule has them. It
+  isn't proved that every rule is needed: an append after a merge can leave a rule of just one
+  symbol (bug 2 in REVIEWS.md).
 - **Nothing dangles.** Every rule that's used exists, and no link or shortcut leads to a free
   record.
 
-Of such a store, these are proved too.
+These answers are proved too.
 - `read` prints exactly the events of the stretch that was asked for, in order, one on each line.
 - The count of each event in a stretch, and of the events with a given name, is what expanding and
   counting would give. Sorting and printing the counts is only tested.
@@ -193,21 +194,24 @@ Of such a store, these are proved too.
   change that broke it would leave the proofs passing.
 - They're about what's committed or printed. That a command ends, and doesn't panic or wrongly call
   a sound store damaged, is only tested.
-- Passing the command line's options to the proved code, and its answers to the output, is only
-  tested.
+- Passing the options and the input to the proved code, and its answers to the output and the exit
+  code, is only tested.
 
 ### Commits
 - Each event that an append adds was followed by a line feed in its input, and it commits only if no
   input is left over. That assumes that what's been read doesn't change meanwhile. That an input of
   whole lines is accepted is only tested.
-- An append commits at most once, never after an event failed to be read or added, and reports
-  success exactly when that commit has succeeded. It warns if the events are still in the journal.
-- A rename commits at most once, only when it's finished, and never a name with a line feed. It
-  too reports success exactly when that commit has succeeded, and warns if it's still in the
-  journal. That it's refused only when it should be is only tested.
-- An append or a rename that takes over an earlier journal drafts every page that it has. That it
-  copies their bytes is only tested.
-- Between opening a store and committing, only the journal's draft is written.
+- An append or a rename commits at most once, and only when all of its work has succeeded. It
+  reports success exactly when the commit ends without an error, and warns if the change is still in
+  the journal. It isn't proved that a failure leaves the store as it was. A damaged page in the
+  journal's draft may go unnoticed until after the commit, and the store is then damaged too (bug 1
+  in REVIEWS.md).
+- A rename never commits a name with a line feed. Its other refusals, and that it accepts what it
+  should, are only tested.
+- Between opening a store and committing, only the journal's draft is written. That's the file
+  `journal.draft`, which the commit renames to `journal`.
+- If an earlier journal can't be copied into `pages` yet, the new draft has every page that it had.
+  That their bytes are the same is only tested.
 - Each page that was added or changed is written to the draft after its last change, and before the
   commit. That journal is committed before it's applied, and each of its pages is written to its own
   place before it's removed. That the journal's list of pages reads back is only tested.
@@ -216,22 +220,25 @@ Of such a store, these are proved too.
   synced. That these steps are enough to survive a crash is only tested.
 
 ### The rest
-- No command's cache holds more pages than `--cache-pages`. That doesn't cover other memory, such as
-  a few bytes for each page of the store, or the entry for each rule that `count`, `find`,
-  `routines`, `rename`, `check` and a conversion keep. A merge also keeps a few bytes for each
-  symbol that it has changed, until it has compared that symbol's pairs with the others. `find` also
-  keeps its run, an entry for every 256 symbols of a long rule, and about a megabyte of work in
-  hand. That this doesn't grow with the positions that it prints was only measured by hand.
+- No command's cache holds more pages than `--cache-pages`. Other memory has no proved limit:
+  - Every command keeps a few bytes for each page of the store.
+  - `count`, `find`, `routines`, `rename`, `check` and a conversion keep an entry for each rule.
+  - `count`, `routines` and `rename` also keep one for each kind of event. With four million kinds,
+    `count` takes over 300 MB, however small the cache is.
+  - A merge keeps a few bytes for each symbol that it changes.
+  - `find` keeps its run, an entry for every 256 symbols of a long rule, and about a megabyte more.
+    That this doesn't grow with the positions that it prints was only measured by hand.
 - A page that's read enters the cache only if its checksum is right for the version that's listed
   for it. No page can pass for two versions, and each write gives it another than it had. That the
-  list is saved and read back is only tested.
+  list is saved and read back is only tested. An old store has no versions until it's converted, so
+  a page of it that's out of date can be read as wrong events.
 - No two records of a table overlap.
 - A stretch is refused exactly when it goes past the end, and is otherwise neither shortened nor
   moved.
-- Of the routines that were found and are long enough, the list has as many as were asked for, or
-  all of them, and none twice. It's ordered by the commonest, then the longest, then the earliest,
-  and leaves out none that would come before one that's listed. Finding and counting them is only
-  tested.
+- `routines` lists the best of the rules that it found and that are long enough: the commonest
+  first, then the longest, then the earliest. It lists as many as were asked for, if there are that
+  many, and no rule twice. But two rules can stand for the same events, and then each has its own
+  row. Finding and counting the rules is only tested.
 
 ## What's checked at run time
 Each page's checksum is tested whenever it's read from a file, and covers the version that the
