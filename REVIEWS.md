@@ -85,3 +85,101 @@ rule	times	length	first	events
 
 The slowest answer on the ten years was `find bell --context 1`, at 22 s for three million lines,
 against 1 s without the context.
+
+## 2027-01-09, at 2de4e93
+A second look at the same code. It found two more bugs, both with a commit that's left in `journal`,
+and one gap for the owner. The examples use `stet build -o reprise`, and `read | sleep` stands for a
+slow reader, such as `read | less`.
+
+### Bug 3: an out-of-date journal is taken for the pages' own, and loses events or ruins the store
+It needs no faulty drive. Two appends come during one slow read, and a copy is refreshed after each.
+
+```sh
+awk -v days=50 -f test/funicular.awk > log
+./reprise init s
+head -n 200000 log | ./reprise append s
+./reprise read s | sleep 8 &
+sleep 1
+sed -n 200001,200100p log | ./reprise append s   # This stays in the journal.
+flock s cp -r s/. backup
+sed -n 200101,210000p log | ./reprise append s   # The reader ends, so this reaches the pages.
+flock s cp -r s/. backup                         # The earlier journal is still in backup.
+./reprise append backup < /dev/null
+rm -f backup/journal
+./reprise read backup | wc -l
+```
+
+**Right answer:** the last append exits with 3 and says to remove `journal`, and then all 210,000
+events are there. README.md's way is to copy the whole folder afresh, but NOTES.md covers this one:
+a `journal` beside other pages than it was written for "is reported as damage until it's removed".
+That's what happens if the reader ends before the second append starts.
+
+**What it did:** the append copied the old journal over the sound `pages`, removed it, and only then
+exited with 3. `read` prints no events, and says that page 1 fails its checksum.
+
+With smaller appends, nothing is reported at all:
+
+```sh
+./reprise init t
+yes bell | head -n 200000 | ./reprise append t
+./reprise read t | sleep 8 &
+sleep 1
+echo go | ./reprise append t
+flock t cp -r t/. copy
+echo stop | ./reprise append t
+flock t cp -r t/. copy
+./reprise check copy
+echo door | ./reprise append copy
+./reprise read copy --from 200000
+```
+
+`check` says `ok`, though README.md says that it reports any mixture of two commits. The append
+succeeds, and `read` prints `go` and `door`. The committed `stop` was in `copy/pages`, and is gone.
+
+### Bug 4: an append that's refused for a damaged journal first ruins the sound pages
+This is close to bug 1, but here the journal was committed whole, and is damaged later, while it
+lies on the drive or in a backup. So checking a draft before its commit wouldn't cover it.
+
+```sh
+./reprise init u
+head -n 200000 log | ./reprise append u
+./reprise read u | sleep 8 &
+sleep 1
+sed -n 200001,210000p log | ./reprise append u   # This stays in the journal.
+wait
+printf X | dd of=u/journal bs=1 seek=41060 conv=notrunc status=none
+./reprise append u < /dev/null
+rm u/journal
+./reprise read u | wc -l
+```
+
+**Right answer:** the append exits with 3 and leaves `pages` alone, so that the first 200,000 events
+can still be read. They can if that append is left out. Rule 7 in NOTES.md says that an append that
+meets a damaged page commits nothing, and rule 4 that it happens whole or not at all.
+
+**What it did:** it exited with 3, but had overwritten part of `pages`, and `read` prints no events.
+That happened for 39 of the journal's 40 pages, with one byte changed in one of them at a time. So
+one bad byte in the last commit costs the whole store, as soon as the logger next appends.
+
+### For the owner to decide
+- **A FILE that's overwritten during its append can give an event that was never logged.** With six
+  million lines of `door-open` overwritten in place by as many of `brake-hot`, the append succeeded,
+  and stored some of each and one `door-ohot`. README.md names the assumption that the input doesn't
+  change. One that was emptied meanwhile, or replaced by `cp`, was refused with "it's busy". Should
+  an append also refuse a file whose bytes have changed?
+
+### Tried, with nothing else found
+- 1,336 random stores with 18,700 appends, renames and merges, each followed by `check`, and by
+  `read` and `find` against a plain model. About half were killed while they waited for a reader,
+  and 3,955 of those began from an earlier one's journal. Caches went down to one page, and about a
+  third of the stores began just short of another page of versions or a second directory.
+- Every Unicode character in a name given to `find`, and some 600 names made of stray bytes, dashes
+  and words such as `--help`, given to `rename`, `find`, `--event` and `--marker`.
+- Input from a named pipe, a link, a folder, a file that's half read or growing, a closed or
+  non-blocking standard input, and the store's own draft. Odd paths for STORE, and odd numbers.
+- An interrupt, a hang-up and a termination in the middle of an append, which committed nothing.
+- A line of 500 MB, a stream that nests its rules thousands deep, 30 million events in long bursts,
+  and runs of up to five million events for `find`.
+
+The slowest was a store three times the size of the default cache: 20 million events of noise took
+86 s to append, 34 s to check and 11 s to merge two kinds.
