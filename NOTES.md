@@ -1,9 +1,7 @@
 # Notes
 
 ## Open questions about the spec
-- **Should a rename to a name that's in use merge the two kinds?** The ticket doesn't name that
-  case. It does merge them, since every OLD has to become NEW, and a logger that was changed first
-  will have logged NEW already. No later rename can part them again, even if NEW was a slip.
+None.
 
 ## Rules that must always hold
 1. **I get back what I put in.** Any stretch reads as exactly the events that were committed there,
