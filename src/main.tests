@@ -848,6 +848,18 @@ test "an append that finds a journal can run beside any other command" with scen
   })
 }
 
+fn expect_journal_to_be_refused() {
+  (pages, journal) = (saved_pages(), read_file_bytes("s/journal"))
+  refusal = failure(
+    3,
+    "the store is damaged: s/journal was written for other pages. If these were restored from a backup, remove it",
+  )
+  for command in ["read s", "check s", "append s trip", "rename s door gate"] {
+    expect run_command(command) == refusal
+    expect saved_pages() == pages and read_file_bytes("s/journal") == journal
+  }
+}
+
 test "a journal is refused beside pages that were restored from a backup" with scenarios {
   with_store(() => {
     _ = output("append s", "door\nbell\n")
@@ -856,12 +868,7 @@ test "a journal is refused beside pages that were restored from a backup" with s
     append_to_journal(List.filled_by(400, i => "{i}\n").join(""))
     write_file("s/pages", backup)
 
-    refusal = failure(
-      3,
-      "the store is damaged: s/journal was written for other pages. If these were restored from a backup, remove it",
-    )
-    for command in ["read s", "check s", "append s trip"] { expect run_command(command) == refusal }
-
+    expect_journal_to_be_refused()
     remove_file("s/journal")
     expect output("read s") == "door\nbell\n"
   })
@@ -1011,5 +1018,93 @@ test "an old store that's already a mixture isn't converted, or added to" with s
       expect reports_damage(run_command("rename s stop halt"))
       expect saved_pages() == mixed and read_file_bytes("s/journal") is none
     }
+  })
+}
+
+// An earlier version made these commits beside one reader, and gave all of them the same stamps.
+const pages_before_them: [u8] = embed "../test/golden/shared-stamps/pages"
+const journal_of_go: [u8] = embed "../test/golden/shared-stamps/journal-1"
+const journal_of_stop: [u8] = embed "../test/golden/shared-stamps/journal-2"
+const journal_of_merge: [u8] = embed "../test/golden/shared-stamps/journal-3"
+const journal_of_rename: [u8] = embed "../test/golden/shared-stamps/journal-4"
+
+table OldCommit | journal: [u8]     | events: Str {
+  go            | journal_of_go     | "door\nbell\ndoor\nbell\ngo\n"
+  stop          | journal_of_stop   | "door\nbell\ndoor\nbell\ngo\nstop\n"
+  merge         | journal_of_merge  | "door\nbell\ndoor\nbell\ngo\ngo\n"
+  rename        | journal_of_rename | "door\nding\ndoor\nding\ngo\ngo\n"
+}
+
+// Returns the pages once those of the journal's that `is_copied` picks by number are in place.
+fn with_pages_of(take pages: List<u8>, journal: [u8], is_copied: fn(Int) -> Bool) -> List<u8> {
+  count = Int(journal.load_le32(journal.size - 8))
+  for place in 0..count {
+    number = Int(journal.load_le32(count * page.size + place * 4))
+    if not is_copied(number) { continue }
+
+    pages[number * page.size..(number + 1) * page.size].copy_from(
+      journal[place * page.size..(place + 1) * page.size]
+    )
+  }
+
+  pages
+}
+
+fn expect_journal_to_be_finished(events: Str) {
+  expect output("read s") == events and output("check s") == "ok\n"
+  _ = output("append s trip")
+  expect read_file_bytes("s/journal") is none
+  expect output("read s") == events + trip and output("check s") == "ok\n"
+}
+
+test "an earlier version's journal is refused beside the pages of a later commit" with scenarios {
+  (left, copied) = (each(OldCommit.all), each(OldCommit.all))
+  with_store(() => {
+    write_file("s/pages", with_pages_of(pages_before_them, copied.journal, _ => true))
+    write_file("s/journal", left.journal)
+
+    // Nothing tells which way round a plain rename went, so it's the pages that are kept.
+    if Int(left) < Int(copied) or (left == :rename and copied == :merge) {
+      expect_journal_to_be_refused()
+      remove_file("s/journal")
+      expect output("read s") == copied.events and output("check s") == "ok\n"
+    } else {
+      expect_journal_to_be_finished(left.events)
+    }
+  })
+}
+
+test "an earlier version's journal is finished wherever a copying was cut short" with scenarios {
+  (left, copied) = (each(OldCommit.all), each(OldCommit.all))
+  if Int(left) < Int(copied) { return }
+
+  with_store(() => {
+    for cut in 1..pages_before_them.size / page.size {
+      // A kill leaves the first pages copied, but a power cut may leave just the last.
+      for is_first in [true, false] {
+        pages = with_pages_of(pages_before_them, copied.journal, at => (at < cut) == is_first)
+        write_file("s/pages", pages)
+        write_file("s/journal", left.journal)
+        expect_journal_to_be_finished(left.events)
+      }
+    }
+  })
+}
+
+test "a journal in the first format is refused beside later pages in that format" with scenarios {
+  with_old_store(() => {
+    _ = output("append s", "")
+    stamps = copy saved_pages()[20..36]
+    _ = output("append s", "go\n")
+
+    // That program would have kept the journal's stamps, had it been carried over.
+    var later = saved_pages()
+    later[20..36].copy_from(stamps)
+    write_file("s/pages", in_first_format(later))
+    write_file("s/journal", journal_1)
+    expect_journal_to_be_refused()
+
+    remove_file("s/journal")
+    expect output("read s") == "{events_1}go\n"
   })
 }

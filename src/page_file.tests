@@ -262,6 +262,91 @@ test "a journal is only read with, or applied to, the pages that it was written 
   expect io.read("store/pages") == pages and fillers() == contents
 }
 
+type CutPoint = Int where 0 <= it <= 8
+
+type Happening =
+  | commit(pick: u8)  // fills one page beside a reader, so it stays in the journal
+  | copy_journal(cut_after: CutPoint?)  // the disk may fail after this many changes
+  | cut_power(seed: u8)
+  | restore_folder(pick: u8)
+
+// The store's files at some moment, what they read as, and the commits that led to that.
+type Backup { pages: List<u8>, journal: List<u8>?, contents: Text, commits: List<u8> }
+
+fn back_up(commits: [u8]) -> Backup {
+  journal = if io.exists("store/journal") { some(io.read("store/journal")) } else { none }
+  Backup { pages: io.read("store/pages"), journal, contents: fillers(), commits }
+}
+
+fn Backup.restore(self) {
+  io.save("store/pages", @pages)
+  if @journal is some(bytes) { io.save("store/journal", bytes) } else { io.remove("store/journal") }
+}
+
+// Returns a backup from after each happening. None may lose a commit, or leave the store refused.
+fn backups_after(happenings: [Happening]) -> List<Backup> {
+  create("store")
+  var backups: List<Backup> = [back_up([])]
+  for count, happening in happenings {
+    var model = copy backups[count].contents.bytes, commits = copy backups[count].commits
+    match happening {
+      :commit(pick) => {
+        (index, filler) = (Int(pick) % (model.size + 1), u8('a' + count))
+        _reader = open_to_read("store")
+        var file = open_to_change("store"), bytes = List.filled(page.size, filler)
+        if index == model.size { _ = file.add_page() }
+        file.write_page(u32(index + 1), edit bytes)
+        expect file.commit() is :left_in_journal(_)
+
+        model.grow_to(index + 1, 0)
+        model[index] = filler
+        commits.push(filler)
+      }
+      :copy_journal(cut_after) => {
+        if cut_after is some(changes) { Disk.failing_changes = [changes] }
+        _ = open_to_change("store") catch io.Error(_) {}
+        Disk.failing_changes = []
+      }
+      :cut_power(seed) => Disk.restart(seed)
+      :restore_folder(pick) => {
+        backup = backups[Int(pick) % backups.size]
+        backup.restore()
+        (model, commits) = (copy backup.contents.bytes, copy backup.commits)
+      }
+    }
+
+    expect fillers().bytes == model
+    backups.push(back_up(commits))
+  }
+
+  backups
+}
+
+test "whatever a store has been through, a journal never undoes a commit that the pages have" (
+  happenings: [Happening; 12],
+) {
+  backups = backups_after(happenings[..] + [:copy_journal(none)])
+  for whole in backups.filter(backup => backup.journal is none) {
+    for other in backups.filter(backup => backup.journal is not none) {
+      if other.commits.starts_with(whole.commits) { continue }
+
+      Backup { ..whole, journal: other.journal }.restore()
+      expect open_to_read("store") fails StoreError.damaged(_)
+      expect open_to_change("store") fails StoreError.damaged(_)
+      expect io.read("store/pages") == whole.pages and io.read("store/journal") == other.journal
+    }
+  }
+}
+
+test "a journal is finished after any number of commits and of copies that were cut short" (
+  rounds: [(u8, CutPoint); 4],
+  seed: u8,
+) {
+  happenings = rounds.flat_map(((pick, cut)) => [Happening.commit(pick), :copy_journal(cut)])
+  _ = backups_after(happenings + [:commit(0), :cut_power(seed), :copy_journal(none)])
+  expect io.list_names("store") == ["pages"]
+}
+
 // Returns the first byte of each page but the header, or ? where that's reported as damaged.
 fn fillers_or_damage() -> Text? {
   file = open_to_read("store") catch StoreError.damaged(_) { return none }
