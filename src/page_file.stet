@@ -10,9 +10,10 @@
 // store even if that's moved and another takes its name.
 //
 // Page 0 is the header, which has the format's name and version, the number of pages, two stamps,
-// and the version of the list. That list follows the pages that the header counts, and has the
-// version of each but the header, in four bytes. Every write gives a page a new version, and every
-// commit writes the list again, so a page can only be read with the header of a commit that had it.
+// the version of the list, and a count of further stamps and then those. The list follows the pages
+// that the header counts, and has the version of each but the header, in four bytes. Every write
+// gives a page a new version, and every commit writes the list again, so a page can only be read
+// with the header of a commit that had it.
 //
 // The first format has no list, and no versions. The first change to write a page converts it.
 import io
@@ -26,6 +27,9 @@ const page_count_at = 16
 const base_stamp_at = 20
 const own_stamp_at = 28
 const list_version_at = 36
+const carried_count_at = 40
+const carried_stamps_at = 44
+const max_carried = (page.content_size - carried_stamps_at) / 8
 const versions_per_page = page.content_size / 4
 
 const first_format = "reprise store 1\n"
@@ -38,17 +42,49 @@ fn format_name(list_version: page.Version) -> Str {
 // How long a commit waits for the readers to end.
 const wait_for_readers = 5s
 
-// Random numbers that tell one version of the pages from any other, such as a backup's. `base` is
-// the version that this one amends. A journal that's carried over keeps both.
-data Stamps { base: u64, own: u64 }
+// Random numbers that tell one commit's pages from any other's, such as a backup's.
+data Stamps {
+  base: u64,                // of the pages that this commit's journal amends
+  carried: List<u64> = [],  // of the commits since then that it includes, with the earliest first
+  own: u64,
+}
 
 // What the stores and journals of the first version have.
 const unstamped = Stamps { base: 0, own: 0 }
 
-fn Stamps.next(self) -> Stamps { Stamps { base: @own, own: Random.bytes(8).load_le64(0) } }
+fn new_stamp() -> u64 { Random.bytes(8).load_le64(0) }
+
+fn Stamps.next(self) -> Stamps { Stamps { base: @own, own: new_stamp() } }
+
+// For a commit that carries this one's journal over. The pages may have the stamp of any commit
+// whose copying has begun, and a power cut may change which. If the header has no room for them
+// all, the earliest goes, unless it's the one that the pages have now.
+fn Stamps.next_carrying(self, on_pages: u64?) -> Stamps {
+  // So a journal whose copying was cut short is still known for the pages' own.
+  claim if on_pages is some(stamp) and (self == unstamped or @has(stamp)) { result.has(stamp) }
+
+  var carried = @carried + [@own]
+  if carried.size > max_carried {
+    _ = carried.remove(if carried[0] == on_pages { 1 } else { 0 })
+  }
+
+  base = if self == unstamped and on_pages is some(stamp) { stamp } else { @base }
+  Stamps { base, carried, own: new_stamp() }
+}
+
+fn Stamps.has(self, stamp: u64) -> Bool { stamp == @base or @carried.has(stamp) or stamp == @own }
 
 fn stamps_in(bytes: [u8]) -> Stamps {
-  Stamps { base: bytes.load_le64(base_stamp_at), own: bytes.load_le64(own_stamp_at) }
+  count = Int(bytes.load_le32(carried_count_at))
+  if count > max_carried {
+    fail damaged("the header counts more stamps than it has room for")
+  }
+
+  Stamps {
+    base: bytes.load_le64(base_stamp_at),
+    carried: List.filled_by(count, i => bytes.load_le64(carried_stamps_at + i * 8)),
+    own: bytes.load_le64(own_stamp_at),
+  }
 }
 
 pub type PageFile {
@@ -56,7 +92,8 @@ pub type PageFile {
   journal: Journal?,  // a change's draft, or the journal that a reader found
   turn: Turn?,        // none for a reader
   stamps: Stamps = unstamped,
-  pub readonly page_count: page.Number,                            // not counting the list's
+  next_stamps: Stamps = unstamped,  // for a change that writes any page
+  pub readonly page_count: page.Number,  // not counting the list's
   pub readonly versions: List<page.Version> = [page.unversioned],  // of each of those
   list_version: page.Version = page.unversioned,
 
@@ -111,6 +148,8 @@ fn header(page_count: page.Number, stamps: Stamps, list_version: page.Version) -
   bytes.store_le64(base_stamp_at, stamps.base)
   bytes.store_le64(own_stamp_at, stamps.own)
   bytes.store_le32(list_version_at, list_version)
+  bytes.store_le32(carried_count_at, u32(stamps.carried.size))
+  for i, stamp in stamps.carried { bytes.store_le64(carried_stamps_at + i * 8, stamp) }
   page.seal(0, page.unversioned, edit bytes)
   bytes
 }
@@ -152,7 +191,7 @@ fn open_journal(folder: io.Folder, file: io.File) -> Journal? {
 
   // A crash may have left the header torn or unreadable, and the journal is what mends that.
   page.read_from(file, 0, 0, page.unversioned, edit bytes) catch _ { return found }
-  has_other_stamp = stamps != unstamped and not [stamps.base, stamps.own].has(stamps_in(bytes).own)
+  has_other_stamp = stamps != unstamped and not stamps.has(bytes.load_le64(own_stamp_at))
   is_too_old = bytes.starts_with(second_format) and not found.has_versions()
   if has_other_stamp or is_too_old {
     fail damaged(
@@ -198,9 +237,12 @@ pub fn open_to_change(path: Path) -> PageFile {
   }
 
   opened.read_header()
-  if opened.journal is none { opened.stamps = opened.stamps.next() }
-
   turn = opened.turn else panic("a change has its turn")
+  opened.next_stamps = match opened.journal {
+    some(_) => opened.stamps.next_carrying(on_pages: turn.first_page?.load_le64(own_stamp_at))
+    none => opened.stamps.next()
+  }
+
   opened.journal = match opened.journal {
     some(earlier) => earlier.carry_over(turn.folder, pages_name)
     none => journal.start_draft(turn.folder, pages_name, opened.length())
@@ -392,6 +434,7 @@ pub fn PageFile.commit(take self) -> Committed {
   if @journal is some(drafted) and drafted.has_versions() {
     @convert()
     @write_list()
+    @stamps = @next_stamps
   }
 
   turn = @turn else panic("only a change is committed")

@@ -347,6 +347,17 @@ test "a journal is finished after any number of commits and of copies that were 
   expect io.list_names("store") == ["pages"]
 }
 
+test "the pages' stamp is kept through more commits than a header has room for" {
+  first = Stamps { base: 1, own: 2 }
+  var stamps = copy first
+  on_pages = each(first.base, first.own)
+  for _ in 0..max_carried + 2 { stamps = stamps.next_carrying(on_pages) }
+
+  expect stamps.has(first.base) and stamps.has(on_pages) and not first.has(stamps.own)
+  expect stamps.carried.size == max_carried
+  expect stamps_in(header(1, stamps, page.unversioned)) == stamps
+}
+
 // Returns the first byte of each page but the header, or ? where that's reported as damaged.
 fn fillers_or_damage() -> Text? {
   file = open_to_read("store") catch StoreError.damaged(_) { return none }
@@ -428,12 +439,16 @@ test "a list of several pages grows and moves, and each of its pages has to be t
   }
 }
 
-test "a journal that has no stamps is still applied" {
+test "a journal that has no stamps is still applied, even after it's carried over" {
   create("store")
   reader = open_to_read("store")
   var change = start_filling('a')
-  change.stamps = unstamped
+  change.next_stamps = unstamped
   expect change.commit() is :left_in_journal(_)
+  if each(false, true) {
+    expect open_to_change("store").commit() is :left_in_journal(_)
+  }
+
   _ = take reader
 
   expect fillers() == "a"
@@ -473,7 +488,7 @@ test "an old journal is refused beside converted pages, whatever its stamps" {
   Fs.write_file("store/pages", pages_1)
   Fs.write_file("store/journal", journal)
 
-  // The reader makes the conversion carry the journal over, and so keep its stamps.
+  // The reader makes the conversion carry the journal over.
   reader = open_to_read("store")
   var change = open_to_change("store"), bytes = page.blank()
   change.write_page(1, edit bytes)
