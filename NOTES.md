@@ -1,7 +1,10 @@
 # Notes
 
 ## Open questions about the spec
-None.
+- **Should an earlier version's journal be kept when nothing shows whether it's out of date?** That
+  version gave one stamp to all the commits that it made beside one reader. If such a journal and
+  whole pages differ only by a rename to an unused name, either could be the later. The journal is
+  reported, and nothing is changed. Removing it gives up at most such renames, and no event.
 
 ## Rules that must always hold
 1. **I get back what I put in.** Any stretch reads as exactly the events that were committed there,
@@ -57,7 +60,7 @@ None.
 - The append that converts an old store first checks it as `check` does, and reports the damage and
   commits nothing if that fails. An empty or refused append leaves an old store in its format.
 - A rename takes its turn, uses the journal and converts an old store just as an append does.
-- A `journal` beside other pages than it was written for, as after restoring a backup over it, is
+- A `journal` beside other pages than it was written for, whether they're older or newer, is
   reported as damage until it's removed. An append is refused if its pages are replaced meanwhile.
 - A command that's running stays with its store if the folder is moved. The folder may be reached
   through a link, but the files in it can't be links.

@@ -7,7 +7,7 @@ import splitmix
 import ./failure { damaged }
 import ./hash_index { Index, a_waiting_record_is_filed, filed_records_are_in_range, no_record }
 import ./names { Catalog, Event }
-import ./page_file { Committed }
+import ./page_file { Committed, PageFile }
 import ./proofs/contents { Contents }
 import ./proofs/filing { Filing, zeros_are_chained }
 import ./proofs/graph { Graph, pair_in, uses_in }
@@ -63,6 +63,14 @@ pub fn Grammar.commit(take self) -> Committed {
   claim if succeeds { Tables.commit returned result }
 
   @tables.commit()
+}
+
+// Returns what grows from one commit to the next, unless that's just a change of name. An append
+// adds events, and a merge takes a kind away.
+pub fn progress(file: PageFile) -> (u64, Int) {
+  events = tables.first_record(file, :rules).load_le64(rule_length.offset)
+  kinds = tables.first_record(file, :counters).load_le32(Counter.last_name.offset)
+  (events, -Int(kinds))
 }
 
 fn Symbol.code(self) -> u32 {

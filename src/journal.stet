@@ -85,7 +85,7 @@ pub fn Journal.name(self) -> Str { @file.name }
 
 pub fn Journal.is_empty(self) -> Bool { @entries.is_empty() }
 
-pub spec fn Journal.has(self, number: page.Number) -> Bool { @entries.has(number) }
+pub fn Journal.has(self, number: page.Number) -> Bool { @entries.has(number) }
 
 pub fn Journal.has_versions(self) -> Bool {
   @entries.any((_, entry) => entry.version != page.unversioned)

@@ -18,6 +18,7 @@
 // The first format has no list, and no versions. The first change to write a page converts it.
 import io
 import ./failure { StoreError, damaged }
+import ./grammar { progress }
 import ./journal { Journal }
 import ./page
 
@@ -179,27 +180,71 @@ fn check_format(file: io.File) {
   if name != first_format.bytes and name != second_format.bytes { fail StoreError.unknown_format }
 }
 
-// Opens the committed journal, if there is one, and fails if it's for some other pages than these.
-fn open_journal(folder: io.Folder, file: io.File) -> Journal? {
-  found = try journal.open_committed(folder)
-  var bytes = page.blank()
-  if not found.read_page(0, page.unversioned, edit bytes) {
-    fail damaged("the journal has no header")
-  }
+// Reads the latest commit's header and list, and fails if there's a journal for some other pages.
+fn load(folder: io.Folder, take file: io.File) -> PageFile {
+  claim if succeeds { result.unwritten.is_empty() }
 
-  stamps = stamps_in(bytes)
+  found = journal.open_committed(folder)
+  if found is none { check_format(file) }
+  if found is some(committed) and not committed.has(0) { fail damaged("the journal has no header") }
+
+  var opened = PageFile { file, journal: found, turn: none, page_count: 1 }
+  opened.read_header()
+  opened.check_journal_belongs(folder)
+  opened
+}
+
+fn PageFile.check_journal_belongs(self, folder: io.Folder) {
+  found = @journal else return
 
   // A crash may have left the header torn or unreadable, and the journal is what mends that.
-  page.read_from(file, 0, 0, page.unversioned, edit bytes) catch _ { return found }
-  has_other_stamp = stamps != unstamped and not stamps.has(bytes.load_le64(own_stamp_at))
+  var bytes = page.blank()
+  page.read_from(@file, 0, 0, page.unversioned, edit bytes) catch _ { return }
+
+  stamp = bytes.load_le64(own_stamp_at)
+  has_other_stamp = @stamps != unstamped and not @stamps.has(stamp)
   is_too_old = bytes.starts_with(second_format) and not found.has_versions()
-  if has_other_stamp or is_too_old {
+
+  // Earlier versions kept the stamps when they carried a journal over, or wrote none.
+  is_this_commit = @has_versions() and bytes.load_le32(list_version_at) == @list_version
+  is_in_doubt = not is_this_commit and (stamp == @stamps.own or @stamps == unstamped)
+  if has_other_stamp or is_too_old or (is_in_doubt and @is_behind_its_pages(folder)) {
     fail damaged(
       "{found.name()} was written for other pages. If these were restored from a backup, remove it"
     )
   }
+}
 
-  found
+// Whether the pages hold a later commit than the journal does, going by what's in them.
+fn PageFile.is_behind_its_pages(self, folder: io.Folder) -> Bool {
+  var pages = PageFile { file: folder.open(pages_name), journal: none, turn: none, page_count: 1 }
+
+  // Pages that can't be read by themselves may be half copied.
+  stored = {
+    pages.read_header()
+    progress(pages)
+  } catch StoreError(_) {
+    return false
+  }
+
+  // The pages have what was read, so this fails only if the journal is wrong for them, or damaged.
+  journaled = progress(self) catch StoreError.damaged(_) { return true }
+  if stored != journaled { return stored > journaled }
+
+  // Nothing tells which of two names came first, so pages that are whole are kept.
+  pages.has_versions()
+    and pages.stamps == @stamps
+    and pages.versions != @versions
+    and pages.is_whole()
+}
+
+fn PageFile.is_whole(self) -> Bool {
+  var bytes = page.blank()
+  for number in 1..@page_count {
+    @read_page(number, edit bytes) catch StoreError.damaged(_) { return false }
+  }
+
+  true
 }
 
 // Opens the store as of its latest commit, which stays as it is until the result is dropped.
@@ -209,12 +254,7 @@ pub fn open_to_read(path: Path) -> PageFile {
   folder = part_of_store(() => io.Folder.open_to_read(path))
   file = part_of_store(() => folder.open(pages_name))
   file.lock(shared: true)
-  found = open_journal(folder, file)
-  if found is none { check_format(file) }
-
-  var opened = PageFile { file, journal: found, turn: none, page_count: 1 }
-  opened.read_header()
-  opened
+  load(folder, file)
 }
 
 // Waits for any other change to end, finishes one that a crash interrupted, and starts a new one.
@@ -223,26 +263,18 @@ pub fn open_to_change(path: Path) -> PageFile {
 
   folder = part_of_store(() => io.Folder.open_to_edit(path))
   lock = folder.lock()
-  file = part_of_store(() => folder.open_to_write(pages_name, create: false))
-  var unapplied = open_journal(folder, file)
-  if unapplied is some(found) and try_to_apply(found, folder, file, 0s) { unapplied = none }
-  if unapplied is none { check_format(file) }
+  var opened = load(folder, part_of_store(() => folder.open_to_write(pages_name, create: false)))
+  if opened.journal is not none and opened.try_to_apply(folder, 0s) { opened.journal = none }
 
-  identity = folder.stat() else fail StoreError.no_store
-  var opened = PageFile {
-    file,
-    journal: unapplied,
-    turn: Turn { folder, lock, path, identity, first_page: file.read_exact(0, page.size) },
-    page_count: 1,
-  }
-
-  opened.read_header()
-  turn = opened.turn else panic("a change has its turn")
+  first_page = opened.file.read_exact(0, page.size)
   opened.next_stamps = match opened.journal {
-    some(_) => opened.stamps.next_carrying(on_pages: turn.first_page?.load_le64(own_stamp_at))
+    some(_) => opened.stamps.next_carrying(on_pages: first_page?.load_le64(own_stamp_at))
     none => opened.stamps.next()
   }
 
+  identity = folder.stat() else fail StoreError.no_store
+  opened.turn = Turn { folder, lock, path, identity, first_page }
+  turn = opened.turn else panic("a change has its turn")
   opened.journal = match opened.journal {
     some(earlier) => earlier.carry_over(turn.folder, pages_name)
     none => journal.start_draft(turn.folder, pages_name, opened.length())
@@ -252,10 +284,14 @@ pub fn open_to_change(path: Path) -> PageFile {
 }
 
 // Returns false if there are still readers after the wait.
-fn try_to_apply(committed: Journal, folder: io.Folder, file: io.File, wait: Duration) -> Bool {
-  file.lock(wait) catch io.Error { reason: :busy, .. } { return false }
-  committed.apply(folder, file)
-  file.unlock()
+fn PageFile.try_to_apply(self, folder: io.Folder, wait: Duration) -> Bool {
+  committed = @journal else panic("only a journal is applied")
+  @file.lock(wait) catch io.Error { reason: :busy, .. } { return false }
+
+  // The pages may have been overwritten during the wait.
+  @check_journal_belongs(folder)
+  committed.apply(folder, @file)
+  @file.unlock()
   true
 }
 
@@ -445,7 +481,7 @@ pub fn PageFile.commit(take self) -> Committed {
 
   draft.write_page(0, page.unversioned, header(@page_count, @stamps, @list_version))
   draft.commit(turn.folder)
-  is_applied = try_to_apply(draft, turn.folder, @file, wait_for_readers) catch io.Error(e) {
+  is_applied = @try_to_apply(turn.folder, wait_for_readers) catch io.Error(e) {
     return :left_in_journal("{e}")
   }
 

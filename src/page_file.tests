@@ -358,6 +358,36 @@ test "the pages' stamp is kept through more commits than a header has room for" 
   expect stamps_in(header(1, stamps, page.unversioned)) == stamps
 }
 
+// Commits beside a reader, which does something while it's being waited for, and then ends.
+fn commit_while(take change: PageFile, meanwhile: fn() fails io.Error) -> Committed {
+  var unfinished = some(change)
+  (committed, _) = tasks.all(
+    () => {
+      _ = tasks.sleep(1s)
+      (unfinished.take() else panic("it's committed once")).commit()
+    },
+    () => {
+      _reader = open_to_read("store")
+      _ = tasks.sleep(2s)
+      meanwhile()
+    },
+  )
+
+  committed
+}
+
+test "a journal isn't applied to pages that were restored while it waited for a reader" {
+  backups = make_history()
+  (pages, contents) = backups[each(0..4)]
+  expect commit_while(
+    start_filling('d'),
+    () => restore(pages, is_in_place: true),
+  ) fails StoreError.damaged(_)
+
+  io.remove("store/journal")
+  expect io.read("store/pages") == pages and fillers() == contents
+}
+
 // Returns the first byte of each page but the header, or ? where that's reported as damaged.
 fn fillers_or_damage() -> Text? {
   file = open_to_read("store") catch StoreError.damaged(_) { return none }

@@ -6,7 +6,7 @@
 import ./cache { Cache }
 import ./failure { StoreError, damaged }
 import ./page
-import ./page_file { Committed }
+import ./page_file { Committed, PageFile }
 import ./proofs/shadow { Shadow, shadow_of_zeros }
 
 // A table's code is how a directory names it, so it can never change.
@@ -75,6 +75,22 @@ pub fn Tables.load(take cache: Cache, shadow: ProofOnly<Shadow> = shadow_of_zero
   }
 
   Tables { cache, pages, shadow }
+}
+
+// Returns a table's first record, straight from the file and without a cache.
+pub fn first_record(file: PageFile, table: Table) -> List<u8> {
+  var bytes = page.blank()
+  for directory in 1..file.page_count by directory_period {
+    file.read_page(directory, edit bytes)
+    place = bytes[..page.content_size].find(table.code) else continue
+    number = Int(directory) + 1 + place
+    if number >= file.page_count { fail damaged("page {directory} lists a page past the end") }
+
+    file.read_page(u32(number), edit bytes)
+    return bytes[..table.record_size]
+  }
+
+  List.filled(table.record_size, u8(0))
 }
 
 pub fn Tables.commit(take self) -> Committed {
