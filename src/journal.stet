@@ -87,6 +87,13 @@ pub fn Journal.is_empty(self) -> Bool { @entries.is_empty() }
 
 pub fn Journal.has(self, number: page.Number) -> Bool { @entries.has(number) }
 
+// Each page has been read, and was the version that's listed for it.
+spec fn Journal.was_read_back(self) -> Bool {
+  every number, entry in @entries {
+    Journal.read_page(number: number, version: entry.version) returned true
+  }
+}
+
 pub fn Journal.has_versions(self) -> Bool {
   @entries.any((_, entry) => entry.version != page.unversioned)
 }
@@ -169,6 +176,10 @@ pub fn Journal.apply(self, folder: io.Folder, pages: io.File) {
   // No page is overwritten until the journal's name is on the disk.
   claim before io.File.resize(_, _) { io.Folder.sync(path: "") returned _ }
   claim before io.File.write_at(_, _, _) { io.Folder.sync(path: "") returned _ }
+
+  // Nor until all of the journal has been read back, since half of one would ruin the pages.
+  claim before io.File.resize(_, _) { @was_read_back() }
+  claim before io.File.write_at(_, _, _) { @was_read_back() }
 
   // The journal stays until every page that was written is on the disk.
   claim before io.Folder.remove(_, _, _) {

@@ -531,3 +531,64 @@ test "an old journal is refused beside converted pages, whatever its stamps" {
   expect open_to_change("store") fails StoreError.damaged(_)
   expect io.read("store/pages") == converted
 }
+
+// What a faulty drive may do to one block of a file.
+type Fault = flip | zero | keep_earlier_bytes | cut_short | add_another
+data Harm { fault: Fault, block: Int }
+
+// The journals here have six pages, and then their endings.
+fn each_harm() -> Harm { Harm { fault: each(Fault.all), block: each(0..7) } }
+
+fn Harm.do_to(self, path: Path, earlier: [u8]) {
+  file = io.open_to_write(path)
+  var bytes = file.read_all()
+  start = min(@block, (bytes.size - 1) / page.size) * page.size
+  end = min(start + page.size, bytes.size)
+  match @fault {
+    :flip => bytes[(start + end) / 2] ^= 1
+    :zero => bytes[start..end].fill(0)
+    :keep_earlier_bytes => for at in start..end { bytes[at] = earlier.get(at) else 0 }
+    :cut_short => bytes.truncate(end - 1)
+    :add_another => bytes.extend(copy bytes[start..end] + page.blank())
+  }
+
+  file.resize(bytes.size)
+  file.write_at(0, bytes)
+}
+
+// Makes pages that read as "cb", and returns a journal beside them that reads as "ddd". A reader
+// keeps it from being applied, so the change that's returned too has carried it over.
+fn start_carrying() -> (List<u8>, PageFile) {
+  _ = make_history()
+  _reader = open_to_read("store")
+  expect start_filling('d').commit() is :left_in_journal(_)
+  (io.read("store/journal"), start_filling('e'))
+}
+
+test "a journal that's damaged anywhere is left alone, and so are the pages" {
+  (earlier, change) = start_carrying()
+  reader = open_to_read("store")
+  expect change.commit() is :left_in_journal(_)
+  if each(true, false) { _ = take reader }
+
+  each_harm().do_to("store/journal", earlier)
+  (pages, journal) = (io.read("store/pages"), io.read("store/journal"))
+  expect open_to_change("store") fails StoreError.damaged(_)
+  expect io.read("store/pages") == pages and io.read("store/journal") == journal
+
+  io.remove("store/journal")
+  expect fillers() == "cb"
+}
+
+test "nor is a journal applied if it's damaged while its commit waits for a reader" {
+  (earlier, change) = start_carrying()
+  (pages, harm) = (io.read("store/pages"), each_harm())
+  problem = {
+    _ = commit_while(change, () => harm.do_to("store/journal", earlier))
+    "nothing"
+  } catch StoreError.damaged(problem) {
+    problem
+  }
+
+  expect io.read("store/pages") == pages and problem.contains("store/journal ")
+}
