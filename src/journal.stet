@@ -17,7 +17,12 @@ const draft_name = "journal.draft"
 const committed_name = "journal"
 const trailer_size = 12
 
-data Entry { place: Int, version: page.Version }
+data Entry {
+  place: Int,
+  version: page.Version,
+  // if this run wrote it. Nothing else tells one header from an earlier one.
+  checksum: u32? = none,
+}
 
 pub type Journal {
   file: io.File,
@@ -130,15 +135,47 @@ pub fn Journal.write_page(edit self, number: page.Number, version: page.Version,
   }
 
   place = @entries.get(number)?.place else @entries.size
-  @entries[number] = Entry { place, version }
+  @entries[number] = Entry { place, version, checksum: page.stored_checksum(bytes) }
   @file.write_at(place * page.size, bytes)
 }
 
+// Returns all that follows the pages.
+fn Journal.ending(self) -> List<u8> {
+  var ending = List<u8>()
+  for number, _ in @entries { ending.put_le32(number) }
+  if @has_versions() {
+    for _, entry in @entries { ending.put_le32(entry.version) }
+  }
+
+  ending.put_le32(@old_page_count)
+  ending.put_le32(u32(@entries.size))
+  ending.put_le32(crc.crc32c(0, ending))
+  ending
+}
+
+// Reads the whole file back, and fails if any of it isn't as it was written.
+fn Journal.verify(self) {
+  claim if succeeds { @was_read_back() }
+
+  (ending_at, ending) = (@entries.size * page.size, @ending())
+  if @file.size() != ending_at + ending.size or @file.read_exact(ending_at, ending.size) != ending {
+    fail unreadable(@file)
+  }
+
+  var bytes = page.blank()
+  for number, entry in @entries {
+    _ = @read_page(number, entry.version, edit bytes)
+    if entry.checksum is some(written) and written != page.stored_checksum(bytes) {
+      fail damaged("page {number} of {@file.name} is out of date")
+    }
+  }
+}
+
 // Commits a draft. If this fails with anything but `unconfirmed`, nothing was committed.
-pub fn Journal.commit(self, folder: io.Folder) {
+pub fn Journal.commit(edit self, folder: io.Folder) {
   // A draft only becomes the journal once all of it is on the disk.
   claim before io.Folder.rename(_, _, _, _, _) {
-    any io.File.sync(synced) returned _ { synced.name == @file.name }
+    any io.File.sync(synced) returned _ { synced.name == old @file.name }
   }
 
   claim before io.File.write_at(_, _, _) { io.File.sync never called }
@@ -150,21 +187,13 @@ pub fn Journal.commit(self, folder: io.Folder) {
 
   claim before io.Folder.sync(_, _) { io.Folder.rename returned _ }
 
-  var ending = List<u8>()
-  for number, _ in @entries { ending.put_le32(number) }
-  if @has_versions() {
-    for _, entry in @entries { ending.put_le32(entry.version) }
-  }
-
-  ending.put_le32(@old_page_count)
-  ending.put_le32(u32(@entries.size))
-  ending.put_le32(crc.crc32c(0, ending))
-  @file.write_at(@entries.size * page.size, ending)
+  @file.write_at(@entries.size * page.size, @ending())
   @file.sync()
 
   {
     folder.rename(draft_name, committed_name, durable: false)
     folder.sync()
+    @file = folder.open(committed_name)  // Any damage from now on is reported under that name.
   } catch e {
     fail StoreError.unconfirmed("{e}")
   }
@@ -202,6 +231,8 @@ pub fn Journal.apply(self, folder: io.Folder, pages: io.File) {
       at == number * page.size and bytes == found
     }
   }
+
+  @verify()
 
   // The run that committed may have been killed before it did this.
   folder.sync()

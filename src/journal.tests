@@ -22,6 +22,11 @@ fn sample_draft() -> Journal {
   draft
 }
 
+fn commit_sample() {
+  var draft = sample_draft()
+  draft.commit(folder())
+}
+
 test "a draft reads back, but isn't a journal" {
   draft = sample_draft()
   var bytes = page.blank()
@@ -31,7 +36,7 @@ test "a draft reads back, but isn't a journal" {
 }
 
 test "a committed journal survives a power cut, and is applied" {
-  sample_draft().commit(folder())
+  commit_sample()
   Disk.restart(each(0..10))
 
   journal = open_committed(folder()) else panic("the journal was lost")
@@ -41,7 +46,7 @@ test "a committed journal survives a power cut, and is applied" {
 }
 
 test "a journal whose ending has changed is reported" {
-  sample_draft().commit(folder())
+  commit_sample()
   var bytes = io.read("store/journal")
   bytes[each(2 * page.size..2 * page.size + 16 + trailer_size)] ^= 1
   io.save("store/journal", bytes)
@@ -49,14 +54,14 @@ test "a journal whose ending has changed is reported" {
 }
 
 test "a journal that's cut short is reported" {
-  sample_draft().commit(folder())
+  commit_sample()
   io.open_to_write("store/journal")
     .resize(each(0, 11, page.size, 2 * page.size + 8, 2 * page.size + 8 + trailer_size))
   expect open_committed(folder()) fails StoreError.damaged(_)
 }
 
 test "a damaged page in a journal isn't applied" {
-  sample_draft().commit(folder())
+  commit_sample()
   io.open_to_write("store/journal").write_at(9, "!")
   journal = open_committed(folder()) else panic("the journal was lost")
   expect journal.apply(folder(), io.open_to_write("store/pages")) fails StoreError.damaged(_)
@@ -64,7 +69,7 @@ test "a damaged page in a journal isn't applied" {
 }
 
 test "a page whose rewrite in the draft was dropped isn't read, carried over or applied" {
-  sample_draft().commit(folder())
+  commit_sample()
   io.open_to_write("store/journal").write_at(0, sealed(1, 'x'))
   journal = open_committed(folder()) else panic("the journal was lost")
   var bytes = page.blank()

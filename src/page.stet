@@ -39,9 +39,10 @@ pub fn seal(number: Number, version: Version, edit bytes: [u8]) {
   bytes.store_le32(content_size, checksum(number, version, bytes[..content_size]))
 }
 
+pub fn stored_checksum(bytes: [u8]) -> u32 { bytes.load_le32(content_size) }
+
 pub fn is_intact(number: Number, version: Version, bytes: [u8]) -> Bool {
-  bytes.size == size
-    and bytes.load_le32(content_size) == checksum(number, version, bytes[..content_size])
+  bytes.size == size and stored_checksum(bytes) == checksum(number, version, bytes[..content_size])
 }
 
 // Whatever a page holds, it can't pass for another version of itself.
