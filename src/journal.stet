@@ -180,6 +180,10 @@ pub fn Journal.commit(edit self, folder: io.Folder) {
 
   claim before io.File.write_at(_, _, _) { io.File.sync never called }
 
+  // Nor until all of it has been read back, after its last write.
+  claim before io.Folder.rename(_, _, _, _, _) { (old self).was_read_back() }
+  claim before io.File.write_at(_, _, _) { Journal.read_page never called }
+
   // Success means that the new name is on the disk too.
   claim if succeeds {
     io.Folder.rename returned _ and io.Folder.sync(path: "") returned _

@@ -78,3 +78,25 @@ test "a page whose rewrite in the draft was dropped isn't read, carried over or 
   expect journal.apply(folder(), io.open_to_write("store/pages")) fails StoreError.damaged(_)
   expect io.read("store/pages") == sealed(0, 'a') + sealed(1, 'b')
 }
+
+test "a draft isn't committed if the drive has dropped its last header, a page or its ending" {
+  var draft = sample_draft(), header = page.blank()
+  page.seal(0, page.unversioned, edit header)
+  draft.write_page(0, page.unversioned, header)
+  header[0] = 'h'
+  page.seal(0, page.unversioned, edit header)
+
+  dropped = each(0..3)
+  writes: List<(page.Number, page.Version, List<u8>)> = [
+    (0, page.unversioned, header),
+    (1, 'w', sealed(1, 'w')),
+  ]
+  for at, (number, version, bytes) in writes {
+    if at == dropped { Disk.write_at.answer_next(:done) }
+    draft.write_page(number, version, bytes)
+  }
+
+  if dropped == 2 { Disk.write_at.answer_next(:done) }
+  expect draft.commit(folder()) fails StoreError.damaged(_)
+  expect not exists(folder())
+}

@@ -592,3 +592,26 @@ test "nor is a journal applied if it's damaged while its commit waits for a read
 
   expect io.read("store/pages") == pages and problem.contains("store/journal ")
 }
+
+test "a draft that's damaged anywhere is committed whole, or changes nothing" {
+  (earlier, change) = start_carrying()
+  reader = open_to_read("store")
+  if each(true, false) { _ = take reader }
+
+  pages = io.read("store/pages")
+  each_harm().do_to("store/journal.draft", earlier)
+  is_committed = {
+    _ = change.commit()
+    true
+  } catch StoreError.damaged(_) {
+    false
+  }
+
+  if not is_committed {
+    expect io.read("store/pages") == pages and io.read("store/journal") == earlier
+  }
+
+  expect fillers() == if is_committed { "eeee" } else { "ddd" }
+  _ = start_filling('f').commit()
+  expect fillers() == if is_committed { "fffff" } else { "ffff" }
+}
