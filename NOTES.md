@@ -31,6 +31,8 @@
 11. **`find` misses no occurrence and invents none.** Its positions and totals are what I'd get by
     reading the stretch and comparing at every position.
 12. **`find` only reads,** and millions of positions take it no more memory than ten do.
+13. **A bad journal costs me nothing that was in the pages.** A journal or draft that's damaged or
+    out of date before its copying begins is reported, and neither the pages nor the journal change.
 
 ## Other rules that a user would notice
 - An event is all the bytes before a line feed. A blank line is an event, a carriage return is part

@@ -79,6 +79,25 @@ take 4.9 MB, and about 12 seconds to append. Reading at any position then takes 
 and counting all of it under a tenth of a second. Events that never repeat take 20 bytes each, plus
 about 16 and its text for each new name.
 
+## A bad journal
+A commit goes to the file `journal`, and is then copied into `pages`. It stays there for a while
+if a reader is slow, the disk is full or the command is killed. The next append or rename finishes a
+sound journal, so **never remove one that hasn't been reported.** No journal is copied until all of
+it has been read back, and found to belong with the pages.
+
+If a command exits with 3, run `check`. If that says `ok`, only `journal.draft` was damaged, and
+nothing was committed, so run the command again. If it names `journal`, stop the logger, move that
+file out of the store, and run `check` again.
+
+| What's wrong | What removing the journal gives up |
+|-|-|
+| It "was written for other pages", as when a copy was refreshed in place | Nothing, if the pages are newer than it. If they were restored from a backup, the commits since then. |
+| It's damaged | Every append and rename that's only in the journal, which may be several that reported success. The store goes back to the last commit that was copied. `stats` tells where to append from. |
+
+If `check` still reports damage without the journal, **only a backup helps.** That happens if the
+journal is damaged after its copying has begun, since the pages are then part old and part new. A
+write that the drive has lost may also read back well from the system's memory, and show only later.
+
 ## Finding a run
 A crew that logs `new-day` can find the day of a fault, and then read that day.
 
@@ -203,9 +222,11 @@ These answers are proved too.
   whole lines is accepted is only tested.
 - An append or a rename commits at most once, and only when all of its work has succeeded. It
   reports success exactly when the commit ends without an error, and warns if the change is still in
-  the journal. It isn't proved that a failure leaves the store as it was. A damaged page in the
-  journal's draft may go unnoticed until after the commit, and the store is then damaged too (bug 1
-  in REVIEWS.md).
+  the journal. It isn't proved that a failure leaves the store as it was.
+- A draft is committed only after each of its pages has been read back, with the right checksum for
+  its version. Nothing in `pages` is overwritten or cut off until the same has been done for the
+  whole journal. Checking its list of pages, that its header is the latest, and that it belongs
+  with the pages, is only tested.
 - A rename never commits a name with a line feed. Its other refusals, and that it accepts what it
   should, are only tested.
 - Between opening a store and committing, only the journal's draft is written. That's the file
@@ -246,7 +267,9 @@ commit lists for it. Versions are random, so a page from another commit has at m
 in four billion of passing, as any other damaged page has.
 
 Each commit checks that the store's pages haven't been replaced since the command began, and each
-command that finds a journal checks that it was written for those pages.
+command that finds a journal checks that it was written for those pages, and not for earlier or
+later ones. That's checked again just before it's copied. It can't be while the header of `pages` is
+unreadable, since a crash may leave it so, and the journal is then trusted.
 
 ## What's only tested
 - **The tables read back.** Every table is compared with a plain model of its bytes, through small
@@ -255,6 +278,9 @@ command that finds a journal checks that it was written for those pages.
 - **Whole appends and renames.** Simulations try a kill, a power cut and a failing disk at each file
   operation, including in the middle of a cascade or a merge, and run commands at the same time.
   Scripts kill real runs. For an append, both see that pages really are written before the commit.
+- **Bad journals.** Each block of a journal and of a draft is damaged in five ways. Journals from
+  generated histories, and from an earlier version, are tried beside the pages of other commits, and
+  sound ones are finished after copies that were cut short.
 - **What a merge leaves.** No rule has just one symbol, and OLD no longer counts as a kind.
 - **No mixture of commits.** Every command is run on generated mixtures of pages and lengths from
   several commits, including those from before a conversion.

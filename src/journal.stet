@@ -1,6 +1,7 @@
 // The journal holds the new version of each page that a change has touched. It's written as a
-// draft, and the change is committed by renaming the draft once that's safely on the disk. So a
-// journal is always whole, and one that can't be read is damaged, and not just unfinished.
+// draft, and the change is committed by renaming the draft once that's safely on the disk and has
+// been read back. So a journal starts out whole, and one that can't be read is damaged, and not
+// just unfinished.
 //
 // The file has the pages, then their numbers, then their versions, and then a trailer of three
 // numbers: how many pages the store had before the change, how many are here, and a checksum of all
@@ -193,6 +194,7 @@ pub fn Journal.commit(edit self, folder: io.Folder) {
 
   @file.write_at(@entries.size * page.size, @ending())
   @file.sync()
+  @verify()
 
   {
     folder.rename(draft_name, committed_name, durable: false)
