@@ -55,9 +55,6 @@ dies just after a line feed can't be told from one that has finished, so its lin
 `routines` counts the uses of a rule. The same run of events may also occur split between other
 rules, more often and earlier. `find` gives every occurrence.
 
-To back a store up while appends or renames may run, use `flock STORE cp -r STORE BACKUP`, since a
-plain copy can mix two commits. To restore one, replace the whole folder.
-
 A page that's left as another commit had it, as by a drive that drops a write, is a damaged page. A
 command that meets one stops, having printed only a true beginning of its answer, and `check`
 reports any mixture of two commits. But where all that a command reads is from one earlier commit,
@@ -78,6 +75,18 @@ Ten years of a made-up funicular (test/funicular.awk) are 16 million events, or 
 take 4.9 MB, and about 12 seconds to append. Reading at any position then takes a few milliseconds,
 and counting all of it under a tenth of a second. Events that never repeat take 20 bytes each, plus
 about 16 and its text for each new name.
+
+## Backups
+```sh
+mkdir BACKUP && flock STORE/. cp -r STORE/. BACKUP
+```
+
+This makes a separate copy of the last commit, even if STORE is a link. It waits for any append or
+rename that's running, since a plain copy can mix two commits. If BACKUP exists, it fails and leaves
+that alone, so give each backup a new name. If it fails later on, what it left is no backup.
+
+To restore one, replace the whole folder. Copying one store's files over another's can leave a
+journal that's out of date.
 
 ## A bad journal
 A commit goes to the file `journal`, and is then copied into `pages`. It stays there for a while

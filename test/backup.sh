@@ -2,7 +2,7 @@
 # Runs the backup command just as README.md shows it, so the folders are named STORE and BACKUP.
 set -eu
 
-shown=$(grep 'flock STORE' "$(dirname "$0")/../README.md" | sed 's/.*`\(.*flock[^`]*\)`.*/\1/')
+shown=$(grep 'flock STORE' "$(dirname "$0")/../README.md")
 back_up() { sh -c "$shown"; }
 listing() { ls -liR --full-time BACKUP elsewhere; }
 
