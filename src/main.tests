@@ -206,6 +206,55 @@ test "a rename to a name that's in use merges the two kinds" with scenarios {
   })
 }
 
+const merged_trips = "door\nbell\nbell\ndoor\nbell\nbell\ndoor\nbell\nbell\ndoor\nbell\n"
+
+test "an append after a merge leaves no rule of one symbol" with scenarios {
+  with_store(() => {
+    expect output("append s", "door\nr3\nbell\ndoor\nr3\nr3\ndoor\nbell\nr3\ndoor\n")
+      == "appended 10 events, for a total of 10\n"
+    expect output("rename s r3 bell") == "renamed 4 events\n"
+    expect output("append s", "bell\n") == "appended 1 event, for a total of 11\n"
+
+    expect output("stats s") == "events\t11\nkinds\t2\nrules\t2\nsymbols\t8\nbytes\t40960\n"
+    rows = output("routines s --min-length 3").lines().map(row => "{row}")
+    expect rows.size == 2 and rows[1].ends_with("\t3\t3\t2\tbell door bell")
+    expect output("find s bell door bell") == "2\n5\n8\n" and output("read s") == merged_trips
+
+    write_file("s/journal", "not a journal\n")
+    expect run_command("append s", "go\n")
+      == failure(3, "the store is damaged: s/journal has a broken list of pages")
+  })
+}
+
+test "nor does it in a run of one kind" with scenarios {
+  with_store(() => {
+    _ = output("append s", "{"a\n".repeat(7)}b\n{"a\n".repeat(3)}")
+    _ = output("rename s b a")
+    _ = output("append s", "a\n")
+    expect parse_rules(output("rules s")).all((_, body) => body.size >= 2)
+    expect output("read s") == "a\n".repeat(12) and output("check s") == "ok\n"
+  })
+}
+
+// An earlier version wrote this, for the events of `merged_trips`.
+const with_one_symbol_rule: [u8] = embed "../test/golden/one-symbol-rule.pages"
+
+test "a store that already has a rule of one symbol is read and changed" with scenarios {
+  more = each("", "go\n", "bell\ndoor\nbell\n", merged_trips)
+  name = each("ding", "door")
+  with_store(() => {
+    write_file("s/pages", with_one_symbol_rule)
+    expect output("rules s").ends_with("#3 = #2\n")
+    expect output("read s") == merged_trips and output("check s") == "ok\n"
+
+    _ = output("append s", more)
+    expect output("read s") == merged_trips + more and output("check s") == "ok\n"
+    _ = output("rename s bell {name}")
+    expect output("read s") == (merged_trips + more).replace("bell", name)
+    expect output("check s") == "ok\n"
+  })
+}
+
 test "a new name may be anything that a line may, even the name that it replaces" with scenarios {
   name = each("", " ", "r3", "r", "-x", "#1", "\"a\"\r", "é".repeat(5000))
   with_two_days(() => {
