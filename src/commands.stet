@@ -95,6 +95,11 @@ pub fn Store.append(
     }
   }
 
+  // It makes no rule of one symbol.
+  claim before Grammar.commit(grammar) {
+    if grammar.is_faithful() { grammar.graph.has_no_more_aliases_than(found.graph) }
+  }
+
   // The input is read to its end.
   claim before Grammar.commit(_) { last lines.next returned none }
 
@@ -164,6 +169,11 @@ pub fn Store.rename(self, from: [u8], to: [u8], found: ProofOnly<Contents> = emp
     if grammar.is_faithful() {
       grammar.contents().keeps_the_rules() and grammar.contents().renames(found, from, to)
     }
+  }
+
+  // It makes no rule of one symbol.
+  claim before Grammar.commit(grammar) {
+    if grammar.is_faithful() { grammar.graph.has_no_more_aliases_than(found.graph) }
   }
 
   // No event comes to be read as two.

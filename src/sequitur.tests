@@ -1,4 +1,5 @@
 import io
+import random
 import system { FakeDisk }
 import ./audit
 import ./plain { Bodies, expect_grammar_of, with_name_changed }
@@ -104,6 +105,22 @@ test "every stream of seven events of three kinds keeps the rules when two are m
   }
 }
 
+// Only about one such store in a few hundred goes on to make a rule's whole body a twin.
+test "the rules hold after each event that follows a merge" {
+  var rng = random.new(1)
+  _ = new_tables()
+  for _ in 0..1000 {
+    logged: List<Text> = List.filled_by(6 + rng.below(20), _ => "{rng.below(3)}") + ["0"]
+    var grammar = renamed(appended(Grammar { tables: open_tables() }, logged), "0", "1")
+    var events = with_name_changed(logged, "0", "1")
+    for _ in 0..4 {
+      events.push("{1 + rng.below(2)}")
+      grammar = appended(grammar, events.last_items(1))
+      expect_to_hold(edit grammar, events)
+    }
+  }
+}
+
 type NewName = a | b | c | d | e
 type Day { logged: List<Piece>, pick: u8, new_name: NewName }
 
@@ -112,6 +129,7 @@ test "the rules hold after any appends and renames" (days: List<Day>) {
   for day in days {
     grammar = appended(grammar, stream_of(day.logged))
     events.append(stream_of(day.logged))
+    expect_to_hold(edit grammar, events)
     if events.is_empty() { continue }
 
     from = copy events[Int(day.pick) % events.size]

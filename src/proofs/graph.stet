@@ -190,6 +190,18 @@ pub spec fn Graph.is_alias(self, rule: Rule, body: Node) -> Bool {
   @next(:end(rule)) == :node(body) and @previous(:end(rule)) == :node(body)
 }
 
+// It's a rule of one symbol, and isn't the top one.
+pub spec fn Graph.has_alias(self, rule: Rule) -> Bool {
+  @rules.has(rule) and rule != top and @next(:end(rule)) == @previous(:end(rule))
+}
+
+// An earlier version may have left one.
+pub spec fn Graph.has_no_more_aliases_than(self, earlier: Graph) -> Bool {
+  every rule: Rule {
+    if @has_alias(rule) { earlier.has_alias(rule) }
+  }
+}
+
 // The pair at this node is the rule's body, but is somewhere else.
 pub spec fn Graph.can_replace(self, node: Node, rule: Rule) -> Bool {
   @pair(node) is not none
