@@ -173,6 +173,7 @@ can part them again, so if you aren't sure, ask `count --event NEW` first.
 A rename reads every rule, and rewrites the names that were first logged after OLD. A merge also
 rewrites the rules in which a pair has come to occur twice. In the ten years, either takes under a
 tenth of a second. In a store of four million different names, it takes up to two seconds.
+Once in a while, a later append has to tidy up after a merge, and then reads every rule too.
 
 ## How it works
 Each module's first lines describe its part of the format.
@@ -199,9 +200,10 @@ These hold for an empty store, and every append and rename keeps them true.
 - **No repeated pair.** No adjacent pair occurs twice without overlapping, and no two kinds of event
   have the same name.
 - **Every rule is used at least twice,** apart from the top one, and its stored count of uses is
-  true. A merge checks for two uses every time, and doesn't commit until each rule has them. It
-  isn't proved that every rule is needed: an append after a merge can leave a rule of just one
-  symbol (bug 2 in REVIEWS.md).
+  true. A merge checks for two uses every time, and doesn't commit until each rule has them.
+- **No rule of one symbol is made,** apart from the top one. An append or a merge that makes one on
+  the way checks every rule, and doesn't commit until none is left. A store from an earlier version
+  may have one already.
 - **Nothing dangles.** Every rule that's used exists, and no link or shortcut leads to a free
   record.
 
@@ -252,7 +254,8 @@ These answers are proved too.
 ### The rest
 - No command's cache holds more pages than `--cache-pages`. Other memory has no proved limit:
   - Every command keeps a few bytes for each page of the store.
-  - `count`, `find`, `routines`, `rename`, `check` and a conversion keep an entry for each rule.
+  - `count`, `find`, `routines`, `rename`, `check` and a conversion keep an entry for each rule. So
+    does an append that has a rule of one symbol to remove.
   - `count`, `routines` and `rename` also keep one for each kind of event. With four million kinds,
     `count` takes over 300 MB, however small the cache is.
   - A merge keeps a few bytes for each symbol that it changes.
@@ -290,7 +293,7 @@ unreadable, since a crash may leave it so, and the journal is then trusted.
 - **Bad journals.** Each block of a journal and of a draft is damaged in five ways. Journals from
   generated histories, and from an earlier version, are tried beside the pages of other commits, and
   sound ones are finished after copies that were cut short.
-- **What a merge leaves.** No rule has just one symbol, and OLD no longer counts as a kind.
+- **What a merge leaves.** OLD no longer counts as a kind.
 - **No mixture of commits.** Every command is run on generated mixtures of pages and lengths from
   several commits, including those from before a conversion.
 - **Old stores.** Files that the earlier program wrote are read and converted, with and without a

@@ -126,8 +126,9 @@ pub fn Store.append(
   if is_old and input.fill(1) > 0 { audit.verify(edit grammar) }
 
   var appender = Appender(grammar), count = 0
+  spec started = appender
   while lines.next(edit input) is some(name) {
-    invariant appender.keeps_the_rules()
+    invariant appender.keeps_the_rules() and appender.overlooks_no_more_aliases_than(started)
     invariant if appender.is_faithful() {
       appender.contents().lines() == found.lines() + lines_read()
     }

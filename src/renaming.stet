@@ -3,13 +3,17 @@
 //
 // That can leave a rule whose body is just one symbol, as when two rules come to have the same
 // pair. Such an alias would list one routine twice, and hide the pairs that it's in from their
-// twins. So each of its uses takes that symbol, and then it's freed.
+// twins. So each of its uses takes that symbol, and then it's freed. A later append can make one
+// too, since a merge leaves rules that appending alone wouldn't.
 part of sequitur
 
 pub fn Appender.rename(edit self, event: Event, name: [u8]) {
   spec was = (old self).contents()
   proved require @keeps_the_rules(), not @is_faithful() or was.catalog.has(event)
-  claim if succeeds { @keeps_the_rules() }
+  claim if succeeds {
+    @keeps_the_rules() and @overlooks_no_more_aliases_than(old self)
+  }
+
   claim if succeeds and @is_faithful() {
     (old self).is_faithful() and @contents().renames(was, was.catalog.name_of(event), name)
   }
@@ -26,7 +30,10 @@ fn Appender.merge(edit self, from: Event, to: Event) {
   spec was = (old self).contents()
   proved require @keeps_the_rules(), from != to
   proved require if @is_faithful() { was.catalog.has(from) and was.catalog.has(to) }
-  claim if succeeds { @keeps_the_rules() }
+  claim if succeeds {
+    @keeps_the_rules() and @overlooks_no_more_aliases_than(old self)
+  }
+
   claim if succeeds and @is_faithful() {
     (old self).is_faithful()
       and @contents().renames(was, was.catalog.name_of(from), was.catalog.name_of(to))
@@ -109,7 +116,9 @@ fn Appender.replace_event(edit self, from: Event, to: Event) {
 fn Appender.remove_aliases(edit self) {
   proved require @is_editable(), @pending.is_empty()
   claim if succeeds { @follows(old self) and @pending.is_empty() }
-  claim if succeeds and @is_faithful() { @grammar.graph.has_no_underused_rule() }
+  claim if succeeds and @is_faithful() {
+    @grammar.graph.has_no_underused_rule() and @grammar.graph.has_no_alias()
+  }
 
   while has_needless_rule(edit @grammar) {
     invariant @follows(old self) and @is_editable() and @pending.is_empty()
@@ -125,23 +134,34 @@ fn Appender.remove_aliases(edit self) {
       @settle_pending()
     }
   }
+
+  @has_made_alias = false
 }
 
 fn has_needless_rule(edit grammar: Grammar) -> Bool {
   spec graph = (old grammar).graph
   claim if succeeds { grammar.only_read_since(old grammar) }
   claim if succeeds and grammar.is_trusted() and graph.has_no_unused_rule() and not result {
-    graph.has_no_underused_rule()
+    graph.has_no_underused_rule() and graph.has_no_alias()
   }
 
   rules = grammar.rules()
   for at, rule in rules {
     invariant if grammar.is_trusted() {
-      every done in rules[..at] { not graph.is_underused(done) }
+      every done in rules[..at] { not graph.is_underused(done) and not graph.has_alias(done) }
     }
 
     if rule != top and (grammar.uses(rule) < 2 or only_node(edit grammar, rule) is not none) {
       return true
+    }
+  }
+
+  prove every rule: Rule {
+    if grammar.is_trusted()
+        and graph.has_no_unused_rule()
+        and graph.rules.has(rule)
+        and rule != top {
+      rules.has(rule)
     }
   }
 
@@ -162,6 +182,10 @@ fn only_node(edit grammar: Grammar, rule: Rule) -> Node? {
   claim if succeeds { grammar.only_read_since(old grammar) }
   claim if succeeds and grammar.has_whole_rule(rule) and result is some(body) {
     grammar.graph.is_alias(rule, body)
+  }
+
+  claim if succeeds and grammar.is_trusted() and result is none {
+    not grammar.graph.has_alias(rule)
   }
 
   :node(node) = grammar.first(rule) else return none

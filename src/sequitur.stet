@@ -31,6 +31,9 @@ pub type Appender {
   grammar: Grammar,
   pending: List<Node> = [],  // may also hold nodes that have since been listed or freed
   grown: Set<Rule> = Set(),  // the rules that have gained nodes, apart from the top one
+
+  // Whether a rule has been left with one symbol. See renaming.stet.
+  has_made_alias: Bool = false,
 }
 
 pub fn Appender.new(take grammar: Grammar) -> Appender {
@@ -47,6 +50,13 @@ pub fn Appender.finish(take self) -> Grammar {
       and result.contents().keeps_the_rules()
       and result.contents().lines() == @contents().lines()
   }
+
+  claim every rule: Rule {
+    if succeeds and result.is_faithful() and result.graph.has_alias(rule) { @overlooks_alias(rule) }
+  }
+
+  // This reads every rule, so it waits for the last event.
+  if @has_made_alias { @remove_aliases() }
 
   spec start = @grammar
   shortcuts.complete(edit @grammar, top)
@@ -65,7 +75,9 @@ pub fn Appender.finish(take self) -> Grammar {
 
 pub fn Appender.append(edit self, name: [u8]) {
   proved require @keeps_the_rules()
-  claim if succeeds { @keeps_the_rules() }
+  claim if succeeds {
+    @keeps_the_rules() and @overlooks_no_more_aliases_than(old self)
+  }
 
   // Expanding the rules gives what it did before, and then this event.
   claim if succeeds and @is_faithful() {
@@ -313,13 +325,15 @@ fn Appender.replace_pair(edit self, node: Node, rule: Rule) {
     only_one_link_leads_to(was, second)
   }
 
-  before = @grammar.previous(node)
+  (before, after) = (@grammar.previous(node), @grammar.next(second))
+  if before == after and before != :end(top) { @has_made_alias = true }
+
   unlist(edit @grammar, before)
   @grammar.unlist(node)
   @grammar.unlist(second)
 
   @grammar.set_symbol(node, :rule(rule))
-  @grammar.join(:node(node), @grammar.next(second))
+  @grammar.join(:node(node), after)
   proof if @is_faithful() { shortcuts.an_edit_keeps_them_right(old @grammar, @grammar) }
   free_node(edit @grammar, second)
 

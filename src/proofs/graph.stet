@@ -192,7 +192,11 @@ pub spec fn Graph.is_alias(self, rule: Rule, body: Node) -> Bool {
 
 // It's a rule of one symbol, and isn't the top one.
 pub spec fn Graph.has_alias(self, rule: Rule) -> Bool {
-  @rules.has(rule) and rule != top and @next(:end(rule)) == @previous(:end(rule))
+  @rules.has(rule) and rule != top and @next(:end(rule)) is :node(body) and @is_alias(rule, body)
+}
+
+pub spec fn Graph.has_no_alias(self) -> Bool {
+  every rule: Rule { not @has_alias(rule) }
 }
 
 // An earlier version may have left one.

@@ -6,7 +6,7 @@ pub spec fn Appender.is_faithful(self) -> Bool { @grammar.is_faithful() }
 pub spec fn Appender.contents(self) -> Contents { @grammar.contents() }
 
 pub spec fn Appender.keeps_the_rules(self) -> Bool {
-  not @is_faithful() or @contents().keeps_the_rules()
+  @pending.is_empty() and (not @is_faithful() or @contents().keeps_the_rules())
 }
 
 spec fn Appender.events(self) -> [Event] { @contents().events() }
@@ -23,10 +23,22 @@ spec fn Appender.overlooks(self, node: Node) -> Bool {
   @grammar.graph.is_unlisted_pair(node) and not @pending.has(node)
 }
 
-spec fn Appender.overlooks_no_more_than(self, earlier: Appender) -> Bool {
-  not @is_faithful() or every node: Node {
-    if @overlooks(node) { earlier.overlooks(node) }
+// A rule of one symbol that would be committed.
+pub spec fn Appender.overlooks_alias(self, rule: Rule) -> Bool {
+  @grammar.graph.has_alias(rule) and not @has_made_alias
+}
+
+pub spec fn Appender.overlooks_no_more_aliases_than(self, earlier: Appender) -> Bool {
+  not @is_faithful() or every rule: Rule {
+    if @overlooks_alias(rule) { earlier.overlooks_alias(rule) }
   }
+}
+
+spec fn Appender.overlooks_no_more_than(self, earlier: Appender) -> Bool {
+  @overlooks_no_more_aliases_than(earlier)
+    and (not @is_faithful() or every node: Node {
+      if @overlooks(node) { earlier.overlooks(node) }
+    })
 }
 
 // It's whole, has lost sight of no pair, and has left no rule underused.
