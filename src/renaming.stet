@@ -78,9 +78,6 @@ fn Appender.replace_event(edit self, from: Event, to: Event) {
   // No node is past this id, so the loop misses none.
   proof if @is_faithful() { no_node_is_past_the_last(@grammar) }
   last_id = @grammar.tables.counter(:last_node)
-  prove every node: Node {
-    if @is_faithful() and was.symbols.has(node) { Int(node) <= last_id }
-  }
 
   for id in 1..last_id + 1 {
     invariant @grammar.became(@grammar.graph, old @grammar) and @overlooks_no_more_than(old self)
@@ -223,7 +220,6 @@ fn Appender.replace_alias(edit self, node: Node, alias: Rule, body: Node) {
   proof if @is_faithful() {
     an_alias_means_its_symbol(was, @grammar.meaning, node, alias, body, symbol)
     shortcuts.an_edit_keeps_them_right(old @grammar, @grammar)
-    every_use_is_counted(@grammar.graph)
   }
 
   prove @follows(old self)
