@@ -21,7 +21,8 @@ const trailer_size = 12
 data Entry {
   place: Int,
   version: page.Version,
-  // if this run wrote it. Nothing else tells one header from an earlier one.
+
+  // This is known if this run wrote the page. It tells the header from an earlier one.
   checksum: u32? = none,
 }
 

@@ -190,6 +190,12 @@ fn load(folder: io.Folder, take file: io.File) -> PageFile {
 
   var opened = PageFile { file, journal: found, turn: none, page_count: 1 }
   opened.read_header()
+
+  // A header that's out of date doesn't match the list, but one in the first format reads no list.
+  if opened.journal is some(committed) and committed.has_versions() and not opened.has_versions() {
+    fail damaged("page 0 of {committed.name()} is out of date")
+  }
+
   opened.check_journal_belongs(folder)
   opened
 }

@@ -615,3 +615,19 @@ test "a draft that's damaged anywhere is committed whole, or changes nothing" {
   _ = start_filling('f').commit()
   expect fillers() == if is_committed { "fffff" } else { "ffff" }
 }
+
+test "a conversion's journal isn't applied if it has kept the header of the one that it carried" {
+  Fs.write_file("store/pages", pages_1)
+  Fs.write_file("store/journal", journal_1)
+  reader = open_to_read("store")
+  var change = open_to_change("store"), bytes = page.blank()
+  change.write_page(1, edit bytes)
+  expect change.commit() is :left_in_journal(_)
+  _ = take reader
+
+  // The header was the last page of the old journal.
+  harm = Harm { fault: :keep_earlier_bytes, block: journal_1.size / page.size - 1 }
+  harm.do_to("store/journal", journal_1)
+  expect open_to_change("store") fails StoreError.damaged(_)
+  expect io.read("store/pages") == pages_1
+}
