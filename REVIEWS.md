@@ -1,4 +1,6 @@
 # Reviews
+Bugs 1 to 4 and the backup command have since been mended, and each has a test. The owner has
+decided that a merge stays as it is, and that the other questions need no change.
 
 ## 2027-01-09, at 463746a
 Two bugs, and some gaps for the owner to decide. The examples use `stet build -o reprise`.
