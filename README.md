@@ -100,8 +100,12 @@ file out of the store, and run `check` again.
 
 | What's wrong | What removing the journal gives up |
 |-|-|
-| It "was written for other pages", as when a copy was refreshed in place | Nothing, if the pages are newer than it. If they were restored from a backup, the commits since then. For a journal from an earlier version, perhaps a rename (see NOTES.md). |
+| It "was written for other pages", as when a copy was refreshed in place | Nothing, if the pages are newer than it. If they were restored from a backup, the commits since then. |
 | It's damaged | Every append and rename that's only in the journal, which may be several that reported success. The store goes back to the last commit that was copied. `stats` tells where to append from. |
+
+An earlier version gave one stamp to all the commits that it made beside one reader. If such a
+journal and whole pages differ only by a rename to an unused name, nothing shows which is the later.
+The journal is then reported, and nothing changes. Removing it gives up at most such renames.
 
 If `check` still reports damage without the journal, **only a backup helps.** That happens if the
 journal is damaged after its copying has begun, since the pages are then part old and part new. A
