@@ -78,6 +78,32 @@ test "routines are listed, and the rules behind them" with scenarios {
   })
 }
 
+test "a name with a space and a name like a rule's go through every command" with scenarios {
+  with_store(() => {
+    log = "new-day\ndoor open\nbell\ngo\ndoor open\nbell\n#1\nnew-day\ndoor open\nbell\ngo\n"
+    expect output("append s", log) == "appended 11 events, for a total of 11\n"
+    expect run_command("append s --at 10", "stop\n")
+      == failure(1, "nothing was appended, since the end is at 11")
+
+    expect output("rules s") == """
+      #0 = #3 #1 "#1" #3
+      #1 = "door open" bell
+      #3 = new-day #1 go
+
+      """
+    expect output("routines s --from 1 --show 3") == """
+      rule\ttimes\tlength\tfirst\tevents
+      #1\t3\t2\t1\t"door open" bell
+      #3\t1\t4\t7\tnew-day "door open" bell ...
+
+      """
+    expect output("count s --event 'door open' --from 2 --count 7") == "2\n"
+    expect run_command("read s --from 9 --count 3")
+      == failure(1, "that goes past the end, which is at 11")
+    expect output("check s") == "ok\n"
+  })
+}
+
 const three_days = """
   new-day\ndoor\nbell\nbell\nbell\ngo
   new-day\ndoor\nbell\nbell\ngo\nfault 7
