@@ -1,7 +1,7 @@
 import system { FakeDisk }
 import ./failure { StoreError }
+import ./layout { Field, Table }
 import ./samples { Piece, appended, letters, long_stream, new_tables, stream_of }
-import ./tables { Field, Table }
 
 with Fs, Disk, FileInfo, FileControl = FakeDisk.new()
 

@@ -6,15 +6,16 @@ part proofs/grammar
 import splitmix
 import ./failure { damaged }
 import ./hash_index { Index, a_waiting_record_is_filed, filed_records_are_in_range, no_record }
+import ./layout { Counter, Field, rule_length }
 import ./names { Catalog, Event }
-import ./page_file { Committed, PageFile }
+import ./page_file { Committed }
 import ./proofs/contents { Contents }
 import ./proofs/filing { Filing, zeros_are_chained }
 import ./proofs/graph { Graph, pair_in, uses_in }
 import ./proofs/meaning { Meaning }
 import ./proofs/shadow { Cells, Column }
 import ./shortcuts
-import ./tables { Counter, Field, Tables, max_id }
+import ./tables { Tables, max_id }
 
 pub type Node = distinct u32 where it <= max_id
 pub type Rule = distinct u32 where it <= max_id
@@ -30,11 +31,10 @@ const node_symbol = Field { table: :nodes, offset: 0 }
 const node_previous = Field { table: :nodes, offset: 4 }
 const node_next = Field { table: :nodes, offset: 8 }
 
-// A free rule has no uses, and `rule_first` is the next free one.
+// A free rule has no uses, and `rule_first` is the next free one. `rule_length` follows these.
 const rule_first = Field { table: :rules, offset: 0 }
 const rule_last = Field { table: :rules, offset: 4 }
 const rule_uses = Field { table: :rules, offset: 8 }
-const rule_length = Field { table: :rules, offset: 12 }
 
 // A node and the one after it are a pair, which is listed in the index under their two symbols.
 const node_chain = Field { table: :nodes, offset: 12 }
@@ -63,14 +63,6 @@ pub fn Grammar.commit(take self) -> Committed {
   claim if succeeds { Tables.commit returned result }
 
   @tables.commit()
-}
-
-// Returns what grows from one commit to the next, unless that's just a change of name. An append
-// adds events, and a merge takes a kind away.
-pub fn progress(file: PageFile) -> (u64, Int) {
-  events = tables.first_record(file, :rules).load_le64(rule_length.offset)
-  kinds = tables.first_record(file, :counters).load_le32(Counter.last_name.offset)
-  (events, -Int(kinds))
 }
 
 fn Symbol.code(self) -> u32 {

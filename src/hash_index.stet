@@ -4,12 +4,13 @@
 part proofs/hash_index
 
 import ./failure { damaged }
+import ./layout { Counter, Field }
 import ./proofs/filing {
   Filing, a_chain_skips_nothing, a_chain_starts_at_its_head, can_enter_limbo, can_insert,
   can_leave_limbo, can_remove_first, can_remove_next, limbo,
 }
 import ./proofs/shadow { Cells, Column, Shadow }
-import ./tables { Counter, Field, Id, Tables }
+import ./tables { Id, Tables }
 
 pub data Index {
   bucket: Field,     // a bucket's first record

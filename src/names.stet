@@ -5,9 +5,10 @@ part proofs/names
 import xxh
 import ./failure { damaged }
 import ./hash_index { Index, a_waiting_record_is_filed, no_record }
+import ./layout { Counter, Field }
 import ./proofs/filing { Filing, zeros_are_chained }
 import ./proofs/shadow { Column, Shadow }
-import ./tables { Counter, Field, Id, Tables, max_id }
+import ./tables { Id, Tables, max_id }
 
 pub type Event = distinct u32 where it <= max_id
 

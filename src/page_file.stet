@@ -18,8 +18,8 @@
 // The first format has no list, and no versions. The first change to write a page converts it.
 import io
 import ./failure { StoreError, damaged }
-import ./grammar { progress }
 import ./journal { Journal }
+import ./layout { Counter, Table }
 import ./page
 
 const pages_name = "pages"
@@ -228,20 +228,49 @@ fn PageFile.is_behind_its_pages(self, folder: io.Folder) -> Bool {
   // Pages that can't be read by themselves may be half copied.
   stored = {
     pages.read_header()
-    progress(pages)
+    pages.totals()
   } catch StoreError(_) {
     return false
   }
 
   // The pages have what was read, so this fails only if the journal is wrong for them, or damaged.
-  journaled = progress(self) catch StoreError.damaged(_) { return true }
-  if stored != journaled { return stored > journaled }
+  journaled = @totals() catch StoreError.damaged(_) { return true }
+  if stored != journaled { return stored.are_later_than(journaled) }
 
   // Nothing tells which of two names came first, so pages that are whole are kept.
   pages.has_versions()
     and pages.stamps == @stamps
     and pages.versions != @versions
     and pages.is_whole()
+}
+
+// What a commit holds, as far as that tells it from an earlier one.
+data Totals { events: u64, kinds: u32 }
+
+// An append adds events, and a merge takes a kind away. Any other rename changes neither.
+fn Totals.are_later_than(self, other: Totals) -> Bool {
+  @events > other.events or (@events == other.events and @kinds < other.kinds)
+}
+
+fn PageFile.totals(self) -> Totals {
+  (events, kinds) = (layout.rule_length, Counter.last_name.field())
+  Totals {
+    events: @first_page_of(events.table).load_le64(events.offset),
+    kinds: @first_page_of(kinds.table).load_le32(kinds.offset),
+  }
+}
+
+// A table that has no pages reads as zeros.
+fn PageFile.first_page_of(self, table: Table) -> List<u8> {
+  pages = layout.pages_by_table(@page_count, number => @copy_of(number), until: table)
+  number = pages[Int(table)].first() else return page.blank()
+  @copy_of(number)
+}
+
+fn PageFile.copy_of(self, number: page.Number) -> List<u8> {
+  var bytes = page.blank()
+  @read_page(number, edit bytes)
+  bytes
 }
 
 fn PageFile.is_whole(self) -> Bool {

@@ -12,9 +12,9 @@ part proofs/shortcuts
 import splitmix
 import ./failure { damaged }
 import ./grammar { Grammar, Node, Rule, Symbol }
+import ./layout { Field, Table }
 import ./proofs/meaning { Meaning, ends_in, gaps_add_up, neighbors }
 import ./proofs/shadow { Cells, Column }
-import ./tables { Field, Table }
 
 const lane_tables = [Table.lane_1, :lane_2, :lane_3, :lane_4]
 const lane_count = 4

@@ -1,48 +1,15 @@
-// Lays out several growing arrays of records in one file. A table reads as zeros wherever it hasn't
-// been written, and takes pages from the end of the file as it needs them.
-//
-// Page 1 is a directory, with a byte for each of the pages that follow it that says which table
-// owns it. When a directory is full, the next page starts another.
+// Keeps several growing arrays of records in one file, where layout.stet says. A table reads as
+// zeros wherever it hasn't been written, and takes pages from the end of the file as it needs them.
 import ./cache { Cache }
 import ./failure { StoreError, damaged }
+import ./layout { Counter, Field, Table, directory_entry, locate }
 import ./page
-import ./page_file { Committed, PageFile }
+import ./page_file { Committed }
 import ./proofs/shadow { Shadow, shadow_of_zeros }
-
-// A table's code is how a directory names it, so it can never change.
-pub table Table | code: u8 | record_size: Int {
-  counters      | 1        | 20
-  name_text     | 2        | 1
-  names         | 3        | 12
-  name_buckets  | 4        | 4
-  nodes         | 5        | 16
-  pair_buckets  | 6        | 4
-  rules         | 7        | 20
-  lane_1        | 8        | 16
-  lane_2        | 9        | 16
-  lane_3        | 10       | 16
-  lane_4        | 11       | 16
-}
-
-// Four or eight bytes of each of a table's records, with the lowest first.
-pub data Field { table: Table, offset: Int }
-
-// The fields of the one record in the table `counters`. A counter's offset can never change.
-pub table Counter | offset: Int {
-  last_name       | 0
-  last_node       | 4
-  last_rule       | 8
-  free_node       | 12
-  free_rule       | 16
-}
-
-pub inline fn Counter.field(self) -> Field { Field { table: :counters, offset: @offset } }
 
 // A link to a record spends one of its 32 bits on saying which table the record is in.
 pub const max_id = (1 << 31) - 1
 pub type Id = u32 where it <= max_id
-
-const directory_period = 1 + page.content_size
 
 pub type Tables {
   cache: Cache,
@@ -50,47 +17,12 @@ pub type Tables {
   pub readonly shadow: ProofOnly<Shadow>,
 }
 
-// Returns the directory that lists a page, and the page's place in it. That's -1 for a directory.
-fn directory_entry(number: page.Number) -> (page.Number, Int) {
-  require number >= 1
-  claim result.0 % directory_period == 1 and -1 <= result.1 < page.content_size
-  claim number == result.0 + 1 + result.1
-
-  distance = (number - 1) % directory_period
-  (number - distance, Int(distance) - 1)
-}
-
 pub fn Tables.load(take cache: Cache, shadow: ProofOnly<Shadow> = shadow_of_zeros()) -> Tables {
   claim if succeeds { identical(result.shadow, shadow) }
 
-  var pages = List.filled(Table.all.size, List<page.Number>())
-  for number in 1..cache.page_count() {
-    (directory, place) = directory_entry(number)
-    if directory == number { continue }
-
-    code = cache.view(directory, bytes => bytes[place])
-    owner = Table.all.find_where(table => table.code == code)
-      else fail damaged("page {number} belongs to no table")
-    pages[owner].push(number)
-  }
-
+  pages =
+    layout.pages_by_table(cache.page_count(), number => cache.view(number, bytes => copy bytes))
   Tables { cache, pages, shadow }
-}
-
-// Returns a table's first record, straight from the file and without a cache.
-pub fn first_record(file: PageFile, table: Table) -> List<u8> {
-  var bytes = page.blank()
-  for directory in 1..file.page_count by directory_period {
-    file.read_page(directory, edit bytes)
-    place = bytes[..page.content_size].find(table.code) else continue
-    number = Int(directory) + 1 + place
-    if number >= file.page_count { fail damaged("page {directory} lists a page past the end") }
-
-    file.read_page(u32(number), edit bytes)
-    return bytes[..table.record_size]
-  }
-
-  List.filled(table.record_size, u8(0))
 }
 
 pub fn Tables.commit(take self) -> Committed {
@@ -258,23 +190,6 @@ pub fn Tables.replace_text(edit self, start: Size, end: Size, last_end: Size, te
   }
 
   @write_text(written_to, held)
-}
-
-// Returns which of a table's pages a record is in, and where it starts there.
-inline fn locate(table: Table, record: Int) -> (Int, Int) {
-  require record >= 0
-  claim 0 <= result.1 and result.1 + table.record_size <= page.content_size
-
-  per_page = page.content_size / table.record_size
-  (record / per_page, record % per_page * table.record_size)
-}
-
-pub proof fn records_do_not_overlap(table: Table, earlier: Size, later: Size) {
-  require earlier < later
-
-  spec a = locate(table, earlier)
-  spec b = locate(table, later)
-  claim a.0 < b.0 or (a.0 == b.0 and a.1 + table.record_size <= b.1)
 }
 
 inline fn Tables.page_to_change(edit self, table: Table, index: Int) -> page.Number {

@@ -130,7 +130,7 @@ test "text that's replaced is followed by what followed it, whatever the sizes" 
 test "a table can outgrow the first directory" {
   var tables = new_tables()
   field = Field { table: :rules, offset: 12 }
-  far = 204 * (directory_period + 2)
+  far = 204 * (layout.directory_period + 2)
   tables.set_long(field, far, 1 << 40)
   tables.set_counter(:last_rule, 7)
   _ = tables.commit()

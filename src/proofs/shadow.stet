@@ -3,7 +3,7 @@
 // No proof can know that a disk gives back what it was given. So the tables carry a shadow of what
 // they should hold, which notes whether each read agreed with it, and the claims about the grammar
 // hold for as long as they all did. They're proved for any shadow that a run might start from.
-import /src/tables { Counter, Field }
+import /src/layout { Counter, Field }
 
 spec data Cell { value: Int }
 
