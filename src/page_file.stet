@@ -9,84 +9,24 @@
 // The folder is opened once, and its files are reached through that. So a run keeps to its own
 // store even if that's moved and another takes its name.
 //
-// Page 0 is the header, which has the format's name and version, the number of pages, two stamps,
-// the version of the list, and a count of further stamps and then those. The list follows the pages
-// that the header counts, and has the version of each but the header, in four bytes. Every write
-// gives a page a new version, and every commit writes the list again, so a page can only be read
-// with the header of a commit that had it.
+// A list follows the pages that the header counts, and has the version of each but the header, in
+// four bytes. Every write gives a page a new version, and every commit writes the list again, so a
+// page can only be read with the header of a commit that had it.
 //
 // The first format has no list, and no versions. The first change to write a page converts it.
 import io
 import ./failure { StoreError, damaged }
+import ./header { Header }
 import ./journal { Journal }
 import ./layout { Counter, Table }
 import ./page
+import ./stamps { Stamps, unstamped }
 
 const pages_name = "pages"
-const format_name_size = 16
-const page_count_at = 16
-const base_stamp_at = 20
-const own_stamp_at = 28
-const list_version_at = 36
-const carried_count_at = 40
-const carried_stamps_at = 44
-const max_carried = (page.content_size - carried_stamps_at) / 8
 const versions_per_page = page.content_size / 4
-
-const first_format = "reprise store 1\n"
-const second_format = "reprise store 2\n"
-
-fn format_name(list_version: page.Version) -> Str {
-  if list_version == page.unversioned { first_format } else { second_format }
-}
 
 // How long a commit waits for the readers to end.
 const wait_for_readers = 5s
-
-// Random numbers that tell one commit's pages from any other's, such as a backup's.
-data Stamps {
-  base: u64,                // of the pages that this commit's journal amends
-  carried: List<u64> = [],  // of the commits since then that it includes, with the earliest first
-  own: u64,
-}
-
-// What the stores and journals of the first version have.
-const unstamped = Stamps { base: 0, own: 0 }
-
-fn new_stamp() -> u64 { Random.bytes(8).load_le64(0) }
-
-fn Stamps.next(self) -> Stamps { Stamps { base: @own, own: new_stamp() } }
-
-// For a commit that carries this one's journal over. The pages may have the stamp of any commit
-// whose copying has begun, and a power cut may change which. If the header has no room for them
-// all, the earliest goes, unless it's the one that the pages have now.
-fn Stamps.next_carrying(self, on_pages: u64?) -> Stamps {
-  // So a journal whose copying was cut short is still known for the pages' own.
-  claim if on_pages is some(stamp) and (self == unstamped or @has(stamp)) { result.has(stamp) }
-
-  var carried = @carried + [@own]
-  if carried.size > max_carried {
-    _ = carried.remove(if carried[0] == on_pages { 1 } else { 0 })
-  }
-
-  base = if self == unstamped and on_pages is some(stamp) { stamp } else { @base }
-  Stamps { base, carried, own: new_stamp() }
-}
-
-fn Stamps.has(self, stamp: u64) -> Bool { stamp == @base or @carried.has(stamp) or stamp == @own }
-
-fn stamps_in(bytes: [u8]) -> Stamps {
-  count = Int(bytes.load_le32(carried_count_at))
-  if count > max_carried {
-    fail damaged("the header counts more stamps than it has room for")
-  }
-
-  Stamps {
-    base: bytes.load_le64(base_stamp_at),
-    carried: List.filled_by(count, i => bytes.load_le64(carried_stamps_at + i * 8)),
-    own: bytes.load_le64(own_stamp_at),
-  }
-}
 
 pub type PageFile {
   file: io.File,
@@ -142,19 +82,6 @@ fn abandon_draft(path: Path, identity: io.Stat) {
   } catch _ {}
 }
 
-fn header(page_count: page.Number, stamps: Stamps, list_version: page.Version) -> List<u8> {
-  var bytes = page.blank()
-  bytes[..format_name_size].copy_from(format_name(list_version))
-  bytes.store_le32(page_count_at, page_count)
-  bytes.store_le64(base_stamp_at, stamps.base)
-  bytes.store_le64(own_stamp_at, stamps.own)
-  bytes.store_le32(list_version_at, list_version)
-  bytes.store_le32(carried_count_at, u32(stamps.carried.size))
-  for i, stamp in stamps.carried { bytes.store_le64(carried_stamps_at + i * 8, stamp) }
-  page.seal(0, page.unversioned, edit bytes)
-  bytes
-}
-
 // Makes a store that has just its header.
 pub fn create(path: Path) {
   io.make_folders(path)
@@ -163,7 +90,8 @@ pub fn create(path: Path) {
   // A journal that has lost its pages would be taken for the new store's.
   if journal.exists(folder) { fail StoreError.already_exists }
 
-  pages = header(1, unstamped.next(), page.new_version(page.unversioned))
+  list_version = page.new_version(page.unversioned)
+  pages = Header { page_count: 1, stamps: unstamped.next(), list_version }.encode()
   folder.save_new(pages_name, pages) catch io.Error { reason: :exists, .. } {
     fail StoreError.already_exists
   }
@@ -174,18 +102,12 @@ fn part_of_store<T: Owned>(open: fn() -> T fails io.Error) -> T {
   open() catch io.Error { reason: :missing, .. } { fail StoreError.no_store }
 }
 
-// Tells someone else's file from a damaged one. While there's a journal, the header may be torn.
-fn check_format(file: io.File) {
-  name = file.read_exact(0, format_name_size) else fail StoreError.unknown_format
-  if name != first_format.bytes and name != second_format.bytes { fail StoreError.unknown_format }
-}
-
 // Reads the latest commit's header and list, and fails if there's a journal for some other pages.
 fn load(folder: io.Folder, take file: io.File) -> PageFile {
   claim if succeeds { result.unwritten.is_empty() }
 
   found = journal.open_committed(folder)
-  if found is none { check_format(file) }
+  if found is none { header.check_format(file) }  // With a journal, it may be torn.
   if found is some(committed) and not committed.has(0) { fail damaged("the journal has no header") }
 
   var opened = PageFile { file, journal: found, turn: none, page_count: 1 }
@@ -207,13 +129,13 @@ fn PageFile.check_journal_belongs(self, folder: io.Folder) {
   var bytes = page.blank()
   page.read_from(@file, 0, 0, page.unversioned, edit bytes) catch _ { return }
 
-  stamp = bytes.load_le64(own_stamp_at)
-  has_other_stamp = @stamps != unstamped and not @stamps.has(stamp)
-  is_too_old = bytes.starts_with(second_format) and not found.has_versions()
+  on_pages = header.origin_of(bytes)
+  has_other_stamp = @stamps != unstamped and not @stamps.has(on_pages.stamp)
+  is_too_old = on_pages.has_versions and not found.has_versions()
 
   // Earlier versions kept the stamps when they carried a journal over, or wrote none.
-  is_this_commit = @has_versions() and bytes.load_le32(list_version_at) == @list_version
-  is_in_doubt = not is_this_commit and (stamp == @stamps.own or @stamps == unstamped)
+  is_this_commit = @has_versions() and on_pages.list_version == @list_version
+  is_in_doubt = not is_this_commit and (on_pages.stamp == @stamps.own or @stamps == unstamped)
   if has_other_stamp or is_too_old or (is_in_doubt and @is_behind_its_pages(folder)) {
     fail damaged(
       "{found.name()} was written for other pages. If these were restored from a backup, remove it"
@@ -303,7 +225,8 @@ pub fn open_to_change(path: Path) -> PageFile {
 
   first_page = opened.file.read_exact(0, page.size)
   opened.next_stamps = match opened.journal {
-    some(_) => opened.stamps.next_carrying(on_pages: first_page?.load_le64(own_stamp_at))
+    some(_) =>
+      opened.stamps.next_carrying(on_pages: first_page.map(bytes => header.origin_of(bytes).stamp))
     none => opened.stamps.next()
   }
 
@@ -333,16 +256,11 @@ fn PageFile.try_to_apply(self, folder: io.Folder, wait: Duration) -> Bool {
 fn PageFile.read_header(edit self) {
   var bytes = page.blank()
   @read_version(0, page.unversioned, edit bytes)
-  list_version = bytes.load_le32(list_version_at)
-  if not bytes.starts_with(format_name(list_version)) { fail StoreError.unknown_format }
-
-  page_count = bytes.load_le32(page_count_at)
-  if page_count == 0 { fail damaged("the header of {@file.name} counts no pages") }
-
-  @page_count = page_count
-  @versions = List.filled(Int(page_count), page.unversioned)
-  @list_version = list_version
-  @stamps = stamps_in(bytes)
+  found = header.decode(bytes, @file.name)
+  @page_count = found.page_count
+  @versions = List.filled(Int(found.page_count), page.unversioned)
+  @list_version = found.list_version
+  @stamps = found.stamps
   if @journal is none and @file.size() != Int(@length()) * page.size {
     fail damaged("{@file.name} isn't {@length()} pages long, as its header says")
   }
@@ -514,7 +432,8 @@ pub fn PageFile.commit(take self) -> Committed {
 
   if not turn.still_has(@file) { fail StoreError.replaced }
 
-  draft.write_page(0, page.unversioned, header(@page_count, @stamps, @list_version))
+  new_header = Header { page_count: @page_count, stamps: @stamps, list_version: @list_version }
+  draft.write_page(0, page.unversioned, new_header.encode())
   draft.commit(turn.folder)
   is_applied = @try_to_apply(turn.folder, wait_for_readers) catch io.Error(e) {
     return :left_in_journal("{e}")

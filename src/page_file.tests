@@ -121,9 +121,13 @@ test "what isn't a whole store is refused" {
   expect open_to_change("store") fails StoreError.unknown_format
 }
 
+fn unstamped_header(page_count: page.Number) -> List<u8> {
+  Header { page_count, stamps: unstamped, list_version: page.unversioned }.encode()
+}
+
 test "a header that counts no pages is damaged" {
   create("store")
-  io.save("store/pages", header(0, unstamped, page.unversioned))
+  io.save("store/pages", unstamped_header(page_count: 0))
   expect open_to_read("store") fails StoreError.damaged("the header of store/pages counts no pages")
 }
 
@@ -347,17 +351,6 @@ test "a journal is finished after any number of commits and of copies that were 
   expect io.list_names("store") == ["pages"]
 }
 
-test "the pages' stamp is kept through more commits than a header has room for" {
-  first = Stamps { base: 1, own: 2 }
-  var stamps = copy first
-  on_pages = each(first.base, first.own)
-  for _ in 0..max_carried + 2 { stamps = stamps.next_carrying(on_pages) }
-
-  expect stamps.has(first.base) and stamps.has(on_pages) and not first.has(stamps.own)
-  expect stamps.carried.size == max_carried
-  expect stamps_in(header(1, stamps, page.unversioned)) == stamps
-}
-
 // Commits beside a reader, which does something while it's being waited for, and then ends.
 fn commit_while(take change: PageFile, meanwhile: fn() fails io.Error) -> Committed {
   var unfinished = some(change)
@@ -512,7 +505,7 @@ test "an old journal is refused beside converted pages, whatever its stamps" {
   if each(true, false) {
     // The header was the last page to be drafted.
     end = journal.size / page.size * page.size
-    journal[end - page.size..end].copy_from(header(9, unstamped, page.unversioned))
+    journal[end - page.size..end].copy_from(unstamped_header(page_count: 9))
   }
 
   Fs.write_file("store/pages", pages_1)
