@@ -184,7 +184,7 @@ Each module's first lines describe its part of the format.
 
 | Layer | In src/ |
 |-|-|
-| Checksummed and versioned pages, a journal that's committed by a rename, and a bounded cache | page, layout, stamps, header, journal, page_file, cache |
+| Checksummed and versioned pages, a journal that's committed by a rename, and a bounded cache | page, layout, stamps, header, journal, turn, page_file, version_list, cache |
 | Growing tables of records, and hash indexes over them | tables, hash_index, names |
 | Linked rules, the Sequitur method, and a skip list over each rule's positions | grammar, sequitur, shortcuts |
 | Renaming and merging | renaming |

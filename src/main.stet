@@ -12,6 +12,7 @@ import ./matches { Amount, Selection }
 import ./page_file { PageFile }
 import ./search
 import ./stretch { PastTheEnd }
+import ./turn
 import ./walk { Walk }
 
 // Nothing is committed but a grammar that's proved to keep the rules.
@@ -24,7 +25,7 @@ claim never uses files except [
   page_file.create,
   page_file.open_to_read,
   page_file.open_to_change,
-  page_file.abandon_draft,
+  turn.abandon_draft,
   Journal.write_page,
   PageFile.commit,
 ]

@@ -9,11 +9,9 @@
 // The folder is opened once, and its files are reached through that. So a run keeps to its own
 // store even if that's moved and another takes its name.
 //
-// A list follows the pages that the header counts, and has the version of each but the header, in
-// four bytes. Every write gives a page a new version, and every commit writes the list again, so a
-// page can only be read with the header of a commit that had it.
-//
 // The first format has no list, and no versions. The first change to write a page converts it.
+part version_list
+
 import io
 import ./failure { StoreError, damaged }
 import ./header { Header }
@@ -21,9 +19,9 @@ import ./journal { Journal }
 import ./layout { Counter, Table }
 import ./page
 import ./stamps { Stamps, unstamped }
+import ./turn { Turn }
 
 const pages_name = "pages"
-const versions_per_page = page.content_size / 4
 
 // How long a commit waits for the readers to end.
 const wait_for_readers = 5s
@@ -46,12 +44,6 @@ pub type PageFile {
 // Returns false for a store in the first format, where an out-of-date page isn't noticed.
 pub fn PageFile.has_versions(self) -> Bool { @list_version != page.unversioned }
 
-// The length of the file of pages, in pages, once any journal has been applied.
-pub fn PageFile.length(self) -> page.Number {
-  if not @has_versions() { return @page_count }
-  @page_count + (@page_count - 1).ceil_div(versions_per_page)
-}
-
 spec fn PageFile.has_drafted(self, number: page.Number) -> Bool {
   @journal is some(draft) and draft.has(number)
 }
@@ -60,26 +52,6 @@ spec fn PageFile.has_drafted_all_of(self, earlier: PageFile) -> Bool {
   every number: page.Number {
     if earlier.has_drafted(number) { @has_drafted(number) }
   }
-}
-
-// The right to change a store. A change that's dropped gives back the room that its draft took.
-unique type Turn {
-  folder: io.Folder,
-  lock: io.Lock,
-  path: Path,
-  identity: io.Stat,      // of the folder
-  first_page: List<u8>?,  // of the file of pages, as the change found it
-} cleanup abandon_draft(path, identity)
-
-// A cleanup can't be given the open folder, so this looks whether it's still at its path. Nothing
-// reads a draft that's left, and the next change removes it.
-fn abandon_draft(path: Path, identity: io.Stat) {
-  {
-    folder = io.Folder.open_to_edit(path)
-    if folder.stat() is some(found) and found.is_same_file(identity) {
-      journal.discard_draft(folder)
-    }
-  } catch _ {}
 }
 
 // Makes a store that has just its header.
@@ -223,21 +195,16 @@ pub fn open_to_change(path: Path) -> PageFile {
   var opened = load(folder, part_of_store(() => folder.open_to_write(pages_name, create: false)))
   if opened.journal is not none and opened.try_to_apply(folder, 0s) { opened.journal = none }
 
-  first_page = opened.file.read_exact(0, page.size)
-  opened.next_stamps = match opened.journal {
-    some(_) =>
-      opened.stamps.next_carrying(on_pages: first_page.map(bytes => header.origin_of(bytes).stamp))
-    none => opened.stamps.next()
+  turn = Turn(folder, lock, path, opened.file)
+  (opened.journal, opened.next_stamps) = match opened.journal {
+    some(earlier) => (
+      earlier.carry_over(turn.folder, pages_name),
+      opened.stamps.next_carrying(turn.stamp_on_pages()),
+    )
+    none => (journal.start_draft(turn.folder, pages_name, opened.length()), opened.stamps.next())
   }
 
-  identity = folder.stat() else fail StoreError.no_store
-  opened.turn = Turn { folder, lock, path, identity, first_page }
-  turn = opened.turn else panic("a change has its turn")
-  opened.journal = match opened.journal {
-    some(earlier) => earlier.carry_over(turn.folder, pages_name)
-    none => journal.start_draft(turn.folder, pages_name, opened.length())
-  }
-
+  opened.turn = turn
   opened
 }
 
@@ -266,33 +233,6 @@ fn PageFile.read_header(edit self) {
   }
 
   @read_list()
-}
-
-// Returns the first page whose version is on this page of the list, and the one after the last.
-fn PageFile.listed_on(self, list_page: page.Number) -> (Int, Int) {
-  first = 1 + Int(list_page - @page_count) * versions_per_page
-  (first, min(first + versions_per_page, Int(@page_count)))
-}
-
-fn PageFile.read_list(edit self) {
-  var bytes = page.blank()
-  for list_page in @page_count..@length() {
-    @read_version(list_page, @list_version, edit bytes)
-    (first, end) = @listed_on(list_page)
-    for number in first..end { @versions[number] = bytes.load_le32((number - first) * 4) }
-  }
-}
-
-fn PageFile.write_list(edit self) {
-  claim @has_drafted_all_of(old self)
-
-  @list_version = page.new_version(@list_version)
-  for list_page in @page_count..@length() {
-    var bytes = page.blank()
-    (first, end) = @listed_on(list_page)
-    for number in first..end { bytes.store_le32((number - first) * 4, @versions[number]) }
-    @write_version(list_page, @list_version, edit bytes)
-  }
 }
 
 // Rewrites each page that still has no version. Otherwise it couldn't be told from what any earlier
@@ -373,13 +313,6 @@ pub fn PageFile.write_page(edit self, number: page.Number, edit bytes: [u8]) {
   @unwritten = proof_only(@unwritten.without(number))
 }
 
-// Returns false if the pages have been removed or replaced, by someone who didn't wait for a turn.
-fn Turn.still_has(self, file: io.File) -> Bool {
-  @folder.stat(pages_name) is some(found)
-    and found.is_same_file(file.stat())
-    and file.read_exact(0, page.size) == @first_page
-}
-
 // How a commit went. Either way, the change is safely on the disk.
 pub type Committed =
   | applied
@@ -413,7 +346,7 @@ pub fn PageFile.commit(take self) -> Committed {
     Journal.apply,
     io.File.lock,
     io.File.unlock,
-    abandon_draft,
+    turn.abandon_draft,
   ]
   claim if succeeds and result == :applied {
     after Journal.commit(_, _) returned _ { Journal.apply returned _ }
@@ -430,7 +363,7 @@ pub fn PageFile.commit(take self) -> Committed {
   edit draft = @journal else panic("a change has a draft")
   if draft.is_empty() { return :applied }
 
-  if not turn.still_has(@file) { fail StoreError.replaced }
+  if not turn.still_has(@file, pages_name) { fail StoreError.replaced }
 
   new_header = Header { page_count: @page_count, stamps: @stamps, list_version: @list_version }
   draft.write_page(0, page.unversioned, new_header.encode())
