@@ -179,12 +179,24 @@ rewrites the rules in which a pair has come to occur twice. In the ten years, ei
 tenth of a second. In a store of four million different names, it takes up to two seconds.
 Once in a while, a later append has to tidy up after a merge, and then reads every rule too.
 
+## Older files
+Every file that an earlier build of `reprise` wrote still opens. Today each page has a *version*,
+which is a random number that changes whenever it's written, and each commit has a random *stamp* of
+its own. There are four kinds of older file, and one file may be of several kinds.
+
+| Name | How it's recognized | Shown in test/golden by |
+|-|-|-|
+| An *unstamped* store or journal | The stamps in its header are zero. | unstamped.pages |
+| An *unversioned* store or journal | Its header starts with `reprise store 1`, and not `reprise store 2`. | unversioned/ and unstamped.pages |
+| A journal with *shared stamps* | The build that wrote it gave one stamp to all the commits that it made beside one reader. That's suspected if the pages have the journal's own stamp, and no version shows that they're from the same commit. | shared-stamps/ |
+| A store with an *alias* | `rules` shows a rule of one symbol, such as `#3 = #2`, that isn't the top one. | alias.pages |
+
 ## How it works
 Each module's first lines describe its part of the format.
 
 | Layer | In src/ |
 |-|-|
-| Checksummed and versioned pages, a journal that's committed by a rename, and a bounded cache | page, layout, stamps, header, journal, turn, page_file, version_list, cache |
+| Checksummed and versioned pages, a journal that's committed by a rename, and a bounded cache | page, layout, stamps, header, journal, turn, page_file, version_list, older_files, cache |
 | Growing tables of records, and hash indexes over them | tables, hash_index, names |
 | Linked rules, the Sequitur method, and a skip list over each rule's positions | grammar, sequitur, shortcuts |
 | Renaming and merging | renaming |

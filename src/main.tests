@@ -263,7 +263,7 @@ test "nor does it in a run of one kind" with scenarios {
 }
 
 // An earlier version wrote this, for the events of `merged_trips`.
-const with_one_symbol_rule: [u8] = embed "../test/golden/one-symbol-rule.pages"
+const with_one_symbol_rule: [u8] = embed "../test/golden/alias.pages"
 
 test "a store that already has a rule of one symbol is read and changed" with scenarios {
   more = each("", "go\n", "bell\ndoor\nbell\n", merged_trips)
@@ -968,7 +968,7 @@ test "an append is refused if a backup is restored while it runs" with scenarios
 }
 
 // The layout and the hashes are written by hand, so only this notices a change to them.
-const format_1: [u8] = embed "../test/golden/format-1.pages"
+const format_1: [u8] = embed "../test/golden/unstamped.pages"
 
 test "a store that the first version wrote can be read and added to" with scenarios {
   numbers = List.filled_by(200, i => "{i}\n").join("")
@@ -982,8 +982,8 @@ test "a store that the first version wrote can be read and added to" with scenar
 }
 
 // These are from two appends by the program that wrote that format, the second beside a reader.
-const pages_1: [u8] = embed "../test/golden/format-1-with-journal/pages"
-const journal_1: [u8] = embed "../test/golden/format-1-with-journal/journal"
+const pages_1: [u8] = embed "../test/golden/unversioned/pages"
+const journal_1: [u8] = embed "../test/golden/unversioned/journal"
 const events_1 = "door\nbell\nbrake\ngo\nbell\nbrake\nstop\n"
 
 fn with_old_store(scene: fn()) {

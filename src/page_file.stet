@@ -8,13 +8,11 @@
 //
 // The folder is opened once, and its files are reached through that. So a run keeps to its own
 // store even if that's moved and another takes its name.
-//
-// The first format has no list, and no versions. The first change to write a page converts it.
-part version_list
+part version_list, older_files
 
 import io
 import ./failure { StoreError, damaged }
-import ./header { Header }
+import ./header { Header, Origin }
 import ./journal { Journal }
 import ./layout { Counter, Table }
 import ./page
@@ -84,16 +82,12 @@ fn load(folder: io.Folder, take file: io.File) -> PageFile {
 
   var opened = PageFile { file, journal: found, turn: none, page_count: 1 }
   opened.read_header()
-
-  // A header that's out of date doesn't match the list, but one in the first format reads no list.
-  if opened.journal is some(committed) and committed.has_versions() and not opened.has_versions() {
-    fail damaged("page 0 of {committed.name()} is out of date")
-  }
-
+  opened.check_header_is_converted()
   opened.check_journal_belongs(folder)
   opened
 }
 
+// A journal belongs with the pages if it names their stamp.
 fn PageFile.check_journal_belongs(self, folder: io.Folder) {
   found = @journal else return
 
@@ -102,78 +96,12 @@ fn PageFile.check_journal_belongs(self, folder: io.Folder) {
   page.read_from(@file, 0, 0, page.unversioned, edit bytes) catch _ { return }
 
   on_pages = header.origin_of(bytes)
-  has_other_stamp = @stamps != unstamped and not @stamps.has(on_pages.stamp)
-  is_too_old = on_pages.has_versions and not found.has_versions()
-
-  // Earlier versions kept the stamps when they carried a journal over, or wrote none.
-  is_this_commit = @has_versions() and on_pages.list_version == @list_version
-  is_in_doubt = not is_this_commit and (on_pages.stamp == @stamps.own or @stamps == unstamped)
-  if has_other_stamp or is_too_old or (is_in_doubt and @is_behind_its_pages(folder)) {
+  belongs = @judge_older_journal(found, on_pages, folder) else @stamps.has(on_pages.stamp)
+  if not belongs {
     fail damaged(
       "{found.name()} was written for other pages. If these were restored from a backup, remove it"
     )
   }
-}
-
-// Whether the pages hold a later commit than the journal does, going by what's in them.
-fn PageFile.is_behind_its_pages(self, folder: io.Folder) -> Bool {
-  var pages = PageFile { file: folder.open(pages_name), journal: none, turn: none, page_count: 1 }
-
-  // Pages that can't be read by themselves may be half copied.
-  stored = {
-    pages.read_header()
-    pages.totals()
-  } catch StoreError(_) {
-    return false
-  }
-
-  // The pages have what was read, so this fails only if the journal is wrong for them, or damaged.
-  journaled = @totals() catch StoreError.damaged(_) { return true }
-  if stored != journaled { return stored.are_later_than(journaled) }
-
-  // Nothing tells which of two names came first, so pages that are whole are kept.
-  pages.has_versions()
-    and pages.stamps == @stamps
-    and pages.versions != @versions
-    and pages.is_whole()
-}
-
-// What a commit holds, as far as that tells it from an earlier one.
-data Totals { events: u64, kinds: u32 }
-
-// An append adds events, and a merge takes a kind away. Any other rename changes neither.
-fn Totals.are_later_than(self, other: Totals) -> Bool {
-  @events > other.events or (@events == other.events and @kinds < other.kinds)
-}
-
-fn PageFile.totals(self) -> Totals {
-  (events, kinds) = (layout.rule_length, Counter.last_name.field())
-  Totals {
-    events: @first_page_of(events.table).load_le64(events.offset),
-    kinds: @first_page_of(kinds.table).load_le32(kinds.offset),
-  }
-}
-
-// A table that has no pages reads as zeros.
-fn PageFile.first_page_of(self, table: Table) -> List<u8> {
-  pages = layout.pages_by_table(@page_count, number => @copy_of(number), until: table)
-  number = pages[Int(table)].first() else return page.blank()
-  @copy_of(number)
-}
-
-fn PageFile.copy_of(self, number: page.Number) -> List<u8> {
-  var bytes = page.blank()
-  @read_page(number, edit bytes)
-  bytes
-}
-
-fn PageFile.is_whole(self) -> Bool {
-  var bytes = page.blank()
-  for number in 1..@page_count {
-    @read_page(number, edit bytes) catch StoreError.damaged(_) { return false }
-  }
-
-  true
 }
 
 // Opens the store as of its latest commit, which stays as it is until the result is dropped.
@@ -233,23 +161,6 @@ fn PageFile.read_header(edit self) {
   }
 
   @read_list()
-}
-
-// Rewrites each page that still has no version. Otherwise it couldn't be told from what any earlier
-// commit in the first format had there.
-fn PageFile.convert(edit self) {
-  claim @has_drafted_all_of(old self)
-  claim if succeeds {
-    every number in 1..@page_count { @versions[number] != page.unversioned }
-  }
-
-  var bytes = page.blank()
-  for number in 1..@page_count {
-    if @versions[number] != page.unversioned { continue }
-
-    @read_page(number, edit bytes)
-    @write_page(number, edit bytes)
-  }
 }
 
 fn PageFile.read_version(self, number: page.Number, version: page.Version, edit into: [u8]) {

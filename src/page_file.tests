@@ -478,8 +478,8 @@ test "a journal that has no stamps is still applied, even after it's carried ove
   expect start_filling('b').commit() == :applied and fillers() == "bb"
 }
 
-const pages_1: [u8] = embed "../test/golden/format-1-with-journal/pages"
-const journal_1: [u8] = embed "../test/golden/format-1-with-journal/journal"
+const pages_1: [u8] = embed "../test/golden/unversioned/pages"
+const journal_1: [u8] = embed "../test/golden/unversioned/journal"
 
 test "an old journal that's carried over keeps its format until a page is written" {
   Fs.write_file("store/pages", pages_1)
