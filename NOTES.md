@@ -24,9 +24,9 @@
    goes for a journal beside older or newer pages than it was written for, until it's removed. An
    append or a rename is refused if its pages are replaced while it runs.
 9. **A store that I already have keeps every event,** even if it's killed while being converted. An
-   old store gains rule 7 when it's converted. The append or rename that converts it first checks
-   it as `check` does, and reports the damage and commits nothing if that fails. An empty append or
-   a refused command doesn't convert it.
+   unversioned store gains rule 7 when it's converted. The append or rename that converts it first
+   checks it as `check` does, and reports the damage and commits nothing if that fails. An empty
+   append or a refused command doesn't convert it.
 10. **A store may be far larger than memory.** No command keeps more pages than `--cache-pages`.
 11. **Every event that an append adds was a whole line of its input.** No name has a line feed, so
     a rename to one that does is refused.

@@ -60,11 +60,11 @@ command that meets one stops, having printed only a true beginning of its answer
 reports any mixture of two commits. But where all that a command reads is from one earlier commit,
 as after restoring a backup, nothing can tell, and it may answer as of that commit.
 
-A store from before this protection (`reprise store 1` at the start of `pages`) is still read as it
-was, and gains it with its next rename or append of events. That one command runs `check` and
+An unversioned store is still read as it was, and gains this protection
+with its next rename or append of events. That one command runs `check` and
 rewrites every page, so it takes about as long as `check`, and needs spare room for a copy of the
 store. A page that was already out of date is noticed then only if it contradicts the others, as
-nearly all do. The earlier program refuses a converted store.
+nearly all do. A build from before versions refuses a converted store.
 
 The exit code is 0 for success, 1 for a refusal or a disk error that left the events as they were,
 2 for a wrong command line, and 3 for a damaged store. It's 4 if the disk failed at the moment of a
@@ -103,9 +103,9 @@ file out of the store, and run `check` again.
 | It "was written for other pages", as when a copy was refreshed in place | Nothing, if the pages are newer than it. If they were restored from a backup, the commits since then. |
 | It's damaged | Every append and rename that's only in the journal, which may be several that reported success. The store goes back to the last commit that was copied. `stats` tells where to append from. |
 
-An earlier version gave one stamp to all the commits that it made beside one reader. If such a
-journal and whole pages differ only by a rename to an unused name, nothing shows which is the later.
-The journal is then reported, and nothing changes. Removing it gives up at most such renames.
+If a journal with shared stamps and whole pages differ only by a rename to an unused name, nothing
+shows which is the later. The journal is then reported, and nothing changes. Removing it gives up at
+most such renames.
 
 If `check` still reports damage without the journal, **only a backup helps.** That happens if the
 journal is damaged after its copying has begun, since the pages are then part old and part new. A
@@ -279,7 +279,7 @@ These answers are proved too.
     That this doesn't grow with the positions that it prints was only measured by hand.
 - A page that's read enters the cache only if its checksum is right for the version that's listed
   for it. No page can pass for two versions, and each write gives it another than it had. That the
-  list is saved and read back is only tested. An old store has no versions until it's converted, so
+  list is saved and read back is only tested. Until an unversioned store is converted,
   a page of it that's out of date can be read as wrong events.
 - No two records of a table overlap.
 - A stretch is refused exactly when it goes past the end, and is otherwise neither shortened nor
@@ -307,12 +307,12 @@ unreadable, since a crash may leave it so, and the journal is then trusted.
   operation, including in the middle of a cascade or a merge, and run commands at the same time.
   Scripts kill real runs. For an append, both see that pages really are written before the commit.
 - **Bad journals.** Each block of a journal and of a draft is damaged in five ways. Journals from
-  generated histories, and from an earlier version, are tried beside the pages of other commits, and
+  generated histories, and ones with shared stamps, are tried beside the pages of other commits, and
   sound ones are finished after copies that were cut short.
 - **What a merge leaves.** OLD no longer counts as a kind.
 - **No mixture of commits.** Every command is run on generated mixtures of pages and lengths from
   several commits, including those from before a conversion.
-- **Old stores.** Files that the earlier program wrote are read and converted, with and without a
+- **Older files.** Unstamped and unversioned stores are read and converted, with and without a
   journal, under the same faults as other appends and renames.
 - **Commands side by side.** A slow reader holds an append up for only a few seconds, and goes on
   seeing the commit that it opened. An append stays with its store if that's moved.

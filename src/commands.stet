@@ -117,13 +117,14 @@ pub fn Store.append(
   claim after Tables.commit(_) returned :left_in_journal(_) { Log.line called }
 
   file = page_file.open_to_change(@folder)
-  is_old = not file.has_versions()
+  is_unversioned = not file.has_versions()
   var grammar = @load(file, found)
   start = grammar.event_count()
   if at is some(expected) and expected != start { fail NotTheEnd { event_count: start } }
 
-  // Adding events converts an old store, which would vouch for any out-of-date page that's in it.
-  if is_old and input.fill(1) > 0 { audit.verify(edit grammar) }
+  // Adding events converts an unversioned store, which would vouch for any out-of-date page that's
+  // in it.
+  if is_unversioned and input.fill(1) > 0 { audit.verify(edit grammar) }
 
   var appender = Appender(grammar), count = 0
   spec started = appender
@@ -198,11 +199,11 @@ pub fn Store.rename(self, from: [u8], to: [u8], found: ProofOnly<Contents> = emp
   if to.has('\n') { fail NoRename.line_feed }
 
   file = page_file.open_to_change(@folder)
-  is_old = not file.has_versions()
+  is_unversioned = not file.has_versions()
   var grammar = @load(file, found)
 
-  // This converts an old store, as an append does.
-  if is_old { audit.verify(edit grammar) }
+  // This converts an unversioned store, as an append does.
+  if is_unversioned { audit.verify(edit grammar) }
 
   event = names.find(edit grammar.tables, from, grammar.catalog) else fail NoRename.unknown
   everything = Range { from: 0, count: none }.within(edit grammar)

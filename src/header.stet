@@ -15,17 +15,19 @@ const carried_stamps_at = 44
 
 expect max_carried == (page.content_size - carried_stamps_at) / 8
 
-const first_format = "reprise store 1\n"
-const second_format = "reprise store 2\n"
+const unversioned_format = "reprise store 1\n"
+const current_format = "reprise store 2\n"
 
 fn format_name(list_version: page.Version) -> Str {
-  if list_version == page.unversioned { first_format } else { second_format }
+  if list_version == page.unversioned { unversioned_format } else { current_format }
 }
 
 // Tells someone else's file from a damaged one, which its checksum can't do.
 pub fn check_format(file: io.File) {
   name = file.read_exact(0, format_name_size) else fail StoreError.unknown_format
-  if name != first_format.bytes and name != second_format.bytes { fail StoreError.unknown_format }
+  if name != unversioned_format.bytes and name != current_format.bytes {
+    fail StoreError.unknown_format
+  }
 }
 
 pub data Header { page_count: page.Number, stamps: Stamps, list_version: page.Version }
@@ -72,6 +74,6 @@ pub fn origin_of(bytes: [u8]) -> Origin {
   Origin {
     stamp: bytes.load_le64(own_stamp_at),
     list_version: bytes.load_le32(list_version_at),
-    has_versions: bytes.starts_with(second_format),
+    has_versions: bytes.starts_with(current_format),
   }
 }

@@ -7,8 +7,8 @@
 // numbers: how many pages the store had before the change, how many are here, and a checksum of all
 // that follows the pages. Each number takes four bytes, with the lowest first.
 //
-// The versions are left out if no page has one, which is the first format. A program that knows
-// only that format refuses any other journal for its length, before it has written anything.
+// An unversioned journal leaves the versions out. A build that knows only those refuses any other
+// journal for its length, before it has written anything.
 import crc
 import io
 import ./failure { StoreError, damaged }

@@ -262,7 +262,7 @@ test "nor does it in a run of one kind" with scenarios {
   })
 }
 
-// An earlier version wrote this, for the events of `merged_trips`.
+// This has the events of `merged_trips`.
 const with_one_symbol_rule: [u8] = embed "../test/golden/alias.pages"
 
 test "a store that already has a rule of one symbol is read and changed" with scenarios {
@@ -968,12 +968,12 @@ test "an append is refused if a backup is restored while it runs" with scenarios
 }
 
 // The layout and the hashes are written by hand, so only this notices a change to them.
-const format_1: [u8] = embed "../test/golden/unstamped.pages"
+const unstamped_pages: [u8] = embed "../test/golden/unstamped.pages"
 
-test "a store that the first version wrote can be read and added to" with scenarios {
+test "an unstamped store can be read and added to" with scenarios {
   numbers = List.filled_by(200, i => "{i}\n").join("")
   with_store(() => {
-    write_file("s/pages", format_1)
+    write_file("s/pages", unstamped_pages)
     expect run_command("check s") == CommandResult { stdout: "ok\n" }
     _ = output("append s", numbers)
     expect output("read s") == "{numbers}{numbers}7\n8\n{numbers}"
@@ -981,66 +981,70 @@ test "a store that the first version wrote can be read and added to" with scenar
   })
 }
 
-// These are from two appends by the program that wrote that format, the second beside a reader.
-const pages_1: [u8] = embed "../test/golden/unversioned/pages"
-const journal_1: [u8] = embed "../test/golden/unversioned/journal"
-const events_1 = "door\nbell\nbrake\ngo\nbell\nbrake\nstop\n"
+// These are from two appends, the second beside a reader.
+const unversioned_pages: [u8] = embed "../test/golden/unversioned/pages"
+const unversioned_journal: [u8] = embed "../test/golden/unversioned/journal"
+const unversioned_events = "door\nbell\nbrake\ngo\nbell\nbrake\nstop\n"
 
-fn with_old_store(scene: fn()) {
+fn with_unversioned_store(scene: fn()) {
   with_store(() => {
-    write_file("s/pages", pages_1)
-    write_file("s/journal", journal_1)
+    write_file("s/pages", unversioned_pages)
+    write_file("s/journal", unversioned_journal)
     scene()
   })
 }
 
 fn is_converted() -> Bool { not saved_pages().starts_with("reprise store 1\n") }
 
-test "an old store and its journal are read, and converted only by adding events" with scenarios {
-  with_old_store(() => {
-    expect output("read s") == events_1 and output("check s") == "ok\n"
-    expect output("stats s").ends_with("bytes\t{pages_1.size}\n")
+test "an unversioned store and its journal are read, and converted only by adding events"
+    with scenarios {
+  with_unversioned_store(() => {
+    expect output("read s") == unversioned_events and output("check s") == "ok\n"
+    expect output("stats s").ends_with("bytes\t{unversioned_pages.size}\n")
     expect output("find s bell brake --marker go --context 1") == "1\t0\tdoor\tgo\n4\t1\tgo\tstop\n"
-    expect saved_pages() == pages_1 and read_file_bytes("s/journal") == journal_1
+    expect saved_pages() == unversioned_pages
+      and read_file_bytes("s/journal") == unversioned_journal
 
     expect output("append s", "") == "appended 0 events, for a total of 7\n"
     expect run_command("append s", "door\ndoor-cl").exit_code == 1
-    expect output("read s") == events_1 and not is_converted()
+    expect output("read s") == unversioned_events and not is_converted()
 
     _ = output("append s trip")
-    expect output("read s") == events_1 + trip and output("check s") == "ok\n" and is_converted()
+    expect output("read s") == unversioned_events + trip
+      and output("check s") == "ok\n"
+      and is_converted()
   })
 }
 
-test "whatever fails, an old store is converted whole or not at all" with scenarios {
+test "whatever fails, an unversioned store is converted whole or not at all" with scenarios {
   set_time_limit(120s)
   has_journal = each(true, false)
-  with_old_store(() => {
+  with_unversioned_store(() => {
     if not has_journal { _ = output("append s", "") }
     check_all_or_nothing("append s", input: "go\n", reads: state)
   })
 }
 
-test "a rename converts an old store, unless it's refused" with scenarios {
+test "a rename converts an unversioned store, unless it's refused" with scenarios {
   name = each("ding", "go", "bell")
-  with_old_store(() => {
+  with_unversioned_store(() => {
     expect run_command("rename s whistle ding") == failure(1, unknown_name)
     expect run_command("rename s bell 'a\nb'").exit_code == 1
-    expect output("read s") == events_1 and not is_converted()
+    expect output("read s") == unversioned_events and not is_converted()
 
     expect output("rename s bell {name}") == "renamed 2 events\n"
-    expect output("read s") == events_1.replace("bell", name)
+    expect output("read s") == unversioned_events.replace("bell", name)
     expect output("check s") == "ok\n" and is_converted()
   })
 }
 
-test "whatever fails, a rename in an old store happens whole or not at all" with scenarios {
+test "whatever fails, a rename in an unversioned store happens whole or not at all" with scenarios {
   set_time_limit(120s)
-  with_old_store(() => check_all_or_nothing("rename s stop go", reads: state))
+  with_unversioned_store(() => check_all_or_nothing("rename s stop go", reads: state))
 }
 
-// Returns the pages as the first format would have had them.
-fn in_first_format(pages: [u8]) -> List<u8> {
+// Returns the pages as an unversioned store would have had them.
+fn without_versions(pages: [u8]) -> List<u8> {
   page_count = pages.load_le32(16)
   var old_pages = copy pages[..Int(page_count) * page.size]
   old_pages[..16].copy_from("reprise store 1\n")
@@ -1063,7 +1067,7 @@ test "once a store is converted, no page from before that is read" (
     var history = List<Snapshot>()
     for number, batch in batches {
       _ = output("append s", "day {number}\n{as_lines(stream_of(batch))}")
-      write_file("s/pages", in_first_format(saved_pages()))
+      write_file("s/pages", without_versions(saved_pages()))
       history.push(snapshot())
     }
 
@@ -1078,14 +1082,14 @@ test "once a store is converted, no page from before that is read" (
   })
 }
 
-test "an old store that's already a mixture isn't converted, or added to" with scenarios {
-  with_old_store(() => {
+test "an unversioned store that's already a mixture isn't converted, or added to" with scenarios {
+  with_unversioned_store(() => {
     _ = output("append s", "")
     later = saved_pages()
 
     // The two headers differ only in their stamps, on which no answer depends.
     for number in 1..later.size / page.size {
-      mixed = with_page_from(later, pages_1, number)
+      mixed = with_page_from(later, unversioned_pages, number)
       if mixed == later { continue }
 
       write_file("s/pages", mixed)
@@ -1096,18 +1100,18 @@ test "an old store that's already a mixture isn't converted, or added to" with s
   })
 }
 
-// An earlier version made these commits beside one reader, and gave all of them the same stamps.
+// These commits were made beside one reader, so their journals have shared stamps.
 const pages_before_them: [u8] = embed "../test/golden/shared-stamps/pages"
 const journal_of_go: [u8] = embed "../test/golden/shared-stamps/journal-1"
 const journal_of_stop: [u8] = embed "../test/golden/shared-stamps/journal-2"
 const journal_of_merge: [u8] = embed "../test/golden/shared-stamps/journal-3"
 const journal_of_rename: [u8] = embed "../test/golden/shared-stamps/journal-4"
 
-table OldCommit | journal: [u8]     | events: Str {
-  go            | journal_of_go     | "door\nbell\ndoor\nbell\ngo\n"
-  stop          | journal_of_stop   | "door\nbell\ndoor\nbell\ngo\nstop\n"
-  merge         | journal_of_merge  | "door\nbell\ndoor\nbell\ngo\ngo\n"
-  rename        | journal_of_rename | "door\nding\ndoor\nding\ngo\ngo\n"
+table SharingCommit | journal: [u8]     | events: Str {
+  go                | journal_of_go     | "door\nbell\ndoor\nbell\ngo\n"
+  stop              | journal_of_stop   | "door\nbell\ndoor\nbell\ngo\nstop\n"
+  merge             | journal_of_merge  | "door\nbell\ndoor\nbell\ngo\ngo\n"
+  rename            | journal_of_rename | "door\nding\ndoor\nding\ngo\ngo\n"
 }
 
 // Returns the pages once those of the journal's that `is_copied` picks by number are in place.
@@ -1132,8 +1136,8 @@ fn expect_journal_to_be_finished(events: Str) {
   expect output("read s") == events + trip and output("check s") == "ok\n"
 }
 
-test "an earlier version's journal is refused beside the pages of a later commit" with scenarios {
-  (left, copied) = (each(OldCommit.all), each(OldCommit.all))
+test "a journal with shared stamps is refused beside the pages of a later commit" with scenarios {
+  (left, copied) = (each(SharingCommit.all), each(SharingCommit.all))
   with_store(() => {
     write_file("s/pages", with_pages_of(pages_before_them, copied.journal, _ => true))
     write_file("s/journal", left.journal)
@@ -1149,8 +1153,8 @@ test "an earlier version's journal is refused beside the pages of a later commit
   })
 }
 
-test "an earlier version's journal is finished wherever a copying was cut short" with scenarios {
-  (left, copied) = (each(OldCommit.all), each(OldCommit.all))
+test "a journal with shared stamps is finished wherever a copying was cut short" with scenarios {
+  (left, copied) = (each(SharingCommit.all), each(SharingCommit.all))
   if Int(left) < Int(copied) { return }
 
   with_store(() => {
@@ -1166,20 +1170,20 @@ test "an earlier version's journal is finished wherever a copying was cut short"
   })
 }
 
-test "a journal in the first format is refused beside later pages in that format" with scenarios {
-  with_old_store(() => {
+test "an unversioned journal is refused beside later unversioned pages" with scenarios {
+  with_unversioned_store(() => {
     _ = output("append s", "")
     stamps = copy saved_pages()[20..36]
     _ = output("append s", "go\n")
 
-    // That program would have kept the journal's stamps, had it been carried over.
+    // The later commit would have shared the journal's stamps, had it carried that over.
     var later = saved_pages()
     later[20..36].copy_from(stamps)
-    write_file("s/pages", in_first_format(later))
-    write_file("s/journal", journal_1)
+    write_file("s/pages", without_versions(later))
+    write_file("s/journal", unversioned_journal)
     expect_journal_to_be_refused()
 
     remove_file("s/journal")
-    expect output("read s") == "{events_1}go\n"
+    expect output("read s") == "{unversioned_events}go\n"
   })
 }

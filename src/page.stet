@@ -11,7 +11,7 @@ pub const content_size = size - 4
 pub type Number = u32
 pub type Version = u32
 
-// What the header has, and every page of a store in the first format.
+// What the header has, and every page of an unversioned store.
 pub const unversioned: Version = 0
 
 // Versions are drawn and not counted, since a restored backup would count the same ones again.

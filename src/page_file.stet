@@ -39,7 +39,7 @@ pub type PageFile {
 }
   claim @page_count >= 1 and @versions.size == @page_count
 
-// Returns false for a store in the first format, where an out-of-date page isn't noticed.
+// Returns false for an unversioned store, where an out-of-date page isn't noticed.
 pub fn PageFile.has_versions(self) -> Bool { @list_version != page.unversioned }
 
 spec fn PageFile.has_drafted(self, number: page.Number) -> Bool {
@@ -263,7 +263,7 @@ pub fn PageFile.commit(take self) -> Committed {
     after Journal.commit(_, _) returned _ { Journal.apply returned _ }
   }
 
-  // A store in the first format stays that way until one of its pages is written.
+  // An unversioned store stays that way until one of its pages is written.
   if @journal is some(drafted) and drafted.has_versions() {
     @convert()
     @write_list()

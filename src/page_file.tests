@@ -462,7 +462,7 @@ test "a list of several pages grows and moves, and each of its pages has to be t
   }
 }
 
-test "a journal that has no stamps is still applied, even after it's carried over" {
+test "an unstamped journal is still applied, even after it's carried over" {
   create("store")
   reader = open_to_read("store")
   var change = start_filling('a')
@@ -478,16 +478,16 @@ test "a journal that has no stamps is still applied, even after it's carried ove
   expect start_filling('b').commit() == :applied and fillers() == "bb"
 }
 
-const pages_1: [u8] = embed "../test/golden/unversioned/pages"
-const journal_1: [u8] = embed "../test/golden/unversioned/journal"
+const unversioned_pages: [u8] = embed "../test/golden/unversioned/pages"
+const unversioned_journal: [u8] = embed "../test/golden/unversioned/journal"
 
-test "an old journal that's carried over keeps its format until a page is written" {
-  Fs.write_file("store/pages", pages_1)
-  Fs.write_file("store/journal", journal_1)
+test "an unversioned journal that's carried over stays unversioned until a page is written" {
+  Fs.write_file("store/pages", unversioned_pages)
+  Fs.write_file("store/journal", unversioned_journal)
   reader = open_to_read("store")
   was = fillers_of(reader)
   expect open_to_change("store").commit() is :left_in_journal(_)
-  expect io.read("store/journal") == journal_1
+  expect io.read("store/journal") == unversioned_journal
 
   var change = open_to_change("store"), bytes = page.blank()
   change.read_page(1, edit bytes)
@@ -500,15 +500,15 @@ test "an old journal that's carried over keeps its format until a page is writte
   expect io.list_names("store") == ["pages"]
 }
 
-test "an old journal is refused beside converted pages, whatever its stamps" {
-  var journal = copy journal_1
+test "an unversioned journal is refused beside converted pages, whatever its stamps" {
+  var journal = copy unversioned_journal
   if each(true, false) {
     // The header was the last page to be drafted.
     end = journal.size / page.size * page.size
     journal[end - page.size..end].copy_from(unstamped_header(page_count: 9))
   }
 
-  Fs.write_file("store/pages", pages_1)
+  Fs.write_file("store/pages", unversioned_pages)
   Fs.write_file("store/journal", journal)
 
   // The reader makes the conversion carry the journal over.
@@ -610,17 +610,17 @@ test "a draft that's damaged anywhere is committed whole, or changes nothing" {
 }
 
 test "a conversion's journal isn't applied if it has kept the header of the one that it carried" {
-  Fs.write_file("store/pages", pages_1)
-  Fs.write_file("store/journal", journal_1)
+  Fs.write_file("store/pages", unversioned_pages)
+  Fs.write_file("store/journal", unversioned_journal)
   reader = open_to_read("store")
   var change = open_to_change("store"), bytes = page.blank()
   change.write_page(1, edit bytes)
   expect change.commit() is :left_in_journal(_)
   _ = take reader
 
-  // The header was the last page of the old journal.
-  harm = Harm { fault: :keep_earlier_bytes, block: journal_1.size / page.size - 1 }
-  harm.do_to("store/journal", journal_1)
+  // The header was the last page of the unversioned journal.
+  harm = Harm { fault: :keep_earlier_bytes, block: unversioned_journal.size / page.size - 1 }
+  harm.do_to("store/journal", unversioned_journal)
   expect open_to_change("store") fails StoreError.damaged(_)
-  expect io.read("store/pages") == pages_1
+  expect io.read("store/pages") == unversioned_pages
 }

@@ -34,7 +34,7 @@ test "a long run is counted among a trillion events" {
   expect search_for(edit grammar, letters("ba".repeat(2500) + "a")).summaries[top].found == 0
 }
 
-// The first format's checksums can't show that its pages are from different commits.
+// An unversioned store's checksums can't show that its pages are from different commits.
 test "rules that go round in a circle are damage, and not an endless search" {
   var grammar = appended(Grammar { tables: new_tables() }, letters("abab"))
   :node(use) = grammar.first(top) else panic("the top rule has two symbols")

@@ -10,7 +10,7 @@ pub data Stamps {
 // As many as a header has room for.
 pub const max_carried = 506
 
-// What the stores and journals of the first version have.
+// What the header of an unstamped store or journal has.
 pub const unstamped = Stamps { base: 0, own: 0 }
 
 fn new_stamp() -> u64 { Random.bytes(8).load_le64(0) }
@@ -29,6 +29,7 @@ pub fn Stamps.next_carrying(self, on_pages: u64?) -> Stamps {
     _ = carried.remove(if carried[0] == on_pages { 1 } else { 0 })
   }
 
+  // An unstamped journal doesn't say which pages it amends, so it's taken to be these.
   base = if self == unstamped and on_pages is some(stamp) { stamp } else { @base }
   Stamps { base, carried, own: new_stamp() }
 }

@@ -199,7 +199,7 @@ pub spec fn Graph.has_no_alias(self) -> Bool {
   every rule: Rule { not @has_alias(rule) }
 }
 
-// An earlier version may have left one.
+// A store may have an alias already. See "Older files" in README.md.
 pub spec fn Graph.has_no_more_aliases_than(self, earlier: Graph) -> Bool {
   every rule: Rule {
     if @has_alias(rule) { earlier.has_alias(rule) }
