@@ -17,7 +17,7 @@ import ./proofs/matching { occurs_at }
 import ./proofs/meaning { ends_in, neighbors }
 import ./routines
 import ./search { Search, Target }
-import ./sequitur { Appender }
+import ./sequitur { Editor }
 import ./stretch { Stretch }
 import ./tables { Tables }
 import ./tally { Tally }
@@ -105,7 +105,7 @@ pub fn Store.append(
 
   // There's one commit, of events that all went in, and it comes before any word of success.
   claim Tables.commit.calls.size <= 1
-  claim before Tables.commit(_) { Appender.append never failed and lines.next never failed }
+  claim before Tables.commit(_) { Editor.append never failed and lines.next never failed }
 
   claim before print_total(_, _) { Tables.commit returned _ }
   claim if succeeds { Tables.commit returned _ }
@@ -126,19 +126,17 @@ pub fn Store.append(
   // in it.
   if is_unversioned and input.fill(1) > 0 { audit.verify(edit grammar) }
 
-  var appender = Appender(grammar), count = 0
-  spec started = appender
+  var editor = Editor(grammar), count = 0
+  spec started = editor
   while lines.next(edit input) is some(name) {
-    invariant appender.keeps_the_rules() and appender.overlooks_no_more_aliases_than(started)
-    invariant if appender.is_faithful() {
-      appender.contents().lines() == found.lines() + lines_read()
-    }
+    invariant editor.keeps_the_rules() and editor.overlooks_no_more_aliases_than(started)
+    invariant if editor.is_faithful() { editor.contents().lines() == found.lines() + lines_read() }
 
-    appender.append(name)
+    editor.append(name)
     count += 1
   }
 
-  if appender.finish().commit() is :left_in_journal(why) {
+  if editor.finish().commit() is :left_in_journal(why) {
     Log.line("reprise: the events are safe, but still in the journal: {system.unquoted_line(why)}")
   }
 
@@ -183,7 +181,7 @@ pub fn Store.rename(self, from: [u8], to: [u8], found: ProofOnly<Contents> = emp
 
   // There's one commit, of a rename that's finished, and it comes before any word of success.
   claim Tables.commit.calls.size <= 1
-  claim before Tables.commit(_) { Appender.rename returned _ }
+  claim before Tables.commit(_) { Editor.rename returned _ }
   claim before print_renamed(count) {
     any Grammar.commit(grammar) returned _ {
       not grammar.is_faithful() or count == found.lines().count_of(from)
@@ -209,9 +207,9 @@ pub fn Store.rename(self, from: [u8], to: [u8], found: ProofOnly<Contents> = emp
   everything = Range { from: 0, count: none }.within(edit grammar)
   count = tally.count_named(edit grammar, everything, from)
 
-  var appender = Appender(grammar)
-  appender.rename(event, to)
-  if appender.finish().commit() is :left_in_journal(why) {
+  var editor = Editor(grammar)
+  editor.rename(event, to)
+  if editor.finish().commit() is :left_in_journal(why) {
     Log.line("reprise: the rename is safe, but still in the journal: {system.unquoted_line(why)}")
   }
 

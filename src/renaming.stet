@@ -7,7 +7,7 @@
 // too, since a merge leaves rules that appending alone wouldn't.
 part of sequitur
 
-pub fn Appender.rename(edit self, event: Event, name: [u8]) {
+pub fn Editor.rename(edit self, event: Event, name: [u8]) {
   spec was = (old self).contents()
   proved require @keeps_the_rules(), not @is_faithful() or was.catalog.has(event)
   claim if succeeds {
@@ -26,7 +26,7 @@ pub fn Appender.rename(edit self, event: Event, name: [u8]) {
   }
 }
 
-fn Appender.merge(edit self, from: Event, to: Event) {
+fn Editor.merge(edit self, from: Event, to: Event) {
   spec was = (old self).contents()
   proved require @keeps_the_rules(), from != to
   proved require if @is_faithful() { was.catalog.has(from) and was.catalog.has(to) }
@@ -51,7 +51,7 @@ fn Appender.merge(edit self, from: Event, to: Event) {
 }
 
 // Forgets the name of an event that no node has.
-fn Appender.forget(edit self, event: Event) {
+fn Editor.forget(edit self, event: Event) {
   spec was = (old self).contents()
   proved require @is_editable()
   proved require if @is_faithful() { was.catalog.has(event) and not @events().has(event) }
@@ -65,7 +65,7 @@ fn Appender.forget(edit self, event: Event) {
 }
 
 // Nothing lists the nodes that have an event, so this looks at them all.
-fn Appender.replace_event(edit self, from: Event, to: Event) {
+fn Editor.replace_event(edit self, from: Event, to: Event) {
   spec was = old @grammar.graph
   proved require @is_editable()
   proved require if @is_faithful() { @grammar.catalog.has(from) and @grammar.catalog.has(to) }
@@ -110,7 +110,7 @@ fn Appender.replace_event(edit self, from: Event, to: Event) {
 
 // A rule that loses an alias may become one. The shortest go first, so that one round is nearly
 // always enough, however deeply they're nested.
-fn Appender.remove_aliases(edit self) {
+fn Editor.remove_aliases(edit self) {
   proved require @is_editable(), @pending.is_empty()
   claim if succeeds { @follows(old self) and @pending.is_empty() }
   claim if succeeds and @is_faithful() {
@@ -189,7 +189,7 @@ fn only_node(edit grammar: Grammar, rule: Rule) -> Node? {
   if grammar.last(rule) == :node(node) { node } else { none }
 }
 
-fn Appender.replace_aliases_in(edit self, rule: Rule) {
+fn Editor.replace_aliases_in(edit self, rule: Rule) {
   proved require @is_editable(), not @is_faithful() or @grammar.graph.rules.has(rule)
   claim if succeeds { @follows(old self) and @is_editable() }
 
@@ -203,7 +203,7 @@ fn Appender.replace_aliases_in(edit self, rule: Rule) {
   }
 }
 
-fn Appender.replace_alias(edit self, node: Node, alias: Rule, body: Node) {
+fn Editor.replace_alias(edit self, node: Node, alias: Rule, body: Node) {
   spec was = old @grammar.graph
   proved require @is_editable()
   proved require if @is_faithful() {
@@ -226,7 +226,7 @@ fn Appender.replace_alias(edit self, node: Node, alias: Rule, body: Node) {
   if @grammar.uses(alias) == 0 { @free_alias(alias, body) }
 }
 
-fn Appender.free_alias(edit self, alias: Rule, body: Node) {
+fn Editor.free_alias(edit self, alias: Rule, body: Node) {
   spec was = old @grammar.graph
   proved require @is_whole()
   proved require if @is_faithful() {
@@ -246,7 +246,7 @@ fn Appender.free_alias(edit self, alias: Rule, body: Node) {
 }
 
 // Gives a node another symbol, which leaves the pairs on both sides of it pending.
-fn Appender.rewrite(edit self, node: Node, symbol: Symbol) {
+fn Editor.rewrite(edit self, node: Node, symbol: Symbol) {
   spec was = old @grammar.graph
   proved require @grammar.is_sound()
   proved require if @is_faithful() {

@@ -6,7 +6,7 @@ import ./names { Event }
 import ./page_file
 import ./pattern { Pattern }
 import ./plain { Bodies, Item }
-import ./sequitur { Appender }
+import ./sequitur { Editor }
 import ./shortcuts
 import ./stretch { Stretch }
 import ./tables { Tables, max_id }
@@ -21,16 +21,16 @@ pub fn open_tables(cache_pages: Int = 64) -> Tables {
 }
 
 pub fn appended(take grammar: Grammar, events: [Text]) -> Grammar {
-  var appender = Appender(grammar)
-  for event in events { appender.append(event) }
-  appender.finish()
+  var editor = Editor(grammar)
+  for event in events { editor.append(event) }
+  editor.finish()
 }
 
 pub fn renamed(take grammar: Grammar, from: Str, to: Str) -> Grammar {
   event = names.find(edit grammar.tables, from) else panic("only a stored name is renamed")
-  var appender = Appender(grammar)
-  appender.rename(event, to)
-  appender.finish()
+  var editor = Editor(grammar)
+  editor.rename(event, to)
+  editor.finish()
 }
 
 // Makes an event of each letter.

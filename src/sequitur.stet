@@ -27,7 +27,8 @@ import ./proofs/meaning {
 }
 import ./shortcuts
 
-pub type Appender {
+// Appends, renames and merges, and mends the rules after each.
+pub type Editor {
   grammar: Grammar,
   pending: List<Node> = [],  // may also hold nodes that have since been listed or freed
   grown: Set<Rule> = Set(),  // the rules that have gained nodes, apart from the top one
@@ -36,14 +37,14 @@ pub type Appender {
   has_made_alias: Bool = false,
 }
 
-pub fn Appender.new(take grammar: Grammar) -> Appender {
+pub fn Editor.new(take grammar: Grammar) -> Editor {
   claim identical(result.contents(), grammar.contents())
 
-  Appender { grammar }
+  Editor { grammar }
 }
 
 // Returns the grammar, ready to be committed.
-pub fn Appender.finish(take self) -> Grammar {
+pub fn Editor.finish(take self) -> Grammar {
   proved require @keeps_the_rules()
   claim if succeeds and result.is_faithful() {
     @is_faithful()
@@ -73,7 +74,7 @@ pub fn Appender.finish(take self) -> Grammar {
   @grammar
 }
 
-pub fn Appender.append(edit self, name: [u8]) {
+pub fn Editor.append(edit self, name: [u8]) {
   proved require @keeps_the_rules()
   claim if succeeds {
     @keeps_the_rules() and @overlooks_no_more_aliases_than(old self)
@@ -97,7 +98,7 @@ pub fn Appender.append(edit self, name: [u8]) {
   prove if @is_faithful() { @grammar.graph.has_no_repeated_pair() }
 }
 
-fn Appender.settle_pending(edit self) {
+fn Editor.settle_pending(edit self) {
   proved require @is_editable()
   claim if succeeds { @pending.is_empty() }
   claim if succeeds { @follows(old self) }
@@ -112,7 +113,7 @@ fn Appender.settle_pending(edit self) {
   }
 }
 
-fn Appender.add_to_top(edit self, event: Event) {
+fn Editor.add_to_top(edit self, event: Event) {
   proved require @is_whole(), not @is_faithful() or @grammar.catalog.has(event)
   claim if succeeds { @overlooks_no_more_than(old self) }
   claim if succeeds {
@@ -154,7 +155,7 @@ fn Appender.add_to_top(edit self, event: Event) {
   }
 }
 
-fn Appender.mark_pending(edit self, link: Link) {
+fn Editor.mark_pending(edit self, link: Link) {
   if link is :node(node) { @pending.push(node) }
 }
 
@@ -168,9 +169,9 @@ fn unlist(edit grammar: Grammar, link: Link) {
 }
 
 // Lists the pair that starts at a node, or replaces it with a rule if it has a twin.
-fn Appender.settle(edit self, node: Node) {
+fn Editor.settle(edit self, node: Node) {
   proved require @is_editable()
-  claim if succeeds and @is_faithful() { not @overlooks(node) }
+  claim if succeeds and @is_faithful() { not @overlooks_pair(node) }
   claim if succeeds { @follows(old self) }
   claim if succeeds and @is_faithful() { @grammar.graph.is_as_well_used_as(old @grammar.graph) }
 
@@ -189,7 +190,7 @@ fn Appender.settle(edit self, node: Node) {
   @dissolve_ends(rule)
 }
 
-fn Appender.list(edit self, node: Node, pair: Pair) {
+fn Editor.list(edit self, node: Node, pair: Pair) {
   proved require @is_whole()
   proved require if @is_faithful() {
     @grammar.graph.pair(node) == pair
@@ -211,7 +212,7 @@ fn Appender.list(edit self, node: Node, pair: Pair) {
 }
 
 // Returns a rule that stands for the pair, and is already used at its twin or somewhere else.
-fn Appender.rule_for(edit self, pair: Pair, twin: Node, node: Node) -> Rule {
+fn Editor.rule_for(edit self, pair: Pair, twin: Node, node: Node) -> Rule {
   spec was = old @grammar.graph
   proved require @is_whole()
   proved require if @is_faithful() {
@@ -239,7 +240,7 @@ fn Appender.rule_for(edit self, pair: Pair, twin: Node, node: Node) -> Rule {
 }
 
 // Returns the rule whose whole body is the pair that starts at a node, unless that's the top one.
-fn Appender.rule_of_just(edit self, node: Node) -> Rule? {
+fn Editor.rule_of_just(edit self, node: Node) -> Rule? {
   proved require @is_whole(), not @is_faithful() or @grammar.graph.pair(node) is not none
   claim if succeeds {
     @follows(old self) and @grammar.only_read_since(old @grammar)
@@ -255,7 +256,7 @@ fn Appender.rule_of_just(edit self, node: Node) -> Rule? {
 }
 
 // Makes a rule of the pair that starts at `twin`.
-fn Appender.new_rule(edit self, pair: Pair, twin: ProofOnly<Node>) -> Rule {
+fn Editor.new_rule(edit self, pair: Pair, twin: ProofOnly<Node>) -> Rule {
   spec was = old @grammar.graph
   proved require @is_whole(), not @is_faithful() or was.pair(twin) == pair
   claim if succeeds { @follows(old self) }
@@ -291,7 +292,7 @@ fn Appender.new_rule(edit self, pair: Pair, twin: ProofOnly<Node>) -> Rule {
 }
 
 // The pair's first node is rewritten in place, and its second is freed.
-fn Appender.replace_pair(edit self, node: Node, rule: Rule) {
+fn Editor.replace_pair(edit self, node: Node, rule: Rule) {
   spec was = old @grammar.graph
   proved require @is_whole(), not @is_faithful() or was.can_replace(node, rule)
   claim if succeeds { @pending.has(node) }
@@ -348,7 +349,7 @@ fn Appender.replace_pair(edit self, node: Node, rule: Rule) {
 }
 
 // Only the pair's own symbols have lost a use, and a last use of either is in this rule's body.
-fn Appender.dissolve_ends(edit self, rule: Rule) {
+fn Editor.dissolve_ends(edit self, rule: Rule) {
   spec was = old @grammar.graph
   proved require @is_whole()
   proved require if @is_faithful() {
@@ -370,7 +371,7 @@ fn Appender.dissolve_ends(edit self, rule: Rule) {
 }
 
 // If a node at one end of `parent` is the only use of a rule, links that rule's body in its place.
-fn Appender.dissolve_if_used_once(edit self, link: Link, parent: Rule) {
+fn Editor.dissolve_if_used_once(edit self, link: Link, parent: Rule) {
   spec was = old @grammar.graph
   proved require @is_whole()
   proved require if @is_faithful() {

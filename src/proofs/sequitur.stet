@@ -1,48 +1,48 @@
-// What holds of an Appender between the edits of a cascade.
+// What holds of an Editor between the edits of a cascade.
 part of sequitur
 
-pub spec fn Appender.is_faithful(self) -> Bool { @grammar.is_faithful() }
+pub spec fn Editor.is_faithful(self) -> Bool { @grammar.is_faithful() }
 
-pub spec fn Appender.contents(self) -> Contents { @grammar.contents() }
+pub spec fn Editor.contents(self) -> Contents { @grammar.contents() }
 
-pub spec fn Appender.keeps_the_rules(self) -> Bool {
+pub spec fn Editor.keeps_the_rules(self) -> Bool {
   @pending.is_empty() and (not @is_faithful() or @contents().keeps_the_rules())
 }
 
-spec fn Appender.events(self) -> [Event] { @contents().events() }
+spec fn Editor.events(self) -> [Event] { @contents().events() }
 
-spec fn Appender.is_whole(self) -> Bool { not @is_faithful() or @contents().is_whole() }
+spec fn Editor.is_whole(self) -> Bool { not @is_faithful() or @contents().is_whole() }
 
 // A rule may be down to one use, while it's an alias that's being replaced.
-spec fn Appender.is_editable(self) -> Bool {
+spec fn Editor.is_editable(self) -> Bool {
   @is_whole() and (not @is_faithful() or @grammar.graph.has_no_unused_rule())
 }
 
 // A pair that's neither listed nor pending, so that nothing would notice its twin.
-spec fn Appender.overlooks(self, node: Node) -> Bool {
+spec fn Editor.overlooks_pair(self, node: Node) -> Bool {
   @grammar.graph.is_unlisted_pair(node) and not @pending.has(node)
 }
 
 // A rule of one symbol that would be committed.
-pub spec fn Appender.overlooks_alias(self, rule: Rule) -> Bool {
+pub spec fn Editor.overlooks_alias(self, rule: Rule) -> Bool {
   @grammar.graph.has_alias(rule) and not @has_made_alias
 }
 
-pub spec fn Appender.overlooks_no_more_aliases_than(self, earlier: Appender) -> Bool {
+pub spec fn Editor.overlooks_no_more_aliases_than(self, earlier: Editor) -> Bool {
   not @is_faithful() or every rule: Rule {
     if @overlooks_alias(rule) { earlier.overlooks_alias(rule) }
   }
 }
 
-spec fn Appender.overlooks_no_more_than(self, earlier: Appender) -> Bool {
+spec fn Editor.overlooks_no_more_than(self, earlier: Editor) -> Bool {
   @overlooks_no_more_aliases_than(earlier)
     and (not @is_faithful() or every node: Node {
-      if @overlooks(node) { earlier.overlooks(node) }
+      if @overlooks_pair(node) { earlier.overlooks_pair(node) }
     })
 }
 
 // It's whole, has lost sight of no pair, and has left no rule underused.
-spec fn Appender.is_as_tidy_as(self, earlier: Appender) -> Bool {
+spec fn Editor.is_as_tidy_as(self, earlier: Editor) -> Bool {
   @is_whole()
     and @overlooks_no_more_than(earlier)
     and if @is_faithful() {
@@ -53,7 +53,7 @@ spec fn Appender.is_as_tidy_as(self, earlier: Appender) -> Bool {
 }
 
 // It's still whole, with the same events and names, and has lost sight of no pair.
-spec fn Appender.follows(self, earlier: Appender) -> Bool {
+spec fn Editor.follows(self, earlier: Editor) -> Bool {
   @is_whole()
     and @overlooks_no_more_than(earlier)
     and identical(@grammar.catalog, earlier.grammar.catalog)
