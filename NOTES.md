@@ -5,8 +5,7 @@
    changed only by the renames that I asked for.
 2. **Nothing is stored twice.** At every commit, no adjacent pair occurs twice without overlapping.
 3. **No rule is kept for nothing.** At every commit, every rule but the top one is used at least
-   twice, and every rule that's used exists. No append or rename makes a rule of one symbol, apart
-   from the top one.
+   twice, and every rule that's used exists. No append or rename makes an alias.
 4. **An append or a rename happens whole or not at all.** After a kill, a power cut or a full disk,
    even in the middle of a cascade, the store is as it was before the command or as it is after it.
    If the command reported success, it's as it is after.
@@ -41,8 +40,8 @@
 - A rule's number may change with any append or merge, and is used again once the rule is dissolved.
 - A rename that merges two kinds counts only the events that were named OLD. The rules may then
   differ from those that appending the same events would make.
-- A rule of one symbol that an earlier version left passes `check`. It goes with the next merge, if
-  not before.
+- A store that already has an alias passes `check`. The alias goes with the next merge, if not
+  before.
 - Renaming a kind to its own name succeeds, prints its count and changes no event.
 - `routines`, `rules` and `find --context` quote a name that's empty, is `...`, starts with `#` or
   has a space, a quote, a backslash or an ASCII control character, and write the last three as

@@ -199,7 +199,7 @@ Each module's first lines describe its part of the format.
 | Checksummed and versioned pages, a journal that's committed by a rename, and a bounded cache | page, layout, stamps, header, journal, turn, page_file, version_list, older_files, cache |
 | Growing tables of records, and hash indexes over them | tables, hash_index, names |
 | Linked rules, the Sequitur method, and a skip list over each rule's positions | grammar, sequitur, shortcuts |
-| Renaming and merging | renaming |
+| Renaming, merging and removing aliases | renaming, aliases |
 | Queries | stretch, walk, tally, routines, audit |
 | Finding a run | pattern, search, cursor, matches |
 | The command | main, commands, lines, notation |
@@ -217,9 +217,9 @@ These hold for an empty store, and every append and rename keeps them true.
   have the same name.
 - **Every rule is used at least twice,** apart from the top one, and its stored count of uses is
   true. A merge checks for two uses every time, and doesn't commit until each rule has them.
-- **No rule of one symbol is made,** apart from the top one. An append or a merge that makes one on
-  the way checks every rule, and doesn't commit until none is left. A store from an earlier version
-  may have one already.
+- **No alias is made,** which is a rule of one symbol other than the top one. An append or a merge
+  that makes one on the way checks every rule, and doesn't commit until none is left. A store may
+  have one already.
 - **Nothing dangles.** Every rule that's used exists, and no link or shortcut leads to a free
   record.
 
@@ -271,7 +271,7 @@ These answers are proved too.
 - No command's cache holds more pages than `--cache-pages`. Other memory has no proved limit:
   - Every command keeps a few bytes for each page of the store.
   - `count`, `find`, `routines`, `rename`, `check` and a conversion keep an entry for each rule. So
-    does an append that has a rule of one symbol to remove.
+    does an append that has an alias to remove.
   - `count`, `routines` and `rename` also keep one for each kind of event. With four million kinds,
     `count` takes over 300 MB, however small the cache is.
   - A merge keeps a few bytes for each symbol that it changes.

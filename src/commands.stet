@@ -95,7 +95,7 @@ pub fn Store.append(
     }
   }
 
-  // It makes no rule of one symbol.
+  // It makes no alias.
   claim before Grammar.commit(grammar) {
     if grammar.is_faithful() { grammar.graph.has_no_more_aliases_than(found.graph) }
   }
@@ -171,7 +171,7 @@ pub fn Store.rename(self, from: [u8], to: [u8], found: ProofOnly<Contents> = emp
     }
   }
 
-  // It makes no rule of one symbol.
+  // It makes no alias.
   claim before Grammar.commit(grammar) {
     if grammar.is_faithful() { grammar.graph.has_no_more_aliases_than(found.graph) }
   }

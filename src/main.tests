@@ -234,7 +234,7 @@ test "a rename to a name that's in use merges the two kinds" with scenarios {
 
 const merged_trips = "door\nbell\nbell\ndoor\nbell\nbell\ndoor\nbell\nbell\ndoor\nbell\n"
 
-test "an append after a merge leaves no rule of one symbol" with scenarios {
+test "an append after a merge leaves no alias" with scenarios {
   with_store(() => {
     expect output("append s", "door\nr3\nbell\ndoor\nr3\nr3\ndoor\nbell\nr3\ndoor\n")
       == "appended 10 events, for a total of 10\n"
@@ -263,13 +263,13 @@ test "nor does it in a run of one kind" with scenarios {
 }
 
 // This has the events of `merged_trips`.
-const with_one_symbol_rule: [u8] = embed "../test/golden/alias.pages"
+const pages_with_alias: [u8] = embed "../test/golden/alias.pages"
 
-test "a store that already has a rule of one symbol is read and changed" with scenarios {
+test "a store that already has an alias is read and changed" with scenarios {
   more = each("", "go\n", "bell\ndoor\nbell\n", merged_trips)
   name = each("ding", "door")
   with_store(() => {
-    write_file("s/pages", with_one_symbol_rule)
+    write_file("s/pages", pages_with_alias)
     expect output("rules s").ends_with("#3 = #2\n")
     expect output("read s") == merged_trips and output("check s") == "ok\n"
 

@@ -5,7 +5,7 @@
 // A pair that an edit creates is pending, and it's only listed in the index once it's known to have
 // no twin. So when nothing is pending, no pair occurs twice. Both of the overlapping pairs in
 // "a a a" are listed, so removing one of them leaves the other to be found.
-part renaming, proofs/sequitur
+part renaming, aliases, proofs/sequitur
 
 import ./failure { damaged }
 import ./grammar {
@@ -30,11 +30,9 @@ import ./shortcuts
 // Appends, renames and merges, and mends the rules after each.
 pub type Editor {
   grammar: Grammar,
-  pending: List<Node> = [],  // may also hold nodes that have since been listed or freed
-  grown: Set<Rule> = Set(),  // the rules that have gained nodes, apart from the top one
-
-  // Whether a rule has been left with one symbol. See renaming.stet.
-  has_made_alias: Bool = false,
+  pending: List<Node> = [],      // may also hold nodes that have since been listed or freed
+  grown: Set<Rule> = Set(),      // the rules that have gained nodes, apart from the top one
+  has_made_alias: Bool = false,  // since they were last removed. See aliases.stet.
 }
 
 pub fn Editor.new(take grammar: Grammar) -> Editor {
@@ -327,7 +325,7 @@ fn Editor.replace_pair(edit self, node: Node, rule: Rule) {
   }
 
   (before, after) = (@grammar.previous(node), @grammar.next(second))
-  if before == after and before != :end(top) { @has_made_alias = true }
+  if leaves_alias(before, after) { @has_made_alias = true }
 
   unlist(edit @grammar, before)
   @grammar.unlist(node)
@@ -434,6 +432,34 @@ fn Editor.dissolve_if_used_once(edit self, link: Link, parent: Rule) {
   proof if @is_faithful() { dissolving_makes_two_pairs(was, node, rule) }
   prove @overlooks_no_more_than(old self)
   proof if @is_faithful() { shortcuts.an_edit_keeps_them_right(bypassed, @grammar) }
+}
+
+// Gives a node another symbol, which leaves the pairs on both sides of it pending.
+fn Editor.rewrite(edit self, node: Node, symbol: Symbol) {
+  spec was = old @grammar.graph
+  proved require @grammar.is_sound()
+  proved require if @is_faithful() {
+    was.is_linked() and was.lists_no_twins() and was.symbols.has(node) and symbol != vacant
+  }
+
+  claim if succeeds {
+    @grammar.became(@grammar.graph, old @grammar) and @overlooks_no_more_than(old self)
+  }
+
+  claim if succeeds and @is_faithful() {
+    identical(@grammar.graph, was.rewritten(node, symbol))
+      and @grammar.graph.is_linked()
+      and @grammar.graph.lists_no_twins()
+  }
+
+  proof if @is_faithful() { rewriting_makes_two_pairs(was, node, symbol) }
+
+  before = @grammar.previous(node)
+  unlist(edit @grammar, before)
+  @grammar.unlist(node)
+  @grammar.set_symbol(node, symbol)
+  @pending.push(node)
+  @mark_pending(before)
 }
 
 fn free_node(edit grammar: Grammar, node: Node) {

@@ -190,7 +190,7 @@ pub spec fn Graph.is_alias(self, rule: Rule, body: Node) -> Bool {
   @next(:end(rule)) == :node(body) and @previous(:end(rule)) == :node(body)
 }
 
-// It's a rule of one symbol, and isn't the top one.
+// This rule is an alias, as aliases.stet defines that.
 pub spec fn Graph.has_alias(self, rule: Rule) -> Bool {
   @rules.has(rule) and rule != top and @next(:end(rule)) is :node(body) and @is_alias(rule, body)
 }

@@ -23,7 +23,7 @@ spec fn Editor.overlooks_pair(self, node: Node) -> Bool {
   @grammar.graph.is_unlisted_pair(node) and not @pending.has(node)
 }
 
-// A rule of one symbol that would be committed.
+// An alias that would be committed, since nothing says to remove it.
 pub spec fn Editor.overlooks_alias(self, rule: Rule) -> Bool {
   @grammar.graph.has_alias(rule) and not @has_made_alias
 }
@@ -34,6 +34,7 @@ pub spec fn Editor.overlooks_no_more_aliases_than(self, earlier: Editor) -> Bool
   }
 }
 
+// It has lost sight of no pair and no alias.
 spec fn Editor.overlooks_no_more_than(self, earlier: Editor) -> Bool {
   @overlooks_no_more_aliases_than(earlier)
     and (not @is_faithful() or every node: Node {
@@ -41,7 +42,7 @@ spec fn Editor.overlooks_no_more_than(self, earlier: Editor) -> Bool {
     })
 }
 
-// It's whole, has lost sight of no pair, and has left no rule underused.
+// It's whole, has lost sight of no pair or alias, and has left no rule underused.
 spec fn Editor.is_as_tidy_as(self, earlier: Editor) -> Bool {
   @is_whole()
     and @overlooks_no_more_than(earlier)
@@ -52,7 +53,7 @@ spec fn Editor.is_as_tidy_as(self, earlier: Editor) -> Bool {
     }
 }
 
-// It's still whole, with the same events and names, and has lost sight of no pair.
+// It's still whole, with the same events and names, and has lost sight of no pair or alias.
 spec fn Editor.follows(self, earlier: Editor) -> Bool {
   @is_whole()
     and @overlooks_no_more_than(earlier)
