@@ -202,7 +202,7 @@ Each module's first lines describe its part of the format.
 | Renaming, merging and removing aliases | renaming, aliases |
 | Queries | stretch, walk, tally, routines, audit |
 | Finding a run | pattern, search, cursor, matches |
-| The command | main, commands, lines, notation |
+| The command | main, store, changes, reports, find, lines, notation |
 
 src/proofs/ has what only the proofs use, and contents.stet there states the spec's rules. To read a
 module without its proofs, run `stet doc src/sequitur.stet --code`.

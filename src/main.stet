@@ -3,14 +3,18 @@ import cli
 import io
 import system
 import ./cache { Cache, Capacity }
-import ./commands { Listing, NoRename, NoRun, NotTheEnd, Query, Range, Store }
+import ./changes { NoRename, NotTheEnd }
 import ./failure { StoreError }
+import ./find { NoRun, Query }
 import ./grammar { Grammar }
 import ./journal { Journal }
 import ./lines { HalfALine }
 import ./matches { Amount, Selection }
+import ./notation
 import ./page_file { PageFile }
+import ./reports { Listing }
 import ./search
+import ./store { Range, Store }
 import ./stretch { PastTheEnd }
 import ./turn
 import ./walk { Walk }
@@ -31,7 +35,7 @@ claim never uses files except [
 ]
 
 // Events are gone through one at a time only to print them, or where a search enters a rule.
-claim never uses Walk.next_event except [Store.print_events, commands.print_labels, search.enter]
+claim never uses Walk.next_event except [reports.print_events, notation.print_labels, search.enter]
 
 // Console can't say that output was lost, and sets an exit code of its own when it is.
 claim never uses Console except [cli.read, cli.report, io.with_stdout, io.write_stdout]
@@ -107,39 +111,54 @@ fn run(options: Options) {
   match options.command {
     :init(folder) => options.store(folder).init()
     :append(folder, file, append) =>
-      options.store(folder).append(io.reader_or_stdin(file?.path()), append.at)
+      changes.append(options.store(folder), io.reader_or_stdin(file?.path()), append.at)
     :rename(folder, from, to) =>
-      options.store(folder).rename(system.raw_name_bytes(from), system.raw_name_bytes(to))
-    :read(folder, Read { from, count }) => options.store(folder).print_events(Range { from, count })
+      changes.rename(options.store(folder), system.raw_name_bytes(from), system.raw_name_bytes(to))
+    :read(folder, Read { from, count }) =>
+      reports.print_events(options.store(folder), Range { from, count })
     :count(folder, Count { from, count, event: none }) =>
-      options.store(folder).print_counts(Range { from, count })
-    :count(folder, Count { from, count, event: some(name) }) =>
-      options.store(folder).print_count_of(Range { from, count }, system.raw_name_bytes(name))
-    :find(folder, events, find) => run_find(options.store(folder), events, find)
-    :routines(folder, Routines { from, count, top, min_length, show }) =>
-      options.store(folder).print_routines(Range { from, count }, Listing { top, min_length, show })
-    :rules(folder) => options.store(folder).print_rules()
-    :stats(folder) => options.store(folder).print_stats()
-    :check(folder) => options.store(folder).check()
+      reports.print_counts(options.store(folder), Range { from, count })
+    :count(folder, Count { from, count, event: some(name) }) => reports.print_count_of(
+      options.store(folder),
+      Range { from, count },
+      system.raw_name_bytes(name),
+    )
+    :find(folder, events, asked) => run_find(options.store(folder), events, asked)
+    :routines(folder, Routines { from, count, top, min_length, show }) => reports.print_routines(
+      options.store(folder),
+      Range { from, count },
+      Listing { top, min_length, show },
+    )
+    :rules(folder) => reports.print_rules(options.store(folder))
+    :stats(folder) => reports.print_stats(options.store(folder))
+    :check(folder) => reports.check(options.store(folder))
   }
 }
 
-fn run_find(store: Store, events: [Text], find: Find) {
+fn run_find(store: Store, events: [Text], options: Find) {
   // The input is read before the store is opened, so that a slow pipe can't hold an append up.
   run = if events.is_empty() {
-    commands.read_run(io.stdin())
+    find.read_run(io.stdin())
   } else {
     events.map(event => system.raw_name_bytes(event))
   }
 
   query = Query {
-    range: Range { from: find.from, count: find.count },
+    range: Range { from: options.from, count: options.count },
     run,
-    marker: find.marker.map(name => system.raw_name_bytes(name)),
-    selection: Selection { is_backward: find.backward, skip: find.skip else 0, limit: find.limit },
+    marker: options.marker.map(name => system.raw_name_bytes(name)),
+    selection: Selection {
+      is_backward: options.backward,
+      skip: options.skip else 0,
+      limit: options.limit,
+    },
   }
 
-  if find.total { store.print_match_count(query) } else { store.print_matches(query, find.context) }
+  if options.total {
+    find.print_match_count(store, query)
+  } else {
+    find.print_matches(store, query, options.context)
+  }
 }
 
 // 2 is for a wrong command line.

@@ -1,6 +1,9 @@
 // How symbols are written where several share a line, with spaces between them.
+import io
 import ./grammar { Grammar, Rule, Symbol }
 import ./names
+import ./stretch { Stretch }
+import ./walk { Walk }
 
 // Ends a list of events that goes on.
 pub const ellipsis = "..."
@@ -11,6 +14,23 @@ pub fn symbol_label(edit grammar: Grammar, symbol: Symbol) -> List<u8> {
   match symbol {
     :event(event) => event_label(names.name_of(edit grammar.tables, event))
     :rule(rule) => rule_label(rule).into_bytes()
+  }
+}
+
+// Prints a stretch of a rule's events, with spaces between them.
+pub fn print_labels(
+  edit grammar: Grammar,
+  rule: Rule,
+  stretch: Stretch,
+  print: fn([u8]) fails io.Error,
+) {
+  claim if succeeds { grammar.only_read_since(old grammar) }
+
+  var walk = Walk(edit grammar, rule, stretch), separator = ""
+  while walk.next_event(edit grammar) is some(event) {
+    print(separator)
+    print(symbol_label(edit grammar, :event(event)))
+    separator = " "
   }
 }
 

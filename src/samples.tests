@@ -20,6 +20,13 @@ pub fn open_tables(cache_pages: Int = 64) -> Tables {
   Tables.load(Cache(page_file.open_to_change("store"), cache_pages))
 }
 
+// Returns how many times the action reads from the disk.
+pub fn disk_reads_of<E>(action: fn() fails E) -> Int {
+  before = Disk.read_at_yielding.calls.size
+  action()
+  Disk.read_at_yielding.calls.size - before
+}
+
 pub fn appended(take grammar: Grammar, events: [Text]) -> Grammar {
   var editor = Editor(grammar)
   for event in events { editor.append(event) }

@@ -1,5 +1,5 @@
 // What `find` should print, in terms of the store's lines, and why it's enough to compare events.
-part of commands
+part of find
 
 // What reading the stretch and comparing at every position gives, in the order that was asked for.
 spec fn Query.positions(self, stored: [[u8]]) -> [Int] {
