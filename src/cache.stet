@@ -54,6 +54,8 @@ pub fn Cache.page_count(self) -> page.Number { @file.page_count }
 
 pub fn Cache.file_length(self) -> page.Number { @file.length() }
 
+pub fn Cache.has_versions(self) -> Bool { @file.has_versions() }
+
 // Returns what `look` makes of a page's contents.
 pub inline fn Cache.view<T: Owned>(edit self, number: page.Number, look: fn([u8]) -> T) -> T {
   start = @find(number) * page.size

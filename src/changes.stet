@@ -2,15 +2,23 @@
 import io
 import system
 import ./audit
+import ./failure { CommitError }
 import ./grammar { Grammar }
 import ./lines
 import ./names
-import ./page_file
 import ./proofs/contents { Contents, empty_store }
 import ./sequitur { Editor }
 import ./store { Range, Store }
 import ./tables { Tables }
 import ./tally
+
+// How the messages speak of each kind of change.
+pub table Change | done: Str  | subject: Str | reassurance: LogLine {
+  append         | "appended" | "the events" | "the events are safe"
+  rename         | "renamed"  | "the rename" | "the rename is safe"
+}
+
+pub data CommitFailed { change: Change, reason: CommitError }
 
 // `append --at` named a position that isn't the end of the store.
 pub data NotTheEnd { event_count: Size }
@@ -49,7 +57,7 @@ pub fn append(
   claim Tables.commit.calls.size <= 1
   claim before Tables.commit(_) { Editor.append never failed and lines.next never failed }
 
-  claim before print_total(_, _) { Tables.commit returned _ }
+  claim before print_summary(_, _, _) { Tables.commit returned _ }
   claim if succeeds { Tables.commit returned _ }
 
   // Nothing fails after that, since a failure invites a retry that would store the events twice.
@@ -58,15 +66,12 @@ pub fn append(
   // A backup needs the journal too in that case, so the user is told.
   claim after Tables.commit(_) returned :left_in_journal(_) { Log.line called }
 
-  file = page_file.open_to_change(store.folder)
-  is_unversioned = not file.has_versions()
-  var grammar = store.load(file, found)
+  var grammar = store.open_to_change(found)
   start = grammar.event_count()
   if at is some(expected) and expected != start { fail NotTheEnd { event_count: start } }
 
-  // Adding events converts an unversioned store, which would vouch for any out-of-date page that's
-  // in it.
-  if is_unversioned and input.fill(1) > 0 { audit.verify(edit grammar) }
+  // An empty append writes no page, so it converts nothing.
+  if input.fill(1) > 0 { check_before_converting(edit grammar) }
 
   var editor = Editor(grammar), count = 0
   spec started = editor
@@ -78,21 +83,8 @@ pub fn append(
     count += 1
   }
 
-  if editor.finish().commit() is :left_in_journal(why) {
-    Log.line("reprise: the events are safe, but still in the journal: {system.unquoted_line(why)}")
-  }
-
-  print_total(count, start + count)
-}
-
-fn print_total(count: Size, total: Size) {
-  io.write_stdout("appended {in_words(count)}, for a total of {total}\n") catch e {
-    Log.line("reprise: the events are safe, but the output was lost: {e}")
-  }
-}
-
-fn in_words(count: Size) -> Text {
-  if count == 1 { "1 event" } else { "{count} events" }
+  commit(editor, :append)
+  print_summary(:append, count, total: start + count)
 }
 
 // Why a rename is refused.
@@ -124,7 +116,7 @@ pub fn rename(store: Store, from: [u8], to: [u8], found: ProofOnly<Contents> = e
   // There's one commit, of a rename that's finished, and it comes before any word of success.
   claim Tables.commit.calls.size <= 1
   claim before Tables.commit(_) { Editor.rename returned _ }
-  claim before print_renamed(count) {
+  claim before print_summary(_, count, _) {
     any Grammar.commit(grammar) returned _ {
       not grammar.is_faithful() or count == found.lines().count_of(from)
     }
@@ -138,12 +130,8 @@ pub fn rename(store: Store, from: [u8], to: [u8], found: ProofOnly<Contents> = e
 
   if to.has('\n') { fail NoRename.line_feed }
 
-  file = page_file.open_to_change(store.folder)
-  is_unversioned = not file.has_versions()
-  var grammar = store.load(file, found)
-
-  // This converts an unversioned store, as an append does.
-  if is_unversioned { audit.verify(edit grammar) }
+  var grammar = store.open_to_change(found)
+  check_before_converting(edit grammar)
 
   event = names.find(edit grammar.tables, from, grammar.catalog) else fail NoRename.unknown
   everything = Range { from: 0, count: none }.within(edit grammar)
@@ -151,15 +139,37 @@ pub fn rename(store: Store, from: [u8], to: [u8], found: ProofOnly<Contents> = e
 
   var editor = Editor(grammar)
   editor.rename(event, to)
-  if editor.finish().commit() is :left_in_journal(why) {
-    Log.line("reprise: the rename is safe, but still in the journal: {system.unquoted_line(why)}")
-  }
-
-  print_renamed(count)
+  commit(editor, :rename)
+  print_summary(:rename, count, total: none)
 }
 
-fn print_renamed(count: Size) {
-  io.write_stdout("renamed {in_words(count)}\n") catch e {
-    Log.line("reprise: the rename is safe, but the output was lost: {e}")
+// A change that writes any page converts an unversioned store. That would vouch for any out-of-date
+// page that's in it, so all of it is checked first.
+fn check_before_converting(edit grammar: Grammar) {
+  claim if succeeds { grammar.only_read_since(old grammar) }
+
+  if not grammar.tables.has_versions() { audit.verify(edit grammar) }
+}
+
+fn commit(take editor: Editor, change: Change) {
+  proved require editor.keeps_the_rules()
+
+  committed = editor.finish().commit() catch CommitError(reason) {
+    fail CommitFailed { change, reason }
+  }
+
+  if committed is :left_in_journal(why) {
+    change.warn("still in the journal: {system.unquoted_line(why)}")
   }
 }
+
+fn print_summary(change: Change, count: Size, total: Size?) {
+  events = if count == 1 { "1 event" } else { "{count} events" }
+  ending = if total is some(all) { ", for a total of {all}" } else { "" }
+  io.write_stdout("{change.done} {events}{ending}\n") catch e {
+    change.warn("the output was lost: {e}")
+  }
+}
+
+// Once a change is committed, whatever goes wrong is only a warning.
+fn Change.warn(self, problem: LogLine) { Log.line("reprise: {@reassurance}, but {problem}") }

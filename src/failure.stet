@@ -4,9 +4,12 @@ pub type StoreError =
   | no_store
   | already_exists
   | unknown_format
-  | replaced           // the pages were removed or replaced during a change
-  | full               // a table has run out of ids
-  | damaged(Text)      // holds what's wrong
+  | full           // a table has run out of ids
+  | damaged(Text)  // holds what's wrong
+
+// These can only happen as a change is committed.
+pub type CommitError =
+  | replaced           // the pages were removed or replaced during the change
   | unconfirmed(Text)  // the disk failed at the moment of the commit, and this is how
 
 // Returns the failure for a store whose files aren't as this program left them.

@@ -11,7 +11,7 @@
 // journal for its length, before it has written anything.
 import crc
 import io
-import ./failure { StoreError, damaged }
+import ./failure { CommitError, StoreError, damaged }
 import ./page
 
 const draft_name = "journal.draft"
@@ -202,7 +202,7 @@ pub fn Journal.commit(edit self, folder: io.Folder) {
     folder.sync()
     @file = folder.open(committed_name)  // Any damage from now on is reported under that name.
   } catch e {
-    fail StoreError.unconfirmed("{e}")
+    fail CommitError.unconfirmed("{e}")
   }
 }
 

@@ -3,7 +3,7 @@ import cli
 import io
 import system
 import ./cache { Cache, Capacity }
-import ./changes { NoRename, NotTheEnd }
+import ./changes { CommitFailed, NoRename, NotTheEnd }
 import ./failure { StoreError }
 import ./find { NoRun, Query }
 import ./grammar { Grammar }
@@ -168,21 +168,22 @@ table Exit    | code: u8 {
   unconfirmed | 4
 }
 
-fn explain(failure: StoreError, command: Command) -> (Exit, Text) {
-  (change, done) = if command is :rename(_, _, _) {
-    ("rename", "renamed")
-  } else {
-    ("events", "appended")
-  }
-
+fn explain(failure: StoreError) -> (Exit, Text) {
   match failure {
     :no_store => (:unchanged, "there's no store in that folder, but `reprise init` makes one")
     :already_exists => (:unchanged, "there's already a store in that folder")
     :unknown_format => (:damaged, "that isn't a store that this version can read")
-    :replaced => (:unchanged, "nothing was {done}, since the pages were replaced meanwhile")
     :full => (:unchanged, "the store can't hold any more symbols")
     :damaged(problem) => (:damaged, "the store is damaged: {problem}")
-    :unconfirmed(why) => (:unconfirmed, "the {change} may or may not have been committed: {why}")
+  }
+}
+
+fn explain_commit(failure: CommitFailed) -> (Exit, Text) {
+  change = failure.change
+  match failure.reason {
+    :replaced => (:unchanged, "nothing was {change.done}, since the pages were replaced meanwhile")
+    :unconfirmed(why) =>
+      (:unconfirmed, "{change.subject} may or may not have been committed: {why}")
   }
 }
 
@@ -190,7 +191,8 @@ fn main() -> u8 {
   options = cli.read<Options>("reprise") catch e { return cli.report(e) }
   run(options) catch e {
     (exit, message): (Exit, Text) = match e {
-      StoreError(failure) => explain(failure, options.command)
+      StoreError(failure) => explain(failure)
+      CommitFailed(failure) => explain_commit(failure)
       io.Error(failure) => (:unchanged, "{failure}")
       PastTheEnd(end) => (:unchanged, "that goes past the end, which is at {end.event_count}")
       NotTheEnd(end) => (:unchanged, "nothing was appended, since the end is at {end.event_count}")

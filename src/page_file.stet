@@ -11,7 +11,7 @@
 part version_list, older_files
 
 import io
-import ./failure { StoreError, damaged }
+import ./failure { CommitError, StoreError, damaged }
 import ./header { Header, Origin }
 import ./journal { Journal }
 import ./layout { Counter, Table }
@@ -274,7 +274,7 @@ pub fn PageFile.commit(take self) -> Committed {
   edit draft = @journal else panic("a change has a draft")
   if draft.is_empty() { return :applied }
 
-  if not turn.still_has(@file, pages_name) { fail StoreError.replaced }
+  if not turn.still_has(@file, pages_name) { fail CommitError.replaced }
 
   new_header = Header { page_count: @page_count, stamps: @stamps, list_version: @list_version }
   draft.write_page(0, page.unversioned, new_header.encode())

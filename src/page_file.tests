@@ -147,7 +147,7 @@ test "a commit whose rename can't be synced is unconfirmed" {
   create("store")
   change = start_filling('a')
   Disk.syncs_before_failure = 1
-  expect change.commit() fails StoreError.unconfirmed(_)
+  expect change.commit() fails CommitError.unconfirmed(_)
 }
 
 type Step =
@@ -248,7 +248,7 @@ test "a change is only committed to the pages that it began with" {
   change = start_filling('d')
   restore(pages, is_in_place: each(true, false))
 
-  expect change.commit() fails StoreError.replaced
+  expect change.commit() fails CommitError.replaced
   expect io.read("store/pages") == pages and fillers() == contents
 }
 

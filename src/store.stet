@@ -11,7 +11,7 @@ pub data Store { folder: Path, cache_pages: Capacity }
 
 pub fn Store.init(self) { page_file.create(@folder) }
 
-pub fn Store.load(self, take file: PageFile, found: ProofOnly<Contents>) -> Grammar {
+fn Store.load(self, take file: PageFile, found: ProofOnly<Contents>) -> Grammar {
   proved require file.unwritten.is_empty()
   claim if succeeds { identical(result.contents(), found) }
 
@@ -29,6 +29,13 @@ pub fn Store.open_to_read(self, found: ProofOnly<Contents> = empty_store()) -> G
   claim if succeeds { identical(result.contents(), found) }
 
   @load(page_file.open_to_read(@folder), found)
+}
+
+// Waits for any other change to end, and starts one.
+pub fn Store.open_to_change(self, found: ProofOnly<Contents>) -> Grammar {
+  claim if succeeds { identical(result.contents(), found) }
+
+  @load(page_file.open_to_change(@folder), found)
 }
 
 // The stretch that a command is asked about, which runs to the end if it has no count.

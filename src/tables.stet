@@ -33,6 +33,8 @@ pub fn Tables.commit(take self) -> Committed {
 
 pub fn Tables.bytes_on_disk(self) -> Int { Int(@cache.file_length()) * page.size }
 
+pub fn Tables.has_versions(self) -> Bool { @cache.has_versions() }
+
 // Reads every page, and so tests every checksum.
 pub fn Tables.verify_pages(edit self) {
   for number in 1..@cache.page_count() { _ = @cache.view(number, bytes => bytes.size) }
