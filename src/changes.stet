@@ -139,6 +139,9 @@ pub fn rename(store: Store, from: [u8], to: [u8], found: ProofOnly<Contents> = e
 
   var editor = Editor(grammar)
   editor.rename(event, to)
+
+  // This step spares the prover a long search for the claim of one commit.
+  prove Tables.commit.calls.size == 0
   commit(editor, :rename)
   print_summary(:rename, count, total: none)
 }
