@@ -17,7 +17,7 @@ fn node_at(edit grammar: Grammar, position: Size) -> Node {
   shortcuts.seek(edit grammar, top, position).node
 }
 
-test "a grammar passes after every event" (pieces: List<Piece>) {
+test "a grammar passes the audit after every event" (pieces: List<Piece>) {
   var grammar = grammar_of([])
   for event in stream_of(pieces).first_items(60) {
     grammar = appended(grammar, [event])
@@ -25,7 +25,7 @@ test "a grammar passes after every event" (pieces: List<Piece>) {
   }
 }
 
-test "a grammar with long rules passes" (seed: u64) {
+test "a grammar with long rules passes the audit" (seed: u64) {
   var grammar = grammar_of(long_stream(seed, 1000))
   expect finding(edit grammar) == "nothing"
 }

@@ -6,7 +6,12 @@ import server/scenarios {
   CommandResult, check_all_or_nothing, check_concurrent, read_file_bytes, run_command, main_host,
   remove_file, set_disk_fault, start_command, wait, write_file,
 }
+import ./golden {
+  SharingCommit, merged_trips, pages_before_sharing, pages_with_alias, unstamped_pages,
+  unversioned_events, unversioned_journal, unversioned_pages,
+}
 import ./grammar { Grammar }
+import ./header { Header }
 import ./page
 import ./plain { expect_grammar_of, parse_rules, positions_of }
 import ./samples {
@@ -23,6 +28,15 @@ fn with_store(scene: fn()) {
   })
 }
 
+// The same, with these lines already in the store.
+fn with_events(log: Str, scene: fn()) {
+  with_store(() => {
+    count = log.count("\n")
+    expect output("append s", log) == "appended {count} events, for a total of {count}\n"
+    scene()
+  })
+}
+
 // Runs a command that has to succeed, and returns what it prints.
 fn output(arguments: Str, input: [u8] = []) -> Text {
   result = run_command(arguments, input)
@@ -33,6 +47,8 @@ fn output(arguments: Str, input: [u8] = []) -> Text {
 fn failure(exit_code: Int, message: Str) -> CommandResult {
   CommandResult { exit_code, stderr: "reprise: {message}\n" }
 }
+
+fn saved_pages() -> List<u8> { read_file_bytes("s/pages") else panic("the store has pages") }
 
 fn as_lines(events: [Text]) -> Text { events.map(event => "{event}\n").join("") }
 
@@ -111,15 +127,8 @@ const three_days = """
 
   """
 
-fn with_three_days(scene: fn()) {
-  with_store(() => {
-    expect output("append s", three_days) == "appended 16 events, for a total of 16\n"
-    scene()
-  })
-}
-
 test "a run is found wherever it begins, even where two overlap" with scenarios {
-  with_three_days(() => {
+  with_events(three_days, () => {
     expect output("find s bell bell") == "2\n3\n8\n14\n"
     expect output("find s", "fault 7\nnew-day\n") == "11\n"
     expect output("find s", three_days) == "0\n"
@@ -133,7 +142,7 @@ test "a run is found wherever it begins, even where two overlap" with scenarios 
 }
 
 test "markers are counted from the start of the store up to each position" with scenarios {
-  with_three_days(() => {
+  with_events(three_days, () => {
     expect output("find s --backward --skip 1 --limit 1 --marker new-day", "new-day\ndoor\n")
       == "6\t2\n"
     expect output("find s go new-day --marker new-day") == "5\t1\n"
@@ -143,7 +152,7 @@ test "markers are counted from the start of the store up to each position" with 
 }
 
 test "the context is quoted, may be outside the stretch, and ends with the store" with scenarios {
-  with_three_days(() => {
+  with_events(three_days, () => {
     expect output("find s door bell bell --from 1 --marker new-day --context 2")
       == "1\t1\tnew-day\tbell go\n7\t2\tgo new-day\tgo \"fault 7\"\n13\t3\t\"fault 7\" new-day\t\n"
     expect output("find s go --context 0") == "5\t\t\n10\t\t\n"
@@ -152,7 +161,7 @@ test "the context is quoted, may be outside the stretch, and ends with the store
 }
 
 test "finding nothing is no failure, and changes nothing" with scenarios {
-  with_three_days(() => {
+  with_events(three_days, () => {
     before = saved_pages()
     for nowhere in ["go fault", "go go", "bell --from 16", "bell bell --from 2 --count 1"] {
       expect output("find s {nowhere}") == "" and output("find s {nowhere} --total") == "0\n"
@@ -170,7 +179,7 @@ test "finding nothing is no failure, and changes nothing" with scenarios {
 
 test "find refuses half a line, no run, a stretch past the end and a total in order"
     with scenarios {
-  with_three_days(() => {
+  with_events(three_days, () => {
     expect run_command("find s", "door\nbell")
       == failure(1, "nothing was looked for, since the last line has no line feed")
     expect run_command("find s --total", "")
@@ -193,17 +202,10 @@ test "find refuses half a line, no run, a stretch past the end and a total in or
 
 const two_days = "new-day\nr3\nbell\nr3\nbell\nfault-5\nnew-day\nr3\nbell\ngo\n"
 
-fn with_two_days(scene: fn()) {
-  with_store(() => {
-    expect output("append s", two_days) == "appended 10 events, for a total of 10\n"
-    scene()
-  })
-}
-
 const unknown_name = "nothing was renamed, since no event has that name"
 
 test "renamed events keep their places, and their old name is forgotten" with scenarios {
-  with_two_days(() => {
+  with_events(two_days, () => {
     expect output("rename s r3 'door open'") == "renamed 3 events\n"
     expect output("rename s fault-5 hot") == "renamed 1 event\n"
     expect run_command("rename s r3 door") == failure(1, unknown_name)
@@ -217,7 +219,7 @@ test "renamed events keep their places, and their old name is forgotten" with sc
 }
 
 test "a rename to a name that's in use merges the two kinds" with scenarios {
-  with_two_days(() => {
+  with_events(two_days, () => {
     _ = output("append s", "new-day\ndoor\nbell\ngo\n")
     expect output("rename s r3 door") == "renamed 3 events\n"
     expect output("count s") == "4\tbell\n4\tdoor\n3\tnew-day\n2\tgo\n1\tfault-5\n"
@@ -232,8 +234,6 @@ test "a rename to a name that's in use merges the two kinds" with scenarios {
   })
 }
 
-const merged_trips = "door\nbell\nbell\ndoor\nbell\nbell\ndoor\nbell\nbell\ndoor\nbell\n"
-
 test "an append after a merge leaves no alias" with scenarios {
   with_store(() => {
     expect output("append s", "door\nr3\nbell\ndoor\nr3\nr3\ndoor\nbell\nr3\ndoor\n")
@@ -245,14 +245,10 @@ test "an append after a merge leaves no alias" with scenarios {
     rows = output("routines s --min-length 3").lines().map(row => "{row}")
     expect rows.size == 2 and rows[1].ends_with("\t3\t3\t2\tbell door bell")
     expect output("find s bell door bell") == "2\n5\n8\n" and output("read s") == merged_trips
-
-    write_file("s/journal", "not a journal\n")
-    expect run_command("append s", "go\n")
-      == failure(3, "the store is damaged: s/journal has a broken list of pages")
   })
 }
 
-test "nor does it in a run of one kind" with scenarios {
+test "an append after a merge leaves no alias in a run of one kind" with scenarios {
   with_store(() => {
     _ = output("append s", "{"a\n".repeat(7)}b\n{"a\n".repeat(3)}")
     _ = output("rename s b a")
@@ -261,9 +257,6 @@ test "nor does it in a run of one kind" with scenarios {
     expect output("read s") == "a\n".repeat(12) and output("check s") == "ok\n"
   })
 }
-
-// This has the events of `merged_trips`.
-const pages_with_alias: [u8] = embed "../test/golden/alias.pages"
 
 test "a store that already has an alias is read and changed" with scenarios {
   more = each("", "go\n", "bell\ndoor\nbell\n", merged_trips)
@@ -283,7 +276,7 @@ test "a store that already has an alias is read and changed" with scenarios {
 
 test "a new name may be anything that a line may, even the name that it replaces" with scenarios {
   name = each("", " ", "r3", "r", "-x", "#1", "\"a\"\r", "é".repeat(5000))
-  with_two_days(() => {
+  with_events(two_days, () => {
     expect output("rename s -- r3 '{name}'") == "renamed 3 events\n"
     expect output("read s") == two_days.replace("r3", name) and output("check s") == "ok\n"
     expect output("rename s -- '{name}' r3") == "renamed 3 events\n"
@@ -292,7 +285,7 @@ test "a new name may be anything that a line may, even the name that it replaces
 }
 
 test "a rename that's refused says why, and leaves the store as it was" with scenarios {
-  with_two_days(() => {
+  with_events(two_days, () => {
     before = saved_pages()
     for names in ["r door", "'' door", "R3 bell", "door door", "'r3\nbell' door"] {
       expect run_command("rename s {names}") == failure(1, unknown_name)
@@ -318,7 +311,7 @@ test "stats gives the sizes" with scenarios {
   with_store(() => {
     expect output("stats s") == "events\t0\nkinds\t0\nrules\t0\nsymbols\t0\nbytes\t4096\n"
     _ = output("append s", trip + trip)
-    bytes = read_file_bytes("s/pages")?.size else 0
+    bytes = saved_pages().size
     expect output("stats s") == "events\t10\nkinds\t5\nrules\t1\nsymbols\t7\nbytes\t{bytes}\n"
   })
 }
@@ -326,7 +319,7 @@ test "stats gives the sizes" with scenarios {
 test "a damaged page is reported, and never read as events" with scenarios {
   with_store(() => {
     _ = output("append s", trip + trip)
-    whole = read_file_bytes("s/pages") else panic("the store has pages")
+    whole = saved_pages()
     for number in 0..whole.size / page.size {
       var bytes = copy whole
       bytes[number * page.size + 20] ^= 1
@@ -346,8 +339,6 @@ test "a damaged page is reported, and never read as events" with scenarios {
     }
   })
 }
-
-fn saved_pages() -> List<u8> { read_file_bytes("s/pages") else panic("the store has pages") }
 
 fn page_of(pages: [u8], number: Int) -> [u8]? {
   pages.slice(number * page.size, (number + 1) * page.size)
@@ -521,7 +512,7 @@ test "wherever a log is cut, an append adds exactly its bytes or changes nothing
   append = if is_cramped { "--cache-pages 1 append s" } else { "append s" }
   with_store(() => {
     _ = output("append s trip")
-    before = read_file_bytes("s/pages")
+    before = saved_pages()
     write_file("log", log)
     result = if is_file { run_command("{append} log") } else { run_command(append, log) }
 
@@ -529,7 +520,7 @@ test "wherever a log is cut, an append adds exactly its bytes or changes nothing
       expect result.exit_code == 0 and output("read s") == trip + log
     } else {
       expect result.exit_code == 1 and result.stdout == ""
-      expect read_file_bytes("s/pages") == before
+      expect saved_pages() == before
     }
 
     expect read_file_bytes("s/journal") is none and read_file_bytes("s/journal.draft") is none
@@ -923,6 +914,14 @@ test "an append that finds a journal can run beside any other command" with scen
   })
 }
 
+test "an append beside a journal that can't be read reports it" with scenarios {
+  with_events(trip, () => {
+    write_file("s/journal", "not a journal\n")
+    expect run_command("append s", "go\n")
+      == failure(3, "the store is damaged: s/journal has a broken list of pages")
+  })
+}
+
 fn expect_journal_to_be_refused() {
   (pages, journal) = (saved_pages(), read_file_bytes("s/journal"))
   refusal = failure(
@@ -938,7 +937,7 @@ fn expect_journal_to_be_refused() {
 test "a journal is refused beside pages that were restored from a backup" with scenarios {
   with_store(() => {
     _ = output("append s", "door\nbell\n")
-    backup = read_file_bytes("s/pages") else panic("the store has pages")
+    backup = saved_pages()
     _ = output("append s", "stop\nalarm\n")
     append_to_journal(List.filled_by(400, i => "{i}\n").join(""))
     write_file("s/pages", backup)
@@ -952,7 +951,7 @@ test "a journal is refused beside pages that were restored from a backup" with s
 test "an append is refused if a backup is restored while it runs" with scenarios {
   with_store(() => {
     _ = output("append s", "door\nbell\n")
-    backup = read_file_bytes("s/pages") else panic("the store has pages")
+    backup = saved_pages()
     _ = output("append s", "stop\nalarm\n")
 
     process = start_command("append s")
@@ -968,8 +967,6 @@ test "an append is refused if a backup is restored while it runs" with scenarios
 }
 
 // The layout and the hashes are written by hand, so only this notices a change to them.
-const unstamped_pages: [u8] = embed "../test/golden/unstamped.pages"
-
 test "an unstamped store can be read and added to" with scenarios {
   numbers = List.filled_by(200, i => "{i}\n").join("")
   with_store(() => {
@@ -980,11 +977,6 @@ test "an unstamped store can be read and added to" with scenarios {
     expect output("check s") == "ok\n"
   })
 }
-
-// These are from two appends, the second beside a reader.
-const unversioned_pages: [u8] = embed "../test/golden/unversioned/pages"
-const unversioned_journal: [u8] = embed "../test/golden/unversioned/journal"
-const unversioned_events = "door\nbell\nbrake\ngo\nbell\nbrake\nstop\n"
 
 fn with_unversioned_store(scene: fn()) {
   with_store(() => {
@@ -1043,18 +1035,19 @@ test "whatever fails, a rename in an unversioned store happens whole or not at a
   with_unversioned_store(() => check_all_or_nothing("rename s stop go", reads: state))
 }
 
+fn header_of(pages: [u8]) -> Header { header.decode(pages[..page.size], "pages") }
+
 // Returns the pages as an unversioned store would have had them.
 fn without_versions(pages: [u8]) -> List<u8> {
-  page_count = pages.load_le32(16)
-  var old_pages = copy pages[..Int(page_count) * page.size]
-  old_pages[..16].copy_from("reprise store 1\n")
-  old_pages.store_le32(36, 0)
-  for number in 0..page_count {
-    start = Int(number) * page.size
-    page.seal(number, page.unversioned, edit old_pages[start..start + page.size])
+  found = header_of(pages)
+  var unversioned = Header { ..found, list_version: page.unversioned }.encode()
+  for number in 1..found.page_count {
+    var bytes = copy (page_of(pages, Int(number)) else panic("the header counts this page"))
+    page.seal(number, page.unversioned, edit bytes)
+    unversioned.append(bytes)
   }
 
-  old_pages
+  unversioned
 }
 
 test "once a store is converted, no page from before that is read" (
@@ -1100,22 +1093,9 @@ test "an unversioned store that's already a mixture isn't converted, or added to
   })
 }
 
-// These commits were made beside one reader, so their journals have shared stamps.
-const pages_before_them: [u8] = embed "../test/golden/shared-stamps/pages"
-const journal_of_go: [u8] = embed "../test/golden/shared-stamps/journal-1"
-const journal_of_stop: [u8] = embed "../test/golden/shared-stamps/journal-2"
-const journal_of_merge: [u8] = embed "../test/golden/shared-stamps/journal-3"
-const journal_of_rename: [u8] = embed "../test/golden/shared-stamps/journal-4"
-
-table SharingCommit | journal: [u8]     | events: Str {
-  go                | journal_of_go     | "door\nbell\ndoor\nbell\ngo\n"
-  stop              | journal_of_stop   | "door\nbell\ndoor\nbell\ngo\nstop\n"
-  merge             | journal_of_merge  | "door\nbell\ndoor\nbell\ngo\ngo\n"
-  rename            | journal_of_rename | "door\nding\ndoor\nding\ngo\ngo\n"
-}
-
 // Returns the pages once those of the journal's that `is_copied` picks by number are in place.
 fn with_pages_of(take pages: List<u8>, journal: [u8], is_copied: fn(Int) -> Bool) -> List<u8> {
+  // A journal's pages are followed by their numbers, and at last by their count and a checksum.
   count = Int(journal.load_le32(journal.size - 8))
   for place in 0..count {
     number = Int(journal.load_le32(count * page.size + place * 4))
@@ -1139,7 +1119,7 @@ fn expect_journal_to_be_finished(events: Str) {
 test "a journal with shared stamps is refused beside the pages of a later commit" with scenarios {
   (left, copied) = (each(SharingCommit.all), each(SharingCommit.all))
   with_store(() => {
-    write_file("s/pages", with_pages_of(pages_before_them, copied.journal, _ => true))
+    write_file("s/pages", with_pages_of(pages_before_sharing, copied.journal, _ => true))
     write_file("s/journal", left.journal)
 
     // Nothing tells which way round a plain rename went, so it's the pages that are kept.
@@ -1158,10 +1138,10 @@ test "a journal with shared stamps is finished wherever a copying was cut short"
   if Int(left) < Int(copied) { return }
 
   with_store(() => {
-    for cut in 1..pages_before_them.size / page.size {
+    for cut in 1..pages_before_sharing.size / page.size {
       // A kill leaves the first pages copied, but a power cut may leave just the last.
       for is_first in [true, false] {
-        pages = with_pages_of(pages_before_them, copied.journal, at => (at < cut) == is_first)
+        pages = with_pages_of(pages_before_sharing, copied.journal, at => (at < cut) == is_first)
         write_file("s/pages", pages)
         write_file("s/journal", left.journal)
         expect_journal_to_be_finished(left.events)
@@ -1173,12 +1153,12 @@ test "a journal with shared stamps is finished wherever a copying was cut short"
 test "an unversioned journal is refused beside later unversioned pages" with scenarios {
   with_unversioned_store(() => {
     _ = output("append s", "")
-    stamps = copy saved_pages()[20..36]
+    stamps = header_of(saved_pages()).stamps
     _ = output("append s", "go\n")
 
     // The later commit would have shared the journal's stamps, had it carried that over.
     var later = saved_pages()
-    later[20..36].copy_from(stamps)
+    later[..page.size].copy_from(Header { ..header_of(later), stamps }.encode())
     write_file("s/pages", without_versions(later))
     write_file("s/journal", unversioned_journal)
     expect_journal_to_be_refused()

@@ -55,7 +55,7 @@ test "the positions are what reading and comparing gives" (
 }
 
 // The run may begin before a long rule, or go over several of its checkpoints.
-test "the same goes for long rules" {
+test "the positions in long rules are what reading and comparing gives" {
   events = long_stream(u64(each(0..4)), 6000)
   var grammar = appended(Grammar { tables: new_tables() }, events)
   for from in 0..5000 by 499 {
@@ -70,7 +70,7 @@ test "the same goes for long rules" {
   }
 }
 
-test "several batches come in order, after a skip of billions" {
+test "several batches of positions come in order, after a skip of billions" {
   var grammar = appended(Grammar { tables: new_tables() }, letters("abab"))
   for _ in 0..38 { double(edit grammar) }
 

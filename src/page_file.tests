@@ -1,6 +1,7 @@
 import sim
 import system { FakeDisk }
 import tasks
+import ./golden { unversioned_journal, unversioned_pages }
 
 with Fs, Disk, FileInfo, FileControl = FakeDisk.new()
 
@@ -478,9 +479,6 @@ test "an unstamped journal is still applied, even after it's carried over" {
   expect start_filling('b').commit() == :applied and fillers() == "bb"
 }
 
-const unversioned_pages: [u8] = embed "../test/golden/unversioned/pages"
-const unversioned_journal: [u8] = embed "../test/golden/unversioned/journal"
-
 test "an unversioned journal that's carried over stays unversioned until a page is written" {
   Fs.write_file("store/pages", unversioned_pages)
   Fs.write_file("store/journal", unversioned_journal)
@@ -573,7 +571,7 @@ test "a journal that's damaged anywhere is left alone, and so are the pages" {
   expect fillers() == "cb"
 }
 
-test "nor is a journal applied if it's damaged while its commit waits for a reader" {
+test "a journal isn't applied if it's damaged while its commit waits for a reader" {
   (earlier, change) = start_carrying()
   (pages, harm) = (io.read("store/pages"), each_harm())
   problem = {

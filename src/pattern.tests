@@ -5,7 +5,11 @@ fn as_events(bits: [Bool]) -> List<Event> {
 fn ends_with(events: [Event], ending: [Event]) -> Bool { events.last_items(ending.size) == ending }
 
 // The stream is made of beginnings of the run, so it's full of near misses.
-test "each step agrees with comparing" (first: Bool, rest: List<Bool>, cuts: List<u8>) {
+test "each step of a pattern agrees with comparing" (
+  first: Bool,
+  rest: List<Bool>,
+  cuts: List<u8>,
+) {
   run = as_events([first] + rest)
   pattern = Pattern(run)
   var seen = List<Event>(), matched: Size = 0
