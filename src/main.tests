@@ -1,10 +1,15 @@
-// These tests run the real main on a simulated machine.
+// These tests run the real main on a simulated machine. Those here are about all of the commands,
+// and those in end_to_end/ have a file for each subject.
 import io
 import system { FakeDisk }
 import tasks
 import server/scenarios {
-  CommandResult, check_all_or_nothing, check_concurrent, read_file_bytes, run_command, main_host,
-  remove_file, set_disk_fault, start_command, wait, write_file,
+  CommandResult, check_all_or_nothing, check_concurrent, main_host, read_file_bytes, remove_file,
+  run_command, set_disk_fault, start_command, wait, write_file,
+}
+import ./end_to_end/helpers {
+  append_to_journal, as_lines, expect_journal_to_be_refused, failure, is_true_to, output,
+  reports_damage, saved_pages, state, trip, unknown_name,
 }
 import ./golden {
   SharingCommit, merged_trips, pages_before_sharing, pages_with_alias, unstamped_pages,
@@ -13,15 +18,11 @@ import ./golden {
 import ./grammar { Grammar }
 import ./header { Header }
 import ./page
-import ./plain { expect_grammar_of, parse_rules, positions_of }
-import ./samples {
-  Letter, Piece, RunChoice, appended, double, new_tables, pick_run, pick_stretch, stream_of,
-}
-
-const trip = "door-close\nbell\nbrake-off\nbrake-on\ndoor-open\n"
+import ./plain { expect_grammar_of, parse_rules }
+import ./samples { Piece, appended, double, new_tables, pick_stretch, stream_of }
 
 // Runs a test's commands on a machine that has an empty store named s.
-fn with_store(scene: fn()) {
+pub fn with_store(scene: fn()) {
   scenarios.run(main, autostart: false, files: [("trip", trip)], () => {
     expect run_command("init s") == CommandResult {}
     scene()
@@ -29,28 +30,13 @@ fn with_store(scene: fn()) {
 }
 
 // The same, with these lines already in the store.
-fn with_events(log: Str, scene: fn()) {
+pub fn with_events(log: Str, scene: fn()) {
   with_store(() => {
     count = log.count("\n")
     expect output("append s", log) == "appended {count} events, for a total of {count}\n"
     scene()
   })
 }
-
-// Runs a command that has to succeed, and returns what it prints.
-fn output(arguments: Str, input: [u8] = []) -> Text {
-  result = run_command(arguments, input)
-  expect result.exit_code == 0 and result.stderr == ""
-  result.stdout
-}
-
-fn failure(exit_code: Int, message: Str) -> CommandResult {
-  CommandResult { exit_code, stderr: "reprise: {message}\n" }
-}
-
-fn saved_pages() -> List<u8> { read_file_bytes("s/pages") else panic("the store has pages") }
-
-fn as_lines(events: [Text]) -> Text { events.map(event => "{event}\n").join("") }
 
 test "events are appended from a file or from standard input, and read back" with scenarios {
   with_store(() => {
@@ -120,144 +106,6 @@ test "a name with a space and a name like a rule's go through every command" wit
   })
 }
 
-const three_days = """
-  new-day\ndoor\nbell\nbell\nbell\ngo
-  new-day\ndoor\nbell\nbell\ngo\nfault 7
-  new-day\ndoor\nbell\nbell
-
-  """
-
-test "a run is found wherever it begins, even where two overlap" with scenarios {
-  with_events(three_days, () => {
-    expect output("find s bell bell") == "2\n3\n8\n14\n"
-    expect output("find s", "fault 7\nnew-day\n") == "11\n"
-    expect output("find s", three_days) == "0\n"
-    expect output("find s go", "half a li") == "5\n10\n"
-
-    expect output("find s bell bell --from 3 --count 12") == "3\n8\n"
-    expect output("find s bell bell --from 3 --count 12 --total") == "2\n"
-    expect output("find s bell bell --backward --skip 1 --limit 2") == "8\n3\n"
-    expect output("find s bell bell --skip 3 --limit {Int.max_value()}") == "14\n"
-  })
-}
-
-test "markers are counted from the start of the store up to each position" with scenarios {
-  with_events(three_days, () => {
-    expect output("find s --backward --skip 1 --limit 1 --marker new-day", "new-day\ndoor\n")
-      == "6\t2\n"
-    expect output("find s go new-day --marker new-day") == "5\t1\n"
-    expect output("find s bell bell --from 3 --marker bell") == "3\t2\n8\t4\n14\t6\n"
-    expect output("find s go --marker whistle") == "5\t0\n10\t0\n"
-  })
-}
-
-test "the context is quoted, may be outside the stretch, and ends with the store" with scenarios {
-  with_events(three_days, () => {
-    expect output("find s door bell bell --from 1 --marker new-day --context 2")
-      == "1\t1\tnew-day\tbell go\n7\t2\tgo new-day\tgo \"fault 7\"\n13\t3\t\"fault 7\" new-day\t\n"
-    expect output("find s go --context 0") == "5\t\t\n10\t\t\n"
-    expect output("find s --context {Int.max_value()}", three_days) == "0\t\t\n"
-  })
-}
-
-test "finding nothing is no failure, and changes nothing" with scenarios {
-  with_events(three_days, () => {
-    before = saved_pages()
-    for nowhere in ["go fault", "go go", "bell --from 16", "bell bell --from 2 --count 1"] {
-      expect output("find s {nowhere}") == "" and output("find s {nowhere} --total") == "0\n"
-    }
-
-    expect output("find s", three_days + "bell\n") == ""
-    expect output("find s bell --limit 0") == ""
-    expect output("find s bell --backward --skip {Int.max_value()}") == ""
-    expect saved_pages() == before and read_file_bytes("s/journal") is none
-
-    expect run_command("init t") == CommandResult {}
-    expect output("find t bell") == "" and output("find t bell --total") == "0\n"
-  })
-}
-
-test "find refuses half a line, no run, a stretch past the end and a total in order"
-    with scenarios {
-  with_events(three_days, () => {
-    expect run_command("find s", "door\nbell")
-      == failure(1, "nothing was looked for, since the last line has no line feed")
-    expect run_command("find s --total", "")
-      == failure(1, "nothing was looked for, since the input is empty")
-
-    for past in ["bell --from 17", "whistle --count 17 --total", "bell --count 17 --limit 0"] {
-      expect run_command("find s {past}") == failure(1, "that goes past the end, which is at 16")
-    }
-
-    for option in ["--backward", "--skip 0", "--limit 9", "--marker go", "--context 0"] {
-      refused = run_command("find s bell --total {option}")
-      expect refused.exit_code == 2 and refused.stdout == ""
-    }
-
-    for option in ["--from", "--count", "--skip", "--limit", "--context"] {
-      expect run_command("find s bell {option} -1").exit_code == 2
-    }
-  })
-}
-
-const two_days = "new-day\nr3\nbell\nr3\nbell\nfault-5\nnew-day\nr3\nbell\ngo\n"
-
-const unknown_name = "nothing was renamed, since no event has that name"
-
-test "renamed events keep their places, and their old name is forgotten" with scenarios {
-  with_events(two_days, () => {
-    expect output("rename s r3 'door open'") == "renamed 3 events\n"
-    expect output("rename s fault-5 hot") == "renamed 1 event\n"
-    expect run_command("rename s r3 door") == failure(1, unknown_name)
-    expect output("append s", "door open\nr3\n") == "appended 2 events, for a total of 12\n"
-    expect output("count s") == "4\tdoor open\n3\tbell\n2\tnew-day\n1\tgo\n1\thot\n1\tr3\n"
-    expect output("read s")
-      == "new-day\ndoor open\nbell\ndoor open\nbell\nhot\nnew-day\ndoor open\nbell\ngo\ndoor open\nr3\n"
-    expect output("find s 'door open' bell") == "1\n3\n7\n" and output("find s r3") == "11\n"
-    expect output("rules s").contains(`"door open" bell`) and output("check s") == "ok\n"
-  })
-}
-
-test "a rename to a name that's in use merges the two kinds" with scenarios {
-  with_events(two_days, () => {
-    _ = output("append s", "new-day\ndoor\nbell\ngo\n")
-    expect output("rename s r3 door") == "renamed 3 events\n"
-    expect output("count s") == "4\tbell\n4\tdoor\n3\tnew-day\n2\tgo\n1\tfault-5\n"
-    expect output("find s new-day door bell") == "0\n6\n10\n"
-    expect output("stats s").contains("kinds\t5\n") and output("check s") == "ok\n"
-    expect run_command("rename s r3 door") == failure(1, unknown_name)
-
-    _ = output("append s", "r3\ndoor\n")
-    events = two_days.replace("r3", "door") + "new-day\ndoor\nbell\ngo\nr3\ndoor\n"
-    expect output("read s") == events
-    expect_grammar_of(parse_rules(output("rules s")), events.lines().map(name => "{name}"))
-  })
-}
-
-test "an append after a merge leaves no alias" with scenarios {
-  with_store(() => {
-    expect output("append s", "door\nr3\nbell\ndoor\nr3\nr3\ndoor\nbell\nr3\ndoor\n")
-      == "appended 10 events, for a total of 10\n"
-    expect output("rename s r3 bell") == "renamed 4 events\n"
-    expect output("append s", "bell\n") == "appended 1 event, for a total of 11\n"
-
-    expect output("stats s") == "events\t11\nkinds\t2\nrules\t2\nsymbols\t8\nbytes\t40960\n"
-    rows = output("routines s --min-length 3").lines().map(row => "{row}")
-    expect rows.size == 2 and rows[1].ends_with("\t3\t3\t2\tbell door bell")
-    expect output("find s bell door bell") == "2\n5\n8\n" and output("read s") == merged_trips
-  })
-}
-
-test "an append after a merge leaves no alias in a run of one kind" with scenarios {
-  with_store(() => {
-    _ = output("append s", "{"a\n".repeat(7)}b\n{"a\n".repeat(3)}")
-    _ = output("rename s b a")
-    _ = output("append s", "a\n")
-    expect parse_rules(output("rules s")).all((_, body) => body.size >= 2)
-    expect output("read s") == "a\n".repeat(12) and output("check s") == "ok\n"
-  })
-}
-
 test "a store that already has an alias is read and changed" with scenarios {
   more = each("", "go\n", "bell\ndoor\nbell\n", merged_trips)
   name = each("ding", "door")
@@ -271,39 +119,6 @@ test "a store that already has an alias is read and changed" with scenarios {
     _ = output("rename s bell {name}")
     expect output("read s") == (merged_trips + more).replace("bell", name)
     expect output("check s") == "ok\n"
-  })
-}
-
-test "a new name may be anything that a line may, even the name that it replaces" with scenarios {
-  name = each("", " ", "r3", "r", "-x", "#1", "\"a\"\r", "é".repeat(5000))
-  with_events(two_days, () => {
-    expect output("rename s -- r3 '{name}'") == "renamed 3 events\n"
-    expect output("read s") == two_days.replace("r3", name) and output("check s") == "ok\n"
-    expect output("rename s -- '{name}' r3") == "renamed 3 events\n"
-    expect output("read s") == two_days and output("check s") == "ok\n"
-  })
-}
-
-test "a rename that's refused says why, and leaves the store as it was" with scenarios {
-  with_events(two_days, () => {
-    before = saved_pages()
-    for names in ["r door", "'' door", "R3 bell", "door door", "'r3\nbell' door"] {
-      expect run_command("rename s {names}") == failure(1, unknown_name)
-    }
-
-    for name in ["door\nopen", "door\n", "\n"] {
-      expect run_command("rename s r3 '{name}'")
-        == failure(1, "nothing was renamed, since a name can't have a line feed")
-    }
-
-    expect run_command("rename t r3 door")
-      == failure(1, "there's no store in that folder, but `reprise init` makes one")
-    for names in ["", "r3", "r3 door open"] {
-      expect run_command("rename s {names}").exit_code == 2
-    }
-
-    expect saved_pages() == before
-    expect read_file_bytes("s/journal") is none and read_file_bytes("s/journal.draft") is none
   })
 }
 
@@ -351,16 +166,6 @@ fn with_page_from(take pages: List<u8>, other: [u8], number: Int) -> List<u8> {
   }
 
   pages
-}
-
-fn reports_damage(result: CommandResult) -> Bool {
-  result.exit_code == 3 and result.stderr.starts_with("reprise: the store is damaged: ")
-}
-
-// Whether a command gave this answer, or a beginning of it and then a report of damage.
-fn is_true_to(result: CommandResult, answer: Str) -> Bool {
-  result == CommandResult { stdout: answer }
-    or (reports_damage(result) and answer.starts_with(result.stdout))
 }
 
 test "a page that an append failed to write is reported, and never read as events" with scenarios {
@@ -549,69 +354,6 @@ test "the commands agree with a plain list" (
   })
 }
 
-// Options for `find`, with numbers that are small enough to matter.
-type Few = Int where 0 <= it <= 6
-type FindOptions { is_backward: Bool, skip: Few?, limit: Few?, marker: Letter?, context: Few? }
-
-fn FindOptions.text(self) -> Text {
-  var text = if @is_backward { "--backward" } else { "" }
-  if @skip is some(skip) { text.add(" --skip {skip}") }
-  if @limit is some(limit) { text.add(" --limit {limit}") }
-  if @marker is some(marker) { text.add(" --marker {marker.name}") }
-  if @context is some(context) { text.add(" --context {context}") }
-  text
-}
-
-fn FindOptions.plain_answer(self, events: [Text], run: [Text], positions: [Int]) -> Text {
-  var answer = ""
-  for index, at in if @is_backward { positions.reversed() } else { copy positions } {
-    rank = index - (@skip else 0)
-    if rank < 0 or rank >= (@limit else positions.size) { continue }
-
-    answer.add("{at}")
-    if @marker is some(marker) {
-      answer.add("\t{events[..at + 1].count(event => event == marker.name)}")
-    }
-
-    if @context is some(context) {
-      answer.add("\t{events[..at].last_items(context).join(" ")}")
-      answer.add("\t{events[at + run.size..].first_items(context).join(" ")}")
-    }
-
-    answer.add("\n")
-  }
-
-  answer
-}
-
-test "find agrees with a plain list, whatever its options" (
-  first: List<Piece>,
-  rest: List<Piece>,
-  choice: RunChoice,
-  from: u16,
-  count: u16,
-  options: FindOptions,
-) with scenarios {
-  events = stream_of(first + rest)
-  cut = stream_of(first).size
-  run = pick_run(events, choice)
-  with_store(() => {
-    _ = output("append s", as_lines(events[..cut]))
-    _ = output("append s", as_lines(events[cut..]))
-    for picked in [
-      pick_stretch(events.size, from, count),
-      pick_stretch(events.size, 0, u16(events.size)),
-    ] {
-      find = "find s --from {picked.from} --count {picked.count}"
-      inside = events[picked.from..picked.from + picked.count]
-      positions = positions_of(run, inside).map(at => picked.from + at)
-      expect output("{find} --total {run.join(" ")}") == "{positions.size}\n"
-      expect output("{find} {options.text()}", as_lines(run))
-        == options.plain_answer(events, run, positions)
-    }
-  })
-}
-
 // Returns the pages of a store with 2^38 trips, which no test could append or expand.
 fn pages_of_endless_trips() -> List<u8> {
   with Fs, Disk, FileInfo, FileControl = FakeDisk.new() {
@@ -690,19 +432,6 @@ test "each refusal has its message and exit code" with scenarios {
   })
 }
 
-test "a find that's waiting for its run holds up no append" with scenarios {
-  with_store(() => {
-    process = start_command("find s")
-    process.type_text("bell\n")
-    wait(1s)
-    _ = output("append s trip")
-    expect read_file_bytes("s/journal") is none
-
-    process.close_input()
-    expect process.wait_for_exit(1m) == 0 and process.stdout() == "1\n"
-  })
-}
-
 test "a reader that goes away ends the tool with 141" with scenarios {
   with_store(() => {
     _ = output("append s trip")
@@ -711,8 +440,6 @@ test "a reader that goes away ends the tool with 141" with scenarios {
     expect process.wait_for_exit(1m) == 141
   })
 }
-
-const state: List<Text> = ["read s", "rules s", "check s"]
 
 test "whatever fails, a store is made whole or not at all" with scenarios {
   scenarios.run(main, autostart: false, () => check_all_or_nothing("init s", reads: state))
@@ -768,34 +495,6 @@ test "a kill during a cascade leaves no dangling rule" with scenarios {
   })
 }
 
-// Merging x with a makes two rules the same, and gives the last name another number.
-const twin_routines = "x\nb\nc\nx\nb\na\nb\nd\na\nb\n"
-
-test "whatever fails, a rename happens whole or not at all" with scenarios {
-  set_time_limit(120s)
-  rename = each("rename s x longer", "rename s x a", "--cache-pages 4 rename s x a")
-  with_store(() => {
-    _ = output("append s", twin_routines)
-    check_all_or_nothing(rename, reads: state)
-  })
-}
-
-test "a rename's exit code says what became of it" with scenarios {
-  with_store(() => {
-    _ = output("append s", twin_routines)
-    var result = CommandResult {}
-    simulate(() => result = run_command("rename s x a"))
-    if result.exit_code == 0 { expect output("read s") == twin_routines.replace("x", "a") }
-    if result.exit_code == 1 {
-      expect output("read s") == twin_routines and result.stdout == ""
-    }
-
-    if result.exit_code == 4 {
-      expect result.stderr.starts_with("reprise: the rename may or may not have been committed: ")
-    }
-  })
-}
-
 table Concurrent | arguments: Str {
   append         | "append s trip"
   append_once    | "append s --at 5 trip"
@@ -823,23 +522,6 @@ test "appends at the same time each go in whole" with scenarios {
     batches = output("read s").split_text(trip).list().sorted()
     expect batches == ["", "0\n", "1\n", "2\n"]
     expect output("check s") == "ok\n"
-  })
-}
-
-test "a rename waits for an append, and renames its events too" with scenarios {
-  with_store(() => {
-    _ = output("append s trip")
-    append = start_command("append s")
-    append.type_text("bell\n")
-    wait(1s)
-    rename = start_command("rename s bell ding")
-    wait(1s)
-    expect output("read s") == trip
-
-    append.close_input()
-    expect append.wait_for_exit(1m) == 0 and rename.wait_for_exit(1m) == 0
-    expect rename.stdout() == "renamed 2 events\n"
-    expect output("read s") == "{trip}bell\n".replace("bell", "ding")
   })
 }
 
@@ -871,37 +553,10 @@ test "an append whose events stay in the journal warns, and succeeds" with scena
   })
 }
 
-// Gives an append that adds pages just enough room to commit, so its events stay in the journal.
-fn append_to_journal(input: Str) {
-  for pages in 1..20 {
-    main_host().edit_disk(disk => disk.free_bytes = pages * page.size + 100)
-    if run_command("append s", input).exit_code == 0 { break }
-  }
-
-  expect read_file_bytes("s/journal") is not none
-  main_host().edit_disk(disk => disk.free_bytes = 1_000_000)
-}
-
 test "whatever fails, an append that finds a journal happens whole or not at all" with scenarios {
   with_store(() => {
     append_to_journal(trip)
     check_all_or_nothing("append s trip", reads: state)
-  })
-}
-
-test "a rename that stays in the journal warns, and succeeds" with scenarios {
-  with_store(() => {
-    _ = output("append s trip")
-    name = "x".repeat(10 * page.size)
-    main_host().edit_disk(disk => disk.free_bytes = 20 * page.size)
-    result = run_command("rename s bell {name}")
-    expect result.exit_code == 0 and result.stdout == "renamed 1 event\n"
-    expect result.stderr.starts_with("reprise: the rename is safe, but still in the journal: ")
-    expect output("read s") == trip.replace("bell", name) and output("check s") == "ok\n"
-
-    main_host().edit_disk(disk => disk.free_bytes = 100 * page.size)
-    expect output("rename s {name} bell") == "renamed 1 event\n"
-    expect read_file_bytes("s/journal") is none and output("read s") == trip
   })
 }
 
@@ -920,18 +575,6 @@ test "an append beside a journal that can't be read reports it" with scenarios {
     expect run_command("append s", "go\n")
       == failure(3, "the store is damaged: s/journal has a broken list of pages")
   })
-}
-
-fn expect_journal_to_be_refused() {
-  (pages, journal) = (saved_pages(), read_file_bytes("s/journal"))
-  refusal = failure(
-    3,
-    "the store is damaged: s/journal was written for other pages. If these were restored from a backup, remove it",
-  )
-  for command in ["read s", "check s", "append s trip", "rename s door gate"] {
-    expect run_command(command) == refusal
-    expect saved_pages() == pages and read_file_bytes("s/journal") == journal
-  }
 }
 
 test "a journal is refused beside pages that were restored from a backup" with scenarios {
