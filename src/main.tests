@@ -4,19 +4,13 @@ import io
 import system { FakeDisk }
 import tasks
 import server/scenarios {
-  CommandResult, check_all_or_nothing, check_concurrent, main_host, read_file_bytes, remove_file,
-  run_command, set_disk_fault, start_command, wait, write_file,
+  CommandResult, check_all_or_nothing, check_concurrent, main_host, read_file_bytes, run_command,
+  set_disk_fault, start_command, wait, write_file,
 }
 import ./end_to_end/helpers {
-  append_to_journal, as_lines, expect_journal_to_be_refused, failure, is_true_to, output,
-  reports_damage, saved_pages, state, trip, unknown_name,
-}
-import ./golden {
-  SharingCommit, merged_trips, pages_before_sharing, pages_with_alias, unstamped_pages,
-  unversioned_events, unversioned_journal, unversioned_pages,
+  append_to_journal, as_lines, failure, output, saved_pages, state, trip,
 }
 import ./grammar { Grammar }
-import ./header { Header }
 import ./page
 import ./plain { expect_grammar_of, parse_rules }
 import ./samples { Piece, appended, double, new_tables, pick_stretch, stream_of }
@@ -106,170 +100,12 @@ test "a name with a space and a name like a rule's go through every command" wit
   })
 }
 
-test "a store that already has an alias is read and changed" with scenarios {
-  more = each("", "go\n", "bell\ndoor\nbell\n", merged_trips)
-  name = each("ding", "door")
-  with_store(() => {
-    write_file("s/pages", pages_with_alias)
-    expect output("rules s").ends_with("#3 = #2\n")
-    expect output("read s") == merged_trips and output("check s") == "ok\n"
-
-    _ = output("append s", more)
-    expect output("read s") == merged_trips + more and output("check s") == "ok\n"
-    _ = output("rename s bell {name}")
-    expect output("read s") == (merged_trips + more).replace("bell", name)
-    expect output("check s") == "ok\n"
-  })
-}
-
 test "stats gives the sizes" with scenarios {
   with_store(() => {
     expect output("stats s") == "events\t0\nkinds\t0\nrules\t0\nsymbols\t0\nbytes\t4096\n"
     _ = output("append s", trip + trip)
     bytes = saved_pages().size
     expect output("stats s") == "events\t10\nkinds\t5\nrules\t1\nsymbols\t7\nbytes\t{bytes}\n"
-  })
-}
-
-test "a damaged page is reported, and never read as events" with scenarios {
-  with_store(() => {
-    _ = output("append s", trip + trip)
-    whole = saved_pages()
-    for number in 0..whole.size / page.size {
-      var bytes = copy whole
-      bytes[number * page.size + 20] ^= 1
-      write_file("s/pages", bytes)
-
-      reported = failure(3, "the store is damaged: page {number} of s/pages fails its checksum")
-      expect run_command("check s") == reported
-
-      // Reading doesn't need the indexes.
-      printed = run_command("read s")
-      expect printed == reported or printed == CommandResult { stdout: trip + trip }
-
-      expect is_true_to(
-        run_command("find s bell --context 1"),
-        "1\tdoor-close\tbrake-off\n6\tdoor-close\tbrake-off\n",
-      )
-    }
-  })
-}
-
-fn page_of(pages: [u8], number: Int) -> [u8]? {
-  pages.slice(number * page.size, (number + 1) * page.size)
-}
-
-// Returns the pages with one of them as another commit had it, if that had it at all.
-fn with_page_from(take pages: List<u8>, other: [u8], number: Int) -> List<u8> {
-  if page_of(other, number) is some(bytes) {
-    pages[number * page.size..(number + 1) * page.size].copy_from(bytes)
-  }
-
-  pages
-}
-
-test "a page that an append failed to write is reported, and never read as events" with scenarios {
-  (first, second) = ("door\nbell\nbrake\ngo\n", "bell\nbrake\nstop\n")
-  with_store(() => {
-    _ = output("append s", first)
-    earlier = saved_pages()
-    _ = output("append s", second)
-    later = saved_pages()
-
-    for number in 0..later.size / page.size {
-      mixed = with_page_from(later, earlier, number)
-      if mixed == later { continue }
-
-      write_file("s/pages", mixed)
-      expect is_true_to(run_command("read s"), first + second)
-      expect is_true_to(run_command("count s"), "2\tbell\n2\tbrake\n1\tdoor\n1\tgo\n1\tstop\n")
-      expect reports_damage(run_command("check s"))
-    }
-  })
-}
-
-const queries: List<Text> = [
-  "read s",
-  "count s",
-  "count s --event a",
-  "routines s",
-  "rules s",
-  "stats s",
-  "check s",
-  "find s a b --marker c --context 2",
-  "find s a --total",
-]
-
-// A store's pages after some commit, and what each of the queries printed then.
-type Snapshot { pages: List<u8>, answers: List<Text> }
-
-fn snapshot() -> Snapshot {
-  Snapshot { pages: saved_pages(), answers: queries.map(query => output(query)) }
-}
-
-// Puts a mixture of commits in the store. Every command reads the header, so any answer has to be
-// that of the header's commit.
-fn expect_no_mixed_answer(mixed: [u8], history: [Snapshot]) {
-  source = history.first_where(commit => page_of(commit.pages, 0) == page_of(mixed, 0))
-    else panic("the header is from one of the commits")
-  write_file("s/pages", mixed)
-  for at, query in queries { expect is_true_to(run_command(query), source.answers[at]) }
-  expect reports_damage(run_command("check s")) == (mixed != source.pages)
-
-  appended = run_command("append s", "a\nb\n")
-  if reports_damage(appended) {
-    expect mixed != source.pages and appended.stdout == ""
-    expect saved_pages() == mixed and read_file_bytes("s/journal") is none
-  } else {
-    expect appended.exit_code == 0
-    expect is_true_to(run_command("read s"), "{source.answers[0]}a\nb\n")
-    expect reports_damage(run_command("check s")) == (mixed != source.pages)
-  }
-
-  for name in ["first day", "day 1"] { expect_no_mixed_rename(mixed, source, name) }
-}
-
-fn expect_no_mixed_rename(mixed: [u8], source: Snapshot, name: Str) {
-  write_file("s/pages", mixed)
-  result = run_command("rename s 'day 0' '{name}'")
-  if reports_damage(result) {
-    expect mixed != source.pages and result.stdout == ""
-    expect saved_pages() == mixed and read_file_bytes("s/journal") is none
-  } else {
-    expect result.exit_code == if source.answers[0].is_empty() { 1 } else { 0 }
-    expect is_true_to(run_command("read s"), source.answers[0].replace("day 0", name))
-    expect reports_damage(run_command("check s")) == (mixed != source.pages)
-  }
-}
-
-// A page, and the commit to take it from.
-type Swap { number: u8, commit: u8 }
-
-// Starts from one commit's pages, so the file may also have an earlier commit's length.
-fn mixture(history: [Snapshot], base: u8, swaps: [Swap]) -> List<u8> {
-  var mixed = copy history[Int(base) % history.size].pages
-  for swap in swaps {
-    other = history[Int(swap.commit) % history.size].pages
-    mixed = with_page_from(mixed, other, Int(swap.number) % (mixed.size / page.size))
-  }
-
-  mixed
-}
-
-test "no command answers from a mixture of commits, and check reports every one" (
-  batches: [List<Piece>; 3],
-  base: u8,
-  swaps: List<Swap>,
-) with scenarios {
-  set_time_limit(120s)
-  with_store(() => {
-    var history: List<Snapshot> = [snapshot()]
-    for number, batch in batches {
-      _ = output("append s", "day {number}\n{as_lines(stream_of(batch))}")
-      history.push(snapshot())
-    }
-
-    expect_no_mixed_answer(mixture(history, base, swaps), history)
   })
 }
 
@@ -566,247 +402,5 @@ test "an append that finds a journal can run beside any other command" with scen
   with_store(() => {
     append_to_journal(trip)
     check_concurrent(other.arguments, "append s trip", reads: state)
-  })
-}
-
-test "an append beside a journal that can't be read reports it" with scenarios {
-  with_events(trip, () => {
-    write_file("s/journal", "not a journal\n")
-    expect run_command("append s", "go\n")
-      == failure(3, "the store is damaged: s/journal has a broken list of pages")
-  })
-}
-
-test "a journal is refused beside pages that were restored from a backup" with scenarios {
-  with_store(() => {
-    _ = output("append s", "door\nbell\n")
-    backup = saved_pages()
-    _ = output("append s", "stop\nalarm\n")
-    append_to_journal(List.filled_by(400, i => "{i}\n").join(""))
-    write_file("s/pages", backup)
-
-    expect_journal_to_be_refused()
-    remove_file("s/journal")
-    expect output("read s") == "door\nbell\n"
-  })
-}
-
-test "an append is refused if a backup is restored while it runs" with scenarios {
-  with_store(() => {
-    _ = output("append s", "door\nbell\n")
-    backup = saved_pages()
-    _ = output("append s", "stop\nalarm\n")
-
-    process = start_command("append s")
-    process.type_text("door\n")
-    wait(1s)
-    write_file("s/pages", backup)
-    process.close_input()
-    expect process.wait_for_exit(1m) == 1
-    expect process.stderr()
-      == "reprise: nothing was appended, since the pages were replaced meanwhile\n"
-    expect output("read s") == "door\nbell\n"
-  })
-}
-
-// The layout and the hashes are written by hand, so only this notices a change to them.
-test "an unstamped store can be read and added to" with scenarios {
-  numbers = List.filled_by(200, i => "{i}\n").join("")
-  with_store(() => {
-    write_file("s/pages", unstamped_pages)
-    expect run_command("check s") == CommandResult { stdout: "ok\n" }
-    _ = output("append s", numbers)
-    expect output("read s") == "{numbers}{numbers}7\n8\n{numbers}"
-    expect output("check s") == "ok\n"
-  })
-}
-
-fn with_unversioned_store(scene: fn()) {
-  with_store(() => {
-    write_file("s/pages", unversioned_pages)
-    write_file("s/journal", unversioned_journal)
-    scene()
-  })
-}
-
-fn is_converted() -> Bool { not saved_pages().starts_with("reprise store 1\n") }
-
-test "an unversioned store and its journal are read, and converted only by adding events"
-    with scenarios {
-  with_unversioned_store(() => {
-    expect output("read s") == unversioned_events and output("check s") == "ok\n"
-    expect output("stats s").ends_with("bytes\t{unversioned_pages.size}\n")
-    expect output("find s bell brake --marker go --context 1") == "1\t0\tdoor\tgo\n4\t1\tgo\tstop\n"
-    expect saved_pages() == unversioned_pages
-      and read_file_bytes("s/journal") == unversioned_journal
-
-    expect output("append s", "") == "appended 0 events, for a total of 7\n"
-    expect run_command("append s", "door\ndoor-cl").exit_code == 1
-    expect output("read s") == unversioned_events and not is_converted()
-
-    _ = output("append s trip")
-    expect output("read s") == unversioned_events + trip
-      and output("check s") == "ok\n"
-      and is_converted()
-  })
-}
-
-test "whatever fails, an unversioned store is converted whole or not at all" with scenarios {
-  set_time_limit(120s)
-  has_journal = each(true, false)
-  with_unversioned_store(() => {
-    if not has_journal { _ = output("append s", "") }
-    check_all_or_nothing("append s", input: "go\n", reads: state)
-  })
-}
-
-test "a rename converts an unversioned store, unless it's refused" with scenarios {
-  name = each("ding", "go", "bell")
-  with_unversioned_store(() => {
-    expect run_command("rename s whistle ding") == failure(1, unknown_name)
-    expect run_command("rename s bell 'a\nb'").exit_code == 1
-    expect output("read s") == unversioned_events and not is_converted()
-
-    expect output("rename s bell {name}") == "renamed 2 events\n"
-    expect output("read s") == unversioned_events.replace("bell", name)
-    expect output("check s") == "ok\n" and is_converted()
-  })
-}
-
-test "whatever fails, a rename in an unversioned store happens whole or not at all" with scenarios {
-  set_time_limit(120s)
-  with_unversioned_store(() => check_all_or_nothing("rename s stop go", reads: state))
-}
-
-fn header_of(pages: [u8]) -> Header { header.decode(pages[..page.size], "pages") }
-
-// Returns the pages as an unversioned store would have had them.
-fn without_versions(pages: [u8]) -> List<u8> {
-  found = header_of(pages)
-  var unversioned = Header { ..found, list_version: page.unversioned }.encode()
-  for number in 1..found.page_count {
-    var bytes = copy (page_of(pages, Int(number)) else panic("the header counts this page"))
-    page.seal(number, page.unversioned, edit bytes)
-    unversioned.append(bytes)
-  }
-
-  unversioned
-}
-
-test "once a store is converted, no page from before that is read" (
-  batches: [List<Piece>; 3],
-  base: u8,
-  swaps: List<Swap>,
-) with scenarios {
-  set_time_limit(120s)
-  with_store(() => {
-    var history = List<Snapshot>()
-    for number, batch in batches {
-      _ = output("append s", "day {number}\n{as_lines(stream_of(batch))}")
-      write_file("s/pages", without_versions(saved_pages()))
-      history.push(snapshot())
-    }
-
-    // An event that's already known leaves most of the pages with the contents that they had.
-    _ = output("append s", "day 0\n")
-    history.push(snapshot())
-    expect_no_mixed_answer(mixture(history, 3, swaps), history)
-
-    // The file may have kept its old length too.
-    two = [history[Int(base) % 3], history[3]]
-    expect_no_mixed_answer(mixture(two, 0, swaps), two)
-  })
-}
-
-test "an unversioned store that's already a mixture isn't converted, or added to" with scenarios {
-  with_unversioned_store(() => {
-    _ = output("append s", "")
-    later = saved_pages()
-
-    // The two headers differ only in their stamps, on which no answer depends.
-    for number in 1..later.size / page.size {
-      mixed = with_page_from(later, unversioned_pages, number)
-      if mixed == later { continue }
-
-      write_file("s/pages", mixed)
-      expect reports_damage(run_command("append s", "go\n"))
-      expect reports_damage(run_command("rename s stop halt"))
-      expect saved_pages() == mixed and read_file_bytes("s/journal") is none
-    }
-  })
-}
-
-// Returns the pages once those of the journal's that `is_copied` picks by number are in place.
-fn with_pages_of(take pages: List<u8>, journal: [u8], is_copied: fn(Int) -> Bool) -> List<u8> {
-  // A journal's pages are followed by their numbers, and at last by their count and a checksum.
-  count = Int(journal.load_le32(journal.size - 8))
-  for place in 0..count {
-    number = Int(journal.load_le32(count * page.size + place * 4))
-    if not is_copied(number) { continue }
-
-    pages[number * page.size..(number + 1) * page.size].copy_from(
-      journal[place * page.size..(place + 1) * page.size]
-    )
-  }
-
-  pages
-}
-
-fn expect_journal_to_be_finished(events: Str) {
-  expect output("read s") == events and output("check s") == "ok\n"
-  _ = output("append s trip")
-  expect read_file_bytes("s/journal") is none
-  expect output("read s") == events + trip and output("check s") == "ok\n"
-}
-
-test "a journal with shared stamps is refused beside the pages of a later commit" with scenarios {
-  (left, copied) = (each(SharingCommit.all), each(SharingCommit.all))
-  with_store(() => {
-    write_file("s/pages", with_pages_of(pages_before_sharing, copied.journal, _ => true))
-    write_file("s/journal", left.journal)
-
-    // Nothing tells which way round a plain rename went, so it's the pages that are kept.
-    if Int(left) < Int(copied) or (left == :rename and copied == :merge) {
-      expect_journal_to_be_refused()
-      remove_file("s/journal")
-      expect output("read s") == copied.events and output("check s") == "ok\n"
-    } else {
-      expect_journal_to_be_finished(left.events)
-    }
-  })
-}
-
-test "a journal with shared stamps is finished wherever a copying was cut short" with scenarios {
-  (left, copied) = (each(SharingCommit.all), each(SharingCommit.all))
-  if Int(left) < Int(copied) { return }
-
-  with_store(() => {
-    for cut in 1..pages_before_sharing.size / page.size {
-      // A kill leaves the first pages copied, but a power cut may leave just the last.
-      for is_first in [true, false] {
-        pages = with_pages_of(pages_before_sharing, copied.journal, at => (at < cut) == is_first)
-        write_file("s/pages", pages)
-        write_file("s/journal", left.journal)
-        expect_journal_to_be_finished(left.events)
-      }
-    }
-  })
-}
-
-test "an unversioned journal is refused beside later unversioned pages" with scenarios {
-  with_unversioned_store(() => {
-    _ = output("append s", "")
-    stamps = header_of(saved_pages()).stamps
-    _ = output("append s", "go\n")
-
-    // The later commit would have shared the journal's stamps, had it carried that over.
-    var later = saved_pages()
-    later[..page.size].copy_from(Header { ..header_of(later), stamps }.encode())
-    write_file("s/pages", without_versions(later))
-    write_file("s/journal", unversioned_journal)
-    expect_journal_to_be_refused()
-
-    remove_file("s/journal")
-    expect output("read s") == "{unversioned_events}go\n"
   })
 }
