@@ -1,5 +1,5 @@
 import system { FakeDisk }
-import ./samples { new_tables }
+import ./samples { disk_reads_of, new_tables }
 
 with Fs, Disk, FileInfo, FileControl = FakeDisk.new()
 
@@ -65,9 +65,7 @@ test "whatever is done to some names, the others keep theirs" (steps: List<Step>
 }
 
 fn disk_reads_to_find(edit tables: Tables, name: [u8]) -> Int {
-  before = Disk.read_at_yielding.calls.size
-  _ = find(edit tables, name)
-  Disk.read_at_yielding.calls.size - before
+  disk_reads_of(() => { _ = find(edit tables, name) })
 }
 
 // A log that was open in a power cut may have a line like this.

@@ -5,30 +5,39 @@ import ./golden { unversioned_journal, unversioned_pages }
 
 with Fs, Disk, FileInfo, FileControl = FakeDisk.new()
 
-// Starts a change that fills every page but the header with one byte, and adds a page.
-fn start_filling(filler: u8) -> PageFile {
-  var file = open_to_change("store")
-  _ = file.add_page()
-  for number in 1..file.page_count {
-    var bytes = List.filled(page.size, filler)
-    file.write_page(number, edit bytes)
-  }
+// Fills a page with one byte. It's added first if it's just past the end.
+fn fill(edit file: PageFile, number: Int, filler: u8) {
+  if number == file.page_count { _ = file.add_page() }
+  var bytes = List.filled(page.size, filler)
+  file.write_page(u32(number), edit bytes)
+}
 
+// Starts a change that fills one page.
+fn start_filling_page(number: Int, filler: u8) -> PageFile {
+  var file = open_to_change("store")
+  fill(edit file, number, filler)
   file
 }
 
-// Returns the first byte of each page but the header.
-fn fillers() -> Text { fillers_of(open_to_read("store")) }
+// Starts a change that fills every page but the header, and one more.
+fn start_filling(filler: u8) -> PageFile {
+  var file = open_to_change("store")
+  for number in 1..=file.page_count { fill(edit file, number, filler) }
+  file
+}
 
+// Returns the first byte of each page but the header, or ? where that's reported as damaged.
 fn fillers_of(file: PageFile) -> Text {
   var found = "", bytes = page.blank()
   for number in 1..file.page_count {
-    file.read_page(number, edit bytes)
+    file.read_page(number, edit bytes) catch StoreError.damaged(_) { bytes[0] = '?' }
     found.push_char(Char(bytes[0]))
   }
 
   found
 }
+
+fn fillers() -> Text { fillers_of(open_to_read("store")) }
 
 test "a change is seen once it's committed" {
   create("store")
@@ -88,10 +97,9 @@ test "a power cut loses nothing that was carried over from an earlier journal" {
   Disk.garbles_torn_writes = true
   Disk.power_loss_after = each(0..20)
   is_confirmed = {
-    var file = open_to_change("store"), bytes = List.filled(page.size, u8('c'))
-    file.write_page(1, edit bytes)
+    change = start_filling_page(1, 'c')
     _ = take reader
-    _ = file.commit()
+    _ = change.commit()
     true
   } catch _ {
     false
@@ -168,10 +176,8 @@ test "no reader holds up a change for long, or sees a later one" (steps: [Step; 
         (index, filler) = (Int(pick) % (model.size + 1), u8('a' + count))
         started = Clock.monotonic()
         tasks.limit_waits(2m, () => {
-          var file = open_to_change("store"), bytes = List.filled(page.size, filler)
-          if index == model.size { _ = file.add_page() }
-          file.write_page(u32(index + 1), edit bytes)
-          if is_committed { expect (file.commit() == :applied) == readers.is_empty() }
+          change = start_filling_page(index + 1, filler)
+          if is_committed { expect (change.commit() == :applied) == readers.is_empty() }
         })
 
         expect Clock.monotonic() - started < 10s
@@ -215,11 +221,8 @@ test "a change stays with its own store if that's moved, and leaves the next one
 }
 
 // Commits a change to one page, or adds it, and returns the file of pages.
-fn pages_after_filling(number: page.Number, filler: u8) -> List<u8> {
-  var file = open_to_change("store"), bytes = List.filled(page.size, filler)
-  if number == file.page_count { _ = file.add_page() }
-  file.write_page(number, edit bytes)
-  expect file.commit() == :applied
+fn pages_after_filling(number: Int, filler: u8) -> List<u8> {
+  expect start_filling_page(number, filler).commit() == :applied
   io.read("store/pages")
 }
 
@@ -298,10 +301,7 @@ fn backups_after(happenings: [Happening]) -> List<Backup> {
       :commit(pick) => {
         (index, filler) = (Int(pick) % (model.size + 1), u8('a' + count))
         _reader = open_to_read("store")
-        var file = open_to_change("store"), bytes = List.filled(page.size, filler)
-        if index == model.size { _ = file.add_page() }
-        file.write_page(u32(index + 1), edit bytes)
-        expect file.commit() is :left_in_journal(_)
+        expect start_filling_page(index + 1, filler).commit() is :left_in_journal(_)
 
         model.grow_to(index + 1, 0)
         model[index] = filler
@@ -382,18 +382,6 @@ test "a journal isn't applied to pages that were restored while it waited for a 
   expect io.read("store/pages") == pages and fillers() == contents
 }
 
-// Returns the first byte of each page but the header, or ? where that's reported as damaged.
-fn fillers_or_damage() -> Text? {
-  file = open_to_read("store") catch StoreError.damaged(_) { return none }
-  var found = "", bytes = page.blank()
-  for number in 1..file.page_count {
-    file.read_page(number, edit bytes) catch StoreError.damaged(_) { bytes[0] = '?' }
-    found.push_char(Char(bytes[0]))
-  }
-
-  found
-}
-
 test "a page is only read beside the header of a commit that had it" {
   var history = make_history()
   history.push((io.read("store/pages"), "cb"))
@@ -411,11 +399,9 @@ test "a page is only read beside the header of a commit that had it" {
 
     io.save("store/pages", mixed)
     (pages, contents) = commits[sources[0]]
-    found = fillers_or_damage()
+    found = fillers() catch StoreError.damaged(_) { "??" }
     expect (found == contents) == (mixed == pages)
-    if found is some(read) {
-      for at, byte in read.bytes { expect byte == contents[at] or byte == '?' }
-    }
+    for at, byte in found.bytes { expect byte == contents[at] or byte == '?' }
   }
 }
 
@@ -423,33 +409,26 @@ test "an out-of-date page is reported beside a journal, and still once that's ap
   (fork, _) = make_history()[3]
   reader = open_to_read("store")
   for _ in 0..each(1, 2) {
-    var change = open_to_change("store"), bytes = List.filled(page.size, u8('d'))
-    change.write_page(1, edit bytes)
-    expect change.commit() is :left_in_journal(_)
+    expect start_filling_page(1, 'd').commit() is :left_in_journal(_)
   }
 
   _ = take reader
   io.open_to_write("store/pages").write_at(2 * page.size, fork[2 * page.size..3 * page.size])
-  expect fillers_or_damage() == "d?"
+  expect fillers() == "d?"
   _ = pages_after_filling(1, 'e')
-  expect fillers_or_damage() == "e?"
+  expect fillers() == "e?"
 }
 
 test "a list of several pages grows and moves, and each of its pages has to be the latest" {
   count = each(versions_per_page - 1, versions_per_page, 2 * versions_per_page)
   create("store")
   var file = open_to_change("store")
-  for _ in 1..count { _ = file.add_page() }
-  for number in 1..count {
-    var bytes = List.filled(page.size, u8('a'))
-    file.write_page(u32(number), edit bytes)
-  }
-
+  for number in 1..count { fill(edit file, number, 'a') }
   _ = file.commit()
-  _ = pages_after_filling(u32(count), 'b')
-  earlier = pages_after_filling(u32(count + 1), 'c')
+  _ = pages_after_filling(count, 'b')
+  earlier = pages_after_filling(count + 1, 'c')
   writes = Disk.changes_tried
-  later = pages_after_filling(u32(count + 1), 'd')
+  later = pages_after_filling(count + 1, 'd')
   expect Disk.changes_tried - writes < 30
   expect fillers() == "{"a".repeat(count - 1)}bd"
 
@@ -457,70 +436,14 @@ test "a list of several pages grows and moves, and each of its pages has to be t
     pages = io.open_to_write("store/pages")
     (start, end) = (number * page.size, (number + 1) * page.size)
     pages.write_at(start, earlier[start..end])
-    expect fillers_or_damage()
-      == if number == count + 1 { some("{"a".repeat(count - 1)}b?") } else { none }
+    if number == count + 1 {
+      expect fillers() == "{"a".repeat(count - 1)}b?"
+    } else {
+      expect open_to_read("store") fails StoreError.damaged(_)
+    }
+
     pages.write_at(start, later[start..end])
   }
-}
-
-test "an unstamped journal is still applied, even after it's carried over" {
-  create("store")
-  reader = open_to_read("store")
-  var change = start_filling('a')
-  change.next_stamps = unstamped
-  expect change.commit() is :left_in_journal(_)
-  if each(false, true) {
-    expect open_to_change("store").commit() is :left_in_journal(_)
-  }
-
-  _ = take reader
-
-  expect fillers() == "a"
-  expect start_filling('b').commit() == :applied and fillers() == "bb"
-}
-
-test "an unversioned journal that's carried over stays unversioned until a page is written" {
-  Fs.write_file("store/pages", unversioned_pages)
-  Fs.write_file("store/journal", unversioned_journal)
-  reader = open_to_read("store")
-  was = fillers_of(reader)
-  expect open_to_change("store").commit() is :left_in_journal(_)
-  expect io.read("store/journal") == unversioned_journal
-
-  var change = open_to_change("store"), bytes = page.blank()
-  change.read_page(1, edit bytes)
-  change.write_page(1, edit bytes)
-  expect change.commit() is :left_in_journal(_)
-  expect open_to_read("store").has_versions() and fillers() == was and fillers_of(reader) == was
-
-  _ = take reader
-  expect open_to_change("store").has_versions() and fillers() == was
-  expect io.list_names("store") == ["pages"]
-}
-
-test "an unversioned journal is refused beside converted pages, whatever its stamps" {
-  var journal = copy unversioned_journal
-  if each(true, false) {
-    // The header was the last page to be drafted.
-    end = journal.size / page.size * page.size
-    journal[end - page.size..end].copy_from(unstamped_header(page_count: 9))
-  }
-
-  Fs.write_file("store/pages", unversioned_pages)
-  Fs.write_file("store/journal", journal)
-
-  // The reader makes the conversion carry the journal over.
-  reader = open_to_read("store")
-  var change = open_to_change("store"), bytes = page.blank()
-  change.write_page(1, edit bytes)
-  _ = take reader
-  expect change.commit() == :applied
-
-  converted = io.read("store/pages")
-  io.save("store/journal", journal)
-  expect open_to_read("store") fails StoreError.damaged(_)
-  expect open_to_change("store") fails StoreError.damaged(_)
-  expect io.read("store/pages") == converted
 }
 
 // What a faulty drive may do to one block of a file.
@@ -607,13 +530,73 @@ test "a draft that's damaged anywhere is committed whole, or changes nothing" {
   expect fillers() == if is_committed { "fffff" } else { "ffff" }
 }
 
-test "a conversion's journal isn't applied if it has kept the header of the one that it carried" {
-  Fs.write_file("store/pages", unversioned_pages)
-  Fs.write_file("store/journal", unversioned_journal)
+test "an unstamped journal is still applied, even after it's carried over" {
+  create("store")
   reader = open_to_read("store")
+  var change = start_filling('a')
+  change.next_stamps = unstamped
+  expect change.commit() is :left_in_journal(_)
+  if each(false, true) {
+    expect open_to_change("store").commit() is :left_in_journal(_)
+  }
+
+  _ = take reader
+
+  expect fillers() == "a"
+  expect start_filling('b').commit() == :applied and fillers() == "bb"
+}
+
+fn make_unversioned_store(journal: [u8]) {
+  Fs.write_file("store/pages", unversioned_pages)
+  Fs.write_file("store/journal", journal)
+}
+
+test "an unversioned journal that's carried over stays unversioned until a page is written" {
+  make_unversioned_store(unversioned_journal)
+  reader = open_to_read("store")
+  was = fillers_of(reader)
+  expect not was.has('?')
+  expect open_to_change("store").commit() is :left_in_journal(_)
+  expect io.read("store/journal") == unversioned_journal
+
   var change = open_to_change("store"), bytes = page.blank()
+  change.read_page(1, edit bytes)
   change.write_page(1, edit bytes)
   expect change.commit() is :left_in_journal(_)
+  expect open_to_read("store").has_versions() and fillers() == was and fillers_of(reader) == was
+
+  _ = take reader
+  expect open_to_change("store").has_versions() and fillers() == was
+  expect io.list_names("store") == ["pages"]
+}
+
+test "an unversioned journal is refused beside converted pages, whatever its stamps" {
+  var journal = copy unversioned_journal
+  if each(true, false) {
+    // The header was the last page to be drafted.
+    end = journal.size / page.size * page.size
+    journal[end - page.size..end].copy_from(unstamped_header(page_count: 9))
+  }
+
+  make_unversioned_store(journal)
+
+  // The reader makes the conversion carry the journal over.
+  reader = open_to_read("store")
+  change = start_filling_page(1, 0)
+  _ = take reader
+  expect change.commit() == :applied
+
+  converted = io.read("store/pages")
+  io.save("store/journal", journal)
+  expect open_to_read("store") fails StoreError.damaged(_)
+  expect open_to_change("store") fails StoreError.damaged(_)
+  expect io.read("store/pages") == converted
+}
+
+test "a conversion's journal isn't applied if it has kept the header of the one that it carried" {
+  make_unversioned_store(unversioned_journal)
+  reader = open_to_read("store")
+  expect start_filling_page(1, 0).commit() is :left_in_journal(_)
   _ = take reader
 
   // The header was the last page of the unversioned journal.

@@ -4,7 +4,8 @@ import system { FakeDisk }
 import ./audit
 import ./plain { Bodies, expect_grammar_of, with_name_changed }
 import ./samples {
-  Piece, appended, bodies_of, letters, long_stream, new_tables, open_tables, renamed, stream_of,
+  Piece, appended, bodies_of, disk_reads_of, letters, long_stream, new_tables, open_tables, renamed,
+  stream_of,
 }
 
 with Fs, Disk, FileInfo, FileControl = FakeDisk.new()
@@ -162,9 +163,9 @@ fn disk_reads_to_merge(depth: Int) -> Int {
 
   io.remove_tree("store")
   _ = appended(Grammar { tables: new_tables() }, events).tables.commit()
-  before = Disk.read_at_yielding.calls.size
-  _ = renamed(Grammar { tables: open_tables(cache_pages: 1) }, "x", "a")
-  Disk.read_at_yielding.calls.size - before
+  disk_reads_of(() => {
+    _ = renamed(Grammar { tables: open_tables(cache_pages: 1) }, "x", "a")
+  })
 }
 
 test "a merge doesn't read the rules again for each level of nesting" {
