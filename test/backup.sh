@@ -1,6 +1,7 @@
 #!/bin/sh
 # Runs the backup command just as README.md shows it, so the folders are named STORE and BACKUP.
 set -eu
+. "$(dirname "$0")/helpers.sh"
 
 shown=$(grep 'flock STORE' "$(dirname "$0")/../README.md")
 back_up() { sh -c "$shown"; }
@@ -51,7 +52,7 @@ ln -s real STORE
 mkfifo input
 "$PROGRAM" append STORE < input &
 exec 3> input
-for _ in $(seq 300); do test -f real/journal.draft || sleep 0.1; done
+wait_until -f real/journal.draft
 { sleep 1; printf 'door\nbell\n'; } >&3 &
 exec 3>&-
 back_up

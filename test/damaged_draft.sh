@@ -1,6 +1,7 @@
 #!/bin/sh
 # A faulty drive loses a page of an append's draft before the input ends.
 set -eu
+. "$(dirname "$0")/helpers.sh"
 
 awk -v days=50 -f "$(dirname "$0")/funicular.awk" | head -n 210000 > events
 head -n 200000 events > first
@@ -8,12 +9,15 @@ tail -n 10000 events > rest
 "$PROGRAM" init s
 "$PROGRAM" append s first
 
-code=0
-{
-  cat rest
-  sleep 2
-  dd if=/dev/zero of=s/journal.draft bs=4096 seek=18 count=1 conv=notrunc 2> /dev/null
-} | "$PROGRAM" --cache-pages 16 append s || code=$?
+append_on_faulty_drive() {
+  {
+    cat rest
+    sleep 2
+    dd if=/dev/zero of=s/journal.draft bs=4096 seek=18 count=1 conv=notrunc 2> /dev/null
+  } | "$PROGRAM" --cache-pages 16 append s
+}
+
+note_exit append_on_faulty_drive
 
 # The append may have had that page in its cache, and written it again.
 if [ $code != 0 ]; then

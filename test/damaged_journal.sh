@@ -1,6 +1,7 @@
 #!/bin/sh
 # A byte of a journal goes bad while it waits to be copied.
 set -eu
+. "$(dirname "$0")/helpers.sh"
 
 yes bell | head -n 200000 > bells
 "$PROGRAM" init s
@@ -12,9 +13,7 @@ printf X | dd of=s/journal bs=1 seek=5000 conv=notrunc 2> /dev/null
 cp -r s before
 
 for command in 'append s' 'rename s bell ding'; do
-  code=0
-  "$PROGRAM" $command < /dev/null || code=$?
-  test $code = 3
+  expect_exit 3 "$PROGRAM" $command < /dev/null
   diff -r before s
 done
 

@@ -1,6 +1,7 @@
 #!/bin/sh
 # Kills real appends at different moments. Each has to happen whole or not at all.
 set -eu
+. "$(dirname "$0")/helpers.sh"
 
 awk -v days=5 -f "$(dirname "$0")/funicular.awk" > batch
 "$PROGRAM" init store
@@ -11,7 +12,7 @@ mkfifo input
 "$PROGRAM" --cache-pages 8 append store < input &
 exec 3> input
 cat batch >&3
-for _ in $(seq 300); do test -s store/journal.draft || sleep 0.1; done
+wait_until -s store/journal.draft
 kill -KILL $!
 wait $! 2> /dev/null || test $? = 137
 exec 3>&-
@@ -22,11 +23,7 @@ test -s store/journal.draft
 for delay in $(seq 1 3 120); do
   # With so small a cache, pages are written in the middle of cascades.
   "$PROGRAM" --cache-pages 8 append store batch > /dev/null &
-  sleep "$(printf '0.%03d' "$delay")"
-  kill -KILL $! 2> /dev/null || true
-  code=0
-  wait $! 2> /dev/null || code=$?
-  test $code = 0 || test $code = 137
+  kill_after "$delay"
 
   "$PROGRAM" check store > /dev/null
   "$PROGRAM" read store > found

@@ -1,6 +1,7 @@
 #!/bin/sh
 # Merges an old code into its new name, and kills real merges at different moments.
 set -eu
+. "$(dirname "$0")/helpers.sh"
 export LC_ALL=C
 
 # The logger wrote r3 for door-open in the first of two years.
@@ -23,11 +24,7 @@ for delay in $(seq 1 5 150); do
 
   # With so small a cache, pages are written in the middle of the merge.
   "$PROGRAM" --cache-pages 8 rename merged r3 door-open > /dev/null &
-  sleep "$(printf '0.%03d' "$delay")"
-  kill -KILL $! 2> /dev/null || true
-  code=0
-  wait $! 2> /dev/null || code=$?
-  test $code = 0 || test $code = 137
+  kill_after "$delay"
 
   "$PROGRAM" check merged > /dev/null
   state merged > found

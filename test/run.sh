@@ -1,6 +1,7 @@
 #!/bin/sh
 # Tries the built program, $PROGRAM, on real files. It runs in an empty folder.
 set -eu
+. "$(dirname "$0")/helpers.sh"
 
 "$PROGRAM" init store
 printf 'door\nbell\n\377 not UTF-8\r\ndoor\nbell\n' > events
@@ -33,14 +34,10 @@ grep -q 'the events are safe' warning
 cat twice twice > expected
 "$PROGRAM" read store | cmp - expected
 for command in read count 'count --event bell' routines rules stats check; do
-  code=0
-  "$PROGRAM" $command store > /dev/full 2> /dev/null || code=$?
-  test $code = 1
+  expect_exit 1 "$PROGRAM" $command store > /dev/full 2> /dev/null
 done
 
-code=0
-"$PROGRAM" find store bell > /dev/full 2> /dev/null || code=$?
-test $code = 1
+expect_exit 1 "$PROGRAM" find store bell > /dev/full 2> /dev/null
 
 "$PROGRAM" rename store bell ding > /dev/full 2> warning
 grep -q 'the rename is safe' warning

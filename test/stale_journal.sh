@@ -1,6 +1,7 @@
 #!/bin/sh
 # A copy that's refreshed in place gets the newest pages, and keeps a journal that's out of date.
 set -eu
+. "$(dirname "$0")/helpers.sh"
 
 yes bell | head -n 200000 > bells
 "$PROGRAM" init s
@@ -22,9 +23,7 @@ flock s cp -r s/. copy
 cp -r copy before
 
 for command in 'check copy' 'read copy' 'append copy' 'rename copy go halt'; do
-  code=0
-  echo door | "$PROGRAM" $command 2> message || code=$?
-  test $code = 3
+  echo door | expect_exit 3 "$PROGRAM" $command 2> message
   grep -q 'copy/journal .* remove it' message
   diff -r before copy
 done

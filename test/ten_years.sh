@@ -1,6 +1,7 @@
 #!/bin/sh
 # Stores ten years of trips, and compares each command's answer with that of ordinary tools.
 set -eu
+. "$(dirname "$0")/helpers.sh"
 export LC_ALL=C
 
 awk -v days=3650 -f "$(dirname "$0")/funicular.awk" > events
@@ -39,12 +40,9 @@ for page in $(seq 0 37 $(($(wc -c < earlier) / 4096 - 1))); do
   dd if=earlier of=mixed/pages bs=4096 skip=$page seek=$page count=1 conv=notrunc 2> /dev/null
   if cmp -s store/pages mixed/pages; then continue; fi
 
-  code=0
-  "$PROGRAM" check mixed 2> /dev/null || code=$?
-  test $code = 3
+  expect_exit 3 "$PROGRAM" check mixed 2> /dev/null
 
-  code=0
-  "$PROGRAM" read mixed --count 100000 > found 2> /dev/null || code=$?
+  note_exit "$PROGRAM" read mixed --count 100000 > found 2> /dev/null
   if [ $code = 0 ]; then
     cmp found expected
   else
