@@ -189,9 +189,8 @@ journal that's out of date.
 
 ## Damage
 Each page has a random *version*, which changes whenever it's written, and a checksum that covers
-it. That's checked every time the page is read from a file. So a page that's left as another commit
-had it, as by a drive that drops a write, counts as damaged. Any damaged page has about one chance
-in four billion of passing.
+it. So a page that's left as another commit had it, as by a drive that drops a write, counts as
+damaged. Any damaged page has about one chance in four billion of passing.
 
 A command that meets one stops, having printed only a true beginning of its answer, and `check`
 reports any mixture of two commits. But where all that a command reads is from one earlier commit,
@@ -264,23 +263,20 @@ append that has an alias to remove reads every rule too.
 - An append or a rename commits at most once, and only when all of its work has succeeded. It
   reports success exactly when the commit ends without an error, and warns if the change is still in
   the journal. It isn't proved that a failure leaves the store as it was.
-- Between opening a store and committing, only the draft is written. If an earlier journal can't be
-  copied yet, the draft has every page that it had. That their bytes are the same is only tested.
-- Each page that was added or changed is written to the draft after its last change, and before the
-  commit. The journal is committed before it's copied, and each of its pages is written to its own
-  place before it's removed.
-- A draft is committed only after each of its pages has been read back, with the right checksum for
-  its version. Nothing in `pages` is overwritten or cut off until the same has been done for the
-  whole journal. That its list of pages reads back, that its header is the latest and that it
-  belongs with the pages are only tested.
-- A commit syncs the draft before it renames it, and syncs that name before it succeeds. No page is
-  overwritten until that name is synced, and the journal is removed only once the pages are synced.
+- Until the commit, only the draft is written. It gets each changed page after its last change, and
+  every page of an earlier journal that can't be copied yet. That those carried pages keep their
+  bytes is only tested.
+- Each page is read back, with the right checksum for its version, before the draft is committed,
+  and again before `pages` is touched. That the journal's list of pages reads back, that its header
+  is the latest and that it belongs with the pages are only tested.
+- The draft is synced before it's renamed, and its new name before the command succeeds or any page
+  is overwritten. The journal is removed only once each of its pages is in its place and synced.
   That these steps are enough to survive a crash is only tested.
 
 ### Pages and memory
-- A page that's read enters the cache only if its checksum is right for the version that's listed
-  for it. No page can pass for two versions, and each write gives it another than it had. That the
-  list is saved and read back is only tested, and an unversioned store has none.
+- A page is checked every time that it's read from a file, and enters the cache only if its checksum
+  is right for the version that's listed for it. No page can pass for two versions, and each write
+  changes its version. That the list reads back is only tested, and an unversioned store has none.
 - No two records of a table overlap.
 - No command's cache holds more pages than `--cache-pages`. Other memory has no proved limit:
   - Every command keeps a few bytes for each page of the store.
