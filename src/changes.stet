@@ -156,6 +156,8 @@ fn check_before_converting(edit grammar: Grammar) {
 
 fn commit(take editor: Editor, change: Change) {
   proved require editor.keeps_the_rules()
+  claim Tables.commit.calls.size <= 1
+  claim after Tables.commit(_) returned :left_in_journal(_) { Log.line called }
 
   committed = editor.finish().commit() catch CommitError(reason) {
     fail CommitFailed { change, reason }
